@@ -1,0 +1,91 @@
+// One courier's runs, and how a delay passes from each to the next.
+
+// A time, in whole minutes since 1970 began.
+pub type Minute = Int
+
+pub const max_delay = 360
+
+// How many minutes something is behind its plan.
+pub type Delay = Int where 0 <= it <= max_delay
+
+// A courier's word that all of a run that was planned for `from` or later is this far behind.
+pub data Report { from: Minute, minutes: Delay }
+
+// `start` and `end` are as planned.
+pub data Run { id: Int, start: Minute, end: Minute, reports: List<Report> = [] } where start < end
+
+pub fn are_in_order(runs: [Run]) -> Bool {
+  every i in 1..runs.size { runs[i - 1].end <= runs[i].start }
+}
+
+// The delay at a planned time in a run that starts `start_delay` late. A report gives the whole
+// delay, including any that was passed on, so delays are never added up.
+pub fn Run.delay_at(self, start_delay: Delay, planned: Minute) -> Delay {
+  claim result >= start_delay
+  claim every report in @reports {
+    if report.from <= planned { result >= report.minutes }
+  }
+
+  claim result == start_delay
+    or any report in @reports { report.from <= planned and result == report.minutes }
+
+  var delay = start_delay
+  for report in @reports {
+    if report.from <= planned and report.minutes > delay { delay = report.minutes }
+  }
+
+  delay
+}
+
+// When a run that starts `start_delay` late gets to what was planned for `planned`.
+pub fn Run.time_at(self, start_delay: Delay, planned: Minute) -> Minute {
+  planned + @delay_at(start_delay, planned)
+}
+
+// How late each run starts, if each is held until at least `waits` minutes after its planned start.
+pub fn start_delays(runs: [Run], waits: [Delay]) -> List<Delay> {
+  require are_in_order(runs), waits.size == runs.size
+  claim result.size == runs.size
+
+  // No courier starts a run before finishing the previous one.
+  claim every i in 1..runs.size {
+    runs[i].start + result[i] >= runs[i - 1].time_at(result[i - 1], runs[i - 1].end)
+  }
+
+  // No wait or report is lost.
+  claim every i in 0..runs.size { result[i] >= runs[i].delay_at(waits[i], runs[i].start) }
+
+  // Spare minutes absorb all that they can: a run starts as soon as those two allow.
+  claim every i in 0..runs.size {
+    result[i] == runs[i].delay_at(waits[i], runs[i].start)
+      or (i > 0
+        and runs[i].start + result[i] == runs[i - 1].time_at(result[i - 1], runs[i - 1].end))
+  }
+
+  // A delay never grows by being passed on.
+  claim every limit: Int {
+    if are_reports_within(runs, limit) and every wait in waits { wait <= limit } {
+      every delay in result { delay <= limit }
+    }
+  }
+
+  var delays = List<Delay>()
+  for i, run in runs {
+    var delay = run.delay_at(waits[i], run.start)
+    if i > 0 {
+      previous = runs[i - 1]
+      overrun = previous.time_at(delays[i - 1], previous.end) - run.start
+      if overrun > delay { delay = overrun }
+    }
+
+    delays.push(delay)
+  }
+
+  delays
+}
+
+pub spec fn are_reports_within(runs: [Run], limit: Int) -> Bool {
+  every run in runs {
+    every report in run.reports { report.minutes <= limit }
+  }
+}
