@@ -1,0 +1,115 @@
+// A scooter's runs with the handoffs that feed them, and what happens for a given choice of waits.
+import ./runs { Delay, Minute, Run, are_in_order, are_reports_within, start_delays }
+
+// A van drops bags, which the run at position `run` of the shift is meant to take.
+pub data Handoff { id: Int, run: Size, planned: Minute, delay: Delay }
+
+pub fn Handoff.arrival(self) -> Minute { @planned + @delay }
+
+// A bag that isn't chilled has no limit.
+pub data Bag { label: Text, chilled_until: Minute? = none }
+
+// `handoff` is a position in the shift. The order is planned for delivery `ride` minutes after its
+// run starts, and is promised by `due`.
+pub data Order { reference: Text, handoff: Size, ride: Size, due: Minute, bags: List<Bag> }
+
+pub data Shift { runs: List<Run>, handoffs: List<Handoff>, orders: List<Order> }
+  where are_in_order(@runs)
+    and (every handoff in @handoffs {
+      handoff.run < @runs.size and handoff.planned <= @runs[handoff.run].start
+    })
+    and (every order in @orders { order.handoff < @handoffs.size })
+
+// For each run, the position of the last handoff that it waits for, if any.
+pub type Waits = List<Size?>
+
+pub data Timetable {
+  delays: List<Delay>,        // How late each run starts.
+  pickups: List<Size?>,       // Which run takes each handoff's bags, or none if they're stranded.
+  deliveries: List<Minute?>,  // When each order is delivered, or none if it's stranded.
+}
+
+// Whether the run at this position takes a handoff's bags, if no earlier one has.
+spec fn can_take(shift: Shift, delays: [Delay], run: Int, handoff: Handoff) -> Bool {
+  run >= handoff.run and shift.runs[run].start + delays[run] >= handoff.planned + handoff.delay
+}
+
+pub fn Shift.timetable(self, waits: Waits) -> Timetable {
+  require @allows(waits)
+  claim result.delays.size == @runs.size and result.pickups.size == @handoffs.size
+  claim result.deliveries.size == @orders.size
+
+  // No bag leaves a handoff before it arrives.
+  claim every i, pickup in result.pickups {
+    if pickup is some(run) {
+      run < @runs.size
+        and @runs[run].start + result.delays[run] >= @handoffs[i].planned + @handoffs[i].delay
+    }
+  }
+
+  // Nor is it delivered before then, or if no run took it.
+  claim every i, order in @orders {
+    match result.deliveries[i] {
+      some(time) => result.pickups[order.handoff] is not none
+        and time >= @handoffs[order.handoff].planned + @handoffs[order.handoff].delay
+      none => result.pickups[order.handoff] is none
+    }
+  }
+
+  // Bags aren't left lying once a run could take them.
+  claim every i, handoff in @handoffs {
+    every run in 0..@runs.size {
+      if can_take(self, result.delays, run, handoff) {
+        result.pickups[i] is some(taker) and handoff.run <= taker <= run
+      }
+    }
+  }
+
+  // No courier starts a run before finishing the previous one.
+  claim every i in 1..@runs.size {
+    @runs[i].start + result.delays[i]
+      >= @runs[i - 1].time_at(result.delays[i - 1], @runs[i - 1].end)
+  }
+
+  // A delay never grows by being passed on, whichever runs wait.
+  claim every limit: Delay {
+    if are_reports_within(@runs, limit) and every handoff in @handoffs { handoff.delay <= limit } {
+      every delay in result.delays { delay <= limit }
+    }
+  }
+
+  minutes = List.filled_by(@runs.size, run => @minutes_to_wait(run, waits[run]))
+  delays = start_delays(@runs, minutes)
+  pickups = @handoffs.map(handoff => @pickup(delays, handoff))
+  deliveries = @orders.map(
+    order => pickups[order.handoff].map(run => delivery(order, @runs[run], delays[run]))
+  )
+  Timetable { delays, pickups, deliveries }
+}
+
+// A run can't wait for bags that are meant for a later one.
+fn Shift.allows(self, waits: Waits) -> Bool {
+  waits.size == @runs.size and every run, wait in waits {
+    wait is none
+      or (wait is some(handoff) and handoff < @handoffs.size and @handoffs[handoff].run <= run)
+  }
+}
+
+// How long after its planned start a run has to be held for a handoff.
+fn Shift.minutes_to_wait(self, run: Size, wait: Size?) -> Delay {
+  handoff = wait else return 0
+  max(@handoffs[handoff].arrival() - @runs[run].start, 0)
+}
+
+fn Shift.pickup(self, delays: [Delay], handoff: Handoff) -> Size? {
+  for run in handoff.run..@runs.size {
+    if @runs[run].start + delays[run] >= handoff.arrival() { return run }
+  }
+
+  none
+}
+
+// A run gets no longer for taking an order that was left, so it delivers that by its end.
+fn delivery(order: Order, run: Run, start_delay: Delay) -> Minute {
+  run.time_at(start_delay, min(run.start + order.ride, run.end))
+}

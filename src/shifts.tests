@@ -1,0 +1,44 @@
+import ./runs { Report }
+
+// The van is planned 5 minutes before the first run. The last run is shorter than the order's ride.
+fn shift_with_van(delay: Delay, reports: List<Report> = []) -> Shift {
+  Shift {
+    runs: [
+      Run { id: 1, start: 0, end: 30, reports },
+      Run { id: 2, start: 40, end: 70 },
+      Run { id: 3, start: 75, end: 85 },
+    ],
+    handoffs: [Handoff { id: 1, run: 0, planned: -5, delay }],
+    orders: [Order { reference: "A", handoff: 0, ride: 20, due: 30, bags: [Bag { label: "1" }] }],
+  }
+}
+
+fn delivered(shift: Shift, waits: Waits = [none, none, none]) -> (Size?, Minute?) {
+  timetable = shift.timetable(waits)
+  (timetable.pickups[0], timetable.deliveries[0])
+}
+
+test "bags that arrive as the run starts go with it, and a minute later they take the next" {
+  expect delivered(shift_with_van(5)) == (some(0), some(20))
+  expect delivered(shift_with_van(6)) == (some(1), some(60))
+}
+
+test "a run that waits leaves as the bags arrive, and delays the next runs" {
+  shift = shift_with_van(25)
+  expect shift.timetable([0, none, none]).delays == [20, 10, 5]
+  expect delivered(shift, [0, none, none]) == (some(0), some(40))
+}
+
+test "a later run can wait for bags that were left" {
+  expect delivered(shift_with_van(47), [none, 0, none]) == (some(1), some(62))
+}
+
+test "a courier who is late anyway takes late bags, unless that delay comes after the start" {
+  expect delivered(shift_with_van(15, [Report { from: 0, minutes: 10 }])) == (some(0), some(30))
+  expect delivered(shift_with_van(15, [Report { from: 1, minutes: 10 }])) == (some(1), some(60))
+}
+
+test "a short run delivers by its end, and after the last run bags are stranded" {
+  expect delivered(shift_with_van(80)) == (some(2), some(85))
+  expect delivered(shift_with_van(81)) == (none, none)
+}
