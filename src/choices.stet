@@ -35,7 +35,7 @@ pub fn is_overdue(bag: Bag, delivery: Minute?) -> Bool {
 }
 
 // Whether some chilled bag is overdue after waiting, but in time after leaving.
-pub fn waiting_breaks_limit(orders: [Order], if_wait: [Minute?], if_leave: [Minute?]) -> Bool {
+fn waiting_breaks_limit(orders: [Order], if_wait: [Minute?], if_leave: [Minute?]) -> Bool {
   require if_wait.size == orders.size, if_leave.size == orders.size
 
   any i, order in orders {
@@ -46,16 +46,7 @@ pub fn waiting_breaks_limit(orders: [Order], if_wait: [Minute?], if_leave: [Minu
 pub fn choose(orders: [Order], if_wait: [Minute?], if_leave: [Minute?]) -> Verdict {
   require if_wait.size == orders.size, if_leave.size == orders.size
 
-  // If waiting is advised, every chilled bag that leaving would deliver in time is still in time.
-  claim if result.choice is :wait {
-    every i, order in orders {
-      every bag in order.bags {
-        if bag.chilled_until is some(limit) and if_leave[i] is some(left) and left <= limit {
-          if_wait[i] is some(waited) and waited <= limit
-        }
-      }
-    }
-  }
+  claim if result.choice is :wait { keeps_limits(orders, if_wait, if_leave) }
 
   // Bags aren't left behind if waiting would deliver every order at least as soon.
   claim if every i in 0..orders.size { is_no_later(if_wait[i], if_leave[i]) } {
@@ -88,6 +79,17 @@ pub fn choose(orders: [Order], if_wait: [Minute?], if_leave: [Minute?]) -> Verdi
     else by_excess(late_orders, :fewer_late_orders)
     else by_excess(minutes, :earlier_deliveries)
     else Verdict { choice: :wait, reason: :no_difference }
+}
+
+// Every chilled bag that leaving would deliver in time is still in time after waiting.
+pub spec fn keeps_limits(orders: [Order], if_wait: [Minute?], if_leave: [Minute?]) -> Bool {
+  if_wait.size == orders.size and if_leave.size == orders.size and every i, order in orders {
+    every bag in order.bags {
+      if bag.chilled_until is some(limit) and if_leave[i] is some(left) and left <= limit {
+        if_wait[i] is some(waited) and waited <= limit
+      }
+    }
+  }
 }
 
 spec fn is_no_later(delivery: Minute?, other: Minute?) -> Bool {

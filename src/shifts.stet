@@ -23,10 +23,11 @@ pub data Shift { runs: List<Run>, handoffs: List<Handoff>, orders: List<Order> }
 // For each run, the position of the last handoff that it waits for, if any.
 pub type Waits = List<Size?>
 
-pub data Timetable {
-  delays: List<Delay>,        // How late each run starts.
-  pickups: List<Size?>,       // Which run takes each handoff's bags, or none if they're stranded.
-  deliveries: List<Minute?>,  // When each order is delivered, or none if it's stranded.
+// Only `Shift.timetable` makes one, so its claims hold for each that's shown.
+pub type Timetable {
+  pub readonly delays: List<Delay>,        // How late each run starts.
+  pub readonly pickups: List<Size?>,       // Which run takes each handoff's bags, or none if they're stranded.
+  pub readonly deliveries: List<Minute?>,  // When each order is delivered, or none if it's stranded.
 }
 
 // Whether the run at this position takes a handoff's bags, if no earlier one has.
