@@ -1,5 +1,5 @@
 import ./choices { Choice }
-import ./runs { Run }
+import ./runs { Report, Run }
 import ./shifts { Bag, Handoff, Order }
 
 // Runs of 50 minutes that start on the hour.
@@ -54,4 +54,168 @@ test "a shift whose every run is threatened doesn't try every mix of choices" {
     List.filled_by(40, i => order(i, i * 60 + 30)),
   )
   expect forecast(shift).timetable.pickups.all(pickup => pickup is not none)
+}
+
+// ## Generated shifts
+// Small numbers make ties and near misses common.
+
+type Few = Int where 0 <= it <= 4
+type Several = Int where 0 <= it <= 15
+
+data DrawnOrder { ride: Few, spare: Several, limits: [Several?; 2] }
+data DrawnHandoff { run: Few, early: Few, delay: Several, order: DrawnOrder, other: DrawnOrder? }
+data DrawnRun { gap: Few, length: Few, report: (Few, Few)? }
+data Drawn { runs: [DrawnRun; 5], run_count: Few, handoffs: [DrawnHandoff; 6], handoff_count: Few }
+
+fn Drawn.shift(self) -> Shift {
+  var runs = List<Run>(), handoffs = List<Handoff>(), orders = List<Order>(), time = 0
+  for id, run in @runs[..@run_count + 1] {
+    start = time + run.gap
+    time = start + 1 + run.length
+    var reports = List<Report>()
+    if run.report is some((after, minutes)) {
+      reports.push(Report { from: start + after, minutes })
+    }
+
+    runs.push(Run { id, start, end: time, reports })
+  }
+
+  for id, handoff in @handoffs[..@handoff_count + 2] {
+    run = handoff.run % runs.size
+    start = runs[run].start
+    handoffs.push(Handoff { id, run, planned: start - handoff.early, delay: handoff.delay })
+    for maybe in [some(handoff.order), handoff.other] {
+      drawn = maybe else continue
+      planned = start + drawn.ride
+      bags =
+        drawn.limits.map(limit => Bag { label: "bag", chilled_until: limit.map(n => planned + n) })
+      orders.push(Order {
+        reference: "order",
+        handoff: id,
+        ride: drawn.ride,
+        due: planned + drawn.spare,
+        bags,
+      })
+    }
+  }
+
+  Shift { runs, handoffs, orders }
+}
+
+test "following each piece of advice gives the forecast" (drawn: Drawn) {
+  made = forecast(drawn.shift())
+  for each in made.comparisons {
+    is_wait = each.verdict.choice is :wait
+    expect (if is_wait { each.if_wait } else { each.if_leave }).deliveries
+      == made.timetable.deliveries
+    expect is_wait == (made.timetable.pickups[each.handoff] == some(each.run))
+    expect each.if_wait.pickups[each.handoff] == some(each.run)
+    expect each.if_leave.pickups[each.handoff] != some(each.run)
+  }
+}
+
+test "no bag misses its run, or is stranded, without advice about it" (drawn: Drawn) {
+  shift = drawn.shift()
+  made = forecast(shift)
+  for at, pickup in made.timetable.pickups {
+    asked = made.comparisons.filter(each => each.handoff == at).map(each => each.run)
+    if pickup != some(shift.handoffs[at].run) { expect asked.has(shift.handoffs[at].run) }
+    if pickup is none { expect asked.has(shift.runs.size - 1) }
+  }
+}
+
+test "the advice spoils no bag that would be in time if nobody waited" (drawn: Drawn) {
+  shift = drawn.shift()
+  unadvised = overdue(shift, without_more_waits(shift, []).deliveries)
+  expect overdue(shift, forecast(shift).timetable.deliveries).all(bag => unadvised.has(bag))
+}
+
+test "the forecast agrees with a slow model" (drawn: Drawn) {
+  shift = drawn.shift()
+  (made, starts) = (forecast(shift), model_starts(shift, []))
+  expect List.filled_by(starts.size, i => shift.runs[i].start + made.timetable.delays[i]) == starts
+  expect made.timetable.deliveries == model_deliveries(shift, starts)
+}
+
+// ## The model
+// It tries a run's start at every minute and remembers nothing, following README.md's words. It
+// calls none of the program's functions.
+
+fn model_time(run: Run, started: Minute, planned: Minute) -> Minute {
+  reported =
+    run.reports.filter(report => report.from <= planned).map(report => planned + report.minutes)
+  max(started + planned - run.start, reported.max() else planned)
+}
+
+fn model_starts(shift: Shift, starts: List<Minute>) -> List<Minute> {
+  at = starts.size
+  run = shift.runs.get(at) else return starts
+  var ready = model_time(run, run.start, run.start)
+  if at > 0 {
+    ready = max(ready, model_time(shift.runs[at - 1], starts[at - 1], shift.runs[at - 1].end))
+  }
+
+  var best = model_starts(shift, starts + [ready])
+  for minute in ready + 1..=run.start + 15 {
+    is_last_before = not shift.runs[at + 1..].any(later => later.start < minute)
+    is_asked = shift.handoffs.any(handoff => {
+      handoff.planned + handoff.delay == minute
+        and (handoff.run == at or (handoff.run < at and is_last_before))
+    })
+
+    if not is_asked { continue }
+    waited = model_starts(shift, starts + [minute])
+    if model_waits(shift, model_deliveries(shift, waited), model_deliveries(shift, best)) {
+      best = waited
+    }
+  }
+
+  best
+}
+
+fn model_deliveries(shift: Shift, starts: [Minute]) -> List<Minute?> {
+  var times = List<Minute?>.filled(shift.orders.size, none)
+  for at, run in reverse shift.runs {
+    for i, order in shift.orders {
+      handoff = shift.handoffs[order.handoff]
+      if at >= handoff.run and starts[at] >= handoff.planned + handoff.delay {
+        times[i] = model_time(run, starts[at], min(run.start + order.ride, run.end))
+      }
+    }
+  }
+
+  times
+}
+
+const far_off = 1_000_000
+
+// Each bag is named by its order's position and its own.
+fn overdue(shift: Shift, times: [Minute?]) -> List<(Int, Int)> {
+  var found = List<(Int, Int)>()
+  for i, order in shift.orders {
+    for j, bag in order.bags {
+      if bag.chilled_until is some(limit) and (times[i] else far_off) > limit { found.push((i, j)) }
+    }
+  }
+
+  found
+}
+
+fn model_cost(shift: Shift, times: [Minute?]) -> (Int, Int, Int, Int) {
+  var late = 0
+  for i, order in shift.orders {
+    if (times[i] else far_off) > order.due { late += 1 }
+  }
+
+  (
+    overdue(shift, times).size,
+    times.count(time => time is none),
+    late,
+    times.sum(time => time else far_off),
+  )
+}
+
+fn model_waits(shift: Shift, waited: [Minute?], left: [Minute?]) -> Bool {
+  overdue(shift, waited).all(bag => overdue(shift, left).has(bag))
+    and model_cost(shift, waited) <= model_cost(shift, left)
 }
