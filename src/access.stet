@@ -5,7 +5,7 @@ import json { Json }
 import keys
 import sql { Row }
 import server/auth
-import server/http { MaybeStaff, SignedIn, Staff }
+import server/http { MaybeStaff, Staff }
 import server/tables
 
 // ## Callers
@@ -16,6 +16,11 @@ pub Role is Json
 pub Role is Row
 
 pub type Dispatcher = Staff<Text>
+
+// A dispatcher or a courier.
+pub type User = MaybeStaff<Text>
+
+fn account_id(user: User) -> Int { user.caller.id.to_int() else panic("sign_in gives a number") }
 
 // The first migration adds this account, which is a dispatcher.
 const admin_id: Str = "1"
@@ -49,4 +54,20 @@ Accounts is tables.OfMember {
 
 pub fn accounts(dispatcher: Dispatcher) -> sql.Writable<Accounts, sql.Everyone> {
   Accounts.whole().for_staff(dispatcher)
+}
+
+pub type Plans {}
+Plans is tables.Shared { name = "plan" }
+
+pub fn plans(_: Dispatcher) -> sql.Writable<Plans, sql.Everyone> { Plans.rows() }
+
+pub type Runs {}
+Runs is tables.Shared { name = "run" }
+
+pub fn runs(_: Dispatcher) -> sql.Writable<Runs, sql.Everyone> { Runs.rows() }
+
+// Dispatchers see every run, and a courier only their own.
+pub fn visible_runs(user: User) -> sql.Rows<Runs> {
+  if user.staff is not none { return Runs.rows().read_only() }
+  Runs.rows().where("courier_id = {account_id(user)}").read_only()
 }

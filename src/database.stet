@@ -23,5 +23,21 @@ pub Migrations is db.Schema {
         insert into account (name, role) values ('admin', 'dispatcher')
         """,
     ),
+    db.step(
+      "create_plan_and_run",
+      """
+        create table plan (id bigserial primary key, name text not null);
+        create table run (
+          id bigserial primary key,
+          plan_id bigint not null references plan,
+          courier_id bigint not null references account,
+          starts_at timestamptz not null,
+          ends_at timestamptz not null check (ends_at > starts_at),
+          constraint one_run_at_a_time exclude using gist (
+            int8range(courier_id, courier_id, '[]') with &&, tstzrange(starts_at, ends_at) with &&));
+        create index run_by_plan on run (plan_id, courier_id);
+        create index run_by_courier on run (courier_id, ends_at)
+        """,
+    ),
   ]
 }

@@ -25,9 +25,11 @@ pub type Waits = List<Size?>
 
 // Only `Shift.timetable` makes one, so its claims hold for each that's shown.
 pub type Timetable {
-  pub readonly delays: List<Delay>,        // How late each run starts.
-  pub readonly pickups: List<Size?>,       // Which run takes each handoff's bags, or none if they're stranded.
-  pub readonly deliveries: List<Minute?>,  // When each order is delivered, or none if it's stranded.
+  pub readonly delays: List<Delay>,  // How late each run starts.
+  // Which run takes each handoff's bags, or none if they're stranded.
+  pub readonly pickups: List<Size?>,
+  // When each order is delivered, or none if it's stranded.
+  pub readonly deliveries: List<Minute?>,
 }
 
 // Whether the run at this position takes a handoff's bags, if no earlier one has.
