@@ -71,3 +71,17 @@ pub fn visible_runs(user: User) -> sql.Rows<Runs> {
   if user.staff is not none { return Runs.rows().read_only() }
   Runs.rows().where("courier_id = {account_id(user)}").read_only()
 }
+
+pub type Reports {}
+Reports is tables.Shared { name = "report" }
+
+pub fn reports(user: User) -> sql.Writable<Reports, sql.Everyone> {
+  Reports.rows().restrict_to("run_id in (select run.id from {visible_runs(user)})")
+}
+
+// ## For forecasts
+// A scooter's forecast depends on vans' rows too. package.stet lets only schedules.stet call these.
+
+pub fn all_runs() -> sql.Rows<Runs> { Runs.rows().read_only() }
+
+pub fn all_reports() -> sql.Rows<Reports> { Reports.rows().read_only() }

@@ -39,5 +39,15 @@ pub Migrations is db.Schema {
         create index run_by_courier on run (courier_id, ends_at)
         """,
     ),
+    db.step(
+      "create_report",
+      """
+        create table report (
+          run_id bigint not null references run on delete cascade,
+          from_at timestamptz not null,
+          minutes bigint not null check (minutes between 0 and 360),
+          primary key (run_id, from_at))
+        """,
+    ),
   ]
 }

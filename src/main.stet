@@ -12,11 +12,15 @@ import server/http
 import ./access { Role }
 import ./accounts
 import ./database
+import ./forecasts
+import ./reports
 import ./plans
 
 fn add_routes(edit router: http.Router<Text>) {
   accounts.add_routes(edit router)
   plans.add_routes(edit router)
+  reports.add_routes(edit router)
+  forecasts.add_routes(edit router)
   router.health("/healthz", () => true)
 }
 

@@ -115,3 +115,71 @@ test "of clashing runs that are entered at once, one is saved" {
     expect statuses.sorted() == [201, 409, 409, 409]
   })
 }
+
+// ## Delays
+
+fn report(courier: Person, run: Int, minutes: Int, from: Str? = none) -> Reply {
+  var body = json.object().int("minutes", minutes)
+  if from is some(clock) { body = body.text("from", at(clock)) }
+  courier.client.post("/runs/{run}/delays", body.finish())
+}
+
+fn forecast(plan: Int, courier: Person) -> Reply {
+  courier.client.get("/plans/{plan}/couriers/{courier.id}/forecast")
+}
+
+// The delay at the start and the end of each run.
+fn delays(plan: Int, courier: Person) -> List<(Int, Int)> {
+  reply = forecast(plan, courier)
+  List.filled_by(
+    reply.int_at("runs.size"),
+    i => (reply.int_at("runs.{i}.start.delay_minutes"), reply.int_at("runs.{i}.end.delay_minutes")),
+  )
+}
+
+test "a delay is pushed through later runs, and a new report replaces it" {
+  with_server(() => {
+    (plan, van) = (add_plan(), add_person("Van", "van"))
+    _ = add_run(plan, van, "12:00", "13:00")
+    first = add_run(plan, van, "09:00", "10:00")
+    _ = add_run(plan, van, "10:10", "11:00")
+    for _ in 0..2 { expect report(van, first, 25).status() == 204 }
+    expect delays(plan, van) == [(25, 25), (15, 15), (0, 0)]
+    expect forecast(plan, van).text_at("runs.1.end.expected") == at("11:15")
+
+    expect report(van, first, 40, "09:30").status() == 204
+    expect delays(plan, van) == [(25, 40), (30, 30), (0, 0)]
+    expect refusal(report(van, first, 39, "09:31")) == "409 already_later"
+    expect report(van, first, 0).status() == 204
+    expect delays(plan, van) == [(0, 0), (0, 0), (0, 0)]
+  })
+}
+
+test "a report has to be in whole minutes, in range, and on the courier's own run" {
+  with_server(() => {
+    (plan, van, ayse) = (add_plan(), add_person("Van", "van"), add_person("Ayşe", "scooter"))
+    run = add_run(plan, van, "09:00", "10:00")
+    for minutes in ["-1", "361", "2.5"] {
+      expect van.client.post("/runs/{run}/delays", `{"minutes":` + minutes + "}").status() == 400
+    }
+
+    for from in ["08:59", "10:01"] {
+      expect refusal(report(van, run, 5, from)) == "400 outside_run"
+    }
+
+    expect report(ayse, run, 5).status() == 404
+    expect ayse.client.get("/plans/{plan}/couriers/{van.id}/forecast").status() == 404
+    expect delays(plan, van) == [(0, 0)]
+    expect admin().post("/runs/{run}/delays", `{"minutes":360}`).status() == 204
+    expect delays(plan, van) == [(360, 360)]
+  })
+}
+
+test "of reports that are sent at once, one stands" {
+  with_server(() => {
+    (plan, van) = (add_plan(), add_person("Van", "van"))
+    run = add_run(plan, van, "09:00", "10:00")
+    expect tasks.map_index(3, i => report(van, run, 10 + i).status()) == [204, 204, 204]
+    expect [(10, 10), (11, 11), (12, 12)].has(delays(plan, van)[0])
+  })
+}
