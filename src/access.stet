@@ -79,6 +79,21 @@ pub fn reports(user: User) -> sql.Writable<Reports, sql.Everyone> {
   Reports.rows().restrict_to("run_id in (select run.id from {visible_runs(user)})")
 }
 
+pub type Handoffs {}
+Handoffs is tables.Shared { name = "handoff" }
+
+pub fn handoffs(_: Dispatcher) -> sql.Writable<Handoffs, sql.Everyone> { Handoffs.rows() }
+
+pub type Orders {}
+Orders is tables.Shared { name = "grocery_order" }
+
+pub fn orders(_: Dispatcher) -> sql.Writable<Orders, sql.Everyone> { Orders.rows() }
+
+pub type Bags {}
+Bags is tables.Shared { name = "bag" }
+
+pub fn bags(_: Dispatcher) -> sql.Writable<Bags, sql.Everyone> { Bags.rows() }
+
 // ## For forecasts
 // A scooter's forecast depends on vans' rows too. package.stet lets only schedules.stet call these.
 

@@ -49,5 +49,33 @@ pub Migrations is db.Schema {
           primary key (run_id, from_at))
         """,
     ),
+    db.step(
+      "create_handoff",
+      """
+        create table handoff (
+          id bigserial primary key,
+          van_run_id bigint not null references run,
+          scooter_run_id bigint not null references run,
+          place text not null,
+          arrives_at timestamptz not null);
+        create index handoff_by_van_run on handoff (van_run_id);
+        create index handoff_by_scooter_run on handoff (scooter_run_id);
+        create table grocery_order (
+          plan_id bigint not null references plan,
+          reference text not null,
+          handoff_id bigint not null references handoff on delete cascade,
+          planned_at timestamptz not null,
+          due_at timestamptz not null,
+          primary key (plan_id, reference));
+        create index order_by_handoff on grocery_order (handoff_id);
+        create table bag (
+          plan_id bigint not null,
+          reference text not null,
+          label text not null,
+          chilled_until timestamptz,
+          primary key (plan_id, reference, label),
+          foreign key (plan_id, reference) references grocery_order on delete cascade)
+        """,
+    ),
   ]
 }

@@ -12,6 +12,7 @@ import server/http
 import ./access { Role }
 import ./accounts
 import ./database
+import ./handoffs
 import ./forecasts
 import ./reports
 import ./plans
@@ -21,6 +22,7 @@ fn add_routes(edit router: http.Router<Text>) {
   plans.add_routes(edit router)
   reports.add_routes(edit router)
   forecasts.add_routes(edit router)
+  handoffs.add_routes(edit router)
   router.health("/healthz", () => true)
 }
 

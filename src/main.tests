@@ -183,3 +183,86 @@ test "of reports that are sent at once, one stands" {
     expect [(10, 10), (11, 11), (12, 12)].has(delays(plan, van)[0])
   })
 }
+
+// ## Handoffs
+
+// An order with a dry bag, and a chilled one if it has a limit.
+fn order(reference: Str, planned: Str, due: Str, chilled_until: Str? = none) -> Text {
+  var bags = `{"label":"dry"}`
+  if chilled_until is some(clock) {
+    bags += `,{"label":"milk","chilled_until":"` + at(clock) + `"}`
+  }
+
+  times = "\"planned_at\":\"{at(planned)}\",\"due_at\":\"{at(due)}\""
+  "\{\"reference\":\"{reference}\",{times},\"bags\":[{bags}]}"
+}
+
+fn post_handoff(plan: Int, van_run: Int, scooter_run: Int, arrives: Str, orders: [Text]) -> Reply {
+  body = json.object()
+    .int("van_run_id", van_run)
+    .int("scooter_run_id", scooter_run)
+    .text("place", "Moda")
+    .text("arrives_at", at(arrives))
+    .put("orders", json.parse("[{orders.join(",")}]").root().tree())
+
+  admin().post("/plans/{plan}/handoffs", body.finish())
+}
+
+// A van's run from 09:00 to 11:00, and a scooter's runs of 50 minutes at 10:00 and 11:00.
+data Morning { plan: Int, van: Person, van_run: Int, scooter: Person, scooter_runs: List<Int> }
+
+fn add_morning() -> Morning {
+  (plan, van, scooter) = (add_plan(), add_person("Van", "van"), add_person("Ayşe", "scooter"))
+  van_run = add_run(plan, van, "09:00", "11:00")
+  scooter_runs: List<Int> = [
+    add_run(plan, scooter, "10:00", "10:50"),
+    add_run(plan, scooter, "11:00", "11:50"),
+  ]
+  Morning { plan, van, van_run, scooter, scooter_runs }
+}
+
+fn Morning.hand_off(self, run: Int, arrives: Str, orders: [Text]) -> Reply {
+  post_handoff(@plan, @van_run, @scooter_runs[run], arrives, orders)
+}
+
+test "a handoff goes from a van to a scooter of its plan, and works if nobody is late" {
+  with_server(() => {
+    (morning, a) = (add_morning(), order("A", "10:20", "10:30"))
+    (plan, van_run, run) = (morning.plan, morning.van_run, morning.scooter_runs[0])
+    expect refusal(post_handoff(plan, run, run, "10:00", [a])) == "400 wrong_run"
+    expect refusal(post_handoff(plan, van_run, van_run, "09:00", [a])) == "400 wrong_run"
+    expect refusal(post_handoff(add_plan(), van_run, run, "10:00", [a])) == "400 wrong_run"
+    expect refusal(morning.hand_off(0, "08:59", [a])) == "400 outside_run"
+    expect refusal(morning.hand_off(0, "10:01", [a])) == "400 arrives_too_late"
+    expect refusal(morning.hand_off(0, "10:00", [order("A", "10:51", "11:00")]))
+      == "400 outside_run"
+    expect refusal(morning.hand_off(0, "10:00", [])) == "400 no_bags"
+    expect refusal(morning.hand_off(0, "10:00", [a, a])) == "400 repeated_name"
+    expect morning.hand_off(0, "10:00", [a]).status() == 201
+  })
+}
+
+test "an order is in one handoff, even if it's entered twice at once, until that's removed" {
+  with_server(() => {
+    (morning, a) = (add_morning(), order("A", "10:20", "10:30", "10:40"))
+    replies = tasks.map_index(2, _ => morning.hand_off(0, "10:00", [a]))
+    expect replies.map(reply => reply.status()).sorted() == [201, 409]
+    expect refusal(morning.hand_off(0, "10:00", [a])) == "409 order_taken"
+    expect refusal(admin().delete("/runs/{morning.van_run}")) == "409 has_handoffs"
+
+    id = replies.filter(reply => reply.status() == 201)[0].int_at("id")
+    expect morning.scooter.client.delete("/handoffs/{id}").status() == 403
+    expect admin().delete("/handoffs/{id}").status() == 204
+    expect morning.hand_off(0, "10:00", [a]).status() == 201
+  })
+}
+
+// This runs many times, and loses a different reply inside `simulate` each time.
+test "a retry with the same key adds one plan, even if a reply is lost" {
+  with_server(() => {
+    client = admin().with_header("idempotency-key", "k")
+    _ = simulate(only: [:lost_reply], () => client.post("/plans", `{"name":"Monday"}`))
+    expect client.post("/plans", `{"name":"Monday"}`).status() == 201
+    expect admin().get("/plans").int_at("items.size") == 1
+  })
+}

@@ -50,6 +50,10 @@ pub data PlannedRun is Json, Row {
   ends_at: Time,
 }
 
+pub fn PlannedRun.includes(self, time: Time) -> Bool {
+  @starts_at.minute <= time.minute <= @ends_at.minute
+}
+
 data NewRun is Json { courier_id: Int, starts_at: Time, ends_at: Time }
 
 fn add_run(dispatcher: Dispatcher, edit tx: Tx, plan_id: Int, new: NewRun) -> Created<Added> {
@@ -115,5 +119,12 @@ fn list_runs(user: User, filter: RunFilter, paging: Paging) -> Page<PlannedRun> 
 }
 
 fn remove_run(dispatcher: Dispatcher, edit tx: Tx, id: Int) {
+  used = tx.one<Int>(
+    "select id from {access.handoffs(dispatcher)} where van_run_id = {id} or scooter_run_id = {id} limit 1"
+  )
+  if used is some(handoff) {
+    fail error.conflict("remove its handoff {handoff} first", code: "has_handoffs")
+  }
+
   tx.must_change("delete from {access.runs(dispatcher)} where id = {id}")
 }

@@ -26,7 +26,7 @@ fn report_delay(user: User, edit tx: Tx, id: Int, new: NewReport) {
   run = error.found(tx.find<PlannedRun>(access.visible_runs(user), id))
   from = new.from else run.starts_at
   error.check(
-    run.starts_at.minute <= from.minute <= run.ends_at.minute,
+    run.includes(from),
     "from has to be within the run's planned times",
     code: "outside_run",
   )
