@@ -100,3 +100,9 @@ pub fn bags(_: Dispatcher) -> sql.Writable<Bags, sql.Everyone> { Bags.rows() }
 pub fn all_runs() -> sql.Rows<Runs> { Runs.rows().read_only() }
 
 pub fn all_reports() -> sql.Rows<Reports> { Reports.rows().read_only() }
+
+pub fn all_handoffs() -> sql.Rows<Handoffs> { Handoffs.rows().read_only() }
+
+pub fn all_orders() -> sql.Rows<Orders> { Orders.rows().read_only() }
+
+pub fn all_bags() -> sql.Rows<Bags> { Bags.rows().read_only() }

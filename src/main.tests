@@ -266,3 +266,33 @@ test "a retry with the same key adds one plan, even if a reply is lost" {
     expect admin().get("/plans").int_at("items.size") == 1
   })
 }
+
+// ## Forecasts with handoffs
+
+test "a van's delay reaches its later handoffs, and the scooter's later runs" {
+  with_server(() => {
+    morning = add_morning()
+    (plan, van, scooter) = (morning.plan, morning.van, morning.scooter)
+    next_van_run = add_run(plan, van, "11:05", "12:00")
+    last_run = add_run(plan, scooter, "12:00", "12:50")
+    _ = morning.hand_off(0, "09:20", [order("early", "10:10", "10:50")])
+    _ = morning.hand_off(0, "09:55", [order("A", "10:20", "10:50", "10:45")])
+    _ = post_handoff(plan, next_van_run, last_run, "11:45", [order("B", "12:10", "12:12")])
+    expect delays(plan, scooter) == [(0, 0), (0, 0), (0, 0)]
+
+    expect report(van, morning.van_run, 25, "09:30").status() == 204
+    drops = forecast(plan, van)
+    expect [0, 1, 2].map(i => drops.int_at("drop_offs.{i}.arrival.delay_minutes")) == [0, 25, 20]
+    expect drops.int_at("pickups.size") == 0
+
+    expect delays(plan, scooter) == [(20, 20), (10, 10), (5, 5)]
+    reply = forecast(plan, scooter)
+    expect reply.text_at("pickups.1.arrival.expected") == at("10:20")
+    expect reply.text_at("pickups.1.taken.at") == at("10:20")
+    expect reply.int_at("pickups.1.taken.run_id") == morning.scooter_runs[0]
+    expect reply.text_at("pickups.1.orders.0.expected_at") == at("10:40")
+    expect reply.int_at("late_orders.size") == 1 and reply.int_at("overdue_bags.size") == 0
+    expect reply.text_at("late_orders.0.reference") == "B"
+    expect reply.int_at("late_orders.0.minutes_late") == 3
+  })
+}

@@ -2,14 +2,119 @@
 import sql { Row }
 import server/db { Tx }
 import ./access
+import ./handoffs { BagRow, OrderRow }
 import ./plans { PlannedRun }
-import ./runs { Delay, Report, Run }
+import ./runs { Delay, Report, Run, start_delays }
+import ./shifts { Bag, Handoff, Order, Shift }
 import ./times { Time }
+
+pub data HandoffRow is Row {
+  id: Int,
+  van_id: Int,
+  van_run_id: Int,
+  scooter_id: Int,
+  scooter_run_id: Int,
+  place: Text,
+  arrives_at: Time,
+}
+
+// A handoff, and how late its van will be there.
+pub data Stop { row: HandoffRow, delay: Delay }
+
+// One courier's part of a plan. A van's stops are its drop-offs, and its shift has only runs. A
+// scooter's are its pickups, in the same order as its shift's handoffs.
+pub data Schedule { courier_id: Int, shift: Shift, drop_offs: List<Stop>, pickups: List<Stop> }
+
+// Each of the couriers has to have a run in the plan.
+pub fn load(edit tx: Tx, plan_id: Int, courier_ids: [Int]) -> List<Schedule> {
+  rows = tx.all<HandoffRow>("""
+    select handoff.*, van.courier_id as van_id, scooter.courier_id as scooter_id
+    from {access.all_handoffs()}
+    join (select * from {access.all_runs()}) van on van.id = van_run_id
+    join (select * from {access.all_runs()}) scooter on scooter.id = scooter_run_id
+    where van.plan_id = {plan_id} and scooter.plan_id = {plan_id}
+      and (van.courier_id = any({courier_ids}) or scooter.courier_id = any({courier_ids}))
+    order by arrives_at, handoff.id
+    """)
+
+  by_courier = runs_of(edit tx, plan_id, courier_ids + rows.map(row => row.van_id))
+  van_runs = unheld_runs(by_courier)
+  stops = rows.map(row => {
+    (run, start_delay) = van_runs.get(row.van_run_id) else panic("each van's runs were read")
+    Stop { row, delay: run.delay_at(start_delay, row.arrives_at.minute) }
+  })
+
+  received = rows.filter(row => courier_ids.has(row.scooter_id)).map(row => row.id)
+  cargo = cargo_of(edit tx, plan_id, received)
+  courier_ids.map(courier_id => {
+    theirs = by_courier.get(courier_id) else panic("each courier has a run")
+    pickups = stops.filter(stop => stop.row.scooter_id == courier_id)
+    drop_offs = stops.filter(stop => stop.row.van_id == courier_id)
+    Schedule { courier_id, shift: shift_of(theirs, pickups, cargo), drop_offs, pickups }
+  })
+}
+
+// Each run by its id, and how late it starts if its courier waits for nobody, as a van does.
+fn unheld_runs(by_courier: Map<Int, List<Run>>) -> Map<Int, (Run, Delay)> {
+  var found = Map<Int, (Run, Delay)>()
+  for _, theirs in by_courier {
+    delays = start_delays(theirs, List<Delay>.filled(theirs.size, 0))
+    for at, run in theirs { found[run.id] = (run, delays[at]) }
+  }
+
+  found
+}
+
+fn shift_of(theirs: [Run], pickups: [Stop], cargo: Cargo) -> Shift {
+  var fed = List<Handoff>(), orders = List<Order>()
+  for handoff, stop in pickups {
+    run = theirs.find_where(each => each.id == stop.row.scooter_run_id)
+      else panic("it's this scooter's")
+    fed.push(Handoff {
+      id: stop.row.id,
+      run,
+      planned: stop.row.arrives_at.minute,
+      delay: stop.delay,
+    })
+
+    for row in cargo.orders.get(stop.row.id) else panic("a handoff has an order") {
+      bags = cargo.bags.get(row.reference) else panic("an order has a bag")
+      ride = row.planned_at.minute - theirs[run].start
+      orders.push(Order { reference: row.reference, handoff, ride, due: row.due_at.minute, bags })
+    }
+  }
+
+  Shift { runs: theirs, handoffs: fed, orders }
+}
+
+// Orders by their handoff's id, and bags by their order's reference.
+data Cargo { orders: Map<Int, List<OrderRow>> = Map(), bags: Map<Text, List<Bag>> = Map() }
+
+fn cargo_of(edit tx: Tx, plan_id: Int, handoff_ids: [Int]) -> Cargo {
+  var cargo = Cargo {}
+  orders = access.all_orders().where("handoff_id = any({handoff_ids})")
+  for row in tx.all<OrderRow>("select * from {orders} order by planned_at, reference") {
+    cargo.orders.get_or_insert(row.handoff_id, []).push(row)
+  }
+
+  bags = tx.all<BagRow>("""
+    select * from {access.all_bags()}
+    where plan_id = {plan_id} and reference in (select grocery_order.reference from {orders})
+    order by label
+    """)
+
+  for row in bags {
+    bag = Bag { label: row.label, chilled_until: row.chilled_until?.minute }
+    cargo.bags.get_or_insert(row.reference, []).push(bag)
+  }
+
+  cargo
+}
 
 data ReportRow is Row { run_id: Int, from_at: Time, minutes: Delay }
 
 // Each courier's runs in a plan, in order. A courier who has none is left out.
-pub fn runs_of(edit tx: Tx, plan_id: Int, courier_ids: [Int]) -> Map<Int, List<Run>> {
+fn runs_of(edit tx: Tx, plan_id: Int, courier_ids: [Int]) -> Map<Int, List<Run>> {
   theirs = access.all_runs().where("plan_id = {plan_id} and courier_id = any({courier_ids})")
   var reports = Map<Int, List<Report>>(), found = Map<Int, List<Run>>()
   for row in tx.all<ReportRow>(
