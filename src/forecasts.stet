@@ -5,12 +5,14 @@ import json
 import server/db
 import server/http
 import server/verbs { Verbs }
-import ./access { User }
+import ./access { Dispatcher, User }
+import ./plans { Plan }
 import ./schedules
 import ./views
 
 pub fn add_routes(edit router: http.Router<Text>) {
   router.read("GET /plans/:plan_id/couriers/:courier_id/forecast", show_forecast)
+  router.read("GET /plans/:plan_id/advice", list_advice)
 }
 
 fn show_forecast(
@@ -26,4 +28,28 @@ fn show_forecast(
   })
 
   http.json(200, request.compute(() => json.encode(views.forecast_view(loaded[0]))))
+}
+
+// These keep one page of advice to a bounded amount of work.
+const max_couriers = 50
+const max_lines = 5_000
+
+type CourierCount = Int where 1 <= it <= max_couriers
+
+// A page covers up to `limit` couriers, whose ids are above `after`.
+data AdviceQuery is http.Query { after: Int = 0, limit: CourierCount = max_couriers }
+
+fn list_advice(
+  dispatcher: Dispatcher,
+  request: http.Request,
+  plan_id: Int,
+  query: AdviceQuery,
+) -> http.Response {
+  (loaded, has_more) = db.snapshot(tx => {
+    _ = error.found(tx.find<Plan>(access.plans(dispatcher), plan_id))
+    ids = schedules.fed_by_late_vans(edit tx, plan_id, query.after, query.limit + 1)
+    (schedules.load(edit tx, plan_id, ids.first_items(query.limit)), ids.size > query.limit)
+  })
+
+  http.json(200, request.compute(() => json.encode(views.advice_page(loaded, has_more, max_lines))))
 }

@@ -296,3 +296,85 @@ test "a van's delay reaches its later handoffs, and the scooter's later runs" {
     expect reply.int_at("late_orders.0.minutes_late") == 3
   })
 }
+
+// ## Advice
+
+fn advice(plan: Int, query: Str = "") -> Reply { admin().get("/plans/{plan}/advice{query}") }
+
+// One field of each item in a list, with spaces between.
+fn column(reply: Reply, list: Str, field: Str) -> Text {
+  List.filled_by(reply.int_at("{list}.size"), i => reply.text_at("{list}.{i}.{field}")).join(" ")
+}
+
+test "a courier is told to wait, until waiting would spoil a bag that they already have" {
+  with_server(() => {
+    morning = add_morning()
+    (plan, van, run) = (morning.plan, morning.van, morning.van_run)
+    _ = morning.hand_off(0, "09:20", [order("held", "10:10", "10:20", "10:25")])
+    id = morning.hand_off(0, "09:55", [
+      order("A", "10:20", "10:50", "11:00"),
+      order("B", "10:30", "11:00"),
+    ]).int_at("id")
+    _ = report(van, run, 5, "09:30")
+    expect advice(plan).body == `{"items":[],"next":null}`
+
+    _ = report(van, run, 20, "09:30")
+    reply = advice(plan)
+    expect column(reply, "items", "choice") == "wait" and reply.int_at("items.0.handoff_id") == id
+    expect reply.text_at("items.0.reason") == "fewer_overdue_bags"
+    expect reply.text_at("items.0.ready_at") == at("10:00")
+    expect reply.text_at("items.0.wait.starts_at") == at("10:15")
+    expect column(reply, "items.0.wait.late_orders", "reference") == "held"
+    expect column(reply, "items.0.wait.overdue_bags", "order") == ""
+    expect reply.text_at("items.0.leave.starts_at") == at("10:00")
+    expect reply.int_at("items.0.leave.taken.run_id") == morning.scooter_runs[1]
+    expect column(reply, "items.0.leave.late_orders", "reference") == "A B"
+    expect column(reply, "items.0.leave.overdue_bags", "order") == "A"
+
+    _ = report(van, run, 21, "09:30")
+    own = forecast(plan, morning.scooter)
+    expect own.json_at("advice") == advice(plan).json_at("items")
+    expect column(own, "advice", "choice") == "leave"
+    expect own.text_at("advice.0.reason") == "waiting_breaks_chilled_limit"
+    expect column(own, "advice.0.wait.overdue_bags", "expected_at") == at("10:26")
+    expect own.text_at("pickups.1.taken.at") == at("11:00")
+    expect column(own, "overdue_bags", "order") == "A"
+  })
+}
+
+test "leaving on the last run strands the bags, and earlier runs' orders aren't listed again" {
+  with_server(() => {
+    morning = add_morning()
+    _ = morning.hand_off(0, "09:20", [order("late anyway", "10:10", "10:05")])
+    _ = morning.hand_off(1, "10:55", [order("A", "11:20", "12:00", "12:00")])
+    _ = report(morning.van, morning.van_run, 10)
+    reply = advice(morning.plan)
+    expect column(reply, "items", "choice") == "wait"
+    expect reply.json_at("items.0.leave.taken") == "null"
+    expect column(reply, "items.0.leave.late_orders", "reference") == "A"
+    expect reply.json_at("items.0.leave.overdue_bags.0.expected_at") == "null"
+    expect column(forecast(morning.plan, morning.scooter), "late_orders", "reference")
+      == "late anyway"
+  })
+}
+
+test "advice covers each courier of a late van's later runs, a page at a time" {
+  with_server(() => {
+    (plan, van) = (add_plan(), add_person("Van", "van"))
+    (first, second) = (add_run(plan, van, "08:00", "09:00"), add_run(plan, van, "09:00", "10:00"))
+    scooters = ["Ayşe", "Burak", "Can"].map(name => add_person(name, "scooter"))
+    for scooter in scooters {
+      run = add_run(plan, scooter, "10:00", "10:50")
+      _ = post_handoff(plan, second, run, "09:55", [order("{scooter.id}", "10:10", "10:30")])
+    }
+
+    _ = report(van, first, 10)
+    page = advice(plan, "?limit=2")
+    expect column(page, "items", "courier_id") == "{scooters[0].id} {scooters[1].id}"
+    rest = advice(plan, "?limit=2&after={page.int_at("next")}")
+    expect column(rest, "items", "courier_id") == "{scooters[2].id}"
+      and rest.json_at("next") == "null"
+    expect advice(plan + 1).status() == 404
+      and van.client.get("/plans/{plan}/advice").status() == 403
+  })
+}

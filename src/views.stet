@@ -1,7 +1,7 @@
 // A forecast as it's sent. In all of these, a time that's null means that no run takes the bags.
 import json { Json }
-import ./advice
-import ./choices { is_late, is_overdue }
+import ./advice { Comparison }
+import ./choices { Choice, Reason, is_late, is_overdue }
 import ./runs { Delay, Minute, Run }
 import ./schedules { Schedule, Stop }
 import ./shifts { Shift, Timetable }
@@ -89,9 +89,15 @@ pub LateOrder is Json { writes_null = true }
 pub data OverdueBag { order: Text, label: Text, chilled_until: Time, expected_at: Time? }
 pub OverdueBag is Json { writes_null = true }
 
-fn harm(shift: Shift, timetable: Timetable) -> (List<LateOrder>, List<OverdueBag>) {
+// Leaves out the orders that go with a run before `first_run`.
+fn harm(
+  shift: Shift,
+  timetable: Timetable,
+  first_run: Size = 0,
+) -> (List<LateOrder>, List<OverdueBag>) {
   var late_orders = List<LateOrder>(), overdue_bags = List<OverdueBag>()
   for at, order in shift.orders {
+    if timetable.pickups[order.handoff] is some(run) and run < first_run { continue }
     delivery = timetable.deliveries[at]
     expected_at = delivery.map(time)
     if is_late(order, delivery) {
@@ -119,9 +125,86 @@ fn harm(shift: Shift, timetable: Timetable) -> (List<LateOrder>, List<OverdueBag
   (late_orders, overdue_bags)
 }
 
+// ## Advice
+
+// What follows from a choice, for this run and the courier's later ones.
+pub data Outcome {
+  starts_at: Time,
+  taken: Departure?,
+  late_orders: List<LateOrder>,
+  overdue_bags: List<OverdueBag>,
+}
+
+pub Outcome is Json { writes_null = true }
+
+fn outcome(shift: Shift, comparison: Comparison, timetable: Timetable) -> Outcome {
+  (late_orders, overdue_bags) = harm(shift, timetable, comparison.run)
+  Outcome {
+    starts_at: departure(shift, timetable, comparison.run).at,
+    taken: timetable.pickups[comparison.handoff].map(run => departure(shift, timetable, run)),
+    late_orders,
+    overdue_bags,
+  }
+}
+
+pub data Advice is Json {
+  courier_id: Int,
+  run_id: Int,
+  handoff_id: Int,
+  place: Text,
+  ready_at: Time,
+  bags_arrive_at: Time,
+  choice: Choice,
+  reason: Reason,
+  wait: Outcome,
+  leave: Outcome,
+}
+
+fn advice_view(schedule: Schedule, comparison: Comparison) -> Advice {
+  shift = schedule.shift
+  Advice {
+    courier_id: schedule.courier_id,
+    run_id: shift.runs[comparison.run].id,
+    handoff_id: shift.handoffs[comparison.handoff].id,
+    place: schedule.pickups[comparison.handoff].row.place,
+    ready_at: time(comparison.ready_at),
+    bags_arrive_at: time(shift.handoffs[comparison.handoff].arrival()),
+    choice: comparison.verdict.choice,
+    reason: comparison.verdict.reason,
+    wait: outcome(shift, comparison, comparison.if_wait),
+    leave: outcome(shift, comparison, comparison.if_leave),
+  }
+}
+
+// `next` is the `after` for the following page.
+pub data AdvicePage { items: List<Advice>, next: Int? }
+pub AdvicePage is Json { writes_null = true }
+
+// A page has all of a courier's advice or none. It ends early, at the courier who brings it to
+// `max_lines` choices, orders and bags. `has_more` says whether other couriers follow these.
+pub fn advice_page(loaded: [Schedule], has_more: Bool, max_lines: Int) -> AdvicePage {
+  var items = List<Advice>(), lines = 0
+  for at, schedule in loaded {
+    for comparison in advice.forecast(schedule.shift).comparisons {
+      item = advice_view(schedule, comparison)
+      lines += item.wait.lines() + item.leave.lines()
+      items.push(item)
+    }
+
+    is_cut_here = if at + 1 == loaded.size { has_more } else { lines >= max_lines }
+    if is_cut_here { return AdvicePage { items, next: schedule.courier_id } }
+  }
+
+  AdvicePage { items, next: none }
+}
+
+fn Outcome.lines(self) -> Int { 1 + @late_orders.size + @overdue_bags.size }
+
 // ## A courier's forecast
 
+// All but `advice` is what happens if the courier follows that.
 pub data ForecastView is Json {
+  advice: List<Advice>,
   runs: List<RunView>,
   drop_offs: List<DropOff>,
   pickups: List<Pickup>,
@@ -131,9 +214,11 @@ pub data ForecastView is Json {
 
 pub fn forecast_view(schedule: Schedule) -> ForecastView {
   shift = schedule.shift
-  timetable = advice.forecast(shift).timetable
+  forecast = advice.forecast(shift)
+  timetable = forecast.timetable
   (late_orders, overdue_bags) = harm(shift, timetable)
   ForecastView {
+    advice: forecast.comparisons.map(comparison => advice_view(schedule, comparison)),
     runs: List.filled_by(shift.runs.size, at => run_view(shift.runs[at], timetable.delays[at])),
     drop_offs: schedule.drop_offs.map(drop_off),
     pickups: List.filled_by(shift.handoffs.size, at => pickup(schedule, timetable, at)),
