@@ -84,6 +84,11 @@ Handoffs is tables.Shared { name = "handoff" }
 
 pub fn handoffs(_: Dispatcher) -> sql.Writable<Handoffs, sql.Everyone> { Handoffs.rows() }
 
+// A scooter reaches the handoffs that feed their own runs.
+pub fn pickups(user: User) -> sql.Writable<Handoffs, sql.Everyone> {
+  Handoffs.rows().restrict_to("scooter_run_id in (select run.id from {visible_runs(user)})")
+}
+
 pub type Orders {}
 Orders is tables.Shared { name = "grocery_order" }
 

@@ -77,5 +77,12 @@ pub Migrations is db.Schema {
           foreign key (plan_id, reference) references grocery_order on delete cascade)
         """,
     ),
+    db.step(
+      "add_left_behind",
+      """
+        -- The planned start of the last run that went without this handoff's bags.
+        alter table handoff add column left_by_start timestamptz
+        """,
+    ),
   ]
 }

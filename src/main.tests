@@ -378,3 +378,44 @@ test "advice covers each courier of a late van's later runs, a page at a time" {
       and van.client.get("/plans/{plan}/advice").status() == 403
   })
 }
+
+// ## Bags that were left
+
+fn leave(courier: Person, handoff: Int, run: Int) -> Reply {
+  courier.client.put("/handoffs/{handoff}/left-behind", json.object().int("run_id", run).finish())
+}
+
+test "bags that a run has left stay off it, even if the van makes up its time" {
+  with_server(() => {
+    morning = add_morning()
+    (plan, scooter, run_ids) = (morning.plan, morning.scooter, morning.scooter_runs)
+    id = morning.hand_off(0, "09:55", [order("A", "10:20", "10:50")]).int_at("id")
+    _ = report(morning.van, morning.van_run, 70)
+    expect leave(scooter, id, run_ids[0]).status() == 204
+    expect column(advice(plan), "items", "run_id") == "{run_ids[1]}"
+
+    _ = report(morning.van, morning.van_run, 0)
+    expect forecast(plan, scooter).text_at("pickups.0.orders.0.expected_at") == at("11:20")
+    expect leave(scooter, id, run_ids[1]).status() == 204
+    expect forecast(plan, scooter).json_at("pickups.0.taken") == "null"
+    expect column(forecast(plan, scooter), "late_orders", "reference") == "A"
+
+    expect scooter.client.delete("/handoffs/{id}/left-behind").status() == 204
+    expect forecast(plan, scooter).text_at("pickups.0.orders.0.expected_at") == at("10:20")
+  })
+}
+
+test "only a handoff's own scooter can leave its bags, on a run that could have taken them" {
+  with_server(() => {
+    (morning, burak) = (add_morning(), add_person("Burak", "scooter"))
+    other_run = add_run(morning.plan, burak, "12:00", "13:00")
+    id = morning.hand_off(1, "10:55", [order("A", "11:20", "11:50")]).int_at("id")
+    for stranger in [burak, morning.van] {
+      expect leave(stranger, id, morning.scooter_runs[1]).status() == 404
+      expect stranger.client.delete("/handoffs/{id}/left-behind").status() == 404
+    }
+
+    expect refusal(leave(morning.scooter, id, morning.scooter_runs[0])) == "400 wrong_run"
+    expect refusal(leave(Person { id: 1, client: admin() }, id, other_run)) == "400 wrong_run"
+  })
+}

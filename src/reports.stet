@@ -1,4 +1,4 @@
-// Couriers report delays, or a dispatcher does for them.
+// Couriers report delays and bags that they've left, or a dispatcher does for them.
 import error
 import json { Json }
 import server/db { Tx }
@@ -11,6 +11,8 @@ import ./times { Time }
 
 pub fn add_routes(edit router: http.Router<Text>) {
   router.change("POST /runs/:id/delays", report_delay)
+  router.change("PUT /handoffs/:id/left-behind", report_left_behind)
+  router.change("DELETE /handoffs/:id/left-behind", withdraw_left_behind)
 }
 
 // How many parts of one run can each have their own delay.
@@ -51,4 +53,32 @@ fn report_delay(user: User, edit tx: Tx, id: Int, new: NewReport) {
   tx.execute(
     "insert into {reports} (run_id, from_at, minutes) values ({id}, {from}, {new.minutes})"
   )
+}
+
+data LeftBehind is Json { run_id: Int }
+
+// Advice is worked out afresh from the latest reports. Without this, better news of the van could
+// put the bags back on a run that has already gone.
+fn report_left_behind(user: User, edit tx: Tx, id: Int, left: LeftBehind) {
+  (pickups, visible) = (access.pickups(user), access.visible_runs(user))
+  planned = error.found(
+    tx.one<PlannedRun>(
+      "select run.* from {pickups} join {visible} on run.id = scooter_run_id where handoff.id = {id}"
+    )
+  )
+  run = tx.one<PlannedRun>("""
+    select * from {visible}
+    where id = {left.run_id} and plan_id = {planned.plan_id} and courier_id = {planned.courier_id}
+      and starts_at >= {planned.starts_at}
+    """)
+    else fail error.bad_request(
+      "run_id has to be the handoff's scooter run, or a later one of that courier in its plan",
+      code: "wrong_run",
+    )
+
+  tx.must_change("update {pickups} set left_by_start = {run.starts_at} where id = {id}")
+}
+
+fn withdraw_left_behind(user: User, edit tx: Tx, id: Int) {
+  tx.must_change("update {access.pickups(user)} set left_by_start = null where id = {id}")
 }

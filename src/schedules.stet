@@ -16,6 +16,7 @@ pub data HandoffRow is Row {
   scooter_run_id: Int,
   place: Text,
   arrives_at: Time,
+  left_by_start: Time?,
 }
 
 // A handoff, and how late its van will be there.
@@ -83,8 +84,14 @@ fn unheld_runs(by_courier: Map<Int, List<Run>>) -> Map<Int, (Run, Delay)> {
 fn shift_of(theirs: [Run], pickups: [Stop], cargo: Cargo) -> Shift {
   var fed = List<Handoff>(), orders = List<Order>()
   for handoff, stop in pickups {
-    run = theirs.find_where(each => each.id == stop.row.scooter_run_id)
+    own = theirs.find_where(each => each.id == stop.row.scooter_run_id)
       else panic("it's this scooter's")
+    run = if stop.row.left_by_start is some(left) {
+      theirs.count(each => each.start <= left.minute)
+    } else {
+      own
+    }
+
     fed.push(Handoff {
       id: stop.row.id,
       run,
@@ -94,7 +101,7 @@ fn shift_of(theirs: [Run], pickups: [Stop], cargo: Cargo) -> Shift {
 
     for row in cargo.orders.get(stop.row.id) else panic("a handoff has an order") {
       bags = cargo.bags.get(row.reference) else panic("an order has a bag")
-      ride = row.planned_at.minute - theirs[run].start
+      ride = row.planned_at.minute - theirs[own].start
       orders.push(Order { reference: row.reference, handoff, ride, due: row.due_at.minute, bags })
     }
   }

@@ -1,7 +1,8 @@
 // A scooter's runs with the handoffs that feed them, and what happens for a given choice of waits.
 import ./runs { Delay, Minute, Run, are_in_order, are_reports_within, start_delays }
 
-// A van drops bags, which the run at position `run` of the shift is meant to take.
+// A van drops bags, which the run at position `run` of the shift is meant to take. If every run
+// has gone without them, that's one past the last.
 pub data Handoff { id: Int, run: Size, planned: Minute, delay: Delay }
 
 pub fn Handoff.arrival(self) -> Minute { @planned + @delay }
@@ -16,7 +17,8 @@ pub data Order { reference: Text, handoff: Size, ride: Size, due: Minute, bags: 
 pub data Shift { runs: List<Run>, handoffs: List<Handoff>, orders: List<Order> }
   where are_in_order(@runs)
     and (every handoff in @handoffs {
-      handoff.run < @runs.size and handoff.planned <= @runs[handoff.run].start
+      handoff.run == @runs.size
+        or (handoff.run < @runs.size and handoff.planned <= @runs[handoff.run].start)
     })
     and (every order in @orders { order.handoff < @handoffs.size })
 

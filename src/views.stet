@@ -52,6 +52,7 @@ pub data Pickup {
   planned_run_id: Int,
   place: Text,
   arrival: Timing,
+  is_left_behind: Bool,
   taken: Departure?,
   orders: List<Delivery>,
 }
@@ -76,6 +77,7 @@ fn pickup(schedule: Schedule, timetable: Timetable, handoff: Size) -> Pickup {
     planned_run_id: stop.row.scooter_run_id,
     place: stop.row.place,
     arrival: timing(stop.row.arrives_at.minute, stop.delay),
+    is_left_behind: stop.row.left_by_start is not none,
     taken: timetable.pickups[handoff].map(run => departure(schedule.shift, timetable, run)),
     orders,
   }
