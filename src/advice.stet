@@ -77,6 +77,7 @@ fn threatened(shift: Shift, run: Size, ready_at: Minute) -> List<Size> {
 type Search { endings: Map<(Size, Delay), Waits> = Map() }
 
 // Adds the advised waits to those that are `settled` for the first runs.
+// allow(may-not-terminate): each level settles one more run, and a shift has a few dozen at most.
 fn Search.complete(edit self, shift: Shift, settled: [Size?]) -> Waits {
   run = settled.size
   if run == shift.runs.size { return copy settled }
