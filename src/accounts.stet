@@ -2,20 +2,24 @@
 import json { Json }
 import sql { Row }
 import server/auth
-import server/db { Tx }
+import server/db { Page, Tx }
 import server/http { Created }
+import server/owned
 import server/row
 import server/verbs { Verbs }
 import ./access { Dispatcher, Role }
 
 pub fn add_routes(edit router: http.Router<Text>) {
   router.change("POST /accounts", add_account)
+  router.read("GET /accounts", list_accounts)
 
   // A token is never stored, so a retry can't be sent the same one. It gets a new one.
   router.change("POST /accounts/:id/token", replace_token, key: :ignored)
 }
 
 pub type Name = Text where 1 <= it.char_count() <= 100
+
+pub type Paging = owned.Wanted<100>
 
 data NewAccount is Json { name: Name, role: Role }
 pub data Added is Json, Row { id: Int }
@@ -25,6 +29,12 @@ fn add_account(dispatcher: Dispatcher, edit tx: Tx, new: NewAccount) -> Created<
     insert into {access.accounts(dispatcher)} (name, role) values ({new.name}, {new.role})
     returning *
     """)))
+}
+
+data Account is Json, Row { id: Int, name: Text, role: Role }
+
+fn list_accounts(dispatcher: Dispatcher, paging: Paging) -> Page<Account> {
+  db.page<Account>(access.accounts(dispatcher), "id", paging.page())
 }
 
 // The account's last token stops working. `must_change` fails with 404 if no row matches.

@@ -43,6 +43,14 @@ test "only dispatchers hand out tokens, and a new token ends the last one" {
   })
 }
 
+test "dispatchers list the accounts, without their tokens" {
+  with_server(() => {
+    ayse = add_person("Ayşe", "scooter")
+    expect admin().get("/accounts").json_at("items.1") == `{"id":2,"name":"Ayşe","role":"scooter"}`
+    expect ayse.client.get("/accounts").status() == 403
+  })
+}
+
 // ## Plans and runs
 
 fn at(clock: Str) -> Text { "2027-03-01T{clock}:00+03:00" }

@@ -4,11 +4,10 @@ import json { Json }
 import sql { Row }
 import server/db { Page, Tx }
 import server/http { Created }
-import server/owned
 import server/row
 import server/verbs { Verbs }
 import ./access { Dispatcher, Role, User }
-import ./accounts { Added, Name }
+import ./accounts { Added, Name, Paging }
 import ./runs { max_delay }
 import ./times { Time }
 
@@ -22,8 +21,6 @@ pub fn add_routes(edit router: http.Router<Text>) {
 
 // For one courier in one plan.
 const max_runs = 40
-
-pub type Paging = owned.Wanted<100>
 
 pub data Plan is Json, Row { id: Int, name: Text }
 data NewPlan is Json { name: Name }
