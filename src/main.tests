@@ -1,7 +1,8 @@
 // These tests run the real server beside an empty database, on a simulated network and clock.
-import json
+import json { Json }
 import keys { FakeKeys }
 import tasks
+import server/access_test { Customer }
 import server/db { Schema }
 import server/scenarios { Reply, TestClient, anonymous, as_user }
 import server/test_db
@@ -194,24 +195,32 @@ test "of reports that are sent at once, one stands" {
 
 // ## Handoffs
 
+data SentBag { label: Text, chilled_until: Text? = none }
+data SentOrder is Json { reference: Text, planned_at: Text, due_at: Text, bags: List<SentBag> }
+
 // An order with a dry bag, and a chilled one if it has a limit.
-fn order(reference: Str, planned: Str, due: Str, chilled_until: Str? = none) -> Text {
-  var bags = `{"label":"dry"}`
+fn order(reference: Str, planned: Str, due: Str, chilled_until: Str? = none) -> SentOrder {
+  var bags: List<SentBag> = [SentBag { label: "dry" }]
   if chilled_until is some(clock) {
-    bags += `,{"label":"milk","chilled_until":"` + at(clock) + `"}`
+    bags.push(SentBag { label: "milk", chilled_until: at(clock) })
   }
 
-  times = "\"planned_at\":\"{at(planned)}\",\"due_at\":\"{at(due)}\""
-  "\{\"reference\":\"{reference}\",{times},\"bags\":[{bags}]}"
+  SentOrder { reference, planned_at: at(planned), due_at: at(due), bags }
 }
 
-fn post_handoff(plan: Int, van_run: Int, scooter_run: Int, arrives: Str, orders: [Text]) -> Reply {
+fn post_handoff(
+  plan: Int,
+  van_run: Int,
+  scooter_run: Int,
+  arrives: Str,
+  orders: [SentOrder],
+) -> Reply {
   body = json.object()
     .int("van_run_id", van_run)
     .int("scooter_run_id", scooter_run)
     .text("place", "Moda")
     .text("arrives_at", at(arrives))
-    .put("orders", json.parse("[{orders.join(",")}]").root().tree())
+    .put("orders", orders)
 
   admin().post("/plans/{plan}/handoffs", body.finish())
 }
@@ -229,7 +238,7 @@ fn add_morning() -> Morning {
   Morning { plan, van, van_run, scooter, scooter_runs }
 }
 
-fn Morning.hand_off(self, run: Int, arrives: Str, orders: [Text]) -> Reply {
+fn Morning.hand_off(self, run: Int, arrives: Str, orders: [SentOrder]) -> Reply {
   post_handoff(@plan, @van_run, @scooter_runs[run], arrives, orders)
 }
 
@@ -426,4 +435,35 @@ test "only a handoff's own scooter can leave its bags, on a run that could have 
     expect refusal(leave(morning.scooter, id, morning.scooter_runs[0])) == "400 wrong_run"
     expect refusal(leave(Person { id: 1, client: admin() }, id, other_run)) == "400 wrong_run"
   })
+}
+
+// ## Every route
+
+// A scooter with a van, a plan and a threatened handoff of their own.
+fn set_up_courier(name: Str) -> Customer {
+  (plan, van, scooter) =
+    (add_plan(), add_person("{name}'s van", "van"), add_person(name, "scooter"))
+  (van_run, run) = (add_run(plan, van, "09:00", "11:00"), add_run(plan, scooter, "10:00", "10:50"))
+  id = post_handoff(plan, van_run, run, "09:55", [
+    order("{name}'s order", "10:20", "10:30", "10:40"),
+  ]).int_at("id")
+  _ = report(van, van_run, 20, "09:30")
+  _ = report(scooter, run, 1)
+  _ = leave(scooter, id, run)
+  _ = scooter.client.delete("/handoffs/{id}/left-behind")
+  _ = forecast(plan, scooter)
+  Customer {
+    people: [scooter.client, van.client],
+    staff: [admin()],
+    staff_only: [
+      "/accounts/*", "/plans", "/plans/:plan_id/runs", "/plans/:plan_id/handoffs",
+      "/plans/:plan_id/advice", "/runs/:id", "/handoffs/:id",
+    ],
+  }
+}
+
+// This finds each route by itself, and fails if one courier can see or change another's data.
+test "each route keeps couriers apart, and only dispatchers change a plan" {
+  set_time_limit(5m)
+  access_test.run(with_server, set_up_courier)
 }
