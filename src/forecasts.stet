@@ -11,8 +11,11 @@ import ./schedules
 import ./views
 
 pub fn add_routes(edit router: http.Router<Text>) {
-  router.read("GET /plans/:plan_id/couriers/:courier_id/forecast", show_forecast)
-  router.read("GET /plans/:plan_id/advice", list_advice)
+  // At the quotas, these compute for longer than a request usually may.
+  router.with(http.Options { slow: :finish }, group => {
+    group.read("GET /plans/:plan_id/couriers/:courier_id/forecast", show_forecast)
+    group.read("GET /plans/:plan_id/advice", list_advice)
+  })
 }
 
 fn show_forecast(

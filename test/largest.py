@@ -1,0 +1,140 @@
+#!/usr/bin/env python3
+"""Runs the built program on scooters that are at every quota, with every handoff threatened.
+
+SCOOTERS says how many. 50 fills a page of advice.
+"""
+import datetime
+import http.client
+import json
+import os
+import random
+import subprocess
+import time
+
+RUNS, HANDOFFS, BAGS, REPORTS = 40, 60, 400, 20
+RUN_MINUTES = 20
+SCOOTERS = int(os.environ.get("SCOOTERS", 2))
+TOKEN = "the admin's token for tests"
+
+connection = http.client.HTTPConnection("127.0.0.1", int(os.environ["PORT"]), timeout=120)
+draw = random.Random(1)
+
+
+def call(method, path, body=None, status=200):
+    headers = {"authorization": f"Bearer {TOKEN}", "content-type": "application/json"}
+    began = time.monotonic()
+    connection.request(method, path, body and json.dumps(body), headers)
+    reply = connection.getresponse()
+    text = reply.read()
+    assert reply.status == status, (method, path, reply.status, text[:300])
+    if method == "GET":
+        print(f"{path}: {len(text):,} bytes in {time.monotonic() - began:.2f} s")
+    return json.loads(text) if text else None
+
+
+def add(path, body):
+    return call("POST", path, body, 201)["id"]
+
+
+def refusal(path, body):
+    return call("POST", path, body, 409)["code"]
+
+
+def at(minute):
+    return (datetime.datetime(2027, 3, 1, 6) + datetime.timedelta(minutes=minute)).isoformat() + "+03:00"
+
+
+def longest(name):
+    return name.ljust(100, "🥛")
+
+
+def run_body(courier, start, end):
+    return {"courier_id": courier, "starts_at": at(start), "ends_at": at(end)}
+
+
+def add_late_van(plan):
+    van = add("/accounts", {"name": "van", "role": "van"})
+    run = add(f"/plans/{plan}/runs", run_body(van, 0, RUNS * RUN_MINUTES))
+    call("POST", f"/runs/{run}/delays", {"minutes": draw.randint(30, 120)}, 204)
+    return run
+
+
+def handoff_body(van_run, run, start, references, spare):
+    due = at(start + 10 + spare)
+    bags = [{"label": longest("bag"), "chilled_until": due}]
+    orders = [{"reference": longest(each), "planned_at": at(start + 10), "due_at": due, "bags": bags}
+              for each in references]
+    return {"van_run_id": van_run, "scooter_run_id": run, "place": longest("place"),
+            "arrives_at": at(start), "orders": orders}
+
+
+def add_full_scooter(plan, van_runs, spare):
+    """Its runs are back to back, so that no delay is absorbed. Each order has `spare` minutes."""
+    scooter = add("/accounts", {"name": "scooter", "role": "scooter"})
+    starts = [i * RUN_MINUTES for i in range(RUNS + 1)]
+    runs = [add(f"/plans/{plan}/runs", run_body(scooter, start, start + RUN_MINUTES)) for start in starts[:-1]]
+    assert refusal(f"/plans/{plan}/runs", run_body(scooter, starts[-1], starts[-1] + 1)) == "too_many_runs"
+
+    for run, start in zip(runs, starts):
+        for i in range(REPORTS):
+            call("POST", f"/runs/{run}/delays", {"minutes": 0, "from": at(start + i)}, 204)
+    one_more = {"minutes": 0, "from": at(REPORTS)}
+    assert refusal(f"/runs/{runs[0]}/delays", one_more) == "too_many_reports"
+
+    path = f"/plans/{plan}/handoffs"
+    too_many = [f"extra {n}" for n in range(BAGS + 1)]
+    assert refusal(path, handoff_body(van_runs[0], runs[0], 0, too_many, spare)) == "scooter_full"
+    for i, van_run in enumerate(van_runs):
+        position = RUNS - 1 - i % RUNS
+        references = [f"{scooter}-{n}" for n in range(i, BAGS, HANDOFFS)]
+        add(path, handoff_body(van_run, runs[position], starts[position], references, spare))
+    assert refusal(path, handoff_body(van_runs[0], runs[0], 0, ["extra"], spare)) == "scooter_full"
+    return scooter
+
+
+def check_forecast(forecast):
+    runs = forecast["runs"]
+    assert all(a["end"]["expected"] <= b["start"]["expected"] for a, b in zip(runs, runs[1:]))
+    assert all(run["end"]["delay_minutes"] <= 120 for run in runs)
+    assert sum(len(pickup["orders"]) for pickup in forecast["pickups"]) == BAGS
+    for pickup in forecast["pickups"]:
+        assert pickup["taken"] is None or pickup["taken"]["at"] >= pickup["arrival"]["expected"]
+    for advice in forecast["advice"]:
+        wait, leave = ({bag["order"] for bag in advice[side]["overdue_bags"]} for side in ("wait", "leave"))
+        assert advice["choice"] == "leave" or wait <= leave
+
+
+def check_plan(day, spare):
+    plan = add("/plans", {"name": day})
+    van_runs = [add_late_van(plan) for _ in range(HANDOFFS)]
+    scooters = [add_full_scooter(plan, van_runs, spare) for _ in range(SCOOTERS)]
+    forecast = call("GET", f"/plans/{plan}/couriers/{scooters[0]}/forecast")
+    check_forecast(forecast)
+
+    advised, after = [], 0
+    while after is not None:
+        page = call("GET", f"/plans/{plan}/advice?after={after}")
+        advised += [advice["courier_id"] for advice in page["items"]]
+        after = page["next"]
+    assert sorted(set(advised)) == scooters
+    assert advised.count(scooters[0]) == len(forecast["advice"])
+
+
+def wait_for(server):
+    for _ in range(600):
+        assert server.poll() is None, "the server stopped"
+        try:
+            return call("GET", "/plans")
+        except ConnectionError:
+            connection.close()
+            time.sleep(0.1)
+    raise TimeoutError("the server didn't start")
+
+
+with subprocess.Popen([os.environ["PROGRAM"]], env={**os.environ, "ADMIN_TOKEN": TOKEN}) as server:
+    try:
+        wait_for(server)
+        check_plan("every order is late, for the largest replies", spare=-1)
+        check_plan("few orders are late, for the most couriers on a page", spare=600)
+    finally:
+        server.terminate()
