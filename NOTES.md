@@ -19,3 +19,20 @@
 5. Every threatened handoff gets advice, with every late order and overdue chilled bag under each
    choice.
 6. Only dispatchers change the plan. A courier sees and reports on their own runs alone.
+
+## Other rules
+- A run never makes up time on its way. A report that's smaller than one for an earlier part of the
+  run is refused, until that one is corrected.
+- Bags that arrive in the minute that a run starts go with it. An order that's delivered at its
+  `due_at` isn't late, and a bag that's delivered at its `chilled_until` isn't overdue.
+- Left bags can be waited for once more, by the last run that's planned to start before they arrive.
+  So one handoff may have two pieces of advice.
+- A run that could wait for several vans considers them in order of arrival. Each longer wait has to
+  be chosen over the best of the shorter ones.
+- A plan has to work when nobody is late: a courier's runs can't overlap, and bags have to be planned
+  to arrive by the start of their scooter's run. But an order may be planned past its promise or its
+  chilled limit, and is then shown as late or overdue.
+- An order's reference is unique in its plan, and all of its bags go through one handoff.
+- A run can't be removed while it has handoffs. To change a run or a handoff, remove it and add it
+  again.
+- The service never looks at the clock, so advice stays listed after its time has passed.
