@@ -30,6 +30,12 @@ pub fn forecast(shift: Shift) -> Forecast {
     }
   }
 
+  // Each verdict is the rule's own, for the two timetables that are shown with it.
+  claim every comparison in result.comparisons {
+    comparison.verdict
+      == choose(shift.orders, comparison.if_wait.deliveries, comparison.if_leave.deliveries)
+  }
+
   var search = Search {}, comparisons = List<Comparison>()
   advised = search.complete(shift, [])
   timetable = shift.timetable(advised)

@@ -39,6 +39,8 @@ pub fn Run.delay_at(self, start_delay: Delay, planned: Minute) -> Delay {
 
 // When a run that starts `start_delay` late gets to what was planned for `planned`.
 pub fn Run.time_at(self, start_delay: Delay, planned: Minute) -> Minute {
+  claim result - planned == @delay_at(start_delay, planned)
+
   planned + @delay_at(start_delay, planned)
 }
 

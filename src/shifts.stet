@@ -76,6 +76,23 @@ pub fn Shift.timetable(self, waits: Waits) -> Timetable {
       >= @runs[i - 1].time_at(result.delays[i - 1], @runs[i - 1].end)
   }
 
+  // A run that waits is still there when the bags arrive.
+  claim every i, wait in waits {
+    if wait is some(at) {
+      @runs[i].start + result.delays[i] >= @handoffs[at].planned + @handoffs[at].delay
+    }
+  }
+
+  // Only a report, the previous run or the awaited bags can hold a run back.
+  claim every i, run in @runs {
+    result.delays[i] == run.delay_at(0, run.start)
+      or (i > 0
+        and run.start + result.delays[i]
+          == @runs[i - 1].time_at(result.delays[i - 1], @runs[i - 1].end))
+      or (waits[i] is some(at)
+        and run.start + result.delays[i] == @handoffs[at].planned + @handoffs[at].delay)
+  }
+
   // A delay never grows by being passed on, whichever runs wait.
   claim every limit: Delay {
     if are_reports_within(@runs, limit) and every handoff in @handoffs { handoff.delay <= limit } {
