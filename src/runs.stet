@@ -18,6 +18,22 @@ pub fn are_in_order(runs: [Run]) -> Bool {
   every i in 1..runs.size { runs[i - 1].end <= runs[i].start }
 }
 
+// The longest delay that's reported for what was planned at this time.
+pub spec fn reported(reports: [Report], planned: Int) -> Int {
+  claim 0 <= result <= max_delay
+  claim every report in reports {
+    if report.from <= planned { result >= report.minutes }
+  }
+
+  claim result == 0 or any report in reports { report.from <= planned and result == report.minutes }
+
+  last = reports.last() else return 0
+  max(
+    reported(reports[..reports.size - 1], planned),
+    if last.from <= planned { last.minutes } else { 0 },
+  )
+}
+
 // The delay at a planned time in a run that starts `start_delay` late. A report gives the whole
 // delay, including any that was passed on, so delays are never added up.
 pub fn Run.delay_at(self, start_delay: Delay, planned: Minute) -> Delay {
@@ -28,6 +44,8 @@ pub fn Run.delay_at(self, start_delay: Delay, planned: Minute) -> Delay {
 
   claim result == start_delay
     or any report in @reports { report.from <= planned and result == report.minutes }
+
+  claim result == max(start_delay, reported(@reports, planned))
 
   var delay = start_delay
   for report in @reports {

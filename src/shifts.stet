@@ -1,5 +1,5 @@
 // A scooter's runs with the handoffs that feed them, and what happens for a given choice of waits.
-import ./runs { Delay, Minute, Run, are_in_order, are_reports_within, start_delays }
+import ./runs { Delay, Minute, Run, are_in_order, are_reports_within, reported, start_delays }
 
 // A van drops bags, which the run at position `run` of the shift is meant to take. If every run
 // has gone without them, that's one past the last.
@@ -39,6 +39,21 @@ spec fn can_take(shift: Shift, delays: [Delay], run: Int, handoff: Handoff) -> B
   run >= handoff.run and shift.runs[run].start + delays[run] >= handoff.planned + handoff.delay
 }
 
+// When a run would deliver an order if nothing were late.
+pub spec fn planned_delivery(order: Order, run: Run) -> Int {
+  if order.ride <= run.end - run.start { run.start + order.ride } else { run.end }
+}
+
+// When it does, having started `start_delay` late.
+pub spec fn delivered_by(order: Order, run: Run, start_delay: Int) -> Int {
+  claim run.start + start_delay
+    <= result
+    <= run.end + max(start_delay, reported(run.reports, run.end))
+
+  planned = planned_delivery(order, run)
+  planned + max(start_delay, reported(run.reports, planned))
+}
+
 pub fn Shift.timetable(self, waits: Waits) -> Timetable {
   require @allows(waits)
   claim result.delays.size == @runs.size and result.pickups.size == @handoffs.size
@@ -58,6 +73,23 @@ pub fn Shift.timetable(self, waits: Waits) -> Timetable {
       some(time) => result.pickups[order.handoff] is not none
         and time >= @handoffs[order.handoff].planned + @handoffs[order.handoff].delay
       none => result.pickups[order.handoff] is none
+    }
+  }
+
+  // A delivery is as late as its run's start, or as a report from partway through that run.
+  claim every i, order in @orders {
+    if result.pickups[order.handoff] is some(run) {
+      result.deliveries[i] is some(time)
+        and time == delivered_by(order, @runs[run], result.delays[run])
+    }
+  }
+
+  // It's made while that run is under way, so never while the courier is on another.
+  claim every i, order in @orders {
+    if result.pickups[order.handoff] is some(run) and result.deliveries[i] is some(time) {
+      @runs[run].start + result.delays[run]
+        <= time
+        <= @runs[run].end + max(result.delays[run], reported(@runs[run].reports, @runs[run].end))
     }
   }
 
@@ -100,6 +132,17 @@ pub fn Shift.timetable(self, waits: Waits) -> Timetable {
     }
   }
 
+  // Nor does it grow on the way to a delivery.
+  claim every limit: Delay {
+    if are_reports_within(@runs, limit) and every handoff in @handoffs { handoff.delay <= limit } {
+      every i, order in @orders {
+        if result.pickups[order.handoff] is some(run) and result.deliveries[i] is some(time) {
+          0 <= time - planned_delivery(order, @runs[run]) <= limit
+        }
+      }
+    }
+  }
+
   minutes = List.filled_by(@runs.size, run => @minutes_to_wait(run, waits[run]))
   delays = start_delays(@runs, minutes)
   pickups = @handoffs.map(handoff => @pickup(delays, handoff))
@@ -133,5 +176,7 @@ fn Shift.pickup(self, delays: [Delay], handoff: Handoff) -> Size? {
 
 // A run gets no longer for taking an order that was left, so it delivers that by its end.
 fn delivery(order: Order, run: Run, start_delay: Delay) -> Minute {
+  claim result == delivered_by(order, run, start_delay)
+
   run.time_at(start_delay, min(run.start + order.ride, run.end))
 }

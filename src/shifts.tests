@@ -42,3 +42,13 @@ test "a short run delivers by its end, and after the last run bags are stranded"
   expect delivered(shift_with_van(80)) == (some(2), some(85))
   expect delivered(shift_with_van(81)) == (none, none)
 }
+
+test "a report from partway through a run delays only the deliveries from then on" {
+  expect delivered(shift_with_van(0, [Report { from: 20, minutes: 7 }])) == (some(0), some(27))
+  expect delivered(shift_with_van(0, [Report { from: 21, minutes: 7 }])) == (some(0), some(20))
+}
+
+test "a delivery's delay is the longer of a wait and a report, and not their sum" {
+  shift = shift_with_van(15, [Report { from: 5, minutes: 7 }])
+  expect delivered(shift, [0, none, none]) == (some(0), some(30))
+}
