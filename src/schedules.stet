@@ -4,9 +4,10 @@ import server/db { Tx }
 import ./access
 import ./handoffs { BagRow, OrderRow }
 import ./plans { PlannedRun }
-import ./runs { Delay, Report, Run, start_delays }
+import ./runs { Delay, Report, Run }
 import ./shifts { Bag, Handoff, Order, Shift }
 import ./times { Time }
+import ./vans { Van, van_delay }
 
 pub data HandoffRow is Row {
   id: Int,
@@ -54,12 +55,7 @@ pub fn load(edit tx: Tx, plan_id: Int, courier_ids: [Int]) -> List<Schedule> {
     """)
 
   by_courier = runs_of(edit tx, plan_id, courier_ids + rows.map(row => row.van_id))
-  van_runs = unheld_runs(by_courier)
-  stops = rows.map(row => {
-    (run, start_delay) = van_runs.get(row.van_run_id) else panic("each van's runs were read")
-    Stop { row, delay: run.delay_at(start_delay, row.arrives_at.minute) }
-  })
-
+  stops = stops_of(by_courier, rows)
   received = rows.filter(row => courier_ids.has(row.scooter_id)).map(row => row.id)
   cargo = cargo_of(edit tx, plan_id, received)
   courier_ids.map(courier_id => {
@@ -70,15 +66,29 @@ pub fn load(edit tx: Tx, plan_id: Int, courier_ids: [Int]) -> List<Schedule> {
   })
 }
 
-// Each run by its id, and how late it starts if its courier waits for nobody, as a van does.
-fn unheld_runs(by_courier: Map<Int, List<Run>>) -> Map<Int, (Run, Delay)> {
-  var found = Map<Int, (Run, Delay)>()
-  for _, theirs in by_courier {
-    delays = start_delays(theirs, List<Delay>.filled(theirs.size, 0))
-    for at, run in theirs { found[run.id] = (run, delays[at]) }
+// Whether a stop is as late as its own van is, at its time in its own run.
+spec fn has_vans_delay(stop: Stop, by_courier: Map<Int, List<Run>>) -> Bool {
+  by_courier.get(stop.row.van_id) is some(theirs) and any at, run in theirs {
+    run.id == stop.row.van_run_id
+      and stop.delay == van_delay(theirs, at, stop.row.arrives_at.minute)
+  }
+}
+
+fn stops_of(by_courier: Map<Int, List<Run>>, rows: [HandoffRow]) -> List<Stop> {
+  claim result.size == rows.size
+  claim every i, stop in result { stop.row == rows[i] and has_vans_delay(stop, by_courier) }
+
+  var vans = Map<Int, Van>(), stops = List<Stop>()
+  for row in rows {
+    invariant every id, van in vans { by_courier.get(id) is some(theirs) and van.runs == theirs }
+
+    theirs = by_courier.get(row.van_id) else panic("each van's runs were read")
+    if not vans.has(row.van_id) { vans[row.van_id] = Van(theirs) }
+    run = theirs.find_where(each => each.id == row.van_run_id) else panic("it's this van's")
+    stops.push(Stop { row, delay: vans[row.van_id].delay_at(run, row.arrives_at.minute) })
   }
 
-  found
+  stops
 }
 
 fn shift_of(theirs: [Run], pickups: [Stop], cargo: Cargo) -> Shift {
