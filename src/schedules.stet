@@ -4,7 +4,7 @@ import server/db { Tx }
 import ./access
 import ./handoffs { BagRow, OrderRow }
 import ./plans { PlannedRun }
-import ./runs { Delay, Report, Run }
+import ./runs { Delay, Report, Run, are_in_order }
 import ./shifts { Bag, Handoff, Order, Shift }
 import ./times { Time }
 import ./vans { Van, van_delay }
@@ -44,7 +44,24 @@ pub fn fed_by_late_vans(edit tx: Tx, plan_id: Int, after: Int, count: Int) -> Li
 
 // Each of the couriers has to have a run in the plan.
 pub fn load(edit tx: Tx, plan_id: Int, courier_ids: [Int]) -> List<Schedule> {
-  rows = tx.all<HandoffRow>("""
+  schedules_of(read_rows(edit tx, plan_id, courier_ids), courier_ids)
+}
+
+// ## Reading the rows
+
+data ReportRow is Row { run_id: Int, from_at: Time, minutes: Delay }
+
+// What some couriers' forecasts depend on. The runs are in order, and include their vans'.
+data Rows {
+  runs: List<PlannedRun>,
+  reports: List<ReportRow>,
+  handoffs: List<HandoffRow>,
+  orders: List<OrderRow>,
+  bags: List<BagRow>,
+}
+
+fn read_rows(edit tx: Tx, plan_id: Int, courier_ids: [Int]) -> Rows {
+  stops = tx.all<HandoffRow>("""
     select handoff.*, van.courier_id as van_id, scooter.courier_id as scooter_id
     from {access.all_handoffs()}
     join (select * from {access.all_runs()}) van on van.id = van_run_id
@@ -54,17 +71,114 @@ pub fn load(edit tx: Tx, plan_id: Int, courier_ids: [Int]) -> List<Schedule> {
     order by arrives_at, handoff.id
     """)
 
-  by_courier = runs_of(edit tx, plan_id, courier_ids + rows.map(row => row.van_id))
-  stops = stops_of(by_courier, rows)
-  received = rows.filter(row => courier_ids.has(row.scooter_id)).map(row => row.id)
-  cargo = cargo_of(edit tx, plan_id, received)
+  with_vans = courier_ids + stops.map(row => row.van_id)
+  theirs = access.all_runs().where("plan_id = {plan_id} and courier_id = any({with_vans})")
+  received = stops.filter(row => courier_ids.has(row.scooter_id)).map(row => row.id)
+  orders = access.all_orders().where("handoff_id = any({received})")
+  Rows {
+    runs: tx.all<PlannedRun>("select * from {theirs} order by starts_at"),
+    reports: tx.all<ReportRow>(
+      "select * from {access.all_reports()} where run_id in (select run.id from {theirs})"
+    ),
+    handoffs: stops,
+    orders: tx.all<OrderRow>("select * from {orders} order by planned_at, reference"),
+    bags: tx.all<BagRow>("""
+      select * from {access.all_bags()}
+      where plan_id = {plan_id} and reference in (select grocery_order.reference from {orders})
+      order by label
+      """),
+  }
+}
+
+// ## From rows to schedules
+
+fn schedules_of(rows: Rows, courier_ids: [Int]) -> List<Schedule> {
+  claim result.size == courier_ids.size
+  claim every i, schedule in result {
+    schedule.courier_id == courier_ids[i]
+      and is_schedule_of(schedule, rows, runs_by_courier(rows.runs, rows.reports))
+  }
+
+  by_courier = runs_by_courier(rows.runs, rows.reports)
+  stops = stops_of(by_courier, rows.handoffs)
+  cargo = Cargo(rows.orders, rows.bags)
   courier_ids.map(courier_id => {
     theirs = by_courier.get(courier_id) else panic("each courier has a run")
     pickups = stops.filter(stop => stop.row.scooter_id == courier_id)
     drop_offs = stops.filter(stop => stop.row.van_id == courier_id)
+    proof rows_of_stops(stops, rows.handoffs, courier_id)
     Schedule { courier_id, shift: shift_of(theirs, pickups, cargo), drop_offs, pickups }
   })
 }
+
+// A schedule has all of its courier's runs, handoffs and orders, and each van's delay.
+spec fn is_schedule_of(schedule: Schedule, rows: Rows, by_courier: Map<Int, List<Run>>) -> Bool {
+  id = schedule.courier_id
+  by_courier.get(id) is some(theirs)
+    and schedule.shift.runs == theirs
+    and schedule.pickups.map(stop => stop.row) == rows.handoffs.filter(row => row.scooter_id == id)
+    and schedule.drop_offs.map(stop => stop.row) == rows.handoffs.filter(row => row.van_id == id)
+    and (every stop in schedule.pickups { has_vans_delay(stop, by_courier) })
+    and (every stop in schedule.drop_offs { has_vans_delay(stop, by_courier) })
+    and has_handoffs_of(schedule.shift, schedule.pickups)
+    and has_orders_of(schedule.shift, schedule.pickups, rows.orders, rows.bags)
+}
+
+// Picking a courier's stops picks their rows.
+proof fn rows_of_stops(stops: [Stop], rows: [HandoffRow], id: Int) {
+  require stops.size == rows.size, every i, stop in stops { stop.row == rows[i] }
+  claim stops.filter(stop => stop.row.scooter_id == id).map(stop => stop.row)
+    == rows.filter(row => row.scooter_id == id)
+  claim stops.filter(stop => stop.row.van_id == id).map(stop => stop.row)
+    == rows.filter(row => row.van_id == id)
+
+  if stops.size > 0 {
+    rows_of_stops(stops[..stops.size - 1], rows[..rows.size - 1], id)
+  }
+}
+
+// ### Runs
+
+spec fn is_run_of(run: Run, row: PlannedRun, reports: [ReportRow]) -> Bool {
+  own = reports.filter(report => report.run_id == row.id)
+  run.id == row.id
+    and run.start == row.starts_at.minute
+    and run.end == row.ends_at.minute
+    and run.reports.size == own.size
+    and every i, report in run.reports {
+      report.from == own[i].from_at.minute and report.minutes == own[i].minutes
+    }
+}
+
+spec fn are_runs_of(theirs: [Run], rows: [PlannedRun], reports: [ReportRow]) -> Bool {
+  theirs.size == rows.size and every i, run in theirs { is_run_of(run, rows[i], reports) }
+}
+
+// A courier who has no runs is left out.
+fn runs_by_courier(rows: [PlannedRun], reports: [ReportRow]) -> Map<Int, List<Run>> {
+  claim every id, theirs in result {
+    are_runs_of(theirs, rows.filter(row => row.courier_id == id), reports)
+  }
+
+  by_run = reports.group_by(report => report.run_id)
+  var found = Map<Int, List<Run>>()
+  for courier_id, theirs in rows.group_by(row => row.courier_id) {
+    found[courier_id] = theirs.map(row => run_of(row, by_run.get(row.id) else []))
+  }
+
+  found
+}
+
+fn run_of(row: PlannedRun, reports: [ReportRow]) -> Run {
+  Run {
+    id: row.id,
+    start: row.starts_at.minute,
+    end: row.ends_at.minute,
+    reports: reports.map(report => Report { from: report.from_at.minute, minutes: report.minutes }),
+  }
+}
+
+// ### Handoffs
 
 // Whether a stop is as late as its own van is, at its time in its own run.
 spec fn has_vans_delay(stop: Stop, by_courier: Map<Int, List<Run>>) -> Bool {
@@ -91,81 +205,135 @@ fn stops_of(by_courier: Map<Int, List<Run>>, rows: [HandoffRow]) -> List<Stop> {
   stops
 }
 
-fn shift_of(theirs: [Run], pickups: [Stop], cargo: Cargo) -> Shift {
-  var fed = List<Handoff>(), orders = List<Order>()
-  for handoff, stop in pickups {
-    own = theirs.find_where(each => each.id == stop.row.scooter_run_id)
-      else panic("it's this scooter's")
-    run = if stop.row.left_by_start is some(left) {
-      theirs.count(each => each.start <= left.minute)
-    } else {
-      own
+// A handoff is meant for its own run, or if it was left behind, for the first that hasn't gone.
+spec fn is_handoff_of(handoff: Handoff, stop: Stop, theirs: [Run]) -> Bool {
+  handoff.id == stop.row.id
+    and handoff.planned == stop.row.arrives_at.minute
+    and handoff.delay == stop.delay
+    and match stop.row.left_by_start {
+      some(left) => every at, run in theirs { (at < handoff.run) == (run.start <= left.minute) }
+      none => theirs.get(handoff.run) is some(run) and run.id == stop.row.scooter_run_id
     }
+}
 
-    fed.push(Handoff {
-      id: stop.row.id,
-      run,
-      planned: stop.row.arrives_at.minute,
-      delay: stop.delay,
-    })
+spec fn has_handoffs_of(shift: Shift, pickups: [Stop]) -> Bool {
+  shift.handoffs.size == pickups.size
+    and every i, handoff in shift.handoffs { is_handoff_of(handoff, pickups[i], shift.runs) }
+}
 
-    for row in cargo.orders.get(stop.row.id) else panic("a handoff has an order") {
-      bags = cargo.bags.get(row.reference) else panic("an order has a bag")
-      ride = row.planned_at.minute - theirs[own].start
-      orders.push(Order { reference: row.reference, handoff, ride, due: row.due_at.minute, bags })
-    }
+fn handoff_of(stop: Stop, theirs: [Run]) -> Handoff {
+  require are_in_order(theirs)
+  claim is_handoff_of(result, stop, theirs)
+
+  run = match stop.row.left_by_start {
+    some(left) => theirs.find_where(each => each.start > left.minute) else theirs.size
+    none => planned_run(stop, theirs)
   }
 
-  Shift { runs: theirs, handoffs: fed, orders }
+  Handoff { id: stop.row.id, run, planned: stop.row.arrives_at.minute, delay: stop.delay }
+}
+
+fn planned_run(stop: Stop, theirs: [Run]) -> Size {
+  theirs.find_where(each => each.id == stop.row.scooter_run_id) else panic("it's this scooter's")
+}
+
+fn shift_of(theirs: [Run], pickups: [Stop], cargo: Cargo) -> Shift {
+  claim result.runs == theirs and has_handoffs_of(result, pickups)
+  claim has_orders_of(result, pickups, cargo.order_rows, cargo.bag_rows)
+
+  var orders = List<Order>()
+  for handoff, stop in pickups {
+    invariant every order in orders { order.handoff < handoff }
+    invariant every at in 0..handoff {
+      are_orders_of(
+        orders.filter(order => order.handoff == at),
+        pickups[at],
+        theirs,
+        cargo.order_rows,
+        cargo.bag_rows,
+      )
+    }
+
+    orders.append(cargo.orders_at(handoff, stop, theirs))
+  }
+
+  Shift { runs: theirs, handoffs: pickups.map(stop => handoff_of(stop, theirs)), orders }
+}
+
+// ### Orders
+
+spec fn has_orders_of(shift: Shift, pickups: [Stop], rows: [OrderRow], bags: [BagRow]) -> Bool {
+  every at, stop in pickups {
+    are_orders_of(shift.orders.filter(order => order.handoff == at), stop, shift.runs, rows, bags)
+  }
+}
+
+// Whether these are a stop's orders, each once, with its promise, its planned time and its bags.
+spec fn are_orders_of(
+  orders: [Order],
+  stop: Stop,
+  theirs: [Run],
+  rows: [OrderRow],
+  bags: [BagRow],
+) -> Bool {
+  own = rows.filter(row => row.handoff_id == stop.row.id)
+  orders.size == own.size and every i, order in orders {
+    order.reference == own[i].reference
+      and order.due == own[i].due_at.minute
+      and are_bags_of(order.bags, own[i].reference, bags)
+      and any run in theirs {
+        run.id == stop.row.scooter_run_id and run.start + order.ride == own[i].planned_at.minute
+      }
+  }
+}
+
+spec fn are_bags_of(bags: [Bag], reference: Text, rows: [BagRow]) -> Bool {
+  own = rows.filter(row => row.reference == reference)
+  bags.size == own.size and every i, bag in bags {
+    bag.label == own[i].label and bag.chilled_until == own[i].chilled_until?.minute
+  }
 }
 
 // Orders by their handoff's id, and bags by their order's reference.
-data Cargo { orders: Map<Int, List<OrderRow>> = Map(), bags: Map<Text, List<Bag>> = Map() }
+type Cargo {
+  orders: Map<Int, List<OrderRow>>,
+  bags: Map<Text, List<BagRow>>,
+  order_rows: ProofOnly<List<OrderRow>>,
+  bag_rows: ProofOnly<List<BagRow>>,
+}
+  claim every id, own in @orders { own == @order_rows.filter(row => row.handoff_id == id) }
+  claim every reference, own in @bags { own == @bag_rows.filter(row => row.reference == reference) }
 
-fn cargo_of(edit tx: Tx, plan_id: Int, handoff_ids: [Int]) -> Cargo {
-  var cargo = Cargo {}
-  orders = access.all_orders().where("handoff_id = any({handoff_ids})")
-  for row in tx.all<OrderRow>("select * from {orders} order by planned_at, reference") {
-    cargo.orders.get_or_insert(row.handoff_id, []).push(row)
+fn Cargo.new(orders: [OrderRow], bags: [BagRow]) -> Cargo {
+  claim result.order_rows == orders and result.bag_rows == bags
+
+  Cargo {
+    orders: orders.group_by(row => row.handoff_id),
+    bags: bags.group_by(row => row.reference),
+    order_rows: proof_only(orders),
+    bag_rows: proof_only(bags),
   }
-
-  bags = tx.all<BagRow>("""
-    select * from {access.all_bags()}
-    where plan_id = {plan_id} and reference in (select grocery_order.reference from {orders})
-    order by label
-    """)
-
-  for row in bags {
-    bag = Bag { label: row.label, chilled_until: row.chilled_until?.minute }
-    cargo.bags.get_or_insert(row.reference, []).push(bag)
-  }
-
-  cargo
 }
 
-data ReportRow is Row { run_id: Int, from_at: Time, minutes: Delay }
+// The orders of a stop, which is at position `handoff` in its shift.
+fn Cargo.orders_at(self, handoff: Size, stop: Stop, theirs: [Run]) -> List<Order> {
+  claim every order in result { order.handoff == handoff }
+  claim are_orders_of(result, stop, theirs, @order_rows, @bag_rows)
 
-// Each courier's runs in a plan, in order. A courier who has none is left out.
-fn runs_of(edit tx: Tx, plan_id: Int, courier_ids: [Int]) -> Map<Int, List<Run>> {
-  theirs = access.all_runs().where("plan_id = {plan_id} and courier_id = any({courier_ids})")
-  var reports = Map<Int, List<Report>>(), found = Map<Int, List<Run>>()
-  for row in tx.all<ReportRow>(
-    "select * from {access.all_reports()} where run_id in (select run.id from {theirs})"
-  ) {
-    reports.get_or_insert(row.run_id, [])
-      .push(Report { from: row.from_at.minute, minutes: row.minutes })
-  }
+  start = theirs[planned_run(stop, theirs)].start
+  rows = @orders.get(stop.row.id) else panic("a handoff has an order")
+  rows.map(row => Order {
+    reference: row.reference,
+    handoff,
+    ride: row.planned_at.minute - start,
+    due: row.due_at.minute,
+    bags: @bags_of(row.reference),
+  })
+}
 
-  for row in tx.all<PlannedRun>("select * from {theirs} order by starts_at") {
-    run = Run {
-      id: row.id,
-      start: row.starts_at.minute,
-      end: row.ends_at.minute,
-      reports: reports.swap_remove(row.id) else [],
-    }
+fn Cargo.bags_of(self, reference: Text) -> List<Bag> {
+  claim are_bags_of(result, reference, @bag_rows)
 
-    found.get_or_insert(row.courier_id, []).push(run)
-  }
-
-  found
+  rows = @bags.get(reference) else panic("an order has a bag")
+  rows.map(row => Bag { label: row.label, chilled_until: row.chilled_until?.minute })
 }
