@@ -53,6 +53,10 @@ pub fn choose(orders: [Order], if_wait: [Minute?], if_leave: [Minute?]) -> Verdi
     result.choice is :wait
   }
 
+  // The first reason that tells the two apart settles it, and is the one that's given.
+  claim result.reason == deciding_reason(orders, if_wait, if_leave)
+  claim (result.choice is :wait) == prefers_waiting(orders, if_wait, if_leave)
+
   if waiting_breaks_limit(orders, if_wait, if_leave) {
     return Verdict { choice: :leave, reason: :waiting_breaks_chilled_limit }
   }
@@ -64,11 +68,13 @@ pub fn choose(orders: [Order], if_wait: [Minute?], if_leave: [Minute?]) -> Verdi
       overdue_bags <= 0 and stranded_orders <= 0 and late_orders <= 0 and minutes <= 0
     }
 
-    (waited, left) = (if_wait[i], if_leave[i])
-    for bag in order.bags {
-      overdue_bags += excess(is_overdue(bag, waited), is_overdue(bag, left))
-    }
+    invariant overdue_bags == extra_harm(:fewer_overdue_bags, orders, if_wait, if_leave, i)
+    invariant stranded_orders == extra_harm(:fewer_stranded_orders, orders, if_wait, if_leave, i)
+    invariant late_orders == extra_harm(:fewer_late_orders, orders, if_wait, if_leave, i)
+    invariant minutes == extra_harm(:earlier_deliveries, orders, if_wait, if_leave, i)
 
+    (waited, left) = (if_wait[i], if_leave[i])
+    overdue_bags += extra_overdue_bags(order.bags, waited, left)
     stranded_orders += excess(waited is none, left is none)
     late_orders += excess(is_late(order, waited), is_late(order, left))
     if waited is some(time) and left is some(other_time) { minutes += time - other_time }
@@ -79,6 +85,89 @@ pub fn choose(orders: [Order], if_wait: [Minute?], if_leave: [Minute?]) -> Verdi
     else by_excess(late_orders, :fewer_late_orders)
     else by_excess(minutes, :earlier_deliveries)
     else Verdict { choice: :wait, reason: :no_difference }
+}
+
+fn extra_overdue_bags(bags: [Bag], waited: Minute?, left: Minute?) -> Int {
+  claim result == overdue_count(bags, waited) - overdue_count(bags, left)
+  claim if is_no_later(waited, left) { result <= 0 }
+
+  var extra = 0
+  for at, bag in bags {
+    invariant extra == overdue_count(bags[..at], waited) - overdue_count(bags[..at], left)
+
+    extra += excess(is_overdue(bag, waited), is_overdue(bag, left))
+  }
+
+  extra
+}
+
+fn excess(if_wait: Bool, if_leave: Bool) -> Int { Int(if_wait) - Int(if_leave) }
+
+fn by_excess(amount: Int, reason: Reason) -> Verdict? {
+  if amount == 0 { return none }
+  Verdict { choice: if amount < 0 { :wait } else { :leave }, reason }
+}
+
+// ## The rule, as README.md gives it
+
+pub spec fn prefers_waiting(orders: [Order], if_wait: [Minute?], if_leave: [Minute?]) -> Bool {
+  reason = deciding_reason(orders, if_wait, if_leave)
+  reason is not :waiting_breaks_chilled_limit
+    and extra_harm(reason, orders, if_wait, if_leave, orders.size) <= 0
+}
+
+pub spec fn deciding_reason(orders: [Order], if_wait: [Minute?], if_leave: [Minute?]) -> Reason {
+  count = orders.size
+  if not keeps_limits(orders, if_wait, if_leave) {
+    :waiting_breaks_chilled_limit
+  } else if extra_harm(:fewer_overdue_bags, orders, if_wait, if_leave, count) != 0 {
+    :fewer_overdue_bags
+  } else if extra_harm(:fewer_stranded_orders, orders, if_wait, if_leave, count) != 0 {
+    :fewer_stranded_orders
+  } else if extra_harm(:fewer_late_orders, orders, if_wait, if_leave, count) != 0 {
+    :fewer_late_orders
+  } else if extra_harm(:earlier_deliveries, orders, if_wait, if_leave, count) != 0 {
+    :earlier_deliveries
+  } else {
+    :no_difference
+  }
+}
+
+// How much more harm waiting does than leaving to the first `count` orders, by a reason's measure.
+spec fn extra_harm(
+  reason: Reason,
+  orders: [Order],
+  if_wait: [Minute?],
+  if_leave: [Minute?],
+  count: Int,
+) -> Int {
+  if count <= 0 or count > orders.size or count > if_wait.size or count > if_leave.size { return 0 }
+  at = count - 1
+  extra_harm(reason, orders, if_wait, if_leave, at)
+    + extra_harm_to(reason, orders[at], if_wait[at], if_leave[at])
+}
+
+spec fn extra_harm_to(reason: Reason, order: Order, waited: Minute?, left: Minute?) -> Int {
+  match reason {
+    :fewer_overdue_bags => overdue_count(order.bags, waited) - overdue_count(order.bags, left)
+    :fewer_stranded_orders => Int(waited is none) - Int(left is none)
+    :fewer_late_orders => Int(misses(waited, order.due)) - Int(misses(left, order.due))
+    :earlier_deliveries => if waited is some(time) and left is some(other) {
+      time - other
+    } else {
+      0
+    }
+    :waiting_breaks_chilled_limit | :no_difference => 0
+  }
+}
+
+spec fn overdue_count(bags: [Bag], delivery: Minute?) -> Int {
+  bags.count(bag => bag.chilled_until is some(limit) and misses(delivery, limit))
+}
+
+// Whether a delivery is after a deadline, or never happens.
+pub spec fn misses(delivery: Minute?, deadline: Int) -> Bool {
+  not (delivery is some(time) and time <= deadline)
 }
 
 // Every chilled bag that leaving would deliver in time is still in time after waiting.
@@ -94,11 +183,4 @@ pub spec fn keeps_limits(orders: [Order], if_wait: [Minute?], if_leave: [Minute?
 
 spec fn is_no_later(delivery: Minute?, other: Minute?) -> Bool {
   other is none or (delivery is some(time) and other is some(other_time) and time <= other_time)
-}
-
-fn excess(if_wait: Bool, if_leave: Bool) -> Int { Int(if_wait) - Int(if_leave) }
-
-fn by_excess(amount: Int, reason: Reason) -> Verdict? {
-  if amount == 0 { return none }
-  Verdict { choice: if amount < 0 { :wait } else { :leave }, reason }
 }
