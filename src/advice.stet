@@ -3,9 +3,14 @@
 // What a choice costs depends on the choices after it. A later run that waits five minutes may save
 // bags that would otherwise look lost either way. So both sides of a comparison follow the advice
 // that later runs would then be given.
-import ./choices { Verdict, choose }
-import ./runs { Delay, Minute }
-import ./shifts { Shift, Timetable, Waits }
+part proofs/advice
+
+import ./choices { Verdict, choose, prefers_waiting }
+import ./runs { Delay, Minute, max_delay }
+import ./shifts {
+  Handoff, Shift, Timetable, Waits, are_starts_rising, can_take, delays_after, deliveries_under,
+  delivery_under, is_timetable_of, least_delay, next_delay, starts_keep_rising, taker, wait_for,
+}
 
 // The run at position `run` could start at `ready_at`, before the bags of `handoff` have arrived.
 pub data Comparison {
@@ -21,6 +26,10 @@ pub data Comparison {
 pub data Forecast { timetable: Timetable, comparisons: List<Comparison> }
 
 pub fn forecast(shift: Shift) -> Forecast {
+  // The search, for all that it skips and remembers, finds what trying every minute would.
+  claim result.timetable.delays == advised_delays(shift, [], max_delay)
+  claim is_timetable_of(shift, result.timetable)
+
   // Waiting is never advised if it alone breaks a chilled bag's limit.
   claim every comparison in result.comparisons {
     if comparison.verdict.choice is :wait {
@@ -48,7 +57,8 @@ pub fn forecast(shift: Shift) -> Forecast {
       // later ones takes these too.
       arrival = shift.handoffs[handoff].arrival()
       sooner = threats.filter(other => shift.handoffs[other].arrival() < arrival)
-      if_leave = shift.timetable(search.best_of(shift, settled, sooner))
+      spec longest = wait_for(shift, run, shift.handoffs[handoff]) - 1
+      if_leave = shift.timetable(search.best_of(shift, settled, sooner, proof_only(longest)))
       if_wait = if timetable.pickups[handoff] == some(run) {
         timetable
       } else {
@@ -67,8 +77,21 @@ pub fn forecast(shift: Shift) -> Forecast {
 // own, and any earlier run's whose bags come in its turn, which lasts until the next run's planned
 // start.
 fn threatened(shift: Shift, run: Size, ready_at: Minute) -> List<Size> {
+  require run < shift.runs.size
+  claim lists_threats(shift, run, ready_at - shift.runs[run].start, max_delay, result)
+
   var found = List<Size>()
   for at, handoff in shift.handoffs {
+    invariant every other in found {
+      other < at and is_threat(shift, run, ready_at - shift.runs[run].start, max_delay, other)
+    }
+
+    invariant every other in 0..at {
+      if is_threat(shift, run, ready_at - shift.runs[run].start, max_delay, other) {
+        found.has(other)
+      }
+    }
+
     is_in_turn = run + 1 == shift.runs.size or handoff.arrival() <= shift.runs[run + 1].start
     is_its_job = handoff.run == run or (handoff.run < run and is_in_turn)
     if is_its_job and handoff.arrival() > ready_at { found.push(at) }
@@ -80,29 +103,63 @@ fn threatened(shift: Shift, run: Size, ready_at: Minute) -> List<Size> {
 // The advice for the runs from some position on depends only on how late the one before started,
 // since that fixes both when the courier is free and which bags are still to be taken. Remembering
 // it keeps the search from doubling with every run.
-type Search { endings: Map<(Size, Delay), Waits> = Map() }
+type Search { found: Map<(Size, Delay), Waits> = Map() }
 
 // Adds the advised waits to those that are `settled` for the first runs.
 // allow(may-not-terminate): each level settles one more run, and a shift has a few dozen at most.
 fn Search.complete(edit self, shift: Shift, settled: [Size?]) -> Waits {
+  proved require settled.size <= shift.runs.size and is_memory_right(shift, @found)
+  claim is_memory_right(shift, @found)
+  claim is_advised(shift, settled, max_delay, result)
+
   run = settled.size
   if run == shift.runs.size { return copy settled }
   delays = without_more_waits(shift, settled).delays
   key = (run, if run == 0 { 0 } else { delays[run - 1] })
-  if @endings.get(key) is some(ending) { return settled + ending }
-  best = @best_of(shift, settled, threatened(shift, run, shift.runs[run].start + delays[run]))
-  @endings[key] = copy best[run..]
+  if @found.get(key) is some(waits) {
+    proof memory_applies(shift, settled, waits)
+    return settled + waits[run..]
+  }
+
+  threats = threatened(shift, run, shift.runs[run].start + delays[run])
+  best = @best_of(shift, settled, threats, proof_only(max_delay))
+  prove best[..run] == settled
+  @found[key] = copy best
   best
 }
 
-// Like `complete`, if the next run may only wait for these handoffs. Each longer wait has to be
-// chosen over the best of the shorter ones.
-fn Search.best_of(edit self, shift: Shift, settled: [Size?], handoffs: [Size]) -> Waits {
+// Like `complete`, if the next run may only wait for these handoffs, which are those that come
+// within `longest` minutes. Each longer wait has to be chosen over the best of the shorter ones.
+fn Search.best_of(
+  edit self,
+  shift: Shift,
+  settled: [Size?],
+  handoffs: [Size],
+  longest: ProofOnly<Int>,
+) -> Waits {
+  proved require settled.size < shift.runs.size and is_memory_right(shift, @found)
+  proved require lists_threats(
+    shift,
+    settled.size,
+    least_delay(shift, delays_after(shift, settled)),
+    longest,
+    handoffs,
+  )
+  claim is_memory_right(shift, @found)
+  claim is_advised(shift, settled, longest, result)
+
   var best = @complete(shift, followed_by(settled, none))
+  proof without_waiting(shift, settled, best)
+  proof all_are_tried(shift, settled, handoffs, longest)
   if handoffs.is_empty() { return best }
   var if_leave = shift.timetable(best)
-  for handoff in handoffs {
+  for at, handoff in handoffs {
+    invariant is_memory_right(shift, @found)
+    invariant is_advised(shift, settled, tried_until(shift, settled, handoffs, at), best)
+    invariant if_leave.deliveries == deliveries_under(shift, delays_after(shift, best))
+
     waits = @complete(shift, followed_by(settled, handoff))
+    proof one_more_wait(shift, settled, handoffs, longest, at, waits, best)
     if_wait = shift.timetable(waits)
     if choose(shift.orders, if_wait.deliveries, if_leave.deliveries).choice is :wait {
       best = waits
@@ -116,7 +173,62 @@ fn Search.best_of(edit self, shift: Shift, settled: [Size?], handoffs: [Size]) -
 fn followed_by(settled: [Size?], wait: Size?) -> Waits { settled + [wait] }
 
 fn without_more_waits(shift: Shift, settled: [Size?]) -> Timetable {
+  claim result.delays.size == shift.runs.size
+  claim if settled.size < shift.runs.size {
+    result.delays[..settled.size] == delays_after(shift, settled)
+      and result.delays[settled.size] == least_delay(shift, delays_after(shift, settled))
+  }
+
   var waits: Waits = copy settled
   waits.grow_to(shift.runs.size, none)
+  proof first_delays(shift, waits, settled.size)
+  prove waits[..settled.size] == settled
   shift.timetable(waits)
+}
+
+// ## What the advice has to be
+// This tries every minute and remembers nothing.
+
+// How late every run starts if the first ones are `settled`, the next waits until at most `longest`
+// minutes after its planned start, and all of those that aren't settled follow their advice.
+pub spec fn advised_delays(shift: Shift, settled: [Int], longest: Int) -> [Int] {
+  decreases (max(shift.runs.size - settled.size, 0), max(longest, 0))
+  claim result.size == max(settled.size, shift.runs.size)
+  claim every i, delay in settled { result[i] == delay }
+  claim if settled.size < shift.runs.size {
+    least_delay(shift, settled) <= result[settled.size] <= max(least_delay(shift, settled), longest)
+  }
+
+  claim if are_starts_rising(shift, settled) { are_starts_rising(shift, result) }
+
+  run = settled.size
+  if run >= shift.runs.size { return settled }
+  least = least_delay(shift, settled)
+  proof starts_keep_rising(shift, settled, max(least, longest))
+  if longest <= least { return advised_delays(shift, settled + [least], max_delay) }
+  if_leave = advised_delays(shift, settled, longest - 1)
+  if not is_awaited(shift, run, longest) { return if_leave }
+  if_wait = advised_delays(shift, settled + [longest], max_delay)
+  if is_preferred(shift, if_wait, if_leave) { if_wait } else { if_leave }
+}
+
+// A run may wait for its own bags, and for an earlier run's if no later one is planned to start
+// before they arrive.
+pub spec fn may_wait_for(shift: Shift, run: Int, handoff: Handoff) -> Bool {
+  0 <= run < shift.runs.size
+    and (handoff.run == run
+      or (handoff.run < run
+        and (run == shift.runs.size - 1 or wait_for(shift, run + 1, handoff) <= 0)))
+}
+
+// Whether such bags arrive this many minutes after the run's planned start.
+spec fn is_awaited(shift: Shift, run: Int, minutes: Int) -> Bool {
+  any handoff in shift.handoffs {
+    may_wait_for(shift, run, handoff) and wait_for(shift, run, handoff) == minutes
+  }
+}
+
+spec fn is_preferred(shift: Shift, if_wait: [Int], if_leave: [Int]) -> Bool {
+  opaque
+  prefers_waiting(shift.orders, deliveries_under(shift, if_wait), deliveries_under(shift, if_leave))
 }

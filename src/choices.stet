@@ -1,4 +1,6 @@
 // The rule that chooses between waiting and leaving, given when each would deliver every order.
+part proofs/choices
+
 import json { Json }
 import ./runs { Minute }
 import ./shifts { Bag, Order }

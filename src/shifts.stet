@@ -34,26 +34,6 @@ pub type Timetable {
   pub readonly deliveries: List<Minute?>,
 }
 
-// Whether the run at this position takes a handoff's bags, if no earlier one has.
-spec fn can_take(shift: Shift, delays: [Delay], run: Int, handoff: Handoff) -> Bool {
-  run >= handoff.run and shift.runs[run].start + delays[run] >= handoff.planned + handoff.delay
-}
-
-// When a run would deliver an order if nothing were late.
-pub spec fn planned_delivery(order: Order, run: Run) -> Int {
-  if order.ride <= run.end - run.start { run.start + order.ride } else { run.end }
-}
-
-// When it does, having started `start_delay` late.
-pub spec fn delivered_by(order: Order, run: Run, start_delay: Int) -> Int {
-  claim run.start + start_delay
-    <= result
-    <= run.end + max(start_delay, reported(run.reports, run.end))
-
-  planned = planned_delivery(order, run)
-  planned + max(start_delay, reported(run.reports, planned))
-}
-
 pub fn Shift.timetable(self, waits: Waits) -> Timetable {
   require @allows(waits)
   claim result.delays.size == @runs.size and result.pickups.size == @handoffs.size
@@ -143,13 +123,43 @@ pub fn Shift.timetable(self, waits: Waits) -> Timetable {
     }
   }
 
-  minutes = List.filled_by(@runs.size, run => @minutes_to_wait(run, waits[run]))
-  delays = start_delays(@runs, minutes)
+  // All of it is as the definitions below say.
+  claim result.delays == delays_after(self, waits) and is_timetable_of(self, result)
+
+  delays = @delays(waits)
   pickups = @handoffs.map(handoff => @pickup(delays, handoff))
   deliveries = @orders.map(
     order => pickups[order.handoff].map(run => delivery(order, @runs[run], delays[run]))
   )
   Timetable { delays, pickups, deliveries }
+}
+
+fn Shift.delays(self, waits: Waits) -> List<Delay> {
+  require @allows(waits)
+  claim result == delays_after(self, waits)
+  claim every limit: Delay {
+    if are_reports_within(@runs, limit) and every handoff in @handoffs { handoff.delay <= limit } {
+      every delay in result { delay <= limit }
+    }
+  }
+
+  minutes = List.filled_by(@runs.size, run => @minutes_to_wait(run, waits[run]))
+  delays = start_delays(@runs, minutes)
+  prove every i in 0..@runs.size { delays[i] == next_delay(self, delays[..i], waits[i]) }
+  proof are_delays_after(self, waits, delays)
+  delays
+}
+
+proof fn are_delays_after(shift: Shift, waits: [Size?], delays: [Int]) {
+  require delays.size == waits.size
+  require every i in 0..waits.size { delays[i] == next_delay(shift, delays[..i], waits[i]) }
+  claim delays == delays_after(shift, waits)
+
+  last = waits.size - 1
+  if last >= 0 {
+    prove every i in 0..last { delays[..last][..i] == delays[..i] }
+    are_delays_after(shift, waits[..last], delays[..last])
+  }
 }
 
 // A run can't wait for bags that are meant for a later one.
@@ -167,6 +177,9 @@ fn Shift.minutes_to_wait(self, run: Size, wait: Size?) -> Delay {
 }
 
 fn Shift.pickup(self, delays: [Delay], handoff: Handoff) -> Size? {
+  require delays.size == @runs.size
+  claim result == taker(self, delays, handoff, @runs.size)
+
   for run in handoff.run..@runs.size {
     if @runs[run].start + delays[run] >= handoff.arrival() { return run }
   }
@@ -179,4 +192,122 @@ fn delivery(order: Order, run: Run, start_delay: Delay) -> Minute {
   claim result == delivered_by(order, run, start_delay)
 
   run.time_at(start_delay, min(run.start + order.ride, run.end))
+}
+
+// ## What a timetable has to be
+// In these, `delays` says how late each of the shift's first runs starts.
+
+// The least delay that the next run can start with.
+pub spec fn least_delay(shift: Shift, delays: [Int]) -> Int {
+  claim result >= 0
+
+  at = delays.size
+  run = shift.runs.get(at) else return 0
+  own = reported(run.reports, run.start)
+  if at == 0 { return own }
+  previous = shift.runs[at - 1]
+  max(own, previous.end + max(delays[at - 1], reported(previous.reports, previous.end)) - run.start)
+}
+
+pub spec fn are_starts_rising(shift: Shift, delays: [Int]) -> Bool {
+  delays.size <= shift.runs.size and every j in 0..delays.size {
+    every i in 0..j {
+      shift.runs[i].start + delays[i] <= shift.runs[j].start + delays[j]
+    }
+  }
+}
+
+pub proof fn starts_keep_rising(shift: Shift, delays: [Int], next: Int) {
+  require delays.size < shift.runs.size, next >= least_delay(shift, delays)
+  claim if are_starts_rising(shift, delays) { are_starts_rising(shift, delays + [next]) }
+}
+
+// How long after its planned start a run is held for a handoff. It's negative if that comes sooner.
+pub spec fn wait_for(shift: Shift, run: Int, handoff: Handoff) -> Int {
+  if 0 <= run < shift.runs.size {
+    handoff.planned + handoff.delay - shift.runs[run].start
+  } else {
+    0
+  }
+}
+
+// The delays of the first runs, if those wait for these handoffs.
+pub spec fn delays_after(shift: Shift, waits: [Size?]) -> [Int] {
+  claim result.size == waits.size
+  claim if waits.size <= shift.runs.size { are_starts_rising(shift, result) }
+
+  if waits.size == 0 { return [] }
+  run = waits.size - 1
+  before = delays_after(shift, waits[..run])
+  if run < shift.runs.size {
+    proof starts_keep_rising(shift, before, next_delay(shift, before, waits[run]))
+  }
+
+  before + [next_delay(shift, before, waits[run])]
+}
+
+pub spec fn next_delay(shift: Shift, delays: [Int], wait: Size?) -> Int {
+  least = least_delay(shift, delays)
+  if wait is some(at) and shift.handoffs.get(at) is some(handoff) {
+    max(least, wait_for(shift, delays.size, handoff))
+  } else {
+    least
+  }
+}
+
+// Whether the run at this position takes a handoff's bags, if no earlier one has.
+pub spec fn can_take(shift: Shift, delays: [Int], run: Int, handoff: Handoff) -> Bool {
+  handoff.run <= run < shift.runs.size
+    and run < delays.size
+    and shift.runs[run].start + delays[run] >= handoff.planned + handoff.delay
+}
+
+// Which of the first `count` runs takes them, if any.
+pub spec fn taker(shift: Shift, delays: [Int], handoff: Handoff, count: Int) -> Int? {
+  claim if result is some(run) { run < count and can_take(shift, delays, run, handoff) }
+  claim every run in 0..count {
+    if can_take(shift, delays, run, handoff) { result is some(first) and first <= run }
+  }
+
+  if count <= 0 { return none }
+  if taker(shift, delays, handoff, count - 1) is some(run) { return run }
+  if can_take(shift, delays, count - 1, handoff) { count - 1 } else { none }
+}
+
+// When a run would deliver an order if nothing were late.
+pub spec fn planned_delivery(order: Order, run: Run) -> Int {
+  if order.ride <= run.end - run.start { run.start + order.ride } else { run.end }
+}
+
+// When it does, having started `start_delay` late.
+pub spec fn delivered_by(order: Order, run: Run, start_delay: Int) -> Int {
+  claim run.start + start_delay
+    <= result
+    <= run.end + max(start_delay, reported(run.reports, run.end))
+
+  planned = planned_delivery(order, run)
+  planned + max(start_delay, reported(run.reports, planned))
+}
+
+pub spec fn delivery_under(shift: Shift, delays: [Int], order: Order) -> Int? {
+  handoff = try shift.handoffs.get(order.handoff)
+  run = try taker(shift, delays, handoff, shift.runs.size)
+  delivered_by(order, shift.runs[run], delays[run])
+}
+
+pub spec fn deliveries_under(shift: Shift, delays: [Int]) -> [Int?] {
+  claim result.size == shift.orders.size
+  claim every i, order in shift.orders { result[i] == delivery_under(shift, delays, order) }
+
+  shift.orders.map(order => delivery_under(shift, delays, order))
+}
+
+// Whether a timetable's pickups and deliveries are the ones that its delays lead to.
+pub spec fn is_timetable_of(shift: Shift, timetable: Timetable) -> Bool {
+  timetable.delays.size == shift.runs.size
+    and timetable.pickups.size == shift.handoffs.size
+    and (every i, handoff in shift.handoffs {
+      timetable.pickups[i] == taker(shift, timetable.delays, handoff, shift.runs.size)
+    })
+    and timetable.deliveries == deliveries_under(shift, timetable.delays)
 }

@@ -1,0 +1,315 @@
+// Why the search, with its memory, gives what `advised_delays` defines.
+part of advice
+
+// Whether two lists of delays are equal from a position on.
+spec fn agree_from(a: [Int], b: [Int], from: Int) -> Bool {
+  a.size == b.size and every i in 0..a.size { i < from or a[i] == b[i] }
+}
+
+spec fn agree_before(a: [Int], b: [Int], count: Int) -> Bool {
+  a.size == b.size and every i in 0..a.size { i >= count or a[i] == b[i] }
+}
+
+// ## Only the last settled delay matters
+
+// Bags that are there when the run at `last` starts go with it or an earlier one, and the rest can
+// only go with later ones.
+proof fn delivery_is_settled_or_open(
+  shift: Shift,
+  a: [Int],
+  b: [Int],
+  c: [Int],
+  d: [Int],
+  last: Int,
+  order: shifts.Order,
+) {
+  require a.size == shift.runs.size, 0 <= last < a.size
+  require are_starts_rising(shift, a), are_starts_rising(shift, c)
+  require agree_before(a, b, last + 1), agree_before(c, d, last + 1)
+  require agree_from(a, c, last), agree_from(b, d, last)
+  claim (delivery_under(shift, a, order) == delivery_under(shift, b, order)
+      and delivery_under(shift, c, order) == delivery_under(shift, d, order))
+    or (delivery_under(shift, a, order) == delivery_under(shift, c, order)
+      and delivery_under(shift, b, order) == delivery_under(shift, d, order))
+
+  if shift.handoffs.get(order.handoff) is some(handoff) {
+    count = shift.runs.size
+    if can_take(shift, a, last, handoff) {
+      prove can_take(shift, b, last, handoff)
+        and can_take(shift, c, last, handoff)
+        and can_take(shift, d, last, handoff)
+      prove every run in 0..last + 1 {
+        can_take(shift, a, run, handoff) == can_take(shift, b, run, handoff)
+          and can_take(shift, c, run, handoff) == can_take(shift, d, run, handoff)
+      }
+
+      prove taker(shift, a, handoff, count) == taker(shift, b, handoff, count)
+      prove taker(shift, c, handoff, count) == taker(shift, d, handoff, count)
+    } else {
+      prove every run in 0..last + 1 {
+        not can_take(shift, a, run, handoff) and not can_take(shift, c, run, handoff)
+      }
+
+      prove every run in 0..count {
+        can_take(shift, a, run, handoff) == can_take(shift, c, run, handoff)
+          and can_take(shift, b, run, handoff) == can_take(shift, d, run, handoff)
+      }
+
+      prove taker(shift, a, handoff, count) == taker(shift, c, handoff, count)
+      prove taker(shift, b, handoff, count) == taker(shift, d, handoff, count)
+    }
+  }
+}
+
+proof fn same_choice(shift: Shift, a: [Int], b: [Int], c: [Int], d: [Int], last: Int) {
+  require a.size == shift.runs.size, 0 <= last < a.size
+  require are_starts_rising(shift, a), are_starts_rising(shift, c)
+  require agree_before(a, b, last + 1), agree_before(c, d, last + 1)
+  require agree_from(a, c, last), agree_from(b, d, last)
+  claim is_preferred(shift, a, b) == is_preferred(shift, c, d)
+
+  (under_a, under_b) = (deliveries_under(shift, a), deliveries_under(shift, b))
+  (under_c, under_d) = (deliveries_under(shift, c), deliveries_under(shift, d))
+  prove every i in 0..shift.orders.size {
+    (under_a[i] == under_b[i] and under_c[i] == under_d[i])
+      or (under_a[i] == under_c[i] and under_b[i] == under_d[i])
+  } by {
+    delivery_is_settled_or_open(shift, a, b, c, d, last, shift.orders[i])
+  }
+
+  choices.same_preference(shift.orders, under_a, under_b, under_c, under_d)
+}
+
+proof fn same_ending(shift: Shift, settled: [Int], other: [Int], longest: Int) {
+  require 0 < settled.size <= shift.runs.size, other.size == settled.size
+  require are_starts_rising(shift, settled), are_starts_rising(shift, other)
+  require settled[settled.size - 1] == other[other.size - 1]
+  decreases (shift.runs.size - settled.size, max(longest, 0))
+  claim agree_from(
+    advised_delays(shift, settled, longest),
+    advised_delays(shift, other, longest),
+    settled.size - 1,
+  )
+
+  if settled.size < shift.runs.size {
+    least = least_delay(shift, settled)
+    prove least == least_delay(shift, other)
+    delay = max(least, longest)
+    starts_keep_rising(shift, settled, delay)
+    starts_keep_rising(shift, other, delay)
+    same_ending(shift, settled + [delay], other + [delay], max_delay)
+    if longest > least {
+      same_ending(shift, settled, other, longest - 1)
+      same_choice(
+        shift,
+        advised_delays(shift, settled + [delay], max_delay),
+        advised_delays(shift, settled, longest - 1),
+        advised_delays(shift, other + [delay], max_delay),
+        advised_delays(shift, other, longest - 1),
+        settled.size - 1,
+      )
+    }
+  }
+}
+
+// ## Waits and their delays
+
+// A run's delay doesn't depend on the waits after it.
+proof fn first_delays(shift: Shift, waits: [Size?], count: Int) {
+  require 0 <= count <= waits.size
+  claim delays_after(shift, waits)[..count] == delays_after(shift, waits[..count])
+  claim if count < waits.size {
+    delays_after(shift, waits)[count]
+      == next_delay(shift, delays_after(shift, waits[..count]), waits[count])
+  }
+
+  if count < waits.size {
+    shorter = waits[..waits.size - 1]
+    prove shorter[..count] == waits[..count]
+    first_delays(shift, shorter, count)
+  }
+}
+
+// Nor on those before it, except through the previous run's delay.
+proof fn later_delays(shift: Shift, a: [Size?], b: [Size?], from: Int) {
+  require 0 < from <= a.size, a.size == b.size
+  require every i in from..a.size { a[i] == b[i] }
+  require delays_after(shift, a)[from - 1] == delays_after(shift, b)[from - 1]
+  claim agree_from(delays_after(shift, a), delays_after(shift, b), from - 1)
+
+  if from < a.size { later_delays(shift, a[..a.size - 1], b[..b.size - 1], from) }
+}
+
+// Whether these waits begin with the settled ones, and go on as `advised_delays` says.
+spec fn is_advised(shift: Shift, settled: [Size?], longest: Int, waits: [Size?]) -> Bool {
+  waits.size == shift.runs.size
+    and settled.size <= waits.size
+    and waits[..settled.size] == settled
+    and delays_after(shift, waits) == advised_delays(shift, delays_after(shift, settled), longest)
+}
+
+// ## The search's memory
+
+spec fn is_memory_right(shift: Shift, found: Map<(Size, Delay), Waits>) -> Bool {
+  every key, waits in found { is_found_for(shift, key.0, key.1, waits) }
+}
+
+spec fn is_found_for(shift: Shift, run: Int, previous_delay: Int, waits: [Size?]) -> Bool {
+  opaque
+  0 <= run < waits.size
+    and is_advised(shift, waits[..run], max_delay, waits)
+    and (run == 0 or delays_after(shift, waits[..run])[run - 1] == previous_delay)
+}
+
+proof fn memory_applies(shift: Shift, settled: [Size?], waits: [Size?]) {
+  require is_found_for(shift, settled.size, delays_after(shift, settled).last() else 0, waits)
+  claim is_advised(shift, settled, max_delay, settled + waits[settled.size..])
+
+  run = settled.size
+  joined = settled + waits[run..]
+  prove joined[..run] == settled
+  if run == 0 {
+    prove joined == waits and waits[..run] == settled
+  } else {
+    first_delays(shift, joined, run)
+    first_delays(shift, waits, run)
+    later_delays(shift, joined, waits, run)
+    same_ending(shift, delays_after(shift, settled), delays_after(shift, waits[..run]), max_delay)
+  }
+}
+
+// ## Trying each threatened handoff is as good as trying each minute
+
+// Whether a run that can start `least` minutes late may wait for the handoff at this position, and
+// would then be later than that, but at most `longest` minutes late.
+spec fn is_threat(shift: Shift, run: Int, least: Int, longest: Int, at: Int) -> Bool {
+  shift.handoffs.get(at) is some(handoff)
+    and may_wait_for(shift, run, handoff)
+    and least < wait_for(shift, run, handoff) <= longest
+}
+
+spec fn lists_threats(shift: Shift, run: Int, least: Int, longest: Int, handoffs: [Size]) -> Bool {
+  (every at in handoffs { is_threat(shift, run, least, longest, at) })
+    and (every at in 0..shift.handoffs.size {
+      if is_threat(shift, run, least, longest, at) { handoffs.has(at) }
+    })
+    and every j in 0..handoffs.size {
+      every i in 0..j {
+        wait_for(shift, run, shift.handoffs[handoffs[i]])
+          <= wait_for(shift, run, shift.handoffs[handoffs[j]])
+      }
+    }
+}
+
+// The longest wait among the first `count` of these handoffs.
+spec fn tried_until(shift: Shift, settled: [Size?], handoffs: [Size], count: Int) -> Int {
+  if handoffs.get(count - 1) is some(at) and shift.handoffs.get(at) is some(handoff) {
+    wait_for(shift, settled.size, handoff)
+  } else {
+    least_delay(shift, delays_after(shift, settled))
+  }
+}
+
+proof fn skip_minutes(shift: Shift, settled: [Int], shorter: Int, longer: Int) {
+  require least_delay(shift, settled) <= shorter
+  require shorter <= longer or shorter == least_delay(shift, settled)
+  require every handoff in shift.handoffs {
+    not (may_wait_for(shift, settled.size, handoff)
+      and shorter < wait_for(shift, settled.size, handoff) <= longer)
+  }
+
+  decreases max(longer - shorter, 0)
+  claim advised_delays(shift, settled, longer) == advised_delays(shift, settled, shorter)
+
+  if shorter < longer { skip_minutes(shift, settled, shorter, longer - 1) }
+}
+
+proof fn without_waiting(shift: Shift, settled: [Size?], waits: [Size?]) {
+  require is_advised(shift, settled + [none], max_delay, waits)
+  claim is_advised(shift, settled, least_delay(shift, delays_after(shift, settled)), waits)
+
+  prove (settled + [none])[..settled.size] == settled
+}
+
+proof fn with_waiting(shift: Shift, settled: [Size?], at: Size, waits: [Size?]) {
+  require is_advised(shift, settled + [some(at)], max_delay, waits)
+  require at < shift.handoffs.size
+  require wait_for(shift, settled.size, shift.handoffs[at])
+    >= least_delay(shift, delays_after(shift, settled))
+  claim waits[..settled.size] == settled
+  claim delays_after(shift, waits) == advised_delays(
+    shift,
+    delays_after(shift, settled) + [wait_for(shift, settled.size, shift.handoffs[at])],
+    max_delay,
+  )
+
+  prove (settled + [some(at)])[..settled.size] == settled
+}
+
+proof fn all_are_tried(shift: Shift, settled: [Size?], handoffs: [Size], longest: Int) {
+  require lists_threats(
+    shift,
+    settled.size,
+    least_delay(shift, delays_after(shift, settled)),
+    longest,
+    handoffs,
+  )
+  claim advised_delays(shift, delays_after(shift, settled), longest) == advised_delays(
+    shift,
+    delays_after(shift, settled),
+    tried_until(shift, settled, handoffs, handoffs.size),
+  )
+
+  delays = delays_after(shift, settled)
+  tried = tried_until(shift, settled, handoffs, handoffs.size)
+  prove every at, handoff in shift.handoffs {
+    if is_threat(shift, settled.size, least_delay(shift, delays), longest, at) {
+      wait_for(shift, settled.size, handoff) <= tried
+    }
+  }
+
+  skip_minutes(shift, delays, tried, longest)
+}
+
+proof fn one_more_wait(
+  shift: Shift,
+  settled: [Size?],
+  handoffs: [Size],
+  longest: Int,
+  at: Int,
+  waits: [Size?],
+  best: [Size?],
+) {
+  require lists_threats(
+    shift,
+    settled.size,
+    least_delay(shift, delays_after(shift, settled)),
+    longest,
+    handoffs,
+  )
+  require 0 <= at < handoffs.size
+  require is_advised(shift, settled + [some(handoffs[at])], max_delay, waits)
+  require is_advised(shift, settled, tried_until(shift, settled, handoffs, at), best)
+  claim if is_preferred(shift, delays_after(shift, waits), delays_after(shift, best)) {
+    is_advised(shift, settled, tried_until(shift, settled, handoffs, at + 1), waits)
+  } else {
+    is_advised(shift, settled, tried_until(shift, settled, handoffs, at + 1), best)
+  }
+
+  (run, delays) = (settled.size, delays_after(shift, settled))
+  (tried, wait) =
+    (tried_until(shift, settled, handoffs, at), tried_until(shift, settled, handoffs, at + 1))
+  prove is_threat(shift, run, least_delay(shift, delays), longest, handoffs[at])
+  prove least_delay(shift, delays) <= tried <= wait
+  prove is_awaited(shift, run, wait)
+  with_waiting(shift, settled, handoffs[at], waits)
+  if tried < wait {
+    prove every other, handoff in shift.handoffs {
+      if is_threat(shift, run, least_delay(shift, delays), longest, other) {
+        wait_for(shift, run, handoff) <= tried or wait_for(shift, run, handoff) >= wait
+      }
+    }
+
+    skip_minutes(shift, delays, tried, wait - 1)
+  }
+}
