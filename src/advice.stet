@@ -40,37 +40,107 @@ pub fn forecast(shift: Shift) -> Forecast {
   }
 
   // Each verdict is the rule's own, for the two timetables that are shown with it.
-  claim every comparison in result.comparisons {
-    comparison.verdict
-      == choose(shift.orders, comparison.if_wait.deliveries, comparison.if_leave.deliveries)
+  claim every comparison in result.comparisons { has_rules_verdict(shift, comparison) }
+
+  // Each comparison is of a threatened handoff, and really sets waiting for it beside leaving.
+  claim every comparison in result.comparisons { is_fair(shift, result.timetable, comparison) }
+
+  // Every threatened handoff has one.
+  claim every run in 0..shift.runs.size {
+    every at in 0..shift.handoffs.size {
+      if is_threatened(shift, result.timetable, run, at) { has_advice(result.comparisons, run, at) }
+    }
   }
 
   var search = Search {}, comparisons = List<Comparison>()
   advised = search.complete(shift, [])
   timetable = shift.timetable(advised)
   for run in 0..shift.runs.size {
-    settled = advised[..run]
-    ready_at = shift.runs[run].start + without_more_waits(shift, settled).delays[run]
-    threats = threatened(shift, run, ready_at)
-    for handoff in threats {
-      // Leaving these bags needn't mean leaving those that come sooner, and a courier who waits for
-      // later ones takes these too.
-      arrival = shift.handoffs[handoff].arrival()
-      sooner = threats.filter(other => shift.handoffs[other].arrival() < arrival)
-      spec longest = wait_for(shift, run, shift.handoffs[handoff]) - 1
-      if_leave = shift.timetable(search.best_of(shift, settled, sooner, proof_only(longest)))
-      if_wait = if timetable.pickups[handoff] == some(run) {
-        timetable
-      } else {
-        shift.timetable(search.complete(shift, followed_by(settled, handoff)))
+    invariant is_memory_right(shift, search.found)
+    invariant every comparison in comparisons { is_fair(shift, timetable, comparison) }
+    invariant every earlier in 0..run {
+      every at in 0..shift.handoffs.size {
+        if is_threatened(shift, timetable, earlier, at) { has_advice(comparisons, earlier, at) }
       }
-
-      verdict = choose(shift.orders, if_wait.deliveries, if_leave.deliveries)
-      comparisons.push(Comparison { run, handoff, ready_at, if_wait, if_leave, verdict })
     }
+
+    proof first_delays(shift, advised, run)
+    comparisons.append(search.compare_all(shift, timetable, advised[..run]))
   }
 
   Forecast { timetable, comparisons }
+}
+
+// A comparison for each threatened handoff of the first run that isn't `settled`.
+fn Search.compare_all(
+  edit self,
+  shift: Shift,
+  advised: Timetable,
+  settled: [Size?],
+) -> List<Comparison> {
+  proved require is_memory_right(shift, @found) and goes_on_from(shift, advised, settled)
+  claim is_memory_right(shift, @found)
+  claim every comparison in result { is_fair(shift, advised, comparison) }
+  claim every at in 0..shift.handoffs.size {
+    if is_threatened(shift, advised, settled.size, at) { has_advice(result, settled.size, at) }
+  }
+
+  run = settled.size
+  ready_at = shift.runs[run].start + without_more_waits(shift, settled).delays[run]
+  threats = threatened(shift, run, ready_at)
+  var comparisons = List<Comparison>()
+  for at, handoff in threats {
+    invariant is_memory_right(shift, @found) and comparisons.size == at
+    invariant every i, comparison in comparisons {
+      comparison.run == run
+        and comparison.handoff == threats[i]
+        and is_fair(shift, advised, comparison)
+    }
+
+    comparisons.push(@compare(shift, advised, settled, ready_at, handoff))
+  }
+
+  comparisons
+}
+
+fn Search.compare(
+  edit self,
+  shift: Shift,
+  advised: Timetable,
+  settled: [Size?],
+  ready_at: Minute,
+  handoff: Size,
+) -> Comparison {
+  proved require is_memory_right(shift, @found) and goes_on_from(shift, advised, settled)
+  proved require is_threatened(shift, advised, settled.size, handoff)
+  proved require ready_at
+    == shift.runs[settled.size].start + least_delay(shift, delays_after(shift, settled))
+  claim is_memory_right(shift, @found)
+  claim result.run == settled.size and result.handoff == handoff and is_fair(shift, advised, result)
+
+  run = settled.size
+  spec wait = wait_for(shift, run, shift.handoffs[handoff])
+
+  // Leaving these bags needn't mean leaving those that come sooner, and a courier who waits for
+  // later ones takes these too.
+  arrival = shift.handoffs[handoff].arrival()
+  sooner =
+    threatened(shift, run, ready_at).filter(other => shift.handoffs[other].arrival() < arrival)
+  if_leave = shift.timetable(@best_of(shift, settled, sooner, proof_only(wait - 1)))
+  if_wait = if advised.pickups[handoff] == some(run) {
+    advised
+  } else {
+    waits = @complete(shift, followed_by(settled, handoff))
+    proof with_waiting(shift, settled, handoff, waits)
+    shift.timetable(waits)
+  }
+
+  proof taken_if_there(shift, delays_after(shift, settled), if_wait.delays, shift.handoffs[handoff])
+  proof taken_if_there(shift, delays_after(shift, settled), advised.delays, shift.handoffs[handoff])
+  prove if_leave.delays[..run] == advised.delays[..run]
+    and if_wait.delays[..run] == advised.delays[..run]
+  verdict = choose(shift.orders, if_wait.deliveries, if_leave.deliveries)
+  Comparison { run, handoff, ready_at, if_wait, if_leave, verdict }
 }
 
 // The handoffs that a run would miss by starting at `ready_at`, in order of arrival. They're its
@@ -231,4 +301,47 @@ spec fn is_awaited(shift: Shift, run: Int, minutes: Int) -> Bool {
 spec fn is_preferred(shift: Shift, if_wait: [Int], if_leave: [Int]) -> Bool {
   opaque
   prefers_waiting(shift.orders, deliveries_under(shift, if_wait), deliveries_under(shift, if_leave))
+}
+
+// Whether a run could start before some bags arrive, if the earlier runs go as forecast.
+pub spec fn is_threatened(shift: Shift, forecast: Timetable, run: Int, at: Int) -> Bool {
+  0 <= run < forecast.delays.size
+    and shift.handoffs.get(at) is some(handoff)
+    and may_wait_for(shift, run, handoff)
+    and wait_for(shift, run, handoff) > least_delay(shift, forecast.delays[..run])
+}
+
+pub spec fn has_advice(comparisons: [Comparison], run: Int, handoff: Int) -> Bool {
+  any comparison in comparisons { comparison.run == run and comparison.handoff == handoff }
+}
+
+pub spec fn is_fair(shift: Shift, forecast: Timetable, comparison: Comparison) -> Bool {
+  opaque
+  Comparison { run, handoff, ready_at, if_wait, if_leave, verdict: _ } = comparison
+  if not is_threatened(shift, forecast, run, handoff) { return false }
+  (earlier, wait) = (forecast.delays[..run], wait_for(shift, run, shift.handoffs[handoff]))
+  ready_at == shift.runs[run].start + least_delay(shift, earlier)
+    and is_timetable_of(shift, if_wait)
+    and is_timetable_of(shift, if_leave)
+    // The earlier runs go as forecast either way.
+    and if_wait.delays[..run] == earlier
+    and if_leave.delays[..run] == earlier
+    // In one the run takes the bags, and in the other it has gone before they arrive.
+    and if_wait.pickups[handoff] == some(run)
+    and if_leave.delays[run] < wait
+    and if_leave.pickups[handoff] != some(run)
+    // Otherwise both follow the advice.
+    and if_leave.delays == advised_delays(shift, earlier, wait - 1)
+    and (if forecast.delays[run] >= wait {
+      if_wait == forecast
+    } else {
+      if_wait.delays == advised_delays(shift, earlier + [wait], max_delay)
+    })
+    and has_rules_verdict(shift, comparison)
+}
+
+pub spec fn has_rules_verdict(shift: Shift, comparison: Comparison) -> Bool {
+  (if_wait, if_leave) = (comparison.if_wait.deliveries, comparison.if_leave.deliveries)
+  comparison.verdict.reason == choices.deciding_reason(shift.orders, if_wait, if_leave)
+    and (comparison.verdict.choice is :wait) == prefers_waiting(shift.orders, if_wait, if_leave)
 }

@@ -313,3 +313,27 @@ proof fn one_more_wait(
     skip_minutes(shift, delays, tried, wait - 1)
   }
 }
+
+// ## Comparisons
+
+spec fn goes_on_from(shift: Shift, timetable: Timetable, settled: [Size?]) -> Bool {
+  settled.size < shift.runs.size
+    and is_timetable_of(shift, timetable)
+    and timetable.delays[..settled.size] == delays_after(shift, settled)
+}
+
+// No earlier run can have taken the bags of a threatened handoff.
+proof fn taken_if_there(shift: Shift, earlier: [Int], delays: [Int], handoff: Handoff) {
+  require are_starts_rising(shift, earlier),
+    earlier.size < shift.runs.size,
+    delays.size == shift.runs.size
+  require every i, delay in earlier { delays[i] == delay }
+  require handoff.run <= earlier.size,
+    wait_for(shift, earlier.size, handoff) > least_delay(shift, earlier)
+  claim (taker(shift, delays, handoff, shift.runs.size) == some(earlier.size))
+    == (delays[earlier.size] >= wait_for(shift, earlier.size, handoff))
+
+  prove every run in 0..earlier.size { not can_take(shift, delays, run, handoff) }
+  prove can_take(shift, delays, earlier.size, handoff)
+    == (delays[earlier.size] >= wait_for(shift, earlier.size, handoff))
+}
