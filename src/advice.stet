@@ -52,6 +52,9 @@ pub fn forecast(shift: Shift) -> Forecast {
     }
   }
 
+  // The forecast is just what's shown under each advised choice, so no two pieces of advice clash.
+  claim every comparison in result.comparisons { is_followed(result.timetable, comparison) }
+
   var search = Search {}, comparisons = List<Comparison>()
   advised = search.complete(shift, [])
   timetable = shift.timetable(advised)
@@ -66,6 +69,10 @@ pub fn forecast(shift: Shift) -> Forecast {
 
     proof first_delays(shift, advised, run)
     comparisons.append(search.compare_all(shift, timetable, advised[..run]))
+  }
+
+  prove every comparison in comparisons { is_followed(timetable, comparison) } by {
+    fair_advice_is_followed(shift, timetable, comparison)
   }
 
   Forecast { timetable, comparisons }
@@ -344,4 +351,11 @@ pub spec fn has_rules_verdict(shift: Shift, comparison: Comparison) -> Bool {
   (if_wait, if_leave) = (comparison.if_wait.deliveries, comparison.if_leave.deliveries)
   comparison.verdict.reason == choices.deciding_reason(shift.orders, if_wait, if_leave)
     and (comparison.verdict.choice is :wait) == prefers_waiting(shift.orders, if_wait, if_leave)
+}
+
+pub spec fn is_followed(forecast: Timetable, comparison: Comparison) -> Bool {
+  is_wait = comparison.verdict.choice is :wait
+  forecast == (if is_wait { comparison.if_wait } else { comparison.if_leave })
+    and is_wait
+      == (forecast.pickups.get(comparison.handoff) is some(some(run)) and run == comparison.run)
 }

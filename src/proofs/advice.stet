@@ -337,3 +337,130 @@ proof fn taken_if_there(shift: Shift, earlier: [Int], delays: [Int], handoff: Ha
   prove can_take(shift, delays, earlier.size, handoff)
     == (delays[earlier.size] >= wait_for(shift, earlier.size, handoff))
 }
+
+// ## The forecast follows the advice
+
+// Settling more runs as they're advised doesn't change the advice for the rest.
+proof fn advice_holds_later(shift: Shift, settled: [Int], longest: Int, count: Int) {
+  require settled.size < count <= shift.runs.size
+  decreases (shift.runs.size - settled.size, max(longest, 0))
+
+  spec delays = advised_delays(shift, settled, longest)
+  claim advised_delays(shift, delays[..count], max_delay) == delays
+
+  least = least_delay(shift, settled)
+  next = settled + [max(least, longest)]
+  if longest > least and delays == advised_delays(shift, settled, longest - 1) {
+    advice_holds_later(shift, settled, longest - 1, count)
+  } else {
+    prove delays == advised_delays(shift, next, max_delay)
+    if count == next.size {
+      prove delays[..count] == next
+    } else {
+      advice_holds_later(shift, next, max_delay, count)
+    }
+  }
+}
+
+// The later that the last run starts, the fewer orders are stranded.
+proof fn later_end_strands_no_more(shift: Shift, a: [Int], b: [Int]) {
+  require a.size == shift.runs.size, b.size == a.size, a.size > 0, are_starts_rising(shift, b)
+  require a[a.size - 1] >= b[b.size - 1]
+  claim choices.strands_no_more(deliveries_under(shift, a), deliveries_under(shift, b))
+
+  prove every handoff in shift.handoffs {
+    if taker(shift, b, handoff, b.size) is some(run) {
+      can_take(shift, b, run, handoff)
+        and can_take(shift, a, a.size - 1, handoff)
+        and taker(shift, a, handoff, a.size) is not none
+    }
+  }
+}
+
+proof fn stranded_are_nested(shift: Shift, a: [Int], b: [Int]) {
+  require a.size == shift.runs.size,
+    b.size == a.size,
+    a.size > 0,
+    are_starts_rising(shift, a),
+    are_starts_rising(shift, b)
+  claim choices.strands_no_more(deliveries_under(shift, a), deliveries_under(shift, b))
+    or choices.strands_no_more(deliveries_under(shift, b), deliveries_under(shift, a))
+
+  if a[a.size - 1] >= b[b.size - 1] {
+    later_end_strands_no_more(shift, a, b)
+  } else {
+    later_end_strands_no_more(shift, b, a)
+  }
+}
+
+// Each winner beat the one before, so the last beats them all.
+proof fn beats_shorter_waits(shift: Shift, settled: [Int], shorter: Int, longer: Int) {
+  require settled.size < shift.runs.size, are_starts_rising(shift, settled)
+  require least_delay(shift, settled) <= shorter <= longer
+  decreases longer - shorter
+  claim is_preferred(
+    shift,
+    advised_delays(shift, settled, longer),
+    advised_delays(shift, settled, shorter),
+  )
+
+  (best, first) = (advised_delays(shift, settled, longer), advised_delays(shift, settled, shorter))
+  if shorter == longer {
+    choices.prefers_itself(shift.orders, deliveries_under(shift, best))
+  } else {
+    beats_shorter_waits(shift, settled, shorter, longer - 1)
+    previous = advised_delays(shift, settled, longer - 1)
+    if best != previous {
+      prove is_preferred(shift, best, previous)
+      stranded_are_nested(shift, best, previous)
+      stranded_are_nested(shift, previous, first)
+      choices.preference_carries_over(
+        shift.orders,
+        deliveries_under(shift, best),
+        deliveries_under(shift, previous),
+        deliveries_under(shift, first),
+      )
+    }
+  }
+}
+
+// If a run doesn't wait this long in the end, then this wait lost, and so did all longer ones.
+proof fn longer_waits_lost(shift: Shift, settled: [Int], wait: Int, longest: Int) {
+  require settled.size < shift.runs.size, least_delay(shift, settled) < wait <= longest
+  require is_awaited(shift, settled.size, wait)
+  require advised_delays(shift, settled, longest)[settled.size] < wait
+  decreases longest - wait
+  claim advised_delays(shift, settled, longest) == advised_delays(shift, settled, wait - 1)
+  claim not is_preferred(
+    shift,
+    advised_delays(shift, settled + [wait], max_delay),
+    advised_delays(shift, settled, wait - 1),
+  )
+
+  prove advised_delays(shift, settled + [longest], max_delay)[settled.size] == longest
+  prove advised_delays(shift, settled, longest) == advised_delays(shift, settled, longest - 1)
+
+  if wait < longest { longer_waits_lost(shift, settled, wait, longest - 1) }
+}
+
+proof fn fair_advice_is_followed(shift: Shift, forecast: Timetable, comparison: Comparison) {
+  require is_timetable_of(shift, forecast), forecast.delays == advised_delays(shift, [], max_delay)
+  require is_fair(shift, forecast, comparison)
+  claim is_followed(forecast, comparison)
+
+  run = comparison.run
+  prove is_threatened(shift, forecast, run, comparison.handoff)
+  handoff = shift.handoffs[comparison.handoff]
+  (earlier, wait) = (forecast.delays[..run], wait_for(shift, run, handoff))
+  if run > 0 { advice_holds_later(shift, [], max_delay, run) }
+  prove forecast.delays == advised_delays(shift, earlier, max_delay)
+  prove are_starts_rising(shift, earlier) and wait <= max_delay
+  taken_if_there(shift, earlier, forecast.delays, handoff)
+  if forecast.delays[run] >= wait {
+    beats_shorter_waits(shift, earlier, wait - 1, max_delay)
+  } else {
+    longer_waits_lost(shift, earlier, wait, max_delay)
+    prove comparison.if_leave.delays == forecast.delays
+    prove comparison.if_leave.pickups == forecast.pickups
+  }
+}
