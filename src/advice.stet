@@ -55,6 +55,18 @@ pub fn forecast(shift: Shift) -> Forecast {
   // The forecast is just what's shown under each advised choice, so no two pieces of advice clash.
   claim every comparison in result.comparisons { is_followed(result.timetable, comparison) }
 
+  // No bag misses its run, or is stranded, without a word to the run that could have waited.
+  claim every at, handoff in shift.handoffs {
+    if handoff.run < shift.runs.size { is_taken_or_advised(shift, result, at) }
+  }
+
+  // Following the advice spoils no bag that would have been in time if the courier never waited.
+  claim choices.keeps_limits(
+    shift.orders,
+    result.timetable.deliveries,
+    deliveries_under(shift, without_waits(shift, [])),
+  )
+
   var search = Search {}, comparisons = List<Comparison>()
   advised = search.complete(shift, [])
   timetable = shift.timetable(advised)
@@ -75,6 +87,18 @@ pub fn forecast(shift: Shift) -> Forecast {
     fair_advice_is_followed(shift, timetable, comparison)
   }
 
+  prove every at, handoff in shift.handoffs {
+    if handoff.run < shift.runs.size {
+      (timetable.pickups[at] == some(handoff.run)
+          or is_threatened(shift, timetable, handoff.run, at))
+        and (timetable.pickups[at] is not none
+          or is_threatened(shift, timetable, shift.runs.size - 1, at))
+    }
+  } by {
+    missed_bags_are_threatened(shift, advised, timetable, at)
+  }
+
+  proof advice_spoils_nothing(shift, [], max_delay)
   Forecast { timetable, comparisons }
 }
 
@@ -358,4 +382,19 @@ pub spec fn is_followed(forecast: Timetable, comparison: Comparison) -> Bool {
   forecast == (if is_wait { comparison.if_wait } else { comparison.if_leave })
     and is_wait
       == (forecast.pickups.get(comparison.handoff) is some(some(run)) and run == comparison.run)
+}
+
+pub spec fn is_taken_or_advised(shift: Shift, forecast: Forecast, at: Int) -> Bool {
+  handoff = shift.handoffs.get(at) else return false
+  pickup = forecast.timetable.pickups.get(at) else return false
+  (pickup == some(handoff.run) or has_advice(forecast.comparisons, handoff.run, at))
+    and (pickup is not none or has_advice(forecast.comparisons, shift.runs.size - 1, at))
+}
+
+// How late every run starts if none waits after the `settled` ones.
+pub spec fn without_waits(shift: Shift, settled: [Int]) -> [Int] {
+  decreases max(shift.runs.size - settled.size, 0)
+
+  if settled.size >= shift.runs.size { return settled }
+  without_waits(shift, settled + [least_delay(shift, settled)])
 }

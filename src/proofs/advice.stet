@@ -464,3 +464,51 @@ proof fn fair_advice_is_followed(shift: Shift, forecast: Timetable, comparison: 
     prove comparison.if_leave.pickups == forecast.pickups
   }
 }
+
+// ## What must never happen
+
+proof fn missed_bags_are_threatened(shift: Shift, waits: [Size?], timetable: Timetable, at: Int) {
+  require is_timetable_of(shift, timetable), timetable.delays == delays_after(shift, waits)
+  require 0 <= at < shift.handoffs.size, shift.handoffs[at].run < shift.runs.size
+
+  spec handoff = shift.handoffs[at]
+  claim timetable.pickups[at] == some(handoff.run)
+    or is_threatened(shift, timetable, handoff.run, at)
+  claim timetable.pickups[at] is not none
+    or is_threatened(shift, timetable, shift.runs.size - 1, at)
+
+  last = shift.runs.size - 1
+  first_delays(shift, waits, handoff.run)
+  first_delays(shift, waits, last)
+  prove if can_take(shift, timetable.delays, handoff.run, handoff) {
+    timetable.pickups[at] == some(handoff.run)
+  }
+
+  prove if can_take(shift, timetable.delays, last, handoff) { timetable.pickups[at] is not none }
+}
+
+proof fn advice_spoils_nothing(shift: Shift, settled: [Int], longest: Int) {
+  decreases (max(shift.runs.size - settled.size, 0), max(longest, 0))
+  claim choices.keeps_limits(
+    shift.orders,
+    deliveries_under(shift, advised_delays(shift, settled, longest)),
+    deliveries_under(shift, without_waits(shift, settled)),
+  )
+
+  if settled.size < shift.runs.size {
+    least = least_delay(shift, settled)
+    if longest <= least {
+      advice_spoils_nothing(shift, settled + [least], max_delay)
+    } else {
+      advice_spoils_nothing(shift, settled, longest - 1)
+      (best, previous) =
+        (advised_delays(shift, settled, longest), advised_delays(shift, settled, longest - 1))
+      prove best == previous or is_preferred(shift, best, previous)
+      prove choices.keeps_limits(
+        shift.orders,
+        deliveries_under(shift, best),
+        deliveries_under(shift, previous),
+      )
+    }
+  }
+}
