@@ -163,8 +163,12 @@ spec fn extra_harm_to(reason: Reason, order: Order, waited: Minute?, left: Minut
   }
 }
 
-spec fn overdue_count(bags: [Bag], delivery: Minute?) -> Int {
-  bags.count(bag => bag.chilled_until is some(limit) and misses(delivery, limit))
+pub spec fn overdue_count(bags: [Bag], delivery: Minute?) -> Int {
+  bags.count(bag => is_spoiled(bag, delivery))
+}
+
+pub spec fn is_spoiled(bag: Bag, delivery: Minute?) -> Bool {
+  bag.chilled_until is some(limit) and misses(delivery, limit)
 }
 
 // Whether a delivery is after a deadline, or never happens.

@@ -1,7 +1,8 @@
 // A forecast as it's sent. In all of these, a time that's null means that no run takes the bags.
 import json { Json }
 import ./advice { Comparison }
-import ./choices { Choice, Reason, is_late, is_overdue }
+import ./choices { Choice, Reason }
+import ./harm { LateOrder, OverdueBag, late_orders, overdue_bags }
 import ./runs { Delay, Minute, Run }
 import ./schedules { Schedule, Stop }
 import ./shifts { Shift, Timetable }
@@ -83,50 +84,6 @@ fn pickup(schedule: Schedule, timetable: Timetable, handoff: Size) -> Pickup {
   }
 }
 
-// ## What goes wrong
-
-pub data LateOrder { reference: Text, due_at: Time, expected_at: Time?, minutes_late: Int? }
-pub LateOrder is Json { writes_null = true }
-
-pub data OverdueBag { order: Text, label: Text, chilled_until: Time, expected_at: Time? }
-pub OverdueBag is Json { writes_null = true }
-
-// Leaves out the orders that go with a run before `first_run`.
-fn harm(
-  shift: Shift,
-  timetable: Timetable,
-  first_run: Size = 0,
-) -> (List<LateOrder>, List<OverdueBag>) {
-  var late_orders = List<LateOrder>(), overdue_bags = List<OverdueBag>()
-  for at, order in shift.orders {
-    if timetable.pickups[order.handoff] is some(run) and run < first_run { continue }
-    delivery = timetable.deliveries[at]
-    expected_at = delivery.map(time)
-    if is_late(order, delivery) {
-      minutes_late = delivery.map(minute => minute - order.due)
-      late_orders.push(LateOrder {
-        reference: order.reference,
-        due_at: time(order.due),
-        expected_at,
-        minutes_late,
-      })
-    }
-
-    for bag in order.bags {
-      if bag.chilled_until is some(limit) and is_overdue(bag, delivery) {
-        overdue_bags.push(OverdueBag {
-          order: order.reference,
-          label: bag.label,
-          chilled_until: time(limit),
-          expected_at,
-        })
-      }
-    }
-  }
-
-  (late_orders, overdue_bags)
-}
-
 // ## Advice
 
 // What follows from a choice, for this run and the courier's later ones.
@@ -140,12 +97,11 @@ pub data Outcome {
 pub Outcome is Json { writes_null = true }
 
 fn outcome(shift: Shift, comparison: Comparison, timetable: Timetable) -> Outcome {
-  (late_orders, overdue_bags) = harm(shift, timetable, comparison.run)
   Outcome {
     starts_at: departure(shift, timetable, comparison.run).at,
     taken: timetable.pickups[comparison.handoff].map(run => departure(shift, timetable, run)),
-    late_orders,
-    overdue_bags,
+    late_orders: late_orders(shift, timetable, comparison.run),
+    overdue_bags: overdue_bags(shift, timetable, comparison.run),
   }
 }
 
@@ -218,13 +174,12 @@ pub fn forecast_view(schedule: Schedule) -> ForecastView {
   shift = schedule.shift
   forecast = advice.forecast(shift)
   timetable = forecast.timetable
-  (late_orders, overdue_bags) = harm(shift, timetable)
   ForecastView {
     advice: forecast.comparisons.map(comparison => advice_view(schedule, comparison)),
     runs: List.filled_by(shift.runs.size, at => run_view(shift.runs[at], timetable.delays[at])),
     drop_offs: schedule.drop_offs.map(drop_off),
     pickups: List.filled_by(shift.handoffs.size, at => pickup(schedule, timetable, at)),
-    late_orders,
-    overdue_bags,
+    late_orders: late_orders(shift, timetable),
+    overdue_bags: overdue_bags(shift, timetable),
   }
 }
