@@ -30,6 +30,11 @@ pub fn forecast(shift: Shift) -> Forecast {
   claim result.timetable.delays == advised_delays(shift, [], max_delay)
   claim is_timetable_of(shift, result.timetable)
 
+  // No courier is forecast to start a run before finishing the previous one.
+  claim every run, delay in result.timetable.delays {
+    delay >= least_delay(shift, result.timetable.delays[..run])
+  }
+
   // Waiting is never advised if it alone breaks a chilled bag's limit.
   claim every comparison in result.comparisons {
     if comparison.verdict.choice is :wait {
@@ -96,6 +101,12 @@ pub fn forecast(shift: Shift) -> Forecast {
     }
   } by {
     missed_bags_are_threatened(shift, advised, timetable, at)
+  }
+
+  prove every run, delay in timetable.delays {
+    delay >= least_delay(shift, timetable.delays[..run])
+  } by {
+    first_delays(shift, advised, run)
   }
 
   proof advice_spoils_nothing(shift, [], max_delay)
@@ -397,4 +408,33 @@ pub spec fn without_waits(shift: Shift, settled: [Int]) -> [Int] {
 
   if settled.size >= shift.runs.size { return settled }
   without_waits(shift, settled + [least_delay(shift, settled)])
+}
+
+// An order that goes with an earlier run is delivered as forecast, whichever choice is made.
+pub proof fn earlier_orders_are_unaffected(
+  shift: Shift,
+  forecast: Timetable,
+  comparison: Comparison,
+  at: Int,
+) {
+  require is_timetable_of(shift, forecast), is_fair(shift, forecast, comparison)
+  require 0 <= at < shift.orders.size
+  claim has_same_start(shift, comparison.if_wait, forecast, comparison.run, at)
+  claim has_same_start(shift, comparison.if_leave, forecast, comparison.run, at)
+
+  prove is_threatened(shift, forecast, comparison.run, comparison.handoff)
+
+  same_first_runs(shift, comparison.if_wait, forecast, comparison.run, at)
+  same_first_runs(shift, comparison.if_leave, forecast, comparison.run, at)
+}
+
+// If one of the first `count` runs takes an order in either timetable, it does in both, as soon.
+pub spec fn has_same_start(shift: Shift, a: Timetable, b: Timetable, count: Int, at: Int) -> Bool {
+  order = shift.orders.get(at) else return false
+  (in_a, in_b) = (a.pickups.get(order.handoff), b.pickups.get(order.handoff))
+  if (in_a is some(some(run)) and run < count) or (in_b is some(some(other)) and other < count) {
+    in_a == in_b and a.deliveries.get(at) == b.deliveries.get(at)
+  } else {
+    true
+  }
 }

@@ -1,7 +1,7 @@
 // The late orders and overdue chilled bags under a timetable, as they're sent. A time that's null
 // means that no run takes the bags.
 import json { Json }
-import ./choices { is_late, is_overdue, is_spoiled, misses, overdue_count }
+import ./choices { is_late, is_overdue, is_spoiled, keeps_limits, misses, overdue_count }
 import ./runs { Minute }
 import ./shifts { Bag, Order, Shift, Timetable }
 import ./times { Time }
@@ -95,9 +95,34 @@ fn goes_before(timetable: Timetable, order: Order, first_run: Size) -> Bool {
 
 // ## What the lists have to be
 
+// Whether a list has each bag that another does.
+pub spec fn has_all_bags(list: [OverdueBag], others: [OverdueBag]) -> Bool {
+  every other in others {
+    any bag in list { bag.order == other.order and bag.label == other.label }
+  }
+}
+
+pub proof fn no_new_overdue_bags(
+  shift: Shift,
+  first_run: Int,
+  if_wait: Timetable,
+  if_leave: Timetable,
+  waiting: [OverdueBag],
+  leaving: [OverdueBag],
+) {
+  require are_overdue_bags(waiting, shift, if_wait, first_run, shift.orders.size)
+  require are_overdue_bags(leaving, shift, if_leave, first_run, shift.orders.size)
+  require keeps_limits(shift.orders, if_wait.deliveries, if_leave.deliveries)
+  require every at in 0..shift.orders.size {
+    is_listed(shift, if_wait, first_run, at) == is_listed(shift, if_leave, first_run, at)
+  }
+
+  claim has_all_bags(leaving, waiting)
+}
+
 // Whether the order at this position is stranded, or goes with the run at `first_run` or a later
 // one.
-spec fn is_listed(shift: Shift, timetable: Timetable, first_run: Int, at: Int) -> Bool {
+pub spec fn is_listed(shift: Shift, timetable: Timetable, first_run: Int, at: Int) -> Bool {
   shift.orders.get(at) is some(order)
     and at < timetable.deliveries.size
     and timetable.pickups.get(order.handoff) is some(pickup)
@@ -129,7 +154,10 @@ spec fn shows_late_order(shown: LateOrder, order: Order, delivery: Minute?) -> B
   shown.reference == order.reference
     and shown.due_at.minute == order.due
     and shown.expected_at?.minute == delivery
-    and shown.minutes_late == delivery.map(minute => minute - order.due)
+    and match delivery {
+      some(minute) => shown.minutes_late is some(late) and late == minute - order.due
+      none => shown.minutes_late is none
+    }
 }
 
 // Of their bags, it has each that's overdue, and no more than those.

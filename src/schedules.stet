@@ -25,7 +25,13 @@ pub data Stop { row: HandoffRow, delay: Delay }
 
 // One courier's part of a plan. A van's stops are its drop-offs, and its shift has only runs. A
 // scooter's are its pickups, in the same order as its shift's handoffs.
-pub data Schedule { courier_id: Int, shift: Shift, drop_offs: List<Stop>, pickups: List<Stop> }
+pub type Schedule {
+  pub readonly courier_id: Int,
+  pub readonly shift: Shift,
+  pub readonly drop_offs: List<Stop>,
+  pub readonly pickups: List<Stop>,
+}
+  claim has_handoffs_of(@shift, @pickups)
 
 // The first scooters after an id that get bags from a van which has reported a delay in the plan.
 // Nobody else can have a threatened handoff.

@@ -1,11 +1,14 @@
 // A forecast as it's sent. In all of these, a time that's null means that no run takes the bags.
 import json { Json }
-import ./advice { Comparison }
+import ./advice { Comparison, Forecast }
 import ./choices { Choice, Reason }
-import ./harm { LateOrder, OverdueBag, late_orders, overdue_bags }
-import ./runs { Delay, Minute, Run }
+import ./harm {
+  LateOrder, OverdueBag, are_late_orders, are_overdue_bags, has_all_bags, is_listed, late_orders,
+  overdue_bags,
+}
+import ./runs { Delay, Minute, Run, reported }
 import ./schedules { Schedule, Stop }
-import ./shifts { Shift, Timetable }
+import ./shifts { Shift, Timetable, is_timetable_of }
 import ./times { Time }
 
 fn time(minute: Minute) -> Time { Time { minute } }
@@ -61,8 +64,12 @@ pub data Pickup {
 pub Pickup is Json { writes_null = true }
 
 fn pickup(schedule: Schedule, timetable: Timetable, handoff: Size) -> Pickup {
+  claim shows_pickup(result, schedule, timetable, handoff)
+
   var orders = List<Delivery>()
   for at, order in schedule.shift.orders {
+    invariant are_deliveries(orders, schedule.shift, timetable, handoff, at)
+
     if order.handoff != handoff { continue }
     orders.push(Delivery {
       reference: order.reference,
@@ -97,6 +104,8 @@ pub data Outcome {
 pub Outcome is Json { writes_null = true }
 
 fn outcome(shift: Shift, comparison: Comparison, timetable: Timetable) -> Outcome {
+  claim shows_outcome(result, shift, comparison, timetable)
+
   Outcome {
     starts_at: departure(shift, timetable, comparison.run).at,
     taken: timetable.pickups[comparison.handoff].map(run => departure(shift, timetable, run)),
@@ -119,6 +128,8 @@ pub data Advice is Json {
 }
 
 fn advice_view(schedule: Schedule, comparison: Comparison) -> Advice {
+  claim shows_comparison(result, schedule, comparison)
+
   shift = schedule.shift
   Advice {
     courier_id: schedule.courier_id,
@@ -132,6 +143,23 @@ fn advice_view(schedule: Schedule, comparison: Comparison) -> Advice {
     wait: outcome(shift, comparison, comparison.if_wait),
     leave: outcome(shift, comparison, comparison.if_leave),
   }
+}
+
+fn advice_views(schedule: Schedule, forecast: Forecast) -> List<Advice> {
+  proved require is_timetable_of(schedule.shift, forecast.timetable)
+  proved require every comparison in forecast.comparisons {
+    advice.is_fair(schedule.shift, forecast.timetable, comparison)
+  }
+
+  claim shows_advice(result, schedule, forecast)
+  claim every each in result { spoils_nothing(each) }
+
+  shown = forecast.comparisons.map(comparison => advice_view(schedule, comparison))
+  prove every i, each in shown { spoils_nothing(each) } by {
+    fair_advice_spoils_nothing(schedule, forecast.timetable, forecast.comparisons[i], each)
+  }
+
+  shown
 }
 
 // `next` is the `after` for the following page.
@@ -171,15 +199,172 @@ pub data ForecastView is Json {
 }
 
 pub fn forecast_view(schedule: Schedule) -> ForecastView {
+  claim shows_forecast(result, schedule, advice.forecast(schedule.shift))
+
+  // The spec's rules, in the reply's own terms.
+  claim every each in result.pickups {
+    if each.taken is some(taken) { taken.at.minute >= each.arrival.expected.minute }
+  }
+
+  claim every i in 1..result.runs.size {
+    result.runs[i].start.expected.minute >= result.runs[i - 1].end.expected.minute
+  }
+
+  claim every each in result.advice { spoils_nothing(each) }
+
   shift = schedule.shift
   forecast = advice.forecast(shift)
   timetable = forecast.timetable
   ForecastView {
-    advice: forecast.comparisons.map(comparison => advice_view(schedule, comparison)),
+    advice: advice_views(schedule, forecast),
     runs: List.filled_by(shift.runs.size, at => run_view(shift.runs[at], timetable.delays[at])),
     drop_offs: schedule.drop_offs.map(drop_off),
     pickups: List.filled_by(shift.handoffs.size, at => pickup(schedule, timetable, at)),
     late_orders: late_orders(shift, timetable),
     overdue_bags: overdue_bags(shift, timetable),
   }
+}
+
+// ## What a reply has to show
+
+// If waiting is advised, each bag that's listed as overdue under it is listed under leaving too.
+spec fn spoils_nothing(shown: Advice) -> Bool {
+  shown.choice is :leave or has_all_bags(shown.leave.overdue_bags, shown.wait.overdue_bags)
+}
+
+proof fn fair_advice_spoils_nothing(
+  schedule: Schedule,
+  forecast: Timetable,
+  comparison: Comparison,
+  shown: Advice,
+) {
+  require is_timetable_of(schedule.shift, forecast),
+    advice.is_fair(schedule.shift, forecast, comparison)
+  require shows_comparison(shown, schedule, comparison)
+  claim spoils_nothing(shown)
+
+  (shift, run) = (schedule.shift, comparison.run)
+  if shown.choice is :wait {
+    prove advice.has_rules_verdict(shift, comparison)
+      and is_timetable_of(shift, comparison.if_wait)
+      and is_timetable_of(shift, comparison.if_leave)
+    prove every at in 0..shift.orders.size {
+      is_listed(shift, comparison.if_wait, run, at)
+        == is_listed(shift, comparison.if_leave, run, at)
+    } by {
+      advice.earlier_orders_are_unaffected(shift, forecast, comparison, at)
+    }
+
+    harm.no_new_overdue_bags(
+      shift, run, comparison.if_wait, comparison.if_leave, shown.wait.overdue_bags,
+      shown.leave.overdue_bags,
+    )
+  }
+}
+
+spec fn shows_forecast(shown: ForecastView, schedule: Schedule, forecast: Forecast) -> Bool {
+  (shift, timetable) = (schedule.shift, forecast.timetable)
+  shows_advice(shown.advice, schedule, forecast)
+    and are_late_orders(shown.late_orders, shift, timetable, 0, shift.orders.size)
+    and are_overdue_bags(shown.overdue_bags, shift, timetable, 0, shift.orders.size)
+    and shown.runs.size == shift.runs.size
+    and (every i, run in shift.runs {
+      timetable.delays.get(i) is some(delay)
+        and shown.runs[i].id == run.id
+        and shows_timing(shown.runs[i].start, run.start, delay)
+        and shows_timing(shown.runs[i].end, run.end, max(delay, reported(run.reports, run.end)))
+    })
+    and shown.drop_offs.size == schedule.drop_offs.size
+    and (every i, stop in schedule.drop_offs {
+      shown.drop_offs[i].handoff_id == stop.row.id
+        and shows_timing(shown.drop_offs[i].arrival, stop.row.arrives_at.minute, stop.delay)
+    })
+    and shown.pickups.size == schedule.pickups.size
+    and every i, each in shown.pickups { shows_pickup(each, schedule, timetable, i) }
+}
+
+spec fn shows_timing(shown: Timing, planned: Int, delay: Int) -> Bool {
+  shown.planned.minute == planned
+    and shown.delay_minutes == delay
+    and shown.expected.minute == planned + delay
+}
+
+spec fn shows_pickup(
+  shown: Pickup,
+  schedule: Schedule,
+  timetable: Timetable,
+  handoff: Int,
+) -> Bool {
+  schedule.pickups.get(handoff) is some(stop)
+    and shown.handoff_id == stop.row.id
+    and shows_timing(shown.arrival, stop.row.arrives_at.minute, stop.delay)
+    and shows_taker(shown.taken, schedule.shift, timetable, handoff)
+    and are_deliveries(shown.orders, schedule.shift, timetable, handoff, schedule.shift.orders.size)
+}
+
+// Of the first `count` orders, a list has just this handoff's.
+spec fn are_deliveries(
+  list: [Delivery],
+  shift: Shift,
+  timetable: Timetable,
+  handoff: Int,
+  count: Int,
+) -> Bool {
+  own = range_list(0, count)
+    .filter(at => shift.orders.get(at) is some(order) and order.handoff == handoff)
+  list.size == own.size and every i, at in own {
+    shift.orders.get(at) is some(order)
+      and timetable.deliveries.get(at) is some(delivery)
+      and list[i].reference == order.reference
+      and list[i].expected_at?.minute == delivery
+  }
+}
+
+spec fn shows_taker(shown: Departure?, shift: Shift, timetable: Timetable, handoff: Int) -> Bool {
+  taker = timetable.pickups.get(handoff) else return false
+  match taker {
+    some(run) => shown is some(taken)
+      and shows_start(taken.at, shift, timetable, run)
+      and taken.run_id == shift.runs[run].id
+    none => shown is none
+  }
+}
+
+spec fn shows_start(shown: Time, shift: Shift, timetable: Timetable, at: Int) -> Bool {
+  shift.runs.get(at) is some(run)
+    and timetable.delays.get(at) is some(delay)
+    and shown.minute == run.start + delay
+}
+
+spec fn shows_advice(shown: [Advice], schedule: Schedule, forecast: Forecast) -> Bool {
+  shown.size == forecast.comparisons.size and every i, comparison in forecast.comparisons {
+    shows_comparison(shown[i], schedule, comparison)
+  }
+}
+
+spec fn shows_comparison(shown: Advice, schedule: Schedule, comparison: Comparison) -> Bool {
+  shift = schedule.shift
+  shift.runs.get(comparison.run) is some(run)
+    and shift.handoffs.get(comparison.handoff) is some(handoff)
+    and shown.courier_id == schedule.courier_id
+    and shown.run_id == run.id
+    and shown.handoff_id == handoff.id
+    and shown.ready_at.minute == comparison.ready_at
+    and shown.bags_arrive_at.minute == handoff.planned + handoff.delay
+    and shown.choice == comparison.verdict.choice
+    and shown.reason == comparison.verdict.reason
+    and shows_outcome(shown.wait, shift, comparison, comparison.if_wait)
+    and shows_outcome(shown.leave, shift, comparison, comparison.if_leave)
+}
+
+spec fn shows_outcome(
+  shown: Outcome,
+  shift: Shift,
+  comparison: Comparison,
+  timetable: Timetable,
+) -> Bool {
+  shows_start(shown.starts_at, shift, timetable, comparison.run)
+    and shows_taker(shown.taken, shift, timetable, comparison.handoff)
+    and are_late_orders(shown.late_orders, shift, timetable, comparison.run, shift.orders.size)
+    and are_overdue_bags(shown.overdue_bags, shift, timetable, comparison.run, shift.orders.size)
 }

@@ -512,3 +512,19 @@ proof fn advice_spoils_nothing(shift: Shift, settled: [Int], longest: Int) {
     }
   }
 }
+
+proof fn same_first_runs(shift: Shift, a: Timetable, b: Timetable, count: Int, at: Int) {
+  require is_timetable_of(shift, a), is_timetable_of(shift, b)
+  require 0 <= count <= shift.runs.size, 0 <= at < shift.orders.size
+  require a.delays[..count] == b.delays[..count]
+  claim has_same_start(shift, a, b, count, at)
+
+  handoff = shift.handoffs[shift.orders[at].handoff]
+  prove every run in 0..count {
+    a.delays[run] == a.delays[..count][run] and a.delays[run] == b.delays[run]
+  }
+
+  prove every run in 0..count {
+    can_take(shift, a.delays, run, handoff) == can_take(shift, b.delays, run, handoff)
+  }
+}
