@@ -169,19 +169,43 @@ pub AdvicePage is Json { writes_null = true }
 // A page has all of a courier's advice or none. It ends early, at the courier who brings it to
 // `max_lines` choices, orders and bags. `has_more` says whether other couriers follow these.
 pub fn advice_page(loaded: [Schedule], has_more: Bool, max_lines: Int) -> AdvicePage {
+  claim every each in result.items { spoils_nothing(each) }
+
+  // Nobody up to `next` is skipped, and that's only none if nobody is left.
+  claim every at, schedule in loaded {
+    if every i in 0..at { result.next != some(loaded[i].courier_id) } {
+      every each in advice_for(schedule) { result.items.has(each) }
+    }
+  }
+
+  claim match result.next {
+    some(id) => any schedule in loaded { schedule.courier_id == id }
+    none => loaded.is_empty() or not has_more
+  }
+
   var items = List<Advice>(), lines = 0
   for at, schedule in loaded {
-    for comparison in advice.forecast(schedule.shift).comparisons {
-      item = advice_view(schedule, comparison)
-      lines += item.wait.lines() + item.leave.lines()
-      items.push(item)
+    invariant at < loaded.size or loaded.is_empty() or not has_more
+    invariant every each in items { spoils_nothing(each) }
+    invariant every i in 0..at {
+      every each in advice_for(loaded[i]) { items.has(each) }
     }
 
+    theirs = advice_for(schedule)
+    lines += theirs.sum(each => each.wait.lines() + each.leave.lines())
+    items.append(theirs)
     is_cut_here = if at + 1 == loaded.size { has_more } else { lines >= max_lines }
     if is_cut_here { return AdvicePage { items, next: schedule.courier_id } }
   }
 
   AdvicePage { items, next: none }
+}
+
+fn advice_for(schedule: Schedule) -> List<Advice> {
+  claim shows_advice(result, schedule, advice.forecast(schedule.shift))
+  claim every each in result { spoils_nothing(each) }
+
+  advice_views(schedule, advice.forecast(schedule.shift))
 }
 
 fn Outcome.lines(self) -> Int { 1 + @late_orders.size + @overdue_bags.size }
