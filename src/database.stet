@@ -1,5 +1,6 @@
 // The tables.
 import server/db
+import server/db_rules
 import server/idempotency_sql
 
 pub type Migrations {}
@@ -84,5 +85,111 @@ pub Migrations is db.Schema {
         alter table handoff add column left_by_start timestamptz
         """,
     ),
+    // Forecasts rely on these rules. The handlers test them first, to say what's wrong, so only a
+    // bug or another program can break one. Builds from before them kept them too.
+    db_rules.on_insert(
+      "new_run_apart_from_other_plans",
+      "run",
+      """
+        not exists (select 1 from run other
+          where other.courier_id = new.courier_id and other.plan_id <> new.plan_id
+            and other.ends_at > new.starts_at - interval '360 minutes'
+            and other.starts_at < new.ends_at + interval '360 minutes')
+        """,
+    ).ignorable(),
+    db_rules.on_update(
+      "moved_run_apart_from_other_plans",
+      "run",
+      """
+        not exists (select 1 from run other
+          where other.courier_id = new.courier_id and other.plan_id <> new.plan_id
+            and other.ends_at > new.starts_at - interval '360 minutes'
+            and other.starts_at < new.ends_at + interval '360 minutes')
+        """,
+    ).ignorable(),
+    db_rules.always(
+      "report_is_within_run",
+      "report",
+      """
+        exists (select 1 from run
+          where run.id = report.run_id and report.from_at between run.starts_at and run.ends_at)
+        """,
+    ).ignorable(),
+    db_rules.always(
+      "reports_never_shrink",
+      "run",
+      """
+        not exists (select 1 from report earlier, report later
+          where earlier.run_id = run.id and later.run_id = run.id
+            and earlier.from_at < later.from_at and earlier.minutes > later.minutes)
+        """,
+    ).ignorable(),
+    db_rules.always(
+      "handoff_is_in_one_plan",
+      "handoff",
+      """
+        (select plan_id from run where run.id = handoff.van_run_id)
+          = (select plan_id from run where run.id = handoff.scooter_run_id)
+        """,
+    ).ignorable(),
+    db_rules.always(
+      "handoff_is_within_van_run",
+      "handoff",
+      """
+        exists (select 1 from run
+          where run.id = handoff.van_run_id
+            and handoff.arrives_at between run.starts_at and run.ends_at)
+        """,
+    ).ignorable(),
+    db_rules.always(
+      "bags_arrive_by_start_of_run",
+      "handoff",
+      """
+        arrives_at <= (select starts_at from run where run.id = handoff.scooter_run_id)
+        """,
+    ).ignorable(),
+    // With `always`, adding an account would check every handoff.
+    db_rules.on_insert(
+      "new_handoff_is_from_van_to_scooter",
+      "handoff",
+      """
+        exists (select 1 from run join account on account.id = run.courier_id
+            where run.id = new.van_run_id and account.role = 'van')
+          and exists (select 1 from run join account on account.id = run.courier_id
+            where run.id = new.scooter_run_id and account.role = 'scooter')
+        """,
+    ).ignorable(),
+    db_rules.always(
+      "bags_are_not_left_by_an_earlier_run",
+      "handoff",
+      """
+        left_by_start is null
+          or left_by_start >= (select starts_at from run where run.id = handoff.scooter_run_id)
+        """,
+    ).ignorable(),
+    db_rules.always(
+      "handoff_has_an_order",
+      "handoff",
+      """
+        exists (select 1 from grocery_order where grocery_order.handoff_id = handoff.id)
+        """,
+    ).ignorable(),
+    db_rules.always(
+      "order_is_within_its_run",
+      "grocery_order",
+      """
+        exists (select 1 from handoff join run on run.id = handoff.scooter_run_id
+          where handoff.id = grocery_order.handoff_id and run.plan_id = grocery_order.plan_id
+            and grocery_order.planned_at between run.starts_at and run.ends_at)
+        """,
+    ).ignorable(),
+    db_rules.always(
+      "order_has_a_bag",
+      "grocery_order",
+      """
+        exists (select 1 from bag
+          where bag.plan_id = grocery_order.plan_id and bag.reference = grocery_order.reference)
+        """,
+    ).ignorable(),
   ]
 }

@@ -1,11 +1,13 @@
 // These tests run the real server beside an empty database, on a simulated network and clock.
 import json { Json }
 import keys { FakeKeys }
+import sql
 import tasks
 import server/access_test { Customer }
 import server/db { Schema }
 import server/scenarios { Reply, TestClient, anonymous, as_user }
 import server/test_db
+import ./runs { max_delay }
 
 with scenarios
 
@@ -434,6 +436,157 @@ test "only a handoff's own scooter can leave its bags, on a run that could have 
 
     expect refusal(leave(morning.scooter, id, morning.scooter_runs[0])) == "400 wrong_run"
     expect refusal(leave(Person { id: 1, client: admin() }, id, other_run)) == "400 wrong_run"
+  })
+}
+
+// ## Rules that the database keeps
+
+// What the database says to a write that goes round the handlers.
+fn write_directly(statement: Sql) -> Text {
+  with db.Pool = db.new_pool(), db.Db = test_db.of_scene() {
+    _ = db.execute(db.unchecked(statement)) catch e { return "{e.detail()}" }
+  }
+
+  "saved"
+}
+
+fn broke(rule: Str) -> Text { "it broke the rule {rule}" }
+
+test "the database keeps a handoff in one plan, from a van's run to a scooter's start" {
+  with_server(() => {
+    (morning, other_plan) = (add_morning(), add_plan())
+    _ = morning.hand_off(0, "09:55", [order("A", "10:20", "10:50")])
+    (van_run, run) = (morning.van_run, morning.scooter_runs[0])
+    (outside, too_late) = (broke("handoff_is_within_van_run"), broke("bags_arrive_by_start_of_run"))
+    expect write_directly("update handoff set arrives_at = '2027-03-01T10:01+03'") == too_late
+    expect write_directly("update run set starts_at = '2027-03-01T09:54+03' where id = {run}")
+      == too_late
+    expect write_directly("update handoff set arrives_at = '2027-03-01T08:59+03'") == outside
+    expect write_directly("update run set ends_at = '2027-03-01T09:54+03' where id = {van_run}")
+      == outside
+    expect write_directly("update run set plan_id = {other_plan} where id = {van_run}")
+      == broke("handoff_is_in_one_plan")
+    expect write_directly("update handoff set left_by_start = '2027-03-01T09:59+03'")
+      == broke("bags_are_not_left_by_an_earlier_run")
+    expect write_directly("update handoff set arrives_at = '2027-03-01T09:00+03'") == "saved"
+    expect write_directly("update handoff set arrives_at = '2027-03-01T10:00+03'") == "saved"
+  })
+}
+
+test "the database takes a handoff only from a van to a scooter" {
+  with_server(() => {
+    morning = add_morning()
+    later_van_run = add_run(morning.plan, morning.van, "11:00", "11:50")
+    (first, second) = (morning.scooter_runs[0], morning.scooter_runs[1])
+    wrong = broke("new_handoff_is_from_van_to_scooter")
+    for (from, to, answer) in [
+      (first, second, wrong),
+      (morning.van_run, later_van_run, wrong),
+      (morning.van_run, second, "saved"),
+    ] {
+      expect write_directly("""
+        with added as (insert into handoff values (1, {from}, {to}, 'Moda', '2027-03-01T10:30+03')),
+          ordered as (insert into grocery_order values ({morning.plan}, 'A', 1, '2027-03-01T11:10+03', now()))
+        insert into bag values ({morning.plan}, 'A', 'bread', null)
+        """)
+        == answer
+    }
+  })
+}
+
+test "the database keeps each order within its run, and no handoff or order empty" {
+  with_server(() => {
+    morning = add_morning()
+    _ = morning.hand_off(0, "09:55", [order("A", "10:20", "10:50")])
+    outside = broke("order_is_within_its_run")
+    expect write_directly("update grocery_order set planned_at = '2027-03-01T09:59+03'") == outside
+    expect write_directly("update grocery_order set planned_at = '2027-03-01T10:51+03'") == outside
+    expect write_directly("update handoff set scooter_run_id = {morning.scooter_runs[1]}")
+      == outside
+    expect write_directly("update run set plan_id = {add_plan()}") == outside
+    expect write_directly("delete from bag") == broke("order_has_a_bag")
+    expect write_directly("delete from grocery_order") == broke("handoff_has_an_order")
+    expect write_directly("update grocery_order set planned_at = '2027-03-01T10:50+03'") == "saved"
+  })
+}
+
+test "the database keeps a run's reports within it, and from shrinking along it" {
+  with_server(() => {
+    morning = add_morning()
+    run = morning.van_run
+    _ = report(morning.van, run, 10, "09:30")
+    (shrinks, outside) = (broke("reports_never_shrink"), broke("report_is_within_run"))
+    expect write_directly("insert into report values ({run}, '2027-03-01T09:31+03', 9)") == shrinks
+    expect write_directly("insert into report values ({run}, '2027-03-01T09:29+03', 11)") == shrinks
+    expect write_directly("insert into report values ({run}, '2027-03-01T08:59+03', 0)") == outside
+    expect write_directly("insert into report values ({run}, '2027-03-01T11:01+03', 10)") == outside
+    expect write_directly("insert into report values ({run}, '2027-03-01T11:00+03', 10)") == "saved"
+    expect write_directly("update report set minutes = 9 where from_at = '2027-03-01T11:00+03'")
+      == shrinks
+  })
+}
+
+// The migration has the number 360 in it, so this fails if max_delay changes without a new rule.
+test "the database keeps a courier's plans as far apart as the longest delay" {
+  with_server(() => {
+    (plan, other, ayse) = (add_plan(), add_plan(), add_person("Ayşe", "scooter"))
+    (run, next) = (add_run(plan, ayse, "10:00", "11:00"), add_run(plan, ayse, "11:00", "11:30"))
+    expect write_directly("update run set plan_id = {other} where id = {next}")
+      == broke("moved_run_apart_from_other_plans")
+    _ = admin().delete("/runs/{next}")
+
+    for (gap, answer) in [
+      (max_delay - 1, broke("new_run_apart_from_other_plans")),
+      (max_delay, "saved"),
+    ] {
+      // The copy is moved by the run's own hour as well.
+      for minutes in [60 + gap, -60 - gap] {
+        expect write_directly("""
+          insert into run (plan_id, courier_id, starts_at, ends_at)
+          select {other}, courier_id, starts_at + {1m * minutes}::interval, ends_at + {1m * minutes}::interval
+          from run where id = {run}
+          """)
+          == answer
+      }
+    }
+  })
+}
+
+test "the database refuses runs that overlap, an order twice, and too long a delay" {
+  with_server(() => {
+    morning = add_morning()
+    run = morning.scooter_runs[0]
+    _ = morning.hand_off(0, "09:55", [order("A", "10:20", "10:50")])
+    expect write_directly("update run set ends_at = '2027-03-01T11:01+03' where id = {run}")
+      == "it already exists (violates one_run_at_a_time)"
+    expect write_directly("insert into grocery_order select * from grocery_order")
+      == "it already exists (violates grocery_order_pkey)"
+    expect write_directly(
+      "insert into report values ({run}, '2027-03-01T10:00+03', {max_delay + 1})"
+    ) == "a value is invalid (violates report_minutes_check)"
+  })
+}
+
+test "the rules accept rows from before they were added" {
+  before = database.Migrations.steps[..7]
+  inserts: List<Sql> = [
+    """
+      insert into account (name, role) values ('Van', 'van'), ('Ayşe', 'scooter');
+      insert into plan (name) values ('Monday');
+      insert into run (plan_id, courier_id, starts_at, ends_at) values
+        (1, 2, '2027-03-01T09:00+03', '2027-03-01T10:00+03'),
+        (1, 3, '2027-03-01T10:00+03', '2027-03-01T10:50+03');
+      insert into report values (1, '2027-03-01T09:00+03', 5), (1, '2027-03-01T10:00+03', 5);
+      insert into handoff (van_run_id, scooter_run_id, place, arrives_at)
+        values (1, 2, 'Moda', '2027-03-01T10:00+03');
+      insert into grocery_order values (1, 'A', 1, '2027-03-01T10:00+03', '2027-03-01T10:30+03');
+      insert into bag values (1, 'A', 'bread', null)
+      """,
+  ]
+
+  test_db.run(main, before, inserts: inserts, () => {
+    expect column(advice(1), "items", "choice") == "wait"
+    expect write_directly("delete from bag") == broke("order_has_a_bag")
   })
 }
 
