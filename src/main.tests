@@ -7,7 +7,10 @@ import server/access_test { Customer }
 import server/db { Schema }
 import server/scenarios { Reply, TestClient, anonymous, as_user }
 import server/test_db
+import ./advice as search
+import ./plan_model { Model, ModelHandoff, ModelOrder, ModelRun }
 import ./runs { max_delay }
+import ./shifts { Shift, Timetable }
 
 with scenarios
 
@@ -436,6 +439,228 @@ test "only a handoff's own scooter can leave its bags, on a run that could have 
 
     expect refusal(leave(morning.scooter, id, morning.scooter_runs[0])) == "400 wrong_run"
     expect refusal(leave(Person { id: 1, client: admin() }, id, other_run)) == "400 wrong_run"
+  })
+}
+
+// ## Generated plans
+// These begin where the proofs stop: at what's sent, saved and read back. Small numbers make ties
+// and near misses common.
+
+type Few = Int where 0 <= it <= 4
+type Several = Int where 0 <= it <= 15
+
+data DrawnRun { gap: Few, length: Few }
+data DrawnOrder { ride: Few, spare: Several, limit: Several? }
+data DrawnHandoff { van: Bool, scooter: Bool, run: Few, early: Few, orders: [DrawnOrder; 2] }
+
+// Each number picks one of the runs or handoffs that there are at the time.
+type Step =
+  | delay_van(run: Several, after: Few, minutes: Several)
+  | delay_anyone(run: Several, after: Few, minutes: Several)
+  | leave(handoff: Few, run: Few)
+  | take_back(handoff: Few)
+  | remove_handoff(handoff: Few)
+  | remove_run(run: Several)
+
+data DrawnPlan {
+  runs: [[DrawnRun; 3]; 4],
+  handoffs: [DrawnHandoff; 5],
+  first_delays: [Several; 2],
+  steps: [Step; 6],
+}
+
+// Two vans and then two scooters, on the server and in the model.
+data Day { plan: Int, couriers: List<Person>, model: Model = Model {} }
+
+fn clock(minute: Int) -> Text { "09:{minute.zero_pad(2)}" }
+
+fn Day.add_runs(edit self, courier: Person, drawn: [DrawnRun]) {
+  var planned = List<(Int, Int)>(), time = 0
+  for run in drawn {
+    planned.push((time + run.gap, time + run.gap + 1 + run.length))
+    time += run.gap + 1 + run.length
+  }
+
+  // Ids are then in the opposite order to times.
+  for (start, end) in planned.reversed() {
+    id = add_run(@plan, courier, clock(start), clock(end))
+    @model.runs.push(ModelRun {
+      id,
+      courier: courier.id,
+      start,
+      end,
+      reported: List.filled(end - start + 1, 0),
+    })
+  }
+}
+
+fn Day.add_handoff(edit self, name: Int, drawn: DrawnHandoff) {
+  run = @model.runs_of(@couriers[2 + Int(drawn.scooter)].id)[drawn.run % 3]
+  van_run = @model.runs_of(@couriers[Int(drawn.van)].id).last_where(each => each.start <= run.start)
+    else return
+  arrives = max(min(van_run.end, run.start) - drawn.early, van_run.start)
+  var orders = List<ModelOrder>()
+  for i, each in drawn.orders {
+    planned = min(run.start + each.ride, run.end)
+    orders.push(ModelOrder {
+      reference: "{name}-{i}",
+      planned,
+      due: planned + each.spare,
+      chilled_until: each.limit.map(n => planned + n),
+    })
+  }
+
+  sent = orders.map(
+    each => order(
+      each.reference,
+      clock(each.planned),
+      clock(each.due),
+      each.chilled_until.map(clock),
+    )
+  )
+  id = post_handoff(@plan, van_run.id, run.id, clock(arrives), sent).int_at("id")
+  @model.handoffs.push(ModelHandoff {
+    id,
+    van_run: van_run.id,
+    scooter_run: run.id,
+    arrives,
+    orders,
+  })
+}
+
+// The same couriers and order references in another plan, which mustn't show in this one.
+fn Day.add_evening(self) {
+  (plan, van, scooter) = (add_plan(), @couriers[0], @couriers[2])
+  (van_run, run) = (add_run(plan, van, "20:00", "21:00"), add_run(plan, scooter, "21:00", "22:00"))
+  orders = List.filled_by(5, name => order("{name}-0", "21:10", "21:10", "00:01"))
+  expect post_handoff(plan, van_run, run, "21:00", orders).status() == 201
+  expect report(van, van_run, max_delay).status() == 204
+}
+
+fn Day.courier(self, id: Int) -> Person { @couriers.filter(each => each.id == id)[0] }
+
+fn Day.delay(edit self, at: Int, after: Int, minutes: Int) {
+  run = copy @model.runs[at % @model.runs.size]
+  from = min(run.start + after, run.end)
+  status = report(@courier(run.courier), run.id, minutes, clock(from)).status()
+  expect status == if @model.runs[at % @model.runs.size].report(from, minutes) { 204 } else { 409 }
+}
+
+fn Day.take_step(edit self, step: Step) {
+  (run_count, handoff_count) = (@model.runs.size, @model.handoffs.size)
+  match step {
+    :delay_van(run, after, minutes) => @delay(run % 6, after, minutes)
+    :delay_anyone(run, after, minutes) => @delay(run, after, minutes)
+    :leave(handoff, run) => if handoff_count > 0 {
+      left = copy @model.handoffs[handoff % handoff_count]
+      own = @model.run(left.scooter_run)
+      theirs = @model.runs_of(own.courier)
+      gone = theirs[run % theirs.size]
+      expect leave(@courier(own.courier), left.id, gone.id).status()
+        == if gone.start >= own.start { 204 } else { 400 }
+      if gone.start >= own.start {
+        @model.handoffs[handoff % handoff_count].left_at = gone.start
+      }
+    }
+    :take_back(handoff) => if handoff_count > 0 {
+      edit left = @model.handoffs[handoff % handoff_count]
+      expect admin().delete("/handoffs/{left.id}/left-behind").status() == 204
+      left.left_at = none
+    }
+    :remove_handoff(handoff) => if handoff_count > 0 {
+      removed = @model.handoffs.remove(handoff % handoff_count)
+      expect admin().delete("/handoffs/{removed.id}").status() == 204
+    }
+    :remove_run(run) => {
+      id = @model.runs[run % run_count].id
+      is_used = @model.handoffs.any(each => each.van_run == id or each.scooter_run == id)
+      expect admin().delete("/runs/{id}").status() == if is_used { 409 } else { 204 }
+      if not is_used { @model.runs.retain(each => each.id != id) }
+    }
+  }
+}
+
+fn as_sent(minute: Int?) -> Text { minute.map(each => "\"{at(clock(each))}\"") else "null" }
+
+// Compares the two lists at `path` with a timetable's orders from `first_run` on.
+fn check_harm(reply: Reply, path: Str, shift: Shift, timetable: Timetable, first_run: Int) {
+  var late = List<Text>(), overdue = List<Text>()
+  for i, each in shift.orders {
+    if (timetable.pickups[each.handoff] else first_run) < first_run { continue }
+    delivery = timetable.deliveries[i] else 1_000
+    if delivery > each.due { late.push(each.reference) }
+    if each.bags.any(bag => delivery > (bag.chilled_until else delivery)) {
+      overdue.push(each.reference)
+    }
+  }
+
+  expect column(reply, "{path}late_orders", "reference") == late.join(" ")
+  expect column(reply, "{path}overdue_bags", "order") == overdue.join(" ")
+}
+
+// Returns the JSON of each piece of advice.
+fn Day.check_forecast(self, courier: Person) -> List<Text> {
+  (reply, shift) = (forecast(@plan, courier), @model.shift(courier.id))
+  expect reply.status() == if shift.runs.is_empty() { 404 } else { 200 }
+  if shift.runs.is_empty() { return [] }
+
+  drop_offs = @model.drop_offs(courier.id)
+  expect column(reply, "drop_offs", "arrival.expected")
+    == drop_offs.map(each => at(clock(@model.arrival(each)))).join(" ")
+  expect column(reply, "pickups", "arrival.expected")
+    == shift.handoffs.map(each => at(clock(each.arrival()))).join(" ")
+
+  // What a shift leads to is proved, and advice.tests has a model of it.
+  made = search.forecast(shift)
+  expect column(reply, "runs", "start.delay_minutes")
+    == made.timetable.delays.map(each => "{each}").join(" ")
+  for i, each in shift.orders {
+    position = shift.orders[..i].count(other => other.handoff == each.handoff)
+    expect reply.json_at("pickups.{each.handoff}.orders.{position}.expected_at")
+      == as_sent(made.timetable.deliveries[i])
+  }
+
+  check_harm(reply, "", shift, made.timetable, 0)
+  expect column(reply, "advice", "choice")
+    == made.comparisons.map(each => "{each.verdict.choice.name}").join(" ")
+  for i, each in made.comparisons {
+    expect reply.int_at("advice.{i}.handoff_id") == shift.handoffs[each.handoff].id
+    expect reply.int_at("advice.{i}.run_id") == shift.runs[each.run].id
+    check_harm(reply, "advice.{i}.wait.", shift, each.if_wait, each.run)
+    check_harm(reply, "advice.{i}.leave.", shift, each.if_leave, each.run)
+  }
+
+  List.filled_by(made.comparisons.size, i => reply.json_at("advice.{i}"))
+}
+
+// Dispatchers are shown just what the couriers are, however the pages are cut.
+fn Day.check(self, limit: Int) {
+  var listed = List<Text>(), after = "0"
+  while after != "null" {
+    page = advice(@plan, "?limit={limit}&after={after}")
+    for i in 0..page.int_at("items.size") { listed.push(page.json_at("items.{i}")) }
+    after = page.json_at("next")
+  }
+
+  expect listed == @couriers.flat_map(courier => @check_forecast(courier))
+}
+
+test "the server agrees with a plan that's kept in plain lists" (drawn: DrawnPlan) {
+  set_time_limit(5m)
+  with_server(() => {
+    couriers = List.filled_by(4, i => add_person("{i}", if i < 2 { "van" } else { "scooter" }))
+    var day = Day { plan: add_plan(), couriers }
+    day.add_evening()
+    for i, runs in drawn.runs { day.add_runs(couriers[i], runs) }
+    for name, handoff in drawn.handoffs { day.add_handoff(name, handoff) }
+
+    // These are each van's first run.
+    for van, minutes in drawn.first_delays { day.delay(3 * van + 2, van, minutes) }
+    day.check(limit: 2)
+    for i, step in drawn.steps {
+      day.take_step(step)
+      day.check(limit: 1 + i % 2)
+    }
   })
 }
 

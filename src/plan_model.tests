@@ -1,0 +1,97 @@
+// A plan as plain lists, for main.tests to compare the server with. It follows README.md's words,
+// and shares no code with the handlers or the loading. Its times are minutes after 09:00.
+import ./runs { Report, Run }
+import ./shifts { Bag, Handoff, Order, Shift }
+
+// `reported` has a delay for each planned minute, from its start to its end.
+pub data ModelRun { id: Int, courier: Int, start: Int, end: Int, reported: List<Int> }
+
+pub data ModelOrder { reference: Text, planned: Int, due: Int, chilled_until: Int? }
+
+// `left_at` is the planned start of the run that's said to have left the bags.
+pub data ModelHandoff {
+  id: Int,
+  van_run: Int,
+  scooter_run: Int,
+  arrives: Int,
+  orders: List<ModelOrder>,
+  left_at: Int? = none,
+}
+
+pub data Model { runs: List<ModelRun> = [], handoffs: List<ModelHandoff> = [] }
+
+pub fn Model.run(self, id: Int) -> ModelRun { @runs.filter(run => run.id == id)[0] }
+
+pub fn Model.runs_of(self, courier: Int) -> List<ModelRun> {
+  @runs.filter(run => run.courier == courier).sorted_by(run => run.start)
+}
+
+pub fn Model.drop_offs(self, courier: Int) -> List<ModelHandoff> {
+  @handoffs.filter(each => @run(each.van_run).courier == courier).sorted_by(each => each.arrives)
+}
+
+pub fn Model.pickups(self, courier: Int) -> List<ModelHandoff> {
+  @handoffs
+    .filter(each => @run(each.scooter_run).courier == courier)
+    .sorted_by(each => each.arrives)
+}
+
+// Returns false if the report is refused.
+pub fn ModelRun.report(edit self, from: Int, minutes: Int) -> Bool {
+  if @reported[..from - @start].any(earlier => earlier > minutes) { return false }
+  for at in from - @start..@reported.size { @reported[at] = minutes }
+  true
+}
+
+// Drives the van along its runs, a planned minute at a time.
+pub fn Model.arrival(self, handoff: ModelHandoff) -> Int {
+  var now = 0
+  for run in @runs_of(@run(handoff.van_run).courier) {
+    for planned in run.start..=run.end {
+      if planned > run.start { now += 1 }
+      now = max(now, planned + run.reported[planned - run.start])
+      if run.id == handoff.van_run and planned == handoff.arrives { return now }
+    }
+  }
+
+  panic("a handoff is within its van's run")
+}
+
+pub fn Model.shift(self, courier: Int) -> Shift {
+  theirs = @runs_of(courier)
+  var fed = List<Handoff>(), orders = List<Order>()
+  for at, each in @pickups(courier) {
+    own = @run(each.scooter_run)
+    last_gone = each.left_at else (own.start - 1)
+    run = theirs.count(other => other.start <= last_gone)
+    fed.push(Handoff {
+      id: each.id,
+      run,
+      planned: each.arrives,
+      delay: @arrival(each) - each.arrives,
+    })
+
+    for order in each.orders.sorted_by(order => order.planned) {
+      var bags: List<Bag> = [Bag { label: "dry" }]
+      if order.chilled_until is not none {
+        bags.push(Bag { label: "milk", chilled_until: order.chilled_until })
+      }
+
+      orders.push(Order {
+        reference: order.reference,
+        handoff: at,
+        ride: order.planned - own.start,
+        due: order.due,
+        bags,
+      })
+    }
+  }
+
+  Shift { runs: theirs.map(as_run), handoffs: fed, orders }
+}
+
+fn as_run(run: ModelRun) -> Run {
+  reports =
+    List.filled_by(run.reported.size, i => Report { from: run.start + i, minutes: run.reported[i] })
+  Run { id: run.id, start: run.start, end: run.end, reports }
+}
