@@ -442,6 +442,59 @@ test "only a handoff's own scooter can leave its bags, on a run that could have 
   })
 }
 
+// ## Writes that race
+
+test "two reports at once can't leave a run making up time" {
+  with_server(() => {
+    morning = add_morning()
+    (van, run) = (morning.van, morning.van_run)
+    statuses = simulate(only: [], () => tasks.map_index(2, i => {
+      (if i == 0 { report(van, run, 20, "09:10") } else { report(van, run, 5, "09:30") }).status()
+    }))
+
+    // The smaller one is replaced if it came first, and refused if it came second.
+    expect statuses == [204, 204] or statuses == [204, 409]
+    expect test_db.rows("select minutes from report") == [[some("20")]]
+  })
+}
+
+test "a run that's removed as it gets a handoff either goes or keeps that" {
+  with_server(() => {
+    morning = add_morning()
+    statuses = simulate(only: [], () => tasks.map_index(2, i => {
+      if i == 0 {
+        return admin().delete("/runs/{morning.scooter_runs[0]}").status()
+      }
+
+      morning.hand_off(0, "09:55", [order("A", "10:20", "10:50")]).status()
+    }))
+
+    reply = forecast(morning.plan, morning.scooter)
+    outcome = (statuses[0], statuses[1], reply.int_at("runs.size"), reply.int_at("pickups.size"))
+    expect outcome == (204, 400, 1, 0) or outcome == (409, 201, 2, 1)
+  })
+}
+
+test "a forecast has all of a handoff or none, while that's being removed" {
+  with_server(() => {
+    morning = add_morning()
+    id = morning.hand_off(0, "09:55", [order("A", "10:20", "10:50", "10:40")]).int_at("id")
+    _ = report(morning.van, morning.van_run, 20)
+    before = forecast(morning.plan, morning.scooter).body
+    replies = simulate(only: [], () => tasks.map_index(3, i => {
+      if i == 0 {
+        admin().delete("/handoffs/{id}")
+      } else {
+        forecast(morning.plan, morning.scooter)
+      }
+    }))
+
+    after = forecast(morning.plan, morning.scooter).body
+    expect replies[0].status() == 204 and before != after
+    expect replies[1..].all(reply => reply.body == before or reply.body == after)
+  })
+}
+
 // ## Generated plans
 // These begin where the proofs stop: at what's sent, saved and read back. Small numbers make ties
 // and near misses common.
