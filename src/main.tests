@@ -7,6 +7,7 @@ import server/access_test { Customer }
 import server/db { Schema }
 import server/scenarios { Reply, TestClient, anonymous, as_user }
 import server/test_db
+import server/two_worlds
 import ./advice as search
 import ./plan_model { Model, ModelHandoff, ModelOrder, ModelRun }
 import ./runs { max_delay }
@@ -897,4 +898,56 @@ fn set_up_courier(name: Str) -> Customer {
 test "each route keeps couriers apart, and only dispatchers change a plan" {
   set_time_limit(5m)
   access_test.run(with_server, set_up_courier)
+}
+
+// ## What other couriers can tell
+
+// Burak shares the morning's van with Ayşe, and is threatened by its delay.
+fn add_burak(morning: Morning) -> Person {
+  burak = add_person("Burak", "scooter")
+  run = add_run(morning.plan, burak, "10:00", "10:50")
+  _ = post_handoff(morning.plan, morning.van_run, run, "09:55", [order("B", "10:20", "10:30")])
+  _ = report(morning.van, morning.van_run, 20)
+  burak
+}
+
+test "neither a scooter's van nor another scooter can tell what it reports" {
+  set_time_limit(5m)
+  two_worlds.run(with_server, worlds => {
+    morning = add_morning()
+    (ayse, run) = (morning.scooter, morning.scooter_runs[0])
+    id = morning.hand_off(0, "09:50", [order("A", "10:20", "10:30", "10:40")]).int_at("id")
+    burak = add_burak(morning)
+    _ = worlds.secretly(owner: ayse.client, outsiders: [burak.client, morning.van.client], () => {
+      _ = report(ayse, run, 30)
+      leave(ayse, id, run)
+    })
+
+    worlds.also_get(
+      [morning.van, ayse, burak].map(each => "/plans/{morning.plan}/couriers/{each.id}/forecast")
+    )
+  })
+}
+
+test "neither a scooter's van nor another scooter can tell what its orders are" {
+  set_time_limit(5m)
+  two_worlds.run(with_server, worlds => {
+    morning = add_morning()
+    burak = add_burak(morning)
+    _ = worlds.secretly_either(
+      owner: morning.scooter.client,
+      outsiders: [burak.client, morning.van.client],
+      () => morning.hand_off(0, "09:50", [order("A", "10:20", "10:30", "10:40")]),
+      () => morning.hand_off(0, "09:50", [
+        order("C", "10:10", "10:50"),
+        order("D", "10:30", "10:50"),
+      ]),
+    )
+
+    worlds.also_get(
+      [morning.van, morning.scooter, burak].map(
+        each => "/plans/{morning.plan}/couriers/{each.id}/forecast"
+      )
+    )
+  })
 }
