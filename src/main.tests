@@ -320,6 +320,40 @@ test "a van's delay reaches its later handoffs, and the scooter's later runs" {
   })
 }
 
+test "the longest delay is carried at the earliest and the latest times that a plan may have" {
+  with_server(() => {
+    (van, ayse) = (add_person("Van", "van"), add_person("Ayşe", "scooter"))
+    for (start, end, expected) in [
+      ("1970-01-01T00:00:00Z", "1970-01-01T00:01:00Z", "1970-01-01T09:01:00+03:00"),
+      ("9998-12-31T23:58:00Z", "9998-12-31T23:59:00Z", "9999-01-01T08:59:00+03:00"),
+    ] {
+      plan = add_plan()
+      run_ids = [van, ayse].map(courier => {
+        body =
+          json.object().int("courier_id", courier.id).text("starts_at", start).text("ends_at", end)
+        admin().post("/plans/{plan}/runs", body.finish()).int_at("id")
+      })
+
+      sent = SentOrder {
+        reference: "A",
+        planned_at: end,
+        due_at: end,
+        bags: [SentBag { label: "milk", chilled_until: end }],
+      }
+
+      body = json.object()
+        .int("van_run_id", run_ids[0])
+        .int("scooter_run_id", run_ids[1])
+        .text("place", "Moda")
+        .text("arrives_at", start)
+        .put("orders", [sent])
+      expect admin().post("/plans/{plan}/handoffs", body.finish()).status() == 201
+      expect report(van, run_ids[0], max_delay).status() == 204
+      expect column(advice(plan), "items.0.wait.overdue_bags", "expected_at") == expected
+    }
+  })
+}
+
 // ## Advice
 
 fn advice(plan: Int, query: Str = "") -> Reply { admin().get("/plans/{plan}/advice{query}") }
