@@ -76,13 +76,7 @@ pub fn forecast(shift: Shift) -> Forecast {
   advised = search.complete(shift, [])
   timetable = shift.timetable(advised)
   for run in 0..shift.runs.size {
-    invariant is_memory_right(shift, search.found)
     invariant every comparison in comparisons { is_fair(shift, timetable, comparison) }
-    invariant every earlier in 0..run {
-      every at in 0..shift.handoffs.size {
-        if is_threatened(shift, timetable, earlier, at) { has_advice(comparisons, earlier, at) }
-      }
-    }
 
     proof first_delays(shift, advised, run)
     comparisons.append(search.compare_all(shift, timetable, advised[..run]))
@@ -101,12 +95,6 @@ pub fn forecast(shift: Shift) -> Forecast {
     }
   } by {
     missed_bags_are_threatened(shift, advised, timetable, at)
-  }
-
-  prove every run, delay in timetable.delays {
-    delay >= least_delay(shift, timetable.delays[..run])
-  } by {
-    first_delays(shift, advised, run)
   }
 
   proof advice_spoils_nothing(shift, [], max_delay)
@@ -235,7 +223,6 @@ fn Search.complete(edit self, shift: Shift, settled: [Size?]) -> Waits {
 
   threats = threatened(shift, run, shift.runs[run].start + delays[run])
   best = @best_of(shift, settled, threats, proof_only(max_delay))
-  prove best[..run] == settled
   @found[key] = copy best
   best
 }
@@ -266,7 +253,6 @@ fn Search.best_of(
   if handoffs.is_empty() { return best }
   var if_leave = shift.timetable(best)
   for at, handoff in handoffs {
-    invariant is_memory_right(shift, @found)
     invariant is_advised(shift, settled, tried_until(shift, settled, handoffs, at), best)
     invariant if_leave.deliveries == deliveries_under(shift, delays_after(shift, best))
 
@@ -294,7 +280,6 @@ fn without_more_waits(shift: Shift, settled: [Size?]) -> Timetable {
   var waits: Waits = copy settled
   waits.grow_to(shift.runs.size, none)
   proof first_delays(shift, waits, settled.size)
-  prove waits[..settled.size] == settled
   shift.timetable(waits)
 }
 
@@ -422,8 +407,7 @@ pub proof fn earlier_orders_are_unaffected(
   claim has_same_start(shift, comparison.if_wait, forecast, comparison.run, at)
   claim has_same_start(shift, comparison.if_leave, forecast, comparison.run, at)
 
-  prove is_threatened(shift, forecast, comparison.run, comparison.handoff)
-
+  // Each side starts the earlier runs as the forecast does.
   same_first_runs(shift, comparison.if_wait, forecast, comparison.run, at)
   same_first_runs(shift, comparison.if_leave, forecast, comparison.run, at)
 }

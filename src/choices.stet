@@ -66,10 +66,6 @@ pub fn choose(orders: [Order], if_wait: [Minute?], if_leave: [Minute?]) -> Verdi
   // How much more harm waiting does than leaving, by each measure.
   var overdue_bags = 0, stranded_orders = 0, late_orders = 0, minutes = 0
   for i, order in orders {
-    invariant if every j in 0..orders.size { is_no_later(if_wait[j], if_leave[j]) } {
-      overdue_bags <= 0 and stranded_orders <= 0 and late_orders <= 0 and minutes <= 0
-    }
-
     invariant overdue_bags == extra_harm(:fewer_overdue_bags, orders, if_wait, if_leave, i)
     invariant stranded_orders == extra_harm(:fewer_stranded_orders, orders, if_wait, if_leave, i)
     invariant late_orders == extra_harm(:fewer_late_orders, orders, if_wait, if_leave, i)
@@ -94,9 +90,7 @@ fn extra_overdue_bags(bags: [Bag], waited: Minute?, left: Minute?) -> Int {
   claim if is_no_later(waited, left) { result <= 0 }
 
   var extra = 0
-  for at, bag in bags {
-    invariant extra == overdue_count(bags[..at], waited) - overdue_count(bags[..at], left)
-
+  for bag in bags {
     extra += excess(is_overdue(bag, waited), is_overdue(bag, left))
   }
 

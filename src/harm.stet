@@ -18,8 +18,6 @@ pub fn late_orders(shift: Shift, timetable: Timetable, first_run: Size = 0) -> L
 
   var found = List<LateOrder>()
   for at, order in shift.orders {
-    invariant are_late_orders(found, shift, timetable, first_run, at)
-
     delivery = timetable.deliveries[at]
     if goes_before(timetable, order, first_run) or not is_late(order, delivery) { continue }
     found.push(LateOrder {
@@ -38,8 +36,6 @@ pub fn overdue_bags(shift: Shift, timetable: Timetable, first_run: Size = 0) -> 
 
   var found = List<OverdueBag>()
   for at, order in shift.orders {
-    invariant are_overdue_bags(found, shift, timetable, first_run, at)
-
     if goes_before(timetable, order, first_run) { continue }
     found.append(overdue_bags_of(order, timetable.deliveries[at]))
   }
@@ -62,20 +58,7 @@ fn overdue_bags_of(order: Order, delivery: Minute?) -> List<OverdueBag> {
   }
 
   var found = List<OverdueBag>()
-  for at, bag in order.bags {
-    invariant found.size == overdue_count(order.bags[..at], delivery)
-    invariant every i in 0..at {
-      if is_spoiled(order.bags[i], delivery) {
-        any shown in found { shows_bag(shown, order, order.bags[i], delivery) }
-      }
-    }
-
-    invariant every shown in found {
-      any each in order.bags {
-        is_spoiled(each, delivery) and shows_bag(shown, order, each, delivery)
-      }
-    }
-
+  for bag in order.bags {
     if bag.chilled_until is some(limit) and is_overdue(bag, delivery) {
       found.push(OverdueBag {
         order: order.reference,

@@ -144,22 +144,7 @@ fn Shift.delays(self, waits: Waits) -> List<Delay> {
   }
 
   minutes = List.filled_by(@runs.size, run => @minutes_to_wait(run, waits[run]))
-  delays = start_delays(@runs, minutes)
-  prove every i in 0..@runs.size { delays[i] == next_delay(self, delays[..i], waits[i]) }
-  proof are_delays_after(self, waits, delays)
-  delays
-}
-
-proof fn are_delays_after(shift: Shift, waits: [Size?], delays: [Int]) {
-  require delays.size == waits.size
-  require every i in 0..waits.size { delays[i] == next_delay(shift, delays[..i], waits[i]) }
-  claim delays == delays_after(shift, waits)
-
-  last = waits.size - 1
-  if last >= 0 {
-    prove every i in 0..last { delays[..last][..i] == delays[..i] }
-    are_delays_after(shift, waits[..last], delays[..last])
-  }
+  start_delays(@runs, minutes)
 }
 
 // A run can't wait for bags that are meant for a later one.

@@ -40,8 +40,6 @@ pub proof fn no_delay_is_made_up(runs: [Run], run: Int, planned: Int) {
     }
   }
 
-  prove spare_minutes(runs, run, run) == 0
-
   if run > 0 { no_delay_is_made_up(runs, run - 1, runs[run - 1].end) }
 }
 

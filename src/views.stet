@@ -269,9 +269,6 @@ proof fn fair_advice_spoils_nothing(
 
   (shift, run) = (schedule.shift, comparison.run)
   if shown.choice is :wait {
-    prove advice.has_rules_verdict(shift, comparison)
-      and is_timetable_of(shift, comparison.if_wait)
-      and is_timetable_of(shift, comparison.if_leave)
     prove every at in 0..shift.orders.size {
       is_listed(shift, comparison.if_wait, run, at)
         == is_listed(shift, comparison.if_leave, run, at)

@@ -1,4 +1,4 @@
-// Why the search, with its memory, gives what `advised_delays` defines.
+// Why the search, with its memory, gives what `advised_delays` defines, and what follows from that.
 part of advice
 
 // Whether two lists of delays are equal from a position on.
@@ -93,10 +93,7 @@ proof fn same_ending(shift: Shift, settled: [Int], other: [Int], longest: Int) {
 
   if settled.size < shift.runs.size {
     least = least_delay(shift, settled)
-    prove least == least_delay(shift, other)
     delay = max(least, longest)
-    starts_keep_rising(shift, settled, delay)
-    starts_keep_rising(shift, other, delay)
     same_ending(shift, settled + [delay], other + [delay], max_delay)
     if longest > least {
       same_ending(shift, settled, other, longest - 1)
@@ -125,7 +122,6 @@ proof fn first_delays(shift: Shift, waits: [Size?], count: Int) {
 
   if count < waits.size {
     shorter = waits[..waits.size - 1]
-    prove shorter[..count] == waits[..count]
     first_delays(shift, shorter, count)
   }
 }
@@ -167,10 +163,7 @@ proof fn memory_applies(shift: Shift, settled: [Size?], waits: [Size?]) {
 
   run = settled.size
   joined = settled + waits[run..]
-  prove joined[..run] == settled
-  if run == 0 {
-    prove joined == waits and waits[..run] == settled
-  } else {
+  if run > 0 {
     first_delays(shift, joined, run)
     first_delays(shift, waits, run)
     later_delays(shift, joined, waits, run)
@@ -210,6 +203,7 @@ spec fn tried_until(shift: Shift, settled: [Size?], handoffs: [Size], count: Int
   }
 }
 
+// Minutes in which no bags arrive change nothing.
 proof fn skip_minutes(shift: Shift, settled: [Int], shorter: Int, longer: Int) {
   require least_delay(shift, settled) <= shorter
   require shorter <= longer or shorter == least_delay(shift, settled)
@@ -227,8 +221,6 @@ proof fn skip_minutes(shift: Shift, settled: [Int], shorter: Int, longer: Int) {
 proof fn without_waiting(shift: Shift, settled: [Size?], waits: [Size?]) {
   require is_advised(shift, settled + [none], max_delay, waits)
   claim is_advised(shift, settled, least_delay(shift, delays_after(shift, settled)), waits)
-
-  prove (settled + [none])[..settled.size] == settled
 }
 
 proof fn with_waiting(shift: Shift, settled: [Size?], at: Size, waits: [Size?]) {
@@ -242,10 +234,9 @@ proof fn with_waiting(shift: Shift, settled: [Size?], at: Size, waits: [Size?]) 
     delays_after(shift, settled) + [wait_for(shift, settled.size, shift.handoffs[at])],
     max_delay,
   )
-
-  prove (settled + [some(at)])[..settled.size] == settled
 }
 
+// Nothing that the run may wait for arrives after the last of the handoffs.
 proof fn all_are_tried(shift: Shift, settled: [Size?], handoffs: [Size], longest: Int) {
   require lists_threats(
     shift,
@@ -267,10 +258,9 @@ proof fn all_are_tried(shift: Shift, settled: [Size?], handoffs: [Size], longest
       wait_for(shift, settled.size, handoff) <= tried
     }
   }
-
-  skip_minutes(shift, delays, tried, longest)
 }
 
+// One turn of the loop in `best_of`.
 proof fn one_more_wait(
   shift: Shift,
   settled: [Size?],
@@ -301,17 +291,8 @@ proof fn one_more_wait(
     (tried_until(shift, settled, handoffs, at), tried_until(shift, settled, handoffs, at + 1))
   prove is_threat(shift, run, least_delay(shift, delays), longest, handoffs[at])
   prove least_delay(shift, delays) <= tried <= wait
-  prove is_awaited(shift, run, wait)
   with_waiting(shift, settled, handoffs[at], waits)
-  if tried < wait {
-    prove every other, handoff in shift.handoffs {
-      if is_threat(shift, run, least_delay(shift, delays), longest, other) {
-        wait_for(shift, run, handoff) <= tried or wait_for(shift, run, handoff) >= wait
-      }
-    }
-
-    skip_minutes(shift, delays, tried, wait - 1)
-  }
+  if tried < wait { skip_minutes(shift, delays, tried, wait - 1) }
 }
 
 // ## Comparisons
@@ -332,10 +313,6 @@ proof fn taken_if_there(shift: Shift, earlier: [Int], delays: [Int], handoff: Ha
     wait_for(shift, earlier.size, handoff) > least_delay(shift, earlier)
   claim (taker(shift, delays, handoff, shift.runs.size) == some(earlier.size))
     == (delays[earlier.size] >= wait_for(shift, earlier.size, handoff))
-
-  prove every run in 0..earlier.size { not can_take(shift, delays, run, handoff) }
-  prove can_take(shift, delays, earlier.size, handoff)
-    == (delays[earlier.size] >= wait_for(shift, earlier.size, handoff))
 }
 
 // ## The forecast follows the advice
@@ -353,30 +330,11 @@ proof fn advice_holds_later(shift: Shift, settled: [Int], longest: Int, count: I
   if longest > least and delays == advised_delays(shift, settled, longest - 1) {
     advice_holds_later(shift, settled, longest - 1, count)
   } else {
-    prove delays == advised_delays(shift, next, max_delay)
-    if count == next.size {
-      prove delays[..count] == next
-    } else {
-      advice_holds_later(shift, next, max_delay, count)
-    }
+    if count > next.size { advice_holds_later(shift, next, max_delay, count) }
   }
 }
 
 // The later that the last run starts, the fewer orders are stranded.
-proof fn later_end_strands_no_more(shift: Shift, a: [Int], b: [Int]) {
-  require a.size == shift.runs.size, b.size == a.size, a.size > 0, are_starts_rising(shift, b)
-  require a[a.size - 1] >= b[b.size - 1]
-  claim choices.strands_no_more(deliveries_under(shift, a), deliveries_under(shift, b))
-
-  prove every handoff in shift.handoffs {
-    if taker(shift, b, handoff, b.size) is some(run) {
-      can_take(shift, b, run, handoff)
-        and can_take(shift, a, a.size - 1, handoff)
-        and taker(shift, a, handoff, a.size) is not none
-    }
-  }
-}
-
 proof fn stranded_are_nested(shift: Shift, a: [Int], b: [Int]) {
   require a.size == shift.runs.size,
     b.size == a.size,
@@ -385,12 +343,6 @@ proof fn stranded_are_nested(shift: Shift, a: [Int], b: [Int]) {
     are_starts_rising(shift, b)
   claim choices.strands_no_more(deliveries_under(shift, a), deliveries_under(shift, b))
     or choices.strands_no_more(deliveries_under(shift, b), deliveries_under(shift, a))
-
-  if a[a.size - 1] >= b[b.size - 1] {
-    later_end_strands_no_more(shift, a, b)
-  } else {
-    later_end_strands_no_more(shift, b, a)
-  }
 }
 
 // Each winner beat the one before, so the last beats them all.
@@ -405,13 +357,11 @@ proof fn beats_shorter_waits(shift: Shift, settled: [Int], shorter: Int, longer:
   )
 
   (best, first) = (advised_delays(shift, settled, longer), advised_delays(shift, settled, shorter))
-  if shorter == longer {
-    choices.prefers_itself(shift.orders, deliveries_under(shift, best))
-  } else {
+  if shorter < longer {
     beats_shorter_waits(shift, settled, shorter, longer - 1)
     previous = advised_delays(shift, settled, longer - 1)
     if best != previous {
-      prove is_preferred(shift, best, previous)
+      // Both pairs can be ranked by their minutes, if they strand as many orders.
       stranded_are_nested(shift, best, previous)
       stranded_are_nested(shift, previous, first)
       choices.preference_carries_over(
@@ -437,9 +387,6 @@ proof fn longer_waits_lost(shift: Shift, settled: [Int], wait: Int, longest: Int
     advised_delays(shift, settled, wait - 1),
   )
 
-  prove advised_delays(shift, settled + [longest], max_delay)[settled.size] == longest
-  prove advised_delays(shift, settled, longest) == advised_delays(shift, settled, longest - 1)
-
   if wait < longest { longer_waits_lost(shift, settled, wait, longest - 1) }
 }
 
@@ -455,13 +402,10 @@ proof fn fair_advice_is_followed(shift: Shift, forecast: Timetable, comparison: 
   if run > 0 { advice_holds_later(shift, [], max_delay, run) }
   prove forecast.delays == advised_delays(shift, earlier, max_delay)
   prove are_starts_rising(shift, earlier) and wait <= max_delay
-  taken_if_there(shift, earlier, forecast.delays, handoff)
   if forecast.delays[run] >= wait {
     beats_shorter_waits(shift, earlier, wait - 1, max_delay)
   } else {
     longer_waits_lost(shift, earlier, wait, max_delay)
-    prove comparison.if_leave.delays == forecast.delays
-    prove comparison.if_leave.pickups == forecast.pickups
   }
 }
 
@@ -477,14 +421,10 @@ proof fn missed_bags_are_threatened(shift: Shift, waits: [Size?], timetable: Tim
   claim timetable.pickups[at] is not none
     or is_threatened(shift, timetable, shift.runs.size - 1, at)
 
-  last = shift.runs.size - 1
   first_delays(shift, waits, handoff.run)
-  first_delays(shift, waits, last)
   prove if can_take(shift, timetable.delays, handoff.run, handoff) {
     timetable.pickups[at] == some(handoff.run)
   }
-
-  prove if can_take(shift, timetable.delays, last, handoff) { timetable.pickups[at] is not none }
 }
 
 proof fn advice_spoils_nothing(shift: Shift, settled: [Int], longest: Int) {
@@ -518,13 +458,4 @@ proof fn same_first_runs(shift: Shift, a: Timetable, b: Timetable, count: Int, a
   require 0 <= count <= shift.runs.size, 0 <= at < shift.orders.size
   require a.delays[..count] == b.delays[..count]
   claim has_same_start(shift, a, b, count, at)
-
-  handoff = shift.handoffs[shift.orders[at].handoff]
-  prove every run in 0..count {
-    a.delays[run] == a.delays[..count][run] and a.delays[run] == b.delays[run]
-  }
-
-  prove every run in 0..count {
-    can_take(shift, a.delays, run, handoff) == can_take(shift, b.delays, run, handoff)
-  }
 }

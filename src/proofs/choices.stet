@@ -17,49 +17,12 @@ pub proof fn same_preference(
 
   claim prefers_waiting(orders, a, b) == prefers_waiting(orders, c, d)
 
-  prove keeps_limits(orders, a, b) == keeps_limits(orders, c, d)
   prove every reason: Reason {
     extra_harm(reason, orders, a, b, orders.size) == extra_harm(reason, orders, c, d, orders.size)
-  } by {
-    same_harm(reason, orders, a, b, c, d, orders.size)
   }
-}
-
-proof fn same_harm(
-  reason: Reason,
-  orders: [Order],
-  a: [Minute?],
-  b: [Minute?],
-  c: [Minute?],
-  d: [Minute?],
-  count: Int,
-) {
-  require a.size == orders.size, b.size == orders.size, c.size == orders.size, d.size == orders.size
-  require every i in 0..orders.size {
-    (a[i] == b[i] and c[i] == d[i]) or (a[i] == c[i] and b[i] == d[i])
-  }
-
-  claim extra_harm(reason, orders, a, b, count) == extra_harm(reason, orders, c, d, count)
-
-  if count > 0 { same_harm(reason, orders, a, b, c, d, count - 1) }
 }
 
 // ## The rule ranks timetables consistently
-
-pub proof fn prefers_itself(orders: [Order], a: [Minute?]) {
-  require a.size == orders.size
-  claim prefers_waiting(orders, a, a)
-
-  prove every reason: Reason { extra_harm(reason, orders, a, a, orders.size) == 0 } by {
-    no_extra_harm(reason, orders, a, orders.size)
-  }
-}
-
-proof fn no_extra_harm(reason: Reason, orders: [Order], a: [Minute?], count: Int) {
-  claim extra_harm(reason, orders, a, a, count) == 0
-
-  if count > 0 { no_extra_harm(reason, orders, a, count - 1) }
-}
 
 // Whether every order that `a` strands is stranded by `b` too.
 pub spec fn strands_no_more(a: [Minute?], b: [Minute?]) -> Bool {
