@@ -10,6 +10,9 @@
   to the same place. Nobody else is asked to fetch them.
 - **How long does that run take with them?** We assume that it gets no longer. An order is delivered
   as many minutes into it as was planned for its own run, or at its end if it's shorter than that.
+- **Does a choice list the orders that an earlier run delivers?** We assume not, since neither choice
+  can change them. If they're late or overdue, they're in the courier's forecast. So a dispatcher who
+  reads only a plan's advice may not see them.
 
 ## Rules that must always hold
 1. No bag leaves a handoff before it arrives.
@@ -28,7 +31,8 @@
 - Left bags can be waited for once more, by the last run that's planned to start before they arrive.
   So one handoff may have two pieces of advice.
 - A run that could wait for several vans considers them in order of arrival. Each longer wait has to
-  be chosen over the best of the shorter ones.
+  be chosen over the best of the shorter ones. If it waits for a later van, that longer wait is what's
+  shown under `wait` for the sooner ones too.
 - A plan has to work when nobody is late: a courier's runs can't overlap, and bags have to be planned
   to arrive by the start of their scooter's run. But an order may be planned past its promise or its
   chilled limit, and is then shown as late or overdue.

@@ -75,26 +75,51 @@ apart, so that no delay can cross between plans. In one plan a courier may have 
 reports for 20 of its parts, and a scooter 60 handoffs and 400 bags. Names have up to 100 characters.
 
 ## What's checked
-**Proved,** of the calculation for any one courier's runs, handoffs and reports:
-- No bag leaves a handoff, or is delivered, before it arrives there. Nor is it passed over by a run
-  that could take it.
-- No courier starts a run before finishing the previous one, and no run starts later than that, its
-  reports and its own wait require.
-- No run starts with a longer delay than the longest that was reported or came with a handoff. Delays
-  are whole minutes by their type.
-- If waiting is advised, every chilled bag that's in time under the leaving that it's compared with
-  is also in time under waiting. Leaving isn't chosen if waiting would deliver every order as soon.
+The proofs start from the rows that were read for a forecast, and end at the reply's values, before
+those are written as JSON. They cover any plan, and every calculation that finishes.
 
-**Only tested:**
-- Finding the threatened handoffs and the two timetables to compare at each, the order of the other
-  reasons, and that the forecast follows the advice. These are run on generated shifts, beside a slow
-  model.
-- Reading a plan from the database, carrying a van's delay to its handoffs, and writing the replies,
-  including their lists of late orders and overdue bags.
-- Who may see and change what, writes that race or are repeated, and the limits. test/largest.py runs
-  the built program at them.
+**Proved**
+- *From a van to its handoffs* (src/vans.stet, src/schedules.stet). A report reaches each later
+  handoff of that van, less just the spare minutes in between. A handoff is late for no other reason,
+  and never by more than the van's longest report. A scooter's calculation gets those delays, and all
+  of its runs, reports, handoffs, orders and bags that were read.
+- *Runs and deliveries* (src/runs.stet, src/shifts.stet). No bag leaves a handoff, or is delivered,
+  before it arrives there. Nor is it passed over by a run that could take it. No courier starts a run
+  before finishing the previous one, or later than that, its reports and its own wait require.
+- *Delays.* A delivery is behind the plan of the run that makes it by that run's delay at its start,
+  or by a report for that part of the run if that's longer. No start or delivery is further behind
+  than the longest delay that the courier reported or that came with a handoff. Delays are whole
+  minutes by their type.
+- *Advice* (src/choices.stet, src/advice.stet). Every threatened handoff gets advice, and no other
+  does. Under `wait` the run takes the bags, and under `leave` it has gone before they arrive. Under
+  both, earlier runs go as forecast and later ones follow their advice. The choice and its reason
+  follow the order above, and the forecast is what's shown under each advised choice. The search finds
+  what trying every minute would, which isn't always the best of all possible days.
+- *Chilled bags.* If waiting is advised, each bag that's overdue under `wait` is overdue under `leave`
+  too. Following all of the advice spoils no bag that would be in time if the courier never waited.
+- *Replies* (src/harm.stet, src/views.stet). A forecast lists all of its late orders and overdue bags,
+  and no others. So does each choice, except for orders that go with an earlier run, which are
+  delivered as forecast either way. The times shown are those that were worked out. A page has all the
+  advice of each courier who was read for it, up to its `next`.
 
-**Checked at run time:** the database refuses runs that overlap, and an order that's entered twice.
-Each forecast checks that its runs are in order, and that bags are planned to arrive before their run.
+**Only tested**
+- The SQL: what each handler saves or refuses, which rows are read for a forecast, and which couriers
+  for a page of advice. So is writing the JSON. These are run on generated plans, beside a model.
+- A reply's other details, such as a handoff's place, and reading and writing times.
+- Who may see and change what. That includes that a scooter's reports and orders make no difference to
+  what its van or another scooter is sent. Ids are counters, so they do show how many rows there are.
+- Writes that race or are repeated, and the limits. That a forecast finishes, without a panic, is
+  tested on generated shifts and by test/largest.py, which runs the built program at the limits.
+
+**Checked at run time.** The database refuses any write, even another program's, after which:
+- a courier's runs overlap, or their plans are less than 360 minutes apart
+- a report is outside its run, over 360 minutes, or smaller than one for an earlier part of the run
+- a handoff's runs are in different plans, or its bags are planned outside the van's run or after the
+  scooter's starts, or were left by an earlier run than their own
+- an order is entered twice, is planned outside its run or plan or has no bags, or a handoff has no orders
+
+That a handoff goes from a van to a scooter is only checked as it's added, and the quotas only by the
+handlers. Each forecast also checks that its runs are in order, and that bags are planned to arrive by
+the start of their run.
 
 NOTES.md has the open questions and the remaining rules.
