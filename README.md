@@ -99,7 +99,7 @@ those are written as JSON. They cover any plan, and every calculation that finis
   too. Following all of the advice spoils no bag that would be in time if the courier never waited.
 - *Replies* (src/harm.stet, src/views.stet). A forecast lists all of its late orders and overdue bags,
   and no others. So does each choice, except for orders that go with an earlier run, which are
-  delivered as forecast either way. The times shown are those that were worked out. A page has all the
+  delivered as forecast either way. The expected times are those that were worked out. A page has all the
   advice of each courier who was read for it, up to its `next`.
 
 **Only tested**
