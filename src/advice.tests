@@ -40,6 +40,16 @@ test "bags that just miss the next run are waited for there, and not by their ow
   expect forecast(shift).timetable.delays == [0, 1]
 }
 
+test "a run whose own wait makes it the last before left bags come is advised about them" {
+  shift = hourly(
+    3,
+    [late_for(0, 0), late_for(0, 121), late_for(1, 50)],
+    [order(0, 30, 30), order(1, 140), order(2, 120, 120)],
+  )
+  expect advised(shift) == [(0, 1, :leave), (1, 2, :wait), (1, 1, :leave)]
+  expect forecast(shift).timetable.deliveries == [10, 170, 120]
+}
+
 // If the second run left on time, its chilled bag would be lost whatever the first run did.
 test "waiting isn't advised if it spoils a bag that a later, shorter wait would save" {
   shift = hourly(3, [late_for(0, 30), late_for(1, 5)], [order(0, 45), order(1, 200, 80)])

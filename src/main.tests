@@ -462,6 +462,27 @@ test "bags that a run has left stay off it, even if the van makes up its time" {
   })
 }
 
+test "a courier isn't held two hours for bags that their next run, which is late, could wait for" {
+  with_server(() => {
+    morning = add_morning()
+    (plan, scooter, run_ids) = (morning.plan, morning.scooter, morning.scooter_runs)
+    _ = add_run(plan, scooter, "12:00", "12:50")
+    _ = morning.hand_off(0, "09:00", [order("held", "10:10", "10:30")])
+    id = morning.hand_off(0, "09:55", [order("A", "10:20", "12:30", "12:30")]).int_at("id")
+
+    // The bags come at 12:01, a minute after the second run can start.
+    _ = report(morning.van, morning.van_run, 126, "09:30")
+    _ = report(scooter, run_ids[0], 70, "10:30")
+    before = forecast(plan, scooter)
+    expect column(before, "advice", "choice") == "leave wait"
+    expect before.text_at("advice.0.leave.taken.at") == at("12:01")
+    expect before.int_at("late_orders.size") == 0 and before.int_at("overdue_bags.size") == 0
+
+    expect leave(scooter, id, run_ids[0]).status() == 204
+    expect forecast(plan, scooter).json_at("runs") == before.json_at("runs")
+  })
+}
+
 test "only a handoff's own scooter can leave its bags, on a run that could have taken them" {
   with_server(() => {
     (morning, burak) = (add_morning(), add_person("Burak", "scooter"))
