@@ -65,6 +65,13 @@ pub fn forecast(shift: Shift) -> Forecast {
     if handoff.run < shift.runs.size { is_taken_or_advised(shift, result, at) }
   }
 
+  // Nor does it lie waiting for a later run, unless the last that goes before it comes was asked.
+  claim every at in 0..shift.handoffs.size {
+    every run in 0..shift.runs.size {
+      if just_misses(shift, result.timetable, run, at) { has_advice(result.comparisons, run, at) }
+    }
+  }
+
   // Following the advice spoils no bag that would have been in time if the courier never waited.
   claim choices.keeps_limits(
     shift.orders,
@@ -385,6 +392,14 @@ pub spec fn is_taken_or_advised(shift: Shift, forecast: Forecast, at: Int) -> Bo
   pickup = forecast.timetable.pickups.get(at) else return false
   (pickup == some(handoff.run) or has_advice(forecast.comparisons, handoff.run, at))
     and (pickup is not none or has_advice(forecast.comparisons, shift.runs.size - 1, at))
+}
+
+// Whether a run goes without some bags, and they're there before the next could start.
+pub spec fn just_misses(shift: Shift, forecast: Timetable, run: Int, at: Int) -> Bool {
+  shift.handoffs.get(at) is some(handoff)
+    and handoff.run <= run < forecast.delays.size
+    and forecast.delays[run] < wait_for(shift, run, handoff)
+    and wait_for(shift, run + 1, handoff) <= least_delay(shift, forecast.delays[..run + 1])
 }
 
 // How late every run starts if none waits after the `settled` ones.

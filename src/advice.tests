@@ -134,6 +134,21 @@ test "no bag misses its run, or is stranded, without advice about it" (drawn: Dr
   }
 }
 
+// The two have to agree on the runs that have gone, since nothing tells the service when those did.
+test "a courier who leaves, and says so, is then forecast what was shown for leaving" (
+  drawn: Drawn,
+) {
+  shift = drawn.shift()
+  for each in forecast(shift).comparisons {
+    var handoffs = copy shift.handoffs
+    handoffs[each.handoff].run = each.run + 1
+    after = forecast(Shift { ..copy shift, handoffs }).timetable
+    if after.delays[..each.run + 1] == each.if_leave.delays[..each.run + 1] {
+      expect after.delays == each.if_leave.delays and after.deliveries == each.if_leave.deliveries
+    }
+  }
+}
+
 test "the advice spoils no bag that would be in time if nobody waited" (drawn: Drawn) {
   shift = drawn.shift()
   unadvised = overdue(shift, without_more_waits(shift, []).deliveries)
