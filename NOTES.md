@@ -28,8 +28,8 @@
   run is refused, until that one is corrected.
 - Bags that arrive in the minute that a run starts go with it. An order that's delivered at its
   `due_at` isn't late, and a bag that's delivered at its `chilled_until` isn't overdue.
-- Left bags can be waited for once more, by the last run that's planned to start before they arrive.
-  So one handoff may have two pieces of advice.
+- Left bags can be waited for once more, by the last run that can start before they arrive, given the
+  courier's delays and other waits. So one handoff may have two pieces of advice.
 - A run that could wait for several vans considers them in order of arrival. Each longer wait has to
   be chosen over the best of the shorter ones. If it waits for a later van, that longer wait is what's
   shown under `wait` for the sooner ones too.

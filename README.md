@@ -91,7 +91,7 @@ those are written as JSON. They cover any plan, and every calculation that finis
   than the longest delay that the courier reported or that came with a handoff. Delays are whole
   minutes by their type.
 - *Advice* (src/choices.stet, src/advice.stet). Every threatened handoff gets advice, and no other
-  does. Under `wait` the run takes the bags, and under `leave` it has gone before they arrive. Under
+  does. If bags are left, so does the last run that can start before they arrive. Under `wait` the run takes the bags, and under `leave` it has gone before they arrive. Under
   both, earlier runs go as forecast and later ones follow their advice. The choice and its reason
   follow the order above, and the forecast is what's shown under each advised choice. The search finds
   what trying every minute would, which isn't always the best of all possible days.

@@ -60,7 +60,7 @@ pub fn forecast(shift: Shift) -> Forecast {
   // The forecast is just what's shown under each advised choice, so no two pieces of advice clash.
   claim every comparison in result.comparisons { is_followed(result.timetable, comparison) }
 
-  // No bag misses its run, or is stranded, without a word to the run that could have waited.
+  // No bag misses its own run, or is stranded, without a word to the run that could have waited.
   claim every at, handoff in shift.handoffs {
     if handoff.run < shift.runs.size { is_taken_or_advised(shift, result, at) }
   }
@@ -95,7 +95,8 @@ pub fn forecast(shift: Shift) -> Forecast {
 
   prove every at, handoff in shift.handoffs {
     if handoff.run < shift.runs.size {
-      (timetable.pickups[at] == some(handoff.run)
+      (handoff.is_left
+          or timetable.pickups[at] == some(handoff.run)
           or is_threatened(shift, timetable, handoff.run, at))
         and (timetable.pickups[at] is not none
           or is_threatened(shift, timetable, shift.runs.size - 1, at))
@@ -124,7 +125,8 @@ fn Search.compare_all(
 
   run = settled.size
   ready_at = shift.runs[run].start + without_more_waits(shift, settled).delays[run]
-  threats = threatened(shift, run, ready_at)
+  threats = still_to_come(shift, run, ready_at)
+    .filter(at => may_wait(shift, advised, run, shift.handoffs[at]))
   var comparisons = List<Comparison>()
   for at, handoff in threats {
     invariant is_memory_right(shift, @found) and comparisons.size == at
@@ -162,7 +164,7 @@ fn Search.compare(
   // later ones takes these too.
   arrival = shift.handoffs[handoff].arrival()
   sooner =
-    threatened(shift, run, ready_at).filter(other => shift.handoffs[other].arrival() < arrival)
+    still_to_come(shift, run, ready_at).filter(other => shift.handoffs[other].arrival() < arrival)
   if_leave = shift.timetable(@best_of(shift, settled, sooner, proof_only(wait - 1)))
   if_wait = if advised.pickups[handoff] == some(run) {
     advised
@@ -181,30 +183,39 @@ fn Search.compare(
 }
 
 // The handoffs that a run would miss by starting at `ready_at`, in order of arrival. They're its
-// own, and any earlier run's whose bags come in its turn, which lasts until the next run's planned
-// start.
-fn threatened(shift: Shift, run: Size, ready_at: Minute) -> List<Size> {
+// own, and any that an earlier run has left.
+fn still_to_come(shift: Shift, run: Size, ready_at: Minute) -> List<Size> {
   require run < shift.runs.size
-  claim lists_threats(shift, run, ready_at - shift.runs[run].start, max_delay, result)
+  claim lists_arrivals(shift, run, ready_at - shift.runs[run].start, max_delay, result)
 
   var found = List<Size>()
   for at, handoff in shift.handoffs {
     invariant every other in found {
-      other < at and is_threat(shift, run, ready_at - shift.runs[run].start, max_delay, other)
+      other < at and is_to_come(shift, run, ready_at - shift.runs[run].start, max_delay, other)
     }
 
     invariant every other in 0..at {
-      if is_threat(shift, run, ready_at - shift.runs[run].start, max_delay, other) {
+      if is_to_come(shift, run, ready_at - shift.runs[run].start, max_delay, other) {
         found.has(other)
       }
     }
 
-    is_in_turn = run + 1 == shift.runs.size or handoff.arrival() <= shift.runs[run + 1].start
-    is_its_job = handoff.run == run or (handoff.run < run and is_in_turn)
-    if is_its_job and handoff.arrival() > ready_at { found.push(at) }
+    if handoff.run <= run and handoff.arrival() > ready_at { found.push(at) }
   }
 
   found.sorted_by(at => shift.handoffs[at].arrival())
+}
+
+// Bags that were left are no concern of this run's while the next could still wait for them.
+fn may_wait(shift: Shift, timetable: Timetable, run: Size, handoff: Handoff) -> Bool {
+  require run < shift.runs.size, timetable.delays.size == shift.runs.size
+  claim result == may_wait_for(shift, timetable.delays, run, handoff)
+
+  if handoff.run > run { return false }
+  if handoff.run == run and not handoff.is_left { return true }
+  next = shift.runs.get(run + 1) else return true
+  free_at = shift.runs[run].time_at(timetable.delays[run], shift.runs[run].end)
+  handoff.arrival() <= max(free_at, next.time_at(0, next.start))
 }
 
 // The advice for the runs from some position on depends only on how late the one before started,
@@ -228,8 +239,8 @@ fn Search.complete(edit self, shift: Shift, settled: [Size?]) -> Waits {
     return settled + waits[run..]
   }
 
-  threats = threatened(shift, run, shift.runs[run].start + delays[run])
-  best = @best_of(shift, settled, threats, proof_only(max_delay))
+  arrivals = still_to_come(shift, run, shift.runs[run].start + delays[run])
+  best = @best_of(shift, settled, arrivals, proof_only(max_delay))
   @found[key] = copy best
   best
 }
@@ -244,7 +255,7 @@ fn Search.best_of(
   longest: ProofOnly<Int>,
 ) -> Waits {
   proved require settled.size < shift.runs.size and is_memory_right(shift, @found)
-  proved require lists_threats(
+  proved require lists_arrivals(
     shift,
     settled.size,
     least_delay(shift, delays_after(shift, settled)),
@@ -261,7 +272,18 @@ fn Search.best_of(
   var if_leave = shift.timetable(best)
   for at, handoff in handoffs {
     invariant is_advised(shift, settled, tried_until(shift, settled, handoffs, at), best)
+    invariant if_leave.delays == delays_after(shift, best)
     invariant if_leave.deliveries == deliveries_under(shift, delays_after(shift, best))
+
+    // To wait for one handoff is to wait for all that come in its minute.
+    arrival = shift.handoffs[handoff].arrival()
+    is_asked = shift.handoffs.any(
+      other => other.arrival() == arrival and may_wait(shift, if_leave, settled.size, other)
+    )
+    if not is_asked {
+      proof one_less_wait(shift, settled, handoffs, longest, at, best)
+      continue
+    }
 
     waits = @complete(shift, followed_by(settled, handoff))
     proof one_more_wait(shift, settled, handoffs, longest, at, waits, best)
@@ -311,24 +333,23 @@ pub spec fn advised_delays(shift: Shift, settled: [Int], longest: Int) -> [Int] 
   proof starts_keep_rising(shift, settled, max(least, longest))
   if longest <= least { return advised_delays(shift, settled + [least], max_delay) }
   if_leave = advised_delays(shift, settled, longest - 1)
-  if not is_awaited(shift, run, longest) { return if_leave }
+  if not is_awaited(shift, if_leave, run, longest) { return if_leave }
   if_wait = advised_delays(shift, settled + [longest], max_delay)
   if is_preferred(shift, if_wait, if_leave) { if_wait } else { if_leave }
 }
 
-// A run may wait for its own bags, and for an earlier run's if no later one is planned to start
-// before they arrive.
-pub spec fn may_wait_for(shift: Shift, run: Int, handoff: Handoff) -> Bool {
-  0 <= run < shift.runs.size
-    and (handoff.run == run
-      or (handoff.run < run
-        and (run == shift.runs.size - 1 or wait_for(shift, run + 1, handoff) <= 0)))
+// A run may wait for its own bags. It may wait for those that an earlier run left if, with these
+// delays, no later run could start before they arrive.
+pub spec fn may_wait_for(shift: Shift, delays: [Int], run: Int, handoff: Handoff) -> Bool {
+  handoff.run <= run < delays.size
+    and ((handoff.run == run and not handoff.is_left)
+      or wait_for(shift, run + 1, handoff) <= least_delay(shift, delays[..run + 1]))
 }
 
 // Whether such bags arrive this many minutes after the run's planned start.
-spec fn is_awaited(shift: Shift, run: Int, minutes: Int) -> Bool {
+spec fn is_awaited(shift: Shift, delays: [Int], run: Int, minutes: Int) -> Bool {
   any handoff in shift.handoffs {
-    may_wait_for(shift, run, handoff) and wait_for(shift, run, handoff) == minutes
+    may_wait_for(shift, delays, run, handoff) and wait_for(shift, run, handoff) == minutes
   }
 }
 
@@ -341,7 +362,7 @@ spec fn is_preferred(shift: Shift, if_wait: [Int], if_leave: [Int]) -> Bool {
 pub spec fn is_threatened(shift: Shift, forecast: Timetable, run: Int, at: Int) -> Bool {
   0 <= run < forecast.delays.size
     and shift.handoffs.get(at) is some(handoff)
-    and may_wait_for(shift, run, handoff)
+    and may_wait_for(shift, forecast.delays, run, handoff)
     and wait_for(shift, run, handoff) > least_delay(shift, forecast.delays[..run])
 }
 
@@ -390,7 +411,9 @@ pub spec fn is_followed(forecast: Timetable, comparison: Comparison) -> Bool {
 pub spec fn is_taken_or_advised(shift: Shift, forecast: Forecast, at: Int) -> Bool {
   handoff = shift.handoffs.get(at) else return false
   pickup = forecast.timetable.pickups.get(at) else return false
-  (pickup == some(handoff.run) or has_advice(forecast.comparisons, handoff.run, at))
+  (handoff.is_left
+      or pickup == some(handoff.run)
+      or has_advice(forecast.comparisons, handoff.run, at))
     and (pickup is not none or has_advice(forecast.comparisons, shift.runs.size - 1, at))
 }
 

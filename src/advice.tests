@@ -112,6 +112,13 @@ fn Drawn.shift(self) -> Shift {
   Shift { runs, handoffs, orders }
 }
 
+// The shift once a run is reported to have gone without some bags.
+fn with_left(shift: Shift, handoff: Size, run: Size) -> Shift {
+  var handoffs = copy shift.handoffs
+  handoffs[handoff] = Handoff { ..handoffs[handoff], run: run + 1, is_left: true }
+  Shift { ..copy shift, handoffs }
+}
+
 test "following each piece of advice gives the forecast" (drawn: Drawn) {
   made = forecast(drawn.shift())
   for each in made.comparisons {
@@ -140,9 +147,7 @@ test "a courier who leaves, and says so, is then forecast what was shown for lea
 ) {
   shift = drawn.shift()
   for each in forecast(shift).comparisons {
-    var handoffs = copy shift.handoffs
-    handoffs[each.handoff].run = each.run + 1
-    after = forecast(Shift { ..copy shift, handoffs }).timetable
+    after = forecast(with_left(shift, each.handoff, each.run)).timetable
     if after.delays[..each.run + 1] == each.if_leave.delays[..each.run + 1] {
       expect after.delays == each.if_leave.delays and after.deliveries == each.if_leave.deliveries
     }
@@ -155,8 +160,9 @@ test "the advice spoils no bag that would be in time if nobody waited" (drawn: D
   expect overdue(shift, forecast(shift).timetable.deliveries).all(bag => unadvised.has(bag))
 }
 
-test "the forecast agrees with a slow model" (drawn: Drawn) {
-  shift = drawn.shift()
+test "the forecast agrees with a slow model" (drawn: Drawn, is_one_left: Bool) {
+  var shift = drawn.shift()
+  if is_one_left { shift = with_left(shift, 0, shift.handoffs[0].run) }
   (made, starts) = (forecast(shift), model_starts(shift, []))
   expect List.filled_by(starts.size, i => shift.runs[i].start + made.timetable.delays[i]) == starts
   expect made.timetable.deliveries == model_deliveries(shift, starts)
@@ -172,20 +178,25 @@ fn model_time(run: Run, started: Minute, planned: Minute) -> Minute {
   max(started + planned - run.start, reported.max() else planned)
 }
 
+// The soonest that the next run can start, after these.
+fn model_ready(shift: Shift, starts: [Minute]) -> Minute {
+  (at, run) = (starts.size, shift.runs[starts.size])
+  ready = model_time(run, run.start, run.start)
+  if at == 0 { return ready }
+  max(ready, model_time(shift.runs[at - 1], starts[at - 1], shift.runs[at - 1].end))
+}
+
 fn model_starts(shift: Shift, starts: List<Minute>) -> List<Minute> {
   at = starts.size
   run = shift.runs.get(at) else return starts
-  var ready = model_time(run, run.start, run.start)
-  if at > 0 {
-    ready = max(ready, model_time(shift.runs[at - 1], starts[at - 1], shift.runs[at - 1].end))
-  }
-
+  ready = model_ready(shift, starts)
   var best = model_starts(shift, starts + [ready])
   for minute in ready + 1..=run.start + 15 {
-    is_last_before = not shift.runs[at + 1..].any(later => later.start < minute)
+    is_last_before = at + 1 == shift.runs.size or model_ready(shift, best[..at + 1]) >= minute
     is_asked = shift.handoffs.any(handoff => {
       handoff.planned + handoff.delay == minute
-        and (handoff.run == at or (handoff.run < at and is_last_before))
+        and handoff.run <= at
+        and (is_last_before or (handoff.run == at and not handoff.is_left))
     })
 
     if not is_asked { continue }

@@ -69,6 +69,7 @@ pub fn Model.shift(self, courier: Int) -> Shift {
       run,
       planned: each.arrives,
       delay: @arrival(each) - each.arrives,
+      is_left: each.left_at is not none,
     })
 
     for order in each.orders.sorted_by(order => order.planned) {

@@ -216,6 +216,7 @@ spec fn is_handoff_of(handoff: Handoff, stop: Stop, theirs: [Run]) -> Bool {
   handoff.id == stop.row.id
     and handoff.planned == stop.row.arrives_at.minute
     and handoff.delay == stop.delay
+    and handoff.is_left == (stop.row.left_by_start is not none)
     and match stop.row.left_by_start {
       some(left) => every at, run in theirs { (at < handoff.run) == (run.start <= left.minute) }
       none => theirs.get(handoff.run) is some(run) and run.id == stop.row.scooter_run_id
@@ -236,7 +237,13 @@ fn handoff_of(stop: Stop, theirs: [Run]) -> Handoff {
     none => planned_run(stop, theirs)
   }
 
-  Handoff { id: stop.row.id, run, planned: stop.row.arrives_at.minute, delay: stop.delay }
+  Handoff {
+    id: stop.row.id,
+    run,
+    planned: stop.row.arrives_at.minute,
+    delay: stop.delay,
+    is_left: stop.row.left_by_start is not none,
+  }
 }
 
 fn planned_run(stop: Stop, theirs: [Run]) -> Size {

@@ -1,9 +1,9 @@
 // A scooter's runs with the handoffs that feed them, and what happens for a given choice of waits.
 import ./runs { Delay, Minute, Run, are_in_order, are_reports_within, reported, start_delays }
 
-// A van drops bags, which the run at position `run` of the shift is meant to take. If every run
-// has gone without them, that's one past the last.
-pub data Handoff { id: Int, run: Size, planned: Minute, delay: Delay }
+// A van drops bags, which the run at position `run` of the shift is meant to take. Once they're
+// reported as left, that's the first run that hasn't gone without them, or one past the last.
+pub data Handoff { id: Int, run: Size, planned: Minute, delay: Delay, is_left: Bool = false }
 
 pub fn Handoff.arrival(self) -> Minute { @planned + @delay }
 

@@ -173,18 +173,18 @@ proof fn memory_applies(shift: Shift, settled: [Size?], waits: [Size?]) {
 
 // ## Trying each threatened handoff is as good as trying each minute
 
-// Whether a run that can start `least` minutes late may wait for the handoff at this position, and
-// would then be later than that, but at most `longest` minutes late.
-spec fn is_threat(shift: Shift, run: Int, least: Int, longest: Int, at: Int) -> Bool {
+// Whether a run that can start `least` minutes late could wait for the handoff at this position,
+// and would then be later than that, but at most `longest` minutes late.
+spec fn is_to_come(shift: Shift, run: Int, least: Int, longest: Int, at: Int) -> Bool {
   shift.handoffs.get(at) is some(handoff)
-    and may_wait_for(shift, run, handoff)
+    and handoff.run <= run
     and least < wait_for(shift, run, handoff) <= longest
 }
 
-spec fn lists_threats(shift: Shift, run: Int, least: Int, longest: Int, handoffs: [Size]) -> Bool {
-  (every at in handoffs { is_threat(shift, run, least, longest, at) })
+spec fn lists_arrivals(shift: Shift, run: Int, least: Int, longest: Int, handoffs: [Size]) -> Bool {
+  (every at in handoffs { is_to_come(shift, run, least, longest, at) })
     and (every at in 0..shift.handoffs.size {
-      if is_threat(shift, run, least, longest, at) { handoffs.has(at) }
+      if is_to_come(shift, run, least, longest, at) { handoffs.has(at) }
     })
     and every j in 0..handoffs.size {
       every i in 0..j {
@@ -208,8 +208,7 @@ proof fn skip_minutes(shift: Shift, settled: [Int], shorter: Int, longer: Int) {
   require least_delay(shift, settled) <= shorter
   require shorter <= longer or shorter == least_delay(shift, settled)
   require every handoff in shift.handoffs {
-    not (may_wait_for(shift, settled.size, handoff)
-      and shorter < wait_for(shift, settled.size, handoff) <= longer)
+    not (handoff.run <= settled.size and shorter < wait_for(shift, settled.size, handoff) <= longer)
   }
 
   decreases max(longer - shorter, 0)
@@ -238,7 +237,7 @@ proof fn with_waiting(shift: Shift, settled: [Size?], at: Size, waits: [Size?]) 
 
 // Nothing that the run may wait for arrives after the last of the handoffs.
 proof fn all_are_tried(shift: Shift, settled: [Size?], handoffs: [Size], longest: Int) {
-  require lists_threats(
+  require lists_arrivals(
     shift,
     settled.size,
     least_delay(shift, delays_after(shift, settled)),
@@ -254,7 +253,7 @@ proof fn all_are_tried(shift: Shift, settled: [Size?], handoffs: [Size], longest
   delays = delays_after(shift, settled)
   tried = tried_until(shift, settled, handoffs, handoffs.size)
   prove every at, handoff in shift.handoffs {
-    if is_threat(shift, settled.size, least_delay(shift, delays), longest, at) {
+    if is_to_come(shift, settled.size, least_delay(shift, delays), longest, at) {
       wait_for(shift, settled.size, handoff) <= tried
     }
   }
@@ -270,7 +269,7 @@ proof fn one_more_wait(
   waits: [Size?],
   best: [Size?],
 ) {
-  require lists_threats(
+  require lists_arrivals(
     shift,
     settled.size,
     least_delay(shift, delays_after(shift, settled)),
@@ -280,6 +279,12 @@ proof fn one_more_wait(
   require 0 <= at < handoffs.size
   require is_advised(shift, settled + [some(handoffs[at])], max_delay, waits)
   require is_advised(shift, settled, tried_until(shift, settled, handoffs, at), best)
+  require is_awaited(
+    shift,
+    delays_after(shift, best),
+    settled.size,
+    tried_until(shift, settled, handoffs, at + 1),
+  )
   claim if is_preferred(shift, delays_after(shift, waits), delays_after(shift, best)) {
     is_advised(shift, settled, tried_until(shift, settled, handoffs, at + 1), waits)
   } else {
@@ -289,9 +294,43 @@ proof fn one_more_wait(
   (run, delays) = (settled.size, delays_after(shift, settled))
   (tried, wait) =
     (tried_until(shift, settled, handoffs, at), tried_until(shift, settled, handoffs, at + 1))
-  prove is_threat(shift, run, least_delay(shift, delays), longest, handoffs[at])
+  prove is_to_come(shift, run, least_delay(shift, delays), longest, handoffs[at])
   prove least_delay(shift, delays) <= tried <= wait
   with_waiting(shift, settled, handoffs[at], waits)
+  if tried < wait { skip_minutes(shift, delays, tried, wait - 1) }
+}
+
+// A turn that it skips.
+proof fn one_less_wait(
+  shift: Shift,
+  settled: [Size?],
+  handoffs: [Size],
+  longest: Int,
+  at: Int,
+  best: [Size?],
+) {
+  require lists_arrivals(
+    shift,
+    settled.size,
+    least_delay(shift, delays_after(shift, settled)),
+    longest,
+    handoffs,
+  )
+  require 0 <= at < handoffs.size
+  require is_advised(shift, settled, tried_until(shift, settled, handoffs, at), best)
+  require not is_awaited(
+    shift,
+    delays_after(shift, best),
+    settled.size,
+    tried_until(shift, settled, handoffs, at + 1),
+  )
+  claim is_advised(shift, settled, tried_until(shift, settled, handoffs, at + 1), best)
+
+  (run, delays) = (settled.size, delays_after(shift, settled))
+  (tried, wait) =
+    (tried_until(shift, settled, handoffs, at), tried_until(shift, settled, handoffs, at + 1))
+  prove is_to_come(shift, run, least_delay(shift, delays), longest, handoffs[at])
+  prove least_delay(shift, delays) <= tried <= wait
   if tried < wait { skip_minutes(shift, delays, tried, wait - 1) }
 }
 
@@ -377,7 +416,7 @@ proof fn beats_shorter_waits(shift: Shift, settled: [Int], shorter: Int, longer:
 // If a run doesn't wait this long in the end, then this wait lost, and so did all longer ones.
 proof fn longer_waits_lost(shift: Shift, settled: [Int], wait: Int, longest: Int) {
   require settled.size < shift.runs.size, least_delay(shift, settled) < wait <= longest
-  require is_awaited(shift, settled.size, wait)
+  require is_awaited(shift, advised_delays(shift, settled, longest), settled.size, wait)
   require advised_delays(shift, settled, longest)[settled.size] < wait
   decreases longest - wait
   claim advised_delays(shift, settled, longest) == advised_delays(shift, settled, wait - 1)
@@ -416,7 +455,8 @@ proof fn missed_bags_are_threatened(shift: Shift, waits: [Size?], timetable: Tim
   require 0 <= at < shift.handoffs.size, shift.handoffs[at].run < shift.runs.size
 
   spec handoff = shift.handoffs[at]
-  claim timetable.pickups[at] == some(handoff.run)
+  claim handoff.is_left
+    or timetable.pickups[at] == some(handoff.run)
     or is_threatened(shift, timetable, handoff.run, at)
   claim timetable.pickups[at] is not none
     or is_threatened(shift, timetable, shift.runs.size - 1, at)
