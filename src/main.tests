@@ -462,6 +462,20 @@ test "bags that a run has left stay off it, even if the van makes up its time" {
   })
 }
 
+test "a late report of an earlier run doesn't put bags back on a run that has gone" {
+  with_server(() => {
+    morning = add_morning()
+    (plan, scooter, run_ids) = (morning.plan, morning.scooter, morning.scooter_runs)
+    id = morning.hand_off(0, "09:55", [order("A", "10:20", "11:30", "11:40")]).int_at("id")
+    _ = report(morning.van, morning.van_run, 70)
+    expect leave(scooter, id, run_ids[1]).status() == 204
+
+    late = leave(scooter, id, run_ids[0])
+    expect column(forecast(plan, scooter), "overdue_bags", "order") == "A"
+    expect refusal(late) == "409 left_by_later_run"
+  })
+}
+
 test "a courier isn't held two hours for bags that their next run, which is late, could wait for" {
   with_server(() => {
     morning = add_morning()
