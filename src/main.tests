@@ -476,6 +476,25 @@ test "a late report of an earlier run doesn't put bags back on a run that has go
   })
 }
 
+test "in whatever order reports come, no run that's said to have left some bags takes them" {
+  with_server(() => {
+    morning = add_morning()
+    (plan, scooter) = (morning.plan, morning.scooter)
+    run_ids = morning.scooter_runs
+      + ["12", "13"].map(hour => add_run(plan, scooter, "{hour}:00", "{hour}:50"))
+    id = morning.hand_off(0, "09:55", [order("A", "10:20", "10:50")]).int_at("id")
+
+    // Each digit in base 3 is the position of a run that's reported.
+    for reports in 0..27 {
+      expect scooter.client.delete("/handoffs/{id}/left-behind").status() == 204
+      gone = [reports % 3, reports / 3 % 3, reports / 9]
+      for run in gone { _ = leave(scooter, id, run_ids[run]) }
+      expect forecast(plan, scooter).int_at("pickups.0.taken.run_id")
+        == run_ids[(gone.max() else 0) + 1]
+    }
+  })
+}
+
 test "a courier isn't held two hours for bags that their next run, which is late, could wait for" {
   with_server(() => {
     morning = add_morning()
@@ -525,6 +544,20 @@ test "two reports at once can't leave a run making up time" {
     // The smaller one is replaced if it came first, and refused if it came second.
     expect statuses == [204, 204] or statuses == [204, 409]
     expect test_db.rows("select minutes from report") == [[some("20")]]
+  })
+}
+
+test "of two runs that are reported at once to have left some bags, neither takes them" {
+  with_server(() => {
+    morning = add_morning()
+    id = morning.hand_off(0, "09:55", [order("A", "10:20", "10:50")]).int_at("id")
+    statuses = simulate(
+      only: [],
+      () => tasks.map_index(2, i => leave(morning.scooter, id, morning.scooter_runs[i]).status()),
+    )
+
+    expect statuses == [204, 204] or statuses == [409, 204]
+    expect forecast(morning.plan, morning.scooter).json_at("pickups.0.taken") == "null"
   })
 }
 
@@ -679,9 +712,13 @@ fn Day.take_step(edit self, step: Step) {
       own = @model.run(left.scooter_run)
       theirs = @model.runs_of(own.courier)
       gone = theirs[run % theirs.size]
-      expect leave(@courier(own.courier), left.id, gone.id).status()
-        == if gone.start >= own.start { 204 } else { 400 }
-      if gone.start >= own.start {
+      status = leave(@courier(own.courier), left.id, gone.id).status()
+      if gone.start < own.start {
+        expect status == 400
+      } else if gone.start < (left.left_at else own.start) {
+        expect status == 409
+      } else {
+        expect status == 204
         @model.handoffs[handoff % handoff_count].left_at = gone.start
       }
     }

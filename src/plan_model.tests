@@ -8,7 +8,7 @@ pub data ModelRun { id: Int, courier: Int, start: Int, end: Int, reported: List<
 
 pub data ModelOrder { reference: Text, planned: Int, due: Int, chilled_until: Int? }
 
-// `left_at` is the planned start of the run that's said to have left the bags.
+// `left_at` is the planned start of the last run that's said to have left the bags.
 pub data ModelHandoff {
   id: Int,
   van_run: Int,
