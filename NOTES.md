@@ -30,6 +30,8 @@
   `due_at` isn't late, and a bag that's delivered at its `chilled_until` isn't overdue.
 - Left bags can be waited for once more, by the last run that can start before they arrive, given the
   courier's delays and other waits. So one handoff may have two pieces of advice.
+- Once a run is reported to have left some bags, so has every run that's planned to start by then,
+  even one that's added afterward. A report for an earlier run is refused, until that's taken back.
 - A run that could wait for several vans considers them in order of arrival. Each longer wait has to
   be chosen over the best of the shorter ones. If it waits for a later van, that longer wait is what's
   shown under `wait` for the sooner ones too.

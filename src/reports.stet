@@ -76,6 +76,15 @@ fn report_left_behind(user: User, edit tx: Tx, id: Int, left: LeftBehind) {
       code: "wrong_run",
     )
 
+  // Reports can come out of order, and an older one mustn't undo a newer.
+  if tx.one<Int>("select id from {pickups} where id = {id} and left_by_start > {run.starts_at}")
+      is not none {
+    fail error.conflict(
+      "a later run was reported to have left the bags, so take that back first",
+      code: "left_by_later_run",
+    )
+  }
+
   tx.must_change("update {pickups} set left_by_start = {run.starts_at} where id = {id}")
 }
 
