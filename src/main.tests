@@ -50,6 +50,13 @@ test "only dispatchers hand out tokens, and a new token ends the last one" {
   })
 }
 
+test "the admin's token is a setting, so the service doesn't pretend to replace it" {
+  with_server(() => {
+    reply = admin().post("/accounts/1/token", "")
+    expect reply.status() == 409 and reply.text_at("code") == "token_is_a_setting"
+  })
+}
+
 test "dispatchers list the accounts, without their tokens" {
   with_server(() => {
     ayse = add_person("Ayşe", "scooter")
