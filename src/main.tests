@@ -8,6 +8,7 @@ import server/db { Schema }
 import server/scenarios { Reply, TestClient, anonymous, as_user }
 import server/test_db
 import server/two_worlds
+import ./access { Role }
 import ./advice as search
 import ./plan_model { Model, ModelHandoff, ModelOrder, ModelRun }
 import ./runs { max_delay }
@@ -47,6 +48,29 @@ test "only dispatchers hand out tokens, and a new token ends the last one" {
     expect ayse.client.post(path, "").status() == 403
     expect deniz.client.post(path, "").status() == 201
     expect ayse.client.post(path, "").status() == 401
+  })
+}
+
+test "whoever's token is asked for, just one of theirs works afterward" {
+  with_server(() => {
+    people = [Person { id: 1, client: admin() }]
+      + Role.all.map(role => add_person("a {role.name}", role.name))
+    for person in people {
+      reply = admin().post("/accounts/{person.id}/token", "")
+      var clients: List<TestClient> = [person.client]
+      if reply.status() == 201 { clients.push(with_token("new", reply.text_at("token"))) }
+      expect clients.count(client => client.get("/runs").status() == 200) == 1
+    }
+  })
+}
+
+test "a token that an older build stored for the admin stops working" {
+  before = database.Migrations.steps[..7]
+  inserts: List<Sql> = ["update account set token_hash = 'hash' where id = 1"]
+  test_db.run(main, before, inserts: inserts, () => {
+    expect test_db.rows("select id from account where token_hash is not null").is_empty()
+    expect write_directly("update account set token_hash = 'hash' where id = 1")
+      == "a value is invalid (violates admin_token_is_a_setting)"
   })
 }
 
