@@ -10,7 +10,7 @@ these settings. It creates its own tables.
 | Setting | |
 |-|-|
 | `DATABASE_URL` | The database |
-| `ADMIN_TOKEN` | The first dispatcher's bearer token, of at least 16 bytes |
+| `ADMIN_TOKEN` | The bearer token of account 1, the first dispatcher, of at least 16 bytes |
 | `HOST`, `PORT` | Where it listens, which is 127.0.0.1:8080 unless you set them |
 | `HOSTS` | The names that it's called by, if it has any |
 
@@ -38,7 +38,7 @@ Ayşe is advised to `wait` until 10:15. If she left, A-17 would be 35 minutes la
 | Route | Who | |
 |-|-|-|
 | `POST /accounts`, `GET /accounts` | Dispatchers | A `role` is `van`, `scooter` or `dispatcher` |
-| `POST /accounts/:id/token` | Dispatchers | A new bearer token, which ends the account's last one |
+| `POST /accounts/:id/token` | Dispatchers | A new bearer token, which ends the account's last one. For account 1, change `ADMIN_TOKEN` instead |
 | `POST /plans`, `GET /plans` | Dispatchers | A plan is work that belongs together, such as a day's |
 | `POST /plans/:id/runs`, `DELETE /runs/:id` | Dispatchers | |
 | `GET /runs?plan_id=&courier_id=` | Anyone | Couriers get only their own |
@@ -51,7 +51,8 @@ Ayşe is advised to `wait` until 10:15. If she left, A-17 would be 35 minutes la
 
 Dispatchers may do all that couriers may. Times are RFC 3339 on a whole minute, and replies give them
 in Istanbul's time. A list takes `limit`, and goes on with `after=` its `next` until that's absent or
-null, even if a page is empty. A write that's repeated with the same `idempotency-key` is done once.
+null, even if a page is empty. A write that's repeated within a day with the same `idempotency-key`
+is done once, except that each request for a token makes a new one.
 
 **A report** gives the run's whole delay, and isn't added to earlier ones. It covers all that was
 planned for `from` or later, or the whole run if that's left out, and replaces what was reported of

@@ -23,7 +23,7 @@ pub type User = MaybeStaff<Text>
 fn account_id(user: User) -> Int { user.caller.id.to_int() else panic("sign_in gives a number") }
 
 // The first migration adds this account, which is a dispatcher.
-const admin_id: Str = "1"
+pub const admin_id = 1
 
 data TokenOwner is Row { id: Int, role: Role }
 
@@ -34,7 +34,7 @@ pub fn sign_in(request: http.SignInRequest, admin_token: keys.Key) -> auth.SignI
   }
 
   if proof is not none {
-    return auth.by_proof_lookup(proof, _ => :found(copy admin_id, Int(Role.dispatcher)))
+    return auth.by_proof_lookup(proof, _ => :found("{admin_id}", Int(Role.dispatcher)))
   }
 
   auth.by_hash(request.bearer(), hash => {

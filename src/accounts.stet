@@ -1,4 +1,5 @@
 // Dispatchers add accounts, and hand out their tokens.
+import error
 import json { Json }
 import sql { Row }
 import server/auth
@@ -39,6 +40,10 @@ fn list_accounts(dispatcher: Dispatcher, paging: Paging) -> Page<Account> {
 
 // The account's last token stops working. `must_change` fails with 404 if no row matches.
 fn replace_token(dispatcher: Dispatcher, edit tx: Tx, id: Int) -> http.Response {
+  if id == access.admin_id {
+    fail error.conflict("to replace this token, change ADMIN_TOKEN", code: "token_is_a_setting")
+  }
+
   token = auth.new_token()
   tx.must_change(
     "update {access.accounts(dispatcher)} set token_hash = {token.hash} where id = {id}"

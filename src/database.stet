@@ -191,5 +191,14 @@ pub Migrations is db.Schema {
           where bag.plan_id = grocery_order.plan_id and bag.reference = grocery_order.reference)
         """,
     ).ignorable(),
+    // A stored token would go on working after ADMIN_TOKEN was changed.
+    db.step(
+      "admin_token_is_a_setting",
+      """
+        update account set token_hash = null where id = 1;
+        alter table account add constraint admin_token_is_a_setting
+          check (id <> 1 or token_hash is null)
+        """,
+    ).ignorable(),
   ]
 }
