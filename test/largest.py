@@ -120,6 +120,27 @@ def check_plan(day, spare):
     assert advised.count(scooters[0]) == len(forecast["advice"])
 
 
+def check_longest_reply():
+    """Every handoff but one has two pieces of advice, and each choice lists all of their bags."""
+    plan = add("/plans", {"name": "the longest reply"})
+    runs, handoffs = f"/plans/{plan}/runs", f"/plans/{plan}/handoffs"
+    van, scooter = (add("/accounts", {"name": role, "role": role}) for role in ("van", "scooter"))
+    van_run = add(runs, run_body(van, 0, 100))
+    first, _ = (add(runs, run_body(scooter, start, start + RUN_MINUTES)) for start in (1, 200))
+    call("POST", f"/runs/{van_run}/delays", {"minutes": 300, "from": at(1)}, 204)
+
+    # This bag is on time, and would spoil if the first run waited.
+    add(handoffs, handoff_body(van_run, first, 0, ["held"], spare=0))
+    for i in range(1, HANDOFFS):
+        references = [f"{n}" for n in range(i, BAGS, HANDOFFS - 1)]
+        add(handoffs, handoff_body(van_run, first, 1, references, spare=-1))
+
+    advice = call("GET", f"/plans/{plan}/couriers/{scooter}/forecast")["advice"]
+    assert len(advice) == 2 * (HANDOFFS - 1)
+    assert all(len(each[side]["overdue_bags"]) >= BAGS - 1 for each in advice for side in ("wait", "leave"))
+    assert call("GET", f"/plans/{plan}/advice")["items"] == advice
+
+
 def wait_for(server):
     for _ in range(600):
         assert server.poll() is None, "the server stopped"
@@ -136,5 +157,6 @@ with subprocess.Popen([os.environ["PROGRAM"]], env={**os.environ, "ADMIN_TOKEN":
         wait_for(server)
         check_plan("every order is late, for the largest replies", spare=-1)
         check_plan("few orders are late, for the most couriers on a page", spare=600)
+        check_longest_reply()
     finally:
         server.terminate()
