@@ -44,8 +44,8 @@ def at(minute):
     return (datetime.datetime(2027, 3, 1, 6) + datetime.timedelta(minutes=minute)).isoformat() + "+03:00"
 
 
-def longest(name):
-    return name.ljust(100, "🥛")
+def longest(name, filler):
+    return (name + filler * 100)[:100]
 
 
 def run_body(courier, start, end):
@@ -59,12 +59,12 @@ def add_late_van(plan):
     return run
 
 
-def handoff_body(van_run, run, start, references, spare):
+def handoff_body(van_run, run, start, references, spare, filler="🥛"):
     due = at(start + 10 + spare)
-    bags = [{"label": longest("bag"), "chilled_until": due}]
-    orders = [{"reference": longest(each), "planned_at": at(start + 10), "due_at": due, "bags": bags}
+    bags = [{"label": longest("bag", filler), "chilled_until": due}]
+    orders = [{"reference": longest(each, filler), "planned_at": at(start + 10), "due_at": due, "bags": bags}
               for each in references]
-    return {"van_run_id": van_run, "scooter_run_id": run, "place": longest("place"),
+    return {"van_run_id": van_run, "scooter_run_id": run, "place": longest("place", filler),
             "arrives_at": at(start), "orders": orders}
 
 
@@ -120,7 +120,7 @@ def check_plan(day, spare):
     assert advised.count(scooters[0]) == len(forecast["advice"])
 
 
-def check_longest_reply():
+def check_longest_reply(filler):
     """Every handoff but one has two pieces of advice, and each choice lists all of their bags."""
     plan = add("/plans", {"name": "the longest reply"})
     runs, handoffs = f"/plans/{plan}/runs", f"/plans/{plan}/handoffs"
@@ -133,7 +133,7 @@ def check_longest_reply():
     add(handoffs, handoff_body(van_run, first, 0, ["held"], spare=0))
     for i in range(1, HANDOFFS):
         references = [f"{n}" for n in range(i, BAGS, HANDOFFS - 1)]
-        add(handoffs, handoff_body(van_run, first, 1, references, spare=-1))
+        add(handoffs, handoff_body(van_run, first, 1, references, spare=-1, filler=filler))
 
     advice = call("GET", f"/plans/{plan}/couriers/{scooter}/forecast")["advice"]
     assert len(advice) == 2 * (HANDOFFS - 1)
@@ -157,6 +157,8 @@ with subprocess.Popen([os.environ["PROGRAM"]], env={**os.environ, "ADMIN_TOKEN":
         wait_for(server)
         check_plan("every order is late, for the largest replies", spare=-1)
         check_plan("few orders are late, for the most couriers on a page", spare=600)
-        check_longest_reply()
+        # An emoji takes the most memory, and a control character the most JSON.
+        for filler in ["\x01", "\x01🥛", "🥛"]:
+            check_longest_reply(filler)
     finally:
         server.terminate()
