@@ -74,6 +74,7 @@ followed. The first of these that tells them apart is the `reason`:
 **Limits.** A delay is at most 360 minutes. A courier's runs in different plans have to be that far
 apart, so that no delay can cross between plans. In one plan a courier may have 40 runs, each with
 reports for 20 of its parts, and a scooter 60 handoffs and 400 bags. Names have up to 100 characters.
+At those limits a reply can be 200 MB, and a request may use 1 GiB of memory to make it.
 
 ## What's checked
 The proofs start from the rows that were read for a forecast, and end at the reply's values, before

@@ -11,8 +11,9 @@ import ./schedules
 import ./views
 
 pub fn add_routes(edit router: http.Router<Text>) {
-  // At the quotas, these compute for longer than a request usually may.
-  router.with(http.Options { slow: :finish }, group => {
+  // At the quotas, these compute for longer than a request usually may. They also hold up to 200 MB
+  // of JSON, which is copied as it grows, beside the values that it's written from.
+  router.with(http.Options { slow: :finish, memory: 1 << 30 }, group => {
     group.read("GET /plans/:plan_id/couriers/:courier_id/forecast", show_forecast)
     group.read("GET /plans/:plan_id/advice", list_advice)
   })
