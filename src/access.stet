@@ -75,7 +75,9 @@ pub fn visible_runs(user: User) -> sql.Rows<Runs> {
 pub type Reports {}
 Reports is tables.Shared { name = "report" }
 
+// A dispatcher's rows have no condition, since testing one would read every run that's ever saved.
 pub fn reports(user: User) -> sql.Writable<Reports, sql.Everyone> {
+  if user.staff is not none { return Reports.rows() }
   Reports.rows().restrict_to("run_id in (select run.id from {visible_runs(user)})")
 }
 
@@ -84,8 +86,9 @@ Handoffs is tables.Shared { name = "handoff" }
 
 pub fn handoffs(_: Dispatcher) -> sql.Writable<Handoffs, sql.Everyone> { Handoffs.rows() }
 
-// A scooter reaches the handoffs that feed their own runs.
+// A dispatcher reaches every handoff, and a scooter those that feed their own runs.
 pub fn pickups(user: User) -> sql.Writable<Handoffs, sql.Everyone> {
+  if user.staff is not none { return Handoffs.rows() }
   Handoffs.rows().restrict_to("scooter_run_id in (select run.id from {visible_runs(user)})")
 }
 
