@@ -351,6 +351,30 @@ test "a van's delay reaches its later handoffs, and the scooter's later runs" {
   })
 }
 
+test "a forecast gives each handoff's place and runs, and each order's promise and bags" {
+  with_server(() => {
+    morning = add_morning()
+    (plan, scooter, run) = (morning.plan, morning.scooter, morning.scooter_runs[0])
+    id = morning.hand_off(0, "09:55", [order("A", "10:20", "10:50", "10:45")]).int_at("id")
+    _ = report(morning.van, morning.van_run, 20)
+    drops = forecast(plan, morning.van)
+    expect drops.text_at("drop_offs.0.place") == "Moda"
+    expect drops.int_at("drop_offs.0.run_id") == morning.van_run
+
+    before = forecast(plan, scooter)
+    expect before.text_at("advice.0.place") == "Moda"
+      and before.text_at("pickups.0.place") == "Moda"
+    expect before.json_at("pickups.0.orders.0.bags") == `["dry","milk"]`
+    expect before.text_at("pickups.0.orders.0.due_at") == at("10:50")
+    expect before.json_at("pickups.0.is_left_behind") == "false"
+
+    _ = leave(scooter, id, run)
+    after = forecast(plan, scooter)
+    expect after.json_at("pickups.0.is_left_behind") == "true"
+    expect after.int_at("pickups.0.planned_run_id") == run
+  })
+}
+
 test "the longest delay is carried at the earliest and the latest times that a plan may have" {
   with_server(() => {
     (van, ayse) = (add_person("Van", "van"), add_person("Ayşe", "scooter"))
