@@ -78,7 +78,8 @@ At those limits a reply can be 200 MB, and a request may use 1 GiB of memory to 
 
 ## What's checked
 The proofs start from the rows that were read for a forecast, and end at the reply's values, before
-those are written as JSON. They cover any plan, and every calculation that finishes.
+those are written as JSON. They cover any plan, and every calculation that finishes. They take the
+assumptions in NOTES.md as given, such as that left bags make the next run no longer.
 
 **Proved**
 - *From a van to its handoffs* (src/vans.stet, src/schedules.stet). A report reaches each later
@@ -90,13 +91,14 @@ those are written as JSON. They cover any plan, and every calculation that finis
   before finishing the previous one, or later than that, its reports and its own wait require.
 - *Delays.* A delivery is behind the plan of the run that makes it by that run's delay at its start,
   or by a report for that part of the run if that's longer. No start or delivery is further behind
-  than the longest delay that the courier reported or that came with a handoff. Delays are whole
-  minutes by their type.
+  that plan than the longest delay that the courier reported or that came with a handoff. An order
+  that's left for a later run can be much further behind its own. Delays are whole minutes by their type.
 - *Advice* (src/choices.stet, src/advice.stet). Every threatened handoff gets advice, and no other
-  does. If bags are left, so does the last run that can start before they arrive. Under `wait` the run takes the bags, and under `leave` it has gone before they arrive. Under
-  both, earlier runs go as forecast and later ones follow their advice. The choice and its reason
-  follow the order above, and the forecast is what's shown under each advised choice. The search finds
-  what trying every minute would, which isn't always the best of all possible days.
+  does. If bags are left, the last run that can start before they arrive is advised too. Under
+  `wait` the run takes the bags, and under `leave` it has gone before they arrive. Under both, earlier
+  runs go as forecast and later ones follow their advice. The choice and its reason follow the order
+  above, and the forecast is what's shown under each advised choice. The search finds what trying
+  every minute would, which isn't always the best of all possible days.
 - *Chilled bags.* If waiting is advised, each bag that's overdue under `wait` is overdue under `leave`
   too. Following all of the advice spoils no bag that would be in time if the courier never waited.
 - *Replies* (src/harm.stet, src/views.stet). A forecast lists all of its late orders and overdue bags,
@@ -107,6 +109,8 @@ those are written as JSON. They cover any plan, and every calculation that finis
 **Only tested**
 - The SQL: what each handler saves or refuses, which rows are read for a forecast, and which couriers
   for a page of advice. So is writing the JSON. These are run on generated plans, beside a model.
+- That reporting bags as left gives the forecast that was shown under `leave`. That's for the later
+  runs, since the advice for that run and earlier ones is worked out again.
 - A reply's other details, such as a handoff's place, and reading and writing times.
 - Who may see and change what. That includes that a scooter's reports and orders make no difference to
   what its van or another scooter is sent. Ids are counters, so they do show how many rows there are.
@@ -119,9 +123,10 @@ those are written as JSON. They cover any plan, and every calculation that finis
 - a handoff's runs are in different plans, or its bags are planned outside the van's run or after the
   scooter's starts, or were left by an earlier run than their own
 - an order is entered twice, is planned outside its run or plan or has no bags, or a handoff has no orders
+- account 1 has a stored token
 
 That a handoff goes from a van to a scooter is only checked as it's added, and the quotas only by the
 handlers. Each forecast also checks that its runs are in order, and that bags are planned to arrive by
-the start of their run.
+the start of their run. It fails with 500 if another program has saved a time that isn't a whole minute.
 
 NOTES.md has the open questions and the remaining rules.
