@@ -83,8 +83,6 @@ pub fn forecast(shift: Shift) -> Forecast {
   advised = search.complete(shift, [])
   timetable = shift.timetable(advised)
   for run in 0..shift.runs.size {
-    invariant every comparison in comparisons { is_fair(shift, timetable, comparison) }
-
     proof first_delays(shift, advised, run)
     comparisons.append(search.compare_all(shift, timetable, advised[..run]))
   }
@@ -266,7 +264,6 @@ fn Search.best_of(
   claim is_advised(shift, settled, longest, result)
 
   var best = @complete(shift, followed_by(settled, none))
-  proof without_waiting(shift, settled, best)
   proof all_are_tried(shift, settled, handoffs, longest)
   if handoffs.is_empty() { return best }
   var if_leave = shift.timetable(best)

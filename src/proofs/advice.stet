@@ -165,7 +165,6 @@ proof fn memory_applies(shift: Shift, settled: [Size?], waits: [Size?]) {
   joined = settled + waits[run..]
   if run > 0 {
     first_delays(shift, joined, run)
-    first_delays(shift, waits, run)
     later_delays(shift, joined, waits, run)
     same_ending(shift, delays_after(shift, settled), delays_after(shift, waits[..run]), max_delay)
   }
@@ -215,11 +214,6 @@ proof fn skip_minutes(shift: Shift, settled: [Int], shorter: Int, longer: Int) {
   claim advised_delays(shift, settled, longer) == advised_delays(shift, settled, shorter)
 
   if shorter < longer { skip_minutes(shift, settled, shorter, longer - 1) }
-}
-
-proof fn without_waiting(shift: Shift, settled: [Size?], waits: [Size?]) {
-  require is_advised(shift, settled + [none], max_delay, waits)
-  claim is_advised(shift, settled, least_delay(shift, delays_after(shift, settled)), waits)
 }
 
 proof fn with_waiting(shift: Shift, settled: [Size?], at: Size, waits: [Size?]) {
@@ -295,7 +289,6 @@ proof fn one_more_wait(
   (tried, wait) =
     (tried_until(shift, settled, handoffs, at), tried_until(shift, settled, handoffs, at + 1))
   prove is_to_come(shift, run, least_delay(shift, delays), longest, handoffs[at])
-  prove least_delay(shift, delays) <= tried <= wait
   with_waiting(shift, settled, handoffs[at], waits)
   if tried < wait { skip_minutes(shift, delays, tried, wait - 1) }
 }
@@ -329,8 +322,6 @@ proof fn one_less_wait(
   (run, delays) = (settled.size, delays_after(shift, settled))
   (tried, wait) =
     (tried_until(shift, settled, handoffs, at), tried_until(shift, settled, handoffs, at + 1))
-  prove is_to_come(shift, run, least_delay(shift, delays), longest, handoffs[at])
-  prove least_delay(shift, delays) <= tried <= wait
   if tried < wait { skip_minutes(shift, delays, tried, wait - 1) }
 }
 
@@ -439,7 +430,6 @@ proof fn fair_advice_is_followed(shift: Shift, forecast: Timetable, comparison: 
   handoff = shift.handoffs[comparison.handoff]
   (earlier, wait) = (forecast.delays[..run], wait_for(shift, run, handoff))
   if run > 0 { advice_holds_later(shift, [], max_delay, run) }
-  prove forecast.delays == advised_delays(shift, earlier, max_delay)
   prove are_starts_rising(shift, earlier) and wait <= max_delay
   if forecast.delays[run] >= wait {
     beats_shorter_waits(shift, earlier, wait - 1, max_delay)
@@ -462,9 +452,6 @@ proof fn missed_bags_are_threatened(shift: Shift, waits: [Size?], timetable: Tim
     or is_threatened(shift, timetable, shift.runs.size - 1, at)
 
   first_delays(shift, waits, handoff.run)
-  prove if can_take(shift, timetable.delays, handoff.run, handoff) {
-    timetable.pickups[at] == some(handoff.run)
-  }
 }
 
 proof fn advice_spoils_nothing(shift: Shift, settled: [Int], longest: Int) {
