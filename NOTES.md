@@ -1,40 +1,29 @@
 # Notes
 
 ## Open questions
-- **When does waiting "alone" break a chilled bag's limit?** We take it to mean that some chilled bag
-  is overdue if the courier waits, and in time if they leave. Leaving is then advised, whatever it
-  costs. On a last run, it strands five chilled orders to keep one from being a minute over.
 - **How long does a run take with bags that were left?** We assume that it gets no longer. An order is
   delivered as many minutes into it as was planned for its own run, or at its end if it's shorter than
   that. So a 55-minute ride that's left for a 5-minute run is shown as taking 5, and its milk may
   wrongly be shown as in time. The alternative is to lengthen that run, which delays the next ones.
-- **Which run takes bags that were left?** We assume a later run of the same courier, who comes back
-  to the same place. No time is allowed for that, even if the run's own handoff is across the city.
-  Nobody else is asked to fetch them.
-- **Should a courier be able to say that a run has gone, or has its bags?** Today they can only report
-  a delay, or one handoff's bags as left. So a run that's reported to have left one handoff may still
-  be advised to wait for another. And a van's report with no `from` covers its whole run, so it makes
-  bags late that were already handed over.
-- **Can a run make up time on its way?** We assume not. A van that was 30 minutes late and has caught
-  up can only say so by correcting that report. Its earlier handoffs are then shown as on time too,
-  and orders that really were late drop off the lists.
-- **Should a plan's advice show harm that no choice can change?** We assume not. A choice leaves out
-  the orders that an earlier run delivers. A courier with no threatened handoff isn't on the page at
-  all, even if their own delay spoils a bag, or their last run has left some. All of those are in that
-  courier's forecast, so a dispatcher has to read each one to see them.
-- **Does a van wait for a late scooter?** We assume not. Bags can be left at a handoff, so the van
-  drops them there and drives on. Delays pass from vans to scooters, and never back.
 
 ## Rules that must always hold
 1. No bag leaves a handoff before it arrives.
 2. No courier starts a run before finishing the previous one.
 3. Delays are whole minutes, and never grow merely by being passed on. Spare minutes absorb them.
-4. Waiting is never advised if it alone breaks a chilled bag's limit.
+4. Waiting is never advised if it alone breaks a chilled bag's limit. That's judged bag by bag: one
+   that's overdue if the courier waits, and in time if they leave, settles it, whatever leaving costs.
 5. Every threatened handoff gets advice. Each choice lists every late order and overdue chilled bag,
    except those that an earlier run delivers.
 6. Only dispatchers change the plan. A courier sees and reports on their own runs alone.
+7. Every late order and overdue bag in any scooter's forecast is in the plan's harm, once, and nothing
+   else is.
 
 ## Other rules
+- Vans never wait. They drop their bags and drive on, so delays pass from vans to scooters, and never
+  back.
+- Left bags go with a later run of the same courier. The service knows no distances, so it allows no
+  time to fetch them.
+- Reporting one handoff as left says nothing of another.
 - A run never makes up time on its way. A report that's smaller than one for an earlier part of the
   run is refused, until that one is corrected.
 - Bags that arrive in the minute that a run starts go with it. An order that's delivered at its

@@ -76,6 +76,19 @@ apart, so that no delay can cross between plans. In one plan a courier may have 
 reports for 20 of its parts, and a scooter 60 handoffs and 400 bags. Names have up to 100 characters.
 At those limits a reply can be 200 MB, and a request may use 1 GiB of memory to make it.
 
+**What it doesn't allow for**
+- A chilled limit outranks everything else, bag by bag. On a last run, the advice will strand five
+  chilled orders to keep one bag from being a minute over.
+- Nobody else is asked to fetch left bags, and their own courier is given no time to, even if the next
+  run's handoff is across the city.
+- A van never waits for a late scooter, so the bags lie at the handoff until that comes.
+- A choice's lists leave out the orders that an earlier run delivers, so they aren't the day's total.
+- A run never makes up time on its way. A van that has caught up can only say so by correcting its
+  report, and then its earlier handoffs are shown as on time too.
+- A courier can't say that a run has gone, or has its bags. So a run that has left one handoff may
+  still be advised to wait for another, and a van's report with no `from` makes bags late that were
+  already handed over.
+
 ## What's checked
 The proofs start from the rows that were read for a forecast, and end at the reply's values, before
 those are written as JSON. They cover any plan, and every calculation that finishes. They take the
