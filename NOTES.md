@@ -35,6 +35,8 @@
 - A run that could wait for several vans considers them in order of arrival. Each longer wait has to
   be chosen over the best of the shorter ones. If it waits for a later van, that longer wait is what's
   shown under `wait` for the sooner ones too.
+- If two choices strand as many orders but different ones, `earlier_deliveries` compares the total of
+  the delivery times that each has.
 - A plan has to work when nobody is late: a courier's runs can't overlap, and bags have to be planned
   to arrive by the start of their scooter's run. But an order may be planned past its promise or its
   chilled limit, and is then shown as late or overdue.

@@ -75,7 +75,10 @@ pub fn choose(orders: [Order], if_wait: [Minute?], if_leave: [Minute?]) -> Verdi
     overdue_bags += extra_overdue_bags(order.bags, waited, left)
     stranded_orders += excess(waited is none, left is none)
     late_orders += excess(is_late(order, waited), is_late(order, left))
-    if waited is some(time) and left is some(other_time) { minutes += time - other_time }
+
+    // Minutes only count if both strand as many orders, so those that add nothing here cancel out.
+    if waited is some(time) { minutes += time }
+    if left is some(time) { minutes -= time }
   }
 
   by_excess(overdue_bags, :fewer_overdue_bags)
@@ -148,11 +151,7 @@ spec fn extra_harm_to(reason: Reason, order: Order, waited: Minute?, left: Minut
     :fewer_overdue_bags => overdue_count(order.bags, waited) - overdue_count(order.bags, left)
     :fewer_stranded_orders => Int(waited is none) - Int(left is none)
     :fewer_late_orders => Int(misses(waited, order.due)) - Int(misses(left, order.due))
-    :earlier_deliveries => if waited is some(time) and left is some(other) {
-      time - other
-    } else {
-      0
-    }
+    :earlier_deliveries => (waited else 0) - (left else 0)
     :waiting_breaks_chilled_limit | :no_difference => 0
   }
 }

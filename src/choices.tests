@@ -32,3 +32,15 @@ test "otherwise fewer late orders win, then earlier deliveries, and then waiting
   expect choose(orders, [30, 30], [20, 41]) == verdict(:wait, :earlier_deliveries)
   expect choose(orders, [30, 30], [20, 40]) == verdict(:wait, :no_difference)
 }
+
+// By the orders that both deliver, the first would beat the second, that the third, and that the
+// first.
+test "choices that strand different orders are ranked by all the deliveries that each makes" {
+  orders = [order([none]), order([none]), order([none])]
+  first: List<Minute?> = [none, 20, 11]
+  second: List<Minute?> = [10, none, 12]
+  third: List<Minute?> = [11, 19, none]
+  expect choose(orders, first, second) == verdict(:leave, :earlier_deliveries)
+  expect choose(orders, second, third) == verdict(:wait, :earlier_deliveries)
+  expect choose(orders, third, first) == verdict(:wait, :earlier_deliveries)
+}

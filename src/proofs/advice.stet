@@ -364,17 +364,6 @@ proof fn advice_holds_later(shift: Shift, settled: [Int], longest: Int, count: I
   }
 }
 
-// The later that the last run starts, the fewer orders are stranded.
-proof fn stranded_are_nested(shift: Shift, a: [Int], b: [Int]) {
-  require a.size == shift.runs.size,
-    b.size == a.size,
-    a.size > 0,
-    are_starts_rising(shift, a),
-    are_starts_rising(shift, b)
-  claim choices.strands_no_more(deliveries_under(shift, a), deliveries_under(shift, b))
-    or choices.strands_no_more(deliveries_under(shift, b), deliveries_under(shift, a))
-}
-
 // Each winner beat the one before, so the last beats them all.
 proof fn beats_shorter_waits(shift: Shift, settled: [Int], shorter: Int, longer: Int) {
   require settled.size < shift.runs.size, are_starts_rising(shift, settled)
@@ -391,9 +380,6 @@ proof fn beats_shorter_waits(shift: Shift, settled: [Int], shorter: Int, longer:
     beats_shorter_waits(shift, settled, shorter, longer - 1)
     previous = advised_delays(shift, settled, longer - 1)
     if best != previous {
-      // Both pairs can be ranked by their minutes, if they strand as many orders.
-      stranded_are_nested(shift, best, previous)
-      stranded_are_nested(shift, previous, first)
       choices.preference_carries_over(
         shift.orders,
         deliveries_under(shift, best),

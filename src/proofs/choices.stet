@@ -24,19 +24,8 @@ pub proof fn same_preference(
 
 // ## The rule ranks timetables consistently
 
-// Whether every order that `a` strands is stranded by `b` too.
-pub spec fn strands_no_more(a: [Minute?], b: [Minute?]) -> Bool {
-  a.size == b.size and every i in 0..a.size {
-    if a[i] is none { b[i] is none }
-  }
-}
-
-// Minutes are only compared for orders that both deliver. So this needs timetables that strand the
-// same orders whenever they strand as many.
 pub proof fn preference_carries_over(orders: [Order], a: [Minute?], b: [Minute?], c: [Minute?]) {
   require a.size == orders.size, b.size == orders.size, c.size == orders.size
-  require strands_no_more(a, b) or strands_no_more(b, a)
-  require strands_no_more(b, c) or strands_no_more(c, b)
   require prefers_waiting(orders, a, b), prefers_waiting(orders, b, c)
   claim prefers_waiting(orders, a, c)
 
@@ -45,12 +34,7 @@ pub proof fn preference_carries_over(orders: [Order], a: [Minute?], b: [Minute?]
   harm_adds_up(:fewer_overdue_bags, orders, a, b, c, count)
   harm_adds_up(:fewer_stranded_orders, orders, a, b, c, count)
   harm_adds_up(:fewer_late_orders, orders, a, b, c, count)
-  if extra_harm(:fewer_stranded_orders, orders, a, b, count) == 0
-      and extra_harm(:fewer_stranded_orders, orders, b, c, count) == 0 {
-    same_are_stranded(orders, a, b, count)
-    same_are_stranded(orders, b, c, count)
-    harm_adds_up(:earlier_deliveries, orders, a, b, c, count)
-  }
+  harm_adds_up(:earlier_deliveries, orders, a, b, c, count)
 }
 
 proof fn harm_adds_up(
@@ -62,25 +46,8 @@ proof fn harm_adds_up(
   count: Int,
 ) {
   require a.size == orders.size, b.size == orders.size, c.size == orders.size
-  require reason is not :earlier_deliveries or every i in 0..orders.size {
-    (a[i] is none) == (b[i] is none) and (b[i] is none) == (c[i] is none)
-  }
-
   claim extra_harm(reason, orders, a, c, count)
     == extra_harm(reason, orders, a, b, count) + extra_harm(reason, orders, b, c, count)
 
   if count > 0 { harm_adds_up(reason, orders, a, b, c, count - 1) }
-}
-
-proof fn same_are_stranded(orders: [Order], a: [Minute?], b: [Minute?], count: Int) {
-  require a.size == orders.size, b.size == orders.size, 0 <= count <= orders.size
-  require strands_no_more(a, b) or strands_no_more(b, a)
-
-  spec extra = extra_harm(:fewer_stranded_orders, orders, a, b, count)
-  claim if strands_no_more(a, b) { extra <= 0 } else { extra >= 0 }
-  claim if extra == 0 {
-    every i in 0..count { (a[i] is none) == (b[i] is none) }
-  }
-
-  if count > 0 { same_are_stranded(orders, a, b, count - 1) }
 }
