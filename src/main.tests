@@ -586,6 +586,118 @@ test "only a handoff's own scooter can leave its bags, on a run that could have 
   })
 }
 
+// ## A left order's ride
+
+// A scooter has runs A, B and C. X is a 55-minute ride on A, and B is planned to take only 20.
+data LongRide {
+  plan: Int,
+  scooter: Person,
+  a: Int,
+  b: Int,
+  c: Int,
+  vans: List<Person>,
+  van_runs: List<Int>,
+  x_handoff: Int,
+}
+
+fn add_long_ride(van_delay: Int? = 20) -> LongRide {
+  (plan, scooter) = (add_plan(), add_person("Ayşe", "scooter"))
+  a = add_run(plan, scooter, "10:00", "11:00")
+  b = add_run(plan, scooter, "11:05", "11:25")
+  c = add_run(plan, scooter, "11:30", "12:00")
+  vans = ["Van 1", "Van 2"].map(name => add_person(name, "van"))
+  van_runs = vans.map(van => add_run(plan, van, "09:00", "12:00"))
+  x_handoff = post_handoff(plan, van_runs[0], a, "09:55", [order("X", "10:55", "11:30", "11:45")])
+    .int_at("id")
+  expect post_handoff(plan, van_runs[1], b, "11:00", [order("Y", "11:15", "11:20")]).status() == 201
+  if van_delay is some(minutes) { expect report(vans[0], van_runs[0], minutes).status() == 204 }
+  LongRide { plan, scooter, a, b, c, vans, van_runs, x_handoff }
+}
+
+fn LongRide.leave_x(self, run: Int) { expect leave(@scooter, @x_handoff, run).status() == 204 }
+
+fn times(clocks: [Str]) -> Text { clocks.map(at).join(" ") }
+
+// When each handoff's first order is expected.
+fn deliveries(reply: Reply) -> Text { column(reply, "pickups", "orders.0.expected_at") }
+
+test "a courier waits for milk whose ride would spoil it on the next run" {
+  with_server(() => {
+    day = add_long_ride()
+    reply = advice(day.plan)
+    expect column(reply, "items", "choice") == "wait" and reply.int_at("items.0.run_id") == day.a
+    expect reply.text_at("items.0.reason") == "fewer_overdue_bags"
+    expect reply.text_at("items.0.wait.starts_at") == at("10:15")
+    expect column(reply, "items.0.wait.late_orders", "reference") == "Y"
+    expect reply.int_at("items.0.wait.late_orders.0.minutes_late") == 5
+    expect reply.int_at("items.0.wait.overdue_bags.size") == 0
+
+    expect reply.int_at("items.0.leave.taken.run_id") == day.b
+    expect reply.text_at("items.0.leave.taken.at") == at("11:05")
+    expect column(reply, "items.0.leave.late_orders", "reference") == "X"
+    expect reply.int_at("items.0.leave.late_orders.0.minutes_late") == 30
+    expect column(reply, "items.0.leave.overdue_bags", "expected_at") == at("12:00")
+  })
+}
+
+test "a left order's ride lengthens the run that takes it, which delays the next" {
+  with_server(() => {
+    day = add_long_ride()
+    day.leave_x(day.a)
+    reply = forecast(day.plan, day.scooter)
+    expect deliveries(reply) == times(["12:00", "11:15"])
+    expect column(reply, "runs", "start.expected") == times(["10:00", "11:05", "12:00"])
+    expect column(reply, "runs", "end.expected") == times(["11:00", "12:00", "12:30"])
+    expect column(reply, "runs", "end.planned") == times(["11:00", "11:25", "12:00"])
+    expect delays(day.plan, day.scooter) == [(0, 0), (0, 35), (30, 30)]
+    expect advice(day.plan).body == `{"items":[],"next":null}`
+  })
+}
+
+test "a report doesn't include the added minutes, and can't be from a time among them" {
+  with_server(() => {
+    day = add_long_ride()
+    day.leave_x(day.a)
+    expect refusal(report(day.scooter, day.b, 10, "11:26")) == "400 outside_run"
+    expect report(day.scooter, day.b, 10, "11:20").status() == 204
+    reply = forecast(day.plan, day.scooter)
+    expect deliveries(reply) == times(["12:10", "11:15"])
+    expect reply.text_at("runs.1.end.expected") == at("12:10")
+    expect reply.text_at("runs.2.start.expected") == at("12:10")
+  })
+}
+
+test "an order that would end its run over 360 minutes late is stranded, though it's taken" {
+  with_server(() => {
+    day = add_long_ride()
+    day.leave_x(day.a)
+    _ = report(day.scooter, day.b, 325)
+    before = forecast(day.plan, day.scooter)
+    expect before.text_at("pickups.0.orders.0.expected_at") == at("17:25")
+    expect before.text_at("runs.1.end.expected") == at("17:25")
+    expect before.int_at("runs.1.end.delay_minutes") == 360
+
+    _ = report(day.scooter, day.b, 326)
+    after = forecast(day.plan, day.scooter)
+    expect after.json_at("pickups.0.orders.0.expected_at") == "null"
+    expect after.int_at("pickups.0.taken.run_id") == day.b
+    expect after.text_at("pickups.0.taken.at") == at("16:31")
+    expect after.text_at("pickups.1.orders.0.expected_at") == at("16:41")
+    expect after.text_at("runs.1.end.expected") == at("16:51")
+  })
+}
+
+test "bags that come while a left order is being delivered aren't threatened" {
+  with_server(() => {
+    day = add_long_ride()
+    day.leave_x(day.a)
+    _ = post_handoff(day.plan, day.van_runs[1], day.c, "11:25", [order("Z", "11:40", "12:30")])
+    expect report(day.vans[1], day.van_runs[1], 20, "11:25").status() == 204
+    expect advice(day.plan).body == `{"items":[],"next":null}`
+    expect deliveries(forecast(day.plan, day.scooter)) == times(["12:00", "11:15", "12:10"])
+  })
+}
+
 // ## Writes that race
 
 test "two reports at once can't leave a run making up time" {
