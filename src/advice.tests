@@ -160,6 +160,24 @@ test "the advice spoils no bag that would be in time if nobody waited" (drawn: D
   expect overdue(shift, forecast(shift).timetable.deliveries).all(bag => unadvised.has(bag))
 }
 
+test "under any choice, each order has its whole ride before the next run starts" (
+  drawn: Drawn,
+  is_one_left: Bool,
+) {
+  var shift = drawn.shift()
+  if is_one_left { shift = with_left(shift, 0, shift.handoffs[0].run) }
+  made = forecast(shift)
+  for shown in [made.timetable] + made.comparisons.flat_map(each => [each.if_wait, each.if_leave]) {
+    starts = List.filled_by(shift.runs.size, i => shift.runs[i].start + shown.delays[i])
+    for i, order in shift.orders {
+      time = shown.deliveries[i] else continue
+      run = shown.pickups[order.handoff] else panic("some run took it")
+      expect time - starts[run] >= order.ride
+      expect starts[run + 1..].all(start => start >= time)
+    }
+  }
+}
+
 test "the forecast agrees with a slow model" (drawn: Drawn, is_one_left: Bool) {
   var shift = drawn.shift()
   if is_one_left { shift = with_left(shift, 0, shift.handoffs[0].run) }

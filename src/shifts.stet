@@ -56,6 +56,15 @@ pub fn Shift.timetable(self, waits: Waits) -> Timetable {
     }
   }
 
+  // No order is delivered in less than its ride, whichever run takes it, and the courier starts no
+  // later run until it has been.
+  claim every i, order in @orders {
+    if result.pickups[order.handoff] is some(run) and result.deliveries[i] is some(time) {
+      time - (@runs[run].start + result.delays[run]) >= order.ride
+        and every later in run + 1..@runs.size { time <= @runs[later].start + result.delays[later] }
+    }
+  }
+
   // A delivery is as late as its run's start, or as a report from partway through that run.
   claim every i, order in @orders {
     if result.pickups[order.handoff] is some(run) {
