@@ -1,15 +1,16 @@
 # Notes
 
 ## Open questions
-- **How long does a run take with bags that were left?** We assume that it gets no longer. An order is
-  delivered as many minutes into it as was planned for its own run, or at its end if it's shorter than
-  that. So a 55-minute ride that's left for a 5-minute run is shown as taking 5, and its milk may
-  wrongly be shown as in time. The alternative is to lengthen that run, which delays the next ones.
+- **Should the advice be free to strand an order by the limit of 360 minutes?** Today it is, like any
+  other stranding. A stranded order no longer lengthens its run, so a choice that pushes a dry order
+  past the limit is advised if the next run then starts in time to save a chilled bag.
 
 ## Rules that must always hold
 1. No bag leaves a handoff before it arrives.
-2. No courier starts a run before finishing the previous one.
-3. Delays are whole minutes, and never grow merely by being passed on. Spare minutes absorb them.
+2. No order is shown as delivered in less than its ride, and no courier starts a run before finishing
+   the previous one, which includes making its last delivery.
+3. Delays are whole minutes. One grows only by the minutes that left orders add to a run, and never by
+   being passed on. Spare minutes absorb them, and none reaches the courier's next plan.
 4. Waiting is never advised if it alone breaks a chilled bag's limit. That's judged bag by bag: one
    that's overdue if the courier waits, and in time if they leave, settles it, whatever leaving costs.
 5. Every threatened handoff gets advice. Each choice lists every late order and overdue chilled bag,
@@ -29,7 +30,9 @@
 - Bags that arrive in the minute that a run starts go with it. An order that's delivered at its
   `due_at` isn't late, and a bag that's delivered at its `chilled_until` isn't overdue.
 - Left bags can be waited for once more, by the last run that can start before they arrive, given the
-  courier's delays and other waits. So one handoff may have two pieces of advice.
+  courier's delays, other waits and the orders that it carries. So one handoff may have two pieces of advice.
+- An order that's stranded by the limit of 360 minutes stays with the run that took its bags, even if a
+  later one could deliver it. No run delivers it, so the choices of later runs list it too.
 - Once a run is reported to have left some bags, so has every run that's planned to start by then,
   even one that's added afterward. A report for an earlier run is refused, until that's taken back.
 - A run that could wait for several vans considers them in order of arrival. Each longer wait has to

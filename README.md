@@ -56,12 +56,20 @@ is done once, except that each request for a token makes a new one.
 
 **A report** gives the run's whole delay, and isn't added to earlier ones. It covers all that was
 planned for `from` or later, or the whole run if that's left out, and replaces what was reported of
-that part. A courier who has waited should report that delay, and one who has left should report the
-bags. Until then, later news can change the advice.
+that part. It doesn't include the minutes that left orders add to that run, and its `from` has to be
+within the run's planned times. A courier who has waited should report that delay, and one who has
+left should report the bags. Until then, later news can change the advice.
+
+**An order's ride** is the minutes from its own run's planned start to its `planned_at`. Whichever run
+takes it, it's delivered that long after that run's planned start, plus the run's delay at that point,
+or at its planned end if the ride goes past that. A run ends no sooner than its last delivery, so the
+longest ride of a left order can lengthen it. The end's `expected` and `delay_minutes` show that, and
+the next run can't start until then. An order that would be delivered more than 360 minutes after the
+run's planned end is stranded, and doesn't lengthen it. Its handoff is still shown as `taken`.
 
 **Advice.** A handoff is threatened if its scooter could start before the bags arrive. Bags that are
 left go with that courier's first run that starts once they're there. If there's none they're
-stranded, and count as late and, if chilled, overdue. Both choices assume that later advice is
+stranded. Whatever is stranded counts as late and, if chilled, overdue. Both choices assume that later advice is
 followed. The first of these that tells them apart is the `reason`:
 
 1. `waiting_breaks_chilled_limit`: leave, since some bag is overdue only if the courier waits

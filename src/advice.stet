@@ -206,20 +206,21 @@ fn still_to_come(shift: Shift, run: Size, ready_at: Minute) -> List<Size> {
 
 // Bags that were left are no concern of this run's while the next could still wait for them.
 fn may_wait(shift: Shift, timetable: Timetable, run: Size, handoff: Handoff) -> Bool {
-  require run < shift.runs.size, timetable.delays.size == shift.runs.size
+  require run < shift.runs.size
+  proved require is_timetable_of(shift, timetable)
   claim result == may_wait_for(shift, timetable.delays, run, handoff)
 
   if handoff.run > run { return false }
   if handoff.run == run and not handoff.is_left { return true }
   next = shift.runs.get(run + 1) else return true
-  free_at = shift.runs[run].time_at(timetable.delays[run], shift.runs[run].end)
+  free_at = shift.runs[run].end + timetable.end_delays[run]
   handoff.arrival() <= max(free_at, next.time_at(0, next.start))
 }
 
 // The advice for the runs from some position on depends only on how late the one before started,
-// since that fixes both when the courier is free and which bags are still to be taken. Remembering
-// it keeps the search from doubling with every run.
-type Search { found: Map<(Size, Delay), Waits> = Map() }
+// which fixes the bags that are still to be taken, and on how soon this one can. Remembering it
+// keeps the search from doubling with every run.
+type Search { found: Map<(Size, Delay, Delay), Waits> = Map() }
 
 // Adds the advised waits to those that are `settled` for the first runs.
 // allow(may-not-terminate): each level settles one more run, and a shift has a few dozen at most.
@@ -231,7 +232,7 @@ fn Search.complete(edit self, shift: Shift, settled: [Size?]) -> Waits {
   run = settled.size
   if run == shift.runs.size { return copy settled }
   delays = without_more_waits(shift, settled).delays
-  key = (run, if run == 0 { 0 } else { delays[run - 1] })
+  key = (run, if run == 0 { 0 } else { delays[run - 1] }, delays[run])
   if @found.get(key) is some(waits) {
     proof memory_applies(shift, settled, waits)
     return settled + waits[run..]
@@ -270,7 +271,7 @@ fn Search.best_of(
   for at, handoff in handoffs {
     invariant is_advised(shift, settled, tried_until(shift, settled, handoffs, at), best)
     invariant if_leave.delays == delays_after(shift, best)
-    invariant if_leave.deliveries == deliveries_under(shift, delays_after(shift, best))
+    invariant is_timetable_of(shift, if_leave)
 
     // To wait for one handoff is to wait for all that come in its minute.
     arrival = shift.handoffs[handoff].arrival()
@@ -430,7 +431,7 @@ pub spec fn without_waits(shift: Shift, settled: [Int]) -> [Int] {
   without_waits(shift, settled + [least_delay(shift, settled)])
 }
 
-// An order that goes with an earlier run is delivered as forecast, whichever choice is made.
+// An order that goes with an earlier run fares as forecast, whichever choice is made.
 pub proof fn earlier_orders_are_unaffected(
   shift: Shift,
   forecast: Timetable,

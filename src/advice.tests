@@ -50,6 +50,25 @@ test "a run whose own wait makes it the last before left bags come is advised ab
   expect forecast(shift).timetable.deliveries == [10, 170, 120]
 }
 
+// The second run carries an order until 160, so the third can't start before the bags come at 125.
+test "a run that a left order lengthens may wait for bags that come before it ends" {
+  shift = Shift {
+    runs: [
+      Run { id: 1, start: -50, end: 50 },
+      Run { id: 2, start: 60, end: 110 },
+      Run { id: 3, start: 120, end: 170 },
+    ],
+    handoffs: [
+      Handoff { id: 1, run: 1, planned: -50, delay: 0, is_left: true },
+      Handoff { id: 2, run: 1, planned: -50, delay: 175, is_left: true },
+    ],
+    orders: [Order { ..order(0, 160), ride: 100 }, order(1, 200)],
+  }
+
+  expect advised(shift) == [(1, 1, :leave)]
+  expect forecast(shift).timetable.deliveries == [160, 170]
+}
+
 // If the second run left on time, its chilled bag would be lost whatever the first run did.
 test "waiting isn't advised if it spoils a bag that a later, shorter wait would save" {
   shift = hourly(3, [late_for(0, 30), late_for(1, 5)], [order(0, 45), order(1, 200, 80)])
@@ -178,12 +197,36 @@ test "under any choice, each order has its whole ride before the next run starts
   }
 }
 
-test "the forecast agrees with a slow model" (drawn: Drawn, is_one_left: Bool) {
-  var shift = drawn.shift()
+// The shift if every run and van is so late that a few more minutes can strand an order.
+fn near_the_limit(shift: Shift) -> Shift {
+  late = max_delay - 15
+  var moved = copy shift
+  for edit run in moved.runs {
+    for edit report in run.reports { report.minutes += late }
+    run.reports.push(Report { from: run.start, minutes: late })
+  }
+
+  for edit handoff in moved.handoffs { handoff.delay += late }
+  for edit order in moved.orders {
+    order.ride *= 4
+    order.due += late
+    for edit bag in order.bags {
+      bag.chilled_until = bag.chilled_until.map(limit => limit + late)
+    }
+  }
+
+  moved
+}
+
+test "the forecast agrees with a slow model" (drawn: Drawn, is_one_left: Bool, is_very_late: Bool) {
+  var shift = if is_very_late { near_the_limit(drawn.shift()) } else { drawn.shift() }
   if is_one_left { shift = with_left(shift, 0, shift.handoffs[0].run) }
   (made, starts) = (forecast(shift), model_starts(shift, []))
   expect List.filled_by(starts.size, i => shift.runs[i].start + made.timetable.delays[i]) == starts
   expect made.timetable.deliveries == model_deliveries(shift, starts)
+  for i, run in shift.runs {
+    expect run.end + made.timetable.end_delays[i] == model_end(shift, starts[..i + 1])
+  }
 }
 
 // ## The model
@@ -201,7 +244,14 @@ fn model_ready(shift: Shift, starts: [Minute]) -> Minute {
   (at, run) = (starts.size, shift.runs[starts.size])
   ready = model_time(run, run.start, run.start)
   if at == 0 { return ready }
-  max(ready, model_time(shift.runs[at - 1], starts[at - 1], shift.runs[at - 1].end))
+  max(ready, model_end(shift, starts))
+}
+
+// When the last of these runs ends.
+fn model_end(shift: Shift, starts: [Minute]) -> Minute {
+  (at, run) = (starts.size - 1, shift.runs[starts.size - 1])
+  made_so_far = model_deliveries(shift, starts).filter_map(time => time)
+  max(model_time(run, starts[at], run.end), made_so_far.max() else run.end)
 }
 
 fn model_starts(shift: Shift, starts: List<Minute>) -> List<Minute> {
@@ -209,7 +259,7 @@ fn model_starts(shift: Shift, starts: List<Minute>) -> List<Minute> {
   run = shift.runs.get(at) else return starts
   ready = model_ready(shift, starts)
   var best = model_starts(shift, starts + [ready])
-  for minute in ready + 1..=run.start + 15 {
+  for minute in ready + 1..=run.start + 360 {
     is_last_before = at + 1 == shift.runs.size or model_ready(shift, best[..at + 1]) >= minute
     is_asked = shift.handoffs.any(handoff => {
       handoff.planned + handoff.delay == minute
@@ -227,13 +277,16 @@ fn model_starts(shift: Shift, starts: List<Minute>) -> List<Minute> {
   best
 }
 
+// What the first runs deliver, if they start at these times.
 fn model_deliveries(shift: Shift, starts: [Minute]) -> List<Minute?> {
   var times = List<Minute?>.filled(shift.orders.size, none)
-  for at, run in reverse shift.runs {
+  for at, run in reverse shift.runs[..starts.size] {
     for i, order in shift.orders {
       handoff = shift.handoffs[order.handoff]
       if at >= handoff.run and starts[at] >= handoff.planned + handoff.delay {
-        times[i] = model_time(run, starts[at], min(run.start + order.ride, run.end))
+        planned = run.start + order.ride
+        time = model_time(run, starts[at], min(planned, run.end)) + max(planned - run.end, 0)
+        times[i] = if time - run.end > 360 { none } else { time }
       }
     }
   }

@@ -1,5 +1,5 @@
 // The late orders and overdue chilled bags under a timetable, as they're sent. A time that's null
-// means that no run takes the bags.
+// means that the order is stranded.
 import json { Json }
 import ./choices { is_late, is_overdue, is_spoiled, keeps_limits, misses, overdue_count }
 import ./runs { Minute }
@@ -12,14 +12,17 @@ pub LateOrder is Json { writes_null = true }
 pub data OverdueBag { order: Text, label: Text, chilled_until: Time, expected_at: Time? }
 pub OverdueBag is Json { writes_null = true }
 
-// These two leave out the orders that go with a run before `first_run`.
+// These two leave out the orders that are delivered by a run before `first_run`.
 pub fn late_orders(shift: Shift, timetable: Timetable, first_run: Size = 0) -> List<LateOrder> {
   claim are_late_orders(result, shift, timetable, first_run, shift.orders.size)
 
   var found = List<LateOrder>()
   for at, order in shift.orders {
     delivery = timetable.deliveries[at]
-    if goes_before(timetable, order, first_run) or not is_late(order, delivery) { continue }
+    if is_delivered_before(timetable, order, delivery, first_run) or not is_late(order, delivery) {
+      continue
+    }
+
     found.push(LateOrder {
       reference: order.reference,
       due_at: Time { minute: order.due },
@@ -36,8 +39,9 @@ pub fn overdue_bags(shift: Shift, timetable: Timetable, first_run: Size = 0) -> 
 
   var found = List<OverdueBag>()
   for at, order in shift.orders {
-    if goes_before(timetable, order, first_run) { continue }
-    found.append(overdue_bags_of(order, timetable.deliveries[at]))
+    delivery = timetable.deliveries[at]
+    if is_delivered_before(timetable, order, delivery, first_run) { continue }
+    found.append(overdue_bags_of(order, delivery))
   }
 
   found
@@ -72,8 +76,13 @@ fn overdue_bags_of(order: Order, delivery: Minute?) -> List<OverdueBag> {
   found
 }
 
-fn goes_before(timetable: Timetable, order: Order, first_run: Size) -> Bool {
-  timetable.pickups[order.handoff] is some(run) and run < first_run
+fn is_delivered_before(
+  timetable: Timetable,
+  order: Order,
+  delivery: Minute?,
+  first_run: Size,
+) -> Bool {
+  delivery is not none and timetable.pickups[order.handoff] is some(run) and run < first_run
 }
 
 // ## What the lists have to be
@@ -109,7 +118,7 @@ pub spec fn is_listed(shift: Shift, timetable: Timetable, first_run: Int, at: In
   shift.orders.get(at) is some(order)
     and at < timetable.deliveries.size
     and timetable.pickups.get(order.handoff) is some(pickup)
-    and not (pickup is some(run) and run < first_run)
+    and (timetable.deliveries[at] is none or not (pickup is some(run) and run < first_run))
 }
 
 spec fn is_listed_late(shift: Shift, timetable: Timetable, first_run: Int, at: Int) -> Bool {

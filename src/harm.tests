@@ -27,6 +27,13 @@ test "an order is late from the minute after its promise, or if it's stranded" {
   expect late_orders(shift, timetable, first_run: 1).map(late => late.reference) == ["C", "D"]
 }
 
+test "an order that an earlier run takes but can't deliver is still listed" {
+  shift = shift_with([Order { ..order("A", 0, 999, [999]), ride: 411 }, order("B", 0, 9, [9])])
+  timetable = shift.timetable([none, none])
+  expect late_orders(shift, timetable, first_run: 1).map(late => late.reference) == ["A"]
+  expect overdue_bags(shift, timetable, first_run: 1).map(bag => bag.order) == ["A"]
+}
+
 test "each of an order's chilled bags is judged by its own limit, even if the order is on time" {
   shift = shift_with([order("A", 0, 99, [9, 10, none, 8]), order("B", 2, 999, [none, 999])])
   timetable = shift.timetable([none, none])

@@ -913,7 +913,8 @@ fn as_sent(minute: Int?) -> Text { minute.map(each => "\"{at(clock(each))}\"") e
 fn check_harm(reply: Reply, path: Str, shift: Shift, timetable: Timetable, first_run: Int) {
   var late = List<Text>(), overdue = List<Text>()
   for i, each in shift.orders {
-    if (timetable.pickups[each.handoff] else first_run) < first_run { continue }
+    is_taken_earlier = (timetable.pickups[each.handoff] else first_run) < first_run
+    if is_taken_earlier and timetable.deliveries[i] is not none { continue }
     delivery = timetable.deliveries[i] else 1_000
     if delivery > each.due { late.push(each.reference) }
     if each.bags.any(bag => delivery > (bag.chilled_until else delivery)) {
@@ -941,6 +942,8 @@ fn Day.check_forecast(self, courier: Person) -> List<Text> {
   made = search.forecast(shift)
   expect column(reply, "runs", "start.delay_minutes")
     == made.timetable.delays.map(each => "{each}").join(" ")
+  expect column(reply, "runs", "end.delay_minutes")
+    == made.timetable.end_delays.map(each => "{each}").join(" ")
   for i, each in shift.orders {
     position = shift.orders[..i].count(other => other.handoff == each.handoff)
     expect reply.json_at("pickups.{each.handoff}.orders.{position}.expected_at")

@@ -62,9 +62,9 @@ pub fn Run.time_at(self, start_delay: Delay, planned: Minute) -> Minute {
   planned + @delay_at(start_delay, planned)
 }
 
-// How late each run starts, if each is held until at least `waits` minutes after its planned start.
-pub fn start_delays(runs: [Run], waits: [Delay]) -> List<Delay> {
-  require are_in_order(runs), waits.size == runs.size
+// How late each run starts, for a courier who waits for nobody and takes no left orders.
+pub fn start_delays(runs: [Run]) -> List<Delay> {
+  require are_in_order(runs)
   claim result.size == runs.size
 
   // No courier starts a run before finishing the previous one.
@@ -72,26 +72,26 @@ pub fn start_delays(runs: [Run], waits: [Delay]) -> List<Delay> {
     runs[i].start + result[i] >= runs[i - 1].time_at(result[i - 1], runs[i - 1].end)
   }
 
-  // No wait or report is lost.
-  claim every i in 0..runs.size { result[i] >= runs[i].delay_at(waits[i], runs[i].start) }
+  // No report is lost.
+  claim every i in 0..runs.size { result[i] >= runs[i].delay_at(0, runs[i].start) }
 
   // Spare minutes absorb all that they can: a run starts as soon as those two allow.
   claim every i in 0..runs.size {
-    result[i] == runs[i].delay_at(waits[i], runs[i].start)
+    result[i] == runs[i].delay_at(0, runs[i].start)
       or (i > 0
         and runs[i].start + result[i] == runs[i - 1].time_at(result[i - 1], runs[i - 1].end))
   }
 
   // A delay never grows by being passed on.
   claim every limit: Int {
-    if are_reports_within(runs, limit) and every wait in waits { wait <= limit } {
+    if are_reports_within(runs, limit) and limit >= 0 {
       every delay in result { delay <= limit }
     }
   }
 
   var delays = List<Delay>()
   for i, run in runs {
-    var delay = run.delay_at(waits[i], run.start)
+    var delay = run.delay_at(0, run.start)
     if i > 0 {
       previous = runs[i - 1]
       overrun = previous.time_at(delays[i - 1], previous.end) - run.start

@@ -1,5 +1,5 @@
 // A scooter's runs with the handoffs that feed them, and what happens for a given choice of waits.
-import ./runs { Delay, Minute, Run, are_in_order, are_reports_within, reported, start_delays }
+import ./runs { Delay, Minute, Run, are_in_order, are_reports_within, max_delay, reported }
 
 // A van drops bags, which the run at position `run` of the shift is meant to take. Once they're
 // reported as left, that's the first run that hasn't gone without them, or one past the last.
@@ -10,8 +10,8 @@ pub fn Handoff.arrival(self) -> Minute { @planned + @delay }
 // A bag that isn't chilled has no limit.
 pub data Bag { label: Text, chilled_until: Minute? = none }
 
-// `handoff` is a position in the shift. The order is planned for delivery `ride` minutes after its
-// run starts, and is promised by `due`.
+// `handoff` is a position in the shift. The order is planned for delivery `ride` minutes after the
+// start of whichever run takes it, and is promised by `due`.
 pub data Order { reference: Text, handoff: Size, ride: Size, due: Minute, bags: List<Bag> }
 
 pub data Shift { runs: List<Run>, handoffs: List<Handoff>, orders: List<Order> }
@@ -28,16 +28,18 @@ pub type Waits = List<Size?>
 // Only `Shift.timetable` makes one, so its claims hold for each that's shown.
 pub type Timetable {
   pub readonly delays: List<Delay>,  // How late each run starts.
+  // How late each run ends, with the minutes that left orders add to it.
+  pub readonly end_delays: List<Delay>,
   // Which run takes each handoff's bags, or none if they're stranded.
   pub readonly pickups: List<Size?>,
-  // When each order is delivered, or none if it's stranded.
+  // When each order is delivered, or none if it's stranded. It can be, even if its bags are taken.
   pub readonly deliveries: List<Minute?>,
 }
 
 pub fn Shift.timetable(self, waits: Waits) -> Timetable {
   require @allows(waits)
   claim result.delays.size == @runs.size and result.pickups.size == @handoffs.size
-  claim result.deliveries.size == @orders.size
+  claim result.end_delays.size == @runs.size and result.deliveries.size == @orders.size
 
   // No bag leaves a handoff before it arrives.
   claim every i, pickup in result.pickups {
@@ -49,10 +51,9 @@ pub fn Shift.timetable(self, waits: Waits) -> Timetable {
 
   // Nor is it delivered before then, or if no run took it.
   claim every i, order in @orders {
-    match result.deliveries[i] {
-      some(time) => result.pickups[order.handoff] is not none
+    if result.deliveries[i] is some(time) {
+      result.pickups[order.handoff] is not none
         and time >= @handoffs[order.handoff].planned + @handoffs[order.handoff].delay
-      none => result.pickups[order.handoff] is none
     }
   }
 
@@ -65,21 +66,35 @@ pub fn Shift.timetable(self, waits: Waits) -> Timetable {
     }
   }
 
-  // A delivery is as late as its run's start, or as a report from partway through that run.
+  // A delivery is as late as its run's start, or as a report from partway through that run. An
+  // order that's taken is only stranded if that would be too long after the run's planned end.
   claim every i, order in @orders {
     if result.pickups[order.handoff] is some(run) {
-      result.deliveries[i] is some(time)
-        and time == delivered_by(order, @runs[run], result.delays[run])
+      match result.deliveries[i] {
+        some(time) => time == end_of_ride(order, @runs[run], result.delays[run])
+        none => end_of_ride(order, @runs[run], result.delays[run]) > @runs[run].end + max_delay
+      }
     }
   }
 
   // It's made while that run is under way, so never while the courier is on another.
   claim every i, order in @orders {
     if result.pickups[order.handoff] is some(run) and result.deliveries[i] is some(time) {
-      @runs[run].start + result.delays[run]
-        <= time
-        <= @runs[run].end + max(result.delays[run], reported(@runs[run].reports, @runs[run].end))
+      @runs[run].start + result.delays[run] <= time <= @runs[run].end + result.end_delays[run]
     }
+  }
+
+  // A run never makes up time. It only gets longer to deliver an order whose ride is longer than
+  // it.
+  claim every at, run in @runs {
+    result.end_delays[at] >= run.delay_at(result.delays[at], run.end)
+      and (result.end_delays[at] == run.delay_at(result.delays[at], run.end)
+        or any i, order in @orders {
+          result.pickups[order.handoff] == some(at)
+            and order.ride > run.end - run.start
+            and result.deliveries[i] is some(time)
+            and time == run.end + result.end_delays[at]
+        })
   }
 
   // Bags aren't left lying once a run could take them.
@@ -93,8 +108,7 @@ pub fn Shift.timetable(self, waits: Waits) -> Timetable {
 
   // No courier starts a run before finishing the previous one.
   claim every i in 1..@runs.size {
-    @runs[i].start + result.delays[i]
-      >= @runs[i - 1].time_at(result.delays[i - 1], @runs[i - 1].end)
+    @runs[i].start + result.delays[i] >= @runs[i - 1].end + result.end_delays[i - 1]
   }
 
   // A run that waits is still there when the bags arrive.
@@ -107,17 +121,15 @@ pub fn Shift.timetable(self, waits: Waits) -> Timetable {
   // Only a report, the previous run or the awaited bags can hold a run back.
   claim every i, run in @runs {
     result.delays[i] == run.delay_at(0, run.start)
-      or (i > 0
-        and run.start + result.delays[i]
-          == @runs[i - 1].time_at(result.delays[i - 1], @runs[i - 1].end))
+      or (i > 0 and run.start + result.delays[i] == @runs[i - 1].end + result.end_delays[i - 1])
       or (waits[i] is some(at)
         and run.start + result.delays[i] == @handoffs[at].planned + @handoffs[at].delay)
   }
 
-  // A delay never grows by being passed on, whichever runs wait.
+  // A delay grows only by the minutes that are added to earlier runs, whichever runs wait.
   claim every limit: Delay {
     if are_reports_within(@runs, limit) and every handoff in @handoffs { handoff.delay <= limit } {
-      every delay in result.delays { delay <= limit }
+      every run, delay in result.delays { delay <= limit + minutes_added(self, result.delays, run) }
     }
   }
 
@@ -126,7 +138,9 @@ pub fn Shift.timetable(self, waits: Waits) -> Timetable {
     if are_reports_within(@runs, limit) and every handoff in @handoffs { handoff.delay <= limit } {
       every i, order in @orders {
         if result.pickups[order.handoff] is some(run) and result.deliveries[i] is some(time) {
-          0 <= time - planned_delivery(order, @runs[run]) <= limit
+          0
+            <= time - (@runs[run].start + order.ride)
+            <= limit + minutes_added(self, result.delays, run)
         }
       }
     }
@@ -135,25 +149,62 @@ pub fn Shift.timetable(self, waits: Waits) -> Timetable {
   // All of it is as the definitions below say.
   claim result.delays == delays_after(self, waits) and is_timetable_of(self, result)
 
-  delays = @delays(waits)
+  (delays, end_delays) = @delays(waits)
   pickups = @handoffs.map(handoff => @pickup(delays, handoff))
-  deliveries = @orders.map(
-    order => pickups[order.handoff].map(run => delivery(order, @runs[run], delays[run]))
-  )
-  Timetable { delays, pickups, deliveries }
+  deliveries = @orders.map(order => {
+    run = try pickups[order.handoff]
+    delivery(order, @runs[run], delays[run])
+  })
+
+  Timetable { delays, end_delays, pickups, deliveries }
 }
 
-fn Shift.delays(self, waits: Waits) -> List<Delay> {
+// How late each run starts, and how late each ends.
+fn Shift.delays(self, waits: Waits) -> (List<Delay>, List<Delay>) {
   require @allows(waits)
-  claim result == delays_after(self, waits)
-  claim every limit: Delay {
-    if are_reports_within(@runs, limit) and every handoff in @handoffs { handoff.delay <= limit } {
-      every delay in result { delay <= limit }
+  claim result.0 == delays_after(self, waits) and are_end_delays(self, result.0, result.1)
+
+  var starts = List<Delay>(), ends = List<Delay>()
+  for at, run in @runs {
+    invariant starts == delays_after(self, waits[..at]) and are_end_delays(self, starts, ends)
+
+    var delay = run.delay_at(@minutes_to_wait(at, waits[at]), run.start)
+    if at > 0 {
+      overrun = @runs[at - 1].end + ends[at - 1] - run.start
+      if overrun > delay { delay = overrun }
+    }
+
+    starts.push(delay)
+    ends.push(@end_delay(starts, at))
+  }
+
+  (starts, ends)
+}
+
+// A run ends no sooner than its last delivery.
+fn Shift.end_delay(self, delays: [Delay], at: Size) -> Delay {
+  require at < delays.size <= @runs.size
+  claim result == end_delay(self, delays, at)
+
+  run = @runs[at]
+  var longest = run.delay_at(delays[at], run.end)
+  for order in @orders {
+    if order.ride <= run.end - run.start { continue }
+    handoff = @handoffs[order.handoff]
+    if not @is_there(delays, at, handoff) or (at > 0 and @is_there(delays, at - 1, handoff)) {
+      continue
+    }
+
+    if delivery(order, run, delays[at]) is some(time) and time - run.end > longest {
+      longest = time - run.end
     }
   }
 
-  minutes = List.filled_by(@runs.size, run => @minutes_to_wait(run, waits[run]))
-  start_delays(@runs, minutes)
+  longest
+}
+
+fn Shift.is_there(self, delays: [Delay], run: Size, handoff: Handoff) -> Bool {
+  handoff.run <= run and @runs[run].start + delays[run] >= handoff.arrival()
 }
 
 // A run can't wait for bags that are meant for a later one.
@@ -181,11 +232,14 @@ fn Shift.pickup(self, delays: [Delay], handoff: Handoff) -> Size? {
   none
 }
 
-// A run gets no longer for taking an order that was left, so it delivers that by its end.
-fn delivery(order: Order, run: Run, start_delay: Delay) -> Minute {
+// An order keeps its whole ride. It's stranded if that would hold the run for longer than any delay
+// can, since the courier's next plan may start then.
+fn delivery(order: Order, run: Run, start_delay: Delay) -> Minute? {
   claim result == delivered_by(order, run, start_delay)
 
-  run.time_at(start_delay, min(run.start + order.ride, run.end))
+  planned = run.start + order.ride
+  time = planned + run.delay_at(start_delay, min(planned, run.end))
+  if time - run.end <= max_delay { time } else { none }
 }
 
 // ## What a timetable has to be
@@ -199,8 +253,54 @@ pub spec fn least_delay(shift: Shift, delays: [Int]) -> Int {
   run = shift.runs.get(at) else return 0
   own = reported(run.reports, run.start)
   if at == 0 { return own }
-  previous = shift.runs[at - 1]
-  max(own, previous.end + max(delays[at - 1], reported(previous.reports, previous.end)) - run.start)
+  max(own, shift.runs[at - 1].end + end_delay(shift, delays, at - 1) - run.start)
+}
+
+// How late a run ends. The start of the one before matters too, since that decides what's left.
+pub spec fn end_delay(shift: Shift, delays: [Int], run: Int) -> Int {
+  if not (0 <= run < delays.size) { return 0 }
+  end_delay_with(shift, run, delays.get(run - 1) else 0, delays[run], shift.orders.size)
+}
+
+// The same for a run that starts `delay` late, if there were only the first `count` orders.
+spec fn end_delay_with(shift: Shift, at: Int, previous_delay: Int, delay: Int, count: Int) -> Int {
+  opaque
+
+  claim delay <= result <= max(delay, max_delay)
+  claim if shift.runs.get(at) is some(run) { result >= reported(run.reports, run.end) }
+
+  run = shift.runs.get(at) else return delay
+  order = shift.orders.get(count - 1) else return max(delay, reported(run.reports, run.end))
+  without = end_delay_with(shift, at, previous_delay, delay, count - 1)
+  if carries(shift, at, previous_delay, delay, order)
+      and delivered_by(order, run, delay) is some(time) {
+    max(without, time - run.end)
+  } else {
+    without
+  }
+}
+
+// Whether a run can take an order's bags, and the one before couldn't.
+spec fn carries(shift: Shift, run: Int, previous_delay: Int, delay: Int, order: Order) -> Bool {
+  shift.handoffs.get(order.handoff) is some(handoff)
+    and handoff.run <= run
+    and wait_for(shift, run, handoff) <= delay
+    and (handoff.run == run or wait_for(shift, run - 1, handoff) > previous_delay)
+}
+
+spec fn are_end_delays(shift: Shift, delays: [Int], ends: [Int]) -> Bool {
+  ends.size == delays.size and every run, end in ends { end == end_delay(shift, delays, run) }
+}
+
+// All the minutes that left orders add to the first `count` runs.
+spec fn minutes_added(shift: Shift, delays: [Int], count: Int) -> Int {
+  claim result >= 0
+
+  if count <= 0 or count > shift.runs.size or count > delays.size { return 0 }
+  (at, run) = (count - 1, shift.runs[count - 1])
+  minutes_added(shift, delays, at)
+    + end_delay(shift, delays, at)
+    - max(delays[at], reported(run.reports, run.end))
 }
 
 pub spec fn are_starts_rising(shift: Shift, delays: [Int]) -> Bool {
@@ -268,19 +368,15 @@ pub spec fn taker(shift: Shift, delays: [Int], handoff: Handoff, count: Int) -> 
   if can_take(shift, delays, count - 1, handoff) { count - 1 } else { none }
 }
 
-// When a run would deliver an order if nothing were late.
-pub spec fn planned_delivery(order: Order, run: Run) -> Int {
-  if order.ride <= run.end - run.start { run.start + order.ride } else { run.end }
+// When a run that starts `start_delay` late would get to an order's address.
+spec fn end_of_ride(order: Order, run: Run, start_delay: Int) -> Int {
+  planned = run.start + order.ride
+  planned + max(start_delay, reported(run.reports, min(planned, run.end)))
 }
 
-// When it does, having started `start_delay` late.
-pub spec fn delivered_by(order: Order, run: Run, start_delay: Int) -> Int {
-  claim run.start + start_delay
-    <= result
-    <= run.end + max(start_delay, reported(run.reports, run.end))
-
-  planned = planned_delivery(order, run)
-  planned + max(start_delay, reported(run.reports, planned))
+pub spec fn delivered_by(order: Order, run: Run, start_delay: Int) -> Int? {
+  time = end_of_ride(order, run, start_delay)
+  if time > run.end + max_delay { none } else { time }
 }
 
 pub spec fn delivery_under(shift: Shift, delays: [Int], order: Order) -> Int? {
@@ -296,9 +392,10 @@ pub spec fn deliveries_under(shift: Shift, delays: [Int]) -> [Int?] {
   shift.orders.map(order => delivery_under(shift, delays, order))
 }
 
-// Whether a timetable's pickups and deliveries are the ones that its delays lead to.
+// Whether the rest of a timetable is what its `delays` lead to.
 pub spec fn is_timetable_of(shift: Shift, timetable: Timetable) -> Bool {
   timetable.delays.size == shift.runs.size
+    and are_end_delays(shift, timetable.delays, timetable.end_delays)
     and timetable.pickups.size == shift.handoffs.size
     and (every i, handoff in shift.handoffs {
       timetable.pickups[i] == taker(shift, timetable.delays, handoff, shift.runs.size)

@@ -60,7 +60,7 @@ pub fn Van.new(runs: [Run]) -> Van {
   require are_in_order(runs)
   claim result.runs == runs
 
-  Van { runs, delays: start_delays(runs, List<Delay>.filled(runs.size, 0)) }
+  Van { runs, delays: start_delays(runs) }
 }
 
 pub fn Van.delay_at(self, run: Size, planned: Minute) -> Delay {

@@ -1,4 +1,4 @@
-// A forecast as it's sent. In all of these, a time that's null means that no run takes the bags.
+// A forecast as it's sent. In all of these, a time that's null means that the order is stranded.
 import json { Json }
 import ./advice { Comparison, Forecast }
 import ./choices { Choice, Reason }
@@ -6,7 +6,7 @@ import ./harm {
   LateOrder, OverdueBag, are_late_orders, are_overdue_bags, has_all_bags, is_listed, late_orders,
   overdue_bags,
 }
-import ./runs { Delay, Minute, Run, reported }
+import ./runs { Delay, Minute, Run }
 import ./schedules { Schedule, Stop }
 import ./shifts { Shift, Timetable, is_timetable_of }
 import ./times { Time }
@@ -21,12 +21,8 @@ fn timing(planned: Minute, delay: Delay) -> Timing {
 
 pub data RunView { id: Int, start: Timing, end: Timing }
 
-fn run_view(run: Run, start_delay: Delay) -> RunView {
-  RunView {
-    id: run.id,
-    start: timing(run.start, start_delay),
-    end: timing(run.end, run.delay_at(start_delay, run.end)),
-  }
+fn run_view(run: Run, start_delay: Delay, end_delay: Delay) -> RunView {
+  RunView { id: run.id, start: timing(run.start, start_delay), end: timing(run.end, end_delay) }
 }
 
 // ## Handoffs
@@ -241,7 +237,10 @@ pub fn forecast_view(schedule: Schedule) -> ForecastView {
   timetable = forecast.timetable
   ForecastView {
     advice: advice_views(schedule, forecast),
-    runs: List.filled_by(shift.runs.size, at => run_view(shift.runs[at], timetable.delays[at])),
+    runs: List.filled_by(
+      shift.runs.size,
+      at => run_view(shift.runs[at], timetable.delays[at], timetable.end_delays[at]),
+    ),
     drop_offs: schedule.drop_offs.map(drop_off),
     pickups: List.filled_by(shift.handoffs.size, at => pickup(schedule, timetable, at)),
     late_orders: late_orders(shift, timetable),
@@ -291,9 +290,10 @@ spec fn shows_forecast(shown: ForecastView, schedule: Schedule, forecast: Foreca
     and shown.runs.size == shift.runs.size
     and (every i, run in shift.runs {
       timetable.delays.get(i) is some(delay)
+        and timetable.end_delays.get(i) is some(end_delay)
         and shown.runs[i].id == run.id
         and shows_timing(shown.runs[i].start, run.start, delay)
-        and shows_timing(shown.runs[i].end, run.end, max(delay, reported(run.reports, run.end)))
+        and shows_timing(shown.runs[i].end, run.end, end_delay)
     })
     and shown.drop_offs.size == schedule.drop_offs.size
     and (every i, stop in schedule.drop_offs {

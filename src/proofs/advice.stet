@@ -10,7 +10,7 @@ spec fn agree_before(a: [Int], b: [Int], count: Int) -> Bool {
   a.size == b.size and every i in 0..a.size { i >= count or a[i] == b[i] }
 }
 
-// ## Only the last settled delay matters
+// ## Only the last settled delay, and the least for the next run, matter
 
 // Bags that are there when the run at `last` starts go with it or an earlier one, and the rest can
 // only go with later ones.
@@ -84,6 +84,7 @@ proof fn same_ending(shift: Shift, settled: [Int], other: [Int], longest: Int) {
   require 0 < settled.size <= shift.runs.size, other.size == settled.size
   require are_starts_rising(shift, settled), are_starts_rising(shift, other)
   require settled[settled.size - 1] == other[other.size - 1]
+  require least_delay(shift, settled) == least_delay(shift, other)
   decreases (shift.runs.size - settled.size, max(longest, 0))
   claim agree_from(
     advised_delays(shift, settled, longest),
@@ -126,11 +127,13 @@ proof fn first_delays(shift: Shift, waits: [Size?], count: Int) {
   }
 }
 
-// Nor on those before it, except through the previous run's delay.
+// Nor on those before it, except through the previous run's delay and its own least.
 proof fn later_delays(shift: Shift, a: [Size?], b: [Size?], from: Int) {
   require 0 < from <= a.size, a.size == b.size
   require every i in from..a.size { a[i] == b[i] }
   require delays_after(shift, a)[from - 1] == delays_after(shift, b)[from - 1]
+  require least_delay(shift, delays_after(shift, a[..from]))
+    == least_delay(shift, delays_after(shift, b[..from]))
   claim agree_from(delays_after(shift, a), delays_after(shift, b), from - 1)
 
   if from < a.size { later_delays(shift, a[..a.size - 1], b[..b.size - 1], from) }
@@ -146,19 +149,29 @@ spec fn is_advised(shift: Shift, settled: [Size?], longest: Int, waits: [Size?])
 
 // ## The search's memory
 
-spec fn is_memory_right(shift: Shift, found: Map<(Size, Delay), Waits>) -> Bool {
-  every key, waits in found { is_found_for(shift, key.0, key.1, waits) }
+spec fn is_memory_right(shift: Shift, found: Map<(Size, Delay, Delay), Waits>) -> Bool {
+  every key, waits in found { is_found_for(shift, key.0, key.1, key.2, waits) }
 }
 
-spec fn is_found_for(shift: Shift, run: Int, previous_delay: Int, waits: [Size?]) -> Bool {
+spec fn is_found_for(
+  shift: Shift,
+  run: Int,
+  previous_delay: Int,
+  least: Int,
+  waits: [Size?],
+) -> Bool {
   opaque
   0 <= run < waits.size
     and is_advised(shift, waits[..run], max_delay, waits)
     and (run == 0 or delays_after(shift, waits[..run])[run - 1] == previous_delay)
+    and least_delay(shift, delays_after(shift, waits[..run])) == least
 }
 
 proof fn memory_applies(shift: Shift, settled: [Size?], waits: [Size?]) {
-  require is_found_for(shift, settled.size, delays_after(shift, settled).last() else 0, waits)
+  spec delays = delays_after(shift, settled)
+
+  require is_found_for(shift, settled.size, delays.last() else 0, least_delay(shift, delays), waits)
+
   claim is_advised(shift, settled, max_delay, settled + waits[settled.size..])
 
   run = settled.size
