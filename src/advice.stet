@@ -80,11 +80,11 @@ pub fn forecast(shift: Shift) -> Forecast {
   )
 
   var search = Search {}, comparisons = List<Comparison>()
-  advised = search.complete(shift, [])
-  timetable = shift.timetable(advised)
+  advised = search.complete(shift, Starts {})
+  timetable = shift.timetable(advised.waits)
   for run in 0..shift.runs.size {
-    proof first_delays(shift, advised, run)
-    comparisons.append(search.compare_all(shift, timetable, advised[..run]))
+    proof first_delays(shift, advised.waits, run)
+    comparisons.append(search.compare_all(shift, timetable, advised.first(run)))
   }
 
   prove every comparison in comparisons { is_followed(timetable, comparison) } by {
@@ -100,7 +100,7 @@ pub fn forecast(shift: Shift) -> Forecast {
           or is_threatened(shift, timetable, shift.runs.size - 1, at))
     }
   } by {
-    missed_bags_are_threatened(shift, advised, timetable, at)
+    missed_bags_are_threatened(shift, advised.waits, timetable, at)
   }
 
   proof advice_spoils_nothing(shift, [], max_delay)
@@ -112,19 +112,22 @@ fn Search.compare_all(
   edit self,
   shift: Shift,
   advised: Timetable,
-  settled: [Size?],
+  settled: Starts,
 ) -> List<Comparison> {
   proved require is_memory_right(shift, @found) and goes_on_from(shift, advised, settled)
   claim is_memory_right(shift, @found)
   claim every comparison in result { is_fair(shift, advised, comparison) }
   claim every at in 0..shift.handoffs.size {
-    if is_threatened(shift, advised, settled.size, at) { has_advice(result, settled.size, at) }
+    if is_threatened(shift, advised, settled.delays.size, at) {
+      has_advice(result, settled.delays.size, at)
+    }
   }
 
-  run = settled.size
-  ready_at = shift.runs[run].start + without_more_waits(shift, settled).delays[run]
+  run = settled.delays.size
+  ready_at = shift.runs[run].start + shift.next_delay(settled.delays, none)
+  next_ready_at = next_start(shift, advised.delays, run)
   threats = still_to_come(shift, run, ready_at)
-    .filter(at => may_wait(shift, advised, run, shift.handoffs[at]))
+    .filter(at => may_wait(run, next_ready_at, shift.handoffs[at]))
   var comparisons = List<Comparison>()
   for at, handoff in threats {
     invariant is_memory_right(shift, @found) and comparisons.size == at
@@ -144,18 +147,20 @@ fn Search.compare(
   edit self,
   shift: Shift,
   advised: Timetable,
-  settled: [Size?],
+  settled: Starts,
   ready_at: Minute,
   handoff: Size,
 ) -> Comparison {
   proved require is_memory_right(shift, @found) and goes_on_from(shift, advised, settled)
-  proved require is_threatened(shift, advised, settled.size, handoff)
+  proved require is_threatened(shift, advised, settled.delays.size, handoff)
   proved require ready_at
-    == shift.runs[settled.size].start + least_delay(shift, delays_after(shift, settled))
+    == shift.runs[settled.delays.size].start + least_delay(shift, settled.delays)
   claim is_memory_right(shift, @found)
-  claim result.run == settled.size and result.handoff == handoff and is_fair(shift, advised, result)
+  claim result.run == settled.delays.size
+    and result.handoff == handoff
+    and is_fair(shift, advised, result)
 
-  run = settled.size
+  run = settled.delays.size
   spec wait = wait_for(shift, run, shift.handoffs[handoff])
 
   // Leaving these bags needn't mean leaving those that come sooner, and a courier who waits for
@@ -163,17 +168,15 @@ fn Search.compare(
   arrival = shift.handoffs[handoff].arrival()
   sooner =
     still_to_come(shift, run, ready_at).filter(other => shift.handoffs[other].arrival() < arrival)
-  if_leave = shift.timetable(@best_of(shift, settled, sooner, proof_only(wait - 1)))
+  if_leave = shift.timetable(@best_of(shift, settled, sooner, proof_only(wait - 1)).waits)
   if_wait = if advised.pickups[handoff] == some(run) {
     advised
   } else {
-    waits = @complete(shift, followed_by(settled, handoff))
-    proof with_waiting(shift, settled, handoff, waits)
-    shift.timetable(waits)
+    shift.timetable(@complete(shift, settled.followed_by(shift, handoff)).waits)
   }
 
-  proof taken_if_there(shift, delays_after(shift, settled), if_wait.delays, shift.handoffs[handoff])
-  proof taken_if_there(shift, delays_after(shift, settled), advised.delays, shift.handoffs[handoff])
+  proof taken_if_there(shift, settled.delays, if_wait.delays, shift.handoffs[handoff])
+  proof taken_if_there(shift, settled.delays, advised.delays, shift.handoffs[handoff])
   prove if_leave.delays[..run] == advised.delays[..run]
     and if_wait.delays[..run] == advised.delays[..run]
   verdict = choose(shift.orders, if_wait.deliveries, if_leave.deliveries)
@@ -205,40 +208,61 @@ fn still_to_come(shift: Shift, run: Size, ready_at: Minute) -> List<Size> {
 }
 
 // Bags that were left are no concern of this run's while the next could still wait for them.
-fn may_wait(shift: Shift, timetable: Timetable, run: Size, handoff: Handoff) -> Bool {
-  require run < shift.runs.size
-  proved require is_timetable_of(shift, timetable)
-  claim result == may_wait_for(shift, timetable.delays, run, handoff)
-
+fn may_wait(run: Size, next_ready_at: Minute?, handoff: Handoff) -> Bool {
   if handoff.run > run { return false }
   if handoff.run == run and not handoff.is_left { return true }
-  next = shift.runs.get(run + 1) else return true
-  free_at = shift.runs[run].end + timetable.end_delays[run]
-  handoff.arrival() <= max(free_at, next.time_at(0, next.start))
+  handoff.arrival() <= (next_ready_at else return true)
+}
+
+// The soonest that the run after this one could start, if there is one.
+fn next_start(shift: Shift, delays: [Delay], run: Size) -> Minute? {
+  require run < shift.runs.size, delays.size == shift.runs.size
+  claim every handoff in shift.handoffs {
+    may_wait(run, result, handoff) == may_wait_for(shift, delays, run, handoff)
+  }
+
+  next = try shift.runs.get(run + 1)
+  next.start + shift.next_delay(delays[..run + 1], none)
+}
+
+// The waits of a shift's first runs, and how late each of those then starts. The search keeps both,
+// since working the delays out again would take most of its time.
+data Starts { waits: Waits = [], delays: List<Delay> = [] }
+
+fn Starts.first(self, count: Size) -> Starts {
+  Starts { waits: @waits[..count], delays: @delays[..count] }
+}
+
+fn Starts.followed_by(self, shift: Shift, wait: Size?) -> Starts {
+  Starts { waits: @waits + [wait], delays: @delays + [shift.next_delay(@delays, wait)] }
 }
 
 // The advice for the runs from some position on depends only on how late the one before started,
 // which fixes the bags that are still to be taken, and on how soon this one can. Remembering it
 // keeps the search from doubling with every run.
-type Search { found: Map<(Size, Delay, Delay), Waits> = Map() }
+type Search { found: Map<(Size, Delay, Delay), Starts> = Map() }
 
 // Adds the advised waits to those that are `settled` for the first runs.
 // allow(may-not-terminate): each level settles one more run, and a shift has a few dozen at most.
-fn Search.complete(edit self, shift: Shift, settled: [Size?]) -> Waits {
-  proved require settled.size <= shift.runs.size and is_memory_right(shift, @found)
+fn Search.complete(edit self, shift: Shift, settled: Starts) -> Starts {
+  proved require settled.delays.size <= shift.runs.size and are_right(shift, settled)
+  proved require is_memory_right(shift, @found)
   claim is_memory_right(shift, @found)
   claim is_advised(shift, settled, max_delay, result)
 
-  run = settled.size
+  run = settled.delays.size
   if run == shift.runs.size { return copy settled }
-  delays = without_more_waits(shift, settled).delays
-  key = (run, if run == 0 { 0 } else { delays[run - 1] }, delays[run])
-  if @found.get(key) is some(waits) {
-    proof memory_applies(shift, settled, waits)
-    return settled + waits[run..]
+  least = shift.next_delay(settled.delays, none)
+  key = (run, settled.delays.last() else 0, least)
+  if @found.get(key) is some(found) {
+    proof memory_applies(shift, settled, found)
+    return Starts {
+      waits: settled.waits + found.waits[run..],
+      delays: settled.delays + found.delays[run..],
+    }
   }
 
-  arrivals = still_to_come(shift, run, shift.runs[run].start + delays[run])
+  arrivals = still_to_come(shift, run, shift.runs[run].start + least)
   best = @best_of(shift, settled, arrivals, proof_only(max_delay))
   @found[key] = copy best
   best
@@ -249,65 +273,53 @@ fn Search.complete(edit self, shift: Shift, settled: [Size?]) -> Waits {
 fn Search.best_of(
   edit self,
   shift: Shift,
-  settled: [Size?],
+  settled: Starts,
   handoffs: [Size],
   longest: ProofOnly<Int>,
-) -> Waits {
-  proved require settled.size < shift.runs.size and is_memory_right(shift, @found)
+) -> Starts {
+  proved require settled.delays.size < shift.runs.size and are_right(shift, settled)
+  proved require is_memory_right(shift, @found)
   proved require lists_arrivals(
     shift,
-    settled.size,
-    least_delay(shift, delays_after(shift, settled)),
+    settled.delays.size,
+    least_delay(shift, settled.delays),
     longest,
     handoffs,
   )
   claim is_memory_right(shift, @found)
   claim is_advised(shift, settled, longest, result)
 
-  var best = @complete(shift, followed_by(settled, none))
-  proof all_are_tried(shift, settled, handoffs, longest)
+  run = settled.delays.size
+  var best = @complete(shift, settled.followed_by(shift, none))
+  proof all_are_tried(shift, settled.delays, handoffs, longest)
   if handoffs.is_empty() { return best }
-  var if_leave = shift.timetable(best)
+  var if_leave = shift.deliveries(best.delays), next_ready_at = next_start(shift, best.delays, run)
   for at, handoff in handoffs {
-    invariant is_advised(shift, settled, tried_until(shift, settled, handoffs, at), best)
-    invariant if_leave.delays == delays_after(shift, best)
-    invariant is_timetable_of(shift, if_leave)
+    invariant is_advised(shift, settled, tried_until(shift, settled.delays, handoffs, at), best)
+    invariant if_leave == deliveries_under(shift, best.delays)
+    invariant every other in shift.handoffs {
+      may_wait(run, next_ready_at, other) == may_wait_for(shift, best.delays, run, other)
+    }
+
+    proof one_more_wait(shift, settled.delays, handoffs, longest, at)
 
     // To wait for one handoff is to wait for all that come in its minute.
     arrival = shift.handoffs[handoff].arrival()
     is_asked = shift.handoffs.any(
-      other => other.arrival() == arrival and may_wait(shift, if_leave, settled.size, other)
+      other => other.arrival() == arrival and may_wait(run, next_ready_at, other)
     )
-    if not is_asked {
-      proof one_less_wait(shift, settled, handoffs, longest, at, best)
-      continue
-    }
+    if not is_asked { continue }
 
-    waits = @complete(shift, followed_by(settled, handoff))
-    proof one_more_wait(shift, settled, handoffs, longest, at, waits, best)
-    if_wait = shift.timetable(waits)
-    if choose(shift.orders, if_wait.deliveries, if_leave.deliveries).choice is :wait {
-      best = waits
+    waited = @complete(shift, settled.followed_by(shift, handoff))
+    if_wait = shift.deliveries(waited.delays)
+    if choose(shift.orders, if_wait, if_leave).choice is :wait {
+      best = waited
       if_leave = if_wait
+      next_ready_at = next_start(shift, best.delays, run)
     }
   }
 
   best
-}
-
-fn followed_by(settled: [Size?], wait: Size?) -> Waits { settled + [wait] }
-
-fn without_more_waits(shift: Shift, settled: [Size?]) -> Timetable {
-  claim result.delays.size == shift.runs.size
-  claim if settled.size < shift.runs.size {
-    result.delays[..settled.size] == delays_after(shift, settled)
-      and result.delays[settled.size] == least_delay(shift, delays_after(shift, settled))
-  }
-
-  var waits: Waits = copy settled
-  waits.grow_to(shift.runs.size, none)
-  proof first_delays(shift, waits, settled.size)
-  shift.timetable(waits)
 }
 
 // ## What the advice has to be

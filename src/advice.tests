@@ -175,7 +175,7 @@ test "a courier who leaves, and says so, is then forecast what was shown for lea
 
 test "the advice spoils no bag that would be in time if nobody waited" (drawn: Drawn) {
   shift = drawn.shift()
-  unadvised = overdue(shift, without_more_waits(shift, []).deliveries)
+  unadvised = overdue(shift, shift.timetable(List.filled(shift.runs.size, none)).deliveries)
   expect overdue(shift, forecast(shift).timetable.deliveries).all(bag => unadvised.has(bag))
 }
 

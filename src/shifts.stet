@@ -149,36 +149,38 @@ pub fn Shift.timetable(self, waits: Waits) -> Timetable {
   // All of it is as the definitions below say.
   claim result.delays == delays_after(self, waits) and is_timetable_of(self, result)
 
-  (delays, end_delays) = @delays(waits)
-  pickups = @handoffs.map(handoff => @pickup(delays, handoff))
-  deliveries = @orders.map(order => {
-    run = try pickups[order.handoff]
-    delivery(order, @runs[run], delays[run])
-  })
-
-  Timetable { delays, end_delays, pickups, deliveries }
+  delays = @delays(waits)
+  Timetable {
+    delays,
+    end_delays: List.filled_by(@runs.size, run => @end_delay(delays, run)),
+    pickups: @pickups(delays),
+    deliveries: @deliveries(delays),
+  }
 }
 
-// How late each run starts, and how late each ends.
-fn Shift.delays(self, waits: Waits) -> (List<Delay>, List<Delay>) {
+fn Shift.delays(self, waits: Waits) -> List<Delay> {
   require @allows(waits)
-  claim result.0 == delays_after(self, waits) and are_end_delays(self, result.0, result.1)
+  claim result == delays_after(self, waits)
 
-  var starts = List<Delay>(), ends = List<Delay>()
-  for at, run in @runs {
-    invariant starts == delays_after(self, waits[..at]) and are_end_delays(self, starts, ends)
+  var delays = List<Delay>()
+  for run, wait in waits {
+    invariant delays == delays_after(self, waits[..run])
 
-    var delay = run.delay_at(@minutes_to_wait(at, waits[at]), run.start)
-    if at > 0 {
-      overrun = @runs[at - 1].end + ends[at - 1] - run.start
-      if overrun > delay { delay = overrun }
-    }
-
-    starts.push(delay)
-    ends.push(@end_delay(starts, at))
+    delays.push(@next_delay(delays, wait))
   }
 
-  (starts, ends)
+  delays
+}
+
+// How late the next run starts, if the ones before it start this late.
+pub fn Shift.next_delay(self, delays: [Delay], wait: Size?) -> Delay {
+  require delays.size < @runs.size
+  claim result == next_delay(self, delays, wait)
+
+  (at, run) = (delays.size, @runs[delays.size])
+  own = run.delay_at(@minutes_to_wait(at, wait), run.start)
+  if at == 0 { return own }
+  max(own, @runs[at - 1].end + @end_delay(delays, at - 1) - run.start)
 }
 
 // A run ends no sooner than its last delivery.
@@ -191,7 +193,7 @@ fn Shift.end_delay(self, delays: [Delay], at: Size) -> Delay {
   for order in @orders {
     if order.ride <= run.end - run.start { continue }
     handoff = @handoffs[order.handoff]
-    if not @is_there(delays, at, handoff) or (at > 0 and @is_there(delays, at - 1, handoff)) {
+    if not @can_take(delays, at, handoff) or (at > 0 and @can_take(delays, at - 1, handoff)) {
       continue
     }
 
@@ -201,10 +203,6 @@ fn Shift.end_delay(self, delays: [Delay], at: Size) -> Delay {
   }
 
   longest
-}
-
-fn Shift.is_there(self, delays: [Delay], run: Size, handoff: Handoff) -> Bool {
-  handoff.run <= run and @runs[run].start + delays[run] >= handoff.arrival()
 }
 
 // A run can't wait for bags that are meant for a later one.
@@ -221,15 +219,35 @@ fn Shift.minutes_to_wait(self, run: Size, wait: Size?) -> Delay {
   max(@handoffs[handoff].arrival() - @runs[run].start, 0)
 }
 
+fn Shift.can_take(self, delays: [Delay], run: Size, handoff: Handoff) -> Bool {
+  handoff.run <= run and @runs[run].start + delays[run] >= handoff.arrival()
+}
+
 fn Shift.pickup(self, delays: [Delay], handoff: Handoff) -> Size? {
   require delays.size == @runs.size
   claim result == taker(self, delays, handoff, @runs.size)
 
   for run in handoff.run..@runs.size {
-    if @runs[run].start + delays[run] >= handoff.arrival() { return run }
+    if @can_take(delays, run, handoff) { return run }
   }
 
   none
+}
+
+fn Shift.pickups(self, delays: [Delay]) -> List<Size?> {
+  @handoffs.map(handoff => @pickup(delays, handoff))
+}
+
+// When each order is delivered, if the runs start this late.
+pub fn Shift.deliveries(self, delays: [Delay]) -> List<Minute?> {
+  require delays.size == @runs.size
+  claim result == deliveries_under(self, delays)
+
+  pickups = @pickups(delays)
+  @orders.map(order => {
+    run = try pickups[order.handoff]
+    delivery(order, @runs[run], delays[run])
+  })
 }
 
 // An order keeps its whole ride. It's stranded if that would hold the run for longer than any delay

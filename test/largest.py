@@ -52,17 +52,17 @@ def run_body(courier, start, end):
     return {"courier_id": courier, "starts_at": at(start), "ends_at": at(end)}
 
 
-def add_late_van(plan):
+def add_late_van(plan, minutes):
     van = add("/accounts", {"name": "van", "role": "van"})
     run = add(f"/plans/{plan}/runs", run_body(van, 0, RUNS * RUN_MINUTES))
-    call("POST", f"/runs/{run}/delays", {"minutes": draw.randint(30, 120)}, 204)
+    call("POST", f"/runs/{run}/delays", {"minutes": minutes}, 204)
     return run
 
 
-def handoff_body(van_run, run, start, references, spare, filler="🥛"):
-    due = at(start + 10 + spare)
+def handoff_body(van_run, run, start, references, spare, filler="🥛", ride=10):
+    due = at(start + ride + spare)
     bags = [{"label": longest("bag", filler), "chilled_until": due}]
-    orders = [{"reference": longest(each, filler), "planned_at": at(start + 10), "due_at": due, "bags": bags}
+    orders = [{"reference": longest(each, filler), "planned_at": at(start + ride), "due_at": due, "bags": bags}
               for each in references]
     return {"van_run_id": van_run, "scooter_run_id": run, "place": longest("place", filler),
             "arrives_at": at(start), "orders": orders}
@@ -92,10 +92,10 @@ def add_full_scooter(plan, van_runs, spare):
     return scooter
 
 
-def check_forecast(forecast):
+def check_forecast(forecast, longest_delay):
     runs = forecast["runs"]
     assert all(a["end"]["expected"] <= b["start"]["expected"] for a, b in zip(runs, runs[1:]))
-    assert all(run["end"]["delay_minutes"] <= 120 for run in runs)
+    assert all(run["end"]["delay_minutes"] <= longest_delay for run in runs)
     assert sum(len(pickup["orders"]) for pickup in forecast["pickups"]) == BAGS
     for pickup in forecast["pickups"]:
         assert pickup["taken"] is None or pickup["taken"]["at"] >= pickup["arrival"]["expected"]
@@ -106,10 +106,14 @@ def check_forecast(forecast):
 
 def check_plan(day, spare):
     plan = add("/plans", {"name": day})
-    van_runs = [add_late_van(plan) for _ in range(HANDOFFS)]
+    van_runs = [add_late_van(plan, draw.randint(30, 120)) for _ in range(HANDOFFS)]
     scooters = [add_full_scooter(plan, van_runs, spare) for _ in range(SCOOTERS)]
+    check_couriers(plan, scooters, longest_delay=120)
+
+
+def check_couriers(plan, scooters, longest_delay):
     forecast = call("GET", f"/plans/{plan}/couriers/{scooters[0]}/forecast")
-    check_forecast(forecast)
+    check_forecast(forecast, longest_delay)
 
     advised, after = [], 0
     while after is not None:
@@ -141,6 +145,26 @@ def check_longest_reply(filler):
     assert call("GET", f"/plans/{plan}/advice")["items"] == advice
 
 
+def add_scooter_with_long_rides(plan, van_runs):
+    """All of its bags are for a long first run, and would lengthen any of the short ones after it."""
+    scooter = add("/accounts", {"name": "scooter", "role": "scooter"})
+    starts = [0] + [16 + 2 * i for i in range(RUNS)]
+    runs = [add(f"/plans/{plan}/runs", run_body(scooter, start, end)) for start, end in zip(starts, starts[1:])]
+    for i, van_run in enumerate(van_runs):
+        references = [f"{scooter}-{n}" for n in range(i, BAGS, HANDOFFS)]
+        body = handoff_body(van_run, runs[0], 0, references, spare=600, ride=3 + 13 * i // (HANDOFFS - 1))
+        add(f"/plans/{plan}/handoffs", body)
+    return scooter
+
+
+def check_longest_search():
+    """A van comes every five minutes, so each run has many ways to start, and as many to end."""
+    plan = add("/plans", {"name": "the longest search"})
+    van_runs = [add_late_van(plan, 44 + 5 * i) for i in range(HANDOFFS)]
+    scooters = [add_scooter_with_long_rides(plan, van_runs) for _ in range(SCOOTERS)]
+    check_couriers(plan, scooters, longest_delay=360)
+
+
 def wait_for(server):
     for _ in range(600):
         assert server.poll() is None, "the server stopped"
@@ -157,6 +181,7 @@ with subprocess.Popen([os.environ["PROGRAM"]], env={**os.environ, "ADMIN_TOKEN":
         wait_for(server)
         check_plan("every order is late, for the largest replies", spare=-1)
         check_plan("few orders are late, for the most couriers on a page", spare=600)
+        check_longest_search()
         # An emoji takes the most memory, and a control character the most JSON.
         for filler in ["\x01", "\x01🥛", "🥛"]:
             check_longest_reply(filler)

@@ -128,29 +128,40 @@ proof fn first_delays(shift: Shift, waits: [Size?], count: Int) {
 }
 
 // Nor on those before it, except through the previous run's delay and its own least.
-proof fn later_delays(shift: Shift, a: [Size?], b: [Size?], from: Int) {
-  require 0 < from <= a.size, a.size == b.size
-  require every i in from..a.size { a[i] == b[i] }
-  require delays_after(shift, a)[from - 1] == delays_after(shift, b)[from - 1]
-  require least_delay(shift, delays_after(shift, a[..from]))
-    == least_delay(shift, delays_after(shift, b[..from]))
-  claim agree_from(delays_after(shift, a), delays_after(shift, b), from - 1)
+proof fn later_delays(shift: Shift, first: [Size?], waits: [Size?], count: Int) {
+  require 0 < first.size <= count <= waits.size
 
-  if from < a.size { later_delays(shift, a[..a.size - 1], b[..b.size - 1], from) }
+  spec run = first.size
+  spec ours = delays_after(shift, first)
+  spec theirs = delays_after(shift, waits)
+
+  require ours[run - 1] == theirs[run - 1]
+  require least_delay(shift, ours) == least_delay(shift, theirs[..run])
+
+  claim delays_after(shift, first + waits[run..count]) == ours + theirs[run..count]
+
+  if count > run {
+    later_delays(shift, first, waits, count - 1)
+    first_delays(shift, waits, count - 1)
+    prove least_delay(shift, ours + theirs[run..count - 1])
+      == least_delay(shift, theirs[..count - 1])
+    prove (first + waits[run..count])[..count - 1] == first + waits[run..count - 1]
+  }
 }
 
-// Whether these waits begin with the settled ones, and go on as `advised_delays` says.
-spec fn is_advised(shift: Shift, settled: [Size?], longest: Int, waits: [Size?]) -> Bool {
-  waits.size == shift.runs.size
-    and settled.size <= waits.size
-    and waits[..settled.size] == settled
-    and delays_after(shift, waits) == advised_delays(shift, delays_after(shift, settled), longest)
+spec fn are_right(shift: Shift, starts: Starts) -> Bool {
+  starts.delays == delays_after(shift, starts.waits)
+}
+
+// Whether these starts begin with the settled ones, and go on as `advised_delays` says.
+spec fn is_advised(shift: Shift, settled: Starts, longest: Int, starts: Starts) -> Bool {
+  are_right(shift, starts) and starts.delays == advised_delays(shift, settled.delays, longest)
 }
 
 // ## The search's memory
 
-spec fn is_memory_right(shift: Shift, found: Map<(Size, Delay, Delay), Waits>) -> Bool {
-  every key, waits in found { is_found_for(shift, key.0, key.1, key.2, waits) }
+spec fn is_memory_right(shift: Shift, found: Map<(Size, Delay, Delay), Starts>) -> Bool {
+  every key, starts in found { is_found_for(shift, key.0, key.1, key.2, starts) }
 }
 
 spec fn is_found_for(
@@ -158,28 +169,37 @@ spec fn is_found_for(
   run: Int,
   previous_delay: Int,
   least: Int,
-  waits: [Size?],
+  found: Starts,
 ) -> Bool {
   opaque
-  0 <= run < waits.size
-    and is_advised(shift, waits[..run], max_delay, waits)
-    and (run == 0 or delays_after(shift, waits[..run])[run - 1] == previous_delay)
-    and least_delay(shift, delays_after(shift, waits[..run])) == least
+  0 <= run < found.delays.size
+    and are_right(shift, found)
+    and found.delays == advised_delays(shift, found.delays[..run], max_delay)
+    and (run == 0 or found.delays[run - 1] == previous_delay)
+    and least_delay(shift, found.delays[..run]) == least
 }
 
-proof fn memory_applies(shift: Shift, settled: [Size?], waits: [Size?]) {
-  spec delays = delays_after(shift, settled)
+proof fn memory_applies(shift: Shift, settled: Starts, found: Starts) {
+  spec run = settled.delays.size
 
-  require is_found_for(shift, settled.size, delays.last() else 0, least_delay(shift, delays), waits)
+  require are_right(shift, settled), run < shift.runs.size
+  require is_found_for(
+    shift,
+    run,
+    settled.delays.last() else 0,
+    least_delay(shift, settled.delays),
+    found,
+  )
 
-  claim is_advised(shift, settled, max_delay, settled + waits[settled.size..])
+  claim found.waits.size == shift.runs.size and found.delays.size == shift.runs.size
+  claim settled.delays + found.delays[run..] == advised_delays(shift, settled.delays, max_delay)
+  claim settled.delays + found.delays[run..]
+    == delays_after(shift, settled.waits + found.waits[run..])
 
-  run = settled.size
-  joined = settled + waits[run..]
+  first_delays(shift, found.waits, run)
   if run > 0 {
-    first_delays(shift, joined, run)
-    later_delays(shift, joined, waits, run)
-    same_ending(shift, delays_after(shift, settled), delays_after(shift, waits[..run]), max_delay)
+    later_delays(shift, settled.waits, found.waits, shift.runs.size)
+    same_ending(shift, settled.delays, found.delays[..run], max_delay)
   }
 }
 
@@ -207,11 +227,11 @@ spec fn lists_arrivals(shift: Shift, run: Int, least: Int, longest: Int, handoff
 }
 
 // The longest wait among the first `count` of these handoffs.
-spec fn tried_until(shift: Shift, settled: [Size?], handoffs: [Size], count: Int) -> Int {
+spec fn tried_until(shift: Shift, settled: [Int], handoffs: [Size], count: Int) -> Int {
   if handoffs.get(count - 1) is some(at) and shift.handoffs.get(at) is some(handoff) {
     wait_for(shift, settled.size, handoff)
   } else {
-    least_delay(shift, delays_after(shift, settled))
+    least_delay(shift, settled)
   }
 }
 
@@ -229,121 +249,49 @@ proof fn skip_minutes(shift: Shift, settled: [Int], shorter: Int, longer: Int) {
   if shorter < longer { skip_minutes(shift, settled, shorter, longer - 1) }
 }
 
-proof fn with_waiting(shift: Shift, settled: [Size?], at: Size, waits: [Size?]) {
-  require is_advised(shift, settled + [some(at)], max_delay, waits)
-  require at < shift.handoffs.size
-  require wait_for(shift, settled.size, shift.handoffs[at])
-    >= least_delay(shift, delays_after(shift, settled))
-  claim waits[..settled.size] == settled
-  claim delays_after(shift, waits) == advised_delays(
-    shift,
-    delays_after(shift, settled) + [wait_for(shift, settled.size, shift.handoffs[at])],
-    max_delay,
-  )
-}
-
 // Nothing that the run may wait for arrives after the last of the handoffs.
-proof fn all_are_tried(shift: Shift, settled: [Size?], handoffs: [Size], longest: Int) {
-  require lists_arrivals(
-    shift,
-    settled.size,
-    least_delay(shift, delays_after(shift, settled)),
-    longest,
-    handoffs,
-  )
-  claim advised_delays(shift, delays_after(shift, settled), longest) == advised_delays(
-    shift,
-    delays_after(shift, settled),
-    tried_until(shift, settled, handoffs, handoffs.size),
-  )
+proof fn all_are_tried(shift: Shift, settled: [Int], handoffs: [Size], longest: Int) {
+  require lists_arrivals(shift, settled.size, least_delay(shift, settled), longest, handoffs)
+  claim advised_delays(shift, settled, longest)
+    == advised_delays(shift, settled, tried_until(shift, settled, handoffs, handoffs.size))
 
-  delays = delays_after(shift, settled)
   tried = tried_until(shift, settled, handoffs, handoffs.size)
   prove every at, handoff in shift.handoffs {
-    if is_to_come(shift, settled.size, least_delay(shift, delays), longest, at) {
+    if is_to_come(shift, settled.size, least_delay(shift, settled), longest, at) {
       wait_for(shift, settled.size, handoff) <= tried
     }
   }
 }
 
 // One turn of the loop in `best_of`.
-proof fn one_more_wait(
-  shift: Shift,
-  settled: [Size?],
-  handoffs: [Size],
-  longest: Int,
-  at: Int,
-  waits: [Size?],
-  best: [Size?],
-) {
-  require lists_arrivals(
-    shift,
-    settled.size,
-    least_delay(shift, delays_after(shift, settled)),
-    longest,
-    handoffs,
-  )
-  require 0 <= at < handoffs.size
-  require is_advised(shift, settled + [some(handoffs[at])], max_delay, waits)
-  require is_advised(shift, settled, tried_until(shift, settled, handoffs, at), best)
-  require is_awaited(
-    shift,
-    delays_after(shift, best),
-    settled.size,
-    tried_until(shift, settled, handoffs, at + 1),
-  )
-  claim if is_preferred(shift, delays_after(shift, waits), delays_after(shift, best)) {
-    is_advised(shift, settled, tried_until(shift, settled, handoffs, at + 1), waits)
-  } else {
-    is_advised(shift, settled, tried_until(shift, settled, handoffs, at + 1), best)
-  }
+proof fn one_more_wait(shift: Shift, settled: [Int], handoffs: [Size], longest: Int, at: Int) {
+  require lists_arrivals(shift, settled.size, least_delay(shift, settled), longest, handoffs)
+  require 0 <= at < handoffs.size, settled.size < shift.runs.size
 
-  (run, delays) = (settled.size, delays_after(shift, settled))
-  (tried, wait) =
-    (tried_until(shift, settled, handoffs, at), tried_until(shift, settled, handoffs, at + 1))
-  prove is_to_come(shift, run, least_delay(shift, delays), longest, handoffs[at])
-  with_waiting(shift, settled, handoffs[at], waits)
-  if tried < wait { skip_minutes(shift, delays, tried, wait - 1) }
-}
+  spec tried = tried_until(shift, settled, handoffs, at)
+  spec wait = tried_until(shift, settled, handoffs, at + 1)
+  spec if_leave = advised_delays(shift, settled, tried)
+  spec if_wait = advised_delays(shift, settled + [wait], max_delay)
+  claim is_to_come(shift, settled.size, least_delay(shift, settled), longest, handoffs[at])
+  claim advised_delays(shift, settled, wait)
+    == if is_awaited(shift, if_leave, settled.size, wait)
+        and is_preferred(shift, if_wait, if_leave) {
+          if_wait
+        } else {
+          if_leave
+        }
 
-// A turn that it skips.
-proof fn one_less_wait(
-  shift: Shift,
-  settled: [Size?],
-  handoffs: [Size],
-  longest: Int,
-  at: Int,
-  best: [Size?],
-) {
-  require lists_arrivals(
-    shift,
-    settled.size,
-    least_delay(shift, delays_after(shift, settled)),
-    longest,
-    handoffs,
-  )
-  require 0 <= at < handoffs.size
-  require is_advised(shift, settled, tried_until(shift, settled, handoffs, at), best)
-  require not is_awaited(
-    shift,
-    delays_after(shift, best),
-    settled.size,
-    tried_until(shift, settled, handoffs, at + 1),
-  )
-  claim is_advised(shift, settled, tried_until(shift, settled, handoffs, at + 1), best)
-
-  (run, delays) = (settled.size, delays_after(shift, settled))
-  (tried, wait) =
-    (tried_until(shift, settled, handoffs, at), tried_until(shift, settled, handoffs, at + 1))
-  if tried < wait { skip_minutes(shift, delays, tried, wait - 1) }
+  prove is_to_come(shift, settled.size, least_delay(shift, settled), longest, handoffs[at])
+  if tried < wait { skip_minutes(shift, settled, tried, wait - 1) }
 }
 
 // ## Comparisons
 
-spec fn goes_on_from(shift: Shift, timetable: Timetable, settled: [Size?]) -> Bool {
-  settled.size < shift.runs.size
+spec fn goes_on_from(shift: Shift, timetable: Timetable, settled: Starts) -> Bool {
+  settled.delays.size < shift.runs.size
+    and are_right(shift, settled)
     and is_timetable_of(shift, timetable)
-    and timetable.delays[..settled.size] == delays_after(shift, settled)
+    and timetable.delays[..settled.delays.size] == settled.delays
 }
 
 // No earlier run can have taken the bags of a threatened handoff.
