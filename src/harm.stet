@@ -117,8 +117,9 @@ pub proof fn no_new_overdue_bags(
 pub spec fn is_listed(shift: Shift, timetable: Timetable, first_run: Int, at: Int) -> Bool {
   shift.orders.get(at) is some(order)
     and at < timetable.deliveries.size
-    and timetable.pickups.get(order.handoff) is some(pickup)
-    and (timetable.deliveries[at] is none or not (pickup is some(run) and run < first_run))
+    and (timetable.deliveries[at] is none
+      or (timetable.pickups.get(order.handoff) is some(pickup)
+        and not (pickup is some(run) and run < first_run)))
 }
 
 spec fn is_listed_late(shift: Shift, timetable: Timetable, first_run: Int, at: Int) -> Bool {

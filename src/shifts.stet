@@ -1,4 +1,6 @@
 // A scooter's runs with the handoffs that feed them, and what happens for a given choice of waits.
+part proofs/shifts
+
 import ./runs { Delay, Minute, Run, are_in_order, are_reports_within, max_delay, reported }
 
 // A van drops bags, which the run at position `run` of the shift is meant to take. Once they're
@@ -150,21 +152,36 @@ pub fn Shift.timetable(self, waits: Waits) -> Timetable {
   claim result.delays == delays_after(self, waits) and is_timetable_of(self, result)
 
   delays = @delays(waits)
-  Timetable {
+  timetable = Timetable {
     delays,
     end_delays: List.filled_by(@runs.size, run => @end_delay(delays, run)),
     pickups: @pickups(delays),
     deliveries: @deliveries(delays),
   }
+
+  prove is_timetable_of(self, timetable)
+  prove every run in 0..@runs.size { is_ended_right(self, timetable, run) } by {
+    ends_with_last_delivery(self, timetable, run)
+  }
+
+  timetable
 }
 
 fn Shift.delays(self, waits: Waits) -> List<Delay> {
   require @allows(waits)
-  claim result == delays_after(self, waits)
+  claim result == delays_after(self, waits) and follows_waits(self, waits, result)
+  claim every limit: Delay {
+    if are_reports_within(@runs, limit) and every handoff in @handoffs { handoff.delay <= limit } {
+      every run, delay in result { delay <= limit + minutes_added(self, result, run) }
+    }
+  } by {
+    delays_are_accounted_for(self, waits, result, limit, result.size)
+  }
 
   var delays = List<Delay>()
   for run, wait in waits {
     invariant delays == delays_after(self, waits[..run])
+      and follows_waits(self, waits[..run], delays)
 
     delays.push(@next_delay(delays, wait))
   }
