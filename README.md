@@ -47,6 +47,7 @@ Ayşe is advised to `wait` until 10:15. If she left, A-17 would be 35 minutes la
 | `PUT /handoffs/:id/left-behind` | Its scooter | `{"run_id"}` says that this run has gone without the bags. `DELETE` takes that back |
 | `GET /plans/:id/couriers/:id/forecast` | That courier | Their advice, and their runs, handoffs and deliveries if they follow it |
 | `GET /plans/:id/advice` | Dispatchers | Every threatened handoff, with the late orders and overdue bags under each choice |
+| `GET /plans/:id/harm` | Dispatchers | `{"courier_id", "late_orders", "overdue_bags"}` for each scooter whose forecast has either, whatever the cause, in order of id |
 | `GET /healthz` | No token needed | |
 
 Dispatchers may do all that couriers may. Times are RFC 3339 on a whole minute, and replies give them
@@ -82,6 +83,7 @@ followed. The first of these that tells them apart is the `reason`:
 **Limits.** A delay is at most 360 minutes. A courier's runs in different plans have to be that far
 apart, so that no delay can cross between plans. In one plan a courier may have 40 runs, each with
 reports for 20 of its parts, and a scooter 60 handoffs and 400 bags. Names have up to 100 characters.
+A page of advice or harm covers up to 50 scooters, and ends early once it has 5,000 lines.
 At those limits a reply can be 200 MB, and a request may use 1 GiB of memory to make it.
 
 **What it doesn't allow for**
@@ -91,6 +93,7 @@ At those limits a reply can be 200 MB, and a request may use 1 GiB of memory to 
   run's handoff is across the city.
 - A van never waits for a late scooter, so the bags lie at the handoff until that comes.
 - A choice's lists leave out the orders that an earlier run delivers, so they aren't the day's total.
+  The plan's harm has that.
 - A run never makes up time on its way. A van that has caught up can only say so by correcting its
   report, and then its earlier handoffs are shown as on time too.
 - A courier can't say that a run has gone, or has its bags. So a run that has left one handoff may

@@ -16,6 +16,7 @@ pub fn add_routes(edit router: http.Router<Text>) {
   router.with(http.Options { slow: :finish, memory: 1 << 30 }, group => {
     group.read("GET /plans/:plan_id/couriers/:courier_id/forecast", show_forecast)
     group.read("GET /plans/:plan_id/advice", list_advice)
+    group.read("GET /plans/:plan_id/harm", list_harm)
   })
 }
 
@@ -34,20 +35,20 @@ fn show_forecast(
   http.json(200, request.compute(() => json.encode(views.forecast_view(loaded[0]))))
 }
 
-// These keep one page of advice to a bounded amount of work.
+// These keep one page of advice or harm to a bounded amount of work.
 const max_couriers = 50
 const max_lines = 5_000
 
 type CourierCount = Int where 1 <= it <= max_couriers
 
 // A page covers up to `limit` couriers, whose ids are above `after`.
-data AdviceQuery is http.Query { after: Int = 0, limit: CourierCount = max_couriers }
+data PageQuery is http.Query { after: Int = 0, limit: CourierCount = max_couriers }
 
 fn list_advice(
   dispatcher: Dispatcher,
   request: http.Request,
   plan_id: Int,
-  query: AdviceQuery,
+  query: PageQuery,
 ) -> http.Response {
   (loaded, has_more) = db.snapshot(tx => {
     _ = error.found(tx.find<Plan>(access.plans(dispatcher), plan_id))
@@ -56,4 +57,19 @@ fn list_advice(
   })
 
   http.json(200, request.compute(() => json.encode(views.advice_page(loaded, has_more, max_lines))))
+}
+
+fn list_harm(
+  dispatcher: Dispatcher,
+  request: http.Request,
+  plan_id: Int,
+  query: PageQuery,
+) -> http.Response {
+  (loaded, has_more) = db.snapshot(tx => {
+    _ = error.found(tx.find<Plan>(access.plans(dispatcher), plan_id))
+    ids = schedules.with_orders(edit tx, plan_id, query.after, query.limit + 1)
+    (schedules.load(edit tx, plan_id, ids.first_items(query.limit)), ids.size > query.limit)
+  })
+
+  http.json(200, request.compute(() => json.encode(views.harm_page(loaded, has_more, max_lines))))
 }

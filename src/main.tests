@@ -698,6 +698,82 @@ test "bags that come while a left order is being delivered aren't threatened" {
   })
 }
 
+// ## A plan's harm
+
+fn harm(plan: Int, query: Str = "") -> Reply { admin().get("/plans/{plan}/harm{query}") }
+
+// The late orders of the plan's one harmed scooter, each with its minutes, and then its overdue
+// bags.
+fn LongRide.harm(self) -> List<Text> {
+  (reply, own) = (harm(@plan), forecast(@plan, @scooter))
+  expect column(reply, "items", "courier_id") == "{@scooter.id}" and reply.json_at("next") == "null"
+  for list in ["late_orders", "overdue_bags"] {
+    expect reply.json_at("items.0.{list}") == own.json_at(list)
+  }
+
+  List.filled_by(own.int_at("late_orders.size"), i => {
+    "{own.text_at("late_orders.{i}.reference")} {own.json_at("late_orders.{i}.minutes_late")}"
+  }) + List.filled_by(own.int_at("overdue_bags.size"), i => own.text_at("overdue_bags.{i}.label"))
+}
+
+test "a plan's harm is what follows from the advice, and stays in sight once there's none" {
+  with_server(() => {
+    day = add_long_ride()
+    expect day.harm() == ["Y 5"]
+    day.leave_x(day.a)
+    expect day.harm() == ["X 30", "milk"]
+
+    day.leave_x(day.c)
+    expect advice(day.plan).body == `{"items":[],"next":null}`
+    expect day.harm() == ["X null", "milk"]
+    for list in ["late_orders", "overdue_bags"] {
+      expect harm(day.plan).json_at("items.0.{list}.0.expected_at") == "null"
+    }
+  })
+}
+
+test "a plan's harm has what a scooter's own delay does, and only dispatchers see it" {
+  with_server(() => {
+    day = add_long_ride(van_delay: none)
+    expect harm(day.plan).body == `{"items":[],"next":null}`
+    _ = report(day.scooter, day.a, 60)
+    expect day.harm() == ["X 25", "Y 50", "milk"]
+    expect harm(day.plan).text_at("items.0.overdue_bags.0.expected_at") == at("11:55")
+
+    for courier in [day.scooter, day.vans[0]] {
+      expect courier.client.get("/plans/{day.plan}/harm").status() == 403
+    }
+
+    expect harm(day.plan + 1).status() == 404
+  })
+}
+
+test "harm that was planned is listed before any report, a page at a time" {
+  with_server(() => {
+    (plan, van) = (add_plan(), add_person("Van", "van"))
+    van_run = add_run(plan, van, "09:00", "10:00")
+    orders = [
+      order("late", "10:10", "10:09"),
+      order("fine", "10:10", "10:10", "10:10"),
+      order("warm", "10:10", "10:30", "10:09"),
+    ]
+    scooters = orders.map(each => add_person("{each.reference}'s scooter", "scooter"))
+    for i, scooter in reverse scooters {
+      _ = post_handoff(plan, van_run, add_run(plan, scooter, "10:00", "10:50"), "09:55", [
+        orders[i],
+      ])
+    }
+
+    expect column(harm(plan), "items", "courier_id") == "{scooters[0].id} {scooters[2].id}"
+    expect harm(plan, "?limit=1&after={scooters[0].id}").body
+      == "\{\"items\":[],\"next\":{scooters[1].id}}"
+    rest = harm(plan, "?limit=1&after={scooters[1].id}")
+    expect column(rest, "items.0.overdue_bags", "order") == "warm"
+      and rest.json_at("next") == "null"
+    for limit in [0, 51] { expect harm(plan, "?limit={limit}").status() == 400 }
+  })
+}
+
 // ## Writes that race
 
 test "two reports at once can't leave a run making up time" {
@@ -926,11 +1002,11 @@ fn check_harm(reply: Reply, path: Str, shift: Shift, timetable: Timetable, first
   expect column(reply, "{path}overdue_bags", "order") == overdue.join(" ")
 }
 
-// Returns the JSON of each piece of advice.
-fn Day.check_forecast(self, courier: Person) -> List<Text> {
+// Returns the JSON of each piece of advice, and of the courier's item in the plan's harm, if any.
+fn Day.check_forecast(self, courier: Person) -> (List<Text>, Text?) {
   (reply, shift) = (forecast(@plan, courier), @model.shift(courier.id))
   expect reply.status() == if shift.runs.is_empty() { 404 } else { 200 }
-  if shift.runs.is_empty() { return [] }
+  if shift.runs.is_empty() { return ([], none) }
 
   drop_offs = @model.drop_offs(courier.id)
   expect column(reply, "drop_offs", "arrival.expected")
@@ -960,19 +1036,29 @@ fn Day.check_forecast(self, courier: Person) -> List<Text> {
     check_harm(reply, "advice.{i}.leave.", shift, each.if_leave, each.run)
   }
 
-  List.filled_by(made.comparisons.size, i => reply.json_at("advice.{i}"))
+  pieces = List.filled_by(made.comparisons.size, i => reply.json_at("advice.{i}"))
+  (late, overdue) = (reply.json_at("late_orders"), reply.json_at("overdue_bags"))
+  if late == "[]" and overdue == "[]" { return (pieces, none) }
+  (pieces, "\{\"courier_id\":{courier.id},\"late_orders\":{late},\"overdue_bags\":{overdue}}")
 }
 
-// Dispatchers are shown just what the couriers are, however the pages are cut.
-fn Day.check(self, limit: Int) {
+// The JSON of the items on all the pages of the plan's advice or harm.
+fn Day.items(self, list: Str, limit: Int) -> List<Text> {
   var listed = List<Text>(), after = "0"
   while after != "null" {
-    page = advice(@plan, "?limit={limit}&after={after}")
+    page = admin().get("/plans/{@plan}/{list}?limit={limit}&after={after}")
     for i in 0..page.int_at("items.size") { listed.push(page.json_at("items.{i}")) }
     after = page.json_at("next")
   }
 
-  expect listed == @couriers.flat_map(courier => @check_forecast(courier))
+  listed
+}
+
+// Dispatchers are shown just what the couriers are, however the pages are cut.
+fn Day.check(self, limit: Int) {
+  shown = @couriers.map(courier => @check_forecast(courier))
+  expect @items("advice", limit) == shown.flat_map(each => each.0)
+  expect @items("harm", limit) == shown.filter_map(each => each.1)
 }
 
 test "the server agrees with a plan that's kept in plain lists" (drawn: DrawnPlan) {
@@ -1165,7 +1251,7 @@ fn set_up_courier(name: Str) -> Customer {
     staff: [admin()],
     staff_only: [
       "/accounts/*", "/plans", "/plans/:plan_id/runs", "/plans/:plan_id/handoffs",
-      "/plans/:plan_id/advice", "/runs/:id", "/handoffs/:id",
+      "/plans/:plan_id/advice", "/plans/:plan_id/harm", "/runs/:id", "/handoffs/:id",
     ],
   }
 }

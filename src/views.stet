@@ -232,6 +232,10 @@ pub fn forecast_view(schedule: Schedule) -> ForecastView {
 
   claim every each in result.advice { spoils_nothing(each) }
 
+  // Dispatchers are shown exactly these lists in the plan's harm.
+  claim result.late_orders == harm_for(schedule).late_orders
+    and result.overdue_bags == harm_for(schedule).overdue_bags
+
   shift = schedule.shift
   forecast = advice.forecast(shift)
   timetable = forecast.timetable
@@ -248,7 +252,58 @@ pub fn forecast_view(schedule: Schedule) -> ForecastView {
   }
 }
 
+// ## A plan's harm
+
+pub data Harm { courier_id: Int, late_orders: List<LateOrder>, overdue_bags: List<OverdueBag> }
+
+fn Harm.lines(self) -> Int { @late_orders.size + @overdue_bags.size }
+
+fn harm_for(schedule: Schedule) -> Harm {
+  claim result.courier_id == schedule.courier_id
+
+  timetable = advice.forecast(schedule.shift).timetable
+  Harm {
+    courier_id: schedule.courier_id,
+    late_orders: late_orders(schedule.shift, timetable),
+    overdue_bags: overdue_bags(schedule.shift, timetable),
+  }
+}
+
+pub data HarmPage { items: List<Harm>, next: Int? }
+pub HarmPage is Json { writes_null = true }
+
+// It's cut as a page of advice is, at the courier who brings it to `max_lines` orders and bags.
+pub fn harm_page(loaded: [Schedule], has_more: Bool, max_lines: Int) -> HarmPage {
+  // It covers the couriers up to `next`, and that's only none if nobody is left.
+  claim match result.next {
+    some(id) => any at, schedule in loaded {
+      schedule.courier_id == id and lists_harm(result.items, loaded.map(harm_for)[..at + 1])
+    }
+    none => lists_harm(result.items, loaded.map(harm_for)) and (loaded.is_empty() or not has_more)
+  }
+
+  var items = List<Harm>(), lines = 0
+  for at, schedule in loaded {
+    invariant at < loaded.size or loaded.is_empty() or not has_more
+    invariant lists_harm(items, loaded.map(harm_for)[..at])
+
+    theirs = harm_for(schedule)
+    lines += theirs.lines()
+    if theirs.lines() > 0 { items.push(theirs) }
+    is_cut_here = if at + 1 == loaded.size { has_more } else { lines >= max_lines }
+    if is_cut_here { return HarmPage { items, next: schedule.courier_id } }
+  }
+
+  HarmPage { items, next: none }
+}
+
 // ## What a reply has to show
+
+// Each of these couriers who has a late order or an overdue bag is listed, once and in order, and
+// nobody else is.
+spec fn lists_harm(items: [Harm], all: [Harm]) -> Bool {
+  items == all.filter(each => each.late_orders.size > 0 or each.overdue_bags.size > 0)
+}
 
 // If waiting is advised, each bag that's listed as overdue under it is listed under leaving too.
 spec fn spoils_nothing(shown: Advice) -> Bool {

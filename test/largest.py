@@ -1,7 +1,7 @@
 #!/usr/bin/env python3
 """Runs the built program on scooters that are at every quota, with every handoff threatened.
 
-SCOOTERS says how many. 50 fills a page of advice.
+SCOOTERS says how many. 50 fills a page of advice or harm.
 """
 import datetime
 import http.client
@@ -30,6 +30,14 @@ def call(method, path, body=None, status=200):
     if method == "GET":
         print(f"{path}: {len(text):,} bytes in {time.monotonic() - began:.2f} s")
     return json.loads(text) if text else None
+
+
+def items(path):
+    after = 0
+    while after is not None:
+        page = call("GET", f"{path}?after={after}")
+        yield from page["items"]
+        after = page["next"]
 
 
 def add(path, body):
@@ -115,13 +123,15 @@ def check_couriers(plan, scooters, longest_delay):
     forecast = call("GET", f"/plans/{plan}/couriers/{scooters[0]}/forecast")
     check_forecast(forecast, longest_delay)
 
-    advised, after = [], 0
-    while after is not None:
-        page = call("GET", f"/plans/{plan}/advice?after={after}")
-        advised += [advice["courier_id"] for advice in page["items"]]
-        after = page["next"]
+    advised = [advice["courier_id"] for advice in items(f"/plans/{plan}/advice")]
     assert sorted(set(advised)) == scooters
     assert advised.count(scooters[0]) == len(forecast["advice"])
+
+    # The plan's scooters are all alike.
+    harm = list(items(f"/plans/{plan}/harm"))
+    lists = {name: forecast[name] for name in ("late_orders", "overdue_bags")}
+    assert [each["courier_id"] for each in harm] == (scooters if any(lists.values()) else [])
+    assert not harm or harm[0] == {"courier_id": scooters[0], **lists}
 
 
 def check_longest_reply(filler):
@@ -165,6 +175,22 @@ def check_longest_search():
     check_couriers(plan, scooters, longest_delay=360)
 
 
+def check_longest_harm():
+    """Each scooter has 800 lines of harm, so the seventh ends the first page."""
+    plan = add("/plans", {"name": "the longest harm"})
+    van_run = add_late_van(plan, 0)
+    scooters = [add("/accounts", {"name": "scooter", "role": "scooter"}) for _ in range(8)]
+    for scooter in scooters:
+        run = add(f"/plans/{plan}/runs", run_body(scooter, 0, RUN_MINUTES))
+        references = [f"{scooter}-{n}" for n in range(BAGS)]
+        add(f"/plans/{plan}/handoffs", handoff_body(van_run, run, 0, references, spare=-1))
+
+    assert call("GET", f"/plans/{plan}/harm")["next"] == scooters[6]
+    listed = [(each["courier_id"], len(each["late_orders"]), len(each["overdue_bags"]))
+              for each in items(f"/plans/{plan}/harm")]
+    assert listed == [(scooter, BAGS, BAGS) for scooter in scooters]
+
+
 def wait_for(server):
     for _ in range(600):
         assert server.poll() is None, "the server stopped"
@@ -182,6 +208,7 @@ with subprocess.Popen([os.environ["PROGRAM"]], env={**os.environ, "ADMIN_TOKEN":
         check_plan("every order is late, for the largest replies", spare=-1)
         check_plan("few orders are late, for the most couriers on a page", spare=600)
         check_longest_search()
+        check_longest_harm()
         # An emoji takes the most memory, and a control character the most JSON.
         for filler in ["\x01", "\x01🥛", "🥛"]:
             check_longest_reply(filler)
