@@ -66,6 +66,7 @@ pub fn choose(orders: [Order], if_wait: [Minute?], if_leave: [Minute?]) -> Verdi
   // How much more harm waiting does than leaving, by each measure.
   var overdue_bags = 0, stranded_orders = 0, late_orders = 0, minutes = 0
   for i, order in orders {
+    // Each total is its reason's measure of the orders so far.
     invariant overdue_bags == extra_harm(:fewer_overdue_bags, orders, if_wait, if_leave, i)
     invariant stranded_orders == extra_harm(:fewer_stranded_orders, orders, if_wait, if_leave, i)
     invariant late_orders == extra_harm(:fewer_late_orders, orders, if_wait, if_leave, i)

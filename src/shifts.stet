@@ -179,12 +179,7 @@ fn Shift.delays(self, waits: Waits) -> List<Delay> {
   }
 
   var delays = List<Delay>()
-  for run, wait in waits {
-    invariant delays == delays_after(self, waits[..run])
-      and follows_waits(self, waits[..run], delays)
-
-    delays.push(@next_delay(delays, wait))
-  }
+  for wait in waits { delays.push(@next_delay(delays, wait)) }
 
   delays
 }

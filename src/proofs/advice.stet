@@ -31,34 +31,6 @@ proof fn delivery_is_settled_or_open(
       and delivery_under(shift, c, order) == delivery_under(shift, d, order))
     or (delivery_under(shift, a, order) == delivery_under(shift, c, order)
       and delivery_under(shift, b, order) == delivery_under(shift, d, order))
-
-  if shift.handoffs.get(order.handoff) is some(handoff) {
-    count = shift.runs.size
-    if can_take(shift, a, last, handoff) {
-      prove can_take(shift, b, last, handoff)
-        and can_take(shift, c, last, handoff)
-        and can_take(shift, d, last, handoff)
-      prove every run in 0..last + 1 {
-        can_take(shift, a, run, handoff) == can_take(shift, b, run, handoff)
-          and can_take(shift, c, run, handoff) == can_take(shift, d, run, handoff)
-      }
-
-      prove taker(shift, a, handoff, count) == taker(shift, b, handoff, count)
-      prove taker(shift, c, handoff, count) == taker(shift, d, handoff, count)
-    } else {
-      prove every run in 0..last + 1 {
-        not can_take(shift, a, run, handoff) and not can_take(shift, c, run, handoff)
-      }
-
-      prove every run in 0..count {
-        can_take(shift, a, run, handoff) == can_take(shift, c, run, handoff)
-          and can_take(shift, b, run, handoff) == can_take(shift, d, run, handoff)
-      }
-
-      prove taker(shift, a, handoff, count) == taker(shift, c, handoff, count)
-      prove taker(shift, b, handoff, count) == taker(shift, d, handoff, count)
-    }
-  }
 }
 
 proof fn same_choice(shift: Shift, a: [Int], b: [Int], c: [Int], d: [Int], last: Int) {
@@ -145,7 +117,6 @@ proof fn later_delays(shift: Shift, first: [Size?], waits: [Size?], count: Int) 
     first_delays(shift, waits, count - 1)
     prove least_delay(shift, ours + theirs[run..count - 1])
       == least_delay(shift, theirs[..count - 1])
-    prove (first + waits[run..count])[..count - 1] == first + waits[run..count - 1]
   }
 }
 
@@ -196,7 +167,6 @@ proof fn memory_applies(shift: Shift, settled: Starts, found: Starts) {
   claim settled.delays + found.delays[run..]
     == delays_after(shift, settled.waits + found.waits[run..])
 
-  first_delays(shift, found.waits, run)
   if run > 0 {
     later_delays(shift, settled.waits, found.waits, shift.runs.size)
     same_ending(shift, settled.delays, found.delays[..run], max_delay)
@@ -281,7 +251,6 @@ proof fn one_more_wait(shift: Shift, settled: [Int], handoffs: [Size], longest: 
           if_leave
         }
 
-  prove is_to_come(shift, settled.size, least_delay(shift, settled), longest, handoffs[at])
   if tried < wait { skip_minutes(shift, settled, tried, wait - 1) }
 }
 

@@ -32,14 +32,6 @@ proof fn longest_ride_counts(shift: Shift, at: Int, previous_delay: Int, delay: 
   }
 }
 
-// Since runs start in order, no earlier one can take what the previous one couldn't.
-proof fn taker_carries(shift: Shift, delays: [Int], run: Int, order: Order) {
-  require delays.size == shift.runs.size, are_starts_rising(shift, delays)
-  require 0 <= run < delays.size, order.handoff < shift.handoffs.size
-  claim carries(shift, run, delays.get(run - 1) else 0, delays[run], order)
-    == (taker(shift, delays, shift.handoffs[order.handoff], shift.runs.size) == some(run))
-}
-
 spec fn is_ended_right(shift: Shift, timetable: Timetable, at: Int) -> Bool {
   run = shift.runs.get(at) else return false
   if not is_timetable_of(shift, timetable) { return false }
@@ -64,13 +56,6 @@ proof fn ends_with_last_delivery(shift: Shift, timetable: Timetable, at: Int) {
   claim is_ended_right(shift, timetable, at)
 
   (previous_delay, delay) = (timetable.delays.get(at - 1) else 0, timetable.delays[at])
-  prove every order in shift.orders {
-    carries(shift, at, previous_delay, delay, order)
-      == (timetable.pickups[order.handoff] == some(at))
-  } by {
-    taker_carries(shift, timetable.delays, at, order)
-  }
-
   longest_ride_counts(shift, at, previous_delay, delay, shift.orders.size)
 }
 
