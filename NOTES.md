@@ -30,7 +30,8 @@
 - Bags that arrive in the minute that a run starts go with it. An order that's delivered at its
   `due_at` isn't late, and a bag that's delivered at its `chilled_until` isn't overdue.
 - Left bags can be waited for once more, by the last run that can start before they arrive, given the
-  courier's delays, other waits and the orders that it carries. So one handoff may have two pieces of advice.
+  courier's delays, other waits and the orders that it carries. So one handoff may have two pieces of
+  advice.
 - An order that's stranded by the limit of 360 minutes stays with the run that took its bags, even if a
   later one could deliver it. No run delivers it, so the choices of later runs list it too.
 - Once a run is reported to have left some bags, so has every run that's planned to start by then,

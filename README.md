@@ -62,16 +62,17 @@ within the run's planned times. A courier who has waited should report that dela
 left should report the bags. Until then, later news can change the advice.
 
 **An order's ride** is the minutes from its own run's planned start to its `planned_at`. Whichever run
-takes it, it's delivered that long after that run's planned start, plus the run's delay at that point,
-or at its planned end if the ride goes past that. A run ends no sooner than its last delivery, so the
-longest ride of a left order can lengthen it. The end's `expected` and `delay_minutes` show that, and
-the next run can't start until then. An order that would be delivered more than 360 minutes after the
-run's planned end is stranded, and doesn't lengthen it. Its handoff is still shown as `taken`.
+takes it, it's delivered that long after that run's planned start, plus the run's delay at that point.
+Past the run's planned end, that's the delay at its planned end, without any added minutes. A run ends
+no sooner than its last delivery, so the longest ride of a left order can lengthen it. The end's
+`expected` and `delay_minutes` show that, and the next run can't start until then. An order that would
+be delivered more than 360 minutes after the run's planned end is stranded, and doesn't lengthen it.
+Its handoff is still shown as `taken`.
 
 **Advice.** A handoff is threatened if its scooter could start before the bags arrive. Bags that are
 left go with that courier's first run that starts once they're there. If there's none they're
-stranded. Whatever is stranded counts as late and, if chilled, overdue. Both choices assume that later advice is
-followed. The first of these that tells them apart is the `reason`:
+stranded. Whatever is stranded counts as late and, if chilled, overdue. Both choices assume that later
+advice is followed. The first of these that tells them apart is the `reason`:
 
 1. `waiting_breaks_chilled_limit`: leave, since some bag is overdue only if the courier waits
 2. `fewer_overdue_bags`
@@ -83,8 +84,9 @@ followed. The first of these that tells them apart is the `reason`:
 **Limits.** A delay is at most 360 minutes. A courier's runs in different plans have to be that far
 apart, so that no delay can cross between plans. In one plan a courier may have 40 runs, each with
 reports for 20 of its parts, and a scooter 60 handoffs and 400 bags. Names have up to 100 characters.
-A page of advice or harm covers up to 50 scooters, and ends early once it has 5,000 lines.
-At those limits a reply can be 200 MB, and a request may use 1 GiB of memory to make it.
+A page of advice or harm covers up to 50 scooters, and ends with the one who brings it to 5,000
+choices, orders and bags. At those limits a reply can be 200 MB, and a request may use 1 GiB of memory
+to make it. A page of 50 such scooters can take over 10 s, and a smaller `limit` makes it quicker.
 
 **What it doesn't allow for**
 - A chilled limit outranks everything else, bag by bag. On a last run, the advice will strand five
@@ -103,7 +105,7 @@ At those limits a reply can be 200 MB, and a request may use 1 GiB of memory to 
 ## What's checked
 The proofs start from the rows that were read for a forecast, and end at the reply's values, before
 those are written as JSON. They cover any plan, and every calculation that finishes. They take the
-assumptions in NOTES.md as given, such as that left bags make the next run no longer.
+rules in NOTES.md as given, such as that left bags need no time to fetch.
 
 **Proved**
 - *From a van to its handoffs* (src/vans.stet, src/schedules.stet). A report reaches each later
@@ -111,12 +113,17 @@ assumptions in NOTES.md as given, such as that left bags make the next run no lo
   and never by more than the van's longest report. A scooter's calculation gets those delays, and all
   of its runs, reports, handoffs, orders and bags that were read.
 - *Runs and deliveries* (src/runs.stet, src/shifts.stet). No bag leaves a handoff, or is delivered,
-  before it arrives there. Nor is it passed over by a run that could take it. No courier starts a run
-  before finishing the previous one, or later than that, its reports and its own wait require.
+  before it arrives there. Nor is it passed over by a run that could take it. No order is delivered in
+  less than its ride, and one that's taken is only stranded by the limit of 360 minutes. No courier
+  starts a run before finishing the previous one and its deliveries, or later than that, its reports
+  and its own wait require. No run ends more than 360 minutes late.
 - *Delays.* A delivery is behind the plan of the run that makes it by that run's delay at its start,
-  or by a report for that part of the run if that's longer. No start or delivery is further behind
-  that plan than the longest delay that the courier reported or that came with a handoff. An order
-  that's left for a later run can be much further behind its own. Delays are whole minutes by their type.
+  or by a report for that part of the run if that's longer. A run only gets longer than that to end
+  with the delivery of an order whose ride is longer than the run. That only a left order can have such
+  a ride is checked by the database. No start or delivery is further behind that plan than the longest
+  delay that the courier reported or that came with a handoff, plus the minutes added to earlier runs.
+  An order that's left for a later run can be much further behind its own. Delays are whole minutes by
+  their type.
 - *Advice* (src/choices.stet, src/advice.stet). Every threatened handoff gets advice, and no other
   does. If bags are left, the last run that can start before they arrive is advised too. Under
   `wait` the run takes the bags, and under `leave` it has gone before they arrive. Under both, earlier
@@ -126,13 +133,15 @@ assumptions in NOTES.md as given, such as that left bags make the next run no lo
 - *Chilled bags.* If waiting is advised, each bag that's overdue under `wait` is overdue under `leave`
   too. Following all of the advice spoils no bag that would be in time if the courier never waited.
 - *Replies* (src/harm.stet, src/views.stet). A forecast lists all of its late orders and overdue bags,
-  and no others. So does each choice, except for orders that go with an earlier run, which are
-  delivered as forecast either way. The expected times are those that were worked out. A page has all the
-  advice of each courier who was read for it, up to its `next`.
+  and no others. So does each choice, except for orders that an earlier run delivers, which are
+  delivered as forecast either way. The expected times are those that were worked out. A page of advice
+  has all the advice of each courier who was read for it, up to its `next`. A page of harm has each of
+  those whose forecast has a late order or an overdue bag, once and with just the forecast's lists, and
+  nobody else.
 
 **Only tested**
 - The SQL: what each handler saves or refuses, which rows are read for a forecast, and which couriers
-  for a page of advice. So is writing the JSON. These are run on generated plans, beside a model.
+  for a page of advice or harm, in what order. So is writing the JSON. These are run on generated plans, beside a model.
 - That reporting bags as left gives the forecast that was shown under `leave`. That's for the later
   runs, since the advice for that run and earlier ones is worked out again.
 - A reply's other details, such as a handoff's place, and reading and writing times.

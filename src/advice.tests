@@ -69,6 +69,26 @@ test "a run that a left order lengthens may wait for bags that come before it en
   expect forecast(shift).timetable.deliveries == [160, 170]
 }
 
+// NOTES.md asks whether this is wanted.
+test "a wait that strands a dry order by the limit is advised if that saves a chilled bag" {
+  shift = Shift {
+    runs: [
+      Run { id: 1, start: -400, end: 0 },
+      Run { id: 2, start: 0, end: 10 },
+      Run { id: 3, start: 60, end: 110 },
+    ],
+    handoffs: [
+      Handoff { id: 1, run: 1, planned: -400, delay: 0, is_left: true },
+      Handoff { id: 2, run: 2, planned: 60, delay: 0 },
+      Handoff { id: 3, run: 1, planned: 0, delay: 1 },
+    ],
+    orders: [Order { ..order(0, 999), ride: 370 }, order(1, 999, 70), order(2, 999)],
+  }
+
+  expect advised(shift) == [(1, 2, :wait)]
+  expect forecast(shift).timetable.deliveries == [none, 70, 11]
+}
+
 // If the second run left on time, its chilled bag would be lost whatever the first run did.
 test "waiting isn't advised if it spoils a bag that a later, shorter wait would save" {
   shift = hourly(3, [late_for(0, 30), late_for(1, 5)], [order(0, 45), order(1, 200, 80)])
