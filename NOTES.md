@@ -1,16 +1,16 @@
 # Notes
 
 ## Open questions
-- **Should the advice be free to strand an order by the limit of 360 minutes?** Today it is, like any
-  other stranding. A stranded order no longer lengthens its run, so a choice that pushes a dry order
-  past the limit is advised if the next run then starts in time to save a chilled bag.
+- **Should removing a handoff forget that a run has left it?** Today its standing report goes with it,
+  as if that were taken back, so bags can be moved to that run again. A report that a move has made
+  final stays, even if the handoff or the run is removed.
 
 ## Rules that must always hold
 1. No bag leaves a handoff before it arrives.
 2. No order is shown as delivered in less than its ride, and no courier starts a run before finishing
    the previous one, which includes making its last delivery.
-3. Delays are whole minutes. One grows only by the minutes that left orders add to a run, and never by
-   being passed on. Spare minutes absorb them, and none reaches the courier's next plan.
+3. Delays are whole minutes. One grows only by the minutes that left or moved orders add to a run, and
+   never by being passed on. Spare minutes absorb them, and none reaches the courier's next plan.
 4. Waiting is never advised if it alone breaks a chilled bag's limit. That's judged bag by bag: one
    that's overdue if the courier waits, and in time if they leave, settles it, whatever leaving costs.
 5. Every threatened handoff gets advice. Each choice lists every late order and overdue chilled bag,
@@ -18,6 +18,11 @@
 6. Only dispatchers change the plan. A courier sees and reports on their own runs alone.
 7. Every late order and overdue bag in any scooter's forecast is in the plan's harm, once, and nothing
    else is.
+8. A move never loses, copies or changes an order or a bag. Each is in exactly one scooter's forecast,
+   within its quotas, even when moves and reports come at once.
+9. Making a listed move gives exactly the `after` and `starts_at` that were shown, if nothing else has
+   changed.
+10. No listed move spoils a chilled bag that would otherwise be in time, on either scooter.
 
 ## Other rules
 - Vans never wait. They drop their bags and drive on, so delays pass from vans to scooters, and never
@@ -34,8 +39,15 @@
   advice.
 - An order that's stranded by the limit of 360 minutes stays with the run that took its bags, even if a
   later one could deliver it. No run delivers it, so the choices of later runs list it too.
+- The advice may strand an order by the limit of 360 minutes, like any other stranding. That order no
+  longer lengthens its run, so a choice that pushes a dry order past the limit is advised if the next
+  run then starts in time to save a chilled bag.
 - Once a run is reported to have left some bags, so has every run that's planned to start by then,
   even one that's added afterward. A report for an earlier run is refused, until that's taken back.
+- Taking back a report after its bags have moved changes nothing. It answers 204, as for any handoff
+  that isn't left behind, or 404 to a scooter that no longer has it.
+- When moves are compared, a stranded order counts as late too. A run that strands a moved order by
+  the limit of 360 minutes still counts as taking its bags.
 - A run that could wait for several vans considers them in order of arrival. Each longer wait has to
   be chosen over the best of the shorter ones. If it waits for a later van, that longer wait is what's
   shown under `wait` for the sooner ones too.
@@ -45,6 +57,6 @@
   to arrive by the start of their scooter's run. But an order may be planned past its promise or its
   chilled limit, and is then shown as late or overdue.
 - An order's reference is unique in its plan, and all of its bags go through one handoff.
-- A run can't be removed while it has handoffs. To change a run or a handoff, remove it and add it
-  again.
+- A run can't be removed while it has handoffs. To change a run, or anything of a handoff but its
+  scooter's run, remove it and add it again.
 - The service never looks at the clock, so advice stays listed after its time has passed.

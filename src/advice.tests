@@ -69,7 +69,6 @@ test "a run that a left order lengthens may wait for bags that come before it en
   expect forecast(shift).timetable.deliveries == [160, 170]
 }
 
-// NOTES.md asks whether this is wanted.
 test "a wait that strands a dry order by the limit is advised if that saves a chilled bag" {
   shift = Shift {
     runs: [
