@@ -200,5 +200,33 @@ pub Migrations is db.Schema {
           check (id <> 1 or token_hash is null)
         """,
     ).ignorable(),
+    // An older build would give moved orders the wrong rides, so it must not start.
+    db.step(
+      "add_entered_run",
+      """
+        -- Once a handoff has moved, the planned times of the run that it was entered for.
+        alter table handoff add column entered_start timestamptz, add column entered_end timestamptz
+        """,
+    ).block_rollback(),
+    db_rules.always(
+      "order_is_within_entered_run",
+      "grocery_order",
+      """
+        exists (select 1 from handoff join run on run.id = handoff.scooter_run_id
+          where handoff.id = grocery_order.handoff_id and run.plan_id = grocery_order.plan_id
+            and grocery_order.planned_at between coalesce(handoff.entered_start, run.starts_at)
+              and coalesce(handoff.entered_end, run.ends_at))
+        """,
+    ),
+    db_rules.drop("order_is_within_its_run"),
+    db_rules.on_update(
+      "moved_handoff_is_to_a_scooter",
+      "handoff",
+      """
+        new.scooter_run_id = old.scooter_run_id
+          or exists (select 1 from run join account on account.id = run.courier_id
+            where run.id = new.scooter_run_id and account.role = 'scooter')
+        """,
+    ),
   ]
 }

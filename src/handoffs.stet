@@ -97,7 +97,13 @@ fn add_handoff(
   Created(added)
 }
 
-fn find_run(dispatcher: Dispatcher, edit tx: Tx, plan_id: Int, id: Int, role: Role) -> PlannedRun {
+pub fn find_run(
+  dispatcher: Dispatcher,
+  edit tx: Tx,
+  plan_id: Int,
+  id: Int,
+  role: Role,
+) -> PlannedRun {
   tx.one<PlannedRun>("""
     select run.* from {access.runs(dispatcher)} join {access.accounts(dispatcher)} on account.id = run.courier_id
     where run.id = {id} and run.plan_id = {plan_id} and account.role = {role}
@@ -152,12 +158,18 @@ fn check_room(dispatcher: Dispatcher, edit tx: Tx, scooter_run: PlannedRun, new_
     where handoff_id = any({ids})
     """))
 
-  if ids.size >= max_handoffs or bags + new_bags > max_bags {
-    fail error.conflict(
-      "a scooter can have {max_handoffs} handoffs and {max_bags} bags in a plan",
-      code: "scooter_full",
-    )
-  }
+  if not are_within_quotas(ids.size + 1, bags + new_bags) { fail scooter_full() }
+}
+
+pub fn are_within_quotas(handoffs: Int, bags: Int) -> Bool {
+  handoffs <= max_handoffs and bags <= max_bags
+}
+
+pub fn scooter_full() -> error.Error {
+  error.conflict(
+    "a scooter can have {max_handoffs} handoffs and {max_bags} bags in a plan",
+    code: "scooter_full",
+  )
 }
 
 // Its orders and bags go with it.

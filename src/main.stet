@@ -14,6 +14,7 @@ import ./accounts
 import ./database
 import ./handoffs
 import ./forecasts
+import ./moves
 import ./reports
 import ./plans
 
@@ -23,6 +24,7 @@ fn add_routes(edit router: http.Router<Text>) {
   reports.add_routes(edit router)
   forecasts.add_routes(edit router)
   handoffs.add_routes(edit router)
+  moves.add_routes(edit router)
   router.health("/healthz", () => true)
 }
 

@@ -251,11 +251,12 @@ fn post_handoff(
   scooter_run: Int,
   arrives: Str,
   orders: [SentOrder],
+  place: Str = "Moda",
 ) -> Reply {
   body = json.object()
     .int("van_run_id", van_run)
     .int("scooter_run_id", scooter_run)
-    .text("place", "Moda")
+    .text("place", place)
     .text("arrives_at", at(arrives))
     .put("orders", orders)
 
@@ -774,6 +775,199 @@ test "harm that was planned is listed before any report, a page at a time" {
   })
 }
 
+// ## Making a move
+
+fn move(handoff: Int, run: Int, client: TestClient = admin()) -> Reply {
+  client.put("/handoffs/{handoff}/scooter-run", json.object().int("run_id", run).finish())
+}
+
+fn SentOrder.with_bags(self, count: Size, chilled_until: Str? = none) -> SentOrder {
+  bags = List.filled_by(count, i => SentBag { label: "{i}", chilled_until: chilled_until.map(at) })
+  SentOrder { ..self, bags }
+}
+
+// Three scooters leave Moda. The first has runs A and B, the second C and D, and the third E. X is
+// for A, but its van is 35 minutes late. The other van brings W for A, Y for C and Z for E.
+data Corner {
+  plan: Int,
+  scooters: List<Person>,
+  vans: List<Person>,
+  van_runs: List<Int>,
+  a: Int,
+  b: Int,
+  c: Int,
+  d: Int,
+  e: Int,
+  x: Int,
+  w: Int,
+  y: Int,
+  z: Int,
+}
+
+fn add_corner(y_place: Str = "Moda", y_bags: Size = 1) -> Corner {
+  plan = add_plan()
+  scooters = [1, 2, 3].map(n => add_person("Scooter {n}", "scooter"))
+  a = add_run(plan, scooters[0], "10:00", "10:50")
+  b = add_run(plan, scooters[0], "11:00", "11:50")
+  c = add_run(plan, scooters[1], "10:35", "10:55")
+  d = add_run(plan, scooters[1], "11:00", "11:30")
+  e = add_run(plan, scooters[2], "10:20", "11:00")
+  vans = [1, 2].map(n => add_person("Van {n}", "van"))
+  van_runs = vans.map(van => add_run(plan, van, "09:00", "12:00"))
+  ids = [
+    post_handoff(plan, van_runs[0], a, "09:55", [
+      order("X", "10:30", "11:00").with_bags(2, "11:15"),
+    ]),
+    post_handoff(plan, van_runs[1], a, "09:55", [
+      order("W", "10:10", "10:30").with_bags(1, "10:30"),
+    ]),
+    post_handoff(
+      plan,
+      van_runs[1],
+      c,
+      "09:55",
+      [order("Y", "10:45", "11:00").with_bags(y_bags)],
+      y_place,
+    ),
+    post_handoff(plan, van_runs[1], e, "09:55", [
+      order("Z", "10:40", "11:00").with_bags(1, "10:50"),
+    ]),
+  ].map(reply => reply.int_at("id"))
+  expect report(vans[0], van_runs[0], 35).status() == 204
+  Corner {
+    plan,
+    scooters,
+    vans,
+    van_runs,
+    a,
+    b,
+    c,
+    d,
+    e,
+    x: ids[0],
+    w: ids[1],
+    y: ids[2],
+    z: ids[3],
+  }
+}
+
+fn Corner.forecasts(self) -> List<Text> {
+  (@scooters + @vans).map(courier => forecast(@plan, courier).body)
+}
+
+test "forecasts, advice, harm and access follow a handoff to another scooter, and back" {
+  with_server(() => {
+    day = add_corner()
+    (at_first, vans_own) = (day.forecasts(), forecast(day.plan, day.vans[0]).body)
+    expect move(day.x, day.c).status() == 204
+    reply = forecast(day.plan, day.scooters[1])
+    expect column(reply, "pickups", "handoff_id") == "{day.x} {day.y}"
+    expect reply.int_at("pickups.0.planned_run_id") == day.c
+    expect deliveries(reply) == times(["11:05", "10:45"])
+    expect column(reply, "runs", "start.expected") == times(["10:35", "11:05"])
+    expect column(reply, "runs", "end.expected") == times(["11:05", "11:35"])
+    expect reply.int_at("runs.0.end.delay_minutes") == 10
+
+    expect column(forecast(day.plan, day.scooters[0]), "pickups", "handoff_id") == "{day.w}"
+    expect forecast(day.plan, day.vans[0]).body == vans_own
+    expect advice(day.plan).json_at("items") == "[]"
+    expect column(harm(day.plan), "items", "courier_id") == "{day.scooters[1].id}"
+    expect column(harm(day.plan), "items.0.late_orders", "reference") == "X"
+    expect leave(day.scooters[0], day.x, day.a).status() == 404
+
+    expect move(day.x, day.a).status() == 204
+    expect day.forecasts() == at_first
+  })
+}
+
+test "a run is advised about bags that were moved to it, as about its own" {
+  with_server(() => {
+    day = add_corner()
+    expect move(day.x, day.e).status() == 204
+    waiting = advice(day.plan)
+    expect column(waiting, "items", "choice") == "wait"
+      and waiting.int_at("items.0.run_id") == day.e
+    expect waiting.text_at("items.0.wait.starts_at") == at("10:30")
+    expect waiting.text_at("items.0.reason") == "fewer_overdue_bags"
+    expect harm(day.plan).json_at("items") == "[]"
+
+    _ = report(day.vans[0], day.van_runs[0], 36)
+    leaving = advice(day.plan)
+    expect column(leaving, "items", "choice") == "leave"
+    expect leaving.text_at("items.0.reason") == "waiting_breaks_chilled_limit"
+    expect forecast(day.plan, day.scooters[2]).json_at("pickups.0.taken") == "null"
+  })
+}
+
+test "only a dispatcher moves bags, to a scooter's run in their plan that starts once they're due" {
+  with_server(() => {
+    day = add_corner()
+    early = add_run(day.plan, day.scooters[2], "09:30", "09:50")
+    just_early = add_run(day.plan, day.scooters[2], "09:54", "09:55")
+    on_time = add_run(day.plan, day.scooters[2], "09:55", "09:56")
+    evening = add_run(add_plan(), day.scooters[2], "20:00", "21:00")
+    at_first = day.forecasts()
+    for run in [day.van_runs[1], evening, 999] {
+      expect refusal(move(day.x, run)) == "400 wrong_run"
+    }
+
+    for run in [early, just_early] { expect refusal(move(day.x, run)) == "400 arrives_too_late" }
+    for courier in [day.scooters[0], day.vans[0]] {
+      expect move(day.x, day.c, courier.client).status() == 403
+    }
+
+    expect move(999, day.c).status() == 404
+    expect day.forecasts() == at_first
+    expect move(day.x, on_time).status() == 204
+  })
+}
+
+test "a scooter's bags are counted as they would be after a move, which frees the old run" {
+  with_server(() => {
+    day = add_corner(y_bags: 399)
+    expect refusal(move(day.x, day.c)) == "409 scooter_full"
+    expect move(day.y, day.d).status() == 204
+    expect admin().delete("/runs/{day.c}").status() == 204
+    expect refusal(admin().delete("/runs/{day.d}")) == "409 has_handoffs"
+    expect deliveries(forecast(day.plan, day.scooters[1])) == at("11:10")
+
+    roomier = add_corner(y_bags: 398)
+    (plan, van_run, v) = (roomier.plan, roomier.van_runs[1], order("V", "11:10", "11:30"))
+    expect move(roomier.x, roomier.c).status() == 204
+    expect refusal(post_handoff(plan, van_run, roomier.d, "10:50", [v])) == "409 scooter_full"
+    expect move(roomier.x, roomier.e).status() == 204
+    expect post_handoff(plan, van_run, roomier.d, "10:50", [v]).status() == 201
+  })
+}
+
+test "a move can bring a scooter to 60 handoffs, and no further" {
+  with_server(() => {
+    day = add_corner()
+    for i in 0..58 {
+      _ = post_handoff(day.plan, day.van_runs[1], day.d, "10:50", [order("{i}", "11:10", "11:30")])
+    }
+
+    expect move(day.x, day.c).status() == 204
+    expect refusal(move(day.z, day.c)) == "409 scooter_full"
+    expect move(day.x, day.d).status() == 204
+  })
+}
+
+test "a moved ride that would end its run over 360 minutes late is stranded, though it's taken" {
+  with_server(() => {
+    day = add_corner()
+    long = add_run(day.plan, day.scooters[2], "11:00", "18:00")
+    orders = [order("fits", "17:30", "18:00"), order("too long", "17:31", "18:00")]
+    id = post_handoff(day.plan, day.van_runs[1], long, "10:00", orders).int_at("id")
+    expect move(id, day.d).status() == 204
+    reply = forecast(day.plan, day.scooters[1])
+    expect reply.int_at("pickups.1.taken.run_id") == day.d
+    expect reply.text_at("pickups.1.orders.0.expected_at") == at("17:30")
+    expect reply.json_at("pickups.1.orders.1.expected_at") == "null"
+    expect delays(day.plan, day.scooters[1]) == [(0, 0), (0, 360)]
+  })
+}
+
 // ## Writes that race
 
 test "two reports at once can't leave a run making up time" {
@@ -1139,7 +1333,7 @@ test "the database keeps each order within its run, and no handoff or order empt
   with_server(() => {
     morning = add_morning()
     _ = morning.hand_off(0, "09:55", [order("A", "10:20", "10:50")])
-    outside = broke("order_is_within_its_run")
+    outside = broke("order_is_within_entered_run")
     expect write_directly("update grocery_order set planned_at = '2027-03-01T09:59+03'") == outside
     expect write_directly("update grocery_order set planned_at = '2027-03-01T10:51+03'") == outside
     expect write_directly("update handoff set scooter_run_id = {morning.scooter_runs[1]}")
@@ -1147,6 +1341,22 @@ test "the database keeps each order within its run, and no handoff or order empt
     expect write_directly("update run set plan_id = {add_plan()}") == outside
     expect write_directly("delete from bag") == broke("order_has_a_bag")
     expect write_directly("delete from grocery_order") == broke("handoff_has_an_order")
+    expect write_directly("update grocery_order set planned_at = '2027-03-01T10:50+03'") == "saved"
+  })
+}
+
+test "the database keeps a moved handoff with a scooter, and its orders as they were planned" {
+  with_server(() => {
+    morning = add_morning()
+    later_van_run = add_run(morning.plan, morning.van, "11:00", "11:50")
+    id = morning.hand_off(0, "09:55", [order("A", "10:20", "10:50")]).int_at("id")
+    expect move(id, morning.scooter_runs[1]).status() == 204
+    expect write_directly("update handoff set scooter_run_id = {later_van_run}")
+      == broke("moved_handoff_is_to_a_scooter")
+
+    outside = broke("order_is_within_entered_run")
+    expect write_directly("update grocery_order set planned_at = '2027-03-01T09:59+03'") == outside
+    expect write_directly("update grocery_order set planned_at = '2027-03-01T10:51+03'") == outside
     expect write_directly("update grocery_order set planned_at = '2027-03-01T10:50+03'") == "saved"
   })
 }
@@ -1208,7 +1418,7 @@ test "the database refuses runs that overlap, an order twice, and too long a del
   })
 }
 
-test "the rules accept rows from before they were added" {
+test "the rules accept rows from before they were added, and their handoffs can be moved" {
   before = database.Migrations.steps[..7]
   inserts: List<Sql> = [
     """
@@ -1228,6 +1438,11 @@ test "the rules accept rows from before they were added" {
   test_db.run(main, before, inserts: inserts, () => {
     expect column(advice(1), "items", "choice") == "wait"
     expect write_directly("delete from bag") == broke("order_has_a_bag")
+
+    ayse = Person { id: 3, client: admin() }
+    expect deliveries(forecast(1, ayse)) == at("10:05")
+    expect move(1, add_run(1, ayse, "11:00", "11:50")).status() == 204
+    expect deliveries(forecast(1, ayse)) == at("11:00")
   })
 }
 
@@ -1252,6 +1467,7 @@ fn set_up_courier(name: Str) -> Customer {
     staff_only: [
       "/accounts/*", "/plans", "/plans/:plan_id/runs", "/plans/:plan_id/handoffs",
       "/plans/:plan_id/advice", "/plans/:plan_id/harm", "/runs/:id", "/handoffs/:id",
+      "/handoffs/:id/scooter-run",
     ],
   }
 }

@@ -18,6 +18,8 @@ pub data HandoffRow is Row {
   place: Text,
   arrives_at: Time,
   left_by_start: Time?,
+  // The planned start of the run that it was entered for, which a move doesn't change.
+  rides_from: Time,
 }
 
 // A handoff, and how late its van will be there.
@@ -77,7 +79,8 @@ data Rows {
 
 fn read_rows(edit tx: Tx, plan_id: Int, courier_ids: [Int]) -> Rows {
   stops = tx.all<HandoffRow>("""
-    select handoff.*, van.courier_id as van_id, scooter.courier_id as scooter_id
+    select handoff.*, van.courier_id as van_id, scooter.courier_id as scooter_id,
+      coalesce(entered_start, scooter.starts_at) as rides_from
     from {access.all_handoffs()}
     join (select * from {access.all_runs()}) van on van.id = van_run_id
     join (select * from {access.all_runs()}) scooter on scooter.id = scooter_run_id
@@ -243,7 +246,8 @@ fn handoff_of(stop: Stop, theirs: [Run]) -> Handoff {
 
   run = match stop.row.left_by_start {
     some(left) => theirs.find_where(each => each.start > left.minute) else theirs.size
-    none => planned_run(stop, theirs)
+    none => theirs.find_where(each => each.id == stop.row.scooter_run_id)
+      else panic("it's this scooter's")
   }
 
   Handoff {
@@ -253,10 +257,6 @@ fn handoff_of(stop: Stop, theirs: [Run]) -> Handoff {
     delay: stop.delay,
     is_left: stop.row.left_by_start is not none,
   }
-}
-
-fn planned_run(stop: Stop, theirs: [Run]) -> Size {
-  theirs.find_where(each => each.id == stop.row.scooter_run_id) else panic("it's this scooter's")
 }
 
 fn shift_of(theirs: [Run], pickups: [Stop], cargo: Cargo) -> Shift {
@@ -270,13 +270,12 @@ fn shift_of(theirs: [Run], pickups: [Stop], cargo: Cargo) -> Shift {
       are_orders_of(
         orders.filter(order => order.handoff == at),
         pickups[at],
-        theirs,
         cargo.order_rows,
         cargo.bag_rows,
       )
     }
 
-    orders.append(cargo.orders_at(handoff, stop, theirs))
+    orders.append(cargo.orders_at(handoff, stop))
   }
 
   Shift { runs: theirs, handoffs: pickups.map(stop => handoff_of(stop, theirs)), orders }
@@ -286,26 +285,18 @@ fn shift_of(theirs: [Run], pickups: [Stop], cargo: Cargo) -> Shift {
 
 spec fn has_orders_of(shift: Shift, pickups: [Stop], rows: [OrderRow], bags: [BagRow]) -> Bool {
   every at, stop in pickups {
-    are_orders_of(shift.orders.filter(order => order.handoff == at), stop, shift.runs, rows, bags)
+    are_orders_of(shift.orders.filter(order => order.handoff == at), stop, rows, bags)
   }
 }
 
 // Whether these are a stop's orders, each once, with its promise, its planned time and its bags.
-spec fn are_orders_of(
-  orders: [Order],
-  stop: Stop,
-  theirs: [Run],
-  rows: [OrderRow],
-  bags: [BagRow],
-) -> Bool {
+spec fn are_orders_of(orders: [Order], stop: Stop, rows: [OrderRow], bags: [BagRow]) -> Bool {
   own = rows.filter(row => row.handoff_id == stop.row.id)
   orders.size == own.size and every i, order in orders {
     order.reference == own[i].reference
       and order.due == own[i].due_at.minute
       and are_bags_of(order.bags, own[i].reference, bags)
-      and any run in theirs {
-        run.id == stop.row.scooter_run_id and run.start + order.ride == own[i].planned_at.minute
-      }
+      and stop.row.rides_from.minute + order.ride == own[i].planned_at.minute
   }
 }
 
@@ -338,16 +329,15 @@ fn Cargo.new(orders: [OrderRow], bags: [BagRow]) -> Cargo {
 }
 
 // The orders of a stop, which is at position `handoff` in its shift.
-fn Cargo.orders_at(self, handoff: Size, stop: Stop, theirs: [Run]) -> List<Order> {
+fn Cargo.orders_at(self, handoff: Size, stop: Stop) -> List<Order> {
   claim every order in result { order.handoff == handoff }
-  claim are_orders_of(result, stop, theirs, @order_rows, @bag_rows)
+  claim are_orders_of(result, stop, @order_rows, @bag_rows)
 
-  start = theirs[planned_run(stop, theirs)].start
   rows = @orders.get(stop.row.id) else panic("a handoff has an order")
   rows.map(row => Order {
     reference: row.reference,
     handoff,
-    ride: row.planned_at.minute - start,
+    ride: row.planned_at.minute - stop.row.rides_from.minute,
     due: row.due_at.minute,
     bags: @bags_of(row.reference),
   })

@@ -30,7 +30,7 @@ pub type Waits = List<Size?>
 // Only `Shift.timetable` makes one, so its claims hold for each that's shown.
 pub type Timetable {
   pub readonly delays: List<Delay>,  // How late each run starts.
-  // How late each run ends, with the minutes that left orders add to it.
+  // How late each run ends, with the minutes that left or moved orders add to it.
   pub readonly end_delays: List<Delay>,
   // Which run takes each handoff's bags, or none if they're stranded.
   pub readonly pickups: List<Size?>,
@@ -322,7 +322,7 @@ spec fn are_end_delays(shift: Shift, delays: [Int], ends: [Int]) -> Bool {
   ends.size == delays.size and every run, end in ends { end == end_delay(shift, delays, run) }
 }
 
-// All the minutes that left orders add to the first `count` runs.
+// All the minutes that left or moved orders add to the first `count` runs.
 spec fn minutes_added(shift: Shift, delays: [Int], count: Int) -> Int {
   claim result >= 0
 

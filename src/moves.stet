@@ -1,0 +1,105 @@
+// Dispatchers move a handoff to another run, of any scooter in its plan.
+import error
+import json { Json }
+import sql { Row }
+import server/db { Tx }
+import server/http
+import server/verbs { Verbs }
+import ./access { Dispatcher }
+import ./handoffs { are_within_quotas }
+import ./plans { PlannedRun }
+import ./times { Time }
+
+pub fn add_routes(edit router: http.Router<Text>) {
+  router.change("PUT /handoffs/:id/scooter-run", move_handoff)
+}
+
+data NewRun is Json { run_id: Int }
+
+// No order or bag is written. Their rides still count from the run that they were entered for,
+// whose times the handoff keeps, since that run may now be removed.
+fn move_handoff(dispatcher: Dispatcher, edit tx: Tx, id: Int, new: NewRun) {
+  handoff = find_handoff(dispatcher, edit tx, id)
+  if new.run_id == handoff.scooter_run_id { return }
+
+  run = handoffs.find_run(dispatcher, edit tx, handoff.plan_id, new.run_id, :scooter)
+  receivers = read_receivers(dispatcher, edit tx, handoff, [run.courier_id])
+  if refusal(handoff, run, receivers[run.courier_id]) is some(reason) { fail reason.error() }
+
+  own = access.runs(dispatcher).where("id = {handoff.scooter_run_id}")
+  tx.must_change("""
+    update {access.handoffs(dispatcher)}
+    set scooter_run_id = {run.id}, left_by_start = null,
+      entered_start = coalesce(entered_start, (select starts_at from {own})),
+      entered_end = coalesce(entered_end, (select ends_at from {own}))
+    where id = {id}
+    """)
+}
+
+// ## Which moves are accepted
+
+data HandoffToMove is Row {
+  id: Int,
+  plan_id: Int,
+  scooter_run_id: Int,
+  arrives_at: Time,
+  bags: Int,
+}
+
+fn find_handoff(dispatcher: Dispatcher, edit tx: Tx, id: Int) -> HandoffToMove {
+  error.found(tx.one<HandoffToMove>("""
+    select handoff.*, run.plan_id, (
+      select count(*) from {access.orders(dispatcher)} join {access.bags(dispatcher)} using (plan_id, reference)
+      where handoff_id = {id}) as bags
+    from {access.handoffs(dispatcher)} join {access.runs(dispatcher)} on run.id = scooter_run_id
+    where handoff.id = {id}
+    """))
+}
+
+// A scooter's part of the plan. Its counts leave out the handoff to move, which it may already
+// have.
+data Receiver is Row { courier_id: Int, other_handoffs: Int, other_bags: Int }
+
+// Each of the scooters has to have a run in the handoff's plan.
+fn read_receivers(
+  dispatcher: Dispatcher,
+  edit tx: Tx,
+  handoff: HandoffToMove,
+  courier_ids: [Int],
+) -> Map<Int, Receiver> {
+  rows = tx.all<Receiver>("""
+    select run.courier_id,
+      count(distinct handoff.id) filter (where handoff.id <> {handoff.id}) as other_handoffs,
+      count(bag.label) filter (where handoff.id <> {handoff.id}) as other_bags
+    from {access.runs(dispatcher)}
+    left join {access.handoffs(dispatcher)} on scooter_run_id = run.id
+    left join {access.orders(dispatcher)} on handoff_id = handoff.id
+    left join {access.bags(dispatcher)}
+      on bag.plan_id = grocery_order.plan_id and bag.reference = grocery_order.reference
+    where run.plan_id = {handoff.plan_id} and run.courier_id = any({courier_ids})
+    group by run.courier_id
+    """)
+
+  Map.of(rows, row => (row.courier_id, row))
+}
+
+type Refusal = arrives_too_late | scooter_full
+
+fn refusal(handoff: HandoffToMove, run: PlannedRun, receiver: Receiver) -> Refusal? {
+  if run.starts_at.minute < handoff.arrives_at.minute { return :arrives_too_late }
+  if not are_within_quotas(receiver.other_handoffs + 1, receiver.other_bags + handoff.bags) {
+    return :scooter_full
+  }
+
+  none
+}
+
+fn Refusal.error(self) -> error.Error {
+  match self {
+    :arrives_too_late => error.bad_request(
+      "the run is planned to start before the bags arrive",
+      code: "arrives_too_late",
+    )
+    :scooter_full => handoffs.scooter_full()
+  }
+}
