@@ -92,6 +92,11 @@ pub fn pickups(user: User) -> sql.Writable<Handoffs, sql.Everyone> {
   Handoffs.rows().restrict_to("scooter_run_id in (select run.id from {visible_runs(user)})")
 }
 
+pub type GoneRuns {}
+GoneRuns is tables.Shared { name = "gone_run" }
+
+pub fn gone_runs(_: Dispatcher) -> sql.Writable<GoneRuns, sql.Everyone> { GoneRuns.rows() }
+
 pub type Orders {}
 Orders is tables.Shared { name = "grocery_order" }
 

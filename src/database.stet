@@ -228,5 +228,17 @@ pub Migrations is db.Schema {
             where run.id = new.scooter_run_id and account.role = 'scooter')
         """,
     ),
+    db.step(
+      "create_gone_run",
+      """
+        -- A run that was reported to have left bags which have since moved. Like left_by_start, it
+        -- goes by the planned start, so it outlasts the run.
+        create table gone_run (
+          plan_id bigint not null references plan,
+          courier_id bigint not null references account,
+          starts_at timestamptz not null,
+          primary key (plan_id, courier_id, starts_at))
+        """,
+    ),
   ]
 }

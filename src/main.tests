@@ -968,6 +968,75 @@ test "a moved ride that would end its run over 360 minutes late is stranded, tho
   })
 }
 
+test "moved bags are no longer left behind, but the run that left them has still gone" {
+  with_server(() => {
+    day = add_corner()
+    expect leave(day.scooters[0], day.x, day.a).status() == 204
+    expect move(day.x, day.a).status() == 204
+    expect forecast(day.plan, day.scooters[0]).json_at("pickups.0.is_left_behind") == "true"
+    expect move(day.x, day.c).status() == 204
+    expect forecast(day.plan, day.scooters[1]).json_at("pickups.0.is_left_behind") == "false"
+
+    expect day.scooters[0].client.delete("/handoffs/{day.x}/left-behind").status() == 404
+    expect admin().delete("/handoffs/{day.x}/left-behind").status() == 204
+    for id in [day.x, day.z] { expect refusal(move(id, day.a)) == "409 run_has_gone" }
+    expect move(day.x, day.b).status() == 204
+    expect deliveries(forecast(day.plan, day.scooters[0])) == times(["11:30", "10:10"])
+  })
+}
+
+test "a report closes its courier's earlier runs in the plan too, until it's taken back" {
+  with_server(() => {
+    day = add_corner()
+    expect leave(day.scooters[0], day.x, day.b).status() == 204
+    for run in [day.a, day.b] { expect refusal(move(day.z, run)) == "409 run_has_gone" }
+    expect refusal(move(day.x, day.b)) == "409 run_has_gone"
+    expect day.scooters[0].client.delete("/handoffs/{day.x}/left-behind").status() == 204
+
+    // In the evening's plan, one report is made final and another stands.
+    (plan, scooter) = (add_plan(), day.scooters[0])
+    van_run = add_run(plan, day.vans[0], "19:00", "20:00")
+    (first, second) =
+      (add_run(plan, scooter, "20:00", "21:00"), add_run(plan, scooter, "21:00", "22:00"))
+    id = post_handoff(plan, van_run, first, "20:00", [order("X", "20:10", "20:30")]).int_at("id")
+    expect [leave(scooter, id, first), move(id, second), leave(scooter, id, second)].all(
+      reply => reply.status() == 204
+    )
+    expect move(day.z, day.a).status() == 204
+  })
+}
+
+test "removing a handoff forgets its standing report, but not one that a move made final" {
+  with_server(() => {
+    day = add_corner()
+    _ = leave(day.scooters[1], day.y, day.c)
+    _ = leave(day.scooters[0], day.x, day.b)
+    expect move(day.x, day.e).status() == 204
+    for path in ["/handoffs/{day.x}", "/handoffs/{day.y}", "/runs/{day.b}"] {
+      expect admin().delete(path).status() == 204
+    }
+
+    new_b = add_run(day.plan, day.scooters[0], "11:00", "11:30")
+    for run in [day.a, new_b] { expect refusal(move(day.z, run)) == "409 run_has_gone" }
+    expect move(day.z, day.c).status() == 204
+  })
+}
+
+test "the first reason to refuse a move is given, and a refusal leaves a report open" {
+  with_server(() => {
+    day = add_corner(y_bags: 399)
+    early = add_run(day.plan, day.scooters[1], "09:30", "09:50")
+    _ = leave(day.scooters[1], day.y, day.c)
+    _ = leave(day.scooters[0], day.x, day.a)
+    at_first = day.forecasts()
+    expect [early, day.c, day.d].map(run => refusal(move(day.x, run)))
+      == ["400 arrives_too_late", "409 run_has_gone", "409 scooter_full"]
+    expect day.forecasts() == at_first
+    expect day.scooters[0].client.delete("/handoffs/{day.x}/left-behind").status() == 204
+    expect move(day.z, day.a).status() == 204
+  })
+}
+
 // ## Writes that race
 
 test "two reports at once can't leave a run making up time" {

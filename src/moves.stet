@@ -26,6 +26,14 @@ fn move_handoff(dispatcher: Dispatcher, edit tx: Tx, id: Int, new: NewRun) {
   receivers = read_receivers(dispatcher, edit tx, handoff, [run.courier_id])
   if refusal(handoff, run, receivers[run.courier_id]) is some(reason) { fail reason.error() }
 
+  // The report no longer counts for these bags, but its run has still gone.
+  if handoff.left_by_start is some(start) {
+    tx.execute("""
+      insert into {access.gone_runs(dispatcher)} (plan_id, courier_id, starts_at)
+      values ({handoff.plan_id}, {handoff.scooter_id}, {start}) on conflict do nothing
+      """)
+  }
+
   own = access.runs(dispatcher).where("id = {handoff.scooter_run_id}")
   tx.must_change("""
     update {access.handoffs(dispatcher)}
@@ -41,14 +49,16 @@ fn move_handoff(dispatcher: Dispatcher, edit tx: Tx, id: Int, new: NewRun) {
 data HandoffToMove is Row {
   id: Int,
   plan_id: Int,
+  scooter_id: Int,
   scooter_run_id: Int,
   arrives_at: Time,
+  left_by_start: Time?,
   bags: Int,
 }
 
 fn find_handoff(dispatcher: Dispatcher, edit tx: Tx, id: Int) -> HandoffToMove {
   error.found(tx.one<HandoffToMove>("""
-    select handoff.*, run.plan_id, (
+    select handoff.*, run.plan_id, run.courier_id as scooter_id, (
       select count(*) from {access.orders(dispatcher)} join {access.bags(dispatcher)} using (plan_id, reference)
       where handoff_id = {id}) as bags
     from {access.handoffs(dispatcher)} join {access.runs(dispatcher)} on run.id = scooter_run_id
@@ -58,7 +68,13 @@ fn find_handoff(dispatcher: Dispatcher, edit tx: Tx, id: Int) -> HandoffToMove {
 
 // A scooter's part of the plan. Its counts leave out the handoff to move, which it may already
 // have.
-data Receiver is Row { courier_id: Int, other_handoffs: Int, other_bags: Int }
+data Receiver is Row {
+  courier_id: Int,
+  other_handoffs: Int,
+  other_bags: Int,
+  // The planned start of its last run that's reported to have left any bags, even ones that moved.
+  last_gone: Time?,
+}
 
 // Each of the scooters has to have a run in the handoff's plan.
 fn read_receivers(
@@ -70,7 +86,10 @@ fn read_receivers(
   rows = tx.all<Receiver>("""
     select run.courier_id,
       count(distinct handoff.id) filter (where handoff.id <> {handoff.id}) as other_handoffs,
-      count(bag.label) filter (where handoff.id <> {handoff.id}) as other_bags
+      count(bag.label) filter (where handoff.id <> {handoff.id}) as other_bags,
+      greatest(max(left_by_start), (
+        select max(gone_run.starts_at) from {access.gone_runs(dispatcher)}
+        where gone_run.plan_id = {handoff.plan_id} and gone_run.courier_id = run.courier_id)) as last_gone
     from {access.runs(dispatcher)}
     left join {access.handoffs(dispatcher)} on scooter_run_id = run.id
     left join {access.orders(dispatcher)} on handoff_id = handoff.id
@@ -83,10 +102,14 @@ fn read_receivers(
   Map.of(rows, row => (row.courier_id, row))
 }
 
-type Refusal = arrives_too_late | scooter_full
+type Refusal = arrives_too_late | run_has_gone | scooter_full
 
 fn refusal(handoff: HandoffToMove, run: PlannedRun, receiver: Receiver) -> Refusal? {
   if run.starts_at.minute < handoff.arrives_at.minute { return :arrives_too_late }
+  if receiver.last_gone is some(gone) and run.starts_at.minute <= gone.minute {
+    return :run_has_gone
+  }
+
   if not are_within_quotas(receiver.other_handoffs + 1, receiver.other_bags + handoff.bags) {
     return :scooter_full
   }
@@ -99,6 +122,10 @@ fn Refusal.error(self) -> error.Error {
     :arrives_too_late => error.bad_request(
       "the run is planned to start before the bags arrive",
       code: "arrives_too_late",
+    )
+    :run_has_gone => error.conflict(
+      "that run, or a later one of its courier, is reported to have left some bags",
+      code: "run_has_gone",
     )
     :scooter_full => handoffs.scooter_full()
   }
