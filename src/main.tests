@@ -1104,6 +1104,79 @@ test "a forecast has all of a handoff or none, while that's being removed" {
   })
 }
 
+// Each scooter's orders, with how many bags they have.
+fn Corner.loads(self) -> List<Text> {
+  @scooters.map(scooter => {
+    reply = forecast(@plan, scooter)
+    "{column(reply, "pickups", "orders.0.reference")}: {column(reply, "pickups", "orders.0.bags.size")}"
+  })
+}
+
+test "of two moves and a new handoff that come at once for a scooter's last room, one gets it" {
+  set_time_limit(120s)
+  with_server(() => {
+    day = add_corner(y_bags: 398)
+    statuses = simulate(only: [], () => tasks.map_index(3, i => match i {
+      0 => move(day.x, day.c).status()
+      1 => move(day.z, day.d).status()
+      else => post_handoff(day.plan, day.van_runs[1], day.d, "10:50", [
+        order("V", "11:10", "11:30").with_bags(2),
+      ]).status()
+    }))
+
+    expect day.loads() == match statuses {
+      [204, 409, 409] => ["W: 1", "X Y: 2 398", "Z: 1"]
+      [409, 204, 409] => ["X W: 2 1", "Y Z: 398 1", ": "]
+      [409, 409, 201] => ["X W: 2 1", "Y V: 398 2", "Z: 1"]
+      else => panic("the statuses were {statuses}")
+    }
+  })
+}
+
+test "a handoff that's moved to two scooters at once ends with one, and keeps its ride" {
+  with_server(() => {
+    day = add_corner()
+    statuses =
+      simulate(only: [], () => tasks.map_index(2, i => move(day.x, [day.c, day.e][i]).status()))
+    expect statuses == [204, 204]
+    expected = [1, 2].map(i => deliveries(forecast(day.plan, day.scooters[i])))
+    if day.loads() == ["W: 1", "X Y: 2 1", "Z: 1"] {
+      expect expected == [times(["11:05", "10:45"]), at("10:40")]
+    } else {
+      expect day.loads() == ["W: 1", "Y: 1", "X Z: 2 1"]
+      expect expected == [at("10:45"), times(["11:00", "10:50"])]
+    }
+  })
+}
+
+test "a report of left bags that races their move is either refused, or made final" {
+  with_server(() => {
+    day = add_corner()
+    statuses = simulate(only: [], () => tasks.map_index(2, i => {
+      (if i == 0 { move(day.x, day.c) } else { leave(day.scooters[0], day.x, day.b) }).status()
+    }))
+
+    expect day.loads() == ["W: 1", "X Y: 2 1", "Z: 1"]
+    expect forecast(day.plan, day.scooters[1]).json_at("pickups.0.is_left_behind") == "false"
+    outcome = (statuses[0], statuses[1], move(day.z, day.b).status())
+    expect outcome == (204, 404, 204) or outcome == (204, 204, 409)
+  })
+}
+
+test "a plan's harm has an order under just one scooter, while it's being moved" {
+  with_server(() => {
+    day = add_corner()
+    before = harm(day.plan).body
+    replies = simulate(only: [], () => tasks.map_index(3, i => {
+      if i == 0 { move(day.x, day.c) } else { harm(day.plan) }
+    }))
+
+    after = harm(day.plan).body
+    expect replies[0].status() == 204 and before != after
+    expect replies[1..].all(reply => reply.body == before or reply.body == after)
+  })
+}
+
 // ## Generated plans
 // These begin where the proofs stop: at what's sent, saved and read back. Small numbers make ties
 // and near misses common.
@@ -1121,6 +1194,7 @@ type Step =
   | delay_anyone(run: Several, after: Few, minutes: Several)
   | leave(handoff: Few, run: Few)
   | take_back(handoff: Few)
+  | move(handoff: Few, run: Several)
   | remove_handoff(handoff: Few)
   | remove_run(run: Several)
 
@@ -1128,7 +1202,7 @@ data DrawnPlan {
   runs: [[DrawnRun; 3]; 4],
   handoffs: [DrawnHandoff; 5],
   first_delays: [Several; 2],
-  steps: [Step; 6],
+  steps: [Step; 7],
 }
 
 // Two vans and then two scooters, on the server and in the model.
@@ -1149,6 +1223,7 @@ fn Day.add_runs(edit self, courier: Person, drawn: [DrawnRun]) {
     @model.runs.push(ModelRun {
       id,
       courier: courier.id,
+      is_vans: @couriers[..2].any(van => van.id == courier.id),
       start,
       end,
       reported: List.filled(end - start + 1, 0),
@@ -1232,6 +1307,15 @@ fn Day.take_step(edit self, step: Step) {
       edit left = @model.handoffs[handoff % handoff_count]
       expect admin().delete("/handoffs/{left.id}/left-behind").status() == 204
       left.left_at = none
+    }
+    :move(handoff, run) => if handoff_count > 0 {
+      // Counting from the end favors the scooters' runs.
+      to = copy @model.runs[run_count - 1 - run % run_count]
+      reply = move(@model.handoffs[handoff % handoff_count].id, to.id)
+      match @model.move(handoff % handoff_count, to) {
+        some(reason) => expect refusal(reply) == reason
+        none => expect reply.status() == 204
+      }
     }
     :remove_handoff(handoff) => if handoff_count > 0 {
       removed = @model.handoffs.remove(handoff % handoff_count)

@@ -4,7 +4,14 @@ import ./runs { Report, Run }
 import ./shifts { Bag, Handoff, Order, Shift }
 
 // `reported` has a delay for each planned minute, from its start to its end.
-pub data ModelRun { id: Int, courier: Int, start: Int, end: Int, reported: List<Int> }
+pub data ModelRun {
+  id: Int,
+  courier: Int,
+  is_vans: Bool,
+  start: Int,
+  end: Int,
+  reported: List<Int>,
+}
 
 pub data ModelOrder { reference: Text, planned: Int, due: Int, chilled_until: Int? }
 
@@ -18,7 +25,12 @@ pub data ModelHandoff {
   left_at: Int? = none,
 }
 
-pub data Model { runs: List<ModelRun> = [], handoffs: List<ModelHandoff> = [] }
+pub data Model {
+  runs: List<ModelRun> = [],
+  handoffs: List<ModelHandoff> = [],
+  // The courier and the `left_at` of each report whose bags have since moved.
+  final_reports: List<(Int, Int)> = [],
+}
 
 pub fn Model.run(self, id: Int) -> ModelRun { @runs.filter(run => run.id == id)[0] }
 
@@ -41,6 +53,27 @@ pub fn ModelRun.report(edit self, from: Int, minutes: Int) -> Bool {
   if @reported[..from - @start].any(earlier => earlier > minutes) { return false }
   for at in from - @start..@reported.size { @reported[at] = minutes }
   true
+}
+
+// Returns the status and the code if the move is refused. These plans never reach a quota.
+pub fn Model.move(edit self, at: Int, to: ModelRun) -> Text? {
+  moved = copy @handoffs[at]
+  from = @run(moved.scooter_run)
+  if to.id == from.id { return none }
+  if to.is_vans { return "400 wrong_run" }
+  if to.start < moved.arrives { return "400 arrives_too_late" }
+  reported = @pickups(to.courier).filter_map(each => each.left_at)
+    + @final_reports.filter(each => each.0 == to.courier).map(each => each.1)
+  if reported.any(start => start >= to.start) { return "409 run_has_gone" }
+
+  if moved.left_at is some(start) { @final_reports.push((from.courier, start)) }
+  orders = moved.orders.map(order => ModelOrder {
+    ..order,
+    planned: to.start + order.planned - from.start,
+  })
+
+  @handoffs[at] = ModelHandoff { ..moved, scooter_run: to.id, orders, left_at: none }
+  none
 }
 
 // Drives the van along its runs, a planned minute at a time.
