@@ -6,8 +6,11 @@ import server/db
 import server/http
 import server/verbs { Verbs }
 import ./access { Dispatcher, User }
+import ./move_search { find_moves, nearest }
+import ./moves
 import ./plans { Plan }
 import ./schedules
+import ./times { Time }
 import ./views
 
 pub fn add_routes(edit router: http.Router<Text>) {
@@ -17,6 +20,7 @@ pub fn add_routes(edit router: http.Router<Text>) {
     group.read("GET /plans/:plan_id/couriers/:courier_id/forecast", show_forecast)
     group.read("GET /plans/:plan_id/advice", list_advice)
     group.read("GET /plans/:plan_id/harm", list_harm)
+    group.read("GET /handoffs/:id/moves", list_moves)
   })
 }
 
@@ -72,4 +76,24 @@ fn list_harm(
   })
 
   http.json(200, request.compute(() => json.encode(views.harm_page(loaded, has_more, max_lines))))
+}
+
+// `from` leaves out the runs that are planned to start before it.
+data MoveQuery is http.Query { from: Time? = none }
+
+fn list_moves(
+  dispatcher: Dispatcher,
+  request: http.Request,
+  id: Int,
+  query: MoveQuery,
+) -> http.Response {
+  (rows, giver_id, tried) = db.snapshot(tx => {
+    handoff = moves.find_handoff(dispatcher, edit tx, id)
+    arrival = schedules.expected_arrival(edit tx, handoff.plan_id, handoff.scooter_id, id)
+    chosen = nearest(moves.candidates(dispatcher, edit tx, handoff, query.from), arrival)
+    ids = [handoff.scooter_id] + chosen.map(run => run.courier_id)
+    (schedules.read_rows(edit tx, handoff.plan_id, ids), handoff.scooter_id, chosen)
+  })
+
+  http.json(200, request.compute(() => json.encode(find_moves(rows, id, giver_id, tried))))
 }

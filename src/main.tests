@@ -1037,6 +1037,126 @@ test "the first reason to refuse a move is given, and a refusal leaves a report 
   })
 }
 
+// ## Finding a move
+
+fn moves_of(handoff: Int, from: Str? = none) -> Reply {
+  query = from.map(clock => "?from={at(clock).bytes.percent_encode()}") else ""
+  admin().get("/handoffs/{handoff}/moves{query}")
+}
+
+fn listed_runs(handoff: Int, from: Str? = none) -> List<Int> {
+  reply = moves_of(handoff, from)
+  List.filled_by(reply.int_at("items.size"), i => reply.int_at("items.{i}.run_id"))
+}
+
+test "the moves that would help are listed, best first, and nothing is saved" {
+  with_server(() => {
+    day = add_corner()
+    at_first = day.forecasts()
+    reply = moves_of(day.x)
+    expect column(reply, "items", "run_id") == "{day.e} {day.c}"
+    expect column(reply, "items", "courier_id") == "{day.scooters[2].id} {day.scooters[1].id}"
+    expect column(reply, "items", "starts_at") == times(["10:30", "10:35"])
+    for i in 0..2 {
+      expect column(reply, "items.{i}.before.late_orders", "reference") == "X"
+      expect column(reply, "items.{i}.before.late_orders", "minutes_late") == "30"
+      expect column(reply, "items.{i}.before.overdue_bags", "order") == "X X"
+    }
+
+    expect reply.json_at("items.0.after") == `{"late_orders":[],"overdue_bags":[]}`
+    expect column(reply, "items.1.after.late_orders", "reference") == "X"
+    expect column(reply, "items.1.after.late_orders", "minutes_late") == "5"
+    expect reply.json_at("items.1.after.overdue_bags") == "[]"
+
+    expect moves_of(day.x, "10:20").body == reply.body and listed_runs(day.x, "10:21") == [day.c]
+    expect moves_of(day.y).body == `{"items":[]}`
+    expect day.forecasts() == at_first
+  })
+}
+
+test "only a dispatcher finds moves, for a handoff that exists and from a real time" {
+  with_server(() => {
+    day = add_corner()
+    for courier in [day.scooters[0], day.vans[0]] {
+      expect courier.client.get("/handoffs/{day.x}/moves").status() == 403
+    }
+
+    expect moves_of(999).status() == 404 and moves_of(day.x, "25:00").status() == 400
+  })
+}
+
+test "a run that wouldn't wait for the bags isn't listed, and those it strands can move again" {
+  with_server(() => {
+    day = add_corner()
+    _ = move(day.x, day.e)
+    _ = report(day.vans[0], day.van_runs[0], 36)
+    expect listed_runs(day.x) == [day.c]
+
+    // This run leaves X to save its own bag. C would then take X, but that's another move.
+    short = add_run(day.plan, day.scooters[1], "10:00", "10:10")
+    _ = post_handoff(day.plan, day.van_runs[1], short, "09:55", [
+      order("V", "10:05", "10:05", "10:05"),
+    ])
+    expect listed_runs(day.x) == [day.c]
+  })
+}
+
+test "a move that would save two bags but spoil one isn't listed, though it's accepted" {
+  with_server(() => {
+    day = add_corner()
+    v = order("V", "11:10", "11:30").with_bags(1, "11:14")
+    expect post_handoff(day.plan, day.van_runs[1], day.d, "10:50", [v], "Bostancı").status() == 201
+    expect listed_runs(day.x) == [day.e]
+    expect move(day.x, day.c).status() == 204
+    expect column(harm(day.plan), "items.0.overdue_bags", "order") == "V"
+    expect column(harm(day.plan), "items.0.overdue_bags", "expected_at") == at("11:15")
+  })
+}
+
+test "a run with no handoff at exactly the same place isn't listed, though it's accepted" {
+  with_server(() => {
+    for y_place in ["Bostancı", "moda"] {
+      day = add_corner(y_place)
+      expect listed_runs(day.x) == [day.e] and move(day.x, day.c).status() == 204
+    }
+  })
+}
+
+test "a move that would be refused isn't listed" {
+  with_server(() => {
+    full = add_corner(y_bags: 399)
+    expect listed_runs(full.x) == [full.e]
+
+    day = add_corner(y_bags: 398)
+    expect listed_runs(day.x) == [day.e, day.c]
+    _ = leave(day.scooters[2], day.z, day.e)
+    expect listed_runs(day.x) == [day.c]
+  })
+}
+
+// A new scooter's run from Moda, whose own order is in no hurry.
+fn Corner.add_candidate(self, start: Str, bags: Size = 1) -> Int {
+  run = add_run(@plan, add_person("Another", "scooter"), start, "12:00")
+  orders = [order("{run}", "11:00", "18:00").with_bags(bags)]
+  expect post_handoff(@plan, @van_runs[1], run, "09:55", orders).status() == 201
+  run
+}
+
+test "only the 20 candidates nearest the expected arrival are tried, and ties go to the lower id" {
+  with_server(() => {
+    // X is expected at 10:30. A full scooter is no candidate, so it takes none of the places.
+    day = add_corner()
+    _ = day.add_candidate("10:30", bags: 399)
+    tied_with_e = day.add_candidate("10:40")
+    nearer = List.filled_by(18, i => day.add_candidate("10:{21 + i / 2}"))
+    expect listed_runs(day.x) == [day.e] + nearer + [day.c]
+    expect listed_runs(day.x, "10:21") == nearer + [day.c, tied_with_e]
+
+    nearest = day.add_candidate("10:31")
+    expect listed_runs(day.x) == nearer + [day.c, nearest]
+  })
+}
+
 // ## Writes that race
 
 test "two reports at once can't leave a run making up time" {
@@ -1614,13 +1734,14 @@ fn set_up_courier(name: Str) -> Customer {
   _ = leave(scooter, id, run)
   _ = scooter.client.delete("/handoffs/{id}/left-behind")
   _ = forecast(plan, scooter)
+  _ = moves_of(id, "10:00")
   Customer {
     people: [scooter.client, van.client],
     staff: [admin()],
     staff_only: [
       "/accounts/*", "/plans", "/plans/:plan_id/runs", "/plans/:plan_id/handoffs",
       "/plans/:plan_id/advice", "/plans/:plan_id/harm", "/runs/:id", "/handoffs/:id",
-      "/handoffs/:id/scooter-run",
+      "/handoffs/:id/scooter-run", "/handoffs/:id/moves",
     ],
   }
 }

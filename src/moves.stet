@@ -46,17 +46,18 @@ fn move_handoff(dispatcher: Dispatcher, edit tx: Tx, id: Int, new: NewRun) {
 
 // ## Which moves are accepted
 
-data HandoffToMove is Row {
+pub data HandoffToMove is Row {
   id: Int,
   plan_id: Int,
   scooter_id: Int,
   scooter_run_id: Int,
+  place: Text,
   arrives_at: Time,
   left_by_start: Time?,
   bags: Int,
 }
 
-fn find_handoff(dispatcher: Dispatcher, edit tx: Tx, id: Int) -> HandoffToMove {
+pub fn find_handoff(dispatcher: Dispatcher, edit tx: Tx, id: Int) -> HandoffToMove {
   error.found(tx.one<HandoffToMove>("""
     select handoff.*, run.plan_id, run.courier_id as scooter_id, (
       select count(*) from {access.orders(dispatcher)} join {access.bags(dispatcher)} using (plan_id, reference)
@@ -129,4 +130,28 @@ fn Refusal.error(self) -> error.Error {
     )
     :scooter_full => handoffs.scooter_full()
   }
+}
+
+// ## Which moves are worth trying
+
+// Other scooters' runs that have a handoff at the same place, and that a move would be accepted
+// for.
+pub fn candidates(
+  dispatcher: Dispatcher,
+  edit tx: Tx,
+  handoff: HandoffToMove,
+  from: Time?,
+) -> List<PlannedRun> {
+  var others = access.runs(dispatcher)
+    .where("plan_id = {handoff.plan_id} and courier_id <> {handoff.scooter_id}")
+  if from is some(start) { others = others.where("starts_at >= {start}") }
+  found = tx.all<PlannedRun>("""
+    select * from {others}
+    where exists (select 1 from {access.handoffs(dispatcher)}
+      where handoff.scooter_run_id = run.id and handoff.place = {handoff.place})
+    """)
+
+  receivers =
+    read_receivers(dispatcher, edit tx, handoff, Set.of(found.map(run => run.courier_id)).keys())
+  found.filter(run => refusal(handoff, run, receivers[run.courier_id]) is none)
 }

@@ -4,7 +4,7 @@ import server/db { Tx }
 import ./access
 import ./handoffs { BagRow, OrderRow }
 import ./plans { PlannedRun }
-import ./runs { Delay, Report, Run, are_in_order }
+import ./runs { Delay, Minute, Report, Run, are_in_order }
 import ./shifts { Bag, Handoff, Order, Shift }
 import ./times { Time }
 import ./vans { Van, van_delay }
@@ -64,12 +64,20 @@ pub fn load(edit tx: Tx, plan_id: Int, courier_ids: [Int]) -> List<Schedule> {
   schedules_of(read_rows(edit tx, plan_id, courier_ids), courier_ids)
 }
 
+// When the bags of one of a scooter's handoffs are expected there.
+pub fn expected_arrival(edit tx: Tx, plan_id: Int, scooter_id: Int, handoff_id: Int) -> Minute {
+  loaded = load(edit tx, plan_id, [scooter_id])
+  handoff = loaded[0].shift.handoffs.first_where(each => each.id == handoff_id)
+    else panic("it's this scooter's")
+  handoff.arrival()
+}
+
 // ## Reading the rows
 
 data ReportRow is Row { run_id: Int, from_at: Time, minutes: Delay }
 
 // What some couriers' forecasts depend on. The runs are in order, and include their vans'.
-data Rows {
+pub type Rows {
   runs: List<PlannedRun>,
   reports: List<ReportRow>,
   handoffs: List<HandoffRow>,
@@ -77,7 +85,7 @@ data Rows {
   bags: List<BagRow>,
 }
 
-fn read_rows(edit tx: Tx, plan_id: Int, courier_ids: [Int]) -> Rows {
+pub fn read_rows(edit tx: Tx, plan_id: Int, courier_ids: [Int]) -> Rows {
   stops = tx.all<HandoffRow>("""
     select handoff.*, van.courier_id as van_id, scooter.courier_id as scooter_id,
       coalesce(entered_start, scooter.starts_at) as rides_from
@@ -106,6 +114,24 @@ fn read_rows(edit tx: Tx, plan_id: Int, courier_ids: [Int]) -> Rows {
       order by label
       """),
   }
+}
+
+// ## Trying a move
+
+// What would be read once a handoff has moved to another run, whose courier these rows cover.
+pub fn Rows.after_move(self, handoff_id: Int, run: PlannedRun) -> Rows {
+  moved = @handoffs.map(row => if row.id == handoff_id {
+    HandoffRow { ..row, scooter_id: run.courier_id, scooter_run_id: run.id, left_by_start: none }
+  } else {
+    row
+  })
+
+  Rows { ..self, handoffs: moved }
+}
+
+// The schedule of one of the scooters that these rows cover.
+pub fn Rows.scooter(self, id: Int) -> Schedule {
+  schedules_of(Rows { ..self, handoffs: @handoffs.filter(row => row.scooter_id == id) }, [id])[0]
 }
 
 // ## From rows to schedules

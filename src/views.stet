@@ -258,10 +258,21 @@ pub data Harm { courier_id: Int, late_orders: List<LateOrder>, overdue_bags: Lis
 
 fn Harm.lines(self) -> Int { @late_orders.size + @overdue_bags.size }
 
-fn harm_for(schedule: Schedule) -> Harm {
+pub fn harm_for(schedule: Schedule) -> Harm {
   claim result.courier_id == schedule.courier_id
 
+  harm_under(schedule, advice.forecast(schedule.shift).timetable)
+}
+
+// A scooter's harm, and which run takes one of its handoffs, from a single forecast.
+pub fn harm_and_taker(schedule: Schedule, handoff_id: Int) -> (Harm, Departure?) {
   timetable = advice.forecast(schedule.shift).timetable
+  at = schedule.pickups.find_where(stop => stop.row.id == handoff_id)
+    else panic("it's this scooter's")
+  (harm_under(schedule, timetable), pickup(schedule, timetable, at).taken)
+}
+
+fn harm_under(schedule: Schedule, timetable: Timetable) -> Harm {
   Harm {
     courier_id: schedule.courier_id,
     late_orders: late_orders(schedule.shift, timetable),
