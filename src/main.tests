@@ -1134,6 +1134,31 @@ test "a move that would be refused isn't listed" {
   })
 }
 
+test "saved bags outrank stranded orders, and those outrank late ones" {
+  with_server(() => {
+    day = add_corner()
+    _ = leave(day.scooters[0], day.x, day.b)
+
+    // X is stranded now. Each of these runs has two orders, which are due with no minute to spare.
+    added = ["10:50", "10:29", "10:31"].map(start => {
+      run = add_run(day.plan, add_person("Another", "scooter"), start, "12:00")
+      orders = [1, 2].map(n => order("{run}-{n}", "11:00", "11:00"))
+      _ = post_handoff(day.plan, day.van_runs[1], run, "09:55", orders)
+      run
+    })
+
+    // E could still save X's bags, but its wait would push a long dry ride past the limit.
+    long = add_run(day.plan, add_person("Another", "scooter"), "10:00", "18:00")
+    far = post_handoff(day.plan, day.van_runs[1], long, "09:55", [order("far", "16:40", "18:00")])
+    expect move(far.int_at("id"), day.e).status() == 204
+
+    (saves_no_bag, makes_own_late, delivers_x_late) = (added[0], added[1], added[2])
+    in_time = day.add_candidate("10:30")
+    expect listed_runs(day.x)
+      == [in_time, day.c, delivers_x_late, makes_own_late, day.e, saves_no_bag]
+  })
+}
+
 // A new scooter's run from Moda, whose own order is in no hurry.
 fn Corner.add_candidate(self, start: Str, bags: Size = 1) -> Int {
   run = add_run(@plan, add_person("Another", "scooter"), start, "12:00")
@@ -1528,6 +1553,37 @@ fn Day.check(self, limit: Int) {
   expect @items("harm", limit) == shown.filter_map(each => each.1)
 }
 
+// Compares the two lists at `path` with the giver's forecast, followed by the receiver's.
+fn Day.check_joint_harm(self, reply: Reply, path: Str, couriers: [Int]) {
+  theirs = couriers.map(id => forecast(@plan, @courier(id)))
+  for list in ["late_orders", "overdue_bags"] {
+    items = theirs.flat_map(
+      own => List.filled_by(own.int_at("{list}.size"), i => own.json_at("{list}.{i}"))
+    )
+    expect reply.json_at("{path}.{list}") == "[{items.join(",")}]"
+  }
+}
+
+// Compares a handoff's moves with the model's, and makes the last, which has to go as it was shown.
+fn Day.check_moves(edit self, at: Int) {
+  handoff = copy @model.handoffs[at]
+  (reply, expected) = (moves_of(handoff.id), @model.moves(at))
+  expect column(reply, "items", "run_id") == expected.map(id => "{id}").join(" ")
+
+  to = @model.run(expected.last() else return)
+  (item, couriers) =
+    ("items.{expected.size - 1}", [@model.run(handoff.scooter_run).courier, to.courier])
+  @check_joint_harm(reply, "{item}.before", couriers)
+  expect move(handoff.id, to.id).status() == 204 and @model.move(at, to) is none
+  @check_joint_harm(reply, "{item}.after", couriers)
+
+  position =
+    @model.pickups(to.courier).find_where(each => each.id == handoff.id) else panic("it has moved")
+  own = forecast(@plan, @courier(to.courier))
+  expect own.int_at("pickups.{position}.taken.run_id") == to.id
+  expect own.text_at("pickups.{position}.taken.at") == reply.text_at("{item}.starts_at")
+}
+
 test "the server agrees with a plan that's kept in plain lists" (drawn: DrawnPlan) {
   set_time_limit(5m)
   with_server(() => {
@@ -1544,6 +1600,9 @@ test "the server agrees with a plan that's kept in plain lists" (drawn: DrawnPla
       day.take_step(step)
       day.check(limit: 1 + i % 2)
     }
+
+    for handoff in 0..day.model.handoffs.size { day.check_moves(handoff) }
+    day.check(limit: 2)
   })
 }
 

@@ -1,5 +1,6 @@
 // A plan as plain lists, for main.tests to compare the server with. It follows README.md's words,
 // and shares no code with the handlers or the loading. Its times are minutes after 09:00.
+import ./advice
 import ./runs { Report, Run }
 import ./shifts { Bag, Handoff, Order, Shift }
 
@@ -128,4 +129,53 @@ fn as_run(run: ModelRun) -> Run {
   reports =
     List.filled_by(run.reported.size, i => Report { from: run.start + i, minutes: run.reported[i] })
   Run { id: run.id, start: run.start, end: run.end, reports }
+}
+
+// The orders that are overdue, stranded and late. No order here has two chilled bags.
+data Tally { overdue: List<Text> = [], stranded: Int = 0, late: Int = 0 }
+
+fn Model.tally(self, couriers: [Int]) -> Tally {
+  var tally = Tally {}
+  for shift in couriers.map(courier => @shift(courier)) {
+    for i, delivery in advice.forecast(shift).timetable.deliveries {
+      (order, time) = (shift.orders[i], delivery else 1_000)
+      if order.bags.any(bag => time > (bag.chilled_until else time)) {
+        tally.overdue.push(order.reference)
+      }
+
+      tally.stranded += Int(delivery is none)
+      tally.late += Int(time > order.due)
+    }
+  }
+
+  tally
+}
+
+// The runs that a handoff's moves have to list. Every handoff here is at the same place, and there
+// are fewer than 20 runs.
+pub fn Model.moves(self, at: Int) -> List<Int> {
+  (id, giver) = (@handoffs[at].id, @run(@handoffs[at].scooter_run).courier)
+  var ranked = List<(Int, Int, Int, Int)>()
+  for run in @runs {
+    if run.courier == giver or not @handoffs.any(each => each.scooter_run == run.id) { continue }
+    var moved = copy self
+    if moved.move(at, run) is not none { continue }
+
+    shift = moved.shift(run.courier)
+    position = shift.handoffs.find_where(each => each.id == id) else panic("it has moved")
+    taker = advice.forecast(shift).timetable.pickups[position] else continue
+    (before, after) = (@tally([giver, run.courier]), moved.tally([giver, run.courier]))
+    changes = [
+      after.overdue.size - before.overdue.size,
+      after.stranded - before.stranded,
+      after.late - before.late,
+    ]
+    if shift.runs[taker].id == run.id
+        and after.overdue.all(each => before.overdue.has(each))
+        and (changes.first_where(each => each != 0) else 0) < 0 {
+      ranked.push((changes[0], changes[1], changes[2], run.id))
+    }
+  }
+
+  ranked.sorted().map(each => each.3)
 }
