@@ -18,9 +18,13 @@ pub fn add_routes(edit router: http.Router<Text>) {
   // of JSON, which is copied as it grows, beside the values that it's written from.
   router.with(http.Options { slow: :finish, memory: 1 << 30 }, group => {
     group.read("GET /plans/:plan_id/couriers/:courier_id/forecast", show_forecast)
-    group.read("GET /plans/:plan_id/advice", list_advice)
-    group.read("GET /plans/:plan_id/harm", list_harm)
-    group.read("GET /handoffs/:id/moves", list_moves)
+
+    // These make up to 50 forecasts, and with long rides moved onto short runs, one can take 2 s.
+    group.with(http.Options { time_limit: 5m }, lists => {
+      lists.read("GET /plans/:plan_id/advice", list_advice)
+      lists.read("GET /plans/:plan_id/harm", list_harm)
+      lists.read("GET /handoffs/:id/moves", list_moves)
+    })
   })
 }
 

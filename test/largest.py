@@ -1,7 +1,7 @@
 #!/usr/bin/env python3
 """Runs the built program on scooters that are at every quota, with every handoff threatened.
 
-SCOOTERS says how many. 50 fills a page of advice or harm.
+SCOOTERS says how many. 50 fills a page of advice or harm, and 21 a search for moves.
 """
 import datetime
 import http.client
@@ -10,13 +10,15 @@ import os
 import random
 import subprocess
 import time
+import urllib.parse
 
 RUNS, HANDOFFS, BAGS, REPORTS = 40, 60, 400, 20
 RUN_MINUTES = 20
+TRIED = 20
 SCOOTERS = int(os.environ.get("SCOOTERS", 2))
 TOKEN = "the admin's token for tests"
 
-connection = http.client.HTTPConnection("127.0.0.1", int(os.environ["PORT"]), timeout=120)
+connection = http.client.HTTPConnection("127.0.0.1", int(os.environ["PORT"]), timeout=300)
 draw = random.Random(1)
 
 
@@ -191,6 +193,71 @@ def check_longest_harm():
     assert listed == [(scooter, BAGS, BAGS) for scooter in scooters]
 
 
+def move(handoff, run):
+    call("PUT", f"/handoffs/{handoff}/scooter-run", {"run_id": run}, 204)
+
+
+def check_listed_move(plan, giver, handoff, item):
+    move(handoff, item["run_id"])
+    both = [call("GET", f"/plans/{plan}/couriers/{each}/forecast") for each in (giver, item["courier_id"])]
+    assert item["after"] == {name: both[0][name] + both[1][name] for name in ("late_orders", "overdue_bags")}
+    assert [sum(len(pickup["orders"]) for pickup in each["pickups"]) for each in both] == [BAGS - 1, BAGS]
+
+
+def check_longest_moves():
+    """Every scooter's bags are overdue, and each has room for just the one that a move would save."""
+    plan = add("/plans", {"name": "the longest list of moves"})
+    handoffs, van_run = f"/plans/{plan}/handoffs", add_late_van(plan, 0)
+    scooters = [add("/accounts", {"name": "scooter", "role": "scooter"}) for _ in range(TRIED + 2)]
+    runs = [add(f"/plans/{plan}/runs", run_body(scooter, 0, RUN_MINUTES)) for scooter in scooters]
+    for run in runs:
+        references = [f"{run}-{n}" for n in range(BAGS - 1)]
+        add(handoffs, handoff_body(van_run, run, 0, references, spare=-1, filler="\x01"))
+    left = add(handoffs, handoff_body(van_run, runs[0], 0, ["left"], spare=0, filler="\x01"))
+    call("PUT", f"/handoffs/{left}/left-behind", {"run_id": runs[0]}, 204)
+
+    listed = call("GET", f"/handoffs/{left}/moves")["items"]
+    assert [item["run_id"] for item in listed] == runs[1:TRIED + 1]
+    assert all(len(item["after"]["overdue_bags"]) == 2 * (BAGS - 1) for item in listed)
+    check_listed_move(plan, scooters[0], left, listed[-1])
+
+
+def add_scooter_with_moved_rides(plan, vans, long_run):
+    """Rides of about six hours are moved onto its short runs. It has room for one more bag."""
+    scooter = add("/accounts", {"name": "scooter", "role": "scooter"})
+    runs = [add(f"/plans/{plan}/runs", run_body(scooter, 14 * i, 14 * i + 13)) for i in range(RUNS)]
+    for i, run in enumerate(runs):
+        for minute in range(14):
+            call("POST", f"/runs/{run}/delays", {"minutes": 0, "from": at(14 * i + minute)}, 204)
+    for i, (van_run, position) in enumerate(vans):
+        references = [f"{scooter}-{n}" for n in range(i, BAGS - 1, HANDOFFS - 1)]
+        body = handoff_body(van_run, long_run, 14 * position, references, spare=5_000)
+        for order in body["orders"]:
+            order["planned_at"] = at(1_000 + 354 + 3 * i + draw.randrange(30))
+        move(add(f"/plans/{plan}/handoffs", body), runs[position])
+    return scooter, runs
+
+
+def check_longest_search_for_moves():
+    """These are the slowest forecasts that we've found. Each scooter's first run is tried."""
+    plan = add("/plans", {"name": "the longest search for moves"})
+    positions = [17 * i // HANDOFFS for i in range(HANDOFFS - 1)]
+    vans = [(add_late_van(plan, min(79 + 12 * i - 14 * position, 360 - 7 * i % 12)), position)
+            for i, position in enumerate(positions)]
+    spare_scooter = add("/accounts", {"name": "scooter", "role": "scooter"})
+    long_run = add(f"/plans/{plan}/runs", run_body(spare_scooter, 1_000, 2_000))
+    (giver, runs), *_ = [add_scooter_with_moved_rides(plan, vans, long_run) for _ in range(SCOOTERS)]
+    left = add(f"/plans/{plan}/handoffs", handoff_body(add_late_van(plan, 0), runs[0], 0, ["left"], spare=5_000))
+    call("PUT", f"/handoffs/{left}/left-behind", {"run_id": runs[-1]}, 204)
+
+    # With fewer scooters, only their last runs that have handoffs are tried, to keep this quick.
+    start = at(0 if SCOOTERS > TRIED else 14 * positions[-1])
+    listed = call("GET", f"/handoffs/{left}/moves?from={urllib.parse.quote(start)}")["items"]
+    assert len(listed) == min(SCOOTERS - 1, TRIED)
+    check_listed_move(plan, giver, left, listed[0])
+    assert len(list(items(f"/plans/{plan}/harm"))) == SCOOTERS
+
+
 def wait_for(server):
     for _ in range(600):
         assert server.poll() is None, "the server stopped"
@@ -209,6 +276,8 @@ with subprocess.Popen([os.environ["PROGRAM"]], env={**os.environ, "ADMIN_TOKEN":
         check_plan("few orders are late, for the most couriers on a page", spare=600)
         check_longest_search()
         check_longest_harm()
+        check_longest_moves()
+        check_longest_search_for_moves()
         # An emoji takes the most memory, and a control character the most JSON.
         for filler in ["\x01", "\x01🥛", "🥛"]:
             check_longest_reply(filler)
