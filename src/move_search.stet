@@ -1,6 +1,6 @@
 // Tries moving a handoff to other scooters' runs, and lists the moves that would help.
 import json { Json }
-import ./harm { LateOrder, OverdueBag }
+import ./harm { LateOrder, OverdueBag, has_all_bags }
 import ./plans { PlannedRun }
 import ./runs { Minute }
 import ./schedules { Rows }
@@ -20,6 +20,9 @@ pub fn nearest(candidates: [PlannedRun], arrival: Minute) -> List<PlannedRun> {
 pub data JointHarm { late_orders: List<LateOrder>, overdue_bags: List<OverdueBag> }
 
 fn joint_harm(giver: Harm, receiver: Harm) -> JointHarm {
+  claim result.late_orders == giver.late_orders + receiver.late_orders
+  claim result.overdue_bags == giver.overdue_bags + receiver.overdue_bags
+
   JointHarm {
     late_orders: giver.late_orders + receiver.late_orders,
     overdue_bags: giver.overdue_bags + receiver.overdue_bags,
@@ -55,13 +58,51 @@ pub data Moves is Json { items: List<Move> }
 pub fn find_moves(rows: Rows, handoff_id: Int, giver_id: Int, tried: [PlannedRun]) -> Moves {
   require every run in tried { run.courier_id != giver_id }
 
+  // No listed move spoils a chilled bag that would otherwise be in time.
+  claim every move in result.items {
+    has_all_bags(move.before.overdue_bags, move.after.overdue_bags)
+  }
+
+  // Each helps, and shows just what the two scooters' forecasts have before and after it's made.
+  claim every move in result.items {
+    is_helpful(move) and any run in tried {
+      (run.id, run.courier_id) == (move.run_id, move.courier_id)
+        and if preview(rows, handoff_id, giver_id, run) returns shown { shown == some(move) }
+    }
+  }
+
+  // No such move is left out.
+  claim every run in tried {
+    if preview(rows, handoff_id, giver_id, run) is some(move) and is_helpful(move) {
+      result.items.has(move)
+    }
+  }
+
+  // The best come first.
+  claim every i in 1..result.items.size { not ranks_above(result.items[i], result.items[i - 1]) }
+
   // Forecasts take nearly all of the time, so none is made twice. What the giver keeps is the same
   // wherever the bags go.
   first = tried.first() else return Moves { items: [] }
   giver_before = harm_for(rows.scooter(giver_id))
   giver_after = harm_for(rows.after_move(handoff_id, first).scooter(giver_id))
   var receivers_before = Map<Int, Harm>(), items = List<Move>()
-  for run in tried {
+  for at, run in tried {
+    invariant every id, known in receivers_before { known == harm_for(rows.scooter(id)) }
+    invariant every move in items {
+      is_helpful(move) and any i in 0..at {
+        (tried[i].id, tried[i].courier_id) == (move.run_id, move.courier_id)
+          and if preview(rows, handoff_id, giver_id, tried[i]) returns shown { shown == some(move) }
+      }
+    }
+
+    invariant every i in 0..at {
+      if preview(rows, handoff_id, giver_id, tried[i]) is some(move) and is_helpful(move) {
+        items.has(move)
+      }
+    }
+
+    proof schedules.giver_keeps_the_same(rows, handoff_id, giver_id, first, run)
     id = run.courier_id
     (receiver_after, taker) =
       harm_and_taker(rows.after_move(handoff_id, run).scooter(id), handoff_id)
@@ -77,8 +118,65 @@ pub fn find_moves(rows: Rows, handoff_id: Int, giver_id: Int, tried: [PlannedRun
       after: joint_harm(giver_after, receiver_after),
     }
 
+    prove harm_for(rows.after_move(handoff_id, run).scooter(giver_id)) == giver_after
+    prove harm_for(rows.scooter(id)) == receivers_before[id]
+    prove joint_harm(harm_for(rows.scooter(giver_id)), harm_for(rows.scooter(id))) == move.before
+    prove harm_for(rows.after_move(handoff_id, run).scooter(id)) == receiver_after
+    prove joint_harm(
+      harm_for(rows.after_move(handoff_id, run).scooter(giver_id)),
+      harm_for(rows.after_move(handoff_id, run).scooter(id)),
+    ) == move.after
+    prove if preview(rows, handoff_id, giver_id, run) returns shown { shown == some(move) }
+    prove is_helpful(move) == (move.change() < (0, 0, 0) and not move.spoils_a_bag())
     if move.change() < (0, 0, 0) and not move.spoils_a_bag() { items.push(move) }
   }
 
   Moves { items: items.sorted_by(move => (move.change(), move.run_id)) }
+}
+
+// ## What a listed move has to be
+
+spec fn is_helpful(move: Move) -> Bool {
+  (before, after) = (move.before, move.after)
+  if not has_all_bags(before.overdue_bags, after.overdue_bags) {
+    false
+  } else if after.overdue_bags.size != before.overdue_bags.size {
+    after.overdue_bags.size < before.overdue_bags.size
+  } else if stranded_count(after) != stranded_count(before) {
+    stranded_count(after) < stranded_count(before)
+  } else {
+    after.late_orders.size < before.late_orders.size
+  }
+}
+
+spec fn ranks_above(a: Move, b: Move) -> Bool {
+  bags = (a.before.overdue_bags.size - a.after.overdue_bags.size)
+    - (b.before.overdue_bags.size - b.after.overdue_bags.size)
+  stranded = (stranded_count(a.before) - stranded_count(a.after))
+    - (stranded_count(b.before) - stranded_count(b.after))
+  late = (a.before.late_orders.size - a.after.late_orders.size)
+    - (b.before.late_orders.size - b.after.late_orders.size)
+  if bags != 0 { return bags > 0 }
+  if stranded != 0 { return stranded > 0 }
+  if late != 0 { return late > 0 }
+  a.run_id < b.run_id
+}
+
+spec fn stranded_count(shown: JointHarm) -> Int {
+  shown.late_orders.count(order => order.expected_at is none)
+}
+
+// A move as it's worked out from four whole forecasts, or none if that run wouldn't take the bags.
+// Only claims call this.
+fn preview(rows: Rows, handoff_id: Int, giver_id: Int, run: PlannedRun) -> Move? {
+  moved = rows.after_move(handoff_id, run)
+  taken = try harm_and_taker(moved.scooter(run.courier_id), handoff_id).1
+  if taken.run_id != run.id { return none }
+  Move {
+    run_id: run.id,
+    courier_id: run.courier_id,
+    starts_at: taken.at,
+    before: joint_harm(harm_for(rows.scooter(giver_id)), harm_for(rows.scooter(run.courier_id))),
+    after: joint_harm(harm_for(moved.scooter(giver_id)), harm_for(moved.scooter(run.courier_id))),
+  }
 }

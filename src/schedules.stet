@@ -120,6 +120,18 @@ pub fn read_rows(edit tx: Tx, plan_id: Int, courier_ids: [Int]) -> Rows {
 
 // What would be read once a handoff has moved to another run, whose courier these rows cover.
 pub fn Rows.after_move(self, handoff_id: Int, run: PlannedRun) -> Rows {
+  claim result.runs == @runs and result.reports == @reports
+
+  // No order or bag is lost, copied or changed.
+  claim result.orders == @orders and result.bags == @bags and result.handoffs.size == @handoffs.size
+  claim every i, row in @handoffs {
+    if row.id == handoff_id {
+      is_moved_to(result.handoffs[i], row, run)
+    } else {
+      result.handoffs[i] == row
+    }
+  }
+
   moved = @handoffs.map(row => if row.id == handoff_id {
     HandoffRow { ..row, scooter_id: run.courier_id, scooter_run_id: run.id, left_by_start: none }
   } else {
@@ -129,9 +141,48 @@ pub fn Rows.after_move(self, handoff_id: Int, run: PlannedRun) -> Rows {
   Rows { ..self, handoffs: moved }
 }
 
+spec fn is_moved_to(moved: HandoffRow, row: HandoffRow, run: PlannedRun) -> Bool {
+  (moved.id, moved.van_id, moved.van_run_id) == (row.id, row.van_id, row.van_run_id)
+    and (moved.place, moved.arrives_at, moved.rides_from)
+      == (row.place, row.arrives_at, row.rides_from)
+    and (moved.scooter_id, moved.scooter_run_id) == (run.courier_id, run.id)
+    and moved.left_by_start is none
+}
+
 // The schedule of one of the scooters that these rows cover.
-pub fn Rows.scooter(self, id: Int) -> Schedule {
-  schedules_of(Rows { ..self, handoffs: @handoffs.filter(row => row.scooter_id == id) }, [id])[0]
+pub fn Rows.scooter(self, id: Int) -> Schedule { schedules_of(@with_pickups_of(id), [id])[0] }
+
+fn Rows.with_pickups_of(self, id: Int) -> Rows {
+  Rows { ..self, handoffs: @handoffs.filter(row => row.scooter_id == id) }
+}
+
+// What a scooter keeps is the same, whichever other scooter's run a handoff goes to.
+pub proof fn giver_keeps_the_same(
+  rows: Rows,
+  handoff_id: Int,
+  id: Int,
+  a: PlannedRun,
+  b: PlannedRun,
+) {
+  require a.courier_id != id, b.courier_id != id
+  claim if rows.after_move(handoff_id, a).scooter(id) returns kept {
+    rows.after_move(handoff_id, b).scooter(id) == kept
+  }
+
+  same_pickups(rows.after_move(handoff_id, a).handoffs, rows.after_move(handoff_id, b).handoffs, id)
+  prove rows.after_move(handoff_id, a).with_pickups_of(id)
+    == rows.after_move(handoff_id, b).with_pickups_of(id)
+}
+
+proof fn same_pickups(a: [HandoffRow], b: [HandoffRow], id: Int) {
+  require a.size == b.size,
+    every i, row in a {
+      row == b[i] or (row.scooter_id != id and b[i].scooter_id != id)
+    }
+
+  claim a.filter(row => row.scooter_id == id) == b.filter(row => row.scooter_id == id)
+
+  if a.size > 0 { same_pickups(a[..a.size - 1], b[..b.size - 1], id) }
 }
 
 // ## From rows to schedules

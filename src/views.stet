@@ -266,6 +266,11 @@ pub fn harm_for(schedule: Schedule) -> Harm {
 
 // A scooter's harm, and which run takes one of its handoffs, from a single forecast.
 pub fn harm_and_taker(schedule: Schedule, handoff_id: Int) -> (Harm, Departure?) {
+  claim result.0 == harm_for(schedule)
+  claim if forecast_view(schedule) returns shown {
+    any each in shown.pickups { each.handoff_id == handoff_id and each.taken == result.1 }
+  }
+
   timetable = advice.forecast(schedule.shift).timetable
   at = schedule.pickups.find_where(stop => stop.row.id == handoff_id)
     else panic("it's this scooter's")
