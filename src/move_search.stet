@@ -118,6 +118,7 @@ pub fn find_moves(rows: Rows, handoff_id: Int, giver_id: Int, tried: [PlannedRun
       after: joint_harm(giver_after, receiver_after),
     }
 
+    // The forecasts that were kept are those that would be made afresh for this run.
     prove harm_for(rows.after_move(handoff_id, run).scooter(giver_id)) == giver_after
     prove harm_for(rows.scooter(id)) == receivers_before[id]
     prove joint_harm(harm_for(rows.scooter(giver_id)), harm_for(rows.scooter(id))) == move.before

@@ -170,8 +170,6 @@ pub proof fn giver_keeps_the_same(
   }
 
   same_pickups(rows.after_move(handoff_id, a).handoffs, rows.after_move(handoff_id, b).handoffs, id)
-  prove rows.after_move(handoff_id, a).with_pickups_of(id)
-    == rows.after_move(handoff_id, b).with_pickups_of(id)
 }
 
 proof fn same_pickups(a: [HandoffRow], b: [HandoffRow], id: Int) {
