@@ -1,7 +1,8 @@
 # Courier Handoff Delays
 
 An HTTP service on Postgres that carries a late grocery van's delay through every handoff that
-follows, and advises which scooter couriers should wait and which should leave.
+follows, and advises which scooter couriers should wait and which should leave. Dispatchers can find
+another scooter for late bags, and move them to it.
 
 ## Running it
 It needs Postgres 14 or later. Build it with `stet release`, and run what that writes to out/ with
@@ -34,6 +35,23 @@ api /plans/1/advice
 
 Ayşe is advised to `wait` until 10:15. If she left, A-17 would be 35 minutes late and its milk overdue.
 
+Say that she leaves all the same, and that Burak starts from the same corner at 10:20:
+
+```sh
+api /accounts --json '{"name": "Burak", "role": "scooter"}'
+api /plans/1/runs --json '{"courier_id": 4, "starts_at": "2027-03-01T10:20:00+03:00", "ends_at": "2027-03-01T10:50:00+03:00"}'
+api /plans/1/handoffs --json '{"van_run_id": 1, "scooter_run_id": 4, "place": "Moda", "arrives_at": "2027-03-01T09:55:00+03:00",
+  "orders": [{"reference": "B-4", "planned_at": "2027-03-01T10:30:00+03:00", "due_at": "2027-03-01T11:00:00+03:00",
+    "bags": [{"label": "rice"}]}]}'
+api /handoffs/1/left-behind -X PUT --json '{"run_id": 2}'
+api /handoffs/1/moves -G --data-urlencode from=2027-03-01T10:05:00+03:00
+api /handoffs/1/scooter-run -X PUT --json '{"run_id": 4}'
+api /plans/1/harm
+```
+
+Burak's run 4 is listed, with A-17 and its milk under `before`, and nothing under `after`. Once the
+bags are moved, he delivers them at 10:40, and the plan has no harm.
+
 ## Routes
 | Route | Who | |
 |-|-|-|
@@ -45,6 +63,8 @@ Ayşe is advised to `wait` until 10:15. If she left, A-17 would be 35 minutes la
 | `POST /plans/:id/handoffs`, `DELETE /handoffs/:id` | Dispatchers | A van drops bags, which a scooter takes as its run starts. An order's `planned_at` is its planned delivery, and `due_at` is the promise |
 | `POST /runs/:id/delays` | Its courier | `{"minutes", "from"}` |
 | `PUT /handoffs/:id/left-behind` | Its scooter | `{"run_id"}` says that this run has gone without the bags. `DELETE` takes that back |
+| `PUT /handoffs/:id/scooter-run` | Dispatchers | `{"run_id"}` moves the whole handoff to that run, of any scooter in the plan |
+| `GET /handoffs/:id/moves?from=` | Dispatchers | `{"run_id", "courier_id", "starts_at", "before", "after"}` for each move that would help, best first. It saves nothing, and has no pages |
 | `GET /plans/:id/couriers/:id/forecast` | That courier | Their advice, and their runs, handoffs and deliveries if they follow it |
 | `GET /plans/:id/advice` | Dispatchers | Every threatened handoff, with the late orders and overdue bags under each choice |
 | `GET /plans/:id/harm` | Dispatchers | `{"courier_id", "late_orders", "overdue_bags"}` for each scooter whose forecast has either, whatever the cause, in order of id |
@@ -57,17 +77,17 @@ is done once, except that each request for a token makes a new one.
 
 **A report** gives the run's whole delay, and isn't added to earlier ones. It covers all that was
 planned for `from` or later, or the whole run if that's left out, and replaces what was reported of
-that part. It doesn't include the minutes that left orders add to that run, and its `from` has to be
-within the run's planned times. A courier who has waited should report that delay, and one who has
-left should report the bags. Until then, later news can change the advice.
+that part. It doesn't include the minutes that left or moved orders add to that run, and its `from` has
+to be within the run's planned times. A courier who has waited should report that delay, and one who
+has left should report the bags. Until then, later news can change the advice.
 
-**An order's ride** is the minutes from its own run's planned start to its `planned_at`. Whichever run
-takes it, it's delivered that long after that run's planned start, plus the run's delay at that point.
-Past the run's planned end, that's the delay at its planned end, without any added minutes. A run ends
-no sooner than its last delivery, so the longest ride of a left order can lengthen it. The end's
-`expected` and `delay_minutes` show that, and the next run can't start until then. An order that would
-be delivered more than 360 minutes after the run's planned end is stranded, and doesn't lengthen it.
-Its handoff is still shown as `taken`.
+**An order's ride** is the minutes from the planned start of the run that it was entered for to its
+`planned_at`. Whichever run takes it, it's delivered that long after that run's planned start, plus the
+run's delay at that point. Past the run's planned end, that's the delay at its planned end, without any
+added minutes. A run ends no sooner than its last delivery, so the longest ride of a left or moved
+order can lengthen it. The end's `expected` and `delay_minutes` show that, and the next run can't start
+until then. An order that would be delivered more than 360 minutes after the run's planned end is
+stranded, and doesn't lengthen it. Its handoff is still shown as `taken`.
 
 **Advice.** A handoff is threatened if its scooter could start before the bags arrive. Bags that are
 left go with that courier's first run that starts once they're there. If there's none they're
@@ -81,18 +101,45 @@ advice is followed. The first of these that tells them apart is the `reason`:
 5. `earlier_deliveries`, in total minutes
 6. `no_difference`: wait
 
+**A move** makes a handoff another run's own, wherever that is and whatever harm follows. The handoff
+keeps its id, van, place and arrival, and its orders their promises, chilled limits and rides. It's no
+longer left behind, and a report that it was can't be taken back any more. Naming the run that it has
+changes nothing. Otherwise the first of these refuses a move:
+
+1. 400 `wrong_run`: it isn't a scooter's run in this plan
+2. 400 `arrives_too_late`: it's planned to start before the bags' planned arrival
+3. 409 `run_has_gone`: it, or a later run of its courier in this plan, is reported to have left any
+   bags, even ones that have moved since
+4. 409 `scooter_full`: its scooter would be over a quota
+
+**Finding a move.** A candidate is another scooter's run that the move would be accepted for, and that
+has a handoff of its own at exactly the same `place`. `from` leaves out runs that are planned to start
+before it. The service never looks at the clock, so pass the present time there. Only the 20
+candidates whose planned starts are nearest the bags' expected arrival are tried, with ties going to
+the lower run id. One is listed if that very run would take the bags, no bag would be overdue that
+isn't already, and something improves: overdue bags, or else stranded orders, or else late orders. Items
+are ranked by what they save, in that order, and then by run id. `starts_at` is when the run would
+leave with the bags. `before` and `after` have the `late_orders` and `overdue_bags` of the giving
+scooter's forecast, followed by the receiving one's.
+
 **Limits.** A delay is at most 360 minutes. A courier's runs in different plans have to be that far
 apart, so that no delay can cross between plans. In one plan a courier may have 40 runs, each with
 reports for 20 of its parts, and a scooter 60 handoffs and 400 bags. Names have up to 100 characters.
 A page of advice or harm covers up to 50 scooters, and ends with the one who brings it to 5,000
 choices, orders and bags. At those limits a reply can be 200 MB, and a request may use 1 GiB of memory
 to make it. A page of 50 such scooters can take over 10 s, and a smaller `limit` makes it quicker.
+A search for moves makes up to 42 forecasts, and its reply can be over 60 MB. The slowest forecast
+that we've found takes 2 s, for a full scooter with rides of six hours moved onto short runs. A search
+of 21 of those took 80 s. A search, or a page of advice or harm, gets 504 after 5 minutes, and a busy
+server may refuse a slow one with 429.
 
 **What it doesn't allow for**
 - A chilled limit outranks everything else, bag by bag. On a last run, the advice will strand five
   chilled orders to keep one bag from being a minute over.
-- Nobody else is asked to fetch left bags, and their own courier is given no time to, even if the next
-  run's handoff is across the city.
+- The service never moves bags by itself, and the advice never counts on a move. No courier is given
+  time to fetch left or moved bags, even if their run's other handoffs are across the city.
+- The search tries one whole handoff at a time, and never a swap. It can miss a better run that's
+  beyond the 20 nearest, at a place that's spelled differently, or without a handoff.
 - A van never waits for a late scooter, so the bags lie at the handoff until that comes.
 - A choice's lists leave out the orders that an earlier run delivers, so they aren't the day's total.
   The plan's harm has that.
@@ -119,11 +166,11 @@ rules in NOTES.md as given, such as that left bags need no time to fetch.
   and its own wait require. No run ends more than 360 minutes late.
 - *Delays.* A delivery is behind the plan of the run that makes it by that run's delay at its start,
   or by a report for that part of the run if that's longer. A run only gets longer than that to end
-  with the delivery of an order whose ride is longer than the run. That only a left order can have such
-  a ride is checked by the database. No start or delivery is further behind that plan than the longest
-  delay that the courier reported or that came with a handoff, plus the minutes added to earlier runs.
-  An order that's left for a later run can be much further behind its own. Delays are whole minutes by
-  their type.
+  with the delivery of an order whose ride is longer than the run. That only a left or moved order can
+  have such a ride is checked by the database. No start or delivery is further behind that plan than
+  the longest delay that the courier reported or that came with a handoff, plus the minutes added to
+  earlier runs. An order that's left for a later run can be much further behind its own. Delays are
+  whole minutes by their type.
 - *Advice* (src/choices.stet, src/advice.stet). Every threatened handoff gets advice, and no other
   does. If bags are left, the last run that can start before they arrive is advised too. Under
   `wait` the run takes the bags, and under `leave` it has gone before they arrive. Under both, earlier
@@ -138,10 +185,17 @@ rules in NOTES.md as given, such as that left bags need no time to fetch.
   has all the advice of each courier who was read for it, up to its `next`. A page of harm has each of
   those whose forecast has a late order or an overdue bag, once and with just the forecast's lists, and
   nobody else.
+- *Listed moves* (src/move_search.stet). A move is tried on a copy of the rows, in which only that
+  handoff's run and left-behind report differ. `before`, `after` and `starts_at` are what the two
+  scooters' forecasts show for the rows and for that copy. Each bag that's overdue in `after` is overdue
+  in `before`. Of the runs that are tried, just those that meet the rule above are listed, in its order.
 
 **Only tested**
 - The SQL: what each handler saves or refuses, which rows are read for a forecast, and which couriers
   for a page of advice or harm, in what order. So is writing the JSON. These are run on generated plans, beside a model.
+- Making a move: when it's refused, and that it leaves each order and bag unchanged with one scooter,
+  within its quotas. So is that the saved move matches the copy that was tried, and so gives what was
+  listed. So is which runs are candidates, and which 20 are tried.
 - That reporting bags as left gives the forecast that was shown under `leave`. That's for the later
   runs, since the advice for that run and earlier ones is worked out again.
 - A reply's other details, such as a handoff's place, and reading and writing times.
@@ -155,11 +209,13 @@ rules in NOTES.md as given, such as that left bags need no time to fetch.
 - a report is outside its run, over 360 minutes, or smaller than one for an earlier part of the run
 - a handoff's runs are in different plans, or its bags are planned outside the van's run or after the
   scooter's starts, or were left by an earlier run than their own
-- an order is entered twice, is planned outside its run or plan or has no bags, or a handoff has no orders
+- an order is entered twice, is planned outside its plan or the run that it was entered for, or has no
+  bags, or a handoff has no orders
 - account 1 has a stored token
 
-That a handoff goes from a van to a scooter is only checked as it's added, and the quotas only by the
-handlers. Each forecast also checks that its runs are in order, and that bags are planned to arrive by
-the start of their run. It fails with 500 if another program has saved a time that isn't a whole minute.
+That a handoff goes from a van to a scooter is only checked as it's added or moved, and the quotas
+only by the handlers. Each forecast also checks that its runs are in order, and that bags are planned
+to arrive by the start of their run. It fails with 500 if another program has saved a time that isn't
+a whole minute.
 
 NOTES.md has the open questions and the remaining rules.
