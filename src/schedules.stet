@@ -150,9 +150,17 @@ spec fn is_moved_to(moved: HandoffRow, row: HandoffRow, run: PlannedRun) -> Bool
 }
 
 // The schedule of one of the scooters that these rows cover.
-pub fn Rows.scooter(self, id: Int) -> Schedule { schedules_of(@with_pickups_of(id), [id])[0] }
+pub fn Rows.scooter(self, id: Int) -> Schedule {
+  claim result.courier_id == id
+    and is_schedule_of(result, @with_pickups_of(id), runs_by_courier(@runs, @reports))
+
+  schedules_of(@with_pickups_of(id), [id])[0]
+}
 
 fn Rows.with_pickups_of(self, id: Int) -> Rows {
+  claim result == Rows { ..self, handoffs: result.handoffs }
+  claim every row in @handoffs { result.handoffs.has(row) == (row.scooter_id == id) }
+
   Rows { ..self, handoffs: @handoffs.filter(row => row.scooter_id == id) }
 }
 
