@@ -1,9 +1,9 @@
 # Notes
 
 ## Open questions
-- **Should removing a handoff forget that a run has left it?** Today its standing report goes with it,
-  as if that were taken back, so bags can be moved to that run again. A report that a move has made
-  final stays, even if the handoff or the run is removed.
+- **Should the grace give way to a chilled bag's limit?** It was asked for with no exception, but the
+  spec never lets waiting alone break a limit. Today rule 4 wins, so a courier is advised to `leave`,
+  for `waiting_breaks_chilled_limit`, however near the van is.
 
 ## Rules that must always hold
 1. No bag leaves a handoff before it arrives.
@@ -12,7 +12,8 @@
 3. Delays are whole minutes. One grows only by the minutes that left or moved orders add to a run, and
    never by being passed on. Spare minutes absorb them, and none reaches the courier's next plan.
 4. Waiting is never advised if it alone breaks a chilled bag's limit. That's judged bag by bag: one
-   that's overdue if the courier waits, and in time if they leave, settles it, whatever leaving costs.
+   that's overdue if the courier waits, and in time if they leave, settles it, whatever leaving costs
+   and whatever the plan's grace.
 5. Every threatened handoff gets advice. Each choice lists every late order and overdue chilled bag,
    except those that an earlier run delivers.
 6. Only dispatchers change the plan. A courier sees and reports on their own runs alone.
@@ -23,6 +24,10 @@
 9. Making a listed move gives exactly the `after` and `starts_at` that were shown, if nothing else has
    changed.
 10. No listed move spoils a chilled bag that would otherwise be in time, on either scooter.
+11. Unless rule 4 forbids it, waiting is advised for threatened bags that arrive no more than the plan's
+    grace after `ready_at`. `within_grace` is never the reason for later ones, so a grace of 0 changes
+    no answer.
+12. A forecast is just what's shown under each advised choice.
 
 ## Other rules
 - Vans never wait. They drop their bags and drive on, so delays pass from vans to scooters, and never
@@ -46,11 +51,18 @@
   even one that's added afterward. A report for an earlier run is refused, until that's taken back.
 - Taking back a report after its bags have moved changes nothing. It answers 204, as for any handoff
   that isn't left behind, or 404 to a scooter that no longer has it.
+- Removing a handoff takes back its standing left-behind report, so bags can be moved to that run again.
+  A report that a move has made final stays, even if the handoff or the run is removed.
 - When moves are compared, a stranded order counts as late too. A run that strands a moved order by
   the limit of 360 minutes still counts as taking its bags.
 - A run that could wait for several vans considers them in order of arrival. Each longer wait has to
   be chosen over the best of the shorter ones. If it waits for a later van, that longer wait is what's
   shown under `wait` for the sooner ones too.
+- A wait that the grace decides becomes the best of the shorter ones. So a van beyond the grace may be
+  waited for because that beats such a wait, though it wouldn't beat leaving at once. The sooner bags
+  then show `within_grace`, with a `wait` that's longer than the grace.
+- The grace outranks every reason but a chilled limit, so it may strand a dry order by the limit of 360
+  minutes.
 - If two choices strand as many orders but different ones, `earlier_deliveries` compares the total of
   the delivery times that each has.
 - A plan has to work when nobody is late: a courier's runs can't overlap, and bags have to be planned
