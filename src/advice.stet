@@ -5,7 +5,7 @@
 // that later runs would then be given.
 part proofs/advice
 
-import ./choices { Verdict, choose, prefers_waiting }
+import ./choices { Verdict, advise, advises_waiting }
 import ./runs { Delay, Minute, max_delay }
 import ./shifts {
   Handoff, Shift, Timetable, Waits, are_starts_rising, can_take, delays_after, deliveries_under,
@@ -179,7 +179,8 @@ fn Search.compare(
   proof taken_if_there(shift, settled.delays, advised.delays, shift.handoffs[handoff])
   prove if_leave.delays[..run] == advised.delays[..run]
     and if_wait.delays[..run] == advised.delays[..run]
-  verdict = choose(shift.orders, if_wait.deliveries, if_leave.deliveries)
+  is_within_grace = arrival - ready_at <= shift.grace
+  verdict = advise(shift.orders, if_wait.deliveries, if_leave.deliveries, is_within_grace)
   Comparison { run, handoff, ready_at, if_wait, if_leave, verdict }
 }
 
@@ -293,6 +294,9 @@ fn Search.best_of(
   var best = @complete(shift, settled.followed_by(shift, none))
   proof all_are_tried(shift, settled.delays, handoffs, longest)
   if handoffs.is_empty() { return best }
+
+  // The grace counts from here, however long the best wait so far is.
+  ready_at = shift.runs[run].start + best.delays[run]
   var if_leave = shift.deliveries(best.delays), next_ready_at = next_start(shift, best.delays, run)
   for at, handoff in handoffs {
     invariant is_advised(shift, settled, tried_until(shift, settled.delays, handoffs, at), best)
@@ -312,7 +316,7 @@ fn Search.best_of(
 
     waited = @complete(shift, settled.followed_by(shift, handoff))
     if_wait = shift.deliveries(waited.delays)
-    if choose(shift.orders, if_wait, if_leave).choice is :wait {
+    if advise(shift.orders, if_wait, if_leave, arrival - ready_at <= shift.grace).choice is :wait {
       best = waited
       if_leave = if_wait
       next_ready_at = next_start(shift, best.delays, run)
@@ -345,7 +349,11 @@ pub spec fn advised_delays(shift: Shift, settled: [Int], longest: Int) -> [Int] 
   if_leave = advised_delays(shift, settled, longest - 1)
   if not is_awaited(shift, if_leave, run, longest) { return if_leave }
   if_wait = advised_delays(shift, settled + [longest], max_delay)
-  if is_preferred(shift, if_wait, if_leave) { if_wait } else { if_leave }
+  if is_chosen(shift, if_wait, if_leave, longest - least <= shift.grace) {
+    if_wait
+  } else {
+    if_leave
+  }
 }
 
 // A run may wait for its own bags. It may wait for those that an earlier run left if, with these
@@ -363,9 +371,14 @@ spec fn is_awaited(shift: Shift, delays: [Int], run: Int, minutes: Int) -> Bool 
   }
 }
 
-spec fn is_preferred(shift: Shift, if_wait: [Int], if_leave: [Int]) -> Bool {
+spec fn is_chosen(shift: Shift, if_wait: [Int], if_leave: [Int], is_within_grace: Bool) -> Bool {
   opaque
-  prefers_waiting(shift.orders, deliveries_under(shift, if_wait), deliveries_under(shift, if_leave))
+  advises_waiting(
+    shift.orders,
+    deliveries_under(shift, if_wait),
+    deliveries_under(shift, if_leave),
+    is_within_grace,
+  )
 }
 
 // Whether a run could start before some bags arrive, if the earlier runs go as forecast.
@@ -407,8 +420,15 @@ pub spec fn is_fair(shift: Shift, forecast: Timetable, comparison: Comparison) -
 
 pub spec fn has_rules_verdict(shift: Shift, comparison: Comparison) -> Bool {
   (if_wait, if_leave) = (comparison.if_wait.deliveries, comparison.if_leave.deliveries)
-  comparison.verdict.reason == choices.deciding_reason(shift.orders, if_wait, if_leave)
-    and (comparison.verdict.choice is :wait) == prefers_waiting(shift.orders, if_wait, if_leave)
+  is_near = comes_within_grace(shift, comparison)
+  comparison.verdict.reason == choices.advised_reason(shift.orders, if_wait, if_leave, is_near)
+    and (comparison.verdict.choice is :wait)
+      == advises_waiting(shift.orders, if_wait, if_leave, is_near)
+}
+
+spec fn comes_within_grace(shift: Shift, comparison: Comparison) -> Bool {
+  shift.handoffs.get(comparison.handoff) is some(handoff)
+    and handoff.planned + handoff.delay <= comparison.ready_at + shift.grace
 }
 
 pub spec fn is_followed(forecast: Timetable, comparison: Comparison) -> Bool {

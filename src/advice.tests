@@ -1,6 +1,6 @@
-import ./choices { Choice }
+import ./choices { Choice, Reason }
 import ./runs { Report, Run }
-import ./shifts { Bag, Handoff, Order }
+import ./shifts { Bag, Grace, Handoff, Order }
 
 // Runs of 50 minutes that start on the hour.
 fn hourly(count: Size, handoffs: List<Handoff>, orders: List<Order>) -> Shift {
@@ -104,6 +104,66 @@ test "a shift whose every run is threatened doesn't try every mix of choices" {
   expect forecast(shift).timetable.pickups.all(pickup => pickup is not none)
 }
 
+// ## The grace
+
+fn with_grace(shift: Shift, grace: Grace) -> Shift { Shift { ..copy shift, grace } }
+
+fn reasons(shift: Shift) -> List<Reason> {
+  forecast(shift).comparisons.map(each => each.verdict.reason)
+}
+
+// The first handoff is on time, and any wait makes its order late.
+test "waiting for one van doesn't start the grace again for the next" {
+  shift = hourly(
+    2,
+    [late_for(0, 0), late_for(0, 3), late_for(0, 6)],
+    [order(0, 10), order(0, 13), order(1, 999), order(2, 999)],
+  )
+  expect reasons(with_grace(shift, 2)) == [:fewer_late_orders, :fewer_late_orders]
+  expect reasons(with_grace(shift, 5)) == [:within_grace, :fewer_late_orders]
+  expect reasons(with_grace(shift, 6)) == [:within_grace, :within_grace]
+  expect [2, 5, 6].map(grace => forecast(with_grace(shift, grace)).timetable.delays[0]) == [0, 3, 6]
+}
+
+test "a van beyond the grace is waited for if that beats the wait which the grace decided" {
+  shift = hourly(
+    2,
+    [late_for(0, 0), late_for(0, 3), late_for(0, 6)],
+    [order(0, 10), order(1, 999), order(2, 999)],
+  )
+  expect forecast(shift).timetable.delays == [0, 0]
+  expect reasons(with_grace(shift, 3)) == [:within_grace, :earlier_deliveries]
+  expect forecast(with_grace(shift, 3)).timetable.delays == [6, 0]
+}
+
+// The first run's wait makes the second ready 5 minutes late.
+test "each run has the whole grace, from when it's ready" {
+  shift = hourly(
+    3,
+    [late_for(0, 0), late_for(0, 15), late_for(1, 0), late_for(1, 20)],
+    [order(0, 10), order(0, 10), order(1, 999), order(2, 75), order(3, 999)],
+  )
+  expect reasons(with_grace(shift, 15)) == [:within_grace, :within_grace]
+  expect forecast(with_grace(shift, 15)).timetable.delays == [15, 20, 10]
+}
+
+test "the grace doesn't spoil a bag that a shorter wait saves, or one on a later run" {
+  saved = hourly(2, [late_for(0, 2), late_for(0, 3)], [order(0, 999, 12), order(1, 999)])
+  expect reasons(with_grace(saved, 15)) == [:fewer_overdue_bags, :waiting_breaks_chilled_limit]
+
+  later = hourly(2, [late_for(0, 11), late_for(1, 0)], [order(0, 999), order(1, 999, 70)])
+  expect reasons(with_grace(later, 15)) == [:waiting_breaks_chilled_limit]
+}
+
+test "the grace may strand a dry order by the limit, but not a chilled one that would be in time" {
+  handoffs: List<Handoff> = [late_for(0, 0), late_for(0, 1)]
+  dry = hourly(2, handoffs, [Order { ..order(0, 999), ride: 410 }, order(1, 999)])
+  expect reasons(dry) == [:fewer_stranded_orders] and reasons(with_grace(dry, 1)) == [:within_grace]
+
+  chilled = hourly(2, handoffs, [Order { ..order(0, 999, 999), ride: 410 }, order(1, 999)])
+  expect reasons(with_grace(chilled, 1)) == [:waiting_breaks_chilled_limit]
+}
+
 // ## Generated shifts
 // Small numbers make ties and near misses common.
 
@@ -113,7 +173,14 @@ type Several = Int where 0 <= it <= 15
 data DrawnOrder { ride: Few, spare: Several, limits: [Several?; 2] }
 data DrawnHandoff { run: Few, early: Few, delay: Several, order: DrawnOrder, other: DrawnOrder? }
 data DrawnRun { gap: Few, length: Few, report: (Few, Few)? }
-data Drawn { runs: [DrawnRun; 5], run_count: Few, handoffs: [DrawnHandoff; 6], handoff_count: Few }
+
+data Drawn {
+  runs: [DrawnRun; 5],
+  run_count: Few,
+  handoffs: [DrawnHandoff; 6],
+  handoff_count: Few,
+  grace: Grace?,
+}
 
 fn Drawn.shift(self) -> Shift {
   var runs = List<Run>(), handoffs = List<Handoff>(), orders = List<Order>(), time = 0
@@ -147,7 +214,7 @@ fn Drawn.shift(self) -> Shift {
     }
   }
 
-  Shift { runs, handoffs, orders }
+  Shift { runs, handoffs, orders, grace: @grace else 0 }
 }
 
 // The shift once a run is reported to have gone without some bags.
@@ -166,6 +233,20 @@ test "following each piece of advice gives the forecast" (drawn: Drawn) {
     expect is_wait == (made.timetable.pickups[each.handoff] == some(each.run))
     expect each.if_wait.pickups[each.handoff] == some(each.run)
     expect each.if_leave.pickups[each.handoff] != some(each.run)
+  }
+}
+
+test "bags within the grace are only left to save a chilled bag, and later ones get none" (
+  drawn: Drawn,
+) {
+  shift = drawn.shift()
+  for each in forecast(shift).comparisons {
+    (waited, left) = (each.if_wait.deliveries, each.if_leave.deliveries)
+    is_near = shift.handoffs[each.handoff].arrival() <= each.ready_at + shift.grace
+    is_graced = is_near and model_is_safe(shift, waited, left)
+    expect (each.verdict.choice is :wait) == (is_graced or model_waits(shift, waited, left))
+    expect (each.verdict.reason is :within_grace)
+      == (is_graced and not model_waits(shift, waited, left))
   }
 }
 
@@ -288,9 +369,9 @@ fn model_starts(shift: Shift, starts: List<Minute>) -> List<Minute> {
 
     if not is_asked { continue }
     waited = model_starts(shift, starts + [minute])
-    if model_waits(shift, model_deliveries(shift, waited), model_deliveries(shift, best)) {
-      best = waited
-    }
+    (if_wait, if_leave) = (model_deliveries(shift, waited), model_deliveries(shift, best))
+    is_graced = minute <= ready + shift.grace and model_is_safe(shift, if_wait, if_leave)
+    if is_graced or model_waits(shift, if_wait, if_leave) { best = waited }
   }
 
   best
@@ -341,7 +422,10 @@ fn model_cost(shift: Shift, times: [Minute?]) -> (Int, Int, Int, Int) {
   )
 }
 
-fn model_waits(shift: Shift, waited: [Minute?], left: [Minute?]) -> Bool {
+fn model_is_safe(shift: Shift, waited: [Minute?], left: [Minute?]) -> Bool {
   overdue(shift, waited).all(bag => overdue(shift, left).has(bag))
-    and model_cost(shift, waited) <= model_cost(shift, left)
+}
+
+fn model_waits(shift: Shift, waited: [Minute?], left: [Minute?]) -> Bool {
+  model_is_safe(shift, waited, left) and model_cost(shift, waited) <= model_cost(shift, left)
 }

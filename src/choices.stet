@@ -8,7 +8,8 @@ import ./shifts { Bag, Order }
 pub type Choice = wait | leave
 pub Choice is Json
 
-// What settled a choice. The first that tells the two apart is the one that counts.
+// What settled a choice. The first that tells the two apart is the one that counts, unless the
+// grace overrules it.
 pub type Reason =
   | waiting_breaks_chilled_limit
   | fewer_overdue_bags
@@ -16,6 +17,7 @@ pub type Reason =
   | fewer_late_orders
   | earlier_deliveries
   | no_difference
+  | within_grace
 
 pub Reason is Json
 
@@ -45,7 +47,27 @@ fn waiting_breaks_limit(orders: [Order], if_wait: [Minute?], if_leave: [Minute?]
   }
 }
 
-pub fn choose(orders: [Order], if_wait: [Minute?], if_leave: [Minute?]) -> Verdict {
+// The grace overrules a comparison that favors leaving, but never a chilled bag's limit.
+pub fn advise(
+  orders: [Order],
+  if_wait: [Minute?],
+  if_leave: [Minute?],
+  is_within_grace: Bool,
+) -> Verdict {
+  require if_wait.size == orders.size, if_leave.size == orders.size
+
+  claim if result.choice is :wait { keeps_limits(orders, if_wait, if_leave) }
+  claim result.reason == advised_reason(orders, if_wait, if_leave, is_within_grace)
+  claim (result.choice is :wait) == advises_waiting(orders, if_wait, if_leave, is_within_grace)
+
+  compared = choose(orders, if_wait, if_leave)
+  is_overruled = is_within_grace
+    and compared.choice is :leave
+    and compared.reason is not :waiting_breaks_chilled_limit
+  if is_overruled { Verdict { choice: :wait, reason: :within_grace } } else { compared }
+}
+
+fn choose(orders: [Order], if_wait: [Minute?], if_leave: [Minute?]) -> Verdict {
   require if_wait.size == orders.size, if_leave.size == orders.size
 
   claim if result.choice is :wait { keeps_limits(orders, if_wait, if_leave) }
@@ -110,6 +132,34 @@ fn by_excess(amount: Int, reason: Reason) -> Verdict? {
 
 // ## The rule, as README.md gives it
 
+pub spec fn advises_waiting(
+  orders: [Order],
+  if_wait: [Minute?],
+  if_leave: [Minute?],
+  is_within_grace: Bool,
+) -> Bool {
+  if is_within_grace {
+    keeps_limits(orders, if_wait, if_leave)
+  } else {
+    prefers_waiting(orders, if_wait, if_leave)
+  }
+}
+
+pub spec fn advised_reason(
+  orders: [Order],
+  if_wait: [Minute?],
+  if_leave: [Minute?],
+  is_within_grace: Bool,
+) -> Reason {
+  if advises_waiting(orders, if_wait, if_leave, is_within_grace)
+      and not prefers_waiting(orders, if_wait, if_leave) {
+    :within_grace
+  } else {
+    deciding_reason(orders, if_wait, if_leave)
+  }
+}
+
+// Whether the comparison favors waiting, without any grace.
 pub spec fn prefers_waiting(orders: [Order], if_wait: [Minute?], if_leave: [Minute?]) -> Bool {
   reason = deciding_reason(orders, if_wait, if_leave)
   reason is not :waiting_breaks_chilled_limit
@@ -153,7 +203,7 @@ spec fn extra_harm_to(reason: Reason, order: Order, waited: Minute?, left: Minut
     :fewer_stranded_orders => Int(waited is none) - Int(left is none)
     :fewer_late_orders => Int(misses(waited, order.due)) - Int(misses(left, order.due))
     :earlier_deliveries => (waited else 0) - (left else 0)
-    :waiting_breaks_chilled_limit | :no_difference => 0
+    :waiting_breaks_chilled_limit | :no_difference | :within_grace => 0
   }
 }
 

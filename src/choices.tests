@@ -44,3 +44,19 @@ test "choices that strand different orders are ranked by all the deliveries that
   expect choose(orders, second, third) == verdict(:wait, :earlier_deliveries)
   expect choose(orders, third, first) == verdict(:wait, :earlier_deliveries)
 }
+
+test "the grace is only the reason if the comparison favors leaving" {
+  (orders, graced) = ([order([none]), order([none])], verdict(:wait, :within_grace))
+  expect advise(orders, [61, 61], [60, 300], false) == verdict(:leave, :fewer_late_orders)
+  expect advise(orders, [61, 61], [60, 300], true) == graced
+  expect advise(orders, [30, 30], [20, 39], true) == graced
+  expect advise(orders, [none, 30], [20, 40], true) == graced
+  expect advise(orders, [30, 30], [20, 41], true) == verdict(:wait, :earlier_deliveries)
+  expect advise(orders, [30, 30], [20, 40], true) == verdict(:wait, :no_difference)
+}
+
+test "the grace never breaks a chilled bag's limit, but one that's overdue anyway doesn't stop it" {
+  orders = [order([30]), order([none])]
+  expect advise(orders, [31, 40], [30, 41], true) == verdict(:leave, :waiting_breaks_chilled_limit)
+  expect advise(orders, [35, 40], [31, 41], true) == verdict(:wait, :within_grace)
+}

@@ -16,7 +16,10 @@ pub data Bag { label: Text, chilled_until: Minute? = none }
 // start of whichever run takes it, and is promised by `due`.
 pub data Order { reference: Text, handoff: Size, ride: Size, due: Minute, bags: List<Bag> }
 
-pub data Shift { runs: List<Run>, handoffs: List<Handoff>, orders: List<Order> }
+// How many minutes a run that's ready waits for bags, even if leaving compares better.
+pub type Grace = Int where 0 <= it <= 15
+
+pub data Shift { runs: List<Run>, handoffs: List<Handoff>, orders: List<Order>, grace: Grace = 0 }
   where are_in_order(@runs)
     and (every handoff in @handoffs {
       handoff.run == @runs.size

@@ -38,7 +38,9 @@ proof fn same_choice(shift: Shift, a: [Int], b: [Int], c: [Int], d: [Int], last:
   require are_starts_rising(shift, a), are_starts_rising(shift, c)
   require agree_before(a, b, last + 1), agree_before(c, d, last + 1)
   require agree_from(a, c, last), agree_from(b, d, last)
-  claim is_preferred(shift, a, b) == is_preferred(shift, c, d)
+  claim every is_within_grace: Bool {
+    is_chosen(shift, a, b, is_within_grace) == is_chosen(shift, c, d, is_within_grace)
+  }
 
   (under_a, under_b) = (deliveries_under(shift, a), deliveries_under(shift, b))
   (under_c, under_d) = (deliveries_under(shift, c), deliveries_under(shift, d))
@@ -245,7 +247,7 @@ proof fn one_more_wait(shift: Shift, settled: [Int], handoffs: [Size], longest: 
   claim is_to_come(shift, settled.size, least_delay(shift, settled), longest, handoffs[at])
   claim advised_delays(shift, settled, wait)
     == if is_awaited(shift, if_leave, settled.size, wait)
-        and is_preferred(shift, if_wait, if_leave) {
+        and is_chosen(shift, if_wait, if_leave, wait - least_delay(shift, settled) <= shift.grace) {
           if_wait
         } else {
           if_leave
@@ -294,22 +296,26 @@ proof fn advice_holds_later(shift: Shift, settled: [Int], longest: Int, count: I
   }
 }
 
-// Each winner beat the one before, so the last beats them all.
+// Each winner beat the one before, so the last beats them all. If the first wait after `shorter` is
+// beyond the grace, so are the rest, and each won by comparison. Otherwise none broke a limit.
 proof fn beats_shorter_waits(shift: Shift, settled: [Int], shorter: Int, longer: Int) {
   require settled.size < shift.runs.size, are_starts_rising(shift, settled)
   require least_delay(shift, settled) <= shorter <= longer
   decreases longer - shorter
-  claim is_preferred(
+
+  spec is_within_grace = shorter + 1 - least_delay(shift, settled) <= shift.grace
+  claim is_chosen(
     shift,
     advised_delays(shift, settled, longer),
     advised_delays(shift, settled, shorter),
+    is_within_grace,
   )
 
   (best, first) = (advised_delays(shift, settled, longer), advised_delays(shift, settled, shorter))
   if shorter < longer {
     beats_shorter_waits(shift, settled, shorter, longer - 1)
     previous = advised_delays(shift, settled, longer - 1)
-    if best != previous {
+    if best != previous and not is_within_grace {
       choices.preference_carries_over(
         shift.orders,
         deliveries_under(shift, best),
@@ -327,10 +333,11 @@ proof fn longer_waits_lost(shift: Shift, settled: [Int], wait: Int, longest: Int
   require advised_delays(shift, settled, longest)[settled.size] < wait
   decreases longest - wait
   claim advised_delays(shift, settled, longest) == advised_delays(shift, settled, wait - 1)
-  claim not is_preferred(
+  claim not is_chosen(
     shift,
     advised_delays(shift, settled + [wait], max_delay),
     advised_delays(shift, settled, wait - 1),
+    wait - least_delay(shift, settled) <= shift.grace,
   )
 
   if wait < longest { longer_waits_lost(shift, settled, wait, longest - 1) }
@@ -386,7 +393,7 @@ proof fn advice_spoils_nothing(shift: Shift, settled: [Int], longest: Int) {
       advice_spoils_nothing(shift, settled, longest - 1)
       (best, previous) =
         (advised_delays(shift, settled, longest), advised_delays(shift, settled, longest - 1))
-      prove best == previous or is_preferred(shift, best, previous)
+      prove best == previous or is_chosen(shift, best, previous, longest - least <= shift.grace)
       prove choices.keeps_limits(
         shift.orders,
         deliveries_under(shift, best),

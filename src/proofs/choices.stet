@@ -16,6 +16,7 @@ pub proof fn same_preference(
   }
 
   claim prefers_waiting(orders, a, b) == prefers_waiting(orders, c, d)
+  claim keeps_limits(orders, a, b) == keeps_limits(orders, c, d)
 
   prove every reason: Reason {
     extra_harm(reason, orders, a, b, orders.size) == extra_harm(reason, orders, c, d, orders.size)
