@@ -240,5 +240,12 @@ pub Migrations is db.Schema {
           primary key (plan_id, courier_id, starts_at))
         """,
     ),
+    db.step(
+      "add_grace",
+      """
+        alter table plan add column grace_minutes bigint not null default 0
+          check (grace_minutes between 0 and 15)
+        """,
+    ),
   ]
 }

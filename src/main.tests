@@ -1182,6 +1182,43 @@ test "only the 20 candidates nearest the expected arrival are tried, and ties go
   })
 }
 
+// ## A plan's grace
+
+fn put_grace(plan: Int, minutes: Int, client: TestClient = admin()) -> Reply {
+  client.put("/plans/{plan}/grace", json.object().int("minutes", minutes).finish())
+}
+
+// Each plan's, from the newest to the oldest.
+fn graces() -> Text { column(admin().get("/plans"), "items", "grace_minutes") }
+
+test "only a dispatcher sets a plan's grace, to a whole number from 0 to 15" {
+  with_server(() => {
+    (morning, _) = (add_morning(), add_plan())
+    expect graces() == "0 0"
+    expect put_grace(morning.plan, 15).status() == 204 and graces() == "0 15"
+    for body in [
+      `{"minutes":16}`,
+      `{"minutes":-1}`,
+      `{"minutes":2.5}`,
+      `{"minutes":"5"}`,
+      `{"minutes":null}`,
+      `{}`,
+    ] {
+      expect admin().put("/plans/{morning.plan}/grace", body).status() == 400
+    }
+
+    for courier in [morning.scooter, morning.van] {
+      expect put_grace(morning.plan, 5, courier.client).status() == 403
+    }
+
+    expect put_grace(morning.plan + 2, 5).status() == 404
+    expect graces() == "0 15"
+    for _ in 0..2 {
+      expect put_grace(morning.plan, 0).status() == 204 and graces() == "0 0"
+    }
+  })
+}
+
 // ## Writes that race
 
 test "two reports at once can't leave a run making up time" {
@@ -1750,6 +1787,16 @@ test "the database refuses runs that overlap, an order twice, and too long a del
   })
 }
 
+test "the database keeps a plan's grace from 0 to 15" {
+  with_server(() => {
+    _ = add_plan()
+    for minutes in [-1, 16] {
+      expect write_directly("update plan set grace_minutes = {minutes}")
+        == "a value is invalid (violates plan_grace_minutes_check)"
+    }
+  })
+}
+
 test "the rules accept rows from before they were added, and their handoffs can be moved" {
   before = database.Migrations.steps[..7]
   inserts: List<Sql> = [
@@ -1768,7 +1815,7 @@ test "the rules accept rows from before they were added, and their handoffs can 
   ]
 
   test_db.run(main, before, inserts: inserts, () => {
-    expect column(advice(1), "items", "choice") == "wait"
+    expect column(advice(1), "items", "choice") == "wait" and graces() == "0"
     expect write_directly("delete from bag") == broke("order_has_a_bag")
 
     ayse = Person { id: 3, client: admin() }
@@ -1794,13 +1841,14 @@ fn set_up_courier(name: Str) -> Customer {
   _ = scooter.client.delete("/handoffs/{id}/left-behind")
   _ = forecast(plan, scooter)
   _ = moves_of(id, "10:00")
+  _ = put_grace(plan, 5)
   Customer {
     people: [scooter.client, van.client],
     staff: [admin()],
     staff_only: [
       "/accounts/*", "/plans", "/plans/:plan_id/runs", "/plans/:plan_id/handoffs",
       "/plans/:plan_id/advice", "/plans/:plan_id/harm", "/runs/:id", "/handoffs/:id",
-      "/handoffs/:id/scooter-run", "/handoffs/:id/moves",
+      "/handoffs/:id/scooter-run", "/handoffs/:id/moves", "/plans/:id/grace",
     ],
   }
 }

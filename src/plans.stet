@@ -9,11 +9,13 @@ import server/verbs { Verbs }
 import ./access { Dispatcher, Role, User }
 import ./accounts { Added, Name, Paging }
 import ./runs { max_delay }
+import ./shifts { Grace }
 import ./times { Time }
 
 pub fn add_routes(edit router: http.Router<Text>) {
   router.change("POST /plans", add_plan)
   router.read("GET /plans", list_plans)
+  router.change("PUT /plans/:id/grace", set_grace)
   router.change("POST /plans/:plan_id/runs", add_run)
   router.read("GET /runs", list_runs)
   router.change("DELETE /runs/:id", remove_run)
@@ -22,7 +24,7 @@ pub fn add_routes(edit router: http.Router<Text>) {
 // For one courier in one plan.
 const max_runs = 40
 
-pub data Plan is Json, Row { id: Int, name: Text }
+pub data Plan is Json, Row { id: Int, name: Text, grace_minutes: Grace }
 data NewPlan is Json { name: Name }
 
 fn add_plan(dispatcher: Dispatcher, edit tx: Tx, new: NewPlan) -> Created<Added> {
@@ -37,6 +39,14 @@ fn add_plan(dispatcher: Dispatcher, edit tx: Tx, new: NewPlan) -> Created<Added>
 
 fn list_plans(dispatcher: Dispatcher, paging: Paging) -> Page<Plan> {
   db.page<Plan>(access.plans(dispatcher), "id desc", paging.page())
+}
+
+data NewGrace is Json { minutes: Grace }
+
+fn set_grace(dispatcher: Dispatcher, edit tx: Tx, id: Int, new: NewGrace) {
+  tx.must_change(
+    "update {access.plans(dispatcher)} set grace_minutes = {new.minutes} where id = {id}"
+  )
 }
 
 pub data PlannedRun is Json, Row {
