@@ -7,6 +7,6 @@ limits src/main.stet
 
   // One file says which rows a statement can reach. Plain SQL can reach any.
   only src/access may use server/tables
-  only src/schedules may use src/access.all_runs, src/access.all_reports
+  only src/schedules may use src/access.all_plans, src/access.all_runs, src/access.all_reports
   only src/schedules may use src/access.all_handoffs, src/access.all_orders, src/access.all_bags
   nobody may use db.unchecked

@@ -110,6 +110,8 @@ pub fn bags(_: Dispatcher) -> sql.Writable<Bags, sql.Everyone> { Bags.rows() }
 // ## For forecasts
 // A scooter's forecast depends on vans' rows too. package.stet lets only schedules.stet call these.
 
+pub fn all_plans() -> sql.Rows<Plans> { Plans.rows().read_only() }
+
 pub fn all_runs() -> sql.Rows<Runs> { Runs.rows().read_only() }
 
 pub fn all_reports() -> sql.Rows<Reports> { Reports.rows().read_only() }

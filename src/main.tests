@@ -1219,6 +1219,194 @@ test "only a dispatcher sets a plan's grace, to a whole number from 0 to 15" {
   })
 }
 
+// A scooter has runs A and B. Van 1 brings X for A. Van 2 brings W, which is late if A starts more
+// than 2 minutes late.
+data NearMiss {
+  plan: Int,
+  scooter: Person,
+  vans: List<Person>,
+  van_runs: List<Int>,
+  a: Int,
+  b: Int,
+  x: Int,
+}
+
+fn add_near_miss(x_due: Str = "12:00") -> NearMiss {
+  (plan, scooter) = (add_plan(), add_person("Scooter 1", "scooter"))
+  (a, b) = (add_run(plan, scooter, "10:00", "10:50"), add_run(plan, scooter, "11:00", "11:50"))
+  vans = [1, 2, 3].map(n => add_person("Van {n}", "van"))
+  van_runs = vans.map(van => add_run(plan, van, "09:00", "12:00"))
+  x = post_handoff(plan, van_runs[0], a, "09:55", [order("X", "10:30", x_due)]).int_at("id")
+  day = NearMiss { plan, scooter, vans, van_runs, a, b, x }
+  day.bring(2, a, order("W", "10:10", "10:12"))
+  day
+}
+
+// Vans are numbered from 1.
+fn NearMiss.bring(self, van: Int, run: Int, sent: SentOrder) {
+  expect post_handoff(@plan, @van_runs[van - 1], run, "09:55", [sent]).status() == 201
+}
+
+fn NearMiss.delay(self, van: Int, minutes: Int) {
+  expect report(@vans[van - 1], @van_runs[van - 1], minutes).status() == 204
+}
+
+fn NearMiss.allow(self, minutes: Int) { expect put_grace(@plan, minutes).status() == 204 }
+
+fn NearMiss.forecast(self) -> Reply { forecast(@plan, @scooter) }
+
+// Each piece of advice, with when its run then starts. Dispatchers have to be shown the same.
+fn NearMiss.advised(self) -> List<Text> {
+  reply = advice(@plan)
+  expect reply.json_at("items") == @forecast().json_at("advice")
+  List.filled_by(reply.int_at("items.size"), i => {
+    choice = reply.text_at("items.{i}.choice")
+    start = reply.text_at("items.{i}.{choice}.starts_at")
+    "{choice} {start[11..16]} {reply.text_at("items.{i}.reason")}"
+  })
+}
+
+// A list of late orders, each with its minutes.
+fn lateness(reply: Reply, list: Str) -> List<Text> {
+  List.filled_by(reply.int_at("{list}.size"), i => {
+    "{reply.text_at("{list}.{i}.reference")} {reply.json_at("{list}.{i}.minutes_late")}"
+  })
+}
+
+test "a courier waits for a van within the grace, and dispatchers see what that costs" {
+  with_server(() => {
+    day = add_near_miss()
+    day.delay(1, 10)
+    answers = [day.forecast().body, advice(day.plan).body, harm(day.plan).body]
+    expect day.advised() == ["leave 10:00 fewer_late_orders"]
+    expect harm(day.plan).json_at("items") == "[]"
+
+    day.allow(5)
+    reply = day.forecast()
+    expect day.advised() == ["wait 10:05 within_grace"]
+    expect lateness(reply, "advice.0.wait.late_orders") == ["W 3"]
+    expect lateness(reply, "advice.0.leave.late_orders").is_empty()
+    expect deliveries(reply) == times(["10:35", "10:15"])
+    expect column(reply, "runs", "start.expected") == times(["10:05", "11:00"])
+    expect lateness(harm(day.plan), "items.0.late_orders") == ["W 3"]
+
+    for minutes in [0, 4] {
+      day.allow(minutes)
+      expect [day.forecast().body, advice(day.plan).body, harm(day.plan).body] == answers
+    }
+  })
+}
+
+test "a van beyond the grace is weighed as ever, and a wait that wins anyway keeps its reason" {
+  with_server(() => {
+    day = add_near_miss()
+    day.allow(5)
+    day.delay(1, 11)
+    expect day.advised() == ["leave 10:00 fewer_late_orders"]
+    day.delay(1, 7)
+    expect day.advised() == ["wait 10:02 earlier_deliveries"]
+  })
+}
+
+test "the grace counts from when the run is ready, and not from its planned start" {
+  with_server(() => {
+    day = add_near_miss()
+    day.allow(5)
+    expect report(day.scooter, day.a, 2).status() == 204
+    day.delay(1, 12)
+    expect day.advised() == ["wait 10:07 within_grace"]
+    expect day.forecast().text_at("advice.0.ready_at") == at("10:02")
+    day.delay(1, 13)
+    expect day.advised() == ["leave 10:02 fewer_late_orders"]
+  })
+}
+
+test "a run has one grace for all of its vans" {
+  with_server(() => {
+    day = add_near_miss()
+    day.bring(3, day.a, order("V", "10:20", "12:00"))
+    day.bring(2, day.a, order("U", "10:15", "10:21"))
+    day.delay(1, 10)
+    day.delay(3, 14)
+    day.allow(5)
+    expect day.advised() == ["wait 10:05 within_grace", "leave 10:05 fewer_late_orders"]
+    expect day.forecast().text_at("runs.0.start.expected") == at("10:05")
+    expect deliveries(day.forecast()) == times(["10:35", "10:15", "11:20", "10:20"])
+
+    day.allow(9)
+    expect day.advised() == ["wait 10:09 within_grace", "wait 10:09 within_grace"]
+    expect day.forecast().text_at("runs.0.start.expected") == at("10:09")
+    expect lateness(day.forecast(), "late_orders") == ["W 7", "U 3"]
+  })
+}
+
+test "the grace doesn't bring back a run that's reported to have left the bags" {
+  with_server(() => {
+    day = add_near_miss()
+    day.allow(5)
+    day.delay(1, 10)
+    expect leave(day.scooter, day.x, day.a).status() == 204
+    expect day.advised().is_empty()
+    expect day.forecast().text_at("runs.0.start.expected") == at("10:00")
+    expect deliveries(day.forecast()) == times(["11:30", "10:10"])
+  })
+}
+
+test "a later run has the whole grace for bags that were left" {
+  with_server(() => {
+    day = add_near_miss(x_due: "13:00")
+    _ = add_run(day.plan, day.scooter, "12:00", "12:50")
+    day.bring(2, day.b, order("Z", "11:10", "11:12"))
+    day.delay(1, 68)
+    expect leave(day.scooter, day.x, day.a).status() == 204
+    expect day.advised() == ["leave 11:00 fewer_late_orders"]
+    expect deliveries(day.forecast()) == times(["12:30", "10:10", "11:10"])
+
+    day.allow(5)
+    expect day.advised() == ["wait 11:03 within_grace"]
+    expect deliveries(day.forecast()) == times(["11:33", "10:10", "11:13"])
+    expect lateness(day.forecast(), "late_orders") == ["Z 1"]
+  })
+}
+
+test "a move is listed if the grace makes its run wait, and goes as it was shown" {
+  with_server(() => {
+    (day, other) = (add_near_miss(), add_person("Scooter 2", "scooter"))
+    e = add_run(day.plan, other, "10:10", "10:50")
+    _ = add_run(day.plan, other, "11:00", "11:40")
+    day.bring(2, e, order("Y", "10:20", "10:22"))
+    day.delay(1, 20)
+    expect leave(day.scooter, day.x, day.b).status() == 204
+    expect listed_runs(day.x).is_empty()
+
+    day.allow(5)
+    reply = moves_of(day.x)
+    expect listed_runs(day.x) == [e] and reply.text_at("items.0.starts_at") == at("10:15")
+    expect lateness(reply, "items.0.before.late_orders") == ["X null"]
+    expect lateness(reply, "items.0.after.late_orders") == ["Y 3"]
+
+    expect move(day.x, e).status() == 204
+    expect forecast(day.plan, other).text_at("pickups.0.taken.at") == at("10:15")
+    expect column(harm(day.plan), "items", "courier_id") == "{other.id}"
+    for list in ["late_orders", "overdue_bags"] {
+      expect harm(day.plan).json_at("items.0.{list}") == reply.json_at("items.0.after.{list}")
+    }
+  })
+}
+
+test "a courier is told to leave a van within the grace, if waiting would spoil a bag" {
+  with_server(() => {
+    day = add_near_miss()
+    day.bring(2, day.a, order("M", "10:20", "12:00", "10:24"))
+    day.allow(15)
+    day.delay(1, 9)
+    expect day.advised() == ["wait 10:04 within_grace"]
+    day.delay(1, 10)
+    expect day.advised() == ["leave 10:00 waiting_breaks_chilled_limit"]
+    expect harm(day.plan).json_at("items") == "[]"
+  })
+}
+
 // ## Writes that race
 
 test "two reports at once can't leave a run making up time" {

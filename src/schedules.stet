@@ -3,9 +3,9 @@ import sql { Row }
 import server/db { Tx }
 import ./access
 import ./handoffs { BagRow, OrderRow }
-import ./plans { PlannedRun }
+import ./plans { Plan, PlannedRun }
 import ./runs { Delay, Minute, Report, Run, are_in_order }
-import ./shifts { Bag, Handoff, Order, Shift }
+import ./shifts { Bag, Grace, Handoff, Order, Shift }
 import ./times { Time }
 import ./vans { Van, van_delay }
 
@@ -78,6 +78,7 @@ data ReportRow is Row { run_id: Int, from_at: Time, minutes: Delay }
 
 // What some couriers' forecasts depend on. The runs are in order, and include their vans'.
 pub type Rows {
+  grace: Grace,
   runs: List<PlannedRun>,
   reports: List<ReportRow>,
   handoffs: List<HandoffRow>,
@@ -101,7 +102,9 @@ pub fn read_rows(edit tx: Tx, plan_id: Int, courier_ids: [Int]) -> Rows {
   theirs = access.all_runs().where("plan_id = {plan_id} and courier_id = any({with_vans})")
   received = stops.filter(row => courier_ids.has(row.scooter_id)).map(row => row.id)
   orders = access.all_orders().where("handoff_id = any({received})")
+  plan = tx.find<Plan>(access.all_plans(), plan_id) else panic("each caller has found the plan")
   Rows {
+    grace: plan.grace_minutes,
     runs: tx.all<PlannedRun>("select * from {theirs} order by starts_at"),
     reports: tx.all<ReportRow>(
       "select * from {access.all_reports()} where run_id in (select run.id from {theirs})"
@@ -120,7 +123,7 @@ pub fn read_rows(edit tx: Tx, plan_id: Int, courier_ids: [Int]) -> Rows {
 
 // What would be read once a handoff has moved to another run, whose courier these rows cover.
 pub fn Rows.after_move(self, handoff_id: Int, run: PlannedRun) -> Rows {
-  claim result.runs == @runs and result.reports == @reports
+  claim result.grace == @grace and result.runs == @runs and result.reports == @reports
 
   // No order or bag is lost, copied or changed.
   claim result.orders == @orders and result.bags == @bags and result.handoffs.size == @handoffs.size
@@ -208,15 +211,16 @@ fn schedules_of(rows: Rows, courier_ids: [Int]) -> List<Schedule> {
     pickups = stops.filter(stop => stop.row.scooter_id == courier_id)
     drop_offs = stops.filter(stop => stop.row.van_id == courier_id)
     proof rows_of_stops(stops, rows.handoffs, courier_id)
-    Schedule { courier_id, shift: shift_of(theirs, pickups, cargo), drop_offs, pickups }
+    Schedule { courier_id, shift: shift_of(theirs, pickups, cargo, rows.grace), drop_offs, pickups }
   })
 }
 
-// A schedule has all of its courier's runs, handoffs and orders, and each van's delay.
+// A schedule has all of its courier's runs, handoffs and orders, each van's delay and the grace.
 spec fn is_schedule_of(schedule: Schedule, rows: Rows, by_courier: Map<Int, List<Run>>) -> Bool {
   id = schedule.courier_id
   by_courier.get(id) is some(theirs)
     and schedule.shift.runs == theirs
+    and schedule.shift.grace == rows.grace
     and schedule.pickups.map(stop => stop.row) == rows.handoffs.filter(row => row.scooter_id == id)
     and schedule.drop_offs.map(stop => stop.row) == rows.handoffs.filter(row => row.van_id == id)
     and (every stop in schedule.pickups { has_vans_delay(stop, by_courier) })
@@ -342,8 +346,8 @@ fn handoff_of(stop: Stop, theirs: [Run]) -> Handoff {
   }
 }
 
-fn shift_of(theirs: [Run], pickups: [Stop], cargo: Cargo) -> Shift {
-  claim result.runs == theirs and has_handoffs_of(result, pickups)
+fn shift_of(theirs: [Run], pickups: [Stop], cargo: Cargo, grace: Grace) -> Shift {
+  claim result.runs == theirs and result.grace == grace and has_handoffs_of(result, pickups)
   claim has_orders_of(result, pickups, cargo.order_rows, cargo.bag_rows)
 
   var orders = List<Order>()
@@ -361,7 +365,7 @@ fn shift_of(theirs: [Run], pickups: [Stop], cargo: Cargo) -> Shift {
     orders.append(cargo.orders_at(handoff, stop))
   }
 
-  Shift { runs: theirs, handoffs: pickups.map(stop => handoff_of(stop, theirs)), orders }
+  Shift { runs: theirs, handoffs: pickups.map(stop => handoff_of(stop, theirs)), orders, grace }
 }
 
 // ### Orders
