@@ -1547,6 +1547,28 @@ test "a plan's harm has an order under just one scooter, while it's being moved"
   })
 }
 
+test "of graces that are set at once, one stands, and each page of advice follows just one" {
+  with_server(() => {
+    day = add_near_miss()
+    day.bring(3, day.a, order("V", "10:20", "12:00"))
+    day.bring(2, day.a, order("U", "10:15", "10:21"))
+    day.delay(1, 10)
+    day.delay(3, 14)
+    pages = [9, 5, 0].map(minutes => {
+      day.allow(minutes)
+      advice(day.plan).body
+    })
+
+    replies = simulate(only: [], () => tasks.map_index(4, i => {
+      if i < 2 { put_grace(day.plan, [9, 5][i]) } else { advice(day.plan) }
+    }))
+
+    expect replies[..2].all(reply => reply.status() == 204)
+    expect replies[2..].all(reply => pages.has(reply.body))
+    expect [("9", pages[0]), ("5", pages[1])].has((graces(), advice(day.plan).body))
+  })
+}
+
 // ## Generated plans
 // These begin where the proofs stop: at what's sent, saved and read back. Small numbers make ties
 // and near misses common.
@@ -1567,11 +1589,13 @@ type Step =
   | move(handoff: Few, run: Several)
   | remove_handoff(handoff: Few)
   | remove_run(run: Several)
+  | set_grace(minutes: Several)
 
 data DrawnPlan {
   runs: [[DrawnRun; 3]; 4],
   handoffs: [DrawnHandoff; 5],
   first_delays: [Several; 2],
+  first_grace: Several?,
   steps: [Step; 7],
 }
 
@@ -1642,6 +1666,7 @@ fn Day.add_evening(self) {
   orders = List.filled_by(5, name => order("{name}-0", "21:10", "21:10", "00:01"))
   expect post_handoff(plan, van_run, run, "21:00", orders).status() == 201
   expect report(van, van_run, max_delay).status() == 204
+  expect put_grace(plan, 15).status() == 204
 }
 
 fn Day.courier(self, id: Int) -> Person { @couriers.filter(each => each.id == id)[0] }
@@ -1697,6 +1722,10 @@ fn Day.take_step(edit self, step: Step) {
       expect admin().delete("/runs/{id}").status() == if is_used { 409 } else { 204 }
       if not is_used { @model.runs.retain(each => each.id != id) }
     }
+    :set_grace(minutes) => {
+      expect put_grace(@plan, minutes).status() == 204
+      @model.grace = minutes
+    }
   }
 }
 
@@ -1747,6 +1776,7 @@ fn Day.check_forecast(self, courier: Person) -> (List<Text>, Text?) {
   expect column(reply, "advice", "choice")
     == made.comparisons.map(each => "{each.verdict.choice.name}").join(" ")
   for i, each in made.comparisons {
+    expect reply.text_at("advice.{i}.reason") == each.verdict.reason.name
     expect reply.int_at("advice.{i}.handoff_id") == shift.handoffs[each.handoff].id
     expect reply.int_at("advice.{i}.run_id") == shift.runs[each.run].id
     check_harm(reply, "advice.{i}.wait.", shift, each.if_wait, each.run)
@@ -1820,6 +1850,7 @@ test "the server agrees with a plan that's kept in plain lists" (drawn: DrawnPla
 
     // These are each van's first run.
     for van, minutes in drawn.first_delays { day.delay(3 * van + 2, van, minutes) }
+    if drawn.first_grace is some(minutes) { day.take_step(:set_grace(minutes)) }
     day.check(limit: 2)
     for i, step in drawn.steps {
       day.take_step(step)

@@ -2,7 +2,7 @@
 // and shares no code with the handlers or the loading. Its times are minutes after 09:00.
 import ./advice
 import ./runs { Report, Run }
-import ./shifts { Bag, Handoff, Order, Shift }
+import ./shifts { Bag, Grace, Handoff, Order, Shift }
 
 // `reported` has a delay for each planned minute, from its start to its end.
 pub data ModelRun {
@@ -27,6 +27,7 @@ pub data ModelHandoff {
 }
 
 pub data Model {
+  grace: Grace = 0,
   runs: List<ModelRun> = [],
   handoffs: List<ModelHandoff> = [],
   // The courier and the `left_at` of each report whose bags have since moved.
@@ -122,7 +123,7 @@ pub fn Model.shift(self, courier: Int) -> Shift {
     }
   }
 
-  Shift { runs: theirs.map(as_run), handoffs: fed, orders }
+  Shift { runs: theirs.map(as_run), handoffs: fed, orders, grace: @grace }
 }
 
 fn as_run(run: ModelRun) -> Run {
