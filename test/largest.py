@@ -15,6 +15,7 @@ import urllib.parse
 RUNS, HANDOFFS, BAGS, REPORTS = 40, 60, 400, 20
 RUN_MINUTES = 20
 TRIED = 20
+GRACES = 0, 15
 SCOOTERS = int(os.environ.get("SCOOTERS", 2))
 TOKEN = "the admin's token for tests"
 
@@ -102,7 +103,12 @@ def add_full_scooter(plan, van_runs, spare):
     return scooter
 
 
-def check_forecast(forecast, longest_delay):
+def set_grace(plan, minutes):
+    call("PUT", f"/plans/{plan}/grace", {"minutes": minutes}, 204)
+    print(f"plan {plan} has a grace of {minutes}")
+
+
+def check_forecast(forecast, longest_delay, grace):
     runs = forecast["runs"]
     assert all(a["end"]["expected"] <= b["start"]["expected"] for a, b in zip(runs, runs[1:]))
     assert all(run["end"]["delay_minutes"] <= longest_delay for run in runs)
@@ -112,18 +118,25 @@ def check_forecast(forecast, longest_delay):
     for advice in forecast["advice"]:
         wait, leave = ({bag["order"] for bag in advice[side]["overdue_bags"]} for side in ("wait", "leave"))
         assert advice["choice"] == "leave" or wait <= leave
+        ready, arrival = (datetime.datetime.fromisoformat(advice[name]) for name in ("ready_at", "bags_arrive_at"))
+        if arrival - ready <= datetime.timedelta(minutes=grace):
+            assert advice["choice"] == "wait" or not wait <= leave
+        else:
+            assert advice["reason"] != "within_grace"
 
 
 def check_plan(day, spare):
     plan = add("/plans", {"name": day})
     van_runs = [add_late_van(plan, draw.randint(30, 120)) for _ in range(HANDOFFS)]
     scooters = [add_full_scooter(plan, van_runs, spare) for _ in range(SCOOTERS)]
-    check_couriers(plan, scooters, longest_delay=120)
+    for grace in GRACES:
+        check_couriers(plan, scooters, grace, longest_delay=120)
 
 
-def check_couriers(plan, scooters, longest_delay):
+def check_couriers(plan, scooters, grace, longest_delay):
+    set_grace(plan, grace)
     forecast = call("GET", f"/plans/{plan}/couriers/{scooters[0]}/forecast")
-    check_forecast(forecast, longest_delay)
+    check_forecast(forecast, longest_delay, grace)
 
     advised = [advice["courier_id"] for advice in items(f"/plans/{plan}/advice")]
     assert sorted(set(advised)) == scooters
@@ -174,7 +187,8 @@ def check_longest_search():
     plan = add("/plans", {"name": "the longest search"})
     van_runs = [add_late_van(plan, 44 + 5 * i) for i in range(HANDOFFS)]
     scooters = [add_scooter_with_long_rides(plan, van_runs) for _ in range(SCOOTERS)]
-    check_couriers(plan, scooters, longest_delay=360)
+    for grace in GRACES:
+        check_couriers(plan, scooters, grace, longest_delay=360)
 
 
 def check_longest_harm():
@@ -252,8 +266,10 @@ def check_longest_search_for_moves():
 
     # With fewer scooters, only their last runs that have handoffs are tried, to keep this quick.
     start = at(0 if SCOOTERS > TRIED else 14 * positions[-1])
-    listed = call("GET", f"/handoffs/{left}/moves?from={urllib.parse.quote(start)}")["items"]
-    assert len(listed) == min(SCOOTERS - 1, TRIED)
+    for grace in GRACES:
+        set_grace(plan, grace)
+        listed = call("GET", f"/handoffs/{left}/moves?from={urllib.parse.quote(start)}")["items"]
+        assert len(listed) == min(SCOOTERS - 1, TRIED)
     check_listed_move(plan, giver, left, listed[0])
     assert len(list(items(f"/plans/{plan}/harm"))) == SCOOTERS
 
