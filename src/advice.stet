@@ -47,6 +47,15 @@ pub fn forecast(shift: Shift) -> Forecast {
   // Each verdict is the rule's own, for the two timetables that are shown with it.
   claim every comparison in result.comparisons { has_rules_verdict(shift, comparison) }
 
+  // Bags that come within the grace are only left to save a chilled bag.
+  claim every comparison in result.comparisons {
+    if comes_within_grace(shift, comparison) and comparison.verdict.choice is :leave {
+      not choices.keeps_limits(
+        shift.orders, comparison.if_wait.deliveries, comparison.if_leave.deliveries,
+      )
+    }
+  }
+
   // Each comparison is of a threatened handoff, and really sets waiting for it beside leaving.
   claim every comparison in result.comparisons { is_fair(shift, result.timetable, comparison) }
 

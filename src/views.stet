@@ -149,6 +149,7 @@ fn advice_views(schedule: Schedule, forecast: Forecast) -> List<Advice> {
 
   claim shows_advice(result, schedule, forecast)
   claim every each in result { spoils_nothing(each) }
+  claim every each in result { keeps_to_grace(each, schedule.shift.grace) }
 
   shown = forecast.comparisons.map(comparison => advice_view(schedule, comparison))
   prove every i, each in shown { spoils_nothing(each) } by {
@@ -200,6 +201,7 @@ pub fn advice_page(loaded: [Schedule], has_more: Bool, max_lines: Int) -> Advice
 fn advice_for(schedule: Schedule) -> List<Advice> {
   claim shows_advice(result, schedule, advice.forecast(schedule.shift))
   claim every each in result { spoils_nothing(each) }
+  claim every each in result { keeps_to_grace(each, schedule.shift.grace) }
 
   advice_views(schedule, advice.forecast(schedule.shift))
 }
@@ -231,6 +233,7 @@ pub fn forecast_view(schedule: Schedule) -> ForecastView {
   }
 
   claim every each in result.advice { spoils_nothing(each) }
+  claim every each in result.advice { keeps_to_grace(each, schedule.shift.grace) }
 
   // Dispatchers are shown exactly these lists in the plan's harm.
   claim result.late_orders == harm_for(schedule).late_orders
@@ -324,6 +327,15 @@ spec fn lists_harm(items: [Harm], all: [Harm]) -> Bool {
 // If waiting is advised, each bag that's listed as overdue under it is listed under leaving too.
 spec fn spoils_nothing(shown: Advice) -> Bool {
   shown.choice is :leave or has_all_bags(shown.leave.overdue_bags, shown.wait.overdue_bags)
+}
+
+// Only a chilled bag's limit sends a courier off within the grace. That's never the reason for bags
+// that come later, or if it's 0.
+spec fn keeps_to_grace(shown: Advice, grace: Int) -> Bool {
+  minutes = shown.bags_arrive_at.minute - shown.ready_at.minute
+  (if minutes <= grace {
+    shown.choice is :wait or shown.reason is :waiting_breaks_chilled_limit
+  }) and if shown.reason is :within_grace { shown.choice is :wait and 0 < minutes <= grace }
 }
 
 proof fn fair_advice_spoils_nothing(
