@@ -58,6 +58,7 @@ bags are moved, he delivers them at 10:40, and the plan has no harm.
 | `POST /accounts`, `GET /accounts` | Dispatchers | A `role` is `van`, `scooter` or `dispatcher` |
 | `POST /accounts/:id/token` | Dispatchers | A new bearer token, which ends the account's last one. For account 1, change `ADMIN_TOKEN` instead |
 | `POST /plans`, `GET /plans` | Dispatchers | A plan is work that belongs together, such as a day's |
+| `PUT /plans/:id/grace` | Dispatchers | `{"minutes"}`, a whole number from 0 to 15. `GET /plans` shows it as `grace_minutes` |
 | `POST /plans/:id/runs`, `DELETE /runs/:id` | Dispatchers | |
 | `GET /runs?plan_id=&courier_id=` | Anyone | Couriers get only their own |
 | `POST /plans/:id/handoffs`, `DELETE /handoffs/:id` | Dispatchers | A van drops bags, which a scooter takes as its run starts. An order's `planned_at` is its planned delivery, and `due_at` is the promise |
@@ -101,6 +102,18 @@ advice is followed. The first of these that tells them apart is the `reason`:
 5. `earlier_deliveries`, in total minutes
 6. `no_difference`: wait
 
+**A plan's grace** keeps a courier from riding off when the van is nearly there. It's 0 until it's set,
+and can be changed at any time. If `bags_arrive_at` is no more than the grace after `ready_at`, the
+advice is to `wait`. That keeps its `reason` if the comparison favors waiting anyway, and otherwise
+it's `within_grace`. Both choices are still shown in full, so you can see what the grace costs.
+
+- It never overrules `waiting_breaks_chilled_limit`.
+- It counts from `ready_at`, so waiting for one van doesn't start it again for the next. A van beyond
+  it is weighed against the best of the shorter waits, which may be one that the grace decided.
+- Each run has the whole grace, also for left bags that it may wait for. It never brings back a run
+  that's reported to have left them.
+- Forecasts, the later advice under each choice, the plan's harm and the listed moves all follow it.
+
 **A move** makes a handoff another run's own, wherever that is and whatever harm follows. The handoff
 keeps its id, van, place and arrival, and its orders their promises, chilled limits and rides. It's no
 longer left behind, and a report that it was can't be taken back any more. Naming the run that it has
@@ -130,7 +143,7 @@ choices, orders and bags. At those limits a reply can be 200 MB, and a request m
 to make it. A page of 50 such scooters can take over 10 s, and a smaller `limit` makes it quicker.
 A search for moves makes up to 42 forecasts, and its reply can be over 60 MB. The slowest forecast
 that we've found takes 2 s, for a full scooter with rides of six hours moved onto short runs. A search
-of 21 of those took 80 s. A search, or a page of advice or harm, gets 504 after 5 minutes, and a busy
+of 21 of those took 90 s. A search, or a page of advice or harm, gets 504 after 5 minutes, and a busy
 server may refuse a slow one with 429.
 
 **What it doesn't allow for**
@@ -158,7 +171,7 @@ rules in NOTES.md as given, such as that left bags need no time to fetch.
 - *From a van to its handoffs* (src/vans.stet, src/schedules.stet). A report reaches each later
   handoff of that van, less just the spare minutes in between. A handoff is late for no other reason,
   and never by more than the van's longest report. A scooter's calculation gets those delays, and all
-  of its runs, reports, handoffs, orders and bags that were read.
+  of its runs, reports, handoffs, orders and bags that were read, with the grace.
 - *Runs and deliveries* (src/runs.stet, src/shifts.stet). No bag leaves a handoff, or is delivered,
   before it arrives there. Nor is it passed over by a run that could take it. No order is delivered in
   less than its ride, and one that's taken is only stranded by the limit of 360 minutes. No courier
@@ -175,10 +188,14 @@ rules in NOTES.md as given, such as that left bags need no time to fetch.
   does. If bags are left, the last run that can start before they arrive is advised too. Under
   `wait` the run takes the bags, and under `leave` it has gone before they arrive. Under both, earlier
   runs go as forecast and later ones follow their advice. The choice and its reason follow the order
-  above, and the forecast is what's shown under each advised choice. The search finds what trying
-  every minute would, which isn't always the best of all possible days.
-- *Chilled bags.* If waiting is advised, each bag that's overdue under `wait` is overdue under `leave`
-  too. Following all of the advice spoils no bag that would be in time if the courier never waited.
+  above and the grace, and the forecast is what's shown under each advised choice. The search finds what
+  trying every minute would, which isn't always the best of all possible days.
+- *The grace* (src/advice.stet, src/views.stet). A courier is only advised to leave bags that come
+  within it if waiting alone would break a chilled bag's limit. `within_grace` is never the reason for
+  later bags, or with a grace of 0. Then the comparison alone decides.
+- *Chilled bags.* If waiting is advised, even for the grace, each bag that's overdue under `wait` is
+  overdue under `leave` too. Following all of the advice spoils no bag that would be in time if the
+  courier never waited.
 - *Replies* (src/harm.stet, src/views.stet). A forecast lists all of its late orders and overdue bags,
   and no others. So does each choice, except for orders that an earlier run delivers, which are
   delivered as forecast either way. The expected times are those that were worked out. A page of advice
@@ -193,6 +210,7 @@ rules in NOTES.md as given, such as that left bags need no time to fetch.
 **Only tested**
 - The SQL: what each handler saves or refuses, which rows are read for a forecast, and which couriers
   for a page of advice or harm, in what order. So is writing the JSON. These are run on generated plans, beside a model.
+- Setting a grace, and that a forecast reads its own plan's.
 - Making a move: when it's refused, and that it leaves each order and bag unchanged with one scooter,
   within its quotas. So is that the saved move matches the copy that was tried, and so gives what was
   listed. So is which runs are candidates, and which 20 are tried.
@@ -211,6 +229,7 @@ rules in NOTES.md as given, such as that left bags need no time to fetch.
   scooter's starts, or were left by an earlier run than their own
 - an order is entered twice, is planned outside its plan or the run that it was entered for, or has no
   bags, or a handoff has no orders
+- a plan's grace is outside 0 to 15
 - account 1 has a stored token
 
 That a handoff goes from a van to a scooter is only checked as it's added or moved, and the quotas
