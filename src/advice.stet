@@ -304,7 +304,7 @@ fn Search.best_of(
   proof all_are_tried(shift, settled.delays, handoffs, longest)
   if handoffs.is_empty() { return best }
 
-  // The grace counts from here, however long the best wait so far is.
+  // The grace counts from the start without any wait, so one wait doesn't renew it for the next.
   ready_at = shift.runs[run].start + best.delays[run]
   var if_leave = shift.deliveries(best.delays), next_ready_at = next_start(shift, best.delays, run)
   for at, handoff in handoffs {
