@@ -163,59 +163,62 @@ server may refuse a slow one with 429.
   already handed over.
 
 ## What's checked
-The proofs start from the rows that were read for a forecast, and end at the reply's values, before
-those are written as JSON. They cover any plan, and every calculation that finishes. They take the
-rules in NOTES.md as given, such as that left bags need no time to fetch.
+The proofs cover the calculation, from the rows that were read from the database to the values in the
+reply. They hold for any plan, whenever the calculation finishes. They take the rules in NOTES.md as
+given, such as that left bags need no time to fetch.
 
 **Proved**
 - *From a van to its handoffs* (src/vans.stet, src/schedules.stet). A report reaches each later
   handoff of that van, less just the spare minutes in between. A handoff is late for no other reason,
-  and never by more than the van's longest report. A scooter's calculation gets those delays, and all
-  of its runs, reports, handoffs, orders and bags that were read, with the grace.
-- *Runs and deliveries* (src/runs.stet, src/shifts.stet). No bag leaves a handoff, or is delivered,
-  before it arrives there. Nor is it passed over by a run that could take it. No order is delivered in
-  less than its ride, and one that's taken is only stranded by the limit of 360 minutes. No courier
-  starts a run before finishing the previous one and its deliveries, or later than that, its reports
-  and its own wait require. No run ends more than 360 minutes late.
-- *Delays.* A delivery is behind the plan of the run that makes it by that run's delay at its start,
-  or by a report for that part of the run if that's longer. A run only gets longer than that to end
-  with the delivery of an order whose ride is longer than the run. That only a left or moved order can
-  have such a ride is checked by the database. No start or delivery is further behind that plan than
-  the longest delay that the courier reported or that came with a handoff, plus the minutes added to
-  earlier runs. An order that's left for a later run can be much further behind its own. Delays are
-  whole minutes by their type.
+  and never by more than the van's longest report. A scooter's forecast uses those delays, the grace,
+  and all of its runs, reports, handoffs, orders and bags that were read.
+- *Bags and orders* (src/shifts.stet). No bag leaves a handoff, or is delivered, before it arrives
+  there. Bags go with the first run that can take them. No order is delivered in less than its ride.
+  Once it's taken, only the limit of 360 minutes can strand it.
+- *Runs* (src/runs.stet, src/shifts.stet). No courier starts a run before finishing the previous one
+  and its deliveries. Only that, their own report or a wait for bags makes a run start late. Apart from
+  a report, only an order whose ride is longer than the run makes it take longer.
+- *Delays.* They're whole minutes, and never grow by being passed on. A delivery is as late as its run's
+  start, or as a report for that part of the run if that's longer. No start or delivery is later than
+  the longest delay of the courier or their bags, plus the minutes that such long rides added to
+  earlier runs. All of this counts from the plan of the run that makes the delivery, so an order that's
+  left for a later run can be much further behind its own.
 - *Advice* (src/choices.stet, src/advice.stet). Every threatened handoff gets advice, and no other
   does. If bags are left, the last run that can start before they arrive is advised too. Under
   `wait` the run takes the bags, and under `leave` it has gone before they arrive. Under both, earlier
   runs go as forecast and later ones follow their advice. The choice and its reason follow the order
-  above and the grace, and the forecast is what's shown under each advised choice. The search finds what
-  trying every minute would, which isn't always the best of all possible days.
-- *The grace* (src/advice.stet, src/views.stet). A courier is only advised to leave bags that come
-  within it if waiting alone would break a chilled bag's limit. `within_grace` is never the reason for
-  later bags, or with a grace of 0. Then the comparison alone decides.
+  above and the grace, and the forecast is what's shown under each advised choice. That isn't always
+  the best of all possible days.
+- *The grace* (src/advice.stet, src/views.stet). If bags come within the grace of `ready_at`, the
+  courier is advised to wait, unless that alone would break a chilled bag's limit. For later bags, or
+  with a grace of 0, the comparison alone decides, and the reason is never `within_grace`. A reported
+  wait moves `ready_at` like any other delay, so this doesn't limit the courier's total wait.
 - *Chilled bags.* If waiting is advised, even for the grace, each bag that's overdue under `wait` is
   overdue under `leave` too. Following all of the advice spoils no bag that would be in time if the
   courier never waited.
-- *Replies* (src/harm.stet, src/views.stet). A forecast lists all of its late orders and overdue bags,
-  and no others. So does each choice, except for orders that an earlier run delivers, which are
-  delivered as forecast either way. The expected times are those that were worked out. A page of advice
-  has all the advice of each courier who was read for it, up to its `next`. A page of harm has each of
-  those whose forecast has a late order or an overdue bag, once and with just the forecast's lists, and
-  nobody else.
-- *Listed moves* (src/move_search.stet). A move is tried on a copy of the rows, in which only that
+- *Replies* (src/harm.stet, src/views.stet). A forecast shows the times that were worked out, with all
+  of its late orders and overdue bags, and no others. Each choice lists its own in the same way, except
+  for orders that an earlier run delivers, which the choice doesn't affect.
+- *Pages* (src/views.stet). No courier who was read for a page is skipped, up to its `next`. A page of
+  advice has all of their advice. A page of harm has just those with a late order or an overdue bag,
+  each once, with their forecast's lists.
+- *Listed moves* (src/move_search.stet). A move is tried on a copy of the plan, in which only that
   handoff's run and left-behind report differ. `before`, `after` and `starts_at` are what the two
-  scooters' forecasts show for the rows and for that copy. Each bag that's overdue in `after` is overdue
-  in `before`. Of the runs that are tried, just those that meet the rule above are listed, in its order.
+  scooters' forecasts show without the move and with it. Each bag that's overdue in `after` is overdue
+  in `before`. Of the runs that are tried, just those that meet the rule under "Finding a move" are
+  listed, best first.
 
 **Only tested**
 - The SQL: what each handler saves or refuses, which rows are read for a forecast, and which couriers
-  for a page of advice or harm, in what order. So is writing the JSON. These are run on generated plans, beside a model.
+  for a page of advice or harm, in what order. So is writing the JSON. These are run on generated
+  plans, beside a model.
+- That a page of advice has nothing but the advice in its couriers' forecasts, each piece once.
 - Setting a grace, and that a forecast reads its own plan's.
-- Making a move: when it's refused, and that it leaves each order and bag unchanged with one scooter,
-  within its quotas. So is that the saved move matches the copy that was tried, and so gives what was
-  listed. So is which runs are candidates, and which 20 are tried.
-- That reporting bags as left gives the forecast that was shown under `leave`. That's for the later
-  runs, since the advice for that run and earlier ones is worked out again.
+- Making a move: when it's refused, that it gives what was listed, and that it leaves each order and bag
+  unchanged with one scooter, within its quotas.
+- Which runs are candidates for a move, and which 20 are tried.
+- That once bags are reported as left, later runs go as was shown under `leave`. The advice for that
+  run and earlier ones is worked out again, and may change.
 - A reply's other details, such as a handoff's place, and reading and writing times.
 - Who may see and change what. That includes that a scooter's reports and orders make no difference to
   what its van or another scooter is sent. Ids are counters, so they do show how many rows there are.
@@ -233,8 +236,8 @@ rules in NOTES.md as given, such as that left bags need no time to fetch.
 - account 1 has a stored token
 
 That a handoff goes from a van to a scooter is only checked as it's added or moved, and the quotas
-only by the handlers. Each forecast also checks that its runs are in order, and that bags are planned
-to arrive by the start of their run. It fails with 500 if another program has saved a time that isn't
-a whole minute.
+only by the handlers. Each forecast also checks that its runs are in order, that none starts or ends
+more than 360 minutes late, and that bags are planned to arrive by the start of their run. It fails
+with 500 if another program has saved a time that isn't a whole minute.
 
 NOTES.md has the open questions and the remaining rules.
