@@ -1323,12 +1323,7 @@ test "the grace counts from when the run is ready, and not from its planned star
 
 test "a run has one grace for all of its vans" {
   with_server(() => {
-    day = add_near_miss()
-    day.bring(3, day.a, order("V", "10:20", "12:00"))
-    day.bring(2, day.a, order("U", "10:15", "10:21"))
-    day.delay(1, 10)
-    day.delay(3, 14)
-    day.allow(5)
+    day = add_near_miss_with_two_late_vans()
     expect day.advised() == ["wait 10:05 within_grace", "leave 10:05 fewer_late_orders"]
     expect day.forecast().text_at("runs.0.start.expected") == at("10:05")
     expect deliveries(day.forecast()) == times(["10:35", "10:15", "11:20", "10:20"])
@@ -1404,6 +1399,92 @@ test "a courier is told to leave a van within the grace, if waiting would spoil 
     day.delay(1, 10)
     expect day.advised() == ["leave 10:00 waiting_breaks_chilled_limit"]
     expect harm(day.plan).json_at("items") == "[]"
+  })
+}
+
+// ## Runs that have gone
+
+fn starts(reply: Reply) -> Text { column(reply, "runs", "start.expected") }
+
+// Van 1 also brings Y for A, which is chilled until 11:00, and is 10 minutes late.
+fn add_near_miss_with_milk() -> NearMiss {
+  day = add_near_miss()
+  day.bring(1, day.a, order("Y", "10:30", "12:00").with_bags(1, "11:00"))
+  day.delay(1, 10)
+  day
+}
+
+fn NearMiss.expect_a_went_without_milk(self) {
+  expect @advised().is_empty()
+  expect starts(@forecast()) == times(["10:00", "11:00"])
+  expect deliveries(@forecast()) == times(["11:30", "10:10", "11:30"])
+  reply = harm(@plan)
+  expect reply.int_at("items.size") == 1 and reply.json_at("items.0.late_orders") == "[]"
+  expect column(reply, "items.0.overdue_bags", "order") == "Y"
+}
+
+// Van 1 brings X at 10:05, and van 3 brings V at 10:09. U is late if A waits for both.
+fn add_near_miss_with_two_late_vans() -> NearMiss {
+  day = add_near_miss()
+  day.allow(5)
+  day.delay(1, 10)
+  day.delay(3, 14)
+  day.bring(3, day.a, order("V", "10:20", "12:00"))
+  day.bring(2, day.a, order("U", "10:15", "10:21"))
+  day
+}
+
+test "a run that has left one handoff isn't told to wait for another, until that's taken back" {
+  with_server(() => {
+    day = add_near_miss_with_milk()
+    expect leave(day.scooter, day.x, day.a).status() == 204
+    day.expect_a_went_without_milk()
+
+    expect day.scooter.client.delete("/handoffs/{day.x}/left-behind").status() == 204
+    expect day.advised() == ["wait 10:05 fewer_overdue_bags", "wait 10:05 fewer_overdue_bags"]
+  })
+}
+
+test "bags that come after their run has gone go on like left ones, even once those have moved" {
+  with_server(() => {
+    day = add_near_miss_with_milk()
+    expect leave(day.scooter, day.x, day.a).status() == 204
+    day.delay(1, 70)
+    expect day.advised() == ["wait 11:05 fewer_stranded_orders", "wait 11:05 fewer_stranded_orders"]
+    expect column(advice(day.plan), "items", "run_id") == "{day.b} {day.b}"
+
+    day.delay(1, 10)
+    other = add_run(day.plan, add_person("Scooter 2", "scooter"), "10:20", "10:50")
+    expect move(day.x, other).status() == 204
+    expect day.advised().is_empty() and deliveries(day.forecast()) == times(["10:10", "11:30"])
+  })
+}
+
+test "a wait that isn't reported is lost once its run has gone" {
+  with_server(() => {
+    day = add_near_miss_with_two_late_vans()
+    v = day.forecast().int_at("pickups.2.handoff_id")
+    expect leave(day.scooter, v, day.a).status() == 204
+    expect day.advised().is_empty() and starts(day.forecast()) == times(["10:00", "11:00"])
+    expect deliveries(day.forecast()) == times(["11:30", "10:10", "11:20", "10:15"])
+  })
+}
+
+test "a listed move doesn't count on the giver's run waiting, once its left bags have moved" {
+  with_server(() => {
+    (day, other) = (add_near_miss_with_milk(), add_person("Scooter 2", "scooter"))
+    e = add_run(day.plan, other, "10:20", "10:50")
+    day.bring(2, e, order("Q", "10:30", "12:00"))
+    expect leave(day.scooter, day.x, day.b).status() == 204
+    reply = moves_of(day.x)
+    expect listed_runs(day.x) == [e]
+    expect lateness(reply, "items.0.before.late_orders") == ["X null"]
+    expect column(reply, "items.0.after.overdue_bags", "order") == "Y"
+
+    expect move(day.x, e).status() == 204
+    for list in ["late_orders", "overdue_bags"] {
+      expect harm(day.plan).json_at("items.0.{list}") == reply.json_at("items.0.after.{list}")
+    }
   })
 }
 
