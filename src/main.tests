@@ -1829,12 +1829,30 @@ fn check_harm(reply: Reply, path: Str, shift: Shift, timetable: Timetable, first
   expect column(reply, "{path}overdue_bags", "order") == overdue.join(" ")
 }
 
+// A run that has gone gets no advice, and starts as soon as its report and the one before allow.
+// This goes by the reply alone, and not by the search for advice.
+fn Day.check_gone_runs(self, courier: Person, reply: Reply) {
+  advised = column(reply, "advice", "run_id")
+  for i, run in @model.runs_of(courier.id) {
+    if not @model.has_gone(run) { continue }
+    expect not advised.words().has("{run.id}")
+
+    var ready = at(clock(run.start + run.reported[0]))
+    if i > 0 {
+      ready = max(ready, reply.text_at("runs.{i - 1}.end.expected"))
+    }
+
+    expect reply.text_at("runs.{i}.start.expected") == ready
+  }
+}
+
 // Returns the JSON of each piece of advice, and of the courier's item in the plan's harm, if any.
 fn Day.check_forecast(self, courier: Person) -> (List<Text>, Text?) {
   (reply, shift) = (forecast(@plan, courier), @model.shift(courier.id))
   expect reply.status() == if shift.runs.is_empty() { 404 } else { 200 }
   if shift.runs.is_empty() { return ([], none) }
 
+  @check_gone_runs(courier, reply)
   drop_offs = @model.drop_offs(courier.id)
   expect column(reply, "drop_offs", "arrival.expected")
     == drop_offs.map(each => at(clock(@model.arrival(each)))).join(" ")

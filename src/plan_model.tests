@@ -57,6 +57,12 @@ pub fn ModelRun.report(edit self, from: Int, minutes: Int) -> Bool {
   true
 }
 
+pub fn Model.has_gone(self, run: ModelRun) -> Bool {
+  reported = @pickups(run.courier).filter_map(each => each.left_at)
+    + @final_reports.filter(each => each.0 == run.courier).map(each => each.1)
+  reported.any(start => start >= run.start)
+}
+
 // Returns the status and the code if the move is refused. These plans never reach a quota.
 pub fn Model.move(edit self, at: Int, to: ModelRun) -> Text? {
   moved = copy @handoffs[at]
@@ -64,9 +70,7 @@ pub fn Model.move(edit self, at: Int, to: ModelRun) -> Text? {
   if to.id == from.id { return none }
   if to.is_vans { return "400 wrong_run" }
   if to.start < moved.arrives { return "400 arrives_too_late" }
-  reported = @pickups(to.courier).filter_map(each => each.left_at)
-    + @final_reports.filter(each => each.0 == to.courier).map(each => each.1)
-  if reported.any(start => start >= to.start) { return "409 run_has_gone" }
+  if @has_gone(to) { return "409 run_has_gone" }
 
   if moved.left_at is some(start) { @final_reports.push((from.courier, start)) }
   orders = moved.orders.map(order => ModelOrder {
