@@ -1,9 +1,7 @@
 # Notes
 
 ## Open questions
-- **Should the grace give way to a chilled bag's limit?** It was asked for with no exception, but the
-  spec never lets waiting alone break a limit. Today rule 4 wins, so a courier is advised to `leave`,
-  for `waiting_breaks_chilled_limit`, however near the van is.
+None.
 
 ## Rules that must always hold
 1. No bag leaves a handoff before it arrives.
@@ -14,8 +12,8 @@
 4. Waiting is never advised if it alone breaks a chilled bag's limit. That's judged bag by bag: one
    that's overdue if the courier waits, and in time if they leave, settles it, whatever leaving costs
    and whatever the plan's grace.
-5. Every threatened handoff gets advice. Each choice lists every late order and overdue chilled bag,
-   except those that an earlier run delivers.
+5. Every threatened handoff gets advice, unless its run has gone. Each choice lists every late order
+   and overdue chilled bag, except those that an earlier run delivers.
 6. Only dispatchers change the plan. A courier sees and reports on their own runs alone.
 7. Every late order and overdue bag in any scooter's forecast is in the plan's harm, once, and nothing
    else is.
@@ -28,13 +26,15 @@
     grace after `ready_at`. `within_grace` is never the reason for later ones, so a grace of 0 changes
     no answer.
 12. A forecast is just what's shown under each advised choice.
+13. A run that has gone is never advised, and never forecast to wait.
 
 ## Other rules
 - Vans never wait. They drop their bags and drive on, so delays pass from vans to scooters, and never
   back.
 - Left bags go with a later run of the same courier. The service knows no distances, so it allows no
   time to fetch them.
-- Reporting one handoff as left says nothing of another.
+- A run that has gone still takes any bags that are there when it's ready, unless they're reported as
+  left.
 - A run never makes up time on its way. A report that's smaller than one for an earlier part of the
   run is refused, until that one is corrected.
 - Bags that arrive in the minute that a run starts go with it. An order that's delivered at its
@@ -51,7 +51,7 @@
   even one that's added afterward. A report for an earlier run is refused, until that's taken back.
 - Taking back a report after its bags have moved changes nothing. It answers 204, as for any handoff
   that isn't left behind, or 404 to a scooter that no longer has it.
-- Removing a handoff takes back its standing left-behind report, so bags can be moved to that run again.
+- Removing a handoff takes back its standing left-behind report, so that no longer makes its run gone.
   A report that a move has made final stays, even if the handoff or the run is removed.
 - When moves are compared, a stranded order counts as late too. A run that strands a moved order by
   the limit of 360 minutes still counts as taking its bags.

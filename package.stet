@@ -9,4 +9,5 @@ limits src/main.stet
   only src/access may use server/tables
   only src/schedules may use src/access.all_plans, src/access.all_runs, src/access.all_reports
   only src/schedules may use src/access.all_handoffs, src/access.all_orders, src/access.all_bags
+  only src/schedules may use src/access.all_gone_runs
   nobody may use db.unchecked

@@ -116,6 +116,8 @@ pub fn all_runs() -> sql.Rows<Runs> { Runs.rows().read_only() }
 
 pub fn all_reports() -> sql.Rows<Reports> { Reports.rows().read_only() }
 
+pub fn all_gone_runs() -> sql.Rows<GoneRuns> { GoneRuns.rows().read_only() }
+
 pub fn all_handoffs() -> sql.Rows<Handoffs> { Handoffs.rows().read_only() }
 
 pub fn all_orders() -> sql.Rows<Orders> { Orders.rows().read_only() }

@@ -35,6 +35,12 @@ pub fn forecast(shift: Shift) -> Forecast {
     delay >= least_delay(shift, result.timetable.delays[..run])
   }
 
+  // A run that has gone is never advised, and never forecast to wait.
+  claim every comparison in result.comparisons { comparison.run >= shift.gone }
+  claim every run, delay in result.timetable.delays {
+    if run < shift.gone { delay == least_delay(shift, result.timetable.delays[..run]) }
+  }
+
   // Waiting is never advised if it alone breaks a chilled bag's limit.
   claim every comparison in result.comparisons {
     if comparison.verdict.choice is :wait {
@@ -74,10 +80,13 @@ pub fn forecast(shift: Shift) -> Forecast {
     if handoff.run < shift.runs.size { is_taken_or_advised(shift, result, at) }
   }
 
-  // Nor does it lie waiting for a later run, unless the last that goes before it comes was asked.
+  // Nor does it lie waiting for a later run, unless the last that goes before it comes was asked,
+  // or has gone.
   claim every at in 0..shift.handoffs.size {
     every run in 0..shift.runs.size {
-      if just_misses(shift, result.timetable, run, at) { has_advice(result.comparisons, run, at) }
+      if just_misses(shift, result.timetable, run, at) {
+        run < shift.gone or has_advice(result.comparisons, run, at)
+      }
     }
   }
 
@@ -104,8 +113,10 @@ pub fn forecast(shift: Shift) -> Forecast {
     if handoff.run < shift.runs.size {
       (handoff.is_left
           or timetable.pickups[at] == some(handoff.run)
+          or handoff.run < shift.gone
           or is_threatened(shift, timetable, handoff.run, at))
         and (timetable.pickups[at] is not none
+          or shift.runs.size <= shift.gone
           or is_threatened(shift, timetable, shift.runs.size - 1, at))
     }
   } by {
@@ -136,7 +147,7 @@ fn Search.compare_all(
   ready_at = shift.runs[run].start + shift.next_delay(settled.delays, none)
   next_ready_at = next_start(shift, advised.delays, run)
   threats = still_to_come(shift, run, ready_at)
-    .filter(at => may_wait(run, next_ready_at, shift.handoffs[at]))
+    .filter(at => may_wait(shift, run, next_ready_at, shift.handoffs[at]))
   var comparisons = List<Comparison>()
   for at, handoff in threats {
     invariant is_memory_right(shift, @found) and comparisons.size == at
@@ -218,8 +229,8 @@ fn still_to_come(shift: Shift, run: Size, ready_at: Minute) -> List<Size> {
 }
 
 // Bags that were left are no concern of this run's while the next could still wait for them.
-fn may_wait(run: Size, next_ready_at: Minute?, handoff: Handoff) -> Bool {
-  if handoff.run > run { return false }
+fn may_wait(shift: Shift, run: Size, next_ready_at: Minute?, handoff: Handoff) -> Bool {
+  if run < shift.gone or handoff.run > run { return false }
   if handoff.run == run and not handoff.is_left { return true }
   handoff.arrival() <= (next_ready_at else return true)
 }
@@ -228,7 +239,7 @@ fn may_wait(run: Size, next_ready_at: Minute?, handoff: Handoff) -> Bool {
 fn next_start(shift: Shift, delays: [Delay], run: Size) -> Minute? {
   require run < shift.runs.size, delays.size == shift.runs.size
   claim every handoff in shift.handoffs {
-    may_wait(run, result, handoff) == may_wait_for(shift, delays, run, handoff)
+    may_wait(shift, run, result, handoff) == may_wait_for(shift, delays, run, handoff)
   }
 
   next = try shift.runs.get(run + 1)
@@ -311,7 +322,7 @@ fn Search.best_of(
     invariant is_advised(shift, settled, tried_until(shift, settled.delays, handoffs, at), best)
     invariant if_leave == deliveries_under(shift, best.delays)
     invariant every other in shift.handoffs {
-      may_wait(run, next_ready_at, other) == may_wait_for(shift, best.delays, run, other)
+      may_wait(shift, run, next_ready_at, other) == may_wait_for(shift, best.delays, run, other)
     }
 
     proof one_more_wait(shift, settled.delays, handoffs, longest, at)
@@ -319,7 +330,7 @@ fn Search.best_of(
     // To wait for one handoff is to wait for all that come in its minute.
     arrival = shift.handoffs[handoff].arrival()
     is_asked = shift.handoffs.any(
-      other => other.arrival() == arrival and may_wait(run, next_ready_at, other)
+      other => other.arrival() == arrival and may_wait(shift, run, next_ready_at, other)
     )
     if not is_asked { continue }
 
@@ -365,10 +376,11 @@ pub spec fn advised_delays(shift: Shift, settled: [Int], longest: Int) -> [Int] 
   }
 }
 
-// A run may wait for its own bags. It may wait for those that an earlier run left if, with these
-// delays, no later run could start before they arrive.
+// A run that hasn't gone may wait for its own bags. It may wait for those that an earlier run left
+// if, with these delays, no later run could start before they arrive.
 pub spec fn may_wait_for(shift: Shift, delays: [Int], run: Int, handoff: Handoff) -> Bool {
-  handoff.run <= run < delays.size
+  shift.gone <= run
+    and handoff.run <= run < delays.size
     and ((handoff.run == run and not handoff.is_left)
       or wait_for(shift, run + 1, handoff) <= least_delay(shift, delays[..run + 1]))
 }
@@ -452,8 +464,11 @@ pub spec fn is_taken_or_advised(shift: Shift, forecast: Forecast, at: Int) -> Bo
   pickup = forecast.timetable.pickups.get(at) else return false
   (handoff.is_left
       or pickup == some(handoff.run)
+      or handoff.run < shift.gone
       or has_advice(forecast.comparisons, handoff.run, at))
-    and (pickup is not none or has_advice(forecast.comparisons, shift.runs.size - 1, at))
+    and (pickup is not none
+      or shift.runs.size <= shift.gone
+      or has_advice(forecast.comparisons, shift.runs.size - 1, at))
 }
 
 // Whether a run goes without some bags, and they're there before the next could start.

@@ -318,9 +318,15 @@ fn near_the_limit(shift: Shift) -> Shift {
   moved
 }
 
-test "the forecast agrees with a slow model" (drawn: Drawn, is_one_left: Bool, is_very_late: Bool) {
+test "the forecast agrees with a slow model" (
+  drawn: Drawn,
+  is_one_left: Bool,
+  is_very_late: Bool,
+  gone: Few?,
+) {
   var shift = if is_very_late { near_the_limit(drawn.shift()) } else { drawn.shift() }
   if is_one_left { shift = with_left(shift, 0, shift.handoffs[0].run) }
+  shift = Shift { ..shift, gone: gone else 0 }
   (made, starts) = (forecast(shift), model_starts(shift, []))
   expect List.filled_by(starts.size, i => shift.runs[i].start + made.timetable.delays[i]) == starts
   expect made.timetable.deliveries == model_deliveries(shift, starts)
@@ -359,6 +365,7 @@ fn model_starts(shift: Shift, starts: List<Minute>) -> List<Minute> {
   run = shift.runs.get(at) else return starts
   ready = model_ready(shift, starts)
   var best = model_starts(shift, starts + [ready])
+  if at < shift.gone { return best }
   for minute in ready + 1..=run.start + 360 {
     is_last_before = at + 1 == shift.runs.size or model_ready(shift, best[..at + 1]) >= minute
     is_asked = shift.handoffs.any(handoff => {

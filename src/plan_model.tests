@@ -127,7 +127,8 @@ pub fn Model.shift(self, courier: Int) -> Shift {
     }
   }
 
-  Shift { runs: theirs.map(as_run), handoffs: fed, orders, grace: @grace }
+  gone = theirs.count(run => @has_gone(run))
+  Shift { runs: theirs.map(as_run), handoffs: fed, orders, grace: @grace, gone }
 }
 
 fn as_run(run: ModelRun) -> Run {

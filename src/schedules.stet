@@ -76,11 +76,15 @@ pub fn expected_arrival(edit tx: Tx, plan_id: Int, scooter_id: Int, handoff_id: 
 
 data ReportRow is Row { run_id: Int, from_at: Time, minutes: Delay }
 
+// A courier's runs have gone if they're planned to start by this time.
+data GoneRow is Row { courier_id: Int, starts_at: Time }
+
 // What some couriers' forecasts depend on. The runs are in order, and include their vans'.
 pub type Rows {
   grace: Grace,
   runs: List<PlannedRun>,
   reports: List<ReportRow>,
+  gone: List<GoneRow>,
   handoffs: List<HandoffRow>,
   orders: List<OrderRow>,
   bags: List<BagRow>,
@@ -109,6 +113,9 @@ pub fn read_rows(edit tx: Tx, plan_id: Int, courier_ids: [Int]) -> Rows {
     reports: tx.all<ReportRow>(
       "select * from {access.all_reports()} where run_id in (select run.id from {theirs})"
     ),
+    gone: tx.all<GoneRow>(
+      "select * from {access.all_gone_runs()} where plan_id = {plan_id} and courier_id = any({courier_ids})"
+    ),
     handoffs: stops,
     orders: tx.all<OrderRow>("select * from {orders} order by planned_at, reference"),
     bags: tx.all<BagRow>("""
@@ -124,6 +131,16 @@ pub fn read_rows(edit tx: Tx, plan_id: Int, courier_ids: [Int]) -> Rows {
 // What would be read once a handoff has moved to another run, whose courier these rows cover.
 pub fn Rows.after_move(self, handoff_id: Int, run: PlannedRun) -> Rows {
   claim result.grace == @grace and result.runs == @runs and result.reports == @reports
+
+  // A run that left the bags has still gone, and no other report is added or lost.
+  claim every id: Int {
+    every start: Int {
+      is_reported_gone(result.gone, id, start)
+        == (is_reported_gone(@gone, id, start) or any row in @handoffs {
+          row.id == handoff_id and row.scooter_id == id and is_left_since(row, start)
+        })
+    }
+  }
 
   // No order or bag is lost, copied or changed.
   claim result.orders == @orders and result.bags == @bags and result.handoffs.size == @handoffs.size
@@ -141,7 +158,12 @@ pub fn Rows.after_move(self, handoff_id: Int, run: PlannedRun) -> Rows {
     row
   })
 
-  Rows { ..self, handoffs: moved }
+  made_final = @handoffs.filter_map(row => {
+    if row.id != handoff_id { return none }
+    GoneRow { courier_id: row.scooter_id, starts_at: try row.left_by_start }
+  })
+
+  Rows { ..self, gone: @gone + made_final, handoffs: moved }
 }
 
 spec fn is_moved_to(moved: HandoffRow, row: HandoffRow, run: PlannedRun) -> Bool {
@@ -211,16 +233,20 @@ fn schedules_of(rows: Rows, courier_ids: [Int]) -> List<Schedule> {
     pickups = stops.filter(stop => stop.row.scooter_id == courier_id)
     drop_offs = stops.filter(stop => stop.row.van_id == courier_id)
     proof rows_of_stops(stops, rows.handoffs, courier_id)
-    Schedule { courier_id, shift: shift_of(theirs, pickups, cargo, rows.grace), drop_offs, pickups }
+    gone = count_gone(courier_id, theirs, rows.gone, pickups)
+    shift = shift_of(theirs, pickups, cargo, rows.grace, gone)
+    Schedule { courier_id, shift, drop_offs, pickups }
   })
 }
 
-// A schedule has all of its courier's runs, handoffs and orders, each van's delay and the grace.
+// A schedule has all of its courier's runs, handoffs and orders, each van's delay and the grace,
+// and knows which of the runs have gone.
 spec fn is_schedule_of(schedule: Schedule, rows: Rows, by_courier: Map<Int, List<Run>>) -> Bool {
   id = schedule.courier_id
   by_courier.get(id) is some(theirs)
     and schedule.shift.runs == theirs
     and schedule.shift.grace == rows.grace
+    and are_gone(schedule.shift.gone, id, theirs, rows.gone, schedule.pickups)
     and schedule.pickups.map(stop => stop.row) == rows.handoffs.filter(row => row.scooter_id == id)
     and schedule.drop_offs.map(stop => stop.row) == rows.handoffs.filter(row => row.van_id == id)
     and (every stop in schedule.pickups { has_vans_delay(stop, by_courier) })
@@ -281,6 +307,39 @@ fn run_of(row: PlannedRun, reports: [ReportRow]) -> Run {
     end: row.ends_at.minute,
     reports: reports.map(report => Report { from: report.from_at.minute, minutes: report.minutes }),
   }
+}
+
+// ### Runs that have gone
+
+// Whether a courier's run that's planned for `start`, or a later one, is reported to have gone.
+spec fn is_reported_gone(rows: [GoneRow], courier_id: Int, start: Int) -> Bool {
+  any row in rows {
+    row.courier_id == courier_id and start <= row.starts_at.minute
+  }
+}
+
+// Whether such a run is reported to have left these bags.
+spec fn is_left_since(row: HandoffRow, start: Int) -> Bool {
+  row.left_by_start is some(left) and start <= left.minute
+}
+
+// Whether just the first `count` of a courier's runs have gone.
+spec fn are_gone(count: Int, id: Int, theirs: [Run], rows: [GoneRow], pickups: [Stop]) -> Bool {
+  every at, run in theirs {
+    (at < count)
+      == (is_reported_gone(rows, id, run.start)
+        or any stop in pickups { is_left_since(stop.row, run.start) })
+  }
+}
+
+fn count_gone(courier_id: Int, theirs: [Run], rows: [GoneRow], pickups: [Stop]) -> Size {
+  require are_in_order(theirs)
+  claim are_gone(result, courier_id, theirs, rows, pickups)
+
+  reported = rows.filter(row => row.courier_id == courier_id).map(row => row.starts_at.minute)
+    + pickups.filter_map(stop => stop.row.left_by_start?.minute)
+  last = reported.max() else return 0
+  theirs.find_where(each => each.start > last) else theirs.size
 }
 
 // ### Handoffs
@@ -346,8 +405,9 @@ fn handoff_of(stop: Stop, theirs: [Run]) -> Handoff {
   }
 }
 
-fn shift_of(theirs: [Run], pickups: [Stop], cargo: Cargo, grace: Grace) -> Shift {
-  claim result.runs == theirs and result.grace == grace and has_handoffs_of(result, pickups)
+fn shift_of(theirs: [Run], pickups: [Stop], cargo: Cargo, grace: Grace, gone: Size) -> Shift {
+  claim result.runs == theirs and result.grace == grace and result.gone == gone
+  claim has_handoffs_of(result, pickups)
   claim has_orders_of(result, pickups, cargo.order_rows, cargo.bag_rows)
 
   var orders = List<Order>()
@@ -365,7 +425,13 @@ fn shift_of(theirs: [Run], pickups: [Stop], cargo: Cargo, grace: Grace) -> Shift
     orders.append(cargo.orders_at(handoff, stop))
   }
 
-  Shift { runs: theirs, handoffs: pickups.map(stop => handoff_of(stop, theirs)), orders, grace }
+  Shift {
+    runs: theirs,
+    handoffs: pickups.map(stop => handoff_of(stop, theirs)),
+    orders,
+    grace,
+    gone,
+  }
 }
 
 // ### Orders

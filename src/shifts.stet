@@ -19,7 +19,13 @@ pub data Order { reference: Text, handoff: Size, ride: Size, due: Minute, bags: 
 // How many minutes a run that's ready waits for bags, even if leaving compares better.
 pub type Grace = Int where 0 <= it <= 15
 
-pub data Shift { runs: List<Run>, handoffs: List<Handoff>, orders: List<Order>, grace: Grace = 0 }
+pub data Shift {
+  runs: List<Run>,
+  handoffs: List<Handoff>,
+  orders: List<Order>,
+  grace: Grace = 0,
+  gone: Size = 0,  // How many of the first runs have set off, and so can't wait any more.
+}
   where are_in_order(@runs)
     and (every handoff in @handoffs {
       handoff.run == @runs.size

@@ -370,8 +370,10 @@ proof fn missed_bags_are_threatened(shift: Shift, waits: [Size?], timetable: Tim
   spec handoff = shift.handoffs[at]
   claim handoff.is_left
     or timetable.pickups[at] == some(handoff.run)
+    or handoff.run < shift.gone
     or is_threatened(shift, timetable, handoff.run, at)
   claim timetable.pickups[at] is not none
+    or shift.runs.size <= shift.gone
     or is_threatened(shift, timetable, shift.runs.size - 1, at)
 
   first_delays(shift, waits, handoff.run)
