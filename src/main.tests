@@ -1406,6 +1406,11 @@ test "a courier is told to leave a van within the grace, if waiting would spoil 
 
 fn starts(reply: Reply) -> Text { column(reply, "runs", "start.expected") }
 
+fn report_gone(courier: Person, run: Int, minutes: Int, gone: Bool = true) -> Reply {
+  body = json.object().int("minutes", minutes).put("gone", gone)
+  courier.client.post("/runs/{run}/delays", body.finish())
+}
+
 // Van 1 also brings Y for A, which is chilled until 11:00, and is 10 minutes late.
 fn add_near_miss_with_milk() -> NearMiss {
   day = add_near_miss()
@@ -1485,6 +1490,97 @@ test "a listed move doesn't count on the giver's run waiting, once its left bags
     for list in ["late_orders", "overdue_bags"] {
       expect harm(day.plan).json_at("items.0.{list}") == reply.json_at("items.0.after.{list}")
     }
+  })
+}
+
+test "a run that's reported as gone waits for nothing, though it names no bags" {
+  with_server(() => {
+    day = add_near_miss_with_milk()
+    expect report_gone(day.scooter, day.a, 0).status() == 204
+    day.expect_a_went_without_milk()
+
+    other = add_run(day.plan, day.scooter, "12:00", "12:50")
+    expect move(day.x, other).status() == 204
+    expect refusal(move(day.x, day.a)) == "409 run_has_gone"
+  })
+}
+
+test "reporting an advised wait as gone puts no bags on a run that's over" {
+  with_server(() => {
+    (plan, scooter) = (add_plan(), add_person("Scooter", "scooter"))
+    a = add_run(plan, scooter, "10:00", "10:20")
+    b = add_run(plan, scooter, "10:25", "10:45")
+    c = add_run(plan, scooter, "10:50", "11:10")
+    vans = [1, 2].map(n => add_person("Van {n}", "van"))
+    van_runs = vans.map(van => add_run(plan, van, "09:00", "12:00"))
+    x = post_handoff(plan, van_runs[0], a, "09:55", [order("X", "10:15", "11:20")]).int_at("id")
+    _ = post_handoff(plan, van_runs[0], c, "10:20", [order("Y", "11:00", "11:35")])
+    _ = post_handoff(plan, van_runs[1], b, "10:20", [order("Z", "10:35", "12:00")])
+    expect report(vans[0], van_runs[0], 60).status() == 204 and leave(scooter, x, a).status() == 204
+    expect column(advice(plan), "items", "run_id") == "{c} {c}"
+    expect column(advice(plan), "items", "choice") == "wait wait"
+    expect column(advice(plan), "items", "wait.starts_at") == times(["11:20", "11:20"])
+    expect lateness(harm(plan), "items.0.late_orders") == ["X 15"]
+
+    expect report_gone(scooter, c, 30).status() == 204
+    reply = forecast(plan, scooter)
+    expect reply.json_at("advice") == "[]" and starts(reply) == times(["10:00", "10:25", "11:20"])
+    expect deliveries(reply) == times(["11:35", "11:30", "10:35"])
+    expect column(reply, "pickups", "taken.run_id") == "{c} {c} {b}"
+    expect lateness(harm(plan), "items.0.late_orders") == ["X 15"]
+  })
+}
+
+test "a wait that's reported as gone doesn't start the grace again, but the courier's delay does" {
+  with_server(() => {
+    day = add_near_miss_with_two_late_vans()
+    expect day.advised() == ["wait 10:05 within_grace", "leave 10:05 fewer_late_orders"]
+    expect report(day.scooter, day.a, 5).status() == 204
+    expect day.advised() == ["wait 10:09 within_grace"]
+    expect lateness(day.forecast(), "late_orders") == ["W 7", "U 3"]
+
+    expect report_gone(day.scooter, day.a, 5).status() == 204
+    expect day.advised().is_empty() and starts(day.forecast()) == times(["10:05", "11:00"])
+    expect deliveries(day.forecast()) == times(["10:35", "10:15", "11:20", "10:20"])
+    expect lateness(harm(day.plan), "items.0.late_orders") == ["W 3"]
+  })
+}
+
+test "a run has still gone after a report that doesn't say so, or once a later one is removed" {
+  with_server(() => {
+    day = add_near_miss()
+    day.delay(1, 10)
+    for _ in 0..2 { expect report_gone(day.scooter, day.b, 0).status() == 204 }
+    expect report(day.scooter, day.b, 8, "11:30").status() == 204 and day.advised().is_empty()
+    expect admin().delete("/runs/{day.b}").status() == 204 and day.advised().is_empty()
+  })
+}
+
+test "only a scooter's run is reported as gone, and a refused report saves nothing" {
+  with_server(() => {
+    (day, other) = (add_near_miss(), add_person("Scooter 2", "scooter"))
+    day.delay(1, 10)
+    expect report(day.scooter, day.a, 1).status() == 204
+    (at_first, path) = (day.forecast().body, "/runs/{day.a}/delays")
+    for body in [`{"minutes":0,"gone":"yes"}`, `{"gone":true}`] {
+      expect day.scooter.client.post(path, body).status() == 400
+    }
+
+    for sender in [day.vans[0], Person { id: 1, client: admin() }] {
+      for gone in [true, false] {
+        expect refusal(report_gone(sender, day.van_runs[0], 30, gone)) == "400 not_a_scooter"
+      }
+    }
+
+    for stranger in [other, day.vans[0]] { expect report_gone(stranger, day.a, 0).status() == 404 }
+    for (from, answer) in [("10:51", "400 outside_run"), ("10:30", "409 already_later")] {
+      body = json.object().int("minutes", 0).text("from", at(from)).put("gone", true)
+      expect refusal(day.scooter.client.post(path, body.finish())) == answer
+    }
+
+    expect day.forecast().body == at_first
+    expect admin().post(path, `{"minutes":0,"gone":true}`).status() == 204
+    expect day.advised().is_empty()
   })
 }
 
