@@ -2034,18 +2034,24 @@ fn Day.check_moves(edit self, at: Int) {
   expect own.text_at("pickups.{position}.taken.at") == reply.text_at("{item}.starts_at")
 }
 
+// The plan as it is before its steps.
+fn add_day(drawn: DrawnPlan) -> Day {
+  couriers = List.filled_by(4, i => add_person("{i}", if i < 2 { "van" } else { "scooter" }))
+  var day = Day { plan: add_plan(), couriers }
+  day.add_evening()
+  for i, runs in drawn.runs { day.add_runs(couriers[i], runs) }
+  for name, handoff in drawn.handoffs { day.add_handoff(name, handoff) }
+
+  // These are each van's first run.
+  for van, minutes in drawn.first_delays { day.delay(3 * van + 2, van, minutes) }
+  if drawn.first_grace is some(minutes) { day.take_step(:set_grace(minutes)) }
+  day
+}
+
 test "the server agrees with a plan that's kept in plain lists" (drawn: DrawnPlan) {
   set_time_limit(5m)
   with_server(() => {
-    couriers = List.filled_by(4, i => add_person("{i}", if i < 2 { "van" } else { "scooter" }))
-    var day = Day { plan: add_plan(), couriers }
-    day.add_evening()
-    for i, runs in drawn.runs { day.add_runs(couriers[i], runs) }
-    for name, handoff in drawn.handoffs { day.add_handoff(name, handoff) }
-
-    // These are each van's first run.
-    for van, minutes in drawn.first_delays { day.delay(3 * van + 2, van, minutes) }
-    if drawn.first_grace is some(minutes) { day.take_step(:set_grace(minutes)) }
+    var day = add_day(drawn)
     day.check(limit: 2)
     for i, step in drawn.steps {
       day.take_step(step)
@@ -2054,6 +2060,38 @@ test "the server agrees with a plan that's kept in plain lists" (drawn: DrawnPla
 
     for handoff in 0..day.model.handoffs.size { day.check_moves(handoff) }
     day.check(limit: 2)
+  })
+}
+
+// Reports each of a scooter's runs in turn as gone, as README.md tells them to.
+fn Day.follow_advice(self, scooter: Person) {
+  at_first = forecast(@plan, scooter)
+  for i, run in @model.runs_of(scooter.id) {
+    delay = at_first.int_at("runs.{i}.start.delay_minutes")
+    expect report_gone(scooter, run.id, delay).status() == 204
+
+    // That replaced any longer delay that was reported for later in the run.
+    for after, minutes in run.reported {
+      if minutes > delay and minutes > run.reported[after - 1] {
+        expect report(scooter, run.id, minutes, clock(run.start + after)).status() == 204
+      }
+    }
+
+    now = forecast(@plan, scooter)
+    for list in ["runs", "pickups", "late_orders", "overdue_bags"] {
+      expect now.json_at(list) == at_first.json_at(list)
+    }
+  }
+}
+
+test "a courier who follows the advice, and reports each run as gone, changes no time" (
+  drawn: DrawnPlan,
+) {
+  set_time_limit(5m)
+  with_server(() => {
+    var day = add_day(drawn)
+    for step in drawn.steps { day.take_step(step) }
+    for scooter in day.couriers[2..] { day.follow_advice(scooter) }
   })
 }
 
