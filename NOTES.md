@@ -1,7 +1,9 @@
 # Notes
 
 ## Open questions
-None.
+- **Should reporting a run as gone keep a longer delay that was reported for later in that run?** Today
+  it's a report like any other, so with no `from` it replaces that one, and the courier has to send
+  that again. Rule 14 is taken to be about a courier with no such report, or one who does so.
 
 ## Rules that must always hold
 1. No bag leaves a handoff before it arrives.
@@ -27,6 +29,8 @@ None.
     no answer.
 12. A forecast is just what's shown under each advised choice.
 13. A run that has gone is never advised, and never forecast to wait.
+14. A courier who follows the advice, and only reports each run in turn as gone with its forecast delay,
+    changes no time in their forecast.
 
 ## Other rules
 - Vans never wait. They drop their bags and drive on, so delays pass from vans to scooters, and never
@@ -47,6 +51,9 @@ None.
 - The advice may strand an order by the limit of 360 minutes, like any other stranding. That order no
   longer lengthens its run, so a choice that pushes a dry order past the limit is advised if the next
   run then starts in time to save a chilled bag.
+- A run has gone if it's planned to start no later than one that's reported so, even if it's added
+  afterward. A new handoff can still be entered for it.
+- A `gone` that's null counts as left out.
 - Once a run is reported to have left some bags, so has every run that's planned to start by then,
   even one that's added afterward. A report for an earlier run is refused, until that's taken back.
 - Taking back a report after its bags have moved changes nothing. It answers 204, as for any handoff

@@ -56,6 +56,12 @@ pub fn accounts(dispatcher: Dispatcher) -> sql.Writable<Accounts, sql.Everyone> 
   Accounts.whole().for_staff(dispatcher)
 }
 
+// Dispatchers see every account, and a courier only their own.
+pub fn visible_accounts(user: User) -> sql.Rows<Accounts> {
+  if user.staff is some(dispatcher) { return accounts(dispatcher).read_only() }
+  Accounts.readable(user.caller.owner())
+}
+
 pub type Plans {}
 Plans is tables.Shared { name = "plan" }
 
@@ -96,6 +102,12 @@ pub type GoneRuns {}
 GoneRuns is tables.Shared { name = "gone_run" }
 
 pub fn gone_runs(_: Dispatcher) -> sql.Writable<GoneRuns, sql.Everyone> { GoneRuns.rows() }
+
+// A dispatcher may say which of anyone's runs have gone, and a courier only of their own.
+pub fn gone_reports(user: User) -> sql.Writable<GoneRuns, sql.Everyone> {
+  if user.staff is not none { return GoneRuns.rows() }
+  GoneRuns.rows().restrict_to("courier_id = {account_id(user)}")
+}
 
 pub type Orders {}
 Orders is tables.Shared { name = "grocery_order" }

@@ -1761,6 +1761,7 @@ data DrawnHandoff { van: Bool, scooter: Bool, run: Few, early: Few, orders: [Dra
 type Step =
   | delay_van(run: Several, after: Few, minutes: Several)
   | delay_anyone(run: Several, after: Few, minutes: Several)
+  | set_off(run: Several, minutes: Several)
   | leave(handoff: Few, run: Few)
   | take_back(handoff: Few)
   | move(handoff: Few, run: Several)
@@ -1855,11 +1856,23 @@ fn Day.delay(edit self, at: Int, after: Int, minutes: Int) {
   expect status == if @model.runs[at % @model.runs.size].report(from, minutes) { 204 } else { 409 }
 }
 
+// Counting from the end favors the scooters' runs.
+fn Day.say_gone(edit self, from_end: Int, minutes: Int) {
+  at = @model.runs.size - 1 - from_end % @model.runs.size
+  run = copy @model.runs[at]
+  reply = report_gone(@courier(run.courier), run.id, minutes)
+  match @model.say_gone(at, minutes) {
+    some(reason) => expect refusal(reply) == reason
+    none => expect reply.status() == 204
+  }
+}
+
 fn Day.take_step(edit self, step: Step) {
   (run_count, handoff_count) = (@model.runs.size, @model.handoffs.size)
   match step {
     :delay_van(run, after, minutes) => @delay(run % 6, after, minutes)
     :delay_anyone(run, after, minutes) => @delay(run, after, minutes)
+    :set_off(run, minutes) => @say_gone(run, minutes)
     :leave(handoff, run) => if handoff_count > 0 {
       left = copy @model.handoffs[handoff % handoff_count]
       own = @model.run(left.scooter_run)
@@ -2289,6 +2302,7 @@ fn set_up_courier(name: Str) -> Customer {
   ]).int_at("id")
   _ = report(van, van_run, 20, "09:30")
   _ = report(scooter, run, 1)
+  _ = report_gone(scooter, run, 1)
   _ = leave(scooter, id, run)
   _ = scooter.client.delete("/handoffs/{id}/left-behind")
   _ = forecast(plan, scooter)
@@ -2331,6 +2345,7 @@ test "neither a scooter's van nor another scooter can tell what it reports" {
     burak = add_burak(morning)
     _ = worlds.secretly(owner: ayse.client, outsiders: [burak.client, morning.van.client], () => {
       _ = report(ayse, run, 30)
+      _ = report_gone(ayse, run, 30)
       leave(ayse, id, run)
     })
 

@@ -73,7 +73,7 @@ data Receiver is Row {
   courier_id: Int,
   other_handoffs: Int,
   other_bags: Int,
-  // The planned start of its last run that's reported to have left any bags, even ones that moved.
+  // The planned start of its last run that's reported to have gone, or to have left any bags.
   last_gone: Time?,
 }
 
@@ -125,7 +125,7 @@ fn Refusal.error(self) -> error.Error {
       code: "arrives_too_late",
     )
     :run_has_gone => error.conflict(
-      "that run, or a later one of its courier, is reported to have left some bags",
+      "that run, or a later one of its courier, is reported to have gone or left some bags",
       code: "run_has_gone",
     )
     :scooter_full => handoffs.scooter_full()

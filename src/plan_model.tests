@@ -30,8 +30,9 @@ pub data Model {
   grace: Grace = 0,
   runs: List<ModelRun> = [],
   handoffs: List<ModelHandoff> = [],
-  // The courier and the `left_at` of each report whose bags have since moved.
-  final_reports: List<(Int, Int)> = [],
+  // The courier and the planned start of each run that's said to have gone, or to have left bags
+  // which have since moved.
+  gone_reports: List<(Int, Int)> = [],
 }
 
 pub fn Model.run(self, id: Int) -> ModelRun { @runs.filter(run => run.id == id)[0] }
@@ -59,8 +60,17 @@ pub fn ModelRun.report(edit self, from: Int, minutes: Int) -> Bool {
 
 pub fn Model.has_gone(self, run: ModelRun) -> Bool {
   reported = @pickups(run.courier).filter_map(each => each.left_at)
-    + @final_reports.filter(each => each.0 == run.courier).map(each => each.1)
+    + @gone_reports.filter(each => each.0 == run.courier).map(each => each.1)
   reported.any(start => start >= run.start)
+}
+
+// Returns the status and the code if the report is refused.
+pub fn Model.say_gone(edit self, at: Int, minutes: Int) -> Text? {
+  run = copy @runs[at]
+  if run.is_vans { return "400 not_a_scooter" }
+  @gone_reports.push((run.courier, run.start))
+  _ = @runs[at].report(run.start, minutes)
+  none
 }
 
 // Returns the status and the code if the move is refused. These plans never reach a quota.
@@ -72,7 +82,7 @@ pub fn Model.move(edit self, at: Int, to: ModelRun) -> Text? {
   if to.start < moved.arrives { return "400 arrives_too_late" }
   if @has_gone(to) { return "409 run_has_gone" }
 
-  if moved.left_at is some(start) { @final_reports.push((from.courier, start)) }
+  if moved.left_at is some(start) { @gone_reports.push((from.courier, start)) }
   orders = moved.orders.map(order => ModelOrder {
     ..order,
     planned: to.start + order.planned - from.start,

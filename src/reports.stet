@@ -1,10 +1,11 @@
-// Couriers report delays and bags that they've left, or a dispatcher does for them.
+// Couriers report delays, runs that have gone and bags that they've left, or a dispatcher does for
+// them.
 import error
 import json { Json }
 import server/db { Tx }
 import server/http
 import server/verbs { Verbs }
-import ./access { User }
+import ./access { Role, User }
 import ./plans { PlannedRun }
 import ./runs { Delay }
 import ./times { Time }
@@ -19,8 +20,9 @@ pub fn add_routes(edit router: http.Router<Text>) {
 const max_reports = 20
 
 // `from` is the planned time of the first thing that's late, and is the run's start if it's left
-// out.
-data NewReport is Json { minutes: Delay, from: Time? = none }
+// out. `gone` says that the run has set off, since minutes alone can't tell a wait that's over from
+// a delay that's to come.
+data NewReport is Json { minutes: Delay, from: Time? = none, gone: Bool? = none }
 
 // A report replaces what earlier ones said of the rest of the run, so one that's sent twice counts
 // once, and a mistake can be corrected.
@@ -32,6 +34,8 @@ fn report_delay(user: User, edit tx: Tx, id: Int, new: NewReport) {
     "from has to be within the run's planned times",
     code: "outside_run",
   )
+
+  if new.gone is some(has_gone) { report_gone(user, edit tx, run, has_gone) }
 
   reports = access.reports(user)
   kept = tx.all<Int>("select minutes from {reports} where run_id = {id} and from_at < {from}")
@@ -53,6 +57,19 @@ fn report_delay(user: User, edit tx: Tx, id: Int, new: NewReport) {
   tx.execute(
     "insert into {reports} (run_id, from_at, minutes) values ({id}, {from}, {new.minutes})"
   )
+}
+
+fn report_gone(user: User, edit tx: Tx, run: PlannedRun, has_gone: Bool) {
+  role =
+    tx.one<Role>("select role from {access.visible_accounts(user)} where id = {run.courier_id}")
+  error.check(role is some(:scooter), "gone is only for a scooter's run", code: "not_a_scooter")
+
+  if has_gone {
+    tx.execute("""
+      insert into {access.gone_reports(user)} (plan_id, courier_id, starts_at)
+      values ({run.plan_id}, {run.courier_id}, {run.starts_at}) on conflict do nothing
+      """)
+  }
 }
 
 data LeftBehind is Json { run_id: Int }
