@@ -1231,12 +1231,13 @@ data NearMiss {
   x: Int,
 }
 
-fn add_near_miss(x_due: Str = "12:00") -> NearMiss {
+fn add_near_miss(x_due: Str = "12:00", x_chilled_until: Str? = none) -> NearMiss {
   (plan, scooter) = (add_plan(), add_person("Scooter 1", "scooter"))
   (a, b) = (add_run(plan, scooter, "10:00", "10:50"), add_run(plan, scooter, "11:00", "11:50"))
   vans = [1, 2, 3].map(n => add_person("Van {n}", "van"))
   van_runs = vans.map(van => add_run(plan, van, "09:00", "12:00"))
-  x = post_handoff(plan, van_runs[0], a, "09:55", [order("X", "10:30", x_due)]).int_at("id")
+  x = post_handoff(plan, van_runs[0], a, "09:55", [order("X", "10:30", x_due, x_chilled_until)])
+    .int_at("id")
   day = NearMiss { plan, scooter, vans, van_runs, a, b, x }
   day.bring(2, a, order("W", "10:10", "10:12"))
   day
@@ -1581,6 +1582,75 @@ test "only a scooter's run is reported as gone, and a refused report saves nothi
     expect day.forecast().body == at_first
     expect admin().post(path, `{"minutes":0,"gone":true}`).status() == 204
     expect day.advised().is_empty()
+  })
+}
+
+// ## Runs that are still at the corner
+
+// A has left X, which is due and chilled until 11:00. Van 1 brings it at 10:15.
+fn add_left_milk() -> NearMiss {
+  day = add_near_miss(x_due: "11:00", x_chilled_until: "11:00")
+  day.delay(1, 20)
+  expect leave(day.scooter, day.x, day.a).status() == 204
+  day
+}
+
+// Another scooter, and its one run, for which a van brings an order that's in no hurry.
+fn NearMiss.add_neighbor(self, van: Int, start: Str = "10:00") -> (Person, Int) {
+  scooter = add_person("Another", "scooter")
+  run = add_run(@plan, scooter, start, "10:50")
+  @bring(van, run, order("Q{run}", "10:20", "11:00"))
+  (scooter, run)
+}
+
+test "a run that's planned for before `from` is listed while it's still there, until it has gone" {
+  with_server(() => {
+    day = add_left_milk()
+    (other, e) = day.add_neighbor(van: 1)
+    for minutes in [0, 15] {
+      if minutes > 0 { expect report(other, e, minutes).status() == 204 }
+      for from in ["10:05", "10:15"] {
+        reply = moves_of(day.x, from)
+        expect column(reply, "items", "run_id") == "{e}"
+        expect reply.text_at("items.0.starts_at") == at("10:15")
+        expect lateness(reply, "items.0.before.late_orders") == ["X 30"]
+        expect column(reply, "items.0.before.overdue_bags", "order") == "X"
+        expect reply.json_at("items.0.after") == `{"late_orders":[],"overdue_bags":[]}`
+      }
+
+      expect listed_runs(day.x, "10:16").is_empty()
+    }
+
+    expect report_gone(other, e, 15).status() == 204 and listed_runs(day.x).is_empty()
+    for from in ["09:00", "10:05", "10:15"] { expect listed_runs(day.x, from).is_empty() }
+    expect refusal(move(day.x, e)) == "409 run_has_gone"
+  })
+}
+
+test "a run that would only be there at `from` because of the move isn't listed" {
+  with_server(() => {
+    day = add_left_milk()
+    (_, e) = day.add_neighbor(van: 2)
+    expect listed_runs(day.x) == [e] and listed_runs(day.x, "10:05").is_empty()
+  })
+}
+
+test "of the candidates before `from`, only the 10 latest are tried, and ties go to the lower id" {
+  with_server(() => {
+    day = add_left_milk()
+    waiting = List.filled_by(11, _ => day.add_neighbor(van: 1))
+    ids = waiting.map(each => each.1)
+    expect listed_runs(day.x) == ids and listed_runs(day.x, "10:05") == ids[..10]
+
+    // A run that's forecast to have started takes a place, but one that's reported gone doesn't.
+    (other, started) = day.add_neighbor(van: 2, start: "10:01")
+    expect listed_runs(day.x, "10:05") == ids[..9]
+    expect report_gone(other, started, 0).status() == 204
+    expect listed_runs(day.x, "10:05") == ids[..10]
+
+    // They take none of the 20 places, and are ranked with the runs that have those.
+    later = List.filled_by(21, _ => day.add_neighbor(van: 2, start: "10:20").1)
+    expect listed_runs(day.x, "10:05") == ids[..10] + later[..20]
   })
 }
 
