@@ -2103,6 +2103,13 @@ fn Day.check_moves(edit self, at: Int) {
   (reply, expected) = (moves_of(handoff.id), @model.moves(at))
   expect column(reply, "items", "run_id") == expected.map(id => "{id}").join(" ")
 
+  // Whatever its planned start, a run is listed until the minute that it's forecast to set off.
+  setting_off = expected.map(id => @model.forecast_start(@model.run(id)))
+  for from in setting_off.flat_map(start => [start, start + 1]) {
+    expect listed_runs(handoff.id, clock(from))
+      == expected.filter(id => @model.forecast_start(@model.run(id)) >= from)
+  }
+
   to = @model.run(expected.last() else return)
   (item, couriers) =
     ("items.{expected.size - 1}", [@model.run(handoff.scooter_run).courier, to.courier])

@@ -147,6 +147,11 @@ fn as_run(run: ModelRun) -> Run {
   Run { id: run.id, start: run.start, end: run.end, reports }
 }
 
+pub fn Model.forecast_start(self, run: ModelRun) -> Int {
+  earlier = @runs_of(run.courier).count(other => other.start < run.start)
+  run.start + advice.forecast(@shift(run.courier)).timetable.delays[earlier]
+}
+
 // The orders that are overdue, stranded and late. No order here has two chilled bags.
 data Tally { overdue: List<Text> = [], stranded: Int = 0, late: Int = 0 }
 
@@ -168,7 +173,7 @@ fn Model.tally(self, couriers: [Int]) -> Tally {
 }
 
 // The runs that a handoff's moves have to list. Every handoff here is at the same place, and there
-// are fewer than 20 runs.
+// are fewer than 10 candidates.
 pub fn Model.moves(self, at: Int) -> List<Int> {
   (id, giver) = (@handoffs[at].id, @run(@handoffs[at].scooter_run).courier)
   var ranked = List<(Int, Int, Int, Int)>()
