@@ -4,6 +4,9 @@
 - **Should reporting a run as gone keep a longer delay that was reported for later in that run?** Today
   it's a report like any other, so with no `from` it replaces that one, and the courier has to send
   that again. Rule 14 is taken to be about a courier with no such report, or one who does so.
+- **Should a move be listed if it makes its run start before `from`?** A run that's waiting for one van
+  may be advised to leave at once when it's given other bags. Only its start without the move is
+  tested against `from`, as was asked, so today it's listed, with a `starts_at` that has passed.
 
 ## Rules that must always hold
 1. No bag leaves a handoff before it arrives.

@@ -6,7 +6,7 @@ import server/db
 import server/http
 import server/verbs { Verbs }
 import ./access { Dispatcher, User }
-import ./move_search { find_moves, nearest }
+import ./move_search { find_moves, runs_to_try }
 import ./moves
 import ./plans { Plan }
 import ./schedules
@@ -19,7 +19,7 @@ pub fn add_routes(edit router: http.Router<Text>) {
   router.with(http.Options { slow: :finish, memory: 1 << 30 }, group => {
     group.read("GET /plans/:plan_id/couriers/:courier_id/forecast", show_forecast)
 
-    // These make up to 50 forecasts, and with long rides moved onto short runs, one can take 2 s.
+    // These make up to 62 forecasts, and with long rides moved onto short runs, one can take 2 s.
     group.with(http.Options { time_limit: 5m }, lists => {
       lists.read("GET /plans/:plan_id/advice", list_advice)
       lists.read("GET /plans/:plan_id/harm", list_harm)
@@ -82,7 +82,7 @@ fn list_harm(
   http.json(200, request.compute(() => json.encode(views.harm_page(loaded, has_more, max_lines))))
 }
 
-// `from` leaves out the runs that are planned to start before it.
+// `from` leaves out the runs that are forecast to start before it.
 data MoveQuery is http.Query { from: Time? = none }
 
 fn list_moves(
@@ -94,10 +94,13 @@ fn list_moves(
   (rows, giver_id, tried) = db.snapshot(tx => {
     handoff = moves.find_handoff(dispatcher, edit tx, id)
     arrival = schedules.expected_arrival(edit tx, handoff.plan_id, handoff.scooter_id, id)
-    chosen = nearest(moves.candidates(dispatcher, edit tx, handoff, query.from), arrival)
+    chosen = runs_to_try(moves.candidates(dispatcher, edit tx, handoff), arrival, query.from)
     ids = [handoff.scooter_id] + chosen.map(run => run.courier_id)
     (schedules.read_rows(edit tx, handoff.plan_id, ids), handoff.scooter_id, chosen)
   })
 
-  http.json(200, request.compute(() => json.encode(find_moves(rows, id, giver_id, tried))))
+  http.json(
+    200,
+    request.compute(() => json.encode(find_moves(rows, id, giver_id, tried, query.from))),
+  )
 }

@@ -5,16 +5,25 @@ import ./plans { PlannedRun }
 import ./runs { Minute }
 import ./schedules { Rows }
 import ./times { Time }
-import ./views { Harm, harm_and_taker, harm_for }
+import ./views { Departure, Harm, harm_and_starts, harm_and_taker, harm_for }
 
-const max_tried = 20
+const max_nearest = 20
+const max_earlier = 10
 
-// The candidates to try, for bags that are expected at `arrival`.
-pub fn nearest(candidates: [PlannedRun], arrival: Minute) -> List<PlannedRun> {
-  var found = candidates.sorted_by(run => ((run.starts_at.minute - arrival).abs(), run.id))
-  found.truncate(max_tried)
-  found
+// The candidates to try, for bags that are expected at `arrival`. A run that's planned to start
+// before `from` may be late, and so still be there.
+pub fn runs_to_try(candidates: [PlannedRun], arrival: Minute, from: Time?) -> List<PlannedRun> {
+  var nearest = List<PlannedRun>(), earlier = List<PlannedRun>()
+  for run in candidates {
+    if is_before(run.starts_at, from) { earlier.push(run) } else { nearest.push(run) }
+  }
+
+  nearest.sort_by(run => ((run.starts_at.minute - arrival).abs(), run.id))
+  earlier.sort_by(run => (-run.starts_at.minute, run.id))
+  nearest.first_items(max_nearest) + earlier.first_items(max_earlier)
 }
+
+fn is_before(start: Time, from: Time?) -> Bool { from is some(time) and start.minute < time.minute }
 
 // The lists of the giving scooter's forecast, followed by the receiving one's.
 pub data JointHarm { late_orders: List<LateOrder>, overdue_bags: List<OverdueBag> }
@@ -55,7 +64,13 @@ fn Move.spoils_a_bag(self) -> Bool {
 pub data Moves is Json { items: List<Move> }
 
 // `rows` has to cover the giver, who has the handoff now, and the couriers of the runs to try.
-pub fn find_moves(rows: Rows, handoff_id: Int, giver_id: Int, tried: [PlannedRun]) -> Moves {
+pub fn find_moves(
+  rows: Rows,
+  handoff_id: Int,
+  giver_id: Int,
+  tried: [PlannedRun],
+  from: Time?,
+) -> Moves {
   require every run in tried { run.courier_id != giver_id }
 
   // No listed move spoils a chilled bag that would otherwise be in time.
@@ -67,13 +82,13 @@ pub fn find_moves(rows: Rows, handoff_id: Int, giver_id: Int, tried: [PlannedRun
   claim every move in result.items {
     is_helpful(move) and any run in tried {
       (run.id, run.courier_id) == (move.run_id, move.courier_id)
-        and if preview(rows, handoff_id, giver_id, run) returns shown { shown == some(move) }
+        and if preview(rows, handoff_id, giver_id, run, from) returns shown { shown == some(move) }
     }
   }
 
   // No such move is left out.
   claim every run in tried {
-    if preview(rows, handoff_id, giver_id, run) is some(move) and is_helpful(move) {
+    if preview(rows, handoff_id, giver_id, run, from) is some(move) and is_helpful(move) {
       result.items.has(move)
     }
   }
@@ -86,18 +101,20 @@ pub fn find_moves(rows: Rows, handoff_id: Int, giver_id: Int, tried: [PlannedRun
   first = tried.first() else return Moves { items: [] }
   giver_before = harm_for(rows.scooter(giver_id))
   giver_after = harm_for(rows.after_move(handoff_id, first).scooter(giver_id))
-  var receivers_before = Map<Int, Harm>(), items = List<Move>()
+  var receivers_before = Map<Int, (Harm, List<Departure>)>(), items = List<Move>()
   for at, run in tried {
-    invariant every id, known in receivers_before { known == harm_for(rows.scooter(id)) }
+    invariant every id, known in receivers_before { known == harm_and_starts(rows.scooter(id)) }
     invariant every move in items {
       is_helpful(move) and any i in 0..at {
         (tried[i].id, tried[i].courier_id) == (move.run_id, move.courier_id)
-          and if preview(rows, handoff_id, giver_id, tried[i]) returns shown { shown == some(move) }
+          and if preview(rows, handoff_id, giver_id, tried[i], from) returns shown {
+            shown == some(move)
+          }
       }
     }
 
     invariant every i in 0..at {
-      if preview(rows, handoff_id, giver_id, tried[i]) is some(move) and is_helpful(move) {
+      if preview(rows, handoff_id, giver_id, tried[i], from) is some(move) and is_helpful(move) {
         items.has(move)
       }
     }
@@ -109,25 +126,28 @@ pub fn find_moves(rows: Rows, handoff_id: Int, giver_id: Int, tried: [PlannedRun
     taken = taker else continue
     if taken.run_id != run.id { continue }
 
-    if not receivers_before.has(id) { receivers_before[id] = harm_for(rows.scooter(id)) }
+    if not receivers_before.has(id) { receivers_before[id] = harm_and_starts(rows.scooter(id)) }
+    (receiver_before, starts) = receivers_before[id]
+    if starts.any(start => start.run_id == run.id and is_before(start.at, from)) { continue }
+
     move = Move {
       run_id: run.id,
       courier_id: id,
       starts_at: taken.at,
-      before: joint_harm(giver_before, receivers_before[id]),
+      before: joint_harm(giver_before, receiver_before),
       after: joint_harm(giver_after, receiver_after),
     }
 
     // The forecasts that were kept are those that would be made afresh for this run.
     prove harm_for(rows.after_move(handoff_id, run).scooter(giver_id)) == giver_after
-    prove harm_for(rows.scooter(id)) == receivers_before[id]
+    prove harm_for(rows.scooter(id)) == receiver_before
     prove joint_harm(harm_for(rows.scooter(giver_id)), harm_for(rows.scooter(id))) == move.before
     prove harm_for(rows.after_move(handoff_id, run).scooter(id)) == receiver_after
     prove joint_harm(
       harm_for(rows.after_move(handoff_id, run).scooter(giver_id)),
       harm_for(rows.after_move(handoff_id, run).scooter(id)),
     ) == move.after
-    prove if preview(rows, handoff_id, giver_id, run) returns shown { shown == some(move) }
+    prove if preview(rows, handoff_id, giver_id, run, from) returns shown { shown == some(move) }
     prove is_helpful(move) == (move.change() < (0, 0, 0) and not move.spoils_a_bag())
     if move.change() < (0, 0, 0) and not move.spoils_a_bag() { items.push(move) }
   }
@@ -167,12 +187,18 @@ spec fn stranded_count(shown: JointHarm) -> Int {
   shown.late_orders.count(order => order.expected_at is none)
 }
 
-// A move as it's worked out from four whole forecasts, or none if that run wouldn't take the bags.
-// Only claims call this.
-fn preview(rows: Rows, handoff_id: Int, giver_id: Int, run: PlannedRun) -> Move? {
+// A move as it's worked out from four whole forecasts, or none if that run wouldn't take the bags,
+// or is forecast to start before `from` without them. Only claims call this.
+fn preview(rows: Rows, handoff_id: Int, giver_id: Int, run: PlannedRun, from: Time?) -> Move? {
   moved = rows.after_move(handoff_id, run)
   taken = try harm_and_taker(moved.scooter(run.courier_id), handoff_id).1
   if taken.run_id != run.id { return none }
+  starts = harm_and_starts(rows.scooter(run.courier_id)).1
+  if from is some(time)
+      and starts.any(start => start.run_id == run.id and start.at.minute < time.minute) {
+    return none
+  }
+
   Move {
     run_id: run.id,
     courier_id: run.courier_id,

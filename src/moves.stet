@@ -136,15 +136,9 @@ fn Refusal.error(self) -> error.Error {
 
 // Other scooters' runs that have a handoff at the same place, and that a move would be accepted
 // for.
-pub fn candidates(
-  dispatcher: Dispatcher,
-  edit tx: Tx,
-  handoff: HandoffToMove,
-  from: Time?,
-) -> List<PlannedRun> {
-  var others = access.runs(dispatcher)
+pub fn candidates(dispatcher: Dispatcher, edit tx: Tx, handoff: HandoffToMove) -> List<PlannedRun> {
+  others = access.runs(dispatcher)
     .where("plan_id = {handoff.plan_id} and courier_id <> {handoff.scooter_id}")
-  if from is some(start) { others = others.where("starts_at >= {start}") }
   found = tx.all<PlannedRun>("""
     select * from {others}
     where exists (select 1 from {access.handoffs(dispatcher)}

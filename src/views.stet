@@ -280,6 +280,21 @@ pub fn harm_and_taker(schedule: Schedule, handoff_id: Int) -> (Harm, Departure?)
   (harm_under(schedule, timetable), pickup(schedule, timetable, at).taken)
 }
 
+// A scooter's harm, and when each of its runs starts, from a single forecast.
+pub fn harm_and_starts(schedule: Schedule) -> (Harm, List<Departure>) {
+  claim result.0 == harm_for(schedule)
+  claim if forecast_view(schedule) returns shown {
+    result.1.size == shown.runs.size and every i, run in shown.runs {
+      result.1[i].run_id == run.id and result.1[i].at == run.start.expected
+    }
+  }
+
+  shift = schedule.shift
+  timetable = advice.forecast(shift).timetable
+  starts = List.filled_by(shift.runs.size, run => departure(shift, timetable, run))
+  (harm_under(schedule, timetable), starts)
+}
+
 fn harm_under(schedule: Schedule, timetable: Timetable) -> Harm {
   Harm {
     courier_id: schedule.courier_id,
