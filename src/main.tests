@@ -1585,6 +1585,71 @@ test "only a scooter's run is reported as gone, and a refused report saves nothi
   })
 }
 
+// ## Taking back that a run has gone
+
+test "a slip that a move made final can be taken back, which leaves an earlier report standing" {
+  with_server(() => {
+    (day, other) = (add_near_miss(), add_person("Scooter 2", "scooter"))
+    z = add_run(day.plan, day.scooter, "18:00", "18:50")
+    e = add_run(day.plan, other, "10:20", "10:50")
+    q = post_handoff(day.plan, day.van_runs[1], e, "09:55", [order("Q", "10:30", "12:00")])
+      .int_at("id")
+    day.delay(1, 20)
+    expect report_gone(day.scooter, day.a, 0).status() == 204
+    expect leave(day.scooter, day.x, z).status() == 204
+    for run in [day.b, z] {
+      expect refusal(report_gone(day.scooter, run, 5, gone: false)) == "409 run_has_gone"
+    }
+
+    expect starts(day.forecast()) == times(["10:00", "11:00", "18:00"])
+    expect move(day.x, e).status() == 204 and refusal(move(q, day.b)) == "409 run_has_gone"
+
+    expect report_gone(day.scooter, day.b, 0, gone: false).status() == 204
+    expect refusal(move(q, day.a)) == "409 run_has_gone" and move(q, day.b).status() == 204
+  })
+}
+
+test "a run is advised again once it's said not to have gone" {
+  with_server(() => {
+    day = add_near_miss()
+    day.delay(1, 10)
+    expect report_gone(day.scooter, day.a, 0).status() == 204
+    expect report(day.scooter, day.a, 8, "10:30").status() == 204 and day.advised().is_empty()
+    expect report_gone(day.scooter, day.a, 0, gone: false).status() == 204
+    expect day.advised() == ["leave 10:00 fewer_late_orders"]
+
+    // Only B's report says that A has gone.
+    expect report_gone(day.scooter, day.b, 0).status() == 204 and day.advised().is_empty()
+    expect report_gone(day.scooter, day.b, 0, gone: false).status() == 204
+    expect day.advised() == ["leave 10:00 fewer_late_orders"]
+  })
+}
+
+test "taking back goes by just that courier's reports in that plan, even for a dispatcher" {
+  with_server(() => {
+    day = add_corner()
+    (plan, scooter) = (add_plan(), day.scooters[0])
+    van_run = add_run(plan, day.vans[0], "19:00", "20:00")
+    (first, second) =
+      (add_run(plan, scooter, "20:00", "21:00"), add_run(plan, scooter, "21:00", "22:00"))
+    id = post_handoff(plan, van_run, first, "20:00", [order("X", "20:10", "20:30")]).int_at("id")
+    for reply in [
+      leave(scooter, id, first),
+      report_gone(scooter, second, 0),
+      leave(day.scooters[1], day.y, day.c),
+      report_gone(day.scooters[2], day.e, 0),
+      report_gone(scooter, day.b, 0),
+      report_gone(Person { id: 1, client: admin() }, day.a, 0, gone: false),
+      move(day.z, day.b),
+    ] {
+      expect reply.status() == 204
+    }
+
+    expect [move(id, second), move(day.z, day.e)].map(refusal)
+      == ["409 run_has_gone", "409 run_has_gone"]
+  })
+}
+
 // ## Runs that are still at the corner
 
 // A has left X, which is due and chilled until 11:00. Van 1 brings it at 10:15.
@@ -1777,6 +1842,34 @@ test "a report of left bags that races their move is either refused, or made fin
     expect forecast(day.plan, day.scooters[1]).json_at("pickups.0.is_left_behind") == "false"
     outcome = (statuses[0], statuses[1], move(day.z, day.b).status())
     expect outcome == (204, 404, 204) or outcome == (204, 204, 409)
+  })
+}
+
+test "a move that races a report that its run has gone either comes first or is refused" {
+  with_server(() => {
+    day = add_corner()
+    statuses = simulate(only: [], () => tasks.map_index(2, i => {
+      (if i == 0 { move(day.x, day.c) } else { report_gone(day.scooters[1], day.c, 0) }).status()
+    }))
+
+    expect (statuses, day.loads()[1]) == ([204, 204], "X Y: 2 1")
+      or (statuses, day.loads()[1]) == ([409, 204], "Y: 1")
+    expect refusal(move(day.z, day.c)) == "409 run_has_gone"
+  })
+}
+
+test "taking back that a run has gone, as its left bags move, is either refused or done in full" {
+  with_server(() => {
+    day = add_corner()
+    expect leave(day.scooters[0], day.x, day.b).status() == 204
+    statuses = simulate(only: [], () => tasks.map_index(2, i => {
+      if i == 0 { return move(day.x, day.c).status() }
+      report_gone(day.scooters[0], day.b, 5, gone: false).status()
+    }))
+
+    delay = delays(day.plan, day.scooters[0])[1].0
+    outcome = (statuses[0], statuses[1], delay, move(day.z, day.b).status())
+    expect outcome == (204, 409, 0, 409) or outcome == (204, 204, 5, 204)
   })
 }
 
