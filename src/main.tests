@@ -1925,6 +1925,7 @@ type Step =
   | delay_van(run: Several, after: Few, minutes: Several)
   | delay_anyone(run: Several, after: Few, minutes: Several)
   | set_off(run: Several, minutes: Several)
+  | deny_gone(run: Several, minutes: Several)
   | leave(handoff: Few, run: Few)
   | take_back(handoff: Few)
   | move(handoff: Few, run: Several)
@@ -2020,11 +2021,11 @@ fn Day.delay(edit self, at: Int, after: Int, minutes: Int) {
 }
 
 // Counting from the end favors the scooters' runs.
-fn Day.say_gone(edit self, from_end: Int, minutes: Int) {
+fn Day.say_gone(edit self, from_end: Int, minutes: Int, gone: Bool) {
   at = @model.runs.size - 1 - from_end % @model.runs.size
   run = copy @model.runs[at]
-  reply = report_gone(@courier(run.courier), run.id, minutes)
-  match @model.say_gone(at, minutes) {
+  reply = report_gone(@courier(run.courier), run.id, minutes, gone)
+  match @model.say_gone(at, minutes, gone) {
     some(reason) => expect refusal(reply) == reason
     none => expect reply.status() == 204
   }
@@ -2035,7 +2036,8 @@ fn Day.take_step(edit self, step: Step) {
   match step {
     :delay_van(run, after, minutes) => @delay(run % 6, after, minutes)
     :delay_anyone(run, after, minutes) => @delay(run, after, minutes)
-    :set_off(run, minutes) => @say_gone(run, minutes)
+    :set_off(run, minutes) => @say_gone(run, minutes, true)
+    :deny_gone(run, minutes) => @say_gone(run, minutes, false)
     :leave(handoff, run) => if handoff_count > 0 {
       left = copy @model.handoffs[handoff % handoff_count]
       own = @model.run(left.scooter_run)
@@ -2275,6 +2277,24 @@ test "a courier who follows the advice, and reports each run as gone, changes no
     var day = add_day(drawn)
     for step in drawn.steps { day.take_step(step) }
     for scooter in day.couriers[2..] { day.follow_advice(scooter) }
+  })
+}
+
+test "whatever was reported, a scooter can open all of its runs to moves again" (drawn: DrawnPlan) {
+  set_time_limit(5m)
+  with_server(() => {
+    var day = add_day(drawn)
+    for step in drawn.steps { day.take_step(step) }
+    for handoff in 0..day.model.handoffs.size { day.take_step(:take_back(handoff)) }
+    for scooter in day.couriers[2..] {
+      theirs = day.model.runs_of(scooter.id)
+      first = theirs.first() else continue
+      expect report_gone(scooter, first.id, 0, gone: false).status() == 204
+      for run in theirs {
+        handoff = day.model.handoffs.first_where(each => each.arrives <= run.start) else continue
+        expect move(handoff.id, run.id).status() == 204
+      }
+    }
   })
 }
 

@@ -65,10 +65,19 @@ pub fn Model.has_gone(self, run: ModelRun) -> Bool {
 }
 
 // Returns the status and the code if the report is refused.
-pub fn Model.say_gone(edit self, at: Int, minutes: Int) -> Text? {
+pub fn Model.say_gone(edit self, at: Int, minutes: Int, gone: Bool) -> Text? {
   run = copy @runs[at]
   if run.is_vans { return "400 not_a_scooter" }
-  @gone_reports.push((run.courier, run.start))
+  if gone {
+    @gone_reports.push((run.courier, run.start))
+  } else {
+    if @pickups(run.courier).any(each => each.left_at is some(start) and start >= run.start) {
+      return "409 run_has_gone"
+    }
+
+    @gone_reports.retain(each => each.0 != run.courier or each.1 < run.start)
+  }
+
   _ = @runs[at].report(run.start, minutes)
   none
 }
