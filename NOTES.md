@@ -56,13 +56,16 @@
   run then starts in time to save a chilled bag.
 - A run has gone if it's planned to start no later than one that's reported so, even if it's added
   afterward. A new handoff can still be entered for it.
-- A `gone` that's null counts as left out.
+- A `gone` that's null counts as left out. A report that's wrong in several ways gets its 400 first, and
+  then `run_has_gone` before any other 409.
+- An earlier run that had gone only because of a report that's taken back is advised again.
 - Once a run is reported to have left some bags, so has every run that's planned to start by then,
   even one that's added afterward. A report for an earlier run is refused, until that's taken back.
-- Taking back a report after its bags have moved changes nothing. It answers 204, as for any handoff
-  that isn't left behind, or 404 to a scooter that no longer has it.
+- Taking back a left-behind report after its bags have moved changes nothing. It answers 204, as for any
+  handoff that isn't left behind, or 404 to a scooter that no longer has it.
 - Removing a handoff takes back its standing left-behind report, so that no longer makes its run gone.
-  A report that a move has made final stays, even if the handoff or the run is removed.
+  A report that a move has made final stays until `"gone": false`, even if the handoff or the run is
+  removed.
 - When moves are compared, a stranded order counts as late too. A run that strands a moved order by
   the limit of 360 minutes still counts as taking its bags.
 - A run that could wait for several vans considers them in order of arrival. Each longer wait has to

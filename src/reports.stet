@@ -69,7 +69,30 @@ fn report_gone(user: User, edit tx: Tx, run: PlannedRun, has_gone: Bool) {
       insert into {access.gone_reports(user)} (plan_id, courier_id, starts_at)
       values ({run.plan_id}, {run.courier_id}, {run.starts_at}) on conflict do nothing
       """)
+  } else {
+    withdraw_gone(user, edit tx, run)
   }
+}
+
+// A later run can only have gone if this one has, so its reports are taken back too.
+fn withdraw_gone(user: User, edit tx: Tx, run: PlannedRun) {
+  left = tx.one<Int>("""
+    select handoff.id from {access.pickups(user)} join {access.visible_runs(user)} on run.id = scooter_run_id
+    where plan_id = {run.plan_id} and courier_id = {run.courier_id} and left_by_start >= {run.starts_at}
+    order by handoff.id limit 1
+    """)
+
+  if left is some(id) {
+    fail error.conflict(
+      "this run or a later one is reported to have left handoff {id}, so take that back first",
+      code: "run_has_gone",
+    )
+  }
+
+  tx.execute("""
+    delete from {access.gone_reports(user)}
+    where plan_id = {run.plan_id} and courier_id = {run.courier_id} and starts_at >= {run.starts_at}
+    """)
 }
 
 data LeftBehind is Json { run_id: Int }
