@@ -39,6 +39,8 @@ pub fn forecast(shift: Shift) -> Forecast {
   claim every comparison in result.comparisons { comparison.run >= shift.gone }
   claim every run, delay in result.timetable.delays {
     if run < shift.gone { delay == least_delay(shift, result.timetable.delays[..run]) }
+  } by {
+    if run < shift.gone { gone_run_never_waits(shift, run) }
   }
 
   // Waiting is never advised if it alone breaks a chilled bag's limit.

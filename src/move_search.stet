@@ -140,8 +140,9 @@ pub fn find_moves(
 
     // The forecasts that were kept are those that would be made afresh for this run.
     prove harm_for(rows.after_move(handoff_id, run).scooter(giver_id)) == giver_after
-    prove harm_for(rows.scooter(id)) == receiver_before
-    prove joint_harm(harm_for(rows.scooter(giver_id)), harm_for(rows.scooter(id))) == move.before
+    prove harm_and_starts(rows.scooter(id)).0 == receiver_before
+    prove joint_harm(harm_for(rows.scooter(giver_id)), harm_and_starts(rows.scooter(id)).0)
+      == move.before
     prove harm_for(rows.after_move(handoff_id, run).scooter(id)) == receiver_after
     prove joint_harm(
       harm_for(rows.after_move(handoff_id, run).scooter(giver_id)),
@@ -193,7 +194,7 @@ fn preview(rows: Rows, handoff_id: Int, giver_id: Int, run: PlannedRun, from: Ti
   moved = rows.after_move(handoff_id, run)
   taken = try harm_and_taker(moved.scooter(run.courier_id), handoff_id).1
   if taken.run_id != run.id { return none }
-  starts = harm_and_starts(rows.scooter(run.courier_id)).1
+  (receiver_before, starts) = harm_and_starts(rows.scooter(run.courier_id))
   if from is some(time)
       and starts.any(start => start.run_id == run.id and start.at.minute < time.minute) {
     return none
@@ -203,7 +204,7 @@ fn preview(rows: Rows, handoff_id: Int, giver_id: Int, run: PlannedRun, from: Ti
     run_id: run.id,
     courier_id: run.courier_id,
     starts_at: taken.at,
-    before: joint_harm(harm_for(rows.scooter(giver_id)), harm_for(rows.scooter(run.courier_id))),
+    before: joint_harm(harm_for(rows.scooter(giver_id)), receiver_before),
     after: joint_harm(harm_for(moved.scooter(giver_id)), harm_for(moved.scooter(run.courier_id))),
   }
 }

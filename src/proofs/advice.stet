@@ -361,6 +361,27 @@ proof fn fair_advice_is_followed(shift: Shift, forecast: Timetable, comparison: 
   }
 }
 
+// ## Runs that have gone
+
+proof fn no_wait_is_tried(shift: Shift, settled: [Int], longest: Int) {
+  require settled.size < shift.runs.size, settled.size < shift.gone
+  decreases max(longest, 0)
+  claim advised_delays(shift, settled, longest)
+    == advised_delays(shift, settled + [least_delay(shift, settled)], max_delay)
+
+  if longest > least_delay(shift, settled) { no_wait_is_tried(shift, settled, longest - 1) }
+}
+
+proof fn gone_run_never_waits(shift: Shift, run: Int) {
+  require 0 <= run < shift.runs.size, run < shift.gone
+
+  spec delays = advised_delays(shift, [], max_delay)
+  claim delays[run] == least_delay(shift, delays[..run])
+
+  if run > 0 { advice_holds_later(shift, [], max_delay, run) }
+  no_wait_is_tried(shift, delays[..run], max_delay)
+}
+
 // ## What must never happen
 
 proof fn missed_bags_are_threatened(shift: Shift, waits: [Size?], timetable: Timetable, at: Int) {
