@@ -9,7 +9,8 @@ import ./choices { Verdict, advise, advises_waiting }
 import ./runs { Delay, Minute, max_delay }
 import ./shifts {
   Handoff, Shift, Timetable, Waits, are_starts_rising, can_take, delays_after, deliveries_under,
-  delivery_under, is_timetable_of, least_delay, next_delay, starts_keep_rising, taker, wait_for,
+  delivery_under, has_report_added, is_timetable_of, least_delay, next_delay, report_keeps_times,
+  starts_keep_rising, taker, wait_for,
 }
 
 // The run at position `run` could start at `ready_at`, before the bags of `handoff` have arrived.
@@ -127,6 +128,22 @@ pub fn forecast(shift: Shift) -> Forecast {
 
   proof advice_spoils_nothing(shift, [], max_delay)
   Forecast { timetable, comparisons }
+}
+
+// A courier who reports each run in turn as gone, with its forecast delay, changes no time in their
+// forecast. `after` is the shift once they've done so for the run at `at`.
+pub proof fn reporting_gone_changes_nothing(shift: Shift, at: Size, after: Shift) {
+  require at < shift.runs.size, at <= shift.gone, after.gone == max(shift.gone, at + 1)
+  require has_report_added(after, shift, at, advised_delays(shift, [], max_delay)[at])
+  claim if forecast(shift) returns at_first {
+    if forecast(after) returns now { now.timetable == at_first.timetable }
+  }
+
+  delays = advised_delays(shift, [], max_delay)
+  report_keeps_earlier_starts(after, shift, at, at + 1)
+  report_keeps_later_advice(after, shift, at, delays[..at + 1], max_delay)
+  advice_holds_later(shift, [], max_delay, at + 1)
+  report_keeps_times(after, shift, at, delays[at], delays)
 }
 
 // A comparison for each threatened handoff of the first run that isn't `settled`.

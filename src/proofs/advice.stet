@@ -382,6 +382,60 @@ proof fn gone_run_never_waits(shift: Shift, run: Int) {
   no_wait_is_tried(shift, delays[..run], max_delay)
 }
 
+// Once a run's start is settled, reporting it changes no later run's advice.
+proof fn report_keeps_later_advice(
+  after: Shift,
+  shift: Shift,
+  at: Int,
+  settled: [Int],
+  longest: Int,
+) {
+  require 0 <= at < settled.size <= shift.runs.size, has_report_added(after, shift, at, settled[at])
+  require after.gone == max(shift.gone, at + 1)
+  decreases (shift.runs.size - settled.size, max(longest, 0))
+  claim advised_delays(after, settled, longest) == advised_delays(shift, settled, longest)
+
+  run = settled.size
+  if run < shift.runs.size {
+    report_keeps_times(after, shift, at, settled[at], settled)
+    least = least_delay(shift, settled)
+    report_keeps_later_advice(after, shift, at, settled + [max(least, longest)], max_delay)
+    if longest > least {
+      report_keeps_later_advice(after, shift, at, settled, longest - 1)
+      if_leave = advised_delays(shift, settled, longest - 1)
+      if_wait = advised_delays(shift, settled + [longest], max_delay)
+      report_keeps_times(after, shift, at, settled[at], if_leave[..run + 1])
+      prove is_awaited(after, if_leave, run, longest) == is_awaited(shift, if_leave, run, longest)
+      report_keeps_times(after, shift, at, settled[at], if_leave)
+      report_keeps_times(after, shift, at, settled[at], if_wait)
+      is_near = longest - least <= shift.grace
+      prove is_chosen(after, if_wait, if_leave, is_near)
+        == is_chosen(shift, if_wait, if_leave, is_near)
+    }
+  }
+}
+
+// The first `count` runs, which have all gone, start as they were forecast to.
+proof fn report_keeps_earlier_starts(after: Shift, shift: Shift, at: Int, count: Int) {
+  spec delays = advised_delays(shift, [], max_delay)
+
+  require 0 <= at < shift.runs.size, has_report_added(after, shift, at, delays[at])
+  require at <= shift.gone, 0 <= count <= at + 1 <= after.gone
+
+  claim advised_delays(after, [], max_delay) == advised_delays(after, delays[..count], max_delay)
+
+  if count > 0 {
+    run = count - 1
+    report_keeps_earlier_starts(after, shift, at, run)
+    report_keeps_times(after, shift, at, delays[at], delays[..run])
+    if run > 0 { advice_holds_later(shift, [], max_delay, run) }
+    if run < at { gone_run_never_waits(shift, run) }
+    prove least_delay(after, delays[..run]) == delays[run]
+    no_wait_is_tried(after, delays[..run], max_delay)
+    prove delays[..run] + [delays[run]] == delays[..count]
+  }
+}
+
 // ## What must never happen
 
 proof fn missed_bags_are_threatened(shift: Shift, waits: [Size?], timetable: Timetable, at: Int) {

@@ -85,3 +85,78 @@ proof fn delays_are_accounted_for(
     delays_are_accounted_for(shift, waits, delays, limit, count - 1)
   }
 }
+
+// ## Reporting a delay that a run has anyway
+
+// Whether `after` has the same plan and news, except that the run at `at` is reported to be at
+// least `delay` late from its start.
+pub spec fn has_report_added(after: Shift, shift: Shift, at: Int, delay: Int) -> Bool {
+  0 <= at < shift.runs.size
+    and (after.handoffs, after.orders, after.grace) == (shift.handoffs, shift.orders, shift.grace)
+    and after.runs.size == shift.runs.size
+    and (every i, run in shift.runs {
+      after.runs[i].start == run.start
+        and after.runs[i].end == run.end
+        and (i == at or after.runs[i].reports == run.reports)
+    })
+    and every planned in shift.runs[at].start..=shift.runs[at].end {
+      reported(after.runs[at].reports, planned)
+        == max(delay, reported(shift.runs[at].reports, planned))
+    }
+}
+
+proof fn report_keeps_delivery(
+  after: Shift,
+  shift: Shift,
+  at: Int,
+  delay: Int,
+  run: Int,
+  start_delay: Int,
+  order: Order,
+) {
+  require has_report_added(after, shift, at, delay), 0 <= run < shift.runs.size
+  require run != at or start_delay >= delay
+  claim delivered_by(order, after.runs[run], start_delay)
+    == delivered_by(order, shift.runs[run], start_delay)
+}
+
+proof fn report_keeps_end(
+  after: Shift,
+  shift: Shift,
+  at: Int,
+  delay: Int,
+  run: Int,
+  previous_delay: Int,
+  start_delay: Int,
+  count: Int,
+) {
+  require has_report_added(after, shift, at, delay), 0 <= run < shift.runs.size
+  require run != at or start_delay >= delay, 0 <= count <= shift.orders.size
+  claim end_delay_with(after, run, previous_delay, start_delay, count)
+    == end_delay_with(shift, run, previous_delay, start_delay, count)
+
+  if count > 0 {
+    report_keeps_end(after, shift, at, delay, run, previous_delay, start_delay, count - 1)
+    report_keeps_delivery(after, shift, at, delay, run, start_delay, shift.orders[count - 1])
+  }
+}
+
+// A run that starts at least as late as it's reported to be goes just as it would have.
+pub proof fn report_keeps_times(after: Shift, shift: Shift, at: Int, delay: Int, delays: [Int]) {
+  require has_report_added(after, shift, at, delay), delays.size <= shift.runs.size
+  require delays.size <= at or delays[at] >= delay
+  claim every run in 0..delays.size {
+    end_delay(after, delays, run) == end_delay(shift, delays, run)
+  } by {
+    previous_delay = delays.get(run - 1) else 0
+    report_keeps_end(after, shift, at, delay, run, previous_delay, delays[run], shift.orders.size)
+  }
+
+  claim least_delay(after, delays)
+    == max(least_delay(shift, delays), if delays.size == at { delay } else { 0 })
+  claim every handoff in shift.handoffs {
+    taker(after, delays, handoff, shift.runs.size) == taker(shift, delays, handoff, shift.runs.size)
+  }
+
+  claim deliveries_under(after, delays) == deliveries_under(shift, delays)
+}
