@@ -1,7 +1,7 @@
 #!/usr/bin/env python3
 """Runs the built program on scooters that are at every quota, with every handoff threatened.
 
-SCOOTERS says how many. 50 fills a page of advice or harm, and 21 a search for moves.
+SCOOTERS says how many. 50 fills a page of advice or harm, and 31 a search for moves.
 """
 import datetime
 import http.client
@@ -14,7 +14,7 @@ import urllib.parse
 
 RUNS, HANDOFFS, BAGS, REPORTS = 40, 60, 400, 20
 RUN_MINUTES = 20
-TRIED = 20
+NEAREST, EARLIER = 20, 10
 GRACES = 0, 15
 SCOOTERS = int(os.environ.get("SCOOTERS", 2))
 TOKEN = "the admin's token for tests"
@@ -211,6 +211,10 @@ def move(handoff, run):
     call("PUT", f"/handoffs/{handoff}/scooter-run", {"run_id": run}, 204)
 
 
+def moves_of(handoff, start):
+    return call("GET", f"/handoffs/{handoff}/moves?from={urllib.parse.quote(at(start))}")["items"]
+
+
 def check_listed_move(plan, giver, handoff, item):
     move(handoff, item["run_id"])
     both = [call("GET", f"/plans/{plan}/couriers/{each}/forecast") for each in (giver, item["courier_id"])]
@@ -222,30 +226,40 @@ def check_longest_moves():
     """Every scooter's bags are overdue, and each has room for just the one that a move would save."""
     plan = add("/plans", {"name": "the longest list of moves"})
     handoffs, van_run = f"/plans/{plan}/handoffs", add_late_van(plan, 0)
-    scooters = [add("/accounts", {"name": "scooter", "role": "scooter"}) for _ in range(TRIED + 2)]
-    runs = [add(f"/plans/{plan}/runs", run_body(scooter, 0, RUN_MINUTES)) for scooter in scooters]
-    for run in runs:
+
+    # The giver comes first, and each kind of candidate has one too many. All of them start at minute 1.
+    planned = [0] + [1] * (NEAREST + 1) + [0] * (EARLIER + 1)
+    scooters = [add("/accounts", {"name": "scooter", "role": "scooter"}) for _ in planned]
+    runs = [add(f"/plans/{plan}/runs", run_body(scooter, start, RUN_MINUTES))
+            for scooter, start in zip(scooters, planned)]
+    for run, start in zip(runs, planned):
         references = [f"{run}-{n}" for n in range(BAGS - 1)]
-        add(handoffs, handoff_body(van_run, run, 0, references, spare=-1, filler="\x01"))
-    left = add(handoffs, handoff_body(van_run, runs[0], 0, ["left"], spare=0, filler="\x01"))
+        add(handoffs, handoff_body(van_run, run, start, references, spare=-1, filler="\x01"))
+        call("POST", f"/runs/{run}/delays", {"minutes": 1 - start, "gone": run == runs[0]}, 204)
+    left = add(handoffs, handoff_body(van_run, runs[0], 0, ["left"], spare=1, filler="\x01"))
     call("PUT", f"/handoffs/{left}/left-behind", {"run_id": runs[0]}, 204)
 
-    listed = call("GET", f"/handoffs/{left}/moves")["items"]
-    assert [item["run_id"] for item in listed] == runs[1:TRIED + 1]
+    listed = moves_of(left, start=1)
+    assert [item["run_id"] for item in listed] == runs[1:NEAREST + 1] + runs[-EARLIER - 1:-1]
     assert all(len(item["after"]["overdue_bags"]) == 2 * (BAGS - 1) for item in listed)
     check_listed_move(plan, scooters[0], left, listed[-1])
 
 
-def add_scooter_with_moved_rides(plan, vans, long_run):
-    """Rides of about six hours are moved onto its short runs. It has room for one more bag."""
+def add_scooter_with_moved_rides(plan, vans, long_run, first):
+    """Rides of about six hours are moved onto its short runs. It has room for one more bag.
+
+    Its first run is planned for minute `first`, which is 0 or 1, and is ready at minute 1.
+    """
     scooter = add("/accounts", {"name": "scooter", "role": "scooter"})
-    runs = [add(f"/plans/{plan}/runs", run_body(scooter, 14 * i, 14 * i + 13)) for i in range(RUNS)]
+    runs = [add(f"/plans/{plan}/runs", run_body(scooter, first + 14 * i, first + 14 * i + 13)) for i in range(RUNS)]
     for i, run in enumerate(runs):
         for minute in range(14):
-            call("POST", f"/runs/{run}/delays", {"minutes": 0, "from": at(14 * i + minute)}, 204)
+            call("POST", f"/runs/{run}/delays", {"minutes": 1 - first, "from": at(first + 14 * i + minute)}, 204)
     for i, (van_run, position) in enumerate(vans):
         references = [f"{scooter}-{n}" for n in range(i, BAGS - 1, HANDOFFS - 1)]
         body = handoff_body(van_run, long_run, 14 * position, references, spare=5_000)
+        if position > 0:
+            body["place"] = longest("elsewhere", "🥛")
         for order in body["orders"]:
             order["planned_at"] = at(1_000 + 354 + 3 * i + draw.randrange(30))
         move(add(f"/plans/{plan}/handoffs", body), runs[position])
@@ -253,23 +267,22 @@ def add_scooter_with_moved_rides(plan, vans, long_run):
 
 
 def check_longest_search_for_moves():
-    """These are the slowest forecasts that we've found. Each scooter's first run is tried."""
+    """These are the slowest forecasts that we've found. Each scooter's first run is its one candidate."""
     plan = add("/plans", {"name": "the longest search for moves"})
     positions = [17 * i // HANDOFFS for i in range(HANDOFFS - 1)]
     vans = [(add_late_van(plan, min(79 + 12 * i - 14 * position, 360 - 7 * i % 12)), position)
             for i, position in enumerate(positions)]
     spare_scooter = add("/accounts", {"name": "scooter", "role": "scooter"})
     long_run = add(f"/plans/{plan}/runs", run_body(spare_scooter, 1_000, 2_000))
-    (giver, runs), *_ = [add_scooter_with_moved_rides(plan, vans, long_run) for _ in range(SCOOTERS)]
+    (giver, runs), *_ = [add_scooter_with_moved_rides(plan, vans, long_run, first=int(i <= NEAREST))
+                         for i in range(SCOOTERS)]
     left = add(f"/plans/{plan}/handoffs", handoff_body(add_late_van(plan, 0), runs[0], 0, ["left"], spare=5_000))
     call("PUT", f"/handoffs/{left}/left-behind", {"run_id": runs[-1]}, 204)
 
-    # With fewer scooters, only their last runs that have handoffs are tried, to keep this quick.
-    start = at(0 if SCOOTERS > TRIED else 14 * positions[-1])
     for grace in GRACES:
         set_grace(plan, grace)
-        listed = call("GET", f"/handoffs/{left}/moves?from={urllib.parse.quote(start)}")["items"]
-        assert len(listed) == min(SCOOTERS - 1, TRIED)
+        listed = moves_of(left, start=1)
+        assert len(listed) == min(SCOOTERS - 1, NEAREST + EARLIER)
     check_listed_move(plan, giver, left, listed[0])
     assert len(list(items(f"/plans/{plan}/harm"))) == SCOOTERS
 
