@@ -260,7 +260,7 @@ test "no bag misses its run, or is stranded, without advice about it" (drawn: Dr
   }
 }
 
-// The two have to agree on the runs that have gone, since nothing tells the service when those did.
+// The two have to agree on the runs so far, since this doesn't say when those set off.
 test "a courier who leaves, and says so, is then forecast what was shown for leaving" (
   drawn: Drawn,
 ) {
@@ -270,6 +270,20 @@ test "a courier who leaves, and says so, is then forecast what was shown for lea
     if after.delays[..each.run + 1] == each.if_leave.delays[..each.run + 1] {
       expect after.delays == each.if_leave.delays and after.deliveries == each.if_leave.deliveries
     }
+  }
+}
+
+test "a courier who also reports the runs so far as gone is forecast all that was shown" (
+  drawn: Drawn,
+) {
+  shift = drawn.shift()
+  for each in forecast(shift).comparisons {
+    var after = Shift { ..with_left(shift, each.handoff, each.run), gone: each.run + 1 }
+    for i, delay in each.if_leave.delays[..after.gone] {
+      after.runs[i].reports.push(Report { from: shift.runs[i].start, minutes: delay })
+    }
+
+    expect forecast(after).timetable == each.if_leave
   }
 }
 

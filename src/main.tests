@@ -1700,6 +1700,18 @@ test "a run that would only be there at `from` because of the move isn't listed"
   })
 }
 
+// NOTES.md has an open question about this.
+test "a run that's still there at `from` is listed, even if the move would have it leave sooner" {
+  with_server(() => {
+    day = add_near_miss(x_chilled_until: "10:32")
+    (_, e) = day.add_neighbor(van: 3)
+    day.delay(3, 20)
+    expect leave(day.scooter, day.x, day.a).status() == 204
+    expect listed_runs(day.x, "10:05") == [e]
+    expect moves_of(day.x, "10:05").text_at("items.0.starts_at") == at("10:00")
+  })
+}
+
 test "of the candidates before `from`, only the 10 latest are tried, and ties go to the lower id" {
   with_server(() => {
     day = add_left_milk()
