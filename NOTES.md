@@ -17,8 +17,8 @@
 4. Waiting is never advised if it alone breaks a chilled bag's limit. That's judged bag by bag: one
    that's overdue if the courier waits, and in time if they leave, settles it, whatever leaving costs
    and whatever the plan's grace.
-5. Every threatened handoff gets advice, unless its run has gone. Each choice lists every late order
-   and overdue chilled bag, except those that an earlier run delivers.
+5. Every threatened handoff gets advice. Each choice lists every late order and overdue chilled bag,
+   except those that an earlier run delivers.
 6. Only dispatchers change the plan. A courier sees and reports on their own runs alone.
 7. Every late order and overdue bag in any scooter's forecast is in the plan's harm, once, and nothing
    else is.
@@ -48,7 +48,7 @@
   `due_at` isn't late, and a bag that's delivered at its `chilled_until` isn't overdue.
 - Left bags can be waited for once more, by the last run that can start before they arrive, given the
   courier's delays, other waits and the orders that it carries. So one handoff may have two pieces of
-  advice.
+  advice. If that run has gone, none waits for them.
 - An order that's stranded by the limit of 360 minutes stays with the run that took its bags, even if a
   later one could deliver it. No run delivers it, so the choices of later runs list it too.
 - The advice may strand an order by the limit of 360 minutes, like any other stranding. That order no
@@ -84,4 +84,5 @@
 - An order's reference is unique in its plan, and all of its bags go through one handoff.
 - A run can't be removed while it has handoffs. To change a run, or anything of a handoff but its
   scooter's run, remove it and add it again.
-- The service never looks at the clock, so advice stays listed after its time has passed.
+- The service never looks at the clock, so advice stays listed after its time has passed, until its run
+  has gone.

@@ -62,7 +62,7 @@ bags are moved, he delivers them at 10:40, and the plan has no harm.
 | `POST /plans/:id/runs`, `DELETE /runs/:id` | Dispatchers | |
 | `GET /runs?plan_id=&courier_id=` | Anyone | Couriers get only their own |
 | `POST /plans/:id/handoffs`, `DELETE /handoffs/:id` | Dispatchers | A van drops bags, which a scooter takes as its run starts. An order's `planned_at` is its planned delivery, and `due_at` is the promise |
-| `POST /runs/:id/delays` | Its courier | `{"minutes", "from"}` |
+| `POST /runs/:id/delays` | Its courier | `{"minutes", "from", "gone"}` |
 | `PUT /handoffs/:id/left-behind` | Its scooter | `{"run_id"}` says that this run has gone without the bags. `DELETE` takes that back |
 | `PUT /handoffs/:id/scooter-run` | Dispatchers | `{"run_id"}` moves the whole handoff to that run, of any scooter in the plan |
 | `GET /handoffs/:id/moves?from=` | Dispatchers | `{"run_id", "courier_id", "starts_at", "before", "after"}` for each move that would help, best first. It saves nothing, and has no pages |
@@ -79,8 +79,24 @@ is done once, except that each request for a token makes a new one.
 **A report** gives the run's whole delay, and isn't added to earlier ones. It covers all that was
 planned for `from` or later, or the whole run if that's left out, and replaces what was reported of
 that part. It doesn't include the minutes that left or moved orders add to that run, and its `from` has
-to be within the run's planned times. A courier who has waited should report that delay, and one who
-has left should report the bags. Until then, later news can change the advice.
+to be within the run's planned times.
+
+**Couriers: report each run as gone when it sets off,** with the minutes that it's starting late,
+including any wait, as in `{"minutes": 5, "gone": true}`. Until then, later news can change the advice.
+If you had reported a longer delay for later in that run, send that again. Report any bags that you
+left too, or better news of their van can put them back on the run.
+
+**A run has gone** once it, or a later run of its courier in the plan, is reported so, or is reported to
+have left any bags, even ones that have moved since.
+
+- It gets no advice and waits for nothing. It starts when it's ready, so a wait counts only if it's
+  reported. Bags that come later go on like any left bags.
+- A move to it is refused, and is never listed.
+- `"gone": false` takes back every report that this run or a later one has gone, even one that a move
+  made final. It gets 409 `run_has_gone` while a standing left-behind report names this run or a later
+  one.
+- Leaving `gone` out, or removing the run, takes nothing back.
+- `gone` on a van's run gets 400 `not_a_scooter`. A refused report saves nothing.
 
 **An order's ride** is the minutes from the planned start of the run that it was entered for to its
 `planned_at`. Whichever run takes it, it's delivered that long after that run's planned start, plus the
@@ -90,10 +106,10 @@ order can lengthen it. The end's `expected` and `delay_minutes` show that, and t
 until then. An order that would be delivered more than 360 minutes after the run's planned end is
 stranded, and doesn't lengthen it. Its handoff is still shown as `taken`.
 
-**Advice.** A handoff is threatened if its scooter could start before the bags arrive. Bags that are
-left go with that courier's first run that starts once they're there. If there's none they're
-stranded. Whatever is stranded counts as late and, if chilled, overdue. Both choices assume that later
-advice is followed. The first of these that tells them apart is the `reason`:
+**Advice.** A handoff is threatened if its scooter's run hasn't gone, and could start before the bags
+arrive. Bags that are left go with that courier's first run that starts once they're there. If there's
+none they're stranded. Whatever is stranded counts as late and, if chilled, overdue. Both choices assume
+that later advice is followed. The first of these that tells them apart is the `reason`:
 
 1. `waiting_breaks_chilled_limit`: leave, since some bag is overdue only if the courier waits
 2. `fewer_overdue_bags`
@@ -111,29 +127,33 @@ it's `within_grace`. Both choices are still shown in full, so you can see what t
 - It counts from `ready_at`, so waiting for one van doesn't start it again for the next. A van beyond
   it is weighed against the best of the shorter waits, which may be one that the grace decided.
 - Each run has the whole grace, also for left bags that it may wait for. It never brings back a run
-  that's reported to have left them.
+  that has gone.
 - Forecasts, the later advice under each choice, the plan's harm and the listed moves all follow it.
 
 **A move** makes a handoff another run's own, wherever that is and whatever harm follows. The handoff
 keeps its id, van, place and arrival, and its orders their promises, chilled limits and rides. It's no
-longer left behind, and a report that it was can't be taken back any more. Naming the run that it has
-changes nothing. Otherwise the first of these refuses a move:
+longer left behind, and a report that it was becomes final: that run has gone until `"gone": false`
+says otherwise. Naming the run that it has changes nothing. Otherwise the first of these refuses a move:
 
 1. 400 `wrong_run`: it isn't a scooter's run in this plan
 2. 400 `arrives_too_late`: it's planned to start before the bags' planned arrival
-3. 409 `run_has_gone`: it, or a later run of its courier in this plan, is reported to have left any
-   bags, even ones that have moved since
+3. 409 `run_has_gone`: it has gone
 4. 409 `scooter_full`: its scooter would be over a quota
 
 **Finding a move.** A candidate is another scooter's run that the move would be accepted for, and that
-has a handoff of its own at exactly the same `place`. `from` leaves out runs that are planned to start
-before it. The service never looks at the clock, so pass the present time there. Only the 20
-candidates whose planned starts are nearest the bags' expected arrival are tried, with ties going to
-the lower run id. One is listed if that very run would take the bags, no bag would be overdue that
-isn't already, and something improves: overdue bags, or else stranded orders, or else late orders. Items
-are ranked by what they save, in that order, and then by run id. `starts_at` is when the run would
-leave with the bags. `before` and `after` have the `late_orders` and `overdue_bags` of the giving
-scooter's forecast, followed by the receiving one's.
+has a handoff of its own at exactly the same `place`. The service never looks at the clock, so pass the
+present time as `from`. These are tried, with ties going to the lower run id:
+
+- the 20 candidates whose planned starts are nearest the bags' expected arrival, leaving out any that
+  are before `from`
+- the 10 latest that are planned to start before `from`. One of those is only listed if, without the
+  move, it's forecast to start at `from` or later
+
+A run is listed if that very run would take the bags, no bag would be overdue that isn't already, and
+something improves: overdue bags, or else stranded orders, or else late orders. Items are ranked by what
+they save, in that order, and then by run id. `starts_at` is when the run would leave with the bags.
+`before` and `after` have the `late_orders` and `overdue_bags` of the giving scooter's forecast,
+followed by the receiving one's.
 
 **Limits.** A delay is at most 360 minutes. A courier's runs in different plans have to be that far
 apart, so that no delay can cross between plans. In one plan a courier may have 40 runs, each with
@@ -141,9 +161,9 @@ reports for 20 of its parts, and a scooter 60 handoffs and 400 bags. Names have 
 A page of advice or harm covers up to 50 scooters, and ends with the one who brings it to 5,000
 choices, orders and bags. At those limits a reply can be 200 MB, and a request may use 1 GiB of memory
 to make it. A page of 50 such scooters can take over 10 s, and a smaller `limit` makes it quicker.
-A search for moves makes up to 42 forecasts, and its reply can be over 60 MB. The slowest forecast
+A search for moves makes up to 62 forecasts, and its reply can be over 90 MB. The slowest forecast
 that we've found takes 2 s, for a full scooter with rides of six hours moved onto short runs. A search
-of 21 of those took 90 s. A search, or a page of advice or harm, gets 504 after 5 minutes, and a busy
+of 31 of those took 112 s. A search, or a page of advice or harm, gets 504 after 5 minutes, and a busy
 server may refuse a slow one with 429.
 
 **What it doesn't allow for**
@@ -152,15 +172,23 @@ server may refuse a slow one with 429.
 - The service never moves bags by itself, and the advice never counts on a move. No courier is given
   time to fetch left or moved bags, even if their run's other handoffs are across the city.
 - The search tries one whole handoff at a time, and never a swap. It can miss a better run that's
-  beyond the 20 nearest, at a place that's spelled differently, or without a handoff.
+  beyond those it tries, at a place that's spelled differently, or without a handoff.
+- Only a run's start without the move is compared with `from`. If the move would have it leave sooner,
+  its `starts_at` may already have passed, so look at that before you make it.
 - A van never waits for a late scooter, so the bags lie at the handoff until that comes.
 - A choice's lists leave out the orders that an earlier run delivers, so they aren't the day's total.
   The plan's harm has that.
 - A run never makes up time on its way. A van that has caught up can only say so by correcting its
   report, and then its earlier handoffs are shown as on time too.
-- A courier can't say that a run has gone, or has its bags. So a run that has left one handoff may
-  still be advised to wait for another, and a van's report with no `from` makes bags late that were
-  already handed over.
+- A wait that's reported without `gone` counts as the courier's own delay. So it starts the grace again,
+  and can change the advice for their earlier runs that aren't known to have gone.
+- A wait that isn't reported is lost once its run has gone. That run is then shown as starting when it
+  was ready, without the bags that it waited for.
+- Removing a run drops its delays, so report them again if it's added again.
+- Only one later run may wait for left bags: the last that can start before they arrive. So a better
+  wait can be missed.
+- A courier can't say that a run has its bags. So a van's report with no `from` makes bags late that
+  were already handed over, and takes them off a run that has gone with them.
 
 ## What's checked
 The proofs cover the calculation, from the rows that were read from the database to the values in the
@@ -184,15 +212,20 @@ given, such as that left bags need no time to fetch.
   earlier runs. All of this counts from the plan of the run that makes the delivery, so an order that's
   left for a later run can be much further behind its own.
 - *Advice* (src/choices.stet, src/advice.stet). Every threatened handoff gets advice, and no other
-  does. If bags are left, the last run that can start before they arrive is advised too. Under
-  `wait` the run takes the bags, and under `leave` it has gone before they arrive. Under both, earlier
-  runs go as forecast and later ones follow their advice. The choice and its reason follow the order
-  above and the grace, and the forecast is what's shown under each advised choice. That isn't always
-  the best of all possible days.
-- *The grace* (src/advice.stet, src/views.stet). If bags come within the grace of `ready_at`, the
-  courier is advised to wait, unless that alone would break a chilled bag's limit. For later bags, or
-  with a grace of 0, the comparison alone decides, and the reason is never `within_grace`. A reported
-  wait moves `ready_at` like any other delay, so this doesn't limit the courier's total wait.
+  does. If bags are left, the last run that can start before they arrive is advised too, unless it has
+  gone. Under `wait` the run takes the bags, and under `leave` it sets off before they arrive. Under
+  both, earlier runs go as forecast and later ones follow their advice. The choice and its reason follow
+  the order above and the grace, and the forecast is what's shown under each advised choice. That isn't
+  always the best of all possible days.
+- *Runs that have gone* (src/schedules.stet, src/advice.stet). A run counts as gone just if a report
+  that was read says so of it or a later run, or says that one of those left some bags. It's never
+  advised, and starts as soon as its report and the previous run allow. Once the earlier runs have gone,
+  adding a report that the next has gone, with its forecast delay, changes no start, end or delivery.
+  That the request saves just such a report is only tested.
+- *The grace* (src/advice.stet, src/views.stet). If threatened bags come within the grace of `ready_at`,
+  the courier is advised to wait, unless that alone would break a chilled bag's limit. For later bags,
+  or with a grace of 0, the comparison alone decides, and the reason is never `within_grace`. A wait
+  that's reported without `gone` moves `ready_at`, so this doesn't limit the courier's total wait.
 - *Chilled bags.* If waiting is advised, even for the grace, each bag that's overdue under `wait` is
   overdue under `leave` too. Following all of the advice spoils no bag that would be in time if the
   courier never waited.
@@ -203,10 +236,10 @@ given, such as that left bags need no time to fetch.
   advice has all of their advice. A page of harm has just those with a late order or an overdue bag,
   each once, with their forecast's lists.
 - *Listed moves* (src/move_search.stet). A move is tried on a copy of the plan, in which only that
-  handoff's run and left-behind report differ. `before`, `after` and `starts_at` are what the two
-  scooters' forecasts show without the move and with it. Each bag that's overdue in `after` is overdue
-  in `before`. Of the runs that are tried, just those that meet the rule under "Finding a move" are
-  listed, best first.
+  handoff's run differs, and its left-behind report is final. `before`, `after` and `starts_at` are
+  what the two scooters' forecasts show without the move and with it. Each bag that's overdue in `after`
+  is overdue in `before`. Of the runs that are tried, just those that meet the rules under "Finding a
+  move", including the one for `from`, are listed, best first.
 
 **Only tested**
 - The SQL: what each handler saves or refuses, which rows are read for a forecast, and which couriers
@@ -216,9 +249,10 @@ given, such as that left bags need no time to fetch.
 - Setting a grace, and that a forecast reads its own plan's.
 - Making a move: when it's refused, that it gives what was listed, and that it leaves each order and bag
   unchanged with one scooter, within its quotas.
-- Which runs are candidates for a move, and which 20 are tried.
-- That once bags are reported as left, later runs go as was shown under `leave`. The advice for that
-  run and earlier ones is worked out again, and may change.
+- Which runs are candidates for a move, so that none which has gone is listed, and which are tried.
+- Saving that a run has gone, and taking that back.
+- That once bags are reported as left, and the runs so far as gone with their delays, the forecast is
+  what was shown under `leave`.
 - A reply's other details, such as a handoff's place, and reading and writing times.
 - Who may see and change what. That includes that a scooter's reports and orders make no difference to
   what its van or another scooter is sent. Ids are counters, so they do show how many rows there are.
