@@ -430,9 +430,7 @@ proof fn report_keeps_earlier_starts(after: Shift, shift: Shift, at: Int, count:
     report_keeps_times(after, shift, at, delays[at], delays[..run])
     if run > 0 { advice_holds_later(shift, [], max_delay, run) }
     if run < at { gone_run_never_waits(shift, run) }
-    prove least_delay(after, delays[..run]) == delays[run]
     no_wait_is_tried(after, delays[..run], max_delay)
-    prove delays[..run] + [delays[run]] == delays[..count]
   }
 }
 

@@ -105,21 +105,6 @@ pub spec fn has_report_added(after: Shift, shift: Shift, at: Int, delay: Int) ->
     }
 }
 
-proof fn report_keeps_delivery(
-  after: Shift,
-  shift: Shift,
-  at: Int,
-  delay: Int,
-  run: Int,
-  start_delay: Int,
-  order: Order,
-) {
-  require has_report_added(after, shift, at, delay), 0 <= run < shift.runs.size
-  require run != at or start_delay >= delay
-  claim delivered_by(order, after.runs[run], start_delay)
-    == delivered_by(order, shift.runs[run], start_delay)
-}
-
 proof fn report_keeps_end(
   after: Shift,
   shift: Shift,
@@ -137,7 +122,6 @@ proof fn report_keeps_end(
 
   if count > 0 {
     report_keeps_end(after, shift, at, delay, run, previous_delay, start_delay, count - 1)
-    report_keeps_delivery(after, shift, at, delay, run, start_delay, shift.orders[count - 1])
   }
 }
 
