@@ -1219,8 +1219,7 @@ test "only a dispatcher sets a plan's grace, to a whole number from 0 to 15" {
   })
 }
 
-// A scooter has runs A and B. Van 1 brings X for A. Van 2 brings W, which is late if A starts more
-// than 2 minutes late.
+// Three vans, and a scooter with runs A and B. `x` is the first handoff for A.
 data NearMiss {
   plan: Int,
   scooter: Person,
@@ -1231,15 +1230,19 @@ data NearMiss {
   x: Int,
 }
 
-fn add_near_miss(x_due: Str = "12:00", x_chilled_until: Str? = none) -> NearMiss {
+fn add_one_order(van: Int, sent: SentOrder) -> NearMiss {
   (plan, scooter) = (add_plan(), add_person("Scooter 1", "scooter"))
   (a, b) = (add_run(plan, scooter, "10:00", "10:50"), add_run(plan, scooter, "11:00", "11:50"))
   vans = [1, 2, 3].map(n => add_person("Van {n}", "van"))
-  van_runs = vans.map(van => add_run(plan, van, "09:00", "12:00"))
-  x = post_handoff(plan, van_runs[0], a, "09:55", [order("X", "10:30", x_due, x_chilled_until)])
-    .int_at("id")
-  day = NearMiss { plan, scooter, vans, van_runs, a, b, x }
-  day.bring(2, a, order("W", "10:10", "10:12"))
+  van_runs = vans.map(driver => add_run(plan, driver, "09:00", "12:00"))
+  x = post_handoff(plan, van_runs[van - 1], a, "09:55", [sent]).int_at("id")
+  NearMiss { plan, scooter, vans, van_runs, a, b, x }
+}
+
+// Van 1 brings X for A. Van 2 brings W, which is late if A starts more than 2 minutes late.
+fn add_near_miss(x_due: Str = "12:00", x_chilled_until: Str? = none) -> NearMiss {
+  day = add_one_order(van: 1, order("X", "10:30", x_due, x_chilled_until))
+  day.bring(2, day.a, order("W", "10:10", "10:12"))
   day
 }
 
@@ -1407,8 +1410,15 @@ test "a courier is told to leave a van within the grace, if waiting would spoil 
 
 fn starts(reply: Reply) -> Text { column(reply, "runs", "start.expected") }
 
-fn report_gone(courier: Person, run: Int, minutes: Int, gone: Bool = true) -> Reply {
-  body = json.object().int("minutes", minutes).put("gone", gone)
+fn report_gone(
+  courier: Person,
+  run: Int,
+  minutes: Int,
+  gone: Bool = true,
+  from: Str? = none,
+) -> Reply {
+  var body = json.object().int("minutes", minutes).put("gone", gone)
+  if from is some(clock) { body = body.text("from", at(clock)) }
   courier.client.post("/runs/{run}/delays", body.finish())
 }
 
@@ -1575,13 +1585,97 @@ test "only a scooter's run is reported as gone, and a refused report saves nothi
 
     for stranger in [other, day.vans[0]] { expect report_gone(stranger, day.a, 0).status() == 404 }
     for (from, answer) in [("10:51", "400 outside_run"), ("10:30", "409 already_later")] {
-      body = json.object().int("minutes", 0).text("from", at(from)).put("gone", true)
-      expect refusal(day.scooter.client.post(path, body.finish())) == answer
+      expect refusal(report_gone(day.scooter, day.a, 0, from: from)) == answer
     }
 
     expect day.forecast().body == at_first
     expect admin().post(path, `{"minutes":0,"gone":true}`).status() == 204
     expect day.advised().is_empty()
+  })
+}
+
+// ## Setting off before a later delay
+
+// Van 2 brings K for A. It's planned for 10:40, and is due and chilled until 10:50.
+fn add_milk_run() -> NearMiss {
+  add_one_order(van: 2, order("K", "10:40", "10:50").with_bags(1, "10:50"))
+}
+
+// When A and B start, and then when each order is expected.
+fn NearMiss.times(self) -> Text {
+  reply = @forecast()
+  "{starts(reply)} {deliveries(reply)}"
+}
+
+test "setting off keeps a longer delay for later in the run, until a report takes that back" {
+  with_server(() => {
+    day = add_milk_run()
+    expect report(day.scooter, day.a, 20, "10:30").status() == 204
+    expect day.times() == times(["10:00", "11:10", "11:00"])
+    expect lateness(harm(day.plan), "items.0.late_orders") == ["K 10"]
+    expect column(harm(day.plan), "items.0.overdue_bags", "order") == "K"
+
+    at_first = (day.forecast().body, harm(day.plan).body)
+    for _ in 0..2 {
+      expect report_gone(day.scooter, day.a, 0).status() == 204
+      expect day.times() == times(["10:00", "11:10", "11:00"])
+      expect (day.forecast().body, harm(day.plan).body) == at_first
+    }
+
+    body = each(`{"minutes":0}`, `{"minutes":0,"gone":false}`, `{"minutes":0,"gone":null}`)
+    expect day.scooter.client.post("/runs/{day.a}/delays", body).status() == 204
+    expect day.times() == times(["10:00", "11:00", "10:40"])
+    expect harm(day.plan).json_at("items") == "[]"
+  })
+}
+
+test "reporting an advised wait as gone keeps a longer delay for later in the run" {
+  with_server(() => {
+    day = add_milk_run()
+    expect report(day.scooter, day.a, 20, "10:30").status() == 204
+    day.bring(1, day.a, order("X", "10:20", "10:40"))
+    day.delay(1, 10)
+    expect day.advised() == ["wait 10:05 fewer_late_orders"]
+
+    expect report_gone(day.scooter, day.a, 5).status() == 204 and day.advised().is_empty()
+    expect day.times() == times(["10:05", "11:10", "11:00", "10:25"])
+  })
+}
+
+test "setting off replaces the reports that aren't both later and longer" {
+  with_server(() => {
+    day = add_milk_run()
+    expect report(day.scooter, day.a, 15).status() == 204
+    expect report(day.scooter, day.a, 20, "10:30").status() == 204
+
+    expect report_gone(day.scooter, day.a, 5).status() == 204
+    expect day.times() == times(["10:05", "11:10", "11:00"])
+    expect report_gone(day.scooter, day.a, 10, from: "10:30").status() == 204
+    expect day.times() == times(["10:05", "11:00", "10:50"])
+    expect report_gone(day.scooter, day.a, 10).status() == 204
+    expect day.times() == times(["10:10", "11:00", "10:50"])
+    expect report_gone(day.scooter, day.a, 5).status() == 204
+    expect day.times() == times(["10:05", "11:00", "10:45"])
+  })
+}
+
+test "the reports that are kept on setting off count toward the run's 20" {
+  with_server(() => {
+    day = add_milk_run()
+    for n in 1..=20 {
+      expect report(day.scooter, day.a, n, "10:{n.zero_pad(2)}").status() == 204
+    }
+
+    at_first = day.forecast().body
+    expect refusal(report_gone(day.scooter, day.a, 0)) == "409 too_many_reports"
+    expect day.forecast().body == at_first
+
+    // A still takes moves, so it hasn't gone.
+    expect move(day.x, day.b).status() == 204 and move(day.x, day.a).status() == 204
+
+    expect report_gone(day.scooter, day.a, 1).status() == 204
+    expect day.times() == times(["10:01", "11:10", "11:00"])
+    expect move(day.x, day.b).status() == 204 and refusal(move(day.x, day.a)) == "409 run_has_gone"
   })
 }
 
@@ -1744,6 +1838,18 @@ test "two reports at once can't leave a run making up time" {
     // The smaller one is replaced if it came first, and refused if it came second.
     expect statuses == [204, 204] or statuses == [204, 409]
     expect test_db.rows("select minutes from report") == [[some("20")]]
+  })
+}
+
+test "a later delay that's reported just as its run sets off is kept, whichever comes first" {
+  with_server(() => {
+    day = add_milk_run()
+    statuses = simulate(only: [], () => tasks.map_index(2, i => {
+      if i == 0 { return report(day.scooter, day.a, 20, "10:30").status() }
+      report_gone(day.scooter, day.a, 5).status()
+    }))
+
+    expect statuses == [204, 204] and day.times() == times(["10:05", "11:10", "11:00"])
   })
 }
 
