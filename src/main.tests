@@ -2035,6 +2035,7 @@ type Few = Int where 0 <= it <= 4
 type Several = Int where 0 <= it <= 15
 
 data DrawnRun { gap: Few, length: Few }
+data DrawnReport { after: Few, minutes: Several }
 data DrawnOrder { ride: Few, spare: Several, limit: Several? }
 data DrawnHandoff { van: Bool, scooter: Bool, run: Few, early: Few, orders: [DrawnOrder; 2] }
 
@@ -2042,8 +2043,8 @@ data DrawnHandoff { van: Bool, scooter: Bool, run: Few, early: Few, orders: [Dra
 type Step =
   | delay_van(run: Several, after: Few, minutes: Several)
   | delay_anyone(run: Several, after: Few, minutes: Several)
-  | set_off(run: Several, minutes: Several)
-  | deny_gone(run: Several, minutes: Several)
+  | set_off(run: Several, after: Few?, minutes: Several)
+  | deny_gone(run: Several, after: Few?, minutes: Several)
   | leave(handoff: Few, run: Few)
   | take_back(handoff: Few)
   | move(handoff: Few, run: Several)
@@ -2080,7 +2081,6 @@ fn Day.add_runs(edit self, courier: Person, drawn: [DrawnRun]) {
       is_vans: @couriers[..2].any(van => van.id == courier.id),
       start,
       end,
-      reported: List.filled(end - start + 1, 0),
     })
   }
 }
@@ -2139,11 +2139,12 @@ fn Day.delay(edit self, at: Int, after: Int, minutes: Int) {
 }
 
 // Counting from the end favors the scooters' runs.
-fn Day.say_gone(edit self, from_end: Int, minutes: Int, gone: Bool) {
+fn Day.say_gone(edit self, from_end: Int, after: Int?, minutes: Int, gone: Bool) {
   at = @model.runs.size - 1 - from_end % @model.runs.size
   run = copy @model.runs[at]
-  reply = report_gone(@courier(run.courier), run.id, minutes, gone)
-  match @model.say_gone(at, minutes, gone) {
+  from = after.map(n => min(run.start + n, run.end))
+  reply = report_gone(@courier(run.courier), run.id, minutes, gone, from.map(clock))
+  match @model.say_gone(at, from else run.start, minutes, gone) {
     some(reason) => expect refusal(reply) == reason
     none => expect reply.status() == 204
   }
@@ -2154,8 +2155,8 @@ fn Day.take_step(edit self, step: Step) {
   match step {
     :delay_van(run, after, minutes) => @delay(run % 6, after, minutes)
     :delay_anyone(run, after, minutes) => @delay(run, after, minutes)
-    :set_off(run, minutes) => @say_gone(run, minutes, true)
-    :deny_gone(run, minutes) => @say_gone(run, minutes, false)
+    :set_off(run, after, minutes) => @say_gone(run, after, minutes, true)
+    :deny_gone(run, after, minutes) => @say_gone(run, after, minutes, false)
     :leave(handoff, run) => if handoff_count > 0 {
       left = copy @model.handoffs[handoff % handoff_count]
       own = @model.run(left.scooter_run)
@@ -2229,7 +2230,7 @@ fn Day.check_gone_runs(self, courier: Person, reply: Reply) {
     if not @model.has_gone(run) { continue }
     expect not advised.words().has("{run.id}")
 
-    var ready = at(clock(run.start + run.reported[0]))
+    var ready = at(clock(run.start + run.reported(run.start)))
     if i > 0 {
       ready = max(ready, reply.text_at("runs.{i - 1}.end.expected"))
     }
@@ -2366,20 +2367,35 @@ test "the server agrees with a plan that's kept in plain lists" (drawn: DrawnPla
   })
 }
 
+test "a run keeps the same reports as in the model, whatever each says of gone" (
+  sent: [(DrawnReport, Bool?); 8],
+) {
+  set_time_limit(5m)
+  with_server(() => {
+    scooter = add_person("Scooter", "scooter")
+    id = add_run(add_plan(), scooter, clock(0), clock(4))
+    var run = ModelRun { id, courier: scooter.id, is_vans: false, start: 0, end: 4 }
+    for (DrawnReport { after, minutes }, gone) in sent {
+      reply = match gone {
+        some(has_gone) => report_gone(scooter, id, minutes, has_gone, clock(after))
+        none => report(scooter, id, minutes, clock(after))
+      }
+
+      expect reply.status() == if run.report(after, minutes, gone else false) { 204 } else { 409 }
+      saved =
+        test_db.rows("select to_char(from_at, 'FMMI: ') || minutes from report order by from_at")
+      expect saved.map(row => row[0])
+        == run.reports.keys().sorted().map(from => some("{from}: {run.reports[from]}"))
+    }
+  })
+}
+
 // Reports each of a scooter's runs in turn as gone, as README.md tells them to.
 fn Day.follow_advice(self, scooter: Person) {
   at_first = forecast(@plan, scooter)
   for i, run in @model.runs_of(scooter.id) {
     delay = at_first.int_at("runs.{i}.start.delay_minutes")
     expect report_gone(scooter, run.id, delay).status() == 204
-
-    // That replaced any longer delay that was reported for later in the run.
-    for after, minutes in run.reported {
-      if minutes > delay and minutes > run.reported[after - 1] {
-        expect report(scooter, run.id, minutes, clock(run.start + after)).status() == 204
-      }
-    }
-
     now = forecast(@plan, scooter)
     for list in ["runs", "pickups", "late_orders", "overdue_bags"] {
       expect now.json_at(list) == at_first.json_at(list)
@@ -2389,10 +2405,14 @@ fn Day.follow_advice(self, scooter: Person) {
 
 test "a courier who follows the advice, and reports each run as gone, changes no time" (
   drawn: DrawnPlan,
+  own_delays: [DrawnReport; 6],
 ) {
   set_time_limit(5m)
   with_server(() => {
     var day = add_day(drawn)
+
+    // The last six runs are the scooters'.
+    for i, own in own_delays { day.delay(6 + i, own.after, own.minutes) }
     for step in drawn.steps { day.take_step(step) }
     for scooter in day.couriers[2..] { day.follow_advice(scooter) }
   })

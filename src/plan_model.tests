@@ -4,14 +4,14 @@ import ./advice
 import ./runs { Report, Run }
 import ./shifts { Bag, Grace, Handoff, Order, Shift }
 
-// `reported` has a delay for each planned minute, from its start to its end.
+// `reports` has the minutes that are reported from each planned time.
 pub data ModelRun {
   id: Int,
   courier: Int,
   is_vans: Bool,
   start: Int,
   end: Int,
-  reported: List<Int>,
+  reports: Map<Int, Int> = Map(),
 }
 
 pub data ModelOrder { reference: Text, planned: Int, due: Int, chilled_until: Int? }
@@ -51,10 +51,19 @@ pub fn Model.pickups(self, courier: Int) -> List<ModelHandoff> {
     .sorted_by(each => each.arrives)
 }
 
-// Returns false if the report is refused.
-pub fn ModelRun.report(edit self, from: Int, minutes: Int) -> Bool {
-  if @reported[..from - @start].any(earlier => earlier > minutes) { return false }
-  for at in from - @start..@reported.size { @reported[at] = minutes }
+// What the nearest report says of a planned minute.
+pub fn ModelRun.reported(self, planned: Int) -> Int {
+  @reports[@reports.keys().filter(from => from <= planned).max() else return 0]
+}
+
+// Returns false if the report is refused. These runs are too short to have 20.
+pub fn ModelRun.report(edit self, from: Int, minutes: Int, gone: Bool = false) -> Bool {
+  if @reported(from - 1) > minutes { return false }
+  for at in from + 1..=@end {
+    if not gone or (@reports.get(at) else 0) <= minutes { _ = @reports.swap_remove(at) }
+  }
+
+  @reports[from] = minutes
   true
 }
 
@@ -65,20 +74,21 @@ pub fn Model.has_gone(self, run: ModelRun) -> Bool {
 }
 
 // Returns the status and the code if the report is refused.
-pub fn Model.say_gone(edit self, at: Int, minutes: Int, gone: Bool) -> Text? {
+pub fn Model.say_gone(edit self, at: Int, from: Int, minutes: Int, gone: Bool) -> Text? {
   run = copy @runs[at]
   if run.is_vans { return "400 not_a_scooter" }
+  if not gone
+      and @pickups(run.courier).any(each => each.left_at is some(start) and start >= run.start) {
+    return "409 run_has_gone"
+  }
+
+  if not @runs[at].report(from, minutes, gone) { return "409 already_later" }
   if gone {
     @gone_reports.push((run.courier, run.start))
   } else {
-    if @pickups(run.courier).any(each => each.left_at is some(start) and start >= run.start) {
-      return "409 run_has_gone"
-    }
-
     @gone_reports.retain(each => each.0 != run.courier or each.1 < run.start)
   }
 
-  _ = @runs[at].report(run.start, minutes)
   none
 }
 
@@ -107,7 +117,7 @@ pub fn Model.arrival(self, handoff: ModelHandoff) -> Int {
   for run in @runs_of(@run(handoff.van_run).courier) {
     for planned in run.start..=run.end {
       if planned > run.start { now += 1 }
-      now = max(now, planned + run.reported[planned - run.start])
+      now = max(now, planned + run.reported(planned))
       if run.id == handoff.van_run and planned == handoff.arrives { return now }
     }
   }
@@ -151,8 +161,11 @@ pub fn Model.shift(self, courier: Int) -> Shift {
 }
 
 fn as_run(run: ModelRun) -> Run {
-  reports =
-    List.filled_by(run.reported.size, i => Report { from: run.start + i, minutes: run.reported[i] })
+  reports = List.filled_by(run.end - run.start + 1, i => Report {
+    from: run.start + i,
+    minutes: run.reported(run.start + i),
+  })
+
   Run { id: run.id, start: run.start, end: run.end, reports }
 }
 
