@@ -7,7 +7,8 @@ import server/http
 import server/verbs { Verbs }
 import ./access { Role, User }
 import ./plans { PlannedRun }
-import ./runs { Delay }
+import ./runs { Delay, Report, with_report }
+import ./schedules { ReportRow }
 import ./times { Time }
 
 pub fn add_routes(edit router: http.Router<Text>) {
@@ -38,22 +39,27 @@ fn report_delay(user: User, edit tx: Tx, id: Int, new: NewReport) {
   if new.gone is some(has_gone) { report_gone(user, edit tx, run, has_gone) }
 
   reports = access.reports(user)
-  kept = tx.all<Int>("select minutes from {reports} where run_id = {id} and from_at < {from}")
-  if kept.max() is some(most) and most > new.minutes {
+  before = tx.all<ReportRow>("select * from {reports} where run_id = {id}")
+    .map(row => Report { from: row.from_at.minute, minutes: row.minutes })
+  earlier = before.filter(report => report.from < from.minute)
+  if earlier.map(report => report.minutes).max() is some(most) and most > new.minutes {
     fail error.conflict(
       "the run was reported {most} minutes late before then, so correct that report first",
       code: "already_later",
     )
   }
 
-  if kept.size >= max_reports {
+  after =
+    with_report(before, Report { from: from.minute, minutes: new.minutes }, new.gone else false)
+  if after.size > max_reports {
     fail error.conflict(
       "a run can have {max_reports} reports, so report from an earlier time",
       code: "too_many_reports",
     )
   }
 
-  tx.execute("delete from {reports} where run_id = {id} and from_at >= {from}")
+  kept = after.map(report => Time { minute: report.from }).filter(time => time != from)
+  tx.execute("delete from {reports} where run_id = {id} and from_at <> all({kept})")
   tx.execute(
     "insert into {reports} (run_id, from_at, minutes) values ({id}, {from}, {new.minutes})"
   )

@@ -34,6 +34,34 @@ pub spec fn reported(reports: [Report], planned: Int) -> Int {
   )
 }
 
+// A run's reports once there's a new one, which may say that the run has gone.
+pub fn with_report(reports: [Report], new: Report, _has_gone: Bool) -> List<Report> {
+  claim result.has(new) and every report in result { report == new or reports.has(report) }
+
+  // Nothing changes for the part of the run before it.
+  claim every planned: Int {
+    if planned < new.from { reported(result, planned) == reported(reports, planned) }
+  }
+
+  // Setting off erases no delay that's still to come.
+  claim if _has_gone and new.minutes >= reported(reports, new.from) {
+    every planned: Int {
+      if planned >= new.from {
+        reported(result, planned) == max(new.minutes, reported(reports, planned))
+      }
+    }
+  }
+
+  // Any other report takes one back.
+  claim if not _has_gone and new.minutes >= reported(reports, new.from - 1) {
+    every planned: Int {
+      if planned >= new.from { reported(result, planned) == new.minutes }
+    }
+  }
+
+  reports.filter(report => report.from < new.from) + [new]
+}
+
 // The delay at a planned time in a run that starts `start_delay` late. A report gives the whole
 // delay, including any that was passed on, so delays are never added up.
 pub fn Run.delay_at(self, start_delay: Delay, planned: Minute) -> Delay {

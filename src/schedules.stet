@@ -74,7 +74,7 @@ pub fn expected_arrival(edit tx: Tx, plan_id: Int, scooter_id: Int, handoff_id: 
 
 // ## Reading the rows
 
-data ReportRow is Row { run_id: Int, from_at: Time, minutes: Delay }
+pub data ReportRow is Row { run_id: Int, from_at: Time, minutes: Delay }
 
 // A courier's runs have gone if they're planned to start by this time.
 data GoneRow is Row { courier_id: Int, starts_at: Time }
