@@ -1,9 +1,10 @@
 # Notes
 
 ## Open questions
-- **Should reporting a run as gone keep a longer delay that was reported for later in that run?** Today
-  it's a report like any other, so with no `from` it replaces that one, and the courier has to send
-  that again. Rule 14 is taken to be about a courier with no such report, or one who does so.
+- **Should a run be let past its 20 reports when it sets off?** If it has 20 that are all later and
+  longer, reporting it as gone gets 409 `too_many_reports`, as was asked. A courier who ignores that,
+  and goes on to report their next run as gone, loses any wait of the first. So rule 14 is taken to be
+  about reports that are accepted.
 - **Should a move be listed if it makes its run start before `from`?** A run that's waiting for one van
   may be advised to leave at once when it's given other bags. Only its start without the move is
   tested against `from`, as was asked, so today it's listed, with a `starts_at` that has passed.
@@ -33,7 +34,8 @@
 12. A forecast is just what's shown under each advised choice.
 13. A run that has gone is never advised, and never forecast to wait.
 14. A courier who follows the advice, and only reports each run in turn as gone with its forecast delay,
-    changes no time in their forecast.
+    changes no time in their forecast. That's so whatever they had reported before, and with nothing
+    sent again.
 
 ## Other rules
 - Vans never wait. They drop their bags and drive on, so delays pass from vans to scooters, and never

@@ -78,13 +78,17 @@ is done once, except that each request for a token makes a new one.
 
 **A report** gives the run's whole delay, and isn't added to earlier ones. It covers all that was
 planned for `from` or later, or the whole run if that's left out, and replaces what was reported of
-that part. It doesn't include the minutes that left or moved orders add to that run, and its `from` has
-to be within the run's planned times.
+that part, except as below. It doesn't include the minutes that left or moved orders add to that run,
+and its `from` has to be within the run's planned times.
 
 **Couriers: report each run as gone when it sets off,** with the minutes that it's starting late,
 including any wait, as in `{"minutes": 5, "gone": true}`. Until then, later news can change the advice.
-If you had reported a longer delay for later in that run, send that again. Report any bags that you
-left too, or better news of their van can put them back on the run.
+Report any bags that you left too, or better news of their van can put them back on the run.
+
+- A report with `"gone": true` keeps each of the run's reports that has both a later `from` and more
+  minutes. To take one of those back, report with no `gone`, or with `"gone": false`.
+- The ones that it keeps count toward the run's 20. If there would be more, it gets 409
+  `too_many_reports`, and isn't saved.
 
 **A run has gone** once it, or a later run of its courier in the plan, is reported so, or is reported to
 have left any bags, even ones that have moved since.

@@ -26,7 +26,8 @@ const max_reports = 20
 data NewReport is Json { minutes: Delay, from: Time? = none, gone: Bool? = none }
 
 // A report replaces what earlier ones said of the rest of the run, so one that's sent twice counts
-// once, and a mistake can be corrected.
+// once, and a mistake can be corrected. But setting off is no news of a longer delay that's to
+// come, so a report that says so keeps those.
 fn report_delay(user: User, edit tx: Tx, id: Int, new: NewReport) {
   run = error.found(tx.find<PlannedRun>(access.visible_runs(user), id))
   from = new.from else run.starts_at
@@ -49,11 +50,15 @@ fn report_delay(user: User, edit tx: Tx, id: Int, new: NewReport) {
     )
   }
 
-  after =
-    with_report(before, Report { from: from.minute, minutes: new.minutes }, new.gone else false)
+  is_gone = new.gone else false
+  after = with_report(before, Report { from: from.minute, minutes: new.minutes }, is_gone)
   if after.size > max_reports {
     fail error.conflict(
-      "a run can have {max_reports} reports, so report from an earlier time",
+      if is_gone {
+        "a run can have {max_reports} reports, so first replace some by reporting without gone"
+      } else {
+        "a run can have {max_reports} reports, so report from an earlier time"
+      },
       code: "too_many_reports",
     )
   }

@@ -35,7 +35,7 @@ pub spec fn reported(reports: [Report], planned: Int) -> Int {
 }
 
 // A run's reports once there's a new one, which may say that the run has gone.
-pub fn with_report(reports: [Report], new: Report, _has_gone: Bool) -> List<Report> {
+pub fn with_report(reports: [Report], new: Report, has_gone: Bool) -> List<Report> {
   claim result.has(new) and every report in result { report == new or reports.has(report) }
 
   // Nothing changes for the part of the run before it.
@@ -44,7 +44,7 @@ pub fn with_report(reports: [Report], new: Report, _has_gone: Bool) -> List<Repo
   }
 
   // Setting off erases no delay that's still to come.
-  claim if _has_gone and new.minutes >= reported(reports, new.from) {
+  claim if has_gone and new.minutes >= reported(reports, new.from) {
     every planned: Int {
       if planned >= new.from {
         reported(result, planned) == max(new.minutes, reported(reports, planned))
@@ -53,13 +53,17 @@ pub fn with_report(reports: [Report], new: Report, _has_gone: Bool) -> List<Repo
   }
 
   // Any other report takes one back.
-  claim if not _has_gone and new.minutes >= reported(reports, new.from - 1) {
+  claim if not has_gone and new.minutes >= reported(reports, new.from - 1) {
     every planned: Int {
       if planned >= new.from { reported(result, planned) == new.minutes }
     }
   }
 
-  reports.filter(report => report.from < new.from) + [new]
+  kept = reports.filter(report => {
+    report.from < new.from or (has_gone and report.from > new.from and report.minutes > new.minutes)
+  })
+
+  kept + [new]
 }
 
 // The delay at a planned time in a run that starts `start_delay` late. A report gives the whole
