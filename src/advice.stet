@@ -6,11 +6,11 @@
 part proofs/advice
 
 import ./choices { Verdict, advise, advises_waiting }
-import ./runs { Delay, Minute, max_delay }
+import ./runs { Delay, Minute, Report, max_delay, with_report }
 import ./shifts {
   Handoff, Shift, Timetable, Waits, are_starts_rising, can_take, delays_after, deliveries_under,
-  delivery_under, has_report_added, is_timetable_of, least_delay, next_delay, report_keeps_times,
-  starts_keep_rising, taker, wait_for,
+  delivery_under, differs_in_reports, has_report_added, is_timetable_of, least_delay, next_delay,
+  report_keeps_times, starts_keep_rising, taker, wait_for,
 }
 
 // The run at position `run` could start at `ready_at`, before the bags of `handoff` have arrived.
@@ -131,15 +131,22 @@ pub fn forecast(shift: Shift) -> Forecast {
 }
 
 // A courier who reports each run in turn as gone, with its forecast delay, changes no time in their
-// forecast. `after` is the shift once they've done so for the run at `at`.
-pub proof fn reporting_gone_changes_nothing(shift: Shift, at: Size, after: Shift) {
+// forecast, whatever they had reported before. `after` is the shift once they've sent `sent` for
+// the run at `at`, whose reports may then be read in any order.
+pub proof fn reporting_gone_changes_nothing(shift: Shift, at: Size, sent: Report, after: Shift) {
   require at < shift.runs.size, at <= shift.gone, after.gone == max(shift.gone, at + 1)
-  require has_report_added(after, shift, at, advised_delays(shift, [], max_delay)[at])
+  require sent.from == shift.runs[at].start,
+    sent.minutes == advised_delays(shift, [], max_delay)[at]
+  require differs_in_reports(after, shift, at)
+  require is_permutation(after.runs[at].reports, with_report(shift.runs[at].reports, sent, true))
   claim if forecast(shift) returns at_first {
     if forecast(after) returns now { now.timetable == at_first.timetable }
   }
 
   delays = advised_delays(shift, [], max_delay)
+  if at > 0 { advice_holds_later(shift, [], max_delay, at) }
+  prove sent.minutes >= least_delay(shift, delays[..at])
+  prove has_report_added(after, shift, at, delays[at])
   report_keeps_earlier_starts(after, shift, at, at + 1)
   report_keeps_later_advice(after, shift, at, delays[..at + 1], max_delay)
   advice_holds_later(shift, [], max_delay, at + 1)

@@ -88,9 +88,8 @@ proof fn delays_are_accounted_for(
 
 // ## Reporting a delay that a run has anyway
 
-// Whether `after` has the same plan and news, except that the run at `at` is reported to be at
-// least `delay` late from its start.
-pub spec fn has_report_added(after: Shift, shift: Shift, at: Int, delay: Int) -> Bool {
+// Whether `after` has the same plan and news, except for the reports of the run at `at`.
+pub spec fn differs_in_reports(after: Shift, shift: Shift, at: Int) -> Bool {
   0 <= at < shift.runs.size
     and (after.handoffs, after.orders, after.grace) == (shift.handoffs, shift.orders, shift.grace)
     and after.runs.size == shift.runs.size
@@ -99,6 +98,11 @@ pub spec fn has_report_added(after: Shift, shift: Shift, at: Int, delay: Int) ->
         and after.runs[i].end == run.end
         and (i == at or after.runs[i].reports == run.reports)
     })
+}
+
+// Whether those only add that it's at least `delay` late from its start.
+pub spec fn has_report_added(after: Shift, shift: Shift, at: Int, delay: Int) -> Bool {
+  differs_in_reports(after, shift, at)
     and every planned in shift.runs[at].start..=shift.runs[at].end {
       reported(after.runs[at].reports, planned)
         == max(delay, reported(shift.runs[at].reports, planned))
