@@ -1794,15 +1794,55 @@ test "a run that would only be there at `from` because of the move isn't listed"
   })
 }
 
-// NOTES.md has an open question about this.
-test "a run that's still there at `from` is listed, even if the move would have it leave sooner" {
+// A has left X. Another scooter's run, E, is advised to wait until 10:15 for van 3.
+fn add_waiting_neighbor(x_chilled_until: Str) -> (NearMiss, Person, Int) {
+  day = add_one_order(van: 1, order("X", "10:30", "12:00").with_bags(1, x_chilled_until))
+  expect leave(day.scooter, day.x, day.a).status() == 204
+  (other, e) = day.add_neighbor(van: 3)
+  day.delay(3, 20)
+  reply = forecast(day.plan, other)
+  expect column(reply, "advice", "choice") == "wait" and starts(reply) == at("10:15")
+  (day, other, e)
+}
+
+test "a move that would have its run leave before `from` isn't listed, though it's accepted" {
   with_server(() => {
-    day = add_near_miss(x_chilled_until: "10:32")
-    (_, e) = day.add_neighbor(van: 3)
-    day.delay(3, 20)
-    expect leave(day.scooter, day.x, day.a).status() == 204
-    expect listed_runs(day.x, "10:05") == [e]
-    expect moves_of(day.x, "10:05").text_at("items.0.starts_at") == at("10:00")
+    (day, _, e) = add_waiting_neighbor(x_chilled_until: "10:32")
+    for reply in [moves_of(day.x), moves_of(day.x, "10:00")] {
+      expect column(reply, "items", "run_id") == "{e}"
+      expect reply.text_at("items.0.starts_at") == at("10:00")
+    }
+
+    for from in ["10:01", "10:05"] { expect listed_runs(day.x, from).is_empty() }
+    expect move(day.x, e).status() == 204
+  })
+}
+
+test "a waiting run is offered for bags that it has to leave with, once its delay is reported" {
+  with_server(() => {
+    (day, other, e) = add_waiting_neighbor(x_chilled_until: "10:40")
+    expect listed_runs(day.x, "10:05").is_empty()
+
+    expect report(other, e, 5).status() == 204
+    reply = moves_of(day.x, "10:05")
+    expect column(reply, "items", "run_id") == "{e}"
+    expect reply.text_at("items.0.starts_at") == at("10:05")
+    expect reply.json_at("items.0.before.late_orders") == "[]"
+    expect column(reply, "items.0.before.overdue_bags", "order") == "X"
+    expect column(reply, "items.0.after.late_orders", "reference") == "Q{e}"
+    expect reply.json_at("items.0.after.late_orders.0.expected_at") == "null"
+    expect reply.json_at("items.0.after.overdue_bags") == "[]"
+    expect listed_runs(day.x, "10:06").is_empty()
+  })
+}
+
+test "a waiting run is offered for bags that can wait with it" {
+  with_server(() => {
+    (day, _, e) = add_waiting_neighbor(x_chilled_until: "10:45")
+    reply = moves_of(day.x, "10:05")
+    expect column(reply, "items", "run_id") == "{e}"
+    expect reply.text_at("items.0.starts_at") == at("10:15")
+    expect reply.json_at("items.0.after") == `{"late_orders":[],"overdue_bags":[]}`
   })
 }
 
