@@ -2357,11 +2357,12 @@ fn Day.check_moves(edit self, at: Int) {
   (reply, expected) = (moves_of(handoff.id), @model.moves(at))
   expect column(reply, "items", "run_id") == expected.map(id => "{id}").join(" ")
 
-  // Whatever its planned start, a run is listed until the minute that it's forecast to set off.
-  setting_off = expected.map(id => @model.forecast_start(@model.run(id)))
+  // Whatever its planned start, a run is listed until the minute that it's forecast to set off,
+  // with the bags or without.
+  setting_off = expected.map(id => @model.sooner_start(at, @model.run(id)))
   for from in setting_off.flat_map(start => [start, start + 1]) {
     expect listed_runs(handoff.id, clock(from))
-      == expected.filter(id => @model.forecast_start(@model.run(id)) >= from)
+      == expected.filter(id => @model.sooner_start(at, @model.run(id)) >= from)
   }
 
   to = @model.run(expected.last() else return)

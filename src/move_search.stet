@@ -78,6 +78,11 @@ pub fn find_moves(
     has_all_bags(move.before.overdue_bags, move.after.overdue_bags)
   }
 
+  // No listed move starts before `from`.
+  claim if from is some(time) {
+    every move in result.items { move.starts_at.minute >= time.minute }
+  }
+
   // Each helps, and shows just what the two scooters' forecasts have before and after it's made.
   claim every move in result.items {
     is_helpful(move) and any run in tried {
@@ -189,14 +194,15 @@ spec fn stranded_count(shown: JointHarm) -> Int {
 }
 
 // A move as it's worked out from four whole forecasts, or none if that run wouldn't take the bags,
-// or is forecast to start before `from` without them. Only claims call this.
+// or is forecast to start before `from`, with them or without. Only claims call this.
 fn preview(rows: Rows, handoff_id: Int, giver_id: Int, run: PlannedRun, from: Time?) -> Move? {
   moved = rows.after_move(handoff_id, run)
   taken = try harm_and_taker(moved.scooter(run.courier_id), handoff_id).1
   if taken.run_id != run.id { return none }
   (receiver_before, starts) = harm_and_starts(rows.scooter(run.courier_id))
   if from is some(time)
-      and starts.any(start => start.run_id == run.id and start.at.minute < time.minute) {
+      and (taken.at.minute < time.minute
+        or starts.any(start => start.run_id == run.id and start.at.minute < time.minute)) {
     return none
   }
 

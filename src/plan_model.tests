@@ -169,9 +169,16 @@ fn as_run(run: ModelRun) -> Run {
   Run { id: run.id, start: run.start, end: run.end, reports }
 }
 
-pub fn Model.forecast_start(self, run: ModelRun) -> Int {
+fn Model.forecast_start(self, run: ModelRun) -> Int {
   earlier = @runs_of(run.courier).count(other => other.start < run.start)
   run.start + advice.forecast(@shift(run.courier)).timetable.delays[earlier]
+}
+
+// The sooner of when a run starts if the handoff at `at` is moved to it, and if it isn't.
+pub fn Model.sooner_start(self, at: Int, run: ModelRun) -> Int {
+  var moved = copy self
+  _ = moved.move(at, run)
+  min(@forecast_start(run), moved.forecast_start(run))
 }
 
 // The orders that are overdue, stranded and late. No order here has two chilled bags.
