@@ -5,9 +5,6 @@
   longer, reporting it as gone gets 409 `too_many_reports`, as was asked. A courier who ignores that,
   and goes on to report their next run as gone, loses any wait of the first. So rule 14 is taken to be
   about reports that are accepted.
-- **Should a move be listed if it makes its run start before `from`?** A run that's waiting for one van
-  may be advised to leave at once when it's given other bags. Only its start without the move is
-  tested against `from`, as was asked, so today it's listed, with a `starts_at` that has passed.
 
 ## Rules that must always hold
 1. No bag leaves a handoff before it arrives.
@@ -36,6 +33,7 @@
 14. A courier who follows the advice, and only reports each run in turn as gone with its forecast delay,
     changes no time in their forecast. That's so whatever they had reported before, and with nothing
     sent again.
+15. No listed move starts before `from`.
 
 ## Other rules
 - Vans never wait. They drop their bags and drive on, so delays pass from vans to scooters, and never

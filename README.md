@@ -154,10 +154,10 @@ present time as `from`. These are tried, with ties going to the lower run id:
   move, it's forecast to start at `from` or later
 
 A run is listed if that very run would take the bags, no bag would be overdue that isn't already, and
-something improves: overdue bags, or else stranded orders, or else late orders. Items are ranked by what
-they save, in that order, and then by run id. `starts_at` is when the run would leave with the bags.
-`before` and `after` have the `late_orders` and `overdue_bags` of the giving scooter's forecast,
-followed by the receiving one's.
+something improves: overdue bags, or else stranded orders, or else late orders. `starts_at` is when the
+run would leave with the bags, and it isn't listed if that's before `from`. Items are ranked by what
+they save, in that order, and then by run id. `before` and `after` have the `late_orders` and
+`overdue_bags` of the giving scooter's forecast, followed by the receiving one's.
 
 **Limits.** A delay is at most 360 minutes. A courier's runs in different plans have to be that far
 apart, so that no delay can cross between plans. In one plan a courier may have 40 runs, each with
@@ -177,8 +177,8 @@ server may refuse a slow one with 429.
   time to fetch left or moved bags, even if their run's other handoffs are across the city.
 - The search tries one whole handoff at a time, and never a swap. It can miss a better run that's
   beyond those it tries, at a place that's spelled differently, or without a handoff.
-- Only a run's start without the move is compared with `from`. If the move would have it leave sooner,
-  its `starts_at` may already have passed, so look at that before you make it.
+- A run that's waiting isn't offered for bags that it would have had to leave sooner for, until its
+  delay so far is reported.
 - A van never waits for a late scooter, so the bags lie at the handoff until that comes.
 - A choice's lists leave out the orders that an earlier run delivers, so they aren't the day's total.
   The plan's harm has that.

@@ -82,7 +82,7 @@ fn list_harm(
   http.json(200, request.compute(() => json.encode(views.harm_page(loaded, has_more, max_lines))))
 }
 
-// `from` leaves out the runs that are forecast to start before it.
+// `from` leaves out the runs that are forecast to start before it, with the move or without.
 data MoveQuery is http.Query { from: Time? = none }
 
 fn list_moves(

@@ -129,7 +129,7 @@ pub fn find_moves(
     (receiver_after, taker) =
       harm_and_taker(rows.after_move(handoff_id, run).scooter(id), handoff_id)
     taken = taker else continue
-    if taken.run_id != run.id { continue }
+    if taken.run_id != run.id or is_before(taken.at, from) { continue }
 
     if not receivers_before.has(id) { receivers_before[id] = harm_and_starts(rows.scooter(id)) }
     (receiver_before, starts) = receivers_before[id]
