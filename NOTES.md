@@ -5,6 +5,9 @@
   longer, reporting it as gone gets 409 `too_many_reports`, as was asked. A courier who ignores that,
   and goes on to report their next run as gone, loses any wait of the first. So rule 14 is taken to be
   about reports that are accepted.
+- **Should a move be listed if it counts on some other run starting before `from`?** Only the run that
+  takes the bags is tested against `from`, as was asked. A giver's run that's waiting for them is shown
+  in `after` as leaving when it was ready, so an order may be shown as saved when it's too late for that.
 
 ## Rules that must always hold
 1. No bag leaves a handoff before it arrives.

@@ -1679,6 +1679,27 @@ test "the reports that are kept on setting off count toward the run's 20" {
   })
 }
 
+// NOTES.md has an open question about this.
+test "a wait is lost if its report is refused as one too many, and the next run is reported gone" {
+  with_server(() => {
+    day = add_one_order(van: 1, order("X", "10:20", "11:00"))
+    day.delay(1, 10)
+    for n in 1..=20 {
+      expect report(day.scooter, day.a, 8, "10:{n.zero_pad(2)}").status() == 204
+    }
+
+    expect day.times() == times(["10:05", "11:00", "10:28"])
+    expect refusal(report_gone(day.scooter, day.a, 5)) == "409 too_many_reports"
+    expect report_gone(day.scooter, day.b, 0).status() == 204
+    expect day.times() == times(["10:00", "11:00", "11:20"])
+
+    // Once there's room, the wait can still be reported.
+    expect report(day.scooter, day.a, 8, "10:01").status() == 204
+    expect report_gone(day.scooter, day.a, 5).status() == 204
+    expect day.times() == times(["10:05", "11:00", "10:28"])
+  })
+}
+
 // ## Taking back that a run has gone
 
 test "a slip that a move made final can be taken back, which leaves an earlier report standing" {
@@ -1843,6 +1864,23 @@ test "a waiting run is offered for bags that can wait with it" {
     expect column(reply, "items", "run_id") == "{e}"
     expect reply.text_at("items.0.starts_at") == at("10:15")
     expect reply.json_at("items.0.after") == `{"late_orders":[],"overdue_bags":[]}`
+  })
+}
+
+// NOTES.md has an open question about this.
+test "a listed move can count on the giver's waiting run having left, until its delay is reported" {
+  with_server(() => {
+    day = add_near_miss(x_due: "11:00", x_chilled_until: "11:00")
+    day.delay(1, 20)
+    (_, e) = day.add_neighbor(van: 1)
+    expect starts(day.forecast()) == times(["10:15", "11:05"])
+
+    // W is only in time if A leaves by 10:02.
+    reply = moves_of(day.x, "10:05")
+    expect column(reply, "items", "run_id") == "{e}"
+    expect lateness(reply, "items.0.before.late_orders") == ["W 13"]
+    expect lateness(reply, "items.0.after.late_orders").is_empty()
+    expect report(day.scooter, day.a, 5).status() == 204 and listed_runs(day.x, "10:05").is_empty()
   })
 }
 

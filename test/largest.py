@@ -149,6 +149,22 @@ def check_couriers(plan, scooters, grace, longest_delay):
     assert not harm or harm[0] == {"courier_id": scooters[0], **lists}
 
 
+def check_most_kept_reports():
+    """Each run sets off with all but one of its reports still to come."""
+    plan = add("/plans", {"name": "the most kept reports"})
+    scooter = add("/accounts", {"name": "scooter", "role": "scooter"})
+    starts = [2 * i * RUN_MINUTES for i in range(RUNS)]
+    runs = [add(f"/plans/{plan}/runs", run_body(scooter, start, start + RUN_MINUTES)) for start in starts]
+    for run, start in zip(runs, starts):
+        for i in range(1, REPORTS + 1):
+            call("POST", f"/runs/{run}/delays", {"minutes": i, "from": at(start + i)}, 204)
+        assert refusal(f"/runs/{run}/delays", {"minutes": 0, "gone": True}) == "too_many_reports"
+        call("POST", f"/runs/{run}/delays", {"minutes": 1, "gone": True}, 204)
+
+    shown = call("GET", f"/plans/{plan}/couriers/{scooter}/forecast")["runs"]
+    assert [(run["start"]["delay_minutes"], run["end"]["delay_minutes"]) for run in shown] == [(1, REPORTS)] * RUNS
+
+
 def check_longest_reply(filler):
     """Every handoff but one has two pieces of advice, and each choice lists all of their bags."""
     plan = add("/plans", {"name": "the longest reply"})
@@ -305,6 +321,7 @@ with subprocess.Popen([os.environ["PROGRAM"]], env={**os.environ, "ADMIN_TOKEN":
         check_plan("few orders are late, for the most couriers on a page", spare=600)
         check_longest_search()
         check_longest_harm()
+        check_most_kept_reports()
         check_longest_moves()
         check_longest_search_for_moves()
         # An emoji takes the most memory, and a control character the most JSON.
