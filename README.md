@@ -179,6 +179,8 @@ server may refuse a slow one with 429.
   beyond those it tries, at a place that's spelled differently, or without a handoff.
 - A run that's waiting isn't offered for bags that it would have had to leave sooner for, until its
   delay so far is reported.
+- Only the run that takes the bags is compared with `from`. If the giver's run is waiting for them,
+  `after` has it leave when it was ready, which may have passed. So report its delay so far first.
 - A van never waits for a late scooter, so the bags lie at the handoff until that comes.
 - A choice's lists leave out the orders that an earlier run delivers, so they aren't the day's total.
   The plan's harm has that.
@@ -224,8 +226,12 @@ given, such as that left bags need no time to fetch.
 - *Runs that have gone* (src/schedules.stet, src/advice.stet). A run counts as gone just if a report
   that was read says so of it or a later run, or says that one of those left some bags. It's never
   advised, and starts as soon as its report and the previous run allow. Once the earlier runs have gone,
-  adding a report that the next has gone, with its forecast delay, changes no start, end or delivery.
-  That the request saves just such a report is only tested.
+  an accepted report that the next has gone, with its forecast delay, changes no start, end or
+  delivery, whatever was reported before.
+- *New reports* (src/runs.stet). One that's accepted changes nothing that's reported for before its
+  `from`. With `"gone": true` it shortens no delay that has a later `from`, and otherwise it sets the
+  reported delay for all the rest of the run. Refusing a report, and saving the ones that stand, are
+  only tested.
 - *The grace* (src/advice.stet, src/views.stet). If threatened bags come within the grace of `ready_at`,
   the courier is advised to wait, unless that alone would break a chilled bag's limit. For later bags,
   or with a grace of 0, the comparison alone decides, and the reason is never `within_grace`. A wait
@@ -242,8 +248,8 @@ given, such as that left bags need no time to fetch.
 - *Listed moves* (src/move_search.stet). A move is tried on a copy of the plan, in which only that
   handoff's run differs, and its left-behind report is final. `before`, `after` and `starts_at` are
   what the two scooters' forecasts show without the move and with it. Each bag that's overdue in `after`
-  is overdue in `before`. Of the runs that are tried, just those that meet the rules under "Finding a
-  move", including the one for `from`, are listed, best first.
+  is overdue in `before`, and no `starts_at` is before `from`. Of the runs that are tried, just those
+  that meet the rules under "Finding a move" are listed, best first.
 
 **Only tested**
 - The SQL: what each handler saves or refuses, which rows are read for a forecast, and which couriers

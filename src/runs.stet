@@ -44,6 +44,11 @@ pub fn with_report(reports: [Report], new: Report, has_gone: Bool) -> List<Repor
   }
 
   // Setting off erases no delay that's still to come.
+  claim every report in reports {
+    if has_gone and report.from > new.from { reported(result, report.from) >= report.minutes }
+  }
+
+  // Unless it corrects its own part of the run, it only raises the rest to its minutes.
   claim if has_gone and new.minutes >= reported(reports, new.from) {
     every planned: Int {
       if planned >= new.from {
