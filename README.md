@@ -167,8 +167,8 @@ choices, orders and bags. At those limits a reply can be 200 MB, and a request m
 to make it. A page of 50 such scooters can take over 10 s, and a smaller `limit` makes it quicker.
 A search for moves makes up to 62 forecasts, and its reply can be over 90 MB. The slowest forecast
 that we've found takes 2 s, for a full scooter with rides of six hours moved onto short runs. A search
-of 31 of those took 112 s. A search, or a page of advice or harm, gets 504 after 5 minutes, and a busy
-server may refuse a slow one with 429.
+of 31 of those has taken up to 151 s. A search, or a page of advice or harm, gets 504 after 5 minutes,
+and a busy server may refuse a slow one with 429.
 
 **What it doesn't allow for**
 - A chilled limit outranks everything else, bag by bag. On a last run, the advice will strand five
@@ -268,6 +268,7 @@ given, such as that left bags need no time to fetch.
   what its van or another scooter is sent. Ids are counters, so they do show how many rows there are.
 - Writes that race or are repeated, and the limits. That a forecast finishes, without a panic, is
   tested on generated shifts and by test/largest.py, which runs the built program at the limits.
+  slow/moves.sh runs its longest search for moves, which takes too long for CI.
 
 **Checked at run time.** The database refuses any write, even another program's, after which:
 - a courier's runs overlap, or their plans are less than 360 minutes apart

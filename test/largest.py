@@ -2,6 +2,7 @@
 """Runs the built program on scooters that are at every quota, with every handoff threatened.
 
 SCOOTERS says how many. 50 fills a page of advice or harm, and 31 a search for moves.
+With --slow it runs just the longest search for moves, which is otherwise left out.
 """
 import datetime
 import http.client
@@ -9,6 +10,7 @@ import json
 import os
 import random
 import subprocess
+import sys
 import time
 import urllib.parse
 
@@ -303,6 +305,18 @@ def check_longest_search_for_moves():
     assert len(list(items(f"/plans/{plan}/harm"))) == SCOOTERS
 
 
+def check_the_rest():
+    check_plan("every order is late, for the largest replies", spare=-1)
+    check_plan("few orders are late, for the most couriers on a page", spare=600)
+    check_longest_search()
+    check_longest_harm()
+    check_most_kept_reports()
+    check_longest_moves()
+    # An emoji takes the most memory, and a control character the most JSON.
+    for filler in ["\x01", "\x01🥛", "🥛"]:
+        check_longest_reply(filler)
+
+
 def wait_for(server):
     for _ in range(600):
         assert server.poll() is None, "the server stopped"
@@ -317,15 +331,9 @@ def wait_for(server):
 with subprocess.Popen([os.environ["PROGRAM"]], env={**os.environ, "ADMIN_TOKEN": TOKEN}) as server:
     try:
         wait_for(server)
-        check_plan("every order is late, for the largest replies", spare=-1)
-        check_plan("few orders are late, for the most couriers on a page", spare=600)
-        check_longest_search()
-        check_longest_harm()
-        check_most_kept_reports()
-        check_longest_moves()
-        check_longest_search_for_moves()
-        # An emoji takes the most memory, and a control character the most JSON.
-        for filler in ["\x01", "\x01🥛", "🥛"]:
-            check_longest_reply(filler)
+        if sys.argv[1:] == ["--slow"]:
+            check_longest_search_for_moves()
+        else:
+            check_the_rest()
     finally:
         server.terminate()
