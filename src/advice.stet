@@ -146,6 +146,8 @@ pub proof fn reporting_gone_changes_nothing(shift: Shift, at: Size, sent: Report
   delays = advised_delays(shift, [], max_delay)
   if at > 0 { advice_holds_later(shift, [], max_delay, at) }
   prove sent.minutes >= least_delay(shift, delays[..at])
+
+  // The forecast delay is no less than what was reported for the start, so no delay is lost.
   prove has_report_added(after, shift, at, delays[at])
   report_keeps_earlier_starts(after, shift, at, at + 1)
   report_keeps_later_advice(after, shift, at, delays[..at + 1], max_delay)
