@@ -198,7 +198,7 @@ and a busy server may refuse a slow one with 429.
 
 ## What's checked
 The proofs cover the calculation, from the rows that were read from the database to the values in the
-reply. They hold for any plan, whenever the calculation finishes. They take the rules in NOTES.md as
+reply. They hold for any plan, whenever the calculation finishes. They take the rules above and in NOTES.md as
 given, such as that left bags need no time to fetch.
 
 **Proved**
@@ -285,4 +285,4 @@ only by the handlers. Each forecast also checks that its runs are in order, that
 more than 360 minutes late, and that bags are planned to arrive by the start of their run. It fails
 with 500 if another program has saved a time that isn't a whole minute.
 
-NOTES.md has the open questions and the remaining rules.
+NOTES.md has the remaining rules.

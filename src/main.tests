@@ -1679,7 +1679,6 @@ test "the reports that are kept on setting off count toward the run's 20" {
   })
 }
 
-// NOTES.md has an open question about this.
 test "a wait is lost if its report is refused as one too many, and the next run is reported gone" {
   with_server(() => {
     day = add_one_order(van: 1, order("X", "10:20", "11:00"))
@@ -1867,7 +1866,6 @@ test "a waiting run is offered for bags that can wait with it" {
   })
 }
 
-// NOTES.md has an open question about this.
 test "a listed move can count on the giver's waiting run having left, until its delay is reported" {
   with_server(() => {
     day = add_near_miss(x_due: "11:00", x_chilled_until: "11:00")
