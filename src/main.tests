@@ -1,6 +1,5 @@
 // These tests run the real server beside an empty database, on a simulated network and clock.
 import json { Json }
-import keys { FakeKeys }
 import sql
 import tasks
 import server/access_test { Customer }
@@ -12,33 +11,34 @@ import ./access { Role }
 import ./advice as search
 import ./plan_model { Model, ModelHandoff, ModelOrder, ModelRun }
 import ./runs { max_delay }
+import ./scenes/replies { column, delays, deliveries, lateness, refusal, starts, times }
+import ./scenes/requests {
+  Person, SentBag, SentOrder, add_person, add_plan, add_run, admin, admin_token, advice, at,
+  dispatcher, forecast, harm, leave, move, moves_of, order, post_handoff, post_run, put_grace,
+  report, with_token,
+}
 import ./shifts { Shift, Timetable }
 
 with scenarios
 
-const admin_token: Str = "the admin's token for tests"
+const test_settings: [Str] = ["ADMIN_TOKEN={admin_token}"]
 
-// The test database accepts any client, so its password is empty.
-with Keys, KeyChecks =
-  FakeKeys.with_keys([("DATABASE_URL", "".bytes), ("ADMIN_TOKEN", admin_token.bytes)])
-
-fn with_server(scene: fn()) { test_db.run(main, database.Migrations.steps, scene) }
-
-fn with_token(name: Str, token: Str) -> TestClient {
-  as_user(name).with_header("authorization", "Bearer {token}")
+pub fn with_server(scene: fn()) {
+  test_db.run(main, database.Migrations.steps, settings: test_settings, scene)
 }
 
-fn admin() -> TestClient { with_token("admin", admin_token) }
+// The server finds a database that has had only its first seven migrations, and these statements.
+pub fn with_old_database(inserts: [Sql], scene: fn()) {
+  test_db.run(
+    main,
+    database.Migrations.steps[..7],
+    settings: test_settings,
+    inserts: inserts,
+    scene,
+  )
+}
 
 // ## Accounts
-
-data Person { id: Int, client: TestClient }
-
-fn add_person(name: Str, role: Str) -> Person {
-  body = json.object().text("name", name).text("role", role).finish()
-  id = admin().post("/accounts", body).int_at("id")
-  Person { id, client: with_token(name, admin().post("/accounts/{id}/token", "").text_at("token")) }
-}
 
 test "only dispatchers hand out tokens, and a new token ends the last one" {
   with_server(() => {
@@ -53,8 +53,7 @@ test "only dispatchers hand out tokens, and a new token ends the last one" {
 
 test "whoever's token is asked for, just one of theirs works afterward" {
   with_server(() => {
-    people = [Person { id: 1, client: admin() }]
-      + Role.all.map(role => add_person("a {role.name}", role.name))
+    people = [dispatcher()] + Role.all.map(role => add_person("a {role.name}", role.name))
     for person in people {
       reply = admin().post("/accounts/{person.id}/token", "")
       var clients: List<TestClient> = [person.client]
@@ -65,9 +64,8 @@ test "whoever's token is asked for, just one of theirs works afterward" {
 }
 
 test "a token that an older build stored for the admin stops working" {
-  before = database.Migrations.steps[..7]
   inserts: List<Sql> = ["update account set token_hash = 'hash' where id = 1"]
-  test_db.run(main, before, inserts: inserts, () => {
+  with_old_database(inserts, () => {
     expect test_db.rows("select id from account where token_hash is not null").is_empty()
     expect write_directly("update account set token_hash = 'hash' where id = 1")
       == "a value is invalid (violates admin_token_is_a_setting)"
@@ -90,26 +88,6 @@ test "dispatchers list the accounts, without their tokens" {
 }
 
 // ## Plans and runs
-
-fn at(clock: Str) -> Text { "2027-03-01T{clock}:00+03:00" }
-
-fn refusal(reply: Reply) -> Text { "{reply.status()} {reply.text_at("code")}" }
-
-fn add_plan() -> Int {
-  admin().post("/plans", `{"name":"Kadıköy, Monday"}`).int_at("id")
-}
-
-fn post_run(plan: Int, courier: Person, start: Str, end: Str) -> Reply {
-  body = json.object()
-    .int("courier_id", courier.id)
-    .text("starts_at", at(start))
-    .text("ends_at", at(end))
-  admin().post("/plans/{plan}/runs", body.finish())
-}
-
-fn add_run(plan: Int, courier: Person, start: Str, end: Str) -> Int {
-  post_run(plan, courier, start, end).int_at("id")
-}
 
 test "a courier lists their own runs in order, and a dispatcher can list and remove anyone's" {
   with_server(() => {
@@ -164,25 +142,6 @@ test "of clashing runs that are entered at once, one is saved" {
 
 // ## Delays
 
-fn report(courier: Person, run: Int, minutes: Int, from: Str? = none) -> Reply {
-  var body = json.object().int("minutes", minutes)
-  if from is some(clock) { body = body.text("from", at(clock)) }
-  courier.client.post("/runs/{run}/delays", body.finish())
-}
-
-fn forecast(plan: Int, courier: Person) -> Reply {
-  courier.client.get("/plans/{plan}/couriers/{courier.id}/forecast")
-}
-
-// The delay at the start and the end of each run.
-fn delays(plan: Int, courier: Person) -> List<(Int, Int)> {
-  reply = forecast(plan, courier)
-  List.filled_by(
-    reply.int_at("runs.size"),
-    i => (reply.int_at("runs.{i}.start.delay_minutes"), reply.int_at("runs.{i}.end.delay_minutes")),
-  )
-}
-
 test "a delay is pushed through later runs, and a new report replaces it" {
   with_server(() => {
     (plan, van) = (add_plan(), add_person("Van", "van"))
@@ -190,14 +149,14 @@ test "a delay is pushed through later runs, and a new report replaces it" {
     first = add_run(plan, van, "09:00", "10:00")
     _ = add_run(plan, van, "10:10", "11:00")
     for _ in 0..2 { expect report(van, first, 25).status() == 204 }
-    expect delays(plan, van) == [(25, 25), (15, 15), (0, 0)]
+    expect delays(forecast(plan, van)) == [(25, 25), (15, 15), (0, 0)]
     expect forecast(plan, van).text_at("runs.1.end.expected") == at("11:15")
 
     expect report(van, first, 40, "09:30").status() == 204
-    expect delays(plan, van) == [(25, 40), (30, 30), (0, 0)]
+    expect delays(forecast(plan, van)) == [(25, 40), (30, 30), (0, 0)]
     expect refusal(report(van, first, 39, "09:31")) == "409 already_later"
     expect report(van, first, 0).status() == 204
-    expect delays(plan, van) == [(0, 0), (0, 0), (0, 0)]
+    expect delays(forecast(plan, van)) == [(0, 0), (0, 0), (0, 0)]
   })
 }
 
@@ -215,9 +174,9 @@ test "a report has to be in whole minutes, in range, and on the courier's own ru
 
     expect report(ayse, run, 5).status() == 404
     expect ayse.client.get("/plans/{plan}/couriers/{van.id}/forecast").status() == 404
-    expect delays(plan, van) == [(0, 0)]
+    expect delays(forecast(plan, van)) == [(0, 0)]
     expect admin().post("/runs/{run}/delays", `{"minutes":360}`).status() == 204
-    expect delays(plan, van) == [(360, 360)]
+    expect delays(forecast(plan, van)) == [(360, 360)]
   })
 }
 
@@ -226,42 +185,11 @@ test "of reports that are sent at once, one stands" {
     (plan, van) = (add_plan(), add_person("Van", "van"))
     run = add_run(plan, van, "09:00", "10:00")
     expect tasks.map_index(3, i => report(van, run, 10 + i).status()) == [204, 204, 204]
-    expect [(10, 10), (11, 11), (12, 12)].has(delays(plan, van)[0])
+    expect [(10, 10), (11, 11), (12, 12)].has(delays(forecast(plan, van))[0])
   })
 }
 
 // ## Handoffs
-
-data SentBag { label: Text, chilled_until: Text? = none }
-data SentOrder is Json { reference: Text, planned_at: Text, due_at: Text, bags: List<SentBag> }
-
-// An order with a dry bag, and a chilled one if it has a limit.
-fn order(reference: Str, planned: Str, due: Str, chilled_until: Str? = none) -> SentOrder {
-  var bags: List<SentBag> = [SentBag { label: "dry" }]
-  if chilled_until is some(clock) {
-    bags.push(SentBag { label: "milk", chilled_until: at(clock) })
-  }
-
-  SentOrder { reference, planned_at: at(planned), due_at: at(due), bags }
-}
-
-fn post_handoff(
-  plan: Int,
-  van_run: Int,
-  scooter_run: Int,
-  arrives: Str,
-  orders: [SentOrder],
-  place: Str = "Moda",
-) -> Reply {
-  body = json.object()
-    .int("van_run_id", van_run)
-    .int("scooter_run_id", scooter_run)
-    .text("place", place)
-    .text("arrives_at", at(arrives))
-    .put("orders", orders)
-
-  admin().post("/plans/{plan}/handoffs", body.finish())
-}
 
 // A van's run from 09:00 to 11:00, and a scooter's runs of 50 minutes at 10:00 and 11:00.
 data Morning { plan: Int, van: Person, van_run: Int, scooter: Person, scooter_runs: List<Int> }
@@ -333,14 +261,14 @@ test "a van's delay reaches its later handoffs, and the scooter's later runs" {
     _ = morning.hand_off(0, "09:20", [order("early", "10:10", "10:50")])
     _ = morning.hand_off(0, "09:55", [order("A", "10:20", "10:50", "10:45")])
     _ = post_handoff(plan, next_van_run, last_run, "11:45", [order("B", "12:10", "12:12")])
-    expect delays(plan, scooter) == [(0, 0), (0, 0), (0, 0)]
+    expect delays(forecast(plan, scooter)) == [(0, 0), (0, 0), (0, 0)]
 
     expect report(van, morning.van_run, 25, "09:30").status() == 204
     drops = forecast(plan, van)
     expect [0, 1, 2].map(i => drops.int_at("drop_offs.{i}.arrival.delay_minutes")) == [0, 25, 20]
     expect drops.int_at("pickups.size") == 0
 
-    expect delays(plan, scooter) == [(20, 20), (10, 10), (5, 5)]
+    expect delays(forecast(plan, scooter)) == [(20, 20), (10, 10), (5, 5)]
     reply = forecast(plan, scooter)
     expect reply.text_at("pickups.1.arrival.expected") == at("10:20")
     expect reply.text_at("pickups.1.taken.at") == at("10:20")
@@ -411,13 +339,6 @@ test "the longest delay is carried at the earliest and the latest times that a p
 }
 
 // ## Advice
-
-fn advice(plan: Int, query: Str = "") -> Reply { admin().get("/plans/{plan}/advice{query}") }
-
-// One field of each item in a list, with spaces between.
-fn column(reply: Reply, list: Str, field: Str) -> Text {
-  List.filled_by(reply.int_at("{list}.size"), i => reply.text_at("{list}.{i}.{field}")).join(" ")
-}
 
 test "a courier is told to wait, until waiting would spoil a bag that they already have" {
   with_server(() => {
@@ -493,10 +414,6 @@ test "advice covers each courier of a late van's later runs, a page at a time" {
 }
 
 // ## Bags that were left
-
-fn leave(courier: Person, handoff: Int, run: Int) -> Reply {
-  courier.client.put("/handoffs/{handoff}/left-behind", json.object().int("run_id", run).finish())
-}
 
 test "bags that a run has left stay off it, even if the van makes up its time" {
   with_server(() => {
@@ -583,7 +500,7 @@ test "only a handoff's own scooter can leave its bags, on a run that could have 
     }
 
     expect refusal(leave(morning.scooter, id, morning.scooter_runs[0])) == "400 wrong_run"
-    expect refusal(leave(Person { id: 1, client: admin() }, id, other_run)) == "400 wrong_run"
+    expect refusal(leave(dispatcher(), id, other_run)) == "400 wrong_run"
   })
 }
 
@@ -617,11 +534,6 @@ fn add_long_ride(van_delay: Int? = 20) -> LongRide {
 
 fn LongRide.leave_x(self, run: Int) { expect leave(@scooter, @x_handoff, run).status() == 204 }
 
-fn times(clocks: [Str]) -> Text { clocks.map(at).join(" ") }
-
-// When each handoff's first order is expected.
-fn deliveries(reply: Reply) -> Text { column(reply, "pickups", "orders.0.expected_at") }
-
 test "a courier waits for milk whose ride would spoil it on the next run" {
   with_server(() => {
     day = add_long_ride()
@@ -650,7 +562,7 @@ test "a left order's ride lengthens the run that takes it, which delays the next
     expect column(reply, "runs", "start.expected") == times(["10:00", "11:05", "12:00"])
     expect column(reply, "runs", "end.expected") == times(["11:00", "12:00", "12:30"])
     expect column(reply, "runs", "end.planned") == times(["11:00", "11:25", "12:00"])
-    expect delays(day.plan, day.scooter) == [(0, 0), (0, 35), (30, 30)]
+    expect delays(forecast(day.plan, day.scooter)) == [(0, 0), (0, 35), (30, 30)]
     expect advice(day.plan).body == `{"items":[],"next":null}`
   })
 }
@@ -701,8 +613,6 @@ test "bags that come while a left order is being delivered aren't threatened" {
 
 // ## A plan's harm
 
-fn harm(plan: Int, query: Str = "") -> Reply { admin().get("/plans/{plan}/harm{query}") }
-
 // The late orders of the plan's one harmed scooter, each with its minutes, and then its overdue
 // bags.
 fn LongRide.harm(self) -> List<Text> {
@@ -712,9 +622,8 @@ fn LongRide.harm(self) -> List<Text> {
     expect reply.json_at("items.0.{list}") == own.json_at(list)
   }
 
-  List.filled_by(own.int_at("late_orders.size"), i => {
-    "{own.text_at("late_orders.{i}.reference")} {own.json_at("late_orders.{i}.minutes_late")}"
-  }) + List.filled_by(own.int_at("overdue_bags.size"), i => own.text_at("overdue_bags.{i}.label"))
+  lateness(own, "late_orders")
+    + List.filled_by(own.int_at("overdue_bags.size"), i => own.text_at("overdue_bags.{i}.label"))
 }
 
 test "a plan's harm is what follows from the advice, and stays in sight once there's none" {
@@ -776,15 +685,6 @@ test "harm that was planned is listed before any report, a page at a time" {
 }
 
 // ## Making a move
-
-fn move(handoff: Int, run: Int, client: TestClient = admin()) -> Reply {
-  client.put("/handoffs/{handoff}/scooter-run", json.object().int("run_id", run).finish())
-}
-
-fn SentOrder.with_bags(self, count: Size, chilled_until: Str? = none) -> SentOrder {
-  bags = List.filled_by(count, i => SentBag { label: "{i}", chilled_until: chilled_until.map(at) })
-  SentOrder { ..self, bags }
-}
 
 // Three scooters leave Moda. The first has runs A and B, the second C and D, and the third E. X is
 // for A, but its van is 35 minutes late. The other van brings W for A, Y for C and Z for E.
@@ -964,7 +864,7 @@ test "a moved ride that would end its run over 360 minutes late is stranded, tho
     expect reply.int_at("pickups.1.taken.run_id") == day.d
     expect reply.text_at("pickups.1.orders.0.expected_at") == at("17:30")
     expect reply.json_at("pickups.1.orders.1.expected_at") == "null"
-    expect delays(day.plan, day.scooters[1]) == [(0, 0), (0, 360)]
+    expect delays(forecast(day.plan, day.scooters[1])) == [(0, 0), (0, 360)]
   })
 }
 
@@ -1039,14 +939,8 @@ test "the first reason to refuse a move is given, and a refusal leaves a report 
 
 // ## Finding a move
 
-fn moves_of(handoff: Int, from: Str? = none) -> Reply {
-  query = from.map(clock => "?from={at(clock).bytes.percent_encode()}") else ""
-  admin().get("/handoffs/{handoff}/moves{query}")
-}
-
 fn listed_runs(handoff: Int, from: Str? = none) -> List<Int> {
-  reply = moves_of(handoff, from)
-  List.filled_by(reply.int_at("items.size"), i => reply.int_at("items.{i}.run_id"))
+  replies.run_ids(moves_of(handoff, from))
 }
 
 test "the moves that would help are listed, best first, and nothing is saved" {
@@ -1184,10 +1078,6 @@ test "only the 20 candidates nearest the expected arrival are tried, and ties go
 
 // ## A plan's grace
 
-fn put_grace(plan: Int, minutes: Int, client: TestClient = admin()) -> Reply {
-  client.put("/plans/{plan}/grace", json.object().int("minutes", minutes).finish())
-}
-
 // Each plan's, from the newest to the oldest.
 fn graces() -> Text { column(admin().get("/plans"), "items", "grace_minutes") }
 
@@ -1267,13 +1157,6 @@ fn NearMiss.advised(self) -> List<Text> {
     choice = reply.text_at("items.{i}.choice")
     start = reply.text_at("items.{i}.{choice}.starts_at")
     "{choice} {start[11..16]} {reply.text_at("items.{i}.reason")}"
-  })
-}
-
-// A list of late orders, each with its minutes.
-fn lateness(reply: Reply, list: Str) -> List<Text> {
-  List.filled_by(reply.int_at("{list}.size"), i => {
-    "{reply.text_at("{list}.{i}.reference")} {reply.json_at("{list}.{i}.minutes_late")}"
   })
 }
 
@@ -1408,20 +1291,6 @@ test "a courier is told to leave a van within the grace, if waiting would spoil 
 
 // ## Runs that have gone
 
-fn starts(reply: Reply) -> Text { column(reply, "runs", "start.expected") }
-
-fn report_gone(
-  courier: Person,
-  run: Int,
-  minutes: Int,
-  gone: Bool = true,
-  from: Str? = none,
-) -> Reply {
-  var body = json.object().int("minutes", minutes).put("gone", gone)
-  if from is some(clock) { body = body.text("from", at(clock)) }
-  courier.client.post("/runs/{run}/delays", body.finish())
-}
-
 // Van 1 also brings Y for A, which is chilled until 11:00, and is 10 minutes late.
 fn add_near_miss_with_milk() -> NearMiss {
   day = add_near_miss()
@@ -1507,7 +1376,7 @@ test "a listed move doesn't count on the giver's run waiting, once its left bags
 test "a run that's reported as gone waits for nothing, though it names no bags" {
   with_server(() => {
     day = add_near_miss_with_milk()
-    expect report_gone(day.scooter, day.a, 0).status() == 204
+    expect report(day.scooter, day.a, 0, gone: true).status() == 204
     day.expect_a_went_without_milk()
 
     other = add_run(day.plan, day.scooter, "12:00", "12:50")
@@ -1533,7 +1402,7 @@ test "reporting an advised wait as gone puts no bags on a run that's over" {
     expect column(advice(plan), "items", "wait.starts_at") == times(["11:20", "11:20"])
     expect lateness(harm(plan), "items.0.late_orders") == ["X 15"]
 
-    expect report_gone(scooter, c, 30).status() == 204
+    expect report(scooter, c, 30, gone: true).status() == 204
     reply = forecast(plan, scooter)
     expect reply.json_at("advice") == "[]" and starts(reply) == times(["10:00", "10:25", "11:20"])
     expect deliveries(reply) == times(["11:35", "11:30", "10:35"])
@@ -1550,7 +1419,7 @@ test "a wait that's reported as gone doesn't start the grace again, but the cour
     expect day.advised() == ["wait 10:09 within_grace"]
     expect lateness(day.forecast(), "late_orders") == ["W 7", "U 3"]
 
-    expect report_gone(day.scooter, day.a, 5).status() == 204
+    expect report(day.scooter, day.a, 5, gone: true).status() == 204
     expect day.advised().is_empty() and starts(day.forecast()) == times(["10:05", "11:00"])
     expect deliveries(day.forecast()) == times(["10:35", "10:15", "11:20", "10:20"])
     expect lateness(harm(day.plan), "items.0.late_orders") == ["W 3"]
@@ -1561,7 +1430,10 @@ test "a run has still gone after a report that doesn't say so, or once a later o
   with_server(() => {
     day = add_near_miss()
     day.delay(1, 10)
-    for _ in 0..2 { expect report_gone(day.scooter, day.b, 0).status() == 204 }
+    for _ in 0..2 {
+      expect report(day.scooter, day.b, 0, gone: true).status() == 204
+    }
+
     expect report(day.scooter, day.b, 8, "11:30").status() == 204 and day.advised().is_empty()
     expect admin().delete("/runs/{day.b}").status() == 204 and day.advised().is_empty()
   })
@@ -1577,15 +1449,18 @@ test "only a scooter's run is reported as gone, and a refused report saves nothi
       expect day.scooter.client.post(path, body).status() == 400
     }
 
-    for sender in [day.vans[0], Person { id: 1, client: admin() }] {
+    for sender in [day.vans[0], dispatcher()] {
       for gone in [true, false] {
-        expect refusal(report_gone(sender, day.van_runs[0], 30, gone)) == "400 not_a_scooter"
+        expect refusal(report(sender, day.van_runs[0], 30, gone: gone)) == "400 not_a_scooter"
       }
     }
 
-    for stranger in [other, day.vans[0]] { expect report_gone(stranger, day.a, 0).status() == 404 }
+    for stranger in [other, day.vans[0]] {
+      expect report(stranger, day.a, 0, gone: true).status() == 404
+    }
+
     for (from, answer) in [("10:51", "400 outside_run"), ("10:30", "409 already_later")] {
-      expect refusal(report_gone(day.scooter, day.a, 0, from: from)) == answer
+      expect refusal(report(day.scooter, day.a, 0, from: from, gone: true)) == answer
     }
 
     expect day.forecast().body == at_first
@@ -1617,7 +1492,7 @@ test "setting off keeps a longer delay for later in the run, until a report take
 
     at_first = (day.forecast().body, harm(day.plan).body)
     for _ in 0..2 {
-      expect report_gone(day.scooter, day.a, 0).status() == 204
+      expect report(day.scooter, day.a, 0, gone: true).status() == 204
       expect day.times() == times(["10:00", "11:10", "11:00"])
       expect (day.forecast().body, harm(day.plan).body) == at_first
     }
@@ -1637,7 +1512,7 @@ test "reporting an advised wait as gone keeps a longer delay for later in the ru
     day.delay(1, 10)
     expect day.advised() == ["wait 10:05 fewer_late_orders"]
 
-    expect report_gone(day.scooter, day.a, 5).status() == 204 and day.advised().is_empty()
+    expect report(day.scooter, day.a, 5, gone: true).status() == 204 and day.advised().is_empty()
     expect day.times() == times(["10:05", "11:10", "11:00", "10:25"])
   })
 }
@@ -1648,13 +1523,13 @@ test "setting off replaces the reports that aren't both later and longer" {
     expect report(day.scooter, day.a, 15).status() == 204
     expect report(day.scooter, day.a, 20, "10:30").status() == 204
 
-    expect report_gone(day.scooter, day.a, 5).status() == 204
+    expect report(day.scooter, day.a, 5, gone: true).status() == 204
     expect day.times() == times(["10:05", "11:10", "11:00"])
-    expect report_gone(day.scooter, day.a, 10, from: "10:30").status() == 204
+    expect report(day.scooter, day.a, 10, from: "10:30", gone: true).status() == 204
     expect day.times() == times(["10:05", "11:00", "10:50"])
-    expect report_gone(day.scooter, day.a, 10).status() == 204
+    expect report(day.scooter, day.a, 10, gone: true).status() == 204
     expect day.times() == times(["10:10", "11:00", "10:50"])
-    expect report_gone(day.scooter, day.a, 5).status() == 204
+    expect report(day.scooter, day.a, 5, gone: true).status() == 204
     expect day.times() == times(["10:05", "11:00", "10:45"])
   })
 }
@@ -1667,13 +1542,13 @@ test "the reports that are kept on setting off count toward the run's 20" {
     }
 
     at_first = day.forecast().body
-    expect refusal(report_gone(day.scooter, day.a, 0)) == "409 too_many_reports"
+    expect refusal(report(day.scooter, day.a, 0, gone: true)) == "409 too_many_reports"
     expect day.forecast().body == at_first
 
     // A still takes moves, so it hasn't gone.
     expect move(day.x, day.b).status() == 204 and move(day.x, day.a).status() == 204
 
-    expect report_gone(day.scooter, day.a, 1).status() == 204
+    expect report(day.scooter, day.a, 1, gone: true).status() == 204
     expect day.times() == times(["10:01", "11:10", "11:00"])
     expect move(day.x, day.b).status() == 204 and refusal(move(day.x, day.a)) == "409 run_has_gone"
   })
@@ -1688,13 +1563,13 @@ test "a wait is lost if its report is refused as one too many, and the next run 
     }
 
     expect day.times() == times(["10:05", "11:00", "10:28"])
-    expect refusal(report_gone(day.scooter, day.a, 5)) == "409 too_many_reports"
-    expect report_gone(day.scooter, day.b, 0).status() == 204
+    expect refusal(report(day.scooter, day.a, 5, gone: true)) == "409 too_many_reports"
+    expect report(day.scooter, day.b, 0, gone: true).status() == 204
     expect day.times() == times(["10:00", "11:00", "11:20"])
 
     // Once there's room, the wait can still be reported.
     expect report(day.scooter, day.a, 8, "10:01").status() == 204
-    expect report_gone(day.scooter, day.a, 5).status() == 204
+    expect report(day.scooter, day.a, 5, gone: true).status() == 204
     expect day.times() == times(["10:05", "11:00", "10:28"])
   })
 }
@@ -1709,16 +1584,16 @@ test "a slip that a move made final can be taken back, which leaves an earlier r
     q = post_handoff(day.plan, day.van_runs[1], e, "09:55", [order("Q", "10:30", "12:00")])
       .int_at("id")
     day.delay(1, 20)
-    expect report_gone(day.scooter, day.a, 0).status() == 204
+    expect report(day.scooter, day.a, 0, gone: true).status() == 204
     expect leave(day.scooter, day.x, z).status() == 204
     for run in [day.b, z] {
-      expect refusal(report_gone(day.scooter, run, 5, gone: false)) == "409 run_has_gone"
+      expect refusal(report(day.scooter, run, 5, gone: false)) == "409 run_has_gone"
     }
 
     expect starts(day.forecast()) == times(["10:00", "11:00", "18:00"])
     expect move(day.x, e).status() == 204 and refusal(move(q, day.b)) == "409 run_has_gone"
 
-    expect report_gone(day.scooter, day.b, 0, gone: false).status() == 204
+    expect report(day.scooter, day.b, 0, gone: false).status() == 204
     expect refusal(move(q, day.a)) == "409 run_has_gone" and move(q, day.b).status() == 204
   })
 }
@@ -1727,14 +1602,14 @@ test "a run is advised again once it's said not to have gone" {
   with_server(() => {
     day = add_near_miss()
     day.delay(1, 10)
-    expect report_gone(day.scooter, day.a, 0).status() == 204
+    expect report(day.scooter, day.a, 0, gone: true).status() == 204
     expect report(day.scooter, day.a, 8, "10:30").status() == 204 and day.advised().is_empty()
-    expect report_gone(day.scooter, day.a, 0, gone: false).status() == 204
+    expect report(day.scooter, day.a, 0, gone: false).status() == 204
     expect day.advised() == ["leave 10:00 fewer_late_orders"]
 
     // Only B's report says that A has gone.
-    expect report_gone(day.scooter, day.b, 0).status() == 204 and day.advised().is_empty()
-    expect report_gone(day.scooter, day.b, 0, gone: false).status() == 204
+    expect report(day.scooter, day.b, 0, gone: true).status() == 204 and day.advised().is_empty()
+    expect report(day.scooter, day.b, 0, gone: false).status() == 204
     expect day.advised() == ["leave 10:00 fewer_late_orders"]
   })
 }
@@ -1749,11 +1624,11 @@ test "taking back goes by just that courier's reports in that plan, even for a d
     id = post_handoff(plan, van_run, first, "20:00", [order("X", "20:10", "20:30")]).int_at("id")
     for reply in [
       leave(scooter, id, first),
-      report_gone(scooter, second, 0),
+      report(scooter, second, 0, gone: true),
       leave(day.scooters[1], day.y, day.c),
-      report_gone(day.scooters[2], day.e, 0),
-      report_gone(scooter, day.b, 0),
-      report_gone(Person { id: 1, client: admin() }, day.a, 0, gone: false),
+      report(day.scooters[2], day.e, 0, gone: true),
+      report(scooter, day.b, 0, gone: true),
+      report(dispatcher(), day.a, 0, gone: false),
       move(day.z, day.b),
     ] {
       expect reply.status() == 204
@@ -1800,7 +1675,7 @@ test "a run that's planned for before `from` is listed while it's still there, u
       expect listed_runs(day.x, "10:16").is_empty()
     }
 
-    expect report_gone(other, e, 15).status() == 204 and listed_runs(day.x).is_empty()
+    expect report(other, e, 15, gone: true).status() == 204 and listed_runs(day.x).is_empty()
     for from in ["09:00", "10:05", "10:15"] { expect listed_runs(day.x, from).is_empty() }
     expect refusal(move(day.x, e)) == "409 run_has_gone"
   })
@@ -1892,7 +1767,7 @@ test "of the candidates before `from`, only the 10 latest are tried, and ties go
     // A run that's forecast to have started takes a place, but one that's reported gone doesn't.
     (other, started) = day.add_neighbor(van: 2, start: "10:01")
     expect listed_runs(day.x, "10:05") == ids[..9]
-    expect report_gone(other, started, 0).status() == 204
+    expect report(other, started, 0, gone: true).status() == 204
     expect listed_runs(day.x, "10:05") == ids[..10]
 
     // They take none of the 20 places, and are ranked with the runs that have those.
@@ -1922,7 +1797,7 @@ test "a later delay that's reported just as its run sets off is kept, whichever 
     day = add_milk_run()
     statuses = simulate(only: [], () => tasks.map_index(2, i => {
       if i == 0 { return report(day.scooter, day.a, 20, "10:30").status() }
-      report_gone(day.scooter, day.a, 5).status()
+      report(day.scooter, day.a, 5, gone: true).status()
     }))
 
     expect statuses == [204, 204] and day.times() == times(["10:05", "11:10", "11:00"])
@@ -2043,7 +1918,11 @@ test "a move that races a report that its run has gone either comes first or is 
   with_server(() => {
     day = add_corner()
     statuses = simulate(only: [], () => tasks.map_index(2, i => {
-      (if i == 0 { move(day.x, day.c) } else { report_gone(day.scooters[1], day.c, 0) }).status()
+      (if i == 0 {
+        move(day.x, day.c)
+      } else {
+        report(day.scooters[1], day.c, 0, gone: true)
+      }).status()
     }))
 
     expect (statuses, day.loads()[1]) == ([204, 204], "X Y: 2 1")
@@ -2058,10 +1937,10 @@ test "taking back that a run has gone, as its left bags move, is either refused 
     expect leave(day.scooters[0], day.x, day.b).status() == 204
     statuses = simulate(only: [], () => tasks.map_index(2, i => {
       if i == 0 { return move(day.x, day.c).status() }
-      report_gone(day.scooters[0], day.b, 5, gone: false).status()
+      report(day.scooters[0], day.b, 5, gone: false).status()
     }))
 
-    delay = delays(day.plan, day.scooters[0])[1].0
+    delay = delays(forecast(day.plan, day.scooters[0]))[1].0
     outcome = (statuses[0], statuses[1], delay, move(day.z, day.b).status())
     expect outcome == (204, 409, 0, 409) or outcome == (204, 204, 5, 204)
   })
@@ -2219,7 +2098,7 @@ fn Day.say_gone(edit self, from_end: Int, after: Int?, minutes: Int, gone: Bool)
   at = @model.runs.size - 1 - from_end % @model.runs.size
   run = copy @model.runs[at]
   from = after.map(n => min(run.start + n, run.end))
-  reply = report_gone(@courier(run.courier), run.id, minutes, gone, from.map(clock))
+  reply = report(@courier(run.courier), run.id, minutes, from.map(clock), gone)
   match @model.say_gone(at, from else run.start, minutes, gone) {
     some(reason) => expect refusal(reply) == reason
     none => expect reply.status() == 204
@@ -2453,11 +2332,7 @@ test "a run keeps the same reports as in the model, whatever each says of gone" 
     id = add_run(add_plan(), scooter, clock(0), clock(4))
     var run = ModelRun { id, courier: scooter.id, is_vans: false, start: 0, end: 4 }
     for (DrawnReport { after, minutes }, gone) in sent {
-      reply = match gone {
-        some(has_gone) => report_gone(scooter, id, minutes, has_gone, clock(after))
-        none => report(scooter, id, minutes, clock(after))
-      }
-
+      reply = report(scooter, id, minutes, clock(after), gone)
       expect reply.status() == if run.report(after, minutes, gone else false) { 204 } else { 409 }
       saved =
         test_db.rows("select to_char(from_at, 'FMMI: ') || minutes from report order by from_at")
@@ -2472,7 +2347,7 @@ fn Day.follow_advice(self, scooter: Person) {
   at_first = forecast(@plan, scooter)
   for i, run in @model.runs_of(scooter.id) {
     delay = at_first.int_at("runs.{i}.start.delay_minutes")
-    expect report_gone(scooter, run.id, delay).status() == 204
+    expect report(scooter, run.id, delay, gone: true).status() == 204
     now = forecast(@plan, scooter)
     for list in ["runs", "pickups", "late_orders", "overdue_bags"] {
       expect now.json_at(list) == at_first.json_at(list)
@@ -2504,7 +2379,7 @@ test "whatever was reported, a scooter can open all of its runs to moves again" 
     for scooter in day.couriers[2..] {
       theirs = day.model.runs_of(scooter.id)
       first = theirs.first() else continue
-      expect report_gone(scooter, first.id, 0, gone: false).status() == 204
+      expect report(scooter, first.id, 0, gone: false).status() == 204
       for run in theirs {
         handoff = day.model.handoffs.first_where(each => each.arrives <= run.start) else continue
         expect move(handoff.id, run.id).status() == 204
@@ -2668,7 +2543,6 @@ test "the database keeps a plan's grace from 0 to 15" {
 }
 
 test "the rules accept rows from before they were added, and their handoffs can be moved" {
-  before = database.Migrations.steps[..7]
   inserts: List<Sql> = [
     """
       insert into account (name, role) values ('Van', 'van'), ('Ayşe', 'scooter');
@@ -2684,7 +2558,7 @@ test "the rules accept rows from before they were added, and their handoffs can 
       """,
   ]
 
-  test_db.run(main, before, inserts: inserts, () => {
+  with_old_database(inserts, () => {
     expect column(advice(1), "items", "choice") == "wait" and graces() == "0"
     expect write_directly("delete from bag") == broke("order_has_a_bag")
 
@@ -2707,7 +2581,7 @@ fn set_up_courier(name: Str) -> Customer {
   ]).int_at("id")
   _ = report(van, van_run, 20, "09:30")
   _ = report(scooter, run, 1)
-  _ = report_gone(scooter, run, 1)
+  _ = report(scooter, run, 1, gone: true)
   _ = leave(scooter, id, run)
   _ = scooter.client.delete("/handoffs/{id}/left-behind")
   _ = forecast(plan, scooter)
@@ -2750,7 +2624,7 @@ test "neither a scooter's van nor another scooter can tell what it reports" {
     burak = add_burak(morning)
     _ = worlds.secretly(owner: ayse.client, outsiders: [burak.client, morning.van.client], () => {
       _ = report(ayse, run, 30)
-      _ = report_gone(ayse, run, 30)
+      _ = report(ayse, run, 30, gone: true)
       leave(ayse, id, run)
     })
 
