@@ -1,8 +1,9 @@
-// A plan as plain lists, for main.tests to compare the server with. It follows README.md's words,
-// and shares no code with the handlers or the loading. Its times are minutes after 09:00.
-import ./advice
-import ./runs { Report, Run }
-import ./shifts { Bag, Grace, Handoff, Order, Shift }
+// A plan as plain lists, for generated_plans.tests to compare the server with. It follows
+// README.md's words, and shares no code with the handlers or the loading. Its times are minutes
+// after 09:00.
+import /src/advice
+import /src/runs { Report, Run }
+import /src/shifts { Bag, Grace, Handoff, Order, Shift }
 
 // `reports` has the minutes that are reported from each planned time.
 pub data ModelRun {
