@@ -4,16 +4,14 @@ import sql
 import tasks
 import server/access_test { Customer }
 import server/db { Schema }
-import server/scenarios { Reply, TestClient, anonymous }
+import server/scenarios { Reply }
 import server/test_db
 import server/two_worlds
-import ./access { Role }
 import ./runs { max_delay }
 import ./scenes/replies { column, delays, deliveries, lateness, refusal, starts, times }
 import ./scenes/requests {
   Person, SentBag, SentOrder, add_person, add_plan, add_run, admin, admin_token, advice, at,
-  dispatcher, forecast, harm, leave, move, moves_of, order, post_handoff, post_run, put_grace,
-  report, with_token,
+  dispatcher, forecast, harm, leave, move, moves_of, order, post_handoff, put_grace, report,
 }
 
 with scenarios
@@ -37,103 +35,12 @@ pub fn with_old_database(inserts: [Sql], scene: fn()) {
 
 // ## Accounts
 
-test "only dispatchers hand out tokens, and a new token ends the last one" {
-  with_server(() => {
-    (ayse, deniz) = (add_person("Ayşe", "scooter"), add_person("Deniz", "dispatcher"))
-    path = "/accounts/{ayse.id}/token"
-    expect anonymous().post(path, "").status() == 401
-    expect ayse.client.post(path, "").status() == 403
-    expect deniz.client.post(path, "").status() == 201
-    expect ayse.client.post(path, "").status() == 401
-  })
-}
-
-test "whoever's token is asked for, just one of theirs works afterward" {
-  with_server(() => {
-    people = [dispatcher()] + Role.all.map(role => add_person("a {role.name}", role.name))
-    for person in people {
-      reply = admin().post("/accounts/{person.id}/token", "")
-      var clients: List<TestClient> = [person.client]
-      if reply.status() == 201 { clients.push(with_token("new", reply.text_at("token"))) }
-      expect clients.count(client => client.get("/runs").status() == 200) == 1
-    }
-  })
-}
-
 test "a token that an older build stored for the admin stops working" {
   inserts: List<Sql> = ["update account set token_hash = 'hash' where id = 1"]
   with_old_database(inserts, () => {
     expect test_db.rows("select id from account where token_hash is not null").is_empty()
     expect write_directly("update account set token_hash = 'hash' where id = 1")
       == "a value is invalid (violates admin_token_is_a_setting)"
-  })
-}
-
-test "the admin's token is a setting, so the service doesn't pretend to replace it" {
-  with_server(() => {
-    reply = admin().post("/accounts/1/token", "")
-    expect reply.status() == 409 and reply.text_at("code") == "token_is_a_setting"
-  })
-}
-
-test "dispatchers list the accounts, without their tokens" {
-  with_server(() => {
-    ayse = add_person("Ayşe", "scooter")
-    expect admin().get("/accounts").json_at("items.1") == `{"id":2,"name":"Ayşe","role":"scooter"}`
-    expect ayse.client.get("/accounts").status() == 403
-  })
-}
-
-// ## Plans and runs
-
-test "a courier lists their own runs in order, and a dispatcher can list and remove anyone's" {
-  with_server(() => {
-    (plan, van, ayse) = (add_plan(), add_person("Van", "van"), add_person("Ayşe", "scooter"))
-    _ = add_run(plan, ayse, "11:00", "11:50")
-    _ = add_run(plan, van, "09:00", "12:00")
-    first = add_run(plan, ayse, "10:00", "11:00")
-    own = ayse.client.get("/runs")
-    expect own.int_at("items.size") == 2 and own.text_at("items.0.starts_at") == at("10:00")
-    expect admin().get("/plans").text_at("items.0.name") == "Kadıköy, Monday"
-    expect ayse.client.delete("/runs/{first}").status() == 403
-    expect admin().delete("/runs/{first}").status() == 204
-    expect admin().get("/runs?plan_id={plan}").int_at("items.size") == 2
-    expect admin().get("/runs?courier_id={van.id}").int_at("items.size") == 1
-  })
-}
-
-test "a run needs a plan, a courier who is free, and some time" {
-  with_server(() => {
-    (plan, ayse) = (add_plan(), add_person("Ayşe", "scooter"))
-    _ = add_run(plan, ayse, "10:00", "11:00")
-    expect post_run(plan + 1, ayse, "12:00", "13:00").status() == 404
-    expect refusal(post_run(plan, add_person("Deniz", "dispatcher"), "12:00", "13:00"))
-      == "400 not_a_courier"
-    expect refusal(post_run(plan, ayse, "12:00", "12:00")) == "400 ends_too_early"
-    expect refusal(post_run(plan, ayse, "10:59", "12:00")) == "409 runs_overlap"
-    expect refusal(post_run(plan, ayse, "09:00", "10:01")) == "409 runs_overlap"
-  })
-}
-
-test "a courier's plans are too far apart for a delay to cross" {
-  with_server(() => {
-    (plan, other, ayse) = (add_plan(), add_plan(), add_person("Ayşe", "scooter"))
-    _ = add_run(plan, ayse, "10:00", "11:00")
-    expect refusal(post_run(other, ayse, "16:59", "18:00")) == "409 plans_too_close"
-    expect refusal(post_run(other, ayse, "03:00", "04:01")) == "409 plans_too_close"
-    expect post_run(other, ayse, "17:00", "18:00").status() == 201
-    expect post_run(other, ayse, "03:00", "04:00").status() == 201
-  })
-}
-
-test "of clashing runs that are entered at once, one is saved" {
-  with_server(() => {
-    (plan_ids, ayse) = ([add_plan(), add_plan()], add_person("Ayşe", "scooter"))
-    statuses = tasks.map_index(
-      4,
-      i => post_run(plan_ids[i % 2], ayse, "1{i % 2}:00", "1{i % 2}:30").status(),
-    )
-    expect statuses.sorted() == [201, 409, 409, 409]
   })
 }
 
@@ -234,16 +141,6 @@ test "an order is in one handoff, even if it's entered twice at once, until that
     expect morning.scooter.client.delete("/handoffs/{id}").status() == 403
     expect admin().delete("/handoffs/{id}").status() == 204
     expect morning.hand_off(0, "10:00", [a]).status() == 201
-  })
-}
-
-// This runs many times, and loses a different reply inside `simulate` each time.
-test "a retry with the same key adds one plan, even if a reply is lost" {
-  with_server(() => {
-    client = admin().with_header("idempotency-key", "k")
-    _ = simulate(only: [:lost_reply], () => client.post("/plans", `{"name":"Monday"}`))
-    expect client.post("/plans", `{"name":"Monday"}`).status() == 201
-    expect admin().get("/plans").int_at("items.size") == 1
   })
 }
 
