@@ -1,5 +1,4 @@
 // These tests run the real server beside an empty database, on a simulated network and clock.
-import json
 import sql
 import tasks
 import server/access_test { Customer }
@@ -10,8 +9,8 @@ import server/two_worlds
 import ./runs { max_delay }
 import ./scenes/replies { column, delays, deliveries, lateness, refusal, starts, times }
 import ./scenes/requests {
-  Person, SentBag, SentOrder, add_person, add_plan, add_run, admin, admin_token, advice, at,
-  dispatcher, forecast, harm, leave, move, moves_of, order, post_handoff, put_grace, report,
+  Person, SentOrder, add_person, add_plan, add_run, admin, admin_token, advice, at, dispatcher,
+  forecast, harm, leave, move, moves_of, order, post_handoff, put_grace, report,
 }
 
 with scenarios
@@ -44,55 +43,6 @@ test "a token that an older build stored for the admin stops working" {
   })
 }
 
-// ## Delays
-
-test "a delay is pushed through later runs, and a new report replaces it" {
-  with_server(() => {
-    (plan, van) = (add_plan(), add_person("Van", "van"))
-    _ = add_run(plan, van, "12:00", "13:00")
-    first = add_run(plan, van, "09:00", "10:00")
-    _ = add_run(plan, van, "10:10", "11:00")
-    for _ in 0..2 { expect report(van, first, 25).status() == 204 }
-    expect delays(forecast(plan, van)) == [(25, 25), (15, 15), (0, 0)]
-    expect forecast(plan, van).text_at("runs.1.end.expected") == at("11:15")
-
-    expect report(van, first, 40, "09:30").status() == 204
-    expect delays(forecast(plan, van)) == [(25, 40), (30, 30), (0, 0)]
-    expect refusal(report(van, first, 39, "09:31")) == "409 already_later"
-    expect report(van, first, 0).status() == 204
-    expect delays(forecast(plan, van)) == [(0, 0), (0, 0), (0, 0)]
-  })
-}
-
-test "a report has to be in whole minutes, in range, and on the courier's own run" {
-  with_server(() => {
-    (plan, van, ayse) = (add_plan(), add_person("Van", "van"), add_person("Ayşe", "scooter"))
-    run = add_run(plan, van, "09:00", "10:00")
-    for minutes in ["-1", "361", "2.5"] {
-      expect van.client.post("/runs/{run}/delays", `{"minutes":` + minutes + "}").status() == 400
-    }
-
-    for from in ["08:59", "10:01"] {
-      expect refusal(report(van, run, 5, from)) == "400 outside_run"
-    }
-
-    expect report(ayse, run, 5).status() == 404
-    expect ayse.client.get("/plans/{plan}/couriers/{van.id}/forecast").status() == 404
-    expect delays(forecast(plan, van)) == [(0, 0)]
-    expect admin().post("/runs/{run}/delays", `{"minutes":360}`).status() == 204
-    expect delays(forecast(plan, van)) == [(360, 360)]
-  })
-}
-
-test "of reports that are sent at once, one stands" {
-  with_server(() => {
-    (plan, van) = (add_plan(), add_person("Van", "van"))
-    run = add_run(plan, van, "09:00", "10:00")
-    expect tasks.map_index(3, i => report(van, run, 10 + i).status()) == [204, 204, 204]
-    expect [(10, 10), (11, 11), (12, 12)].has(delays(forecast(plan, van))[0])
-  })
-}
-
 // ## Handoffs
 
 // A van's run from 09:00 to 11:00, and a scooter's runs of 50 minutes at 10:00 and 11:00.
@@ -110,126 +60,6 @@ fn add_morning() -> Morning {
 
 fn Morning.hand_off(self, run: Int, arrives: Str, orders: [SentOrder]) -> Reply {
   post_handoff(@plan, @van_run, @scooter_runs[run], arrives, orders)
-}
-
-test "a handoff goes from a van to a scooter of its plan, and works if nobody is late" {
-  with_server(() => {
-    (morning, a) = (add_morning(), order("A", "10:20", "10:30"))
-    (plan, van_run, run) = (morning.plan, morning.van_run, morning.scooter_runs[0])
-    expect refusal(post_handoff(plan, run, run, "10:00", [a])) == "400 wrong_run"
-    expect refusal(post_handoff(plan, van_run, van_run, "09:00", [a])) == "400 wrong_run"
-    expect refusal(post_handoff(add_plan(), van_run, run, "10:00", [a])) == "400 wrong_run"
-    expect refusal(morning.hand_off(0, "08:59", [a])) == "400 outside_run"
-    expect refusal(morning.hand_off(0, "10:01", [a])) == "400 arrives_too_late"
-    expect refusal(morning.hand_off(0, "10:00", [order("A", "10:51", "11:00")]))
-      == "400 outside_run"
-    expect refusal(morning.hand_off(0, "10:00", [])) == "400 no_bags"
-    expect refusal(morning.hand_off(0, "10:00", [a, a])) == "400 repeated_name"
-    expect morning.hand_off(0, "10:00", [a]).status() == 201
-  })
-}
-
-test "an order is in one handoff, even if it's entered twice at once, until that's removed" {
-  with_server(() => {
-    (morning, a) = (add_morning(), order("A", "10:20", "10:30", "10:40"))
-    replies = tasks.map_index(2, _ => morning.hand_off(0, "10:00", [a]))
-    expect replies.map(reply => reply.status()).sorted() == [201, 409]
-    expect refusal(morning.hand_off(0, "10:00", [a])) == "409 order_taken"
-    expect refusal(admin().delete("/runs/{morning.van_run}")) == "409 has_handoffs"
-
-    id = replies.filter(reply => reply.status() == 201)[0].int_at("id")
-    expect morning.scooter.client.delete("/handoffs/{id}").status() == 403
-    expect admin().delete("/handoffs/{id}").status() == 204
-    expect morning.hand_off(0, "10:00", [a]).status() == 201
-  })
-}
-
-// ## Forecasts with handoffs
-
-test "a van's delay reaches its later handoffs, and the scooter's later runs" {
-  with_server(() => {
-    morning = add_morning()
-    (plan, van, scooter) = (morning.plan, morning.van, morning.scooter)
-    next_van_run = add_run(plan, van, "11:05", "12:00")
-    last_run = add_run(plan, scooter, "12:00", "12:50")
-    _ = morning.hand_off(0, "09:20", [order("early", "10:10", "10:50")])
-    _ = morning.hand_off(0, "09:55", [order("A", "10:20", "10:50", "10:45")])
-    _ = post_handoff(plan, next_van_run, last_run, "11:45", [order("B", "12:10", "12:12")])
-    expect delays(forecast(plan, scooter)) == [(0, 0), (0, 0), (0, 0)]
-
-    expect report(van, morning.van_run, 25, "09:30").status() == 204
-    drops = forecast(plan, van)
-    expect [0, 1, 2].map(i => drops.int_at("drop_offs.{i}.arrival.delay_minutes")) == [0, 25, 20]
-    expect drops.int_at("pickups.size") == 0
-
-    expect delays(forecast(plan, scooter)) == [(20, 20), (10, 10), (5, 5)]
-    reply = forecast(plan, scooter)
-    expect reply.text_at("pickups.1.arrival.expected") == at("10:20")
-    expect reply.text_at("pickups.1.taken.at") == at("10:20")
-    expect reply.int_at("pickups.1.taken.run_id") == morning.scooter_runs[0]
-    expect reply.text_at("pickups.1.orders.0.expected_at") == at("10:40")
-    expect reply.int_at("late_orders.size") == 1 and reply.int_at("overdue_bags.size") == 0
-    expect reply.text_at("late_orders.0.reference") == "B"
-    expect reply.int_at("late_orders.0.minutes_late") == 3
-  })
-}
-
-test "a forecast gives each handoff's place and runs, and each order's promise and bags" {
-  with_server(() => {
-    morning = add_morning()
-    (plan, scooter, run) = (morning.plan, morning.scooter, morning.scooter_runs[0])
-    id = morning.hand_off(0, "09:55", [order("A", "10:20", "10:50", "10:45")]).int_at("id")
-    _ = report(morning.van, morning.van_run, 20)
-    drops = forecast(plan, morning.van)
-    expect drops.text_at("drop_offs.0.place") == "Moda"
-    expect drops.int_at("drop_offs.0.run_id") == morning.van_run
-
-    before = forecast(plan, scooter)
-    expect before.text_at("advice.0.place") == "Moda"
-      and before.text_at("pickups.0.place") == "Moda"
-    expect before.json_at("pickups.0.orders.0.bags") == `["dry","milk"]`
-    expect before.text_at("pickups.0.orders.0.due_at") == at("10:50")
-    expect before.json_at("pickups.0.is_left_behind") == "false"
-
-    _ = leave(scooter, id, run)
-    after = forecast(plan, scooter)
-    expect after.json_at("pickups.0.is_left_behind") == "true"
-    expect after.int_at("pickups.0.planned_run_id") == run
-  })
-}
-
-test "the longest delay is carried at the earliest and the latest times that a plan may have" {
-  with_server(() => {
-    (van, ayse) = (add_person("Van", "van"), add_person("Ayşe", "scooter"))
-    for (start, end, expected) in [
-      ("1970-01-01T00:00:00Z", "1970-01-01T00:01:00Z", "1970-01-01T09:01:00+03:00"),
-      ("9998-12-31T23:58:00Z", "9998-12-31T23:59:00Z", "9999-01-01T08:59:00+03:00"),
-    ] {
-      plan = add_plan()
-      run_ids = [van, ayse].map(courier => {
-        body =
-          json.object().int("courier_id", courier.id).text("starts_at", start).text("ends_at", end)
-        admin().post("/plans/{plan}/runs", body.finish()).int_at("id")
-      })
-
-      sent = SentOrder {
-        reference: "A",
-        planned_at: end,
-        due_at: end,
-        bags: [SentBag { label: "milk", chilled_until: end }],
-      }
-
-      body = json.object()
-        .int("van_run_id", run_ids[0])
-        .int("scooter_run_id", run_ids[1])
-        .text("place", "Moda")
-        .text("arrives_at", start)
-        .put("orders", [sent])
-      expect admin().post("/plans/{plan}/handoffs", body.finish()).status() == 201
-      expect report(van, run_ids[0], max_delay).status() == 204
-      expect column(advice(plan), "items.0.wait.overdue_bags", "expected_at") == expected
-    }
-  })
 }
 
 // ## Advice
@@ -1672,20 +1502,6 @@ test "of the candidates before `from`, only the 10 latest are tried, and ties go
 
 // ## Writes that race
 
-test "two reports at once can't leave a run making up time" {
-  with_server(() => {
-    morning = add_morning()
-    (van, run) = (morning.van, morning.van_run)
-    statuses = simulate(only: [], () => tasks.map_index(2, i => {
-      (if i == 0 { report(van, run, 20, "09:10") } else { report(van, run, 5, "09:30") }).status()
-    }))
-
-    // The smaller one is replaced if it came first, and refused if it came second.
-    expect statuses == [204, 204] or statuses == [204, 409]
-    expect test_db.rows("select minutes from report") == [[some("20")]]
-  })
-}
-
 test "a later delay that's reported just as its run sets off is kept, whichever comes first" {
   with_server(() => {
     day = add_milk_run()
@@ -1709,43 +1525,6 @@ test "of two runs that are reported at once to have left some bags, neither take
 
     expect statuses == [204, 204] or statuses == [409, 204]
     expect forecast(morning.plan, morning.scooter).json_at("pickups.0.taken") == "null"
-  })
-}
-
-test "a run that's removed as it gets a handoff either goes or keeps that" {
-  with_server(() => {
-    morning = add_morning()
-    statuses = simulate(only: [], () => tasks.map_index(2, i => {
-      if i == 0 {
-        return admin().delete("/runs/{morning.scooter_runs[0]}").status()
-      }
-
-      morning.hand_off(0, "09:55", [order("A", "10:20", "10:50")]).status()
-    }))
-
-    reply = forecast(morning.plan, morning.scooter)
-    outcome = (statuses[0], statuses[1], reply.int_at("runs.size"), reply.int_at("pickups.size"))
-    expect outcome == (204, 400, 1, 0) or outcome == (409, 201, 2, 1)
-  })
-}
-
-test "a forecast has all of a handoff or none, while that's being removed" {
-  with_server(() => {
-    morning = add_morning()
-    id = morning.hand_off(0, "09:55", [order("A", "10:20", "10:50", "10:40")]).int_at("id")
-    _ = report(morning.van, morning.van_run, 20)
-    before = forecast(morning.plan, morning.scooter).body
-    replies = simulate(only: [], () => tasks.map_index(3, i => {
-      if i == 0 {
-        admin().delete("/handoffs/{id}")
-      } else {
-        forecast(morning.plan, morning.scooter)
-      }
-    }))
-
-    after = forecast(morning.plan, morning.scooter).body
-    expect replies[0].status() == 204 and before != after
-    expect replies[1..].all(reply => reply.body == before or reply.body == after)
   })
 }
 

@@ -1,0 +1,137 @@
+// The plans that the scenes start from. A scene names couriers, runs and handoffs as a person
+// would, and a Day knows their ids.
+import server/scenarios { Reply }
+import ./requests { Person, SentOrder }
+
+data NamedRun { id: Int, courier: Person }
+
+// A van's run has the van's name, and a handoff has its first order's reference.
+pub type Day {
+  pub readonly plan: Int,
+  couriers: Map<Text, Person> = Map(),
+  runs: Map<Text, NamedRun> = Map(),
+  handoffs: Map<Text, Int> = Map(),
+}
+
+pub fn Day.courier(self, name: Str) -> Person { @couriers[name] }
+
+pub fn Day.run(self, name: Str) -> Int { @runs[name].id }
+
+pub fn Day.handoff(self, name: Str) -> Int { @handoffs[name] }
+
+// ## Entering the plan
+
+// Each run's name, start and end.
+const a_and_b: [(Str, Str, Str)] = [("A", "10:00", "10:50"), ("B", "11:00", "11:50")]
+
+// "scooter 1" has these runs. "van 1", "van 2" and so on each have one from 09:00.
+pub fn add_day(vans: Int = 2, vans_end: Str = "12:00", runs: [(Str, Str, Str)] = a_and_b) -> Day {
+  var day = Day { plan: requests.add_plan() }
+  day.add_scooter("scooter 1", runs)
+  for n in 1..=vans {
+    van = "van {n}"
+    day.couriers[van] = requests.add_person(van, "van")
+    day.add_run(van, van, "09:00", vans_end)
+  }
+
+  day
+}
+
+pub fn Day.add_scooter(edit self, name: Str, runs: [(Str, Str, Str)]) {
+  @couriers[name] = requests.add_person(name, "scooter")
+  for (run, start, end) in runs { @add_run(name, run, start, end) }
+}
+
+pub fn Day.add_run(edit self, courier: Str, name: Str, start: Str, end: Str) {
+  person = @courier(courier)
+  @runs[name] = NamedRun { id: requests.add_run(@plan, person, start, end), courier: person }
+}
+
+pub fn Day.remove_run(self, name: Str) -> Reply { requests.admin().delete("/runs/{@run(name)}") }
+
+pub fn Day.post_handoff(
+  self,
+  van_run: Str,
+  run: Str,
+  orders: [SentOrder],
+  arrives: Str = "09:55",
+  place: Str = "Moda",
+) -> Reply {
+  requests.post_handoff(@plan, @run(van_run), @run(run), arrives, orders, place)
+}
+
+// Enters a handoff, which has to be accepted.
+pub fn Day.bring(
+  edit self,
+  van_run: Str,
+  run: Str,
+  orders: [SentOrder],
+  arrives: Str = "09:55",
+  place: Str = "Moda",
+) {
+  reply = @post_handoff(van_run, run, orders, arrives, place)
+  expect reply.status() == 201
+  @handoffs[orders[0].reference] = reply.int_at("id")
+}
+
+pub fn Day.remove_handoff(self, name: Str) -> Reply {
+  requests.admin().delete("/handoffs/{@handoff(name)}")
+}
+
+pub fn Day.set_grace(self, minutes: Int) {
+  expect requests.put_grace(@plan, minutes).status() == 204
+}
+
+pub fn Day.move(self, handoff: Str, run: Str) -> Reply {
+  requests.move(@handoff(handoff), @run(run))
+}
+
+// ## Reports, which the run's own courier sends
+
+pub fn Day.report(self, run: Str, minutes: Int, from: Str? = none, gone: Bool? = none) -> Reply {
+  requests.report(@runs[run].courier, @run(run), minutes, from, gone)
+}
+
+// Sends a report, which has to be accepted.
+pub fn Day.delay(self, run: Str, minutes: Int, from: Str? = none) {
+  expect @report(run, minutes, from).status() == 204
+}
+
+pub fn Day.leave(self, handoff: Str, run: Str) -> Reply {
+  requests.leave(@runs[run].courier, @handoff(handoff), @run(run))
+}
+
+// Takes back the report that a handoff's bags were left.
+pub fn Day.take_back(self, handoff: Str, courier: Str = "scooter 1") -> Reply {
+  @courier(courier).client.delete("/handoffs/{@handoff(handoff)}/left-behind")
+}
+
+// ## What's shown
+
+pub fn Day.forecast(self, courier: Str = "scooter 1") -> Reply {
+  requests.forecast(@plan, @courier(courier))
+}
+
+// Every courier's, to show that nothing has changed.
+pub fn Day.forecasts(self) -> List<Text> { @couriers.keys().map(name => @forecast(name).body) }
+
+pub fn Day.advice(self) -> Reply { requests.advice(@plan) }
+
+// Each piece of scooter 1's advice, with when its run then starts. Dispatchers have to be shown the
+// same, and no other.
+pub fn Day.advised(self) -> List<Text> {
+  reply = @advice()
+  expect reply.json_at("items") == @forecast().json_at("advice")
+  List.filled_by(reply.int_at("items.size"), i => {
+    choice = reply.text_at("items.{i}.choice")
+    start = reply.text_at("items.{i}.{choice}.starts_at")
+    "{choice} {start[11..16]} {reply.text_at("items.{i}.reason")}"
+  })
+}
+
+pub fn Day.harm(self) -> Reply { requests.harm(@plan) }
+
+// ## Plans that several files start from
+
+// One van, whose run ends at 11:00.
+pub fn add_morning() -> Day { add_day(vans: 1, vans_end: "11:00") }
