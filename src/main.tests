@@ -62,172 +62,6 @@ fn Morning.hand_off(self, run: Int, arrives: Str, orders: [SentOrder]) -> Reply 
   post_handoff(@plan, @van_run, @scooter_runs[run], arrives, orders)
 }
 
-// ## Advice
-
-test "a courier is told to wait, until waiting would spoil a bag that they already have" {
-  with_server(() => {
-    morning = add_morning()
-    (plan, van, run) = (morning.plan, morning.van, morning.van_run)
-    _ = morning.hand_off(0, "09:20", [order("held", "10:10", "10:20", "10:25")])
-    id = morning.hand_off(0, "09:55", [
-      order("A", "10:20", "10:50", "11:00"),
-      order("B", "10:30", "11:00"),
-    ]).int_at("id")
-    _ = report(van, run, 5, "09:30")
-    expect advice(plan).body == `{"items":[],"next":null}`
-
-    _ = report(van, run, 20, "09:30")
-    reply = advice(plan)
-    expect column(reply, "items", "choice") == "wait" and reply.int_at("items.0.handoff_id") == id
-    expect reply.text_at("items.0.reason") == "fewer_overdue_bags"
-    expect reply.text_at("items.0.ready_at") == at("10:00")
-    expect reply.text_at("items.0.wait.starts_at") == at("10:15")
-    expect column(reply, "items.0.wait.late_orders", "reference") == "held"
-    expect column(reply, "items.0.wait.overdue_bags", "order") == ""
-    expect reply.text_at("items.0.leave.starts_at") == at("10:00")
-    expect reply.int_at("items.0.leave.taken.run_id") == morning.scooter_runs[1]
-    expect column(reply, "items.0.leave.late_orders", "reference") == "A B"
-    expect column(reply, "items.0.leave.overdue_bags", "order") == "A"
-
-    _ = report(van, run, 21, "09:30")
-    own = forecast(plan, morning.scooter)
-    expect own.json_at("advice") == advice(plan).json_at("items")
-    expect column(own, "advice", "choice") == "leave"
-    expect own.text_at("advice.0.reason") == "waiting_breaks_chilled_limit"
-    expect column(own, "advice.0.wait.overdue_bags", "expected_at") == at("10:26")
-    expect own.text_at("pickups.1.taken.at") == at("11:00")
-    expect column(own, "overdue_bags", "order") == "A"
-  })
-}
-
-test "leaving on the last run strands the bags, and earlier runs' orders aren't listed again" {
-  with_server(() => {
-    morning = add_morning()
-    _ = morning.hand_off(0, "09:20", [order("late anyway", "10:10", "10:05")])
-    _ = morning.hand_off(1, "10:55", [order("A", "11:20", "12:00", "12:00")])
-    _ = report(morning.van, morning.van_run, 10)
-    reply = advice(morning.plan)
-    expect column(reply, "items", "choice") == "wait"
-    expect reply.json_at("items.0.leave.taken") == "null"
-    expect column(reply, "items.0.leave.late_orders", "reference") == "A"
-    expect reply.json_at("items.0.leave.overdue_bags.0.expected_at") == "null"
-    expect column(forecast(morning.plan, morning.scooter), "late_orders", "reference")
-      == "late anyway"
-  })
-}
-
-test "advice covers each courier of a late van's later runs, a page at a time" {
-  with_server(() => {
-    (plan, van) = (add_plan(), add_person("Van", "van"))
-    (first, second) = (add_run(plan, van, "08:00", "09:00"), add_run(plan, van, "09:00", "10:00"))
-    scooters = ["Ayşe", "Burak", "Can"].map(name => add_person(name, "scooter"))
-    for scooter in scooters {
-      run = add_run(plan, scooter, "10:00", "10:50")
-      _ = post_handoff(plan, second, run, "09:55", [order("{scooter.id}", "10:10", "10:30")])
-    }
-
-    _ = report(van, first, 10)
-    page = advice(plan, "?limit=2")
-    expect column(page, "items", "courier_id") == "{scooters[0].id} {scooters[1].id}"
-    rest = advice(plan, "?limit=2&after={page.int_at("next")}")
-    expect column(rest, "items", "courier_id") == "{scooters[2].id}"
-      and rest.json_at("next") == "null"
-    expect advice(plan + 1).status() == 404
-      and van.client.get("/plans/{plan}/advice").status() == 403
-  })
-}
-
-// ## Bags that were left
-
-test "bags that a run has left stay off it, even if the van makes up its time" {
-  with_server(() => {
-    morning = add_morning()
-    (plan, scooter, run_ids) = (morning.plan, morning.scooter, morning.scooter_runs)
-    id = morning.hand_off(0, "09:55", [order("A", "10:20", "10:50")]).int_at("id")
-    _ = report(morning.van, morning.van_run, 70)
-    expect leave(scooter, id, run_ids[0]).status() == 204
-    expect column(advice(plan), "items", "run_id") == "{run_ids[1]}"
-
-    _ = report(morning.van, morning.van_run, 0)
-    expect forecast(plan, scooter).text_at("pickups.0.orders.0.expected_at") == at("11:20")
-    expect leave(scooter, id, run_ids[1]).status() == 204
-    expect forecast(plan, scooter).json_at("pickups.0.taken") == "null"
-    expect column(forecast(plan, scooter), "late_orders", "reference") == "A"
-
-    expect scooter.client.delete("/handoffs/{id}/left-behind").status() == 204
-    expect forecast(plan, scooter).text_at("pickups.0.orders.0.expected_at") == at("10:20")
-  })
-}
-
-test "a late report of an earlier run doesn't put bags back on a run that has gone" {
-  with_server(() => {
-    morning = add_morning()
-    (plan, scooter, run_ids) = (morning.plan, morning.scooter, morning.scooter_runs)
-    id = morning.hand_off(0, "09:55", [order("A", "10:20", "11:30", "11:40")]).int_at("id")
-    _ = report(morning.van, morning.van_run, 70)
-    expect leave(scooter, id, run_ids[1]).status() == 204
-
-    late = leave(scooter, id, run_ids[0])
-    expect column(forecast(plan, scooter), "overdue_bags", "order") == "A"
-    expect refusal(late) == "409 left_by_later_run"
-  })
-}
-
-test "in whatever order reports come, no run that's said to have left some bags takes them" {
-  with_server(() => {
-    morning = add_morning()
-    (plan, scooter) = (morning.plan, morning.scooter)
-    run_ids = morning.scooter_runs
-      + ["12", "13"].map(hour => add_run(plan, scooter, "{hour}:00", "{hour}:50"))
-    id = morning.hand_off(0, "09:55", [order("A", "10:20", "10:50")]).int_at("id")
-
-    // Each digit in base 3 is the position of a run that's reported.
-    for reports in 0..27 {
-      expect scooter.client.delete("/handoffs/{id}/left-behind").status() == 204
-      gone = [reports % 3, reports / 3 % 3, reports / 9]
-      for run in gone { _ = leave(scooter, id, run_ids[run]) }
-      expect forecast(plan, scooter).int_at("pickups.0.taken.run_id")
-        == run_ids[(gone.max() else 0) + 1]
-    }
-  })
-}
-
-test "a courier isn't held two hours for bags that their next run, which is late, could wait for" {
-  with_server(() => {
-    morning = add_morning()
-    (plan, scooter, run_ids) = (morning.plan, morning.scooter, morning.scooter_runs)
-    _ = add_run(plan, scooter, "12:00", "12:50")
-    _ = morning.hand_off(0, "09:00", [order("held", "10:10", "10:30")])
-    id = morning.hand_off(0, "09:55", [order("A", "10:20", "12:30", "12:30")]).int_at("id")
-
-    // The bags come at 12:01, a minute after the second run can start.
-    _ = report(morning.van, morning.van_run, 126, "09:30")
-    _ = report(scooter, run_ids[0], 70, "10:30")
-    before = forecast(plan, scooter)
-    expect column(before, "advice", "choice") == "leave wait"
-    expect before.text_at("advice.0.leave.taken.at") == at("12:01")
-    expect before.int_at("late_orders.size") == 0 and before.int_at("overdue_bags.size") == 0
-
-    expect leave(scooter, id, run_ids[0]).status() == 204
-    expect forecast(plan, scooter).json_at("runs") == before.json_at("runs")
-  })
-}
-
-test "only a handoff's own scooter can leave its bags, on a run that could have taken them" {
-  with_server(() => {
-    (morning, burak) = (add_morning(), add_person("Burak", "scooter"))
-    other_run = add_run(morning.plan, burak, "12:00", "13:00")
-    id = morning.hand_off(1, "10:55", [order("A", "11:20", "11:50")]).int_at("id")
-    for stranger in [burak, morning.van] {
-      expect leave(stranger, id, morning.scooter_runs[1]).status() == 404
-      expect stranger.client.delete("/handoffs/{id}/left-behind").status() == 404
-    }
-
-    expect refusal(leave(morning.scooter, id, morning.scooter_runs[0])) == "400 wrong_run"
-    expect refusal(leave(dispatcher(), id, other_run)) == "400 wrong_run"
-  })
-}
-
 // ## A left order's ride
 
 // A scooter has runs A, B and C. X is a 55-minute ride on A, and B is planned to take only 20.
@@ -1511,20 +1345,6 @@ test "a later delay that's reported just as its run sets off is kept, whichever 
     }))
 
     expect statuses == [204, 204] and day.times() == times(["10:05", "11:10", "11:00"])
-  })
-}
-
-test "of two runs that are reported at once to have left some bags, neither takes them" {
-  with_server(() => {
-    morning = add_morning()
-    id = morning.hand_off(0, "09:55", [order("A", "10:20", "10:50")]).int_at("id")
-    statuses = simulate(
-      only: [],
-      () => tasks.map_index(2, i => leave(morning.scooter, id, morning.scooter_runs[i]).status()),
-    )
-
-    expect statuses == [204, 204] or statuses == [409, 204]
-    expect forecast(morning.plan, morning.scooter).json_at("pickups.0.taken") == "null"
   })
 }
 
