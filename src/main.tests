@@ -313,104 +313,6 @@ fn Corner.forecasts(self) -> List<Text> {
   (@scooters + @vans).map(courier => forecast(@plan, courier).body)
 }
 
-test "forecasts, advice, harm and access follow a handoff to another scooter, and back" {
-  with_server(() => {
-    day = add_corner()
-    (at_first, vans_own) = (day.forecasts(), forecast(day.plan, day.vans[0]).body)
-    expect move(day.x, day.c).status() == 204
-    reply = forecast(day.plan, day.scooters[1])
-    expect column(reply, "pickups", "handoff_id") == "{day.x} {day.y}"
-    expect reply.int_at("pickups.0.planned_run_id") == day.c
-    expect deliveries(reply) == times(["11:05", "10:45"])
-    expect column(reply, "runs", "start.expected") == times(["10:35", "11:05"])
-    expect column(reply, "runs", "end.expected") == times(["11:05", "11:35"])
-    expect reply.int_at("runs.0.end.delay_minutes") == 10
-
-    expect column(forecast(day.plan, day.scooters[0]), "pickups", "handoff_id") == "{day.w}"
-    expect forecast(day.plan, day.vans[0]).body == vans_own
-    expect advice(day.plan).json_at("items") == "[]"
-    expect column(harm(day.plan), "items", "courier_id") == "{day.scooters[1].id}"
-    expect column(harm(day.plan), "items.0.late_orders", "reference") == "X"
-    expect leave(day.scooters[0], day.x, day.a).status() == 404
-
-    expect move(day.x, day.a).status() == 204
-    expect day.forecasts() == at_first
-  })
-}
-
-test "a run is advised about bags that were moved to it, as about its own" {
-  with_server(() => {
-    day = add_corner()
-    expect move(day.x, day.e).status() == 204
-    waiting = advice(day.plan)
-    expect column(waiting, "items", "choice") == "wait"
-      and waiting.int_at("items.0.run_id") == day.e
-    expect waiting.text_at("items.0.wait.starts_at") == at("10:30")
-    expect waiting.text_at("items.0.reason") == "fewer_overdue_bags"
-    expect harm(day.plan).json_at("items") == "[]"
-
-    _ = report(day.vans[0], day.van_runs[0], 36)
-    leaving = advice(day.plan)
-    expect column(leaving, "items", "choice") == "leave"
-    expect leaving.text_at("items.0.reason") == "waiting_breaks_chilled_limit"
-    expect forecast(day.plan, day.scooters[2]).json_at("pickups.0.taken") == "null"
-  })
-}
-
-test "only a dispatcher moves bags, to a scooter's run in their plan that starts once they're due" {
-  with_server(() => {
-    day = add_corner()
-    early = add_run(day.plan, day.scooters[2], "09:30", "09:50")
-    just_early = add_run(day.plan, day.scooters[2], "09:54", "09:55")
-    on_time = add_run(day.plan, day.scooters[2], "09:55", "09:56")
-    evening = add_run(add_plan(), day.scooters[2], "20:00", "21:00")
-    at_first = day.forecasts()
-    for run in [day.van_runs[1], evening, 999] {
-      expect refusal(move(day.x, run)) == "400 wrong_run"
-    }
-
-    for run in [early, just_early] { expect refusal(move(day.x, run)) == "400 arrives_too_late" }
-    for courier in [day.scooters[0], day.vans[0]] {
-      expect move(day.x, day.c, courier.client).status() == 403
-    }
-
-    expect move(999, day.c).status() == 404
-    expect day.forecasts() == at_first
-    expect move(day.x, on_time).status() == 204
-  })
-}
-
-test "a scooter's bags are counted as they would be after a move, which frees the old run" {
-  with_server(() => {
-    day = add_corner(y_bags: 399)
-    expect refusal(move(day.x, day.c)) == "409 scooter_full"
-    expect move(day.y, day.d).status() == 204
-    expect admin().delete("/runs/{day.c}").status() == 204
-    expect refusal(admin().delete("/runs/{day.d}")) == "409 has_handoffs"
-    expect deliveries(forecast(day.plan, day.scooters[1])) == at("11:10")
-
-    roomier = add_corner(y_bags: 398)
-    (plan, van_run, v) = (roomier.plan, roomier.van_runs[1], order("V", "11:10", "11:30"))
-    expect move(roomier.x, roomier.c).status() == 204
-    expect refusal(post_handoff(plan, van_run, roomier.d, "10:50", [v])) == "409 scooter_full"
-    expect move(roomier.x, roomier.e).status() == 204
-    expect post_handoff(plan, van_run, roomier.d, "10:50", [v]).status() == 201
-  })
-}
-
-test "a move can bring a scooter to 60 handoffs, and no further" {
-  with_server(() => {
-    day = add_corner()
-    for i in 0..58 {
-      _ = post_handoff(day.plan, day.van_runs[1], day.d, "10:50", [order("{i}", "11:10", "11:30")])
-    }
-
-    expect move(day.x, day.c).status() == 204
-    expect refusal(move(day.z, day.c)) == "409 scooter_full"
-    expect move(day.x, day.d).status() == 204
-  })
-}
-
 test "a moved ride that would end its run over 360 minutes late is stranded, though it's taken" {
   with_server(() => {
     day = add_corner()
@@ -477,21 +379,6 @@ test "removing a handoff forgets its standing report, but not one that a move ma
     new_b = add_run(day.plan, day.scooters[0], "11:00", "11:30")
     for run in [day.a, new_b] { expect refusal(move(day.z, run)) == "409 run_has_gone" }
     expect move(day.z, day.c).status() == 204
-  })
-}
-
-test "the first reason to refuse a move is given, and a refusal leaves a report open" {
-  with_server(() => {
-    day = add_corner(y_bags: 399)
-    early = add_run(day.plan, day.scooters[1], "09:30", "09:50")
-    _ = leave(day.scooters[1], day.y, day.c)
-    _ = leave(day.scooters[0], day.x, day.a)
-    at_first = day.forecasts()
-    expect [early, day.c, day.d].map(run => refusal(move(day.x, run)))
-      == ["400 arrives_too_late", "409 run_has_gone", "409 scooter_full"]
-    expect day.forecasts() == at_first
-    expect day.scooters[0].client.delete("/handoffs/{day.x}/left-behind").status() == 204
-    expect move(day.z, day.a).status() == 204
   })
 }
 
@@ -1353,43 +1240,6 @@ fn Corner.loads(self) -> List<Text> {
   @scooters.map(scooter => {
     reply = forecast(@plan, scooter)
     "{column(reply, "pickups", "orders.0.reference")}: {column(reply, "pickups", "orders.0.bags.size")}"
-  })
-}
-
-test "of two moves and a new handoff that come at once for a scooter's last room, one gets it" {
-  set_time_limit(120s)
-  with_server(() => {
-    day = add_corner(y_bags: 398)
-    statuses = simulate(only: [], () => tasks.map_index(3, i => match i {
-      0 => move(day.x, day.c).status()
-      1 => move(day.z, day.d).status()
-      else => post_handoff(day.plan, day.van_runs[1], day.d, "10:50", [
-        order("V", "11:10", "11:30").with_bags(2),
-      ]).status()
-    }))
-
-    expect day.loads() == match statuses {
-      [204, 409, 409] => ["W: 1", "X Y: 2 398", "Z: 1"]
-      [409, 204, 409] => ["X W: 2 1", "Y Z: 398 1", ": "]
-      [409, 409, 201] => ["X W: 2 1", "Y V: 398 2", "Z: 1"]
-      else => panic("the statuses were {statuses}")
-    }
-  })
-}
-
-test "a handoff that's moved to two scooters at once ends with one, and keeps its ride" {
-  with_server(() => {
-    day = add_corner()
-    statuses =
-      simulate(only: [], () => tasks.map_index(2, i => move(day.x, [day.c, day.e][i]).status()))
-    expect statuses == [204, 204]
-    expected = [1, 2].map(i => deliveries(forecast(day.plan, day.scooters[i])))
-    if day.loads() == ["W: 1", "X Y: 2 1", "Z: 1"] {
-      expect expected == [times(["11:05", "10:45"]), at("10:40")]
-    } else {
-      expect day.loads() == ["W: 1", "Y: 1", "X Z: 2 1"]
-      expect expected == [at("10:45"), times(["11:00", "10:50"])]
-    }
   })
 }
 

@@ -1,7 +1,8 @@
 // The plans that the scenes start from. A scene names couriers, runs and handoffs as a person
 // would, and a Day knows their ids.
 import server/scenarios { Reply }
-import ./requests { Person, SentOrder }
+import ./replies { column }
+import ./requests { Person, SentOrder, order }
 
 data NamedRun { id: Int, courier: Person }
 
@@ -131,7 +132,29 @@ pub fn Day.advised(self) -> List<Text> {
 
 pub fn Day.harm(self) -> Reply { requests.harm(@plan) }
 
+// The orders of each of three scooters, with how many bags they have.
+pub fn Day.loads(self) -> List<Text> {
+  [1, 2, 3].map(n => {
+    reply = @forecast("scooter {n}")
+    "{column(reply, "pickups", "orders.0.reference")}: {column(reply, "pickups", "orders.0.bags.size")}"
+  })
+}
+
 // ## Plans that several files start from
 
 // One van, whose run ends at 11:00.
 pub fn add_morning() -> Day { add_day(vans: 1, vans_end: "11:00") }
+
+// Three scooters leave Moda. The first has runs A and B, the second C and D, and the third E. X is
+// for A, but van 1 brings it 35 minutes late. Van 2 brings W for A, Y for C and Z for E.
+pub fn add_three_scooters(y_place: Str = "Moda", y_bags: Size = 1) -> Day {
+  var day = add_day()
+  day.add_scooter("scooter 2", [("C", "10:35", "10:55"), ("D", "11:00", "11:30")])
+  day.add_scooter("scooter 3", [("E", "10:20", "11:00")])
+  day.bring("van 1", "A", [order("X", "10:30", "11:00").with_bags(2, "11:15")])
+  day.bring("van 2", "A", [order("W", "10:10", "10:30").with_bags(1, "10:30")])
+  day.bring("van 2", "C", [order("Y", "10:45", "11:00").with_bags(y_bags)], place: y_place)
+  day.bring("van 2", "E", [order("Z", "10:40", "11:00").with_bags(1, "10:50")])
+  day.delay("van 1", 35)
+  day
+}
