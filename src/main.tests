@@ -62,186 +62,6 @@ fn Morning.hand_off(self, run: Int, arrives: Str, orders: [SentOrder]) -> Reply 
   post_handoff(@plan, @van_run, @scooter_runs[run], arrives, orders)
 }
 
-// ## A left order's ride
-
-// A scooter has runs A, B and C. X is a 55-minute ride on A, and B is planned to take only 20.
-data LongRide {
-  plan: Int,
-  scooter: Person,
-  a: Int,
-  b: Int,
-  c: Int,
-  vans: List<Person>,
-  van_runs: List<Int>,
-  x_handoff: Int,
-}
-
-fn add_long_ride(van_delay: Int? = 20) -> LongRide {
-  (plan, scooter) = (add_plan(), add_person("Ayşe", "scooter"))
-  a = add_run(plan, scooter, "10:00", "11:00")
-  b = add_run(plan, scooter, "11:05", "11:25")
-  c = add_run(plan, scooter, "11:30", "12:00")
-  vans = ["Van 1", "Van 2"].map(name => add_person(name, "van"))
-  van_runs = vans.map(van => add_run(plan, van, "09:00", "12:00"))
-  x_handoff = post_handoff(plan, van_runs[0], a, "09:55", [order("X", "10:55", "11:30", "11:45")])
-    .int_at("id")
-  expect post_handoff(plan, van_runs[1], b, "11:00", [order("Y", "11:15", "11:20")]).status() == 201
-  if van_delay is some(minutes) { expect report(vans[0], van_runs[0], minutes).status() == 204 }
-  LongRide { plan, scooter, a, b, c, vans, van_runs, x_handoff }
-}
-
-fn LongRide.leave_x(self, run: Int) { expect leave(@scooter, @x_handoff, run).status() == 204 }
-
-test "a courier waits for milk whose ride would spoil it on the next run" {
-  with_server(() => {
-    day = add_long_ride()
-    reply = advice(day.plan)
-    expect column(reply, "items", "choice") == "wait" and reply.int_at("items.0.run_id") == day.a
-    expect reply.text_at("items.0.reason") == "fewer_overdue_bags"
-    expect reply.text_at("items.0.wait.starts_at") == at("10:15")
-    expect column(reply, "items.0.wait.late_orders", "reference") == "Y"
-    expect reply.int_at("items.0.wait.late_orders.0.minutes_late") == 5
-    expect reply.int_at("items.0.wait.overdue_bags.size") == 0
-
-    expect reply.int_at("items.0.leave.taken.run_id") == day.b
-    expect reply.text_at("items.0.leave.taken.at") == at("11:05")
-    expect column(reply, "items.0.leave.late_orders", "reference") == "X"
-    expect reply.int_at("items.0.leave.late_orders.0.minutes_late") == 30
-    expect column(reply, "items.0.leave.overdue_bags", "expected_at") == at("12:00")
-  })
-}
-
-test "a left order's ride lengthens the run that takes it, which delays the next" {
-  with_server(() => {
-    day = add_long_ride()
-    day.leave_x(day.a)
-    reply = forecast(day.plan, day.scooter)
-    expect deliveries(reply) == times(["12:00", "11:15"])
-    expect column(reply, "runs", "start.expected") == times(["10:00", "11:05", "12:00"])
-    expect column(reply, "runs", "end.expected") == times(["11:00", "12:00", "12:30"])
-    expect column(reply, "runs", "end.planned") == times(["11:00", "11:25", "12:00"])
-    expect delays(forecast(day.plan, day.scooter)) == [(0, 0), (0, 35), (30, 30)]
-    expect advice(day.plan).body == `{"items":[],"next":null}`
-  })
-}
-
-test "a report doesn't include the added minutes, and can't be from a time among them" {
-  with_server(() => {
-    day = add_long_ride()
-    day.leave_x(day.a)
-    expect refusal(report(day.scooter, day.b, 10, "11:26")) == "400 outside_run"
-    expect report(day.scooter, day.b, 10, "11:20").status() == 204
-    reply = forecast(day.plan, day.scooter)
-    expect deliveries(reply) == times(["12:10", "11:15"])
-    expect reply.text_at("runs.1.end.expected") == at("12:10")
-    expect reply.text_at("runs.2.start.expected") == at("12:10")
-  })
-}
-
-test "an order that would end its run over 360 minutes late is stranded, though it's taken" {
-  with_server(() => {
-    day = add_long_ride()
-    day.leave_x(day.a)
-    _ = report(day.scooter, day.b, 325)
-    before = forecast(day.plan, day.scooter)
-    expect before.text_at("pickups.0.orders.0.expected_at") == at("17:25")
-    expect before.text_at("runs.1.end.expected") == at("17:25")
-    expect before.int_at("runs.1.end.delay_minutes") == 360
-
-    _ = report(day.scooter, day.b, 326)
-    after = forecast(day.plan, day.scooter)
-    expect after.json_at("pickups.0.orders.0.expected_at") == "null"
-    expect after.int_at("pickups.0.taken.run_id") == day.b
-    expect after.text_at("pickups.0.taken.at") == at("16:31")
-    expect after.text_at("pickups.1.orders.0.expected_at") == at("16:41")
-    expect after.text_at("runs.1.end.expected") == at("16:51")
-  })
-}
-
-test "bags that come while a left order is being delivered aren't threatened" {
-  with_server(() => {
-    day = add_long_ride()
-    day.leave_x(day.a)
-    _ = post_handoff(day.plan, day.van_runs[1], day.c, "11:25", [order("Z", "11:40", "12:30")])
-    expect report(day.vans[1], day.van_runs[1], 20, "11:25").status() == 204
-    expect advice(day.plan).body == `{"items":[],"next":null}`
-    expect deliveries(forecast(day.plan, day.scooter)) == times(["12:00", "11:15", "12:10"])
-  })
-}
-
-// ## A plan's harm
-
-// The late orders of the plan's one harmed scooter, each with its minutes, and then its overdue
-// bags.
-fn LongRide.harm(self) -> List<Text> {
-  (reply, own) = (harm(@plan), forecast(@plan, @scooter))
-  expect column(reply, "items", "courier_id") == "{@scooter.id}" and reply.json_at("next") == "null"
-  for list in ["late_orders", "overdue_bags"] {
-    expect reply.json_at("items.0.{list}") == own.json_at(list)
-  }
-
-  lateness(own, "late_orders")
-    + List.filled_by(own.int_at("overdue_bags.size"), i => own.text_at("overdue_bags.{i}.label"))
-}
-
-test "a plan's harm is what follows from the advice, and stays in sight once there's none" {
-  with_server(() => {
-    day = add_long_ride()
-    expect day.harm() == ["Y 5"]
-    day.leave_x(day.a)
-    expect day.harm() == ["X 30", "milk"]
-
-    day.leave_x(day.c)
-    expect advice(day.plan).body == `{"items":[],"next":null}`
-    expect day.harm() == ["X null", "milk"]
-    for list in ["late_orders", "overdue_bags"] {
-      expect harm(day.plan).json_at("items.0.{list}.0.expected_at") == "null"
-    }
-  })
-}
-
-test "a plan's harm has what a scooter's own delay does, and only dispatchers see it" {
-  with_server(() => {
-    day = add_long_ride(van_delay: none)
-    expect harm(day.plan).body == `{"items":[],"next":null}`
-    _ = report(day.scooter, day.a, 60)
-    expect day.harm() == ["X 25", "Y 50", "milk"]
-    expect harm(day.plan).text_at("items.0.overdue_bags.0.expected_at") == at("11:55")
-
-    for courier in [day.scooter, day.vans[0]] {
-      expect courier.client.get("/plans/{day.plan}/harm").status() == 403
-    }
-
-    expect harm(day.plan + 1).status() == 404
-  })
-}
-
-test "harm that was planned is listed before any report, a page at a time" {
-  with_server(() => {
-    (plan, van) = (add_plan(), add_person("Van", "van"))
-    van_run = add_run(plan, van, "09:00", "10:00")
-    orders = [
-      order("late", "10:10", "10:09"),
-      order("fine", "10:10", "10:10", "10:10"),
-      order("warm", "10:10", "10:30", "10:09"),
-    ]
-    scooters = orders.map(each => add_person("{each.reference}'s scooter", "scooter"))
-    for i, scooter in reverse scooters {
-      _ = post_handoff(plan, van_run, add_run(plan, scooter, "10:00", "10:50"), "09:55", [
-        orders[i],
-      ])
-    }
-
-    expect column(harm(plan), "items", "courier_id") == "{scooters[0].id} {scooters[2].id}"
-    expect harm(plan, "?limit=1&after={scooters[0].id}").body
-      == "\{\"items\":[],\"next\":{scooters[1].id}}"
-    rest = harm(plan, "?limit=1&after={scooters[1].id}")
-    expect column(rest, "items.0.overdue_bags", "order") == "warm"
-      and rest.json_at("next") == "null"
-    for limit in [0, 51] { expect harm(plan, "?limit={limit}").status() == 400 }
-  })
-}
-
 // ## Making a move
 
 // Three scooters leave Moda. The first has runs A and B, the second C and D, and the third E. X is
@@ -311,21 +131,6 @@ fn add_corner(y_place: Str = "Moda", y_bags: Size = 1) -> Corner {
 
 fn Corner.forecasts(self) -> List<Text> {
   (@scooters + @vans).map(courier => forecast(@plan, courier).body)
-}
-
-test "a moved ride that would end its run over 360 minutes late is stranded, though it's taken" {
-  with_server(() => {
-    day = add_corner()
-    long = add_run(day.plan, day.scooters[2], "11:00", "18:00")
-    orders = [order("fits", "17:30", "18:00"), order("too long", "17:31", "18:00")]
-    id = post_handoff(day.plan, day.van_runs[1], long, "10:00", orders).int_at("id")
-    expect move(id, day.d).status() == 204
-    reply = forecast(day.plan, day.scooters[1])
-    expect reply.int_at("pickups.1.taken.run_id") == day.d
-    expect reply.text_at("pickups.1.orders.0.expected_at") == at("17:30")
-    expect reply.json_at("pickups.1.orders.1.expected_at") == "null"
-    expect delays(forecast(day.plan, day.scooters[1])) == [(0, 0), (0, 360)]
-  })
 }
 
 test "moved bags are no longer left behind, but the run that left them has still gone" {
@@ -1286,20 +1091,6 @@ test "taking back that a run has gone, as its left bags move, is either refused 
     delay = delays(forecast(day.plan, day.scooters[0]))[1].0
     outcome = (statuses[0], statuses[1], delay, move(day.z, day.b).status())
     expect outcome == (204, 409, 0, 409) or outcome == (204, 204, 5, 204)
-  })
-}
-
-test "a plan's harm has an order under just one scooter, while it's being moved" {
-  with_server(() => {
-    day = add_corner()
-    before = harm(day.plan).body
-    replies = simulate(only: [], () => tasks.map_index(3, i => {
-      if i == 0 { move(day.x, day.c) } else { harm(day.plan) }
-    }))
-
-    after = harm(day.plan).body
-    expect replies[0].status() == 204 and before != after
-    expect replies[1..].all(reply => reply.body == before or reply.body == after)
   })
 }
 

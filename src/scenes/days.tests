@@ -145,6 +145,17 @@ pub fn Day.loads(self) -> List<Text> {
 // One van, whose run ends at 11:00.
 pub fn add_morning() -> Day { add_day(vans: 1, vans_end: "11:00") }
 
+// Scooter 1 has runs A, B and C. Van 1 brings X, a 55-minute ride on A, and is 20 minutes late. Van
+// 2 brings Y for B, which is planned to take only 20 minutes.
+pub fn add_long_ride(van_delay: Int? = 20) -> Day {
+  var day =
+    add_day(runs: [("A", "10:00", "11:00"), ("B", "11:05", "11:25"), ("C", "11:30", "12:00")])
+  day.bring("van 1", "A", [order("X", "10:55", "11:30", "11:45")])
+  day.bring("van 2", "B", [order("Y", "11:15", "11:20")], arrives: "11:00")
+  if van_delay is some(minutes) { day.delay("van 1", minutes) }
+  day
+}
+
 // Three scooters leave Moda. The first has runs A and B, the second C and D, and the third E. X is
 // for A, but van 1 brings it 35 minutes late. Van 2 brings W for A, Y for C and Z for E.
 pub fn add_three_scooters(y_place: Str = "Moda", y_bags: Size = 1) -> Day {
