@@ -328,37 +328,6 @@ test "only the 20 candidates nearest the expected arrival are tried, and ties go
 
 // ## A plan's grace
 
-// Each plan's, from the newest to the oldest.
-fn graces() -> Text { column(admin().get("/plans"), "items", "grace_minutes") }
-
-test "only a dispatcher sets a plan's grace, to a whole number from 0 to 15" {
-  with_server(() => {
-    (morning, _) = (add_morning(), add_plan())
-    expect graces() == "0 0"
-    expect put_grace(morning.plan, 15).status() == 204 and graces() == "0 15"
-    for body in [
-      `{"minutes":16}`,
-      `{"minutes":-1}`,
-      `{"minutes":2.5}`,
-      `{"minutes":"5"}`,
-      `{"minutes":null}`,
-      `{}`,
-    ] {
-      expect admin().put("/plans/{morning.plan}/grace", body).status() == 400
-    }
-
-    for courier in [morning.scooter, morning.van] {
-      expect put_grace(morning.plan, 5, courier.client).status() == 403
-    }
-
-    expect put_grace(morning.plan + 2, 5).status() == 404
-    expect graces() == "0 15"
-    for _ in 0..2 {
-      expect put_grace(morning.plan, 0).status() == 204 and graces() == "0 0"
-    }
-  })
-}
-
 // Three vans, and a scooter with runs A and B. `x` is the first handoff for A.
 data NearMiss {
   plan: Int,
@@ -407,135 +376,6 @@ fn NearMiss.advised(self) -> List<Text> {
     choice = reply.text_at("items.{i}.choice")
     start = reply.text_at("items.{i}.{choice}.starts_at")
     "{choice} {start[11..16]} {reply.text_at("items.{i}.reason")}"
-  })
-}
-
-test "a courier waits for a van within the grace, and dispatchers see what that costs" {
-  with_server(() => {
-    day = add_near_miss()
-    day.delay(1, 10)
-    answers = [day.forecast().body, advice(day.plan).body, harm(day.plan).body]
-    expect day.advised() == ["leave 10:00 fewer_late_orders"]
-    expect harm(day.plan).json_at("items") == "[]"
-
-    day.allow(5)
-    reply = day.forecast()
-    expect day.advised() == ["wait 10:05 within_grace"]
-    expect lateness(reply, "advice.0.wait.late_orders") == ["W 3"]
-    expect lateness(reply, "advice.0.leave.late_orders").is_empty()
-    expect deliveries(reply) == times(["10:35", "10:15"])
-    expect column(reply, "runs", "start.expected") == times(["10:05", "11:00"])
-    expect lateness(harm(day.plan), "items.0.late_orders") == ["W 3"]
-
-    for minutes in [0, 4] {
-      day.allow(minutes)
-      expect [day.forecast().body, advice(day.plan).body, harm(day.plan).body] == answers
-    }
-  })
-}
-
-test "a van beyond the grace is weighed as ever, and a wait that wins anyway keeps its reason" {
-  with_server(() => {
-    day = add_near_miss()
-    day.allow(5)
-    day.delay(1, 11)
-    expect day.advised() == ["leave 10:00 fewer_late_orders"]
-    day.delay(1, 7)
-    expect day.advised() == ["wait 10:02 earlier_deliveries"]
-  })
-}
-
-test "the grace counts from when the run is ready, and not from its planned start" {
-  with_server(() => {
-    day = add_near_miss()
-    day.allow(5)
-    expect report(day.scooter, day.a, 2).status() == 204
-    day.delay(1, 12)
-    expect day.advised() == ["wait 10:07 within_grace"]
-    expect day.forecast().text_at("advice.0.ready_at") == at("10:02")
-    day.delay(1, 13)
-    expect day.advised() == ["leave 10:02 fewer_late_orders"]
-  })
-}
-
-test "a run has one grace for all of its vans" {
-  with_server(() => {
-    day = add_near_miss_with_two_late_vans()
-    expect day.advised() == ["wait 10:05 within_grace", "leave 10:05 fewer_late_orders"]
-    expect day.forecast().text_at("runs.0.start.expected") == at("10:05")
-    expect deliveries(day.forecast()) == times(["10:35", "10:15", "11:20", "10:20"])
-
-    day.allow(9)
-    expect day.advised() == ["wait 10:09 within_grace", "wait 10:09 within_grace"]
-    expect day.forecast().text_at("runs.0.start.expected") == at("10:09")
-    expect lateness(day.forecast(), "late_orders") == ["W 7", "U 3"]
-  })
-}
-
-test "the grace doesn't bring back a run that's reported to have left the bags" {
-  with_server(() => {
-    day = add_near_miss()
-    day.allow(5)
-    day.delay(1, 10)
-    expect leave(day.scooter, day.x, day.a).status() == 204
-    expect day.advised().is_empty()
-    expect day.forecast().text_at("runs.0.start.expected") == at("10:00")
-    expect deliveries(day.forecast()) == times(["11:30", "10:10"])
-  })
-}
-
-test "a later run has the whole grace for bags that were left" {
-  with_server(() => {
-    day = add_near_miss(x_due: "13:00")
-    _ = add_run(day.plan, day.scooter, "12:00", "12:50")
-    day.bring(2, day.b, order("Z", "11:10", "11:12"))
-    day.delay(1, 68)
-    expect leave(day.scooter, day.x, day.a).status() == 204
-    expect day.advised() == ["leave 11:00 fewer_late_orders"]
-    expect deliveries(day.forecast()) == times(["12:30", "10:10", "11:10"])
-
-    day.allow(5)
-    expect day.advised() == ["wait 11:03 within_grace"]
-    expect deliveries(day.forecast()) == times(["11:33", "10:10", "11:13"])
-    expect lateness(day.forecast(), "late_orders") == ["Z 1"]
-  })
-}
-
-test "a move is listed if the grace makes its run wait, and goes as it was shown" {
-  with_server(() => {
-    (day, other) = (add_near_miss(), add_person("Scooter 2", "scooter"))
-    e = add_run(day.plan, other, "10:10", "10:50")
-    _ = add_run(day.plan, other, "11:00", "11:40")
-    day.bring(2, e, order("Y", "10:20", "10:22"))
-    day.delay(1, 20)
-    expect leave(day.scooter, day.x, day.b).status() == 204
-    expect listed_runs(day.x).is_empty()
-
-    day.allow(5)
-    reply = moves_of(day.x)
-    expect listed_runs(day.x) == [e] and reply.text_at("items.0.starts_at") == at("10:15")
-    expect lateness(reply, "items.0.before.late_orders") == ["X null"]
-    expect lateness(reply, "items.0.after.late_orders") == ["Y 3"]
-
-    expect move(day.x, e).status() == 204
-    expect forecast(day.plan, other).text_at("pickups.0.taken.at") == at("10:15")
-    expect column(harm(day.plan), "items", "courier_id") == "{other.id}"
-    for list in ["late_orders", "overdue_bags"] {
-      expect harm(day.plan).json_at("items.0.{list}") == reply.json_at("items.0.after.{list}")
-    }
-  })
-}
-
-test "a courier is told to leave a van within the grace, if waiting would spoil a bag" {
-  with_server(() => {
-    day = add_near_miss()
-    day.bring(2, day.a, order("M", "10:20", "12:00", "10:24"))
-    day.allow(15)
-    day.delay(1, 9)
-    expect day.advised() == ["wait 10:04 within_grace"]
-    day.delay(1, 10)
-    expect day.advised() == ["leave 10:00 waiting_breaks_chilled_limit"]
-    expect harm(day.plan).json_at("items") == "[]"
   })
 }
 
@@ -658,21 +498,6 @@ test "reporting an advised wait as gone puts no bags on a run that's over" {
     expect deliveries(reply) == times(["11:35", "11:30", "10:35"])
     expect column(reply, "pickups", "taken.run_id") == "{c} {c} {b}"
     expect lateness(harm(plan), "items.0.late_orders") == ["X 15"]
-  })
-}
-
-test "a wait that's reported as gone doesn't start the grace again, but the courier's delay does" {
-  with_server(() => {
-    day = add_near_miss_with_two_late_vans()
-    expect day.advised() == ["wait 10:05 within_grace", "leave 10:05 fewer_late_orders"]
-    expect report(day.scooter, day.a, 5).status() == 204
-    expect day.advised() == ["wait 10:09 within_grace"]
-    expect lateness(day.forecast(), "late_orders") == ["W 7", "U 3"]
-
-    expect report(day.scooter, day.a, 5, gone: true).status() == 204
-    expect day.advised().is_empty() and starts(day.forecast()) == times(["10:05", "11:00"])
-    expect deliveries(day.forecast()) == times(["10:35", "10:15", "11:20", "10:20"])
-    expect lateness(harm(day.plan), "items.0.late_orders") == ["W 3"]
   })
 }
 
@@ -1094,28 +919,6 @@ test "taking back that a run has gone, as its left bags move, is either refused 
   })
 }
 
-test "of graces that are set at once, one stands, and each page of advice follows just one" {
-  with_server(() => {
-    day = add_near_miss()
-    day.bring(3, day.a, order("V", "10:20", "12:00"))
-    day.bring(2, day.a, order("U", "10:15", "10:21"))
-    day.delay(1, 10)
-    day.delay(3, 14)
-    pages = [9, 5, 0].map(minutes => {
-      day.allow(minutes)
-      advice(day.plan).body
-    })
-
-    replies = simulate(only: [], () => tasks.map_index(4, i => {
-      if i < 2 { put_grace(day.plan, [9, 5][i]) } else { advice(day.plan) }
-    }))
-
-    expect replies[..2].all(reply => reply.status() == 204)
-    expect replies[2..].all(reply => pages.has(reply.body))
-    expect [("9", pages[0]), ("5", pages[1])].has((graces(), advice(day.plan).body))
-  })
-}
-
 // ## Rules that the database keeps
 
 // What the database says to a write that goes round the handlers.
@@ -1287,7 +1090,8 @@ test "the rules accept rows from before they were added, and their handoffs can 
   ]
 
   with_old_database(inserts, () => {
-    expect column(advice(1), "items", "choice") == "wait" and graces() == "0"
+    expect column(advice(1), "items", "choice") == "wait"
+      and column(admin().get("/plans"), "items", "grace_minutes") == "0"
     expect write_directly("delete from bag") == broke("order_has_a_bag")
 
     ayse = Person { id: 3, client: admin() }

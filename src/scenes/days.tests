@@ -1,7 +1,7 @@
 // The plans that the scenes start from. A scene names couriers, runs and handoffs as a person
 // would, and a Day knows their ids.
 import server/scenarios { Reply }
-import ./replies { column }
+import ./replies { column, run_ids }
 import ./requests { Person, SentOrder, order }
 
 data NamedRun { id: Int, courier: Person }
@@ -132,6 +132,15 @@ pub fn Day.advised(self) -> List<Text> {
 
 pub fn Day.harm(self) -> Reply { requests.harm(@plan) }
 
+pub fn Day.moves(self, handoff: Str, from: Str? = none) -> Reply {
+  requests.moves_of(@handoff(handoff), from)
+}
+
+// The name of the run in each of those moves.
+pub fn Day.listed_runs(self, handoff: Str, from: Str? = none) -> List<Text> {
+  run_ids(@moves(handoff, from)).map(id => @runs.keys().filter(name => @run(name) == id)[0])
+}
+
 // The orders of each of three scooters, with how many bags they have.
 pub fn Day.loads(self) -> List<Text> {
   [1, 2, 3].map(n => {
@@ -144,6 +153,26 @@ pub fn Day.loads(self) -> List<Text> {
 
 // One van, whose run ends at 11:00.
 pub fn add_morning() -> Day { add_day(vans: 1, vans_end: "11:00") }
+
+// Van 1 brings X for A. Van 2 brings W, which is late if A starts more than 2 minutes late.
+pub fn add_hurried_run(x_due: Str = "12:00", x_chilled_until: Str? = none) -> Day {
+  var day = add_day(vans: 3)
+  day.bring("van 1", "A", [order("X", "10:30", x_due, x_chilled_until)])
+  day.bring("van 2", "A", [order("W", "10:10", "10:12")])
+  day
+}
+
+// The same, with a grace of 5. X comes at 10:05, and van 3 brings V at 10:09. Van 2 also brings U,
+// which is late if A waits for both.
+pub fn add_two_late_vans() -> Day {
+  var day = add_hurried_run()
+  day.set_grace(5)
+  day.delay("van 1", 10)
+  day.delay("van 3", 14)
+  day.bring("van 3", "A", [order("V", "10:20", "12:00")])
+  day.bring("van 2", "A", [order("U", "10:15", "10:21")])
+  day
+}
 
 // Scooter 1 has runs A, B and C. Van 1 brings X, a 55-minute ride on A, and is 20 minutes late. Van
 // 2 brings Y for B, which is planned to take only 20 minutes.

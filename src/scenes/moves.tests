@@ -3,7 +3,7 @@ import tasks
 import server/scenarios
 import /src/main { with_server }
 import ./days { add_three_scooters }
-import ./replies { column, deliveries, refusal, times }
+import ./replies { column, deliveries, refusal, starts, times }
 import ./requests { add_plan, add_run, at, move, order }
 
 with scenarios
@@ -19,7 +19,7 @@ test "forecasts, advice, harm and access follow a handoff to another scooter, an
     expect column(reply, "pickups", "handoff_id") == "{day.handoff("X")} {day.handoff("Y")}"
     expect reply.int_at("pickups.0.planned_run_id") == day.run("C")
     expect deliveries(reply) == times(["11:05", "10:45"])
-    expect column(reply, "runs", "start.expected") == times(["10:35", "11:05"])
+    expect starts(reply) == times(["10:35", "11:05"])
     expect column(reply, "runs", "end.expected") == times(["11:05", "11:35"])
     expect reply.int_at("runs.0.end.delay_minutes") == 10
 

@@ -2,7 +2,7 @@
 import server/scenarios
 import /src/main { with_server }
 import ./days { add_long_ride, add_three_scooters }
-import ./replies { column, delays, deliveries, refusal, times }
+import ./replies { column, delays, deliveries, refusal, starts, times }
 import ./requests { at, order }
 
 with scenarios
@@ -33,7 +33,7 @@ test "a left order's ride lengthens the run that takes it, which delays the next
     expect day.leave("X", "A").status() == 204
     reply = day.forecast()
     expect deliveries(reply) == times(["12:00", "11:15"])
-    expect column(reply, "runs", "start.expected") == times(["10:00", "11:05", "12:00"])
+    expect starts(reply) == times(["10:00", "11:05", "12:00"])
     expect column(reply, "runs", "end.expected") == times(["11:00", "12:00", "12:30"])
     expect column(reply, "runs", "end.planned") == times(["11:00", "11:25", "12:00"])
     expect delays(day.forecast()) == [(0, 0), (0, 35), (30, 30)]
