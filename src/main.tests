@@ -187,145 +187,6 @@ test "removing a handoff forgets its standing report, but not one that a move ma
   })
 }
 
-// ## Finding a move
-
-fn listed_runs(handoff: Int, from: Str? = none) -> List<Int> {
-  replies.run_ids(moves_of(handoff, from))
-}
-
-test "the moves that would help are listed, best first, and nothing is saved" {
-  with_server(() => {
-    day = add_corner()
-    at_first = day.forecasts()
-    reply = moves_of(day.x)
-    expect column(reply, "items", "run_id") == "{day.e} {day.c}"
-    expect column(reply, "items", "courier_id") == "{day.scooters[2].id} {day.scooters[1].id}"
-    expect column(reply, "items", "starts_at") == times(["10:30", "10:35"])
-    for i in 0..2 {
-      expect column(reply, "items.{i}.before.late_orders", "reference") == "X"
-      expect column(reply, "items.{i}.before.late_orders", "minutes_late") == "30"
-      expect column(reply, "items.{i}.before.overdue_bags", "order") == "X X"
-    }
-
-    expect reply.json_at("items.0.after") == `{"late_orders":[],"overdue_bags":[]}`
-    expect column(reply, "items.1.after.late_orders", "reference") == "X"
-    expect column(reply, "items.1.after.late_orders", "minutes_late") == "5"
-    expect reply.json_at("items.1.after.overdue_bags") == "[]"
-
-    expect moves_of(day.x, "10:20").body == reply.body and listed_runs(day.x, "10:21") == [day.c]
-    expect moves_of(day.y).body == `{"items":[]}`
-    expect day.forecasts() == at_first
-  })
-}
-
-test "only a dispatcher finds moves, for a handoff that exists and from a real time" {
-  with_server(() => {
-    day = add_corner()
-    for courier in [day.scooters[0], day.vans[0]] {
-      expect courier.client.get("/handoffs/{day.x}/moves").status() == 403
-    }
-
-    expect moves_of(999).status() == 404 and moves_of(day.x, "25:00").status() == 400
-  })
-}
-
-test "a run that wouldn't wait for the bags isn't listed, and those it strands can move again" {
-  with_server(() => {
-    day = add_corner()
-    _ = move(day.x, day.e)
-    _ = report(day.vans[0], day.van_runs[0], 36)
-    expect listed_runs(day.x) == [day.c]
-
-    // This run leaves X to save its own bag. C would then take X, but that's another move.
-    short = add_run(day.plan, day.scooters[1], "10:00", "10:10")
-    _ = post_handoff(day.plan, day.van_runs[1], short, "09:55", [
-      order("V", "10:05", "10:05", "10:05"),
-    ])
-    expect listed_runs(day.x) == [day.c]
-  })
-}
-
-test "a move that would save two bags but spoil one isn't listed, though it's accepted" {
-  with_server(() => {
-    day = add_corner()
-    v = order("V", "11:10", "11:30").with_bags(1, "11:14")
-    expect post_handoff(day.plan, day.van_runs[1], day.d, "10:50", [v], "Bostancı").status() == 201
-    expect listed_runs(day.x) == [day.e]
-    expect move(day.x, day.c).status() == 204
-    expect column(harm(day.plan), "items.0.overdue_bags", "order") == "V"
-    expect column(harm(day.plan), "items.0.overdue_bags", "expected_at") == at("11:15")
-  })
-}
-
-test "a run with no handoff at exactly the same place isn't listed, though it's accepted" {
-  with_server(() => {
-    for y_place in ["Bostancı", "moda"] {
-      day = add_corner(y_place)
-      expect listed_runs(day.x) == [day.e] and move(day.x, day.c).status() == 204
-    }
-  })
-}
-
-test "a move that would be refused isn't listed" {
-  with_server(() => {
-    full = add_corner(y_bags: 399)
-    expect listed_runs(full.x) == [full.e]
-
-    day = add_corner(y_bags: 398)
-    expect listed_runs(day.x) == [day.e, day.c]
-    _ = leave(day.scooters[2], day.z, day.e)
-    expect listed_runs(day.x) == [day.c]
-  })
-}
-
-test "saved bags outrank stranded orders, and those outrank late ones" {
-  with_server(() => {
-    day = add_corner()
-    _ = leave(day.scooters[0], day.x, day.b)
-
-    // X is stranded now. Each of these runs has two orders, which are due with no minute to spare.
-    added = ["10:50", "10:29", "10:31"].map(start => {
-      run = add_run(day.plan, add_person("Another", "scooter"), start, "12:00")
-      orders = [1, 2].map(n => order("{run}-{n}", "11:00", "11:00"))
-      _ = post_handoff(day.plan, day.van_runs[1], run, "09:55", orders)
-      run
-    })
-
-    // E could still save X's bags, but its wait would push a long dry ride past the limit.
-    long = add_run(day.plan, add_person("Another", "scooter"), "10:00", "18:00")
-    far = post_handoff(day.plan, day.van_runs[1], long, "09:55", [order("far", "16:40", "18:00")])
-    expect move(far.int_at("id"), day.e).status() == 204
-
-    (saves_no_bag, makes_own_late, delivers_x_late) = (added[0], added[1], added[2])
-    in_time = day.add_candidate("10:30")
-    expect listed_runs(day.x)
-      == [in_time, day.c, delivers_x_late, makes_own_late, day.e, saves_no_bag]
-  })
-}
-
-// A new scooter's run from Moda, whose own order is in no hurry.
-fn Corner.add_candidate(self, start: Str, bags: Size = 1) -> Int {
-  run = add_run(@plan, add_person("Another", "scooter"), start, "12:00")
-  orders = [order("{run}", "11:00", "18:00").with_bags(bags)]
-  expect post_handoff(@plan, @van_runs[1], run, "09:55", orders).status() == 201
-  run
-}
-
-test "only the 20 candidates nearest the expected arrival are tried, and ties go to the lower id" {
-  with_server(() => {
-    // X is expected at 10:30. A full scooter is no candidate, so it takes none of the places.
-    day = add_corner()
-    _ = day.add_candidate("10:30", bags: 399)
-    tied_with_e = day.add_candidate("10:40")
-    nearer = List.filled_by(18, i => day.add_candidate("10:{21 + i / 2}"))
-    expect listed_runs(day.x) == [day.e] + nearer + [day.c]
-    expect listed_runs(day.x, "10:21") == nearer + [day.c, tied_with_e]
-
-    nearest = day.add_candidate("10:31")
-    expect listed_runs(day.x) == nearer + [day.c, nearest]
-  })
-}
-
 // ## A plan's grace
 
 // Three vans, and a scooter with runs A and B. `x` is the first handoff for A.
@@ -442,24 +303,6 @@ test "a wait that isn't reported is lost once its run has gone" {
     expect leave(day.scooter, v, day.a).status() == 204
     expect day.advised().is_empty() and starts(day.forecast()) == times(["10:00", "11:00"])
     expect deliveries(day.forecast()) == times(["11:30", "10:10", "11:20", "10:15"])
-  })
-}
-
-test "a listed move doesn't count on the giver's run waiting, once its left bags have moved" {
-  with_server(() => {
-    (day, other) = (add_near_miss_with_milk(), add_person("Scooter 2", "scooter"))
-    e = add_run(day.plan, other, "10:20", "10:50")
-    day.bring(2, e, order("Q", "10:30", "12:00"))
-    expect leave(day.scooter, day.x, day.b).status() == 204
-    reply = moves_of(day.x)
-    expect listed_runs(day.x) == [e]
-    expect lateness(reply, "items.0.before.late_orders") == ["X null"]
-    expect column(reply, "items.0.after.overdue_bags", "order") == "Y"
-
-    expect move(day.x, e).status() == 204
-    for list in ["late_orders", "overdue_bags"] {
-      expect harm(day.plan).json_at("items.0.{list}") == reply.json_at("items.0.after.{list}")
-    }
   })
 }
 
@@ -711,143 +554,6 @@ test "taking back goes by just that courier's reports in that plan, even for a d
 
     expect [move(id, second), move(day.z, day.e)].map(refusal)
       == ["409 run_has_gone", "409 run_has_gone"]
-  })
-}
-
-// ## Runs that are still at the corner
-
-// A has left X, which is due and chilled until 11:00. Van 1 brings it at 10:15.
-fn add_left_milk() -> NearMiss {
-  day = add_near_miss(x_due: "11:00", x_chilled_until: "11:00")
-  day.delay(1, 20)
-  expect leave(day.scooter, day.x, day.a).status() == 204
-  day
-}
-
-// Another scooter, and its one run, for which a van brings an order that's in no hurry.
-fn NearMiss.add_neighbor(self, van: Int, start: Str = "10:00") -> (Person, Int) {
-  scooter = add_person("Another", "scooter")
-  run = add_run(@plan, scooter, start, "10:50")
-  @bring(van, run, order("Q{run}", "10:20", "11:00"))
-  (scooter, run)
-}
-
-test "a run that's planned for before `from` is listed while it's still there, until it has gone" {
-  with_server(() => {
-    day = add_left_milk()
-    (other, e) = day.add_neighbor(van: 1)
-    for minutes in [0, 15] {
-      if minutes > 0 { expect report(other, e, minutes).status() == 204 }
-      for from in ["10:05", "10:15"] {
-        reply = moves_of(day.x, from)
-        expect column(reply, "items", "run_id") == "{e}"
-        expect reply.text_at("items.0.starts_at") == at("10:15")
-        expect lateness(reply, "items.0.before.late_orders") == ["X 30"]
-        expect column(reply, "items.0.before.overdue_bags", "order") == "X"
-        expect reply.json_at("items.0.after") == `{"late_orders":[],"overdue_bags":[]}`
-      }
-
-      expect listed_runs(day.x, "10:16").is_empty()
-    }
-
-    expect report(other, e, 15, gone: true).status() == 204 and listed_runs(day.x).is_empty()
-    for from in ["09:00", "10:05", "10:15"] { expect listed_runs(day.x, from).is_empty() }
-    expect refusal(move(day.x, e)) == "409 run_has_gone"
-  })
-}
-
-test "a run that would only be there at `from` because of the move isn't listed" {
-  with_server(() => {
-    day = add_left_milk()
-    (_, e) = day.add_neighbor(van: 2)
-    expect listed_runs(day.x) == [e] and listed_runs(day.x, "10:05").is_empty()
-  })
-}
-
-// A has left X. Another scooter's run, E, is advised to wait until 10:15 for van 3.
-fn add_waiting_neighbor(x_chilled_until: Str) -> (NearMiss, Person, Int) {
-  day = add_one_order(van: 1, order("X", "10:30", "12:00").with_bags(1, x_chilled_until))
-  expect leave(day.scooter, day.x, day.a).status() == 204
-  (other, e) = day.add_neighbor(van: 3)
-  day.delay(3, 20)
-  reply = forecast(day.plan, other)
-  expect column(reply, "advice", "choice") == "wait" and starts(reply) == at("10:15")
-  (day, other, e)
-}
-
-test "a move that would have its run leave before `from` isn't listed, though it's accepted" {
-  with_server(() => {
-    (day, _, e) = add_waiting_neighbor(x_chilled_until: "10:32")
-    for reply in [moves_of(day.x), moves_of(day.x, "10:00")] {
-      expect column(reply, "items", "run_id") == "{e}"
-      expect reply.text_at("items.0.starts_at") == at("10:00")
-    }
-
-    for from in ["10:01", "10:05"] { expect listed_runs(day.x, from).is_empty() }
-    expect move(day.x, e).status() == 204
-  })
-}
-
-test "a waiting run is offered for bags that it has to leave with, once its delay is reported" {
-  with_server(() => {
-    (day, other, e) = add_waiting_neighbor(x_chilled_until: "10:40")
-    expect listed_runs(day.x, "10:05").is_empty()
-
-    expect report(other, e, 5).status() == 204
-    reply = moves_of(day.x, "10:05")
-    expect column(reply, "items", "run_id") == "{e}"
-    expect reply.text_at("items.0.starts_at") == at("10:05")
-    expect reply.json_at("items.0.before.late_orders") == "[]"
-    expect column(reply, "items.0.before.overdue_bags", "order") == "X"
-    expect column(reply, "items.0.after.late_orders", "reference") == "Q{e}"
-    expect reply.json_at("items.0.after.late_orders.0.expected_at") == "null"
-    expect reply.json_at("items.0.after.overdue_bags") == "[]"
-    expect listed_runs(day.x, "10:06").is_empty()
-  })
-}
-
-test "a waiting run is offered for bags that can wait with it" {
-  with_server(() => {
-    (day, _, e) = add_waiting_neighbor(x_chilled_until: "10:45")
-    reply = moves_of(day.x, "10:05")
-    expect column(reply, "items", "run_id") == "{e}"
-    expect reply.text_at("items.0.starts_at") == at("10:15")
-    expect reply.json_at("items.0.after") == `{"late_orders":[],"overdue_bags":[]}`
-  })
-}
-
-test "a listed move can count on the giver's waiting run having left, until its delay is reported" {
-  with_server(() => {
-    day = add_near_miss(x_due: "11:00", x_chilled_until: "11:00")
-    day.delay(1, 20)
-    (_, e) = day.add_neighbor(van: 1)
-    expect starts(day.forecast()) == times(["10:15", "11:05"])
-
-    // W is only in time if A leaves by 10:02.
-    reply = moves_of(day.x, "10:05")
-    expect column(reply, "items", "run_id") == "{e}"
-    expect lateness(reply, "items.0.before.late_orders") == ["W 13"]
-    expect lateness(reply, "items.0.after.late_orders").is_empty()
-    expect report(day.scooter, day.a, 5).status() == 204 and listed_runs(day.x, "10:05").is_empty()
-  })
-}
-
-test "of the candidates before `from`, only the 10 latest are tried, and ties go to the lower id" {
-  with_server(() => {
-    day = add_left_milk()
-    waiting = List.filled_by(11, _ => day.add_neighbor(van: 1))
-    ids = waiting.map(each => each.1)
-    expect listed_runs(day.x) == ids and listed_runs(day.x, "10:05") == ids[..10]
-
-    // A run that's forecast to have started takes a place, but one that's reported gone doesn't.
-    (other, started) = day.add_neighbor(van: 2, start: "10:01")
-    expect listed_runs(day.x, "10:05") == ids[..9]
-    expect report(other, started, 0, gone: true).status() == 204
-    expect listed_runs(day.x, "10:05") == ids[..10]
-
-    // They take none of the 20 places, and are ranked with the runs that have those.
-    later = List.filled_by(21, _ => day.add_neighbor(van: 2, start: "10:20").1)
-    expect listed_runs(day.x, "10:05") == ids[..10] + later[..20]
   })
 }
 

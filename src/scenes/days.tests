@@ -174,6 +174,15 @@ pub fn add_two_late_vans() -> Day {
   day
 }
 
+// Like add_hurried_run, but van 1 is 10 minutes late. It also brings Y for A, which is chilled
+// until 11:00.
+pub fn add_late_milk() -> Day {
+  var day = add_hurried_run()
+  day.bring("van 1", "A", [order("Y", "10:30", "12:00").with_bags(1, "11:00")])
+  day.delay("van 1", 10)
+  day
+}
+
 // Scooter 1 has runs A, B and C. Van 1 brings X, a 55-minute ride on A, and is 20 minutes late. Van
 // 2 brings Y for B, which is planned to take only 20 minutes.
 pub fn add_long_ride(van_delay: Int? = 20) -> Day {
