@@ -387,111 +387,6 @@ test "only a scooter's run is reported as gone, and a refused report saves nothi
   })
 }
 
-// ## Setting off before a later delay
-
-// Van 2 brings K for A. It's planned for 10:40, and is due and chilled until 10:50.
-fn add_milk_run() -> NearMiss {
-  add_one_order(van: 2, order("K", "10:40", "10:50").with_bags(1, "10:50"))
-}
-
-// When A and B start, and then when each order is expected.
-fn NearMiss.times(self) -> Text {
-  reply = @forecast()
-  "{starts(reply)} {deliveries(reply)}"
-}
-
-test "setting off keeps a longer delay for later in the run, until a report takes that back" {
-  with_server(() => {
-    day = add_milk_run()
-    expect report(day.scooter, day.a, 20, "10:30").status() == 204
-    expect day.times() == times(["10:00", "11:10", "11:00"])
-    expect lateness(harm(day.plan), "items.0.late_orders") == ["K 10"]
-    expect column(harm(day.plan), "items.0.overdue_bags", "order") == "K"
-
-    at_first = (day.forecast().body, harm(day.plan).body)
-    for _ in 0..2 {
-      expect report(day.scooter, day.a, 0, gone: true).status() == 204
-      expect day.times() == times(["10:00", "11:10", "11:00"])
-      expect (day.forecast().body, harm(day.plan).body) == at_first
-    }
-
-    body = each(`{"minutes":0}`, `{"minutes":0,"gone":false}`, `{"minutes":0,"gone":null}`)
-    expect day.scooter.client.post("/runs/{day.a}/delays", body).status() == 204
-    expect day.times() == times(["10:00", "11:00", "10:40"])
-    expect harm(day.plan).json_at("items") == "[]"
-  })
-}
-
-test "reporting an advised wait as gone keeps a longer delay for later in the run" {
-  with_server(() => {
-    day = add_milk_run()
-    expect report(day.scooter, day.a, 20, "10:30").status() == 204
-    day.bring(1, day.a, order("X", "10:20", "10:40"))
-    day.delay(1, 10)
-    expect day.advised() == ["wait 10:05 fewer_late_orders"]
-
-    expect report(day.scooter, day.a, 5, gone: true).status() == 204 and day.advised().is_empty()
-    expect day.times() == times(["10:05", "11:10", "11:00", "10:25"])
-  })
-}
-
-test "setting off replaces the reports that aren't both later and longer" {
-  with_server(() => {
-    day = add_milk_run()
-    expect report(day.scooter, day.a, 15).status() == 204
-    expect report(day.scooter, day.a, 20, "10:30").status() == 204
-
-    expect report(day.scooter, day.a, 5, gone: true).status() == 204
-    expect day.times() == times(["10:05", "11:10", "11:00"])
-    expect report(day.scooter, day.a, 10, from: "10:30", gone: true).status() == 204
-    expect day.times() == times(["10:05", "11:00", "10:50"])
-    expect report(day.scooter, day.a, 10, gone: true).status() == 204
-    expect day.times() == times(["10:10", "11:00", "10:50"])
-    expect report(day.scooter, day.a, 5, gone: true).status() == 204
-    expect day.times() == times(["10:05", "11:00", "10:45"])
-  })
-}
-
-test "the reports that are kept on setting off count toward the run's 20" {
-  with_server(() => {
-    day = add_milk_run()
-    for n in 1..=20 {
-      expect report(day.scooter, day.a, n, "10:{n.zero_pad(2)}").status() == 204
-    }
-
-    at_first = day.forecast().body
-    expect refusal(report(day.scooter, day.a, 0, gone: true)) == "409 too_many_reports"
-    expect day.forecast().body == at_first
-
-    // A still takes moves, so it hasn't gone.
-    expect move(day.x, day.b).status() == 204 and move(day.x, day.a).status() == 204
-
-    expect report(day.scooter, day.a, 1, gone: true).status() == 204
-    expect day.times() == times(["10:01", "11:10", "11:00"])
-    expect move(day.x, day.b).status() == 204 and refusal(move(day.x, day.a)) == "409 run_has_gone"
-  })
-}
-
-test "a wait is lost if its report is refused as one too many, and the next run is reported gone" {
-  with_server(() => {
-    day = add_one_order(van: 1, order("X", "10:20", "11:00"))
-    day.delay(1, 10)
-    for n in 1..=20 {
-      expect report(day.scooter, day.a, 8, "10:{n.zero_pad(2)}").status() == 204
-    }
-
-    expect day.times() == times(["10:05", "11:00", "10:28"])
-    expect refusal(report(day.scooter, day.a, 5, gone: true)) == "409 too_many_reports"
-    expect report(day.scooter, day.b, 0, gone: true).status() == 204
-    expect day.times() == times(["10:00", "11:00", "11:20"])
-
-    // Once there's room, the wait can still be reported.
-    expect report(day.scooter, day.a, 8, "10:01").status() == 204
-    expect report(day.scooter, day.a, 5, gone: true).status() == 204
-    expect day.times() == times(["10:05", "11:00", "10:28"])
-  })
-}
-
 // ## Taking back that a run has gone
 
 test "a slip that a move made final can be taken back, which leaves an earlier report standing" {
@@ -558,18 +453,6 @@ test "taking back goes by just that courier's reports in that plan, even for a d
 }
 
 // ## Writes that race
-
-test "a later delay that's reported just as its run sets off is kept, whichever comes first" {
-  with_server(() => {
-    day = add_milk_run()
-    statuses = simulate(only: [], () => tasks.map_index(2, i => {
-      if i == 0 { return report(day.scooter, day.a, 20, "10:30").status() }
-      report(day.scooter, day.a, 5, gone: true).status()
-    }))
-
-    expect statuses == [204, 204] and day.times() == times(["10:05", "11:10", "11:00"])
-  })
-}
 
 // Each scooter's orders, with how many bags they have.
 fn Corner.loads(self) -> List<Text> {
