@@ -38,6 +38,9 @@ pub fn add_day(vans: Int = 2, vans_end: Str = "12:00", runs: [(Str, Str, Str)] =
   day
 }
 
+// Another plan for the same couriers, with no runs yet.
+pub fn Day.add_other_plan(self) -> Day { Day { plan: requests.add_plan(), couriers: @couriers } }
+
 pub fn Day.add_scooter(edit self, name: Str, runs: [(Str, Str, Str)]) {
   @couriers[name] = requests.add_person(name, "scooter")
   for (run, start, end) in runs { @add_run(name, run, start, end) }
