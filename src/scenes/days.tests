@@ -157,6 +157,13 @@ pub fn Day.loads(self) -> List<Text> {
 // One van, whose run ends at 11:00.
 pub fn add_morning() -> Day { add_day(vans: 1, vans_end: "11:00") }
 
+// Van 1 brings X for A, and X is in no hurry.
+pub fn add_one_order() -> Day {
+  var day = add_day()
+  day.bring("van 1", "A", [order("X", "10:30", "12:00")])
+  day
+}
+
 // Van 1 brings X for A. Van 2 brings W, which is late if A starts more than 2 minutes late.
 pub fn add_hurried_run(x_due: Str = "12:00", x_chilled_until: Str? = none) -> Day {
   var day = add_day(vans: 3)

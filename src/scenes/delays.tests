@@ -5,8 +5,8 @@ import server/scenarios
 import server/test_db
 import /src/main { with_server }
 import /src/runs { max_delay }
-import ./days { add_morning }
-import ./replies { column, delays, refusal }
+import ./days { add_morning, add_one_order }
+import ./replies { column, delays, refusal, starts, times }
 import ./requests {
   SentBag, SentOrder, add_person, add_plan, add_run, admin, advice, at, forecast, order, report,
 }
@@ -30,6 +30,20 @@ test "a delay is pushed through later runs, and a new report replaces it" {
     expect refusal(report(van, first, 39, "09:31")) == "409 already_later"
     expect report(van, first, 0).status() == 204
     expect delays(forecast(plan, van)) == [(0, 0), (0, 0), (0, 0)]
+  })
+}
+
+test "a run that's removed and added again has lost its delay" {
+  with_server(() => {
+    var day = add_one_order()
+    day.delay("B", 20)
+    expect starts(day.forecast()) == times(["10:00", "11:20"])
+    expect day.forecast().text_at("runs.1.end.expected") == at("12:10")
+
+    expect day.remove_run("B").status() == 204
+    day.add_run("scooter 1", "B", "11:00", "11:50")
+    expect starts(day.forecast()) == times(["10:00", "11:00"])
+    expect day.forecast().text_at("runs.1.end.expected") == at("11:50")
   })
 }
 

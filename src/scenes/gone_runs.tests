@@ -3,10 +3,11 @@ import tasks
 import server/scenarios
 import /src/main { with_server }
 import ./days {
-  Day, add_day, add_hurried_run, add_late_milk, add_three_scooters, add_two_late_vans,
+  Day, add_day, add_hurried_run, add_late_milk, add_one_order, add_three_scooters,
+  add_two_late_vans,
 }
 import ./replies { column, delays, deliveries, lateness, refusal, starts, times }
-import ./requests { add_person, admin, dispatcher, order, report }
+import ./requests { add_person, admin, at, dispatcher, order, report }
 
 with scenarios
 
@@ -62,6 +63,18 @@ test "only a scooter's run is reported as gone, and a refused report saves nothi
   })
 }
 
+test "a report that's wrong in several ways gets its 400 first, and then run_has_gone" {
+  with_server(() => {
+    day = add_one_order()
+    day.delay("A", 10)
+    expect day.leave("X", "A").status() == 204
+    expect refusal(day.report("A", 5, "10:51", gone: false)) == "400 outside_run"
+    expect refusal(day.report("A", 5, "10:30", gone: false)) == "409 run_has_gone"
+    expect refusal(day.report("A", 5, "10:30")) == "409 already_later"
+    expect starts(day.forecast()) == times(["10:10", "11:00"])
+  })
+}
+
 test "a run has still gone after a report that doesn't say so, or once a later one is removed" {
   with_server(() => {
     day = add_hurried_run()
@@ -84,6 +97,31 @@ test "a run that's reported as gone waits for nothing, though it names no bags" 
     day.add_run("scooter 1", "C", "12:00", "12:50")
     expect day.move("X", "C").status() == 204
     expect refusal(day.move("X", "A")) == "409 run_has_gone"
+  })
+}
+
+test "a run that has gone takes a new handoff's bags, but only if they're there in time" {
+  with_server(() => {
+    var day = add_one_order()
+    expect day.report("A", 0, gone: true).status() == 204
+    day.bring("van 2", "A", [order("N", "10:20", "11:00")])
+    expect deliveries(day.forecast()) == times(["10:30", "10:20"])
+
+    day.delay("van 2", 10)
+    expect day.advised().is_empty() and deliveries(day.forecast()) == times(["10:30", "11:20"])
+    expect lateness(day.forecast(), "late_orders") == ["N 20"]
+  })
+}
+
+test "a van's report takes bags off a run that has gone, unless it's from after their handoff" {
+  with_server(() => {
+    day = add_one_order()
+    expect day.report("A", 0, gone: true).status() == 204
+    day.delay("van 1", 30, "10:00")
+    expect deliveries(day.forecast()) == at("10:30")
+
+    day.delay("van 1", 30)
+    expect day.advised().is_empty() and deliveries(day.forecast()) == at("11:30")
   })
 }
 

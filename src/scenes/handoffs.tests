@@ -2,7 +2,7 @@
 import tasks
 import server/scenarios
 import /src/main { with_server }
-import ./days { add_morning }
+import ./days { add_morning, add_one_order }
 import ./replies { refusal }
 import ./requests { add_plan, admin, at, order, post_handoff }
 
@@ -37,6 +37,16 @@ test "an order is in one handoff, even if it's entered twice at once, until that
     expect day.courier("scooter 1").client.delete("/handoffs/{id}").status() == 403
     expect admin().delete("/handoffs/{id}").status() == 204
     expect day.post_handoff("van 1", "A", [x], arrives: "10:00").status() == 201
+  })
+}
+
+test "a handoff may bring a scooter to 400 bags, which is checked before its references are" {
+  with_server(() => {
+    day = add_one_order()
+    (x, y) = (order("X", "11:10", "12:00"), order("Y", "11:10", "12:00"))
+    expect refusal(day.post_handoff("van 1", "B", [x.with_bags(400)])) == "409 scooter_full"
+    expect refusal(day.post_handoff("van 1", "B", [x.with_bags(399)])) == "409 order_taken"
+    expect day.post_handoff("van 1", "B", [y.with_bags(399)]).status() == 201
   })
 }
 

@@ -1,7 +1,7 @@
 // Finding the moves that would help a handoff.
 import server/scenarios
 import /src/main { with_server }
-import ./days { Day, add_day, add_hurried_run, add_late_milk, add_three_scooters }
+import ./days { Day, add_day, add_hurried_run, add_late_milk, add_one_order, add_three_scooters }
 import ./replies { column, lateness, refusal, starts, times }
 import ./requests { at, moves_of, order }
 
@@ -220,6 +220,30 @@ test "a run that would only be there at `from` because of the move isn't listed"
     var day = add_left_milk()
     add_neighbor(edit day, "E", "van 2")
     expect day.listed_runs("X") == ["E"] and day.listed_runs("X", "10:05").is_empty()
+  })
+}
+
+test "each of a scooter's runs is listed by its own start, which its own delay can put past `from`" {
+  with_server(() => {
+    var day = add_one_order()
+    expect day.leave("X", "B").status() == 204
+    expect lateness(day.forecast(), "late_orders") == ["X null"]
+    day.add_scooter("scooter 2", [("C", "10:10", "10:30"), ("D", "10:40", "11:20")])
+    day.bring("van 2", "C", [order("Y", "10:20", "12:00")])
+    day.bring("van 2", "D", [order("Z", "10:50", "12:00")])
+    reply = day.moves("X")
+    expect day.listed_runs("X") == ["C", "D"]
+    expect column(reply, "items", "starts_at") == times(["10:10", "10:40"])
+    for i in 0..2 {
+      expect lateness(reply, "items.{i}.before.late_orders") == ["X null"]
+      expect reply.json_at("items.{i}.before.overdue_bags") == "[]"
+      expect reply.json_at("items.{i}.after") == `{"late_orders":[],"overdue_bags":[]}`
+    }
+
+    expect day.listed_runs("X", "10:11") == ["D"]
+    day.delay("C", 5)
+    expect day.listed_runs("X", "10:11") == ["C", "D"]
+    expect day.moves("X", "10:11").text_at("items.0.starts_at") == at("10:15")
   })
 }
 
