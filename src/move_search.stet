@@ -5,7 +5,7 @@ import ./plans { PlannedRun }
 import ./runs { Minute }
 import ./schedules { Rows }
 import ./times { Time }
-import ./views { Departure, Harm, harm_and_starts, harm_and_taker, harm_for }
+import ./views { Harm, Outlook, harm_for, outlook }
 
 const max_nearest = 20
 const max_earlier = 10
@@ -61,6 +61,12 @@ fn Move.spoils_a_bag(self) -> Bool {
   )
 }
 
+fn Move.helps(self) -> Bool {
+  claim result == is_helpful(self)
+
+  @change() < (0, 0, 0) and not @spoils_a_bag()
+}
+
 pub data Moves is Json { items: List<Move> }
 
 // `rows` has to cover the giver, who has the handoff now, and the couriers of the runs to try.
@@ -101,14 +107,10 @@ pub fn find_moves(
   // The best come first.
   claim every i in 1..result.items.size { not ranks_above(result.items[i], result.items[i - 1]) }
 
-  // Forecasts take nearly all of the time, so none is made twice. What the giver keeps is the same
-  // wherever the bags go.
   first = tried.first() else return Moves { items: [] }
-  giver_before = harm_for(rows.scooter(giver_id))
-  giver_after = harm_for(rows.after_move(handoff_id, first).scooter(giver_id))
-  var receivers_before = Map<Int, (Harm, List<Departure>)>(), items = List<Move>()
+  var trials = Trials(rows, handoff_id, giver_id, first), items = List<Move>()
   for at, run in tried {
-    invariant every id, known in receivers_before { known == harm_and_starts(rows.scooter(id)) }
+    invariant (trials.rows, trials.handoff_id, trials.giver_id) == (rows, handoff_id, giver_id)
     invariant every move in items {
       is_helpful(move) and any i in 0..at {
         (tried[i].id, tried[i].courier_id) == (move.run_id, move.courier_id)
@@ -124,41 +126,87 @@ pub fn find_moves(
       }
     }
 
-    proof schedules.giver_keeps_the_same(rows, handoff_id, giver_id, first, run)
-    id = run.courier_id
-    (receiver_after, taker) =
-      harm_and_taker(rows.after_move(handoff_id, run).scooter(id), handoff_id)
-    taken = taker else continue
-    if taken.run_id != run.id or is_before(taken.at, from) { continue }
-
-    if not receivers_before.has(id) { receivers_before[id] = harm_and_starts(rows.scooter(id)) }
-    (receiver_before, starts) = receivers_before[id]
-    if starts.any(start => start.run_id == run.id and is_before(start.at, from)) { continue }
-
-    move = Move {
-      run_id: run.id,
-      courier_id: id,
-      starts_at: taken.at,
-      before: joint_harm(giver_before, receiver_before),
-      after: joint_harm(giver_after, receiver_after),
-    }
-
-    // The forecasts that were kept are those that would be made afresh for this run.
-    prove harm_for(rows.after_move(handoff_id, run).scooter(giver_id)) == giver_after
-    prove harm_and_starts(rows.scooter(id)).0 == receiver_before
-    prove joint_harm(harm_for(rows.scooter(giver_id)), harm_and_starts(rows.scooter(id)).0)
-      == move.before
-    prove harm_for(rows.after_move(handoff_id, run).scooter(id)) == receiver_after
-    prove joint_harm(
-      harm_for(rows.after_move(handoff_id, run).scooter(giver_id)),
-      harm_for(rows.after_move(handoff_id, run).scooter(id)),
-    ) == move.after
-    prove if preview(rows, handoff_id, giver_id, run, from) returns shown { shown == some(move) }
-    prove is_helpful(move) == (move.change() < (0, 0, 0) and not move.spoils_a_bag())
-    if move.change() < (0, 0, 0) and not move.spoils_a_bag() { items.push(move) }
+    if trials.move_to(run, from) is some(move) and move.helps() { items.push(move) }
   }
 
   Moves { items: items.sorted_by(move => (move.change(), move.run_id)) }
+}
+
+// ## Trying each run
+
+// Forecasts take nearly all of a search's time, so this keeps those that its runs share.
+type Trials {
+  rows: read Rows,
+  handoff_id: Int,
+  giver_id: Int,
+  giver_before: Harm,
+  giver_after: Harm,
+  // By courier, once a run of theirs would take the bags.
+  receivers_before: Map<Int, Outlook> = Map(),
+}
+  // Each is the forecast that would be made afresh.
+  claim if harm_for(@rows.scooter(@giver_id)) returns fresh { fresh == @giver_before }
+  claim every run: PlannedRun {
+    if run.courier_id != @giver_id
+        and harm_for(@rows.after_move(@handoff_id, run).scooter(@giver_id)) returns fresh {
+      fresh == @giver_after
+    }
+  }
+
+  claim every id, known in @receivers_before {
+    if outlook(@rows.scooter(id)) returns fresh { fresh == known }
+  }
+
+// What the giver keeps is the same wherever the bags go, so any other scooter's run shows that.
+fn Trials.new(rows: Rows, handoff_id: Int, giver_id: Int, any_run: PlannedRun) -> Trials {
+  require any_run.courier_id != giver_id
+  claim (result.rows, result.handoff_id, result.giver_id) == (rows, handoff_id, giver_id)
+
+  giver_before = harm_for(rows.scooter(giver_id))
+  giver_after = harm_for(rows.after_move(handoff_id, any_run).scooter(giver_id))
+  prove every run: PlannedRun {
+    if run.courier_id != giver_id
+        and harm_for(rows.after_move(handoff_id, run).scooter(giver_id)) returns fresh {
+      fresh == giver_after
+    }
+  } by {
+    if run.courier_id != giver_id {
+      schedules.giver_keeps_the_same(rows, handoff_id, giver_id, any_run, run)
+    }
+  }
+
+  Trials { rows, handoff_id, giver_id, giver_before, giver_after }
+}
+
+// The move to a run, whether or not it helps. It's none if that run wouldn't take the bags, or is
+// forecast to start before `from`, with them or without.
+fn Trials.move_to(edit self, run: PlannedRun, from: Time?) -> Move? {
+  require run.courier_id != @giver_id
+  claim (@rows, @handoff_id, @giver_id) == old (@rows, @handoff_id, @giver_id)
+  claim if preview(@rows, @handoff_id, @giver_id, run, from) returns shown { shown == result }
+  claim if result is some(move) {
+    (move.run_id, move.courier_id) == (run.id, run.courier_id)
+      and not is_before(move.starts_at, from)
+  }
+
+  id = run.courier_id
+  after = outlook(@rows.after_move(@handoff_id, run).scooter(id))
+  taken = try after.taken(@handoff_id)
+  if taken.run_id != run.id or is_before(taken.at, from) { return none }
+
+  if not @receivers_before.has(id) { @receivers_before[id] = outlook(@rows.scooter(id)) }
+  before = @receivers_before[id]
+  if before.starts.any(start => start.run_id == run.id and is_before(start.at, from)) {
+    return none
+  }
+
+  Move {
+    run_id: run.id,
+    courier_id: id,
+    starts_at: taken.at,
+    before: joint_harm(@giver_before, before.harm),
+    after: joint_harm(@giver_after, after.harm),
+  }
 }
 
 // ## What a listed move has to be
@@ -197,12 +245,14 @@ spec fn stranded_count(shown: JointHarm) -> Int {
 // or is forecast to start before `from`, with them or without. Only claims call this.
 fn preview(rows: Rows, handoff_id: Int, giver_id: Int, run: PlannedRun, from: Time?) -> Move? {
   moved = rows.after_move(handoff_id, run)
-  taken = try harm_and_taker(moved.scooter(run.courier_id), handoff_id).1
+  taken = try outlook(moved.scooter(run.courier_id)).taken(handoff_id)
   if taken.run_id != run.id { return none }
-  (receiver_before, starts) = harm_and_starts(rows.scooter(run.courier_id))
+  receiver_before = outlook(rows.scooter(run.courier_id))
   if from is some(time)
       and (taken.at.minute < time.minute
-        or starts.any(start => start.run_id == run.id and start.at.minute < time.minute)) {
+        or receiver_before.starts.any(
+          start => start.run_id == run.id and start.at.minute < time.minute
+        )) {
     return none
   }
 
@@ -210,7 +260,7 @@ fn preview(rows: Rows, handoff_id: Int, giver_id: Int, run: PlannedRun, from: Ti
     run_id: run.id,
     courier_id: run.courier_id,
     starts_at: taken.at,
-    before: joint_harm(harm_for(rows.scooter(giver_id)), receiver_before),
+    before: joint_harm(harm_for(rows.scooter(giver_id)), receiver_before.harm),
     after: joint_harm(harm_for(moved.scooter(giver_id)), harm_for(moved.scooter(run.courier_id))),
   }
 }

@@ -267,34 +267,6 @@ pub fn harm_for(schedule: Schedule) -> Harm {
   harm_under(schedule, advice.forecast(schedule.shift).timetable)
 }
 
-// A scooter's harm, and which run takes one of its handoffs, from a single forecast.
-pub fn harm_and_taker(schedule: Schedule, handoff_id: Int) -> (Harm, Departure?) {
-  claim result.0 == harm_for(schedule)
-  claim if forecast_view(schedule) returns shown {
-    any each in shown.pickups { each.handoff_id == handoff_id and each.taken == result.1 }
-  }
-
-  timetable = advice.forecast(schedule.shift).timetable
-  at = schedule.pickups.find_where(stop => stop.row.id == handoff_id)
-    else panic("it's this scooter's")
-  (harm_under(schedule, timetable), pickup(schedule, timetable, at).taken)
-}
-
-// A scooter's harm, and when each of its runs starts, from a single forecast.
-pub fn harm_and_starts(schedule: Schedule) -> (Harm, List<Departure>) {
-  claim result.0 == harm_for(schedule)
-  claim if forecast_view(schedule) returns shown {
-    result.1.size == shown.runs.size and every i, run in shown.runs {
-      result.1[i].run_id == run.id and result.1[i].at == run.start.expected
-    }
-  }
-
-  shift = schedule.shift
-  timetable = advice.forecast(shift).timetable
-  starts = List.filled_by(shift.runs.size, run => departure(shift, timetable, run))
-  (harm_under(schedule, timetable), starts)
-}
-
 fn harm_under(schedule: Schedule, timetable: Timetable) -> Harm {
   Harm {
     courier_id: schedule.courier_id,
@@ -329,6 +301,48 @@ pub fn harm_page(loaded: [Schedule], has_more: Bool, max_lines: Int) -> HarmPage
   }
 
   HarmPage { items, next: none }
+}
+
+// ## For the search for moves
+
+// Which run takes a handoff's bags, and when. It's none if they're stranded.
+pub data Taker { handoff_id: Int, taken: Departure? }
+
+// The parts of a scooter's forecast that a move is judged by.
+pub data Outlook { harm: Harm, starts: List<Departure>, takers: List<Taker> }
+
+pub fn outlook(schedule: Schedule) -> Outlook {
+  claim result.harm == harm_for(schedule)
+  claim if forecast_view(schedule) returns shown {
+    result.starts.size == shown.runs.size and every i, run in shown.runs {
+      result.starts[i].run_id == run.id and result.starts[i].at == run.start.expected
+    }
+  }
+
+  claim if forecast_view(schedule) returns shown {
+    result.takers.size == shown.pickups.size and every i, each in shown.pickups {
+      result.takers[i].handoff_id == each.handoff_id and result.takers[i].taken == each.taken
+    }
+  }
+
+  shift = schedule.shift
+  timetable = advice.forecast(shift).timetable
+  Outlook {
+    harm: harm_under(schedule, timetable),
+    starts: List.filled_by(shift.runs.size, run => departure(shift, timetable, run)),
+    takers: List.filled_by(shift.handoffs.size, at => Taker {
+      handoff_id: schedule.pickups[at].row.id,
+      taken: timetable.pickups[at].map(run => departure(shift, timetable, run)),
+    }),
+  }
+}
+
+pub fn Outlook.taken(self, handoff_id: Int) -> Departure? {
+  claim any each in @takers { each.handoff_id == handoff_id and each.taken == result }
+
+  taker =
+    @takers.first_where(each => each.handoff_id == handoff_id) else panic("it's this scooter's")
+  taker.taken
 }
 
 // ## What a reply has to show
