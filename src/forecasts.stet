@@ -6,7 +6,8 @@ import server/db
 import server/http
 import server/verbs { Verbs }
 import ./access { Dispatcher, User }
-import ./move_search { find_moves, runs_to_try }
+import ./candidates { runs_to_try }
+import ./move_search { find_moves }
 import ./moves
 import ./plans { Plan }
 import ./schedules
@@ -93,8 +94,7 @@ fn list_moves(
 ) -> http.Response {
   (rows, giver_id, tried) = db.snapshot(tx => {
     handoff = moves.find_handoff(dispatcher, edit tx, id)
-    arrival = schedules.expected_arrival(edit tx, handoff.plan_id, handoff.scooter_id, id)
-    chosen = runs_to_try(moves.candidates(dispatcher, edit tx, handoff), arrival, query.from)
+    chosen = runs_to_try(dispatcher, edit tx, handoff, query.from)
     ids = [handoff.scooter_id] + chosen.map(run => run.courier_id)
     (schedules.read_rows(edit tx, handoff.plan_id, ids), handoff.scooter_id, chosen)
   })

@@ -1,29 +1,11 @@
 // Tries moving a handoff to other scooters' runs, and lists the moves that would help.
+// candidates.stet chooses the runs.
 import json { Json }
 import ./harm { LateOrder, OverdueBag, has_all_bags }
 import ./plans { PlannedRun }
-import ./runs { Minute }
 import ./schedules { Rows }
-import ./times { Time }
+import ./times { Time, is_before }
 import ./views { Harm, Outlook, harm_for, outlook }
-
-const max_nearest = 20
-const max_earlier = 10
-
-// The candidates to try, for bags that are expected at `arrival`. A run that's planned to start
-// before `from` may be late, and so still be there.
-pub fn runs_to_try(candidates: [PlannedRun], arrival: Minute, from: Time?) -> List<PlannedRun> {
-  var nearest = List<PlannedRun>(), earlier = List<PlannedRun>()
-  for run in candidates {
-    if is_before(run.starts_at, from) { earlier.push(run) } else { nearest.push(run) }
-  }
-
-  nearest.sort_by(run => ((run.starts_at.minute - arrival).abs(), run.id))
-  earlier.sort_by(run => (-run.starts_at.minute, run.id))
-  nearest.first_items(max_nearest) + earlier.first_items(max_earlier)
-}
-
-fn is_before(start: Time, from: Time?) -> Bool { from is some(time) and start.minute < time.minute }
 
 // The lists of the giving scooter's forecast, followed by the receiving one's.
 pub data JointHarm { late_orders: List<LateOrder>, overdue_bags: List<OverdueBag> }

@@ -67,6 +67,18 @@ pub fn find_handoff(dispatcher: Dispatcher, edit tx: Tx, id: Int) -> HandoffToMo
     """))
 }
 
+// Those of some scooters' runs in the handoff's plan that a move would be accepted for.
+pub fn accepted_runs(
+  dispatcher: Dispatcher,
+  edit tx: Tx,
+  handoff: HandoffToMove,
+  runs: [PlannedRun],
+) -> List<PlannedRun> {
+  courier_ids = Set.of(runs.map(run => run.courier_id)).keys()
+  receivers = read_receivers(dispatcher, edit tx, handoff, courier_ids)
+  runs.filter(run => refusal(handoff, run, receivers[run.courier_id]) is none)
+}
+
 // A scooter's part of the plan. Its counts leave out the handoff to move, which it may already
 // have.
 data Receiver is Row {
@@ -130,22 +142,4 @@ fn Refusal.error(self) -> error.Error {
     )
     :scooter_full => handoffs.scooter_full()
   }
-}
-
-// ## Which moves are worth trying
-
-// Other scooters' runs that have a handoff at the same place, and that a move would be accepted
-// for.
-pub fn candidates(dispatcher: Dispatcher, edit tx: Tx, handoff: HandoffToMove) -> List<PlannedRun> {
-  others = access.runs(dispatcher)
-    .where("plan_id = {handoff.plan_id} and courier_id <> {handoff.scooter_id}")
-  found = tx.all<PlannedRun>("""
-    select * from {others}
-    where exists (select 1 from {access.handoffs(dispatcher)}
-      where handoff.scooter_run_id = run.id and handoff.place = {handoff.place})
-    """)
-
-  receivers =
-    read_receivers(dispatcher, edit tx, handoff, Set.of(found.map(run => run.courier_id)).keys())
-  found.filter(run => refusal(handoff, run, receivers[run.courier_id]) is none)
 }

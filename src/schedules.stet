@@ -4,7 +4,7 @@ import server/db { Tx }
 import ./access
 import ./handoffs { BagRow, OrderRow }
 import ./plans { Plan, PlannedRun }
-import ./runs { Delay, Minute, Report, Run, are_in_order }
+import ./runs { Delay, Report, Run, are_in_order }
 import ./shifts { Bag, Grace, Handoff, Order, Shift }
 import ./times { Time }
 import ./vans { Van, van_delay }
@@ -62,14 +62,6 @@ pub fn with_orders(edit tx: Tx, plan_id: Int, after: Int, count: Int) -> List<In
 // Each of the couriers has to have a run in the plan.
 pub fn load(edit tx: Tx, plan_id: Int, courier_ids: [Int]) -> List<Schedule> {
   schedules_of(read_rows(edit tx, plan_id, courier_ids), courier_ids)
-}
-
-// When the bags of one of a scooter's handoffs are expected there.
-pub fn expected_arrival(edit tx: Tx, plan_id: Int, scooter_id: Int, handoff_id: Int) -> Minute {
-  loaded = load(edit tx, plan_id, [scooter_id])
-  handoff = loaded[0].shift.handoffs.first_where(each => each.id == handoff_id)
-    else panic("it's this scooter's")
-  handoff.arrival()
 }
 
 // ## Reading the rows

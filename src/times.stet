@@ -28,6 +28,11 @@ pub Time is FromText {
   }
 }
 
+// Nothing is before a `from` that's left out.
+pub fn is_before(start: Time, from: Time?) -> Bool {
+  from is some(time) and start.minute < time.minute
+}
+
 expect Time.read("2027-03-01T21:05:00Z").map(it => "{it}") == "2027-03-02T00:05:00+03:00"
 expect Time.read("1970-01-01T03:01:00+03:00") == Time { minute: 1 }
 expect Time.read(each("2027-03-01T14:05:30Z", "2027-03-01T14:05:00.000000001Z", "14:05")) is none
