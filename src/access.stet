@@ -20,6 +20,9 @@ pub type Dispatcher = Staff<Text>
 // A dispatcher or a courier.
 pub type User = MaybeStaff<Text>
 
+// The caller of either kind of handler, for a table that both reach.
+pub type Caller = dispatcher(Dispatcher) | user(User)
+
 fn account_id(user: User) -> Int { user.caller.id.to_int() else panic("sign_in gives a number") }
 
 // The first migration adds this account, which is a dispatcher.
@@ -101,12 +104,13 @@ pub fn pickups(user: User) -> sql.Writable<Handoffs, sql.Everyone> {
 pub type GoneRuns {}
 GoneRuns is tables.Shared { name = "gone_run" }
 
-pub fn gone_runs(_: Dispatcher) -> sql.Writable<GoneRuns, sql.Everyone> { GoneRuns.rows() }
-
 // A dispatcher may say which of anyone's runs have gone, and a courier only of their own.
-pub fn gone_reports(user: User) -> sql.Writable<GoneRuns, sql.Everyone> {
-  if user.staff is not none { return GoneRuns.rows() }
-  GoneRuns.rows().restrict_to("courier_id = {account_id(user)}")
+pub fn gone_runs(caller: Caller) -> sql.Writable<GoneRuns, sql.Everyone> {
+  match caller {
+    :dispatcher(_) => GoneRuns.rows()
+    :user(user) if user.staff is not none => GoneRuns.rows()
+    :user(courier) => GoneRuns.rows().restrict_to("courier_id = {account_id(courier)}")
+  }
 }
 
 pub type Orders {}

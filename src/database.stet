@@ -228,6 +228,8 @@ pub Migrations is db.Schema {
             where run.id = new.scooter_run_id and account.role = 'scooter')
         """,
     ),
+    // The comment in this step is from before couriers could send `"gone": true`. The table now
+    // holds those reports too, and `"gone": false` deletes rows of both kinds. See gone_runs.stet.
     db.step(
       "create_gone_run",
       """

@@ -6,6 +6,7 @@ import server/db { Tx }
 import server/http
 import server/verbs { Verbs }
 import ./access { Dispatcher }
+import ./gone_runs
 import ./handoffs { are_within_quotas }
 import ./plans { PlannedRun }
 import ./times { Time }
@@ -28,10 +29,7 @@ fn move_handoff(dispatcher: Dispatcher, edit tx: Tx, id: Int, new: NewRun) {
 
   // The report no longer counts for these bags, but its run has still gone.
   if handoff.left_by_start is some(start) {
-    tx.execute("""
-      insert into {access.gone_runs(dispatcher)} (plan_id, courier_id, starts_at)
-      values ({handoff.plan_id}, {handoff.scooter_id}, {start}) on conflict do nothing
-      """)
+    gone_runs.record(:dispatcher(dispatcher), edit tx, handoff.plan_id, handoff.scooter_id, start)
   }
 
   own = access.runs(dispatcher).where("id = {handoff.scooter_run_id}")
@@ -100,10 +98,9 @@ fn read_receivers(
     select run.courier_id,
       count(distinct handoff.id) filter (where handoff.id <> {handoff.id}) as other_handoffs,
       count(bag.label) filter (where handoff.id <> {handoff.id}) as other_bags,
-      greatest(max(left_by_start), (
-        select max(gone_run.starts_at) from {access.gone_runs(dispatcher)}
-        where gone_run.plan_id = {handoff.plan_id} and gone_run.courier_id = run.courier_id)) as last_gone
+      max(last_gone) as last_gone
     from {access.runs(dispatcher)}
+    left join (select * from {gone_runs.last_gone(dispatcher, handoff.plan_id, courier_ids)}) gone using (courier_id)
     left join {access.handoffs(dispatcher)} on scooter_run_id = run.id
     left join {access.orders(dispatcher)} on handoff_id = handoff.id
     left join {access.bags(dispatcher)}
@@ -119,9 +116,7 @@ type Refusal = arrives_too_late | run_has_gone | scooter_full
 
 fn refusal(handoff: HandoffToMove, run: PlannedRun, receiver: Receiver) -> Refusal? {
   if run.starts_at.minute < handoff.arrives_at.minute { return :arrives_too_late }
-  if receiver.last_gone is some(gone) and run.starts_at.minute <= gone.minute {
-    return :run_has_gone
-  }
+  if gone_runs.has_gone(run.starts_at.minute, receiver.last_gone?.minute) { return :run_has_gone }
 
   if not are_within_quotas(receiver.other_handoffs + 1, receiver.other_bags + handoff.bags) {
     return :scooter_full

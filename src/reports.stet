@@ -6,6 +6,7 @@ import server/db { Tx }
 import server/http
 import server/verbs { Verbs }
 import ./access { Role, User }
+import ./gone_runs
 import ./plans { PlannedRun }
 import ./runs { Delay, Report, with_report }
 import ./schedules { ReportRow }
@@ -76,34 +77,11 @@ fn report_gone(user: User, edit tx: Tx, run: PlannedRun, has_gone: Bool) {
   error.check(role is some(:scooter), "gone is only for a scooter's run", code: "not_a_scooter")
 
   if has_gone {
-    tx.execute("""
-      insert into {access.gone_reports(user)} (plan_id, courier_id, starts_at)
-      values ({run.plan_id}, {run.courier_id}, {run.starts_at}) on conflict do nothing
-      """)
+    gone_runs.record(:user(user), edit tx, run.plan_id, run.courier_id, run.starts_at)
   } else {
-    withdraw_gone(user, edit tx, run)
+    gone_runs.check_none_left(user, edit tx, run)
+    gone_runs.take_back(user, edit tx, run)
   }
-}
-
-// A later run can only have gone if this one has, so its reports are taken back too.
-fn withdraw_gone(user: User, edit tx: Tx, run: PlannedRun) {
-  left = tx.one<Int>("""
-    select handoff.id from {access.pickups(user)} join {access.visible_runs(user)} on run.id = scooter_run_id
-    where plan_id = {run.plan_id} and courier_id = {run.courier_id} and left_by_start >= {run.starts_at}
-    order by handoff.id limit 1
-    """)
-
-  if left is some(id) {
-    fail error.conflict(
-      "this run or a later one is reported to have left handoff {id}, so take that back first",
-      code: "run_has_gone",
-    )
-  }
-
-  tx.execute("""
-    delete from {access.gone_reports(user)}
-    where plan_id = {run.plan_id} and courier_id = {run.courier_id} and starts_at >= {run.starts_at}
-    """)
 }
 
 data LeftBehind is Json { run_id: Int }

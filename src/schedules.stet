@@ -2,6 +2,7 @@
 import sql { Row }
 import server/db { Tx }
 import ./access
+import ./gone_runs { GoneRow, are_gone, count_gone, is_left_since, is_reported_gone }
 import ./handoffs { BagRow, OrderRow }
 import ./plans { Plan, PlannedRun }
 import ./runs { Delay, Report, Run, are_in_order }
@@ -67,9 +68,6 @@ pub fn load(edit tx: Tx, plan_id: Int, courier_ids: [Int]) -> List<Schedule> {
 // ## Reading the rows
 
 pub data ReportRow is Row { run_id: Int, from_at: Time, minutes: Delay }
-
-// A courier's runs have gone if they're planned to start by this time.
-data GoneRow is Row { courier_id: Int, starts_at: Time }
 
 // What some couriers' forecasts depend on. The runs are in order, and include their vans'.
 pub type Rows {
@@ -301,39 +299,6 @@ fn run_of(row: PlannedRun, reports: [ReportRow]) -> Run {
   }
 }
 
-// ### Runs that have gone
-
-// Whether a courier's run that's planned for `start`, or a later one, is reported to have gone.
-spec fn is_reported_gone(rows: [GoneRow], courier_id: Int, start: Int) -> Bool {
-  any row in rows {
-    row.courier_id == courier_id and start <= row.starts_at.minute
-  }
-}
-
-// Whether such a run is reported to have left these bags.
-spec fn is_left_since(row: HandoffRow, start: Int) -> Bool {
-  row.left_by_start is some(left) and start <= left.minute
-}
-
-// Whether just the first `count` of a courier's runs have gone.
-spec fn are_gone(count: Int, id: Int, theirs: [Run], rows: [GoneRow], pickups: [Stop]) -> Bool {
-  every at, run in theirs {
-    (at < count)
-      == (is_reported_gone(rows, id, run.start)
-        or any stop in pickups { is_left_since(stop.row, run.start) })
-  }
-}
-
-fn count_gone(courier_id: Int, theirs: [Run], rows: [GoneRow], pickups: [Stop]) -> Size {
-  require are_in_order(theirs)
-  claim are_gone(result, courier_id, theirs, rows, pickups)
-
-  reported = rows.filter(row => row.courier_id == courier_id).map(row => row.starts_at.minute)
-    + pickups.filter_map(stop => stop.row.left_by_start?.minute)
-  last = reported.max() else return 0
-  theirs.find_where(each => each.start > last) else theirs.size
-}
-
 // ### Handoffs
 
 // Whether a stop is as late as its own van is, at its time in its own run.
@@ -361,7 +326,8 @@ fn stops_of(by_courier: Map<Int, List<Run>>, rows: [HandoffRow]) -> List<Stop> {
   stops
 }
 
-// A handoff is meant for its own run, or if it was left behind, for the first that hasn't gone.
+// A handoff is meant for its own run, or if it was left behind, for the first run after the last
+// one that left it. Either may have gone.
 spec fn is_handoff_of(handoff: Handoff, stop: Stop, theirs: [Run]) -> Bool {
   handoff.id == stop.row.id
     and handoff.planned == stop.row.arrives_at.minute
