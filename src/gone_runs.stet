@@ -6,7 +6,7 @@
 import error
 import sql { Row }
 import server/db { Tx }
-import ./access { Caller, Dispatcher, User }
+import ./access { Caller, User }
 import ./plans { PlannedRun }
 import ./runs { Minute, Run, are_in_order }
 import ./schedules { HandoffRow, Stop }
@@ -50,9 +50,9 @@ pub fn check_none_left(user: User, edit tx: Tx, run: PlannedRun) {
 // ## Deciding it
 
 // `last_gone` is the latest start in the courier's reports of either kind. A forecast finds that
-// with `count_gone`, in rows that may be those of a trial move. A move asks the database by
-// `last_gone`, so that a search needn't read every candidate's rows. A change to one needs the same
-// in the other.
+// with `count_gone`, in rows that may be those of a trial move. A move finds it in SQL, with
+// `moves.read_receivers`, so that a search needn't read every candidate's rows. A change to one
+// needs the same in the other.
 pub fn has_gone(start: Minute, last_gone: Minute?) -> Bool {
   last_gone is some(last) and start <= last
 }
@@ -66,22 +66,6 @@ pub fn count_gone(courier_id: Int, theirs: [Run], rows: [GoneRow], pickups: [Sto
     + pickups.filter_map(stop => stop.row.left_by_start?.minute)
   last = reported.max()
   theirs.find_where(run => not has_gone(run.start, last)) else theirs.size
-}
-
-pub data LastGone is Row { courier_id: Int, last_gone: Time? }
-
-// A scooter who has no reports may have no row.
-pub fn last_gone(dispatcher: Dispatcher, plan_id: Int, courier_ids: [Int]) -> sql.Rows<LastGone> {
-  """
-    select courier_id, max(starts_at) as last_gone from (
-      select courier_id, starts_at from {access.gone_runs(:dispatcher(dispatcher))}
-      where plan_id = {plan_id} and courier_id = any({courier_ids})
-      union all
-      select courier_id, left_by_start
-      from {access.runs(dispatcher)} join {access.handoffs(dispatcher)} on scooter_run_id = run.id
-      where plan_id = {plan_id} and courier_id = any({courier_ids})) reported
-    group by courier_id
-    """
 }
 
 // ## Which runs have to count as gone

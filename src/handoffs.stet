@@ -9,6 +9,7 @@ import server/verbs { Verbs }
 import ./access { Dispatcher, Role }
 import ./accounts { Added, Name }
 import ./plans { PlannedRun }
+import ./quotas
 import ./times { Time }
 
 pub fn add_routes(edit router: http.Router<Text>) {
@@ -18,10 +19,6 @@ pub fn add_routes(edit router: http.Router<Text>) {
   )
   router.change("DELETE /handoffs/:id", remove_handoff)
 }
-
-// For one scooter in one plan. They limit the work of a forecast.
-const max_handoffs = 60
-const max_bags = 400
 
 data NewBag { label: Name, chilled_until: Time? = none }
 
@@ -148,28 +145,9 @@ fn check_orders(orders: [NewOrder]) {
 fn are_distinct(names: [Name]) -> Bool { Set.of(names).size == names.size }
 
 fn check_room(dispatcher: Dispatcher, edit tx: Tx, scooter_run: PlannedRun, new_bags: Int) {
-  theirs = access.runs(dispatcher)
-    .where("plan_id = {scooter_run.plan_id} and courier_id = {scooter_run.courier_id}")
-  ids = tx.all<Int>(
-    "select id from {access.handoffs(dispatcher)} where scooter_run_id in (select run.id from {theirs})"
-  )
-  bags = row.required(tx.one<Int>("""
-    select count(*) from {access.orders(dispatcher)} join {access.bags(dispatcher)} using (plan_id, reference)
-    where handoff_id = any({ids})
-    """))
-
-  if not are_within_quotas(ids.size + 1, bags + new_bags) { fail scooter_full() }
-}
-
-pub fn are_within_quotas(handoffs: Int, bags: Int) -> Bool {
-  handoffs <= max_handoffs and bags <= max_bags
-}
-
-pub fn scooter_full() -> error.Error {
-  error.conflict(
-    "a scooter can have {max_handoffs} handoffs and {max_bags} bags in a plan",
-    code: "scooter_full",
-  )
+  loads = quotas.loads(dispatcher, scooter_run.plan_id, [scooter_run.courier_id])
+  load = row.required(tx.one<quotas.Load>("select * from {loads}"))
+  if not load.has_room_for(new_bags) { fail quotas.scooter_full() }
 }
 
 // Its orders and bags go with it.

@@ -7,8 +7,9 @@ import server/http
 import server/verbs { Verbs }
 import ./access { Dispatcher }
 import ./gone_runs
-import ./handoffs { are_within_quotas }
+import ./handoffs
 import ./plans { PlannedRun }
+import ./quotas { Load }
 import ./times { Time }
 
 pub fn add_routes(edit router: http.Router<Text>) {
@@ -77,13 +78,11 @@ pub fn accepted_runs(
   runs.filter(run => refusal(handoff, run, receivers[run.courier_id]) is none)
 }
 
-// A scooter's part of the plan. Its counts leave out the handoff to move, which it may already
-// have.
+// What decides whether a scooter can be given the handoff. Its load leaves that one out.
 data Receiver is Row {
-  courier_id: Int,
-  other_handoffs: Int,
-  other_bags: Int,
+  load: Load,
   // The planned start of its last run that's reported to have gone, or to have left any bags.
+  // `gone_runs.count_gone` finds the same for a forecast.
   last_gone: Time?,
 }
 
@@ -94,22 +93,15 @@ fn read_receivers(
   handoff: HandoffToMove,
   courier_ids: [Int],
 ) -> Map<Int, Receiver> {
+  loads = quotas.loads(dispatcher, handoff.plan_id, courier_ids, moving: handoff.id)
   rows = tx.all<Receiver>("""
-    select run.courier_id,
-      count(distinct handoff.id) filter (where handoff.id <> {handoff.id}) as other_handoffs,
-      count(bag.label) filter (where handoff.id <> {handoff.id}) as other_bags,
-      max(last_gone) as last_gone
-    from {access.runs(dispatcher)}
-    left join (select * from {gone_runs.last_gone(dispatcher, handoff.plan_id, courier_ids)}) gone using (courier_id)
-    left join {access.handoffs(dispatcher)} on scooter_run_id = run.id
-    left join {access.orders(dispatcher)} on handoff_id = handoff.id
-    left join {access.bags(dispatcher)}
-      on bag.plan_id = grocery_order.plan_id and bag.reference = grocery_order.reference
-    where run.plan_id = {handoff.plan_id} and run.courier_id = any({courier_ids})
-    group by run.courier_id
+    select *, greatest(last_left, (
+      select max(gone_run.starts_at) from {access.gone_runs(:dispatcher(dispatcher))}
+      where gone_run.plan_id = {handoff.plan_id} and gone_run.courier_id = loads.courier_id)) as last_gone
+    from (select * from {loads}) loads
     """)
 
-  Map.of(rows, row => (row.courier_id, row))
+  Map.of(rows, row => (row.load.courier_id, row))
 }
 
 type Refusal = arrives_too_late | run_has_gone | scooter_full
@@ -118,9 +110,7 @@ fn refusal(handoff: HandoffToMove, run: PlannedRun, receiver: Receiver) -> Refus
   if run.starts_at.minute < handoff.arrives_at.minute { return :arrives_too_late }
   if gone_runs.has_gone(run.starts_at.minute, receiver.last_gone?.minute) { return :run_has_gone }
 
-  if not are_within_quotas(receiver.other_handoffs + 1, receiver.other_bags + handoff.bags) {
-    return :scooter_full
-  }
+  if not receiver.load.has_room_for(handoff.bags) { return :scooter_full }
 
   none
 }
@@ -135,6 +125,6 @@ fn Refusal.error(self) -> error.Error {
       "that run, or a later one of its courier, is reported to have gone or left some bags",
       code: "run_has_gone",
     )
-    :scooter_full => handoffs.scooter_full()
+    :scooter_full => quotas.scooter_full()
   }
 }
