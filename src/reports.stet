@@ -18,6 +18,8 @@ pub fn add_routes(edit router: http.Router<Text>) {
   router.change("DELETE /handoffs/:id/left-behind", withdraw_left_behind)
 }
 
+// ## Delays
+
 // How many parts of one run can each have their own delay.
 const max_reports = 20
 
@@ -38,12 +40,28 @@ fn report_delay(user: User, edit tx: Tx, id: Int, new: NewReport) {
     code: "outside_run",
   )
 
-  if new.gone is some(has_gone) { report_gone(user, edit tx, run, has_gone) }
+  if new.gone is some(gone) { check_gone(user, edit tx, run, gone) }
 
-  reports = access.reports(user)
-  before = tx.all<ReportRow>("select * from {reports} where run_id = {id}")
-    .map(row => Report { from: row.from_at.minute, minutes: row.minutes })
-  earlier = before.filter(report => report.from < from.minute)
+  report = Report { from: from.minute, minutes: new.minutes }
+  standing = reports_after(read_reports(user, edit tx, id), report, new.gone else false)
+  save_reports(user, edit tx, id, report, standing)
+  match new.gone {
+    some(true) => gone_runs.record(:user(user), edit tx, run.plan_id, run.courier_id, run.starts_at)
+    some(false) => gone_runs.take_back(user, edit tx, run)
+    none => {}
+  }
+}
+
+fn check_gone(user: User, edit tx: Tx, run: PlannedRun, gone: Bool) {
+  role =
+    tx.one<Role>("select role from {access.visible_accounts(user)} where id = {run.courier_id}")
+  error.check(role is some(:scooter), "gone is only for a scooter's run", code: "not_a_scooter")
+  if not gone { gone_runs.check_none_left(user, edit tx, run) }
+}
+
+// The reports that stand once a run has a new one. It fails if that one is refused.
+fn reports_after(before: [Report], new: Report, gone: Bool) -> List<Report> {
+  earlier = before.filter(report => report.from < new.from)
   if earlier.map(report => report.minutes).max() is some(most) and most > new.minutes {
     fail error.conflict(
       "the run was reported {most} minutes late before then, so correct that report first",
@@ -51,11 +69,10 @@ fn report_delay(user: User, edit tx: Tx, id: Int, new: NewReport) {
     )
   }
 
-  is_gone = new.gone else false
-  after = with_report(before, Report { from: from.minute, minutes: new.minutes }, is_gone)
+  after = with_report(before, new, gone)
   if after.size > max_reports {
     fail error.conflict(
-      if is_gone {
+      if gone {
         "a run can have {max_reports} reports, so first replace some by reporting without gone"
       } else {
         "a run can have {max_reports} reports, so report from an earlier time"
@@ -64,25 +81,25 @@ fn report_delay(user: User, edit tx: Tx, id: Int, new: NewReport) {
     )
   }
 
-  kept = after.map(report => Time { minute: report.from }).filter(time => time != from)
-  tx.execute("delete from {reports} where run_id = {id} and from_at <> all({kept})")
+  after
+}
+
+fn read_reports(user: User, edit tx: Tx, run_id: Int) -> List<Report> {
+  tx.all<ReportRow>("select * from {access.reports(user)} where run_id = {run_id}")
+    .map(row => row.report())
+}
+
+// Of the reports that stand, all but the new one are saved already.
+fn save_reports(user: User, edit tx: Tx, run_id: Int, new: Report, standing: [Report]) {
+  (reports, from) = (access.reports(user), Time { minute: new.from })
+  kept = standing.map(report => Time { minute: report.from }).filter(time => time != from)
+  tx.execute("delete from {reports} where run_id = {run_id} and from_at <> all({kept})")
   tx.execute(
-    "insert into {reports} (run_id, from_at, minutes) values ({id}, {from}, {new.minutes})"
+    "insert into {reports} (run_id, from_at, minutes) values ({run_id}, {from}, {new.minutes})"
   )
 }
 
-fn report_gone(user: User, edit tx: Tx, run: PlannedRun, has_gone: Bool) {
-  role =
-    tx.one<Role>("select role from {access.visible_accounts(user)} where id = {run.courier_id}")
-  error.check(role is some(:scooter), "gone is only for a scooter's run", code: "not_a_scooter")
-
-  if has_gone {
-    gone_runs.record(:user(user), edit tx, run.plan_id, run.courier_id, run.starts_at)
-  } else {
-    gone_runs.check_none_left(user, edit tx, run)
-    gone_runs.take_back(user, edit tx, run)
-  }
-}
+// ## Bags that were left
 
 data LeftBehind is Json { run_id: Int }
 

@@ -35,7 +35,7 @@ pub spec fn reported(reports: [Report], planned: Int) -> Int {
 }
 
 // A run's reports once there's a new one, which may say that the run has gone.
-pub fn with_report(reports: [Report], new: Report, has_gone: Bool) -> List<Report> {
+pub fn with_report(reports: [Report], new: Report, gone: Bool) -> List<Report> {
   claim result.has(new) and every report in result { report == new or reports.has(report) }
 
   // Nothing changes for the part of the run before it.
@@ -45,11 +45,11 @@ pub fn with_report(reports: [Report], new: Report, has_gone: Bool) -> List<Repor
 
   // Setting off erases no delay that's still to come.
   claim every report in reports {
-    if has_gone and report.from > new.from { reported(result, report.from) >= report.minutes }
+    if gone and report.from > new.from { reported(result, report.from) >= report.minutes }
   }
 
   // Unless it corrects its own part of the run, it only raises the rest to its minutes.
-  claim if has_gone and new.minutes >= reported(reports, new.from) {
+  claim if gone and new.minutes >= reported(reports, new.from) {
     every planned: Int {
       if planned >= new.from {
         reported(result, planned) == max(new.minutes, reported(reports, planned))
@@ -58,14 +58,14 @@ pub fn with_report(reports: [Report], new: Report, has_gone: Bool) -> List<Repor
   }
 
   // Any other report takes one back.
-  claim if not has_gone and new.minutes >= reported(reports, new.from - 1) {
+  claim if not gone and new.minutes >= reported(reports, new.from - 1) {
     every planned: Int {
       if planned >= new.from { reported(result, planned) == new.minutes }
     }
   }
 
   kept = reports.filter(report => {
-    report.from < new.from or (has_gone and report.from > new.from and report.minutes > new.minutes)
+    report.from < new.from or (gone and report.from > new.from and report.minutes > new.minutes)
   })
 
   kept + [new]

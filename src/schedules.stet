@@ -69,6 +69,8 @@ pub fn load(edit tx: Tx, plan_id: Int, courier_ids: [Int]) -> List<Schedule> {
 
 pub data ReportRow is Row { run_id: Int, from_at: Time, minutes: Delay }
 
+pub fn ReportRow.report(self) -> Report { Report { from: @from_at.minute, minutes: @minutes } }
+
 // What some couriers' forecasts depend on. The runs are in order, and include their vans'.
 pub type Rows {
   grace: Grace,
@@ -295,7 +297,7 @@ fn run_of(row: PlannedRun, reports: [ReportRow]) -> Run {
     id: row.id,
     start: row.starts_at.minute,
     end: row.ends_at.minute,
-    reports: reports.map(report => Report { from: report.from_at.minute, minutes: report.minutes }),
+    reports: reports.map(each => each.report()),
   }
 }
 
