@@ -85,9 +85,13 @@ pub type Reports {}
 Reports is tables.Shared { name = "report" }
 
 // A dispatcher's rows have no condition, since testing one would read every run that's ever saved.
-pub fn reports(user: User) -> sql.Writable<Reports, sql.Everyone> {
-  if user.staff is not none { return Reports.rows() }
-  Reports.rows().restrict_to("run_id in (select run.id from {visible_runs(user)})")
+pub fn reports(caller: Caller) -> sql.Writable<Reports, sql.Everyone> {
+  match caller {
+    :dispatcher(_) => Reports.rows()
+    :user(user) if user.staff is not none => Reports.rows()
+    :user(courier) =>
+      Reports.rows().restrict_to("run_id in (select run.id from {visible_runs(courier)})")
+  }
 }
 
 pub type Handoffs {}

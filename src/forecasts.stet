@@ -9,7 +9,7 @@ import ./access { Dispatcher, User }
 import ./candidates { runs_to_try }
 import ./move_search { find_moves }
 import ./moves
-import ./plans { Plan }
+import ./pages { PageQuery, max_lines }
 import ./schedules
 import ./times { Time }
 import ./views
@@ -44,27 +44,13 @@ fn show_forecast(
   http.json(200, request.compute(() => json.encode(views.forecast_view(loaded[0]))))
 }
 
-// These keep one page of advice or harm to a bounded amount of work.
-const max_couriers = 50
-const max_lines = 5_000
-
-type CourierCount = Int where 1 <= it <= max_couriers
-
-// A page covers up to `limit` couriers, whose ids are above `after`.
-data PageQuery is http.Query { after: Int = 0, limit: CourierCount = max_couriers }
-
 fn list_advice(
   dispatcher: Dispatcher,
   request: http.Request,
   plan_id: Int,
   query: PageQuery,
 ) -> http.Response {
-  (loaded, has_more) = db.snapshot(tx => {
-    _ = error.found(tx.find<Plan>(access.plans(dispatcher), plan_id))
-    ids = schedules.fed_by_late_vans(edit tx, plan_id, query.after, query.limit + 1)
-    (schedules.load(edit tx, plan_id, ids.first_items(query.limit)), ids.size > query.limit)
-  })
-
+  (loaded, has_more) = pages.load(dispatcher, plan_id, query, :fed_by_late_vans)
   http.json(200, request.compute(() => json.encode(views.advice_page(loaded, has_more, max_lines))))
 }
 
@@ -74,12 +60,7 @@ fn list_harm(
   plan_id: Int,
   query: PageQuery,
 ) -> http.Response {
-  (loaded, has_more) = db.snapshot(tx => {
-    _ = error.found(tx.find<Plan>(access.plans(dispatcher), plan_id))
-    ids = schedules.with_orders(edit tx, plan_id, query.after, query.limit + 1)
-    (schedules.load(edit tx, plan_id, ids.first_items(query.limit)), ids.size > query.limit)
-  })
-
+  (loaded, has_more) = pages.load(dispatcher, plan_id, query, :with_orders)
   http.json(200, request.compute(() => json.encode(views.harm_page(loaded, has_more, max_lines))))
 }
 

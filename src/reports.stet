@@ -85,13 +85,13 @@ fn reports_after(before: [Report], new: Report, gone: Bool) -> List<Report> {
 }
 
 fn read_reports(user: User, edit tx: Tx, run_id: Int) -> List<Report> {
-  tx.all<ReportRow>("select * from {access.reports(user)} where run_id = {run_id}")
+  tx.all<ReportRow>("select * from {access.reports(:user(user))} where run_id = {run_id}")
     .map(row => row.report())
 }
 
 // Of the reports that stand, all but the new one are saved already.
 fn save_reports(user: User, edit tx: Tx, run_id: Int, new: Report, standing: [Report]) {
-  (reports, from) = (access.reports(user), Time { minute: new.from })
+  (reports, from) = (access.reports(:user(user)), Time { minute: new.from })
   kept = standing.map(report => Time { minute: report.from }).filter(time => time != from)
   tx.execute("delete from {reports} where run_id = {run_id} and from_at <> all({kept})")
   tx.execute(

@@ -36,30 +36,6 @@ pub type Schedule {
 }
   claim has_handoffs_of(@shift, @pickups)
 
-// The first scooters after an id that get bags from a van which has reported a delay in the plan.
-// Nobody else can have a threatened handoff.
-pub fn fed_by_late_vans(edit tx: Tx, plan_id: Int, after: Int, count: Int) -> List<Int> {
-  in_plan = access.all_runs().where("plan_id = {plan_id}")
-  tx.all<Int>("""
-    select distinct scooter.courier_id from {access.all_handoffs()}
-    join (select * from {in_plan}) van on van.id = van_run_id
-    join (select * from {in_plan}) scooter on scooter.id = scooter_run_id
-    where scooter.courier_id > {after} and van.courier_id in (
-      select courier_id from {in_plan} join {access.all_reports()} on report.run_id = run.id
-      where report.minutes > 0)
-    order by scooter.courier_id limit {count}
-    """)
-}
-
-// The first scooters after an id that get any bags in the plan. Nobody else can have a late order.
-pub fn with_orders(edit tx: Tx, plan_id: Int, after: Int, count: Int) -> List<Int> {
-  in_plan = access.all_runs().where("plan_id = {plan_id}")
-  tx.all<Int>("""
-    select distinct courier_id from {in_plan} join {access.all_handoffs()} on scooter_run_id = run.id
-    where courier_id > {after} order by courier_id limit {count}
-    """)
-}
-
 // Each of the couriers has to have a run in the plan.
 pub fn load(edit tx: Tx, plan_id: Int, courier_ids: [Int]) -> List<Schedule> {
   schedules_of(read_rows(edit tx, plan_id, courier_ids), courier_ids)

@@ -159,45 +159,6 @@ fn advice_views(schedule: Schedule, forecast: Forecast) -> List<Advice> {
   shown
 }
 
-// `next` is the `after` for the following page.
-pub data AdvicePage { items: List<Advice>, next: Int? }
-pub AdvicePage is Json { writes_null = true }
-
-// A page has all of a courier's advice or none. It ends early, at the courier who brings it to
-// `max_lines` choices, orders and bags. `has_more` says whether other couriers follow these.
-pub fn advice_page(loaded: [Schedule], has_more: Bool, max_lines: Int) -> AdvicePage {
-  claim every each in result.items { spoils_nothing(each) }
-
-  // Nobody up to `next` is skipped, and that's only none if nobody is left.
-  claim every at, schedule in loaded {
-    if every i in 0..at { result.next != some(loaded[i].courier_id) } {
-      every each in advice_for(schedule) { result.items.has(each) }
-    }
-  }
-
-  claim match result.next {
-    some(id) => any schedule in loaded { schedule.courier_id == id }
-    none => loaded.is_empty() or not has_more
-  }
-
-  var items = List<Advice>(), lines = 0
-  for at, schedule in loaded {
-    invariant at < loaded.size or loaded.is_empty() or not has_more
-    invariant every each in items { spoils_nothing(each) }
-    invariant every i in 0..at {
-      every each in advice_for(loaded[i]) { items.has(each) }
-    }
-
-    theirs = advice_for(schedule)
-    lines += theirs.sum(each => each.wait.lines() + each.leave.lines())
-    items.append(theirs)
-    is_cut_here = if at + 1 == loaded.size { has_more } else { lines >= max_lines }
-    if is_cut_here { return AdvicePage { items, next: schedule.courier_id } }
-  }
-
-  AdvicePage { items, next: none }
-}
-
 fn advice_for(schedule: Schedule) -> List<Advice> {
   claim shows_advice(result, schedule, advice.forecast(schedule.shift))
   claim every each in result { spoils_nothing(each) }
@@ -275,11 +236,38 @@ fn harm_under(schedule: Schedule, timetable: Timetable) -> Harm {
   }
 }
 
-pub data HarmPage { items: List<Harm>, next: Int? }
-pub HarmPage is Json { writes_null = true }
+// ## Pages
 
-// It's cut as a page of advice is, at the courier who brings it to `max_lines` orders and bags.
-pub fn harm_page(loaded: [Schedule], has_more: Bool, max_lines: Int) -> HarmPage {
+// `next` is the `after` for the following page.
+pub data Page<T> { items: List<T>, next: Int? }
+pub Page<T: Json> is Json { writes_null = true }
+
+// A page has all of a courier's advice or none.
+pub fn advice_page(loaded: [Schedule], has_more: Bool, max_lines: Int) -> Page<Advice> {
+  claim every each in result.items { spoils_nothing(each) }
+
+  // Nobody up to `next` is skipped, and that's only none if nobody is left.
+  claim every at, schedule in loaded {
+    if every i in 0..at { result.next != some(loaded[i].courier_id) } {
+      every each in advice_for(schedule) { result.items.has(each) }
+    }
+  }
+
+  claim match result.next {
+    some(id) => any schedule in loaded { schedule.courier_id == id }
+    none => loaded.is_empty() or not has_more
+  }
+
+  Page { items: by_courier, next } = cut_page(loaded, has_more, max_lines, advice_for, theirs => {
+    theirs.sum(each => each.wait.lines() + each.leave.lines())
+  })
+
+  var items = List<Advice>()
+  for theirs in take by_courier { items.append(theirs) }
+  Page { items, next }
+}
+
+pub fn harm_page(loaded: [Schedule], has_more: Bool, max_lines: Int) -> Page<Harm> {
   // It covers the couriers up to `next`, and that's only none if nobody is left.
   claim match result.next {
     some(id) => any at, schedule in loaded {
@@ -288,19 +276,42 @@ pub fn harm_page(loaded: [Schedule], has_more: Bool, max_lines: Int) -> HarmPage
     none => lists_harm(result.items, loaded.map(harm_for)) and (loaded.is_empty() or not has_more)
   }
 
-  var items = List<Harm>(), lines = 0
-  for at, schedule in loaded {
-    invariant at < loaded.size or loaded.is_empty() or not has_more
-    invariant lists_harm(items, loaded.map(harm_for)[..at])
+  var page = cut_page(loaded, has_more, max_lines, harm_for, theirs => theirs.lines())
+  spec covered = page.items
+  page.items.retain(theirs => theirs.lines() > 0)
+  prove lists_harm(page.items, covered)
+  page
+}
 
-    theirs = harm_for(schedule)
-    lines += theirs.lines()
-    if theirs.lines() > 0 { items.push(theirs) }
-    is_cut_here = if at + 1 == loaded.size { has_more } else { lines >= max_lines }
-    if is_cut_here { return HarmPage { items, next: schedule.courier_id } }
+// An item for each courier, up to the one who brings the page to `max_lines` choices, orders and
+// bags. `has_more` says whether other couriers follow these.
+fn cut_page<T: Equal + Copy>(
+  loaded: [Schedule],
+  has_more: Bool,
+  max_lines: Int,
+  item_for: fn(Schedule) -> T,
+  lines_in: fn(T) -> Int,
+) -> Page<T> {
+  claim result.items.size <= loaded.size
+  claim result.items == loaded.map(item_for)[..result.items.size]
+  claim match result.next {
+    some(id) => result.items.size > 0 and loaded[result.items.size - 1].courier_id == id
+    none => result.items.size == loaded.size and (loaded.is_empty() or not has_more)
   }
 
-  HarmPage { items, next: none }
+  var items = List<T>(), lines = 0
+  for at, schedule in loaded {
+    invariant at < loaded.size or loaded.is_empty() or not has_more
+    invariant items == loaded.map(item_for)[..at]
+
+    theirs = item_for(schedule)
+    lines += lines_in(theirs)
+    items.push(theirs)
+    is_cut_here = if at + 1 == loaded.size { has_more } else { lines >= max_lines }
+    if is_cut_here { return Page { items, next: schedule.courier_id } }
+  }
+
+  Page { items, next: none }
 }
 
 // ## For the search for moves
