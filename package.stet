@@ -7,7 +7,7 @@ limits src/main.stet
 
   // One file says which rows a statement can reach. Plain SQL can reach any.
   only src/access may use server/tables
-  only src/schedules may use src/access.all_plans, src/access.all_runs, src/access.all_reports
-  only src/schedules may use src/access.all_handoffs, src/access.all_orders, src/access.all_bags
-  only src/schedules may use src/access.all_gone_runs
+  only src/plan_rows may use src/access.all_plans, src/access.all_runs, src/access.all_reports
+  only src/plan_rows may use src/access.all_handoffs, src/access.all_orders, src/access.all_bags
+  only src/plan_rows may use src/access.all_gone_runs
   nobody may use db.unchecked

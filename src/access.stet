@@ -128,7 +128,7 @@ Bags is tables.Shared { name = "bag" }
 pub fn bags(_: Dispatcher) -> sql.Writable<Bags, sql.Everyone> { Bags.rows() }
 
 // ## For forecasts
-// A scooter's forecast depends on vans' rows too. package.stet lets only schedules.stet call these.
+// A scooter's forecast depends on vans' rows too. package.stet lets only plan_rows.stet call these.
 
 pub fn all_plans() -> sql.Rows<Plans> { Plans.rows().read_only() }
 

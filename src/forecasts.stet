@@ -10,6 +10,7 @@ import ./candidates { runs_to_try }
 import ./move_search { find_moves }
 import ./moves
 import ./pages { PageQuery, max_lines }
+import ./plan_rows
 import ./schedules
 import ./times { Time }
 import ./views
@@ -77,7 +78,7 @@ fn list_moves(
     handoff = moves.find_handoff(dispatcher, edit tx, id)
     chosen = runs_to_try(dispatcher, edit tx, handoff, query.from)
     ids = [handoff.scooter_id] + chosen.map(run => run.courier_id)
-    (schedules.read_rows(edit tx, handoff.plan_id, ids), handoff.scooter_id, chosen)
+    (plan_rows.read_rows(edit tx, handoff.plan_id, ids), handoff.scooter_id, chosen)
   })
 
   http.json(

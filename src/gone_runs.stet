@@ -4,15 +4,13 @@
 // - A row of gone_run is a report with `"gone": true`, or one of left bags that a move made final.
 // - A handoff's left_by_start is a report of left bags that still stands.
 import error
-import sql { Row }
 import server/db { Tx }
 import ./access { Caller, User }
+import ./plan_rows { GoneRow, HandoffRow }
 import ./plans { PlannedRun }
 import ./runs { Minute, Run, are_in_order }
-import ./schedules { HandoffRow, Stop }
+import ./schedules { Stop }
 import ./times { Time }
-
-pub data GoneRow is Row { courier_id: Int, starts_at: Time }
 
 // ## Saving it
 

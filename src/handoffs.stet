@@ -1,13 +1,13 @@
 // Dispatchers enter handoffs, each with the orders whose bags it passes from a van to a scooter.
 import error
 import json { Json }
-import sql { Row }
 import server/db { Tx }
 import server/http { Created }
 import server/row
 import server/verbs { Verbs }
 import ./access { Dispatcher, Role }
 import ./accounts { Added, Name }
+import ./plan_rows { BagRow, OrderRow }
 import ./plans { PlannedRun }
 import ./quotas
 import ./times { Time }
@@ -31,16 +31,6 @@ data NewHandoff is Json {
   arrives_at: Time,
   orders: List<NewOrder>,
 }
-
-pub data OrderRow is Row {
-  plan_id: Int,
-  reference: Text,
-  handoff_id: Int,
-  planned_at: Time,
-  due_at: Time,
-}
-
-pub data BagRow is Row { plan_id: Int, reference: Text, label: Text, chilled_until: Time? }
 
 fn add_handoff(
   dispatcher: Dispatcher,

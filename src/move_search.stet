@@ -2,9 +2,11 @@
 // candidates.stet chooses the runs.
 import json { Json }
 import ./harm { LateOrder, OverdueBag, has_all_bags }
+import ./plan_rows { Rows }
 import ./plans { PlannedRun }
-import ./schedules { Rows }
+import ./schedules { scooter_schedule }
 import ./times { Time, is_before }
+import ./trial_move { after_move }
 import ./views { Harm, Outlook, harm_for, outlook }
 
 // The lists of the giving scooter's forecast, followed by the receiving one's.
@@ -127,16 +129,18 @@ type Trials {
   receivers_before: Map<Int, Outlook> = Map(),
 }
   // Each is the forecast that would be made afresh.
-  claim if harm_for(@rows.scooter(@giver_id)) returns fresh { fresh == @giver_before }
+  claim if harm_for(scooter_schedule(@rows, @giver_id)) returns fresh { fresh == @giver_before }
   claim every run: PlannedRun {
     if run.courier_id != @giver_id
-        and harm_for(@rows.after_move(@handoff_id, run).scooter(@giver_id)) returns fresh {
+        and harm_for(
+          scooter_schedule(after_move(@rows, @handoff_id, run), @giver_id)
+        ) returns fresh {
       fresh == @giver_after
     }
   }
 
   claim every id, known in @receivers_before {
-    if outlook(@rows.scooter(id)) returns fresh { fresh == known }
+    if outlook(scooter_schedule(@rows, id)) returns fresh { fresh == known }
   }
 
 // What the giver keeps is the same wherever the bags go, so any other scooter's run shows that.
@@ -144,16 +148,16 @@ fn Trials.new(rows: Rows, handoff_id: Int, giver_id: Int, any_run: PlannedRun) -
   require any_run.courier_id != giver_id
   claim (result.rows, result.handoff_id, result.giver_id) == (rows, handoff_id, giver_id)
 
-  giver_before = harm_for(rows.scooter(giver_id))
-  giver_after = harm_for(rows.after_move(handoff_id, any_run).scooter(giver_id))
+  giver_before = harm_for(scooter_schedule(rows, giver_id))
+  giver_after = harm_for(scooter_schedule(after_move(rows, handoff_id, any_run), giver_id))
   prove every run: PlannedRun {
     if run.courier_id != giver_id
-        and harm_for(rows.after_move(handoff_id, run).scooter(giver_id)) returns fresh {
+        and harm_for(scooter_schedule(after_move(rows, handoff_id, run), giver_id)) returns fresh {
       fresh == giver_after
     }
   } by {
     if run.courier_id != giver_id {
-      schedules.giver_keeps_the_same(rows, handoff_id, giver_id, any_run, run)
+      trial_move.giver_keeps_the_same(rows, handoff_id, giver_id, any_run, run)
     }
   }
 
@@ -172,11 +176,11 @@ fn Trials.move_to(edit self, run: PlannedRun, from: Time?) -> Move? {
   }
 
   id = run.courier_id
-  after = outlook(@rows.after_move(@handoff_id, run).scooter(id))
+  after = outlook(scooter_schedule(after_move(@rows, @handoff_id, run), id))
   taken = try after.taken(@handoff_id)
   if taken.run_id != run.id or is_before(taken.at, from) { return none }
 
-  if not @receivers_before.has(id) { @receivers_before[id] = outlook(@rows.scooter(id)) }
+  if not @receivers_before.has(id) { @receivers_before[id] = outlook(scooter_schedule(@rows, id)) }
   before = @receivers_before[id]
   if before.starts.any(start => start.run_id == run.id and is_before(start.at, from)) {
     return none
@@ -226,10 +230,10 @@ spec fn stranded_count(shown: JointHarm) -> Int {
 // A move as it's worked out from four whole forecasts, or none if that run wouldn't take the bags,
 // or is forecast to start before `from`, with them or without. Only claims call this.
 fn preview(rows: Rows, handoff_id: Int, giver_id: Int, run: PlannedRun, from: Time?) -> Move? {
-  moved = rows.after_move(handoff_id, run)
-  taken = try outlook(moved.scooter(run.courier_id)).taken(handoff_id)
+  moved = after_move(rows, handoff_id, run)
+  taken = try outlook(scooter_schedule(moved, run.courier_id)).taken(handoff_id)
   if taken.run_id != run.id { return none }
-  receiver_before = outlook(rows.scooter(run.courier_id))
+  receiver_before = outlook(scooter_schedule(rows, run.courier_id))
   if from is some(time)
       and (taken.at.minute < time.minute
         or receiver_before.starts.any(
@@ -242,7 +246,10 @@ fn preview(rows: Rows, handoff_id: Int, giver_id: Int, run: PlannedRun, from: Ti
     run_id: run.id,
     courier_id: run.courier_id,
     starts_at: taken.at,
-    before: joint_harm(harm_for(rows.scooter(giver_id)), receiver_before.harm),
-    after: joint_harm(harm_for(moved.scooter(giver_id)), harm_for(moved.scooter(run.courier_id))),
+    before: joint_harm(harm_for(scooter_schedule(rows, giver_id)), receiver_before.harm),
+    after: joint_harm(
+      harm_for(scooter_schedule(moved, giver_id)),
+      harm_for(scooter_schedule(moved, run.courier_id)),
+    ),
   }
 }

@@ -7,9 +7,9 @@ import server/http
 import server/verbs { Verbs }
 import ./access { Role, User }
 import ./gone_runs
+import ./plan_rows { ReportRow }
 import ./plans { PlannedRun }
 import ./runs { Delay, Report, with_report }
-import ./schedules { ReportRow }
 import ./times { Time }
 
 pub fn add_routes(edit router: http.Router<Text>) {

@@ -1,27 +1,11 @@
-// Reads what's been planned and reported into the values that a forecast is made from.
-import sql { Row }
+// Turns the rows that were read into each courier's schedule, which a forecast is made from.
 import server/db { Tx }
-import ./access
-import ./gone_runs { GoneRow, are_gone, count_gone, is_left_since, is_reported_gone }
-import ./handoffs { BagRow, OrderRow }
-import ./plans { Plan, PlannedRun }
-import ./runs { Delay, Report, Run, are_in_order }
+import ./gone_runs { are_gone, count_gone }
+import ./plan_rows { BagRow, HandoffRow, OrderRow, ReportRow, Rows, read_rows }
+import ./plans { PlannedRun }
+import ./runs { Delay, Run, are_in_order }
 import ./shifts { Bag, Grace, Handoff, Order, Shift }
-import ./times { Time }
 import ./vans { Van, van_delay }
-
-pub data HandoffRow is Row {
-  id: Int,
-  van_id: Int,
-  van_run_id: Int,
-  scooter_id: Int,
-  scooter_run_id: Int,
-  place: Text,
-  arrives_at: Time,
-  left_by_start: Time?,
-  // The planned start of the run that it was entered for, which a move doesn't change.
-  rides_from: Time,
-}
 
 // A handoff, and how late its van will be there.
 pub data Stop { row: HandoffRow, delay: Delay }
@@ -41,147 +25,19 @@ pub fn load(edit tx: Tx, plan_id: Int, courier_ids: [Int]) -> List<Schedule> {
   schedules_of(read_rows(edit tx, plan_id, courier_ids), courier_ids)
 }
 
-// ## Reading the rows
-
-pub data ReportRow is Row { run_id: Int, from_at: Time, minutes: Delay }
-
-pub fn ReportRow.report(self) -> Report { Report { from: @from_at.minute, minutes: @minutes } }
-
-// What some couriers' forecasts depend on. The runs are in order, and include their vans'.
-pub type Rows {
-  grace: Grace,
-  runs: List<PlannedRun>,
-  reports: List<ReportRow>,
-  gone: List<GoneRow>,
-  handoffs: List<HandoffRow>,
-  orders: List<OrderRow>,
-  bags: List<BagRow>,
-}
-
-pub fn read_rows(edit tx: Tx, plan_id: Int, courier_ids: [Int]) -> Rows {
-  stops = tx.all<HandoffRow>("""
-    select handoff.*, van.courier_id as van_id, scooter.courier_id as scooter_id,
-      coalesce(entered_start, scooter.starts_at) as rides_from
-    from {access.all_handoffs()}
-    join (select * from {access.all_runs()}) van on van.id = van_run_id
-    join (select * from {access.all_runs()}) scooter on scooter.id = scooter_run_id
-    where van.plan_id = {plan_id} and scooter.plan_id = {plan_id}
-      and (van.courier_id = any({courier_ids}) or scooter.courier_id = any({courier_ids}))
-    order by arrives_at, handoff.id
-    """)
-
-  with_vans = courier_ids + stops.map(row => row.van_id)
-  theirs = access.all_runs().where("plan_id = {plan_id} and courier_id = any({with_vans})")
-  received = stops.filter(row => courier_ids.has(row.scooter_id)).map(row => row.id)
-  orders = access.all_orders().where("handoff_id = any({received})")
-  plan = tx.find<Plan>(access.all_plans(), plan_id) else panic("each caller has found the plan")
-  Rows {
-    grace: plan.grace_minutes,
-    runs: tx.all<PlannedRun>("select * from {theirs} order by starts_at"),
-    reports: tx.all<ReportRow>(
-      "select * from {access.all_reports()} where run_id in (select run.id from {theirs})"
-    ),
-    gone: tx.all<GoneRow>(
-      "select * from {access.all_gone_runs()} where plan_id = {plan_id} and courier_id = any({courier_ids})"
-    ),
-    handoffs: stops,
-    orders: tx.all<OrderRow>("select * from {orders} order by planned_at, reference"),
-    bags: tx.all<BagRow>("""
-      select * from {access.all_bags()}
-      where plan_id = {plan_id} and reference in (select grocery_order.reference from {orders})
-      order by label
-      """),
-  }
-}
-
-// ## Trying a move
-
-// What would be read once a handoff has moved to another run, whose courier these rows cover.
-pub fn Rows.after_move(self, handoff_id: Int, run: PlannedRun) -> Rows {
-  claim result.grace == @grace and result.runs == @runs and result.reports == @reports
-
-  // A run that left the bags has still gone, and no other report is added or lost.
-  claim every id: Int {
-    every start: Int {
-      is_reported_gone(result.gone, id, start)
-        == (is_reported_gone(@gone, id, start) or any row in @handoffs {
-          row.id == handoff_id and row.scooter_id == id and is_left_since(row, start)
-        })
-    }
-  }
-
-  // No order or bag is lost, copied or changed.
-  claim result.orders == @orders and result.bags == @bags and result.handoffs.size == @handoffs.size
-  claim every i, row in @handoffs {
-    if row.id == handoff_id {
-      is_moved_to(result.handoffs[i], row, run)
-    } else {
-      result.handoffs[i] == row
-    }
-  }
-
-  moved = @handoffs.map(row => if row.id == handoff_id {
-    HandoffRow { ..row, scooter_id: run.courier_id, scooter_run_id: run.id, left_by_start: none }
-  } else {
-    row
-  })
-
-  made_final = @handoffs.filter_map(row => {
-    if row.id != handoff_id { return none }
-    GoneRow { courier_id: row.scooter_id, starts_at: try row.left_by_start }
-  })
-
-  Rows { ..self, gone: @gone + made_final, handoffs: moved }
-}
-
-spec fn is_moved_to(moved: HandoffRow, row: HandoffRow, run: PlannedRun) -> Bool {
-  (moved.id, moved.van_id, moved.van_run_id) == (row.id, row.van_id, row.van_run_id)
-    and (moved.place, moved.arrives_at, moved.rides_from)
-      == (row.place, row.arrives_at, row.rides_from)
-    and (moved.scooter_id, moved.scooter_run_id) == (run.courier_id, run.id)
-    and moved.left_by_start is none
-}
-
 // The schedule of one of the scooters that these rows cover.
-pub fn Rows.scooter(self, id: Int) -> Schedule {
+pub fn scooter_schedule(rows: Rows, id: Int) -> Schedule {
   claim result.courier_id == id
-    and is_schedule_of(result, @with_pickups_of(id), runs_by_courier(@runs, @reports))
+    and is_schedule_of(result, with_pickups_of(rows, id), runs_by_courier(rows.runs, rows.reports))
 
-  schedules_of(@with_pickups_of(id), [id])[0]
+  schedules_of(with_pickups_of(rows, id), [id])[0]
 }
 
-fn Rows.with_pickups_of(self, id: Int) -> Rows {
-  claim result == Rows { ..self, handoffs: result.handoffs }
-  claim every row in @handoffs { result.handoffs.has(row) == (row.scooter_id == id) }
+fn with_pickups_of(rows: Rows, id: Int) -> Rows {
+  claim result == Rows { ..rows, handoffs: result.handoffs }
+  claim every row in rows.handoffs { result.handoffs.has(row) == (row.scooter_id == id) }
 
-  Rows { ..self, handoffs: @handoffs.filter(row => row.scooter_id == id) }
-}
-
-// What a scooter keeps is the same, whichever other scooter's run a handoff goes to.
-pub proof fn giver_keeps_the_same(
-  rows: Rows,
-  handoff_id: Int,
-  id: Int,
-  a: PlannedRun,
-  b: PlannedRun,
-) {
-  require a.courier_id != id, b.courier_id != id
-  claim if rows.after_move(handoff_id, a).scooter(id) returns kept {
-    rows.after_move(handoff_id, b).scooter(id) == kept
-  }
-
-  same_pickups(rows.after_move(handoff_id, a).handoffs, rows.after_move(handoff_id, b).handoffs, id)
-}
-
-proof fn same_pickups(a: [HandoffRow], b: [HandoffRow], id: Int) {
-  require a.size == b.size,
-    every i, row in a {
-      row == b[i] or (row.scooter_id != id and b[i].scooter_id != id)
-    }
-
-  claim a.filter(row => row.scooter_id == id) == b.filter(row => row.scooter_id == id)
-
-  if a.size > 0 { same_pickups(a[..a.size - 1], b[..b.size - 1], id) }
+  Rows { ..rows, handoffs: rows.handoffs.filter(row => row.scooter_id == id) }
 }
 
 // ## From rows to schedules
