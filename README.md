@@ -268,7 +268,7 @@ given, such as that left bags need no time to fetch.
   what its van or another scooter is sent. Ids are counters, so they do show how many rows there are.
 - Writes that race or are repeated, and the limits. That a forecast finishes, without a panic, is
   tested on generated shifts and by test/largest.py, which runs the built program at the limits.
-  slow/moves.sh runs its longest search for moves, which takes too long for CI.
+  slow/moves.sh runs its slowest search for moves, which takes too long for CI.
 
 **Checked at run time.** The database refuses any write, even another program's, after which:
 - a courier's runs overlap, or their plans are less than 360 minutes apart

@@ -1,5 +1,5 @@
 #!/bin/sh
-# Runs the longest search for moves on the built program, with a database of its own. It takes minutes.
+# Runs the slowest search for moves on the built program, with a database of its own. It takes minutes.
 set -eu
 cd "$(dirname "$0")/.."
 stet build

@@ -260,20 +260,7 @@ test "no bag misses its run, or is stranded, without advice about it" (drawn: Dr
   }
 }
 
-// The two have to agree on the runs so far, since this doesn't say when those set off.
-test "a courier who leaves, and says so, is then forecast what was shown for leaving" (
-  drawn: Drawn,
-) {
-  shift = drawn.shift()
-  for each in forecast(shift).comparisons {
-    after = forecast(with_left(shift, each.handoff, each.run)).timetable
-    if after.delays[..each.run + 1] == each.if_leave.delays[..each.run + 1] {
-      expect after.delays == each.if_leave.delays and after.deliveries == each.if_leave.deliveries
-    }
-  }
-}
-
-test "a courier who also reports the runs so far as gone is forecast all that was shown" (
+test "a courier who reports left bags, and the runs so far as gone, is forecast what was shown" (
   drawn: Drawn,
 ) {
   shift = drawn.shift()
@@ -284,6 +271,21 @@ test "a courier who also reports the runs so far as gone is forecast all that wa
     }
 
     expect forecast(after).timetable == each.if_leave
+  }
+}
+
+// The test above fixes the runs so far, by their reports and by `gone`. This one leaves them free
+// to wait, so it checks that marking the bags as left changes nothing later by itself. It can only
+// compare the cases in which those runs still start as they were shown to.
+test "marking bags as left is enough for what was shown, if the runs so far start the same" (
+  drawn: Drawn,
+) {
+  shift = drawn.shift()
+  for each in forecast(shift).comparisons {
+    after = forecast(with_left(shift, each.handoff, each.run)).timetable
+    if after.delays[..each.run + 1] == each.if_leave.delays[..each.run + 1] {
+      expect after.delays == each.if_leave.delays and after.deliveries == each.if_leave.deliveries
+    }
   }
 }
 

@@ -2,7 +2,7 @@
 """Runs the built program on scooters that are at every quota, with every handoff threatened.
 
 SCOOTERS says how many. 50 fills a page of advice or harm, and 31 a search for moves.
-With --slow it runs just the longest search for moves, which is otherwise left out.
+With --slow it runs just the slowest search for moves, which is otherwise left out.
 """
 import datetime
 import http.client
@@ -167,9 +167,9 @@ def check_most_kept_reports():
     assert [(run["start"]["delay_minutes"], run["end"]["delay_minutes"]) for run in shown] == [(1, REPORTS)] * RUNS
 
 
-def check_longest_reply(filler):
+def check_largest_forecast(filler):
     """Every handoff but one has two pieces of advice, and each choice lists all of their bags."""
-    plan = add("/plans", {"name": "the longest reply"})
+    plan = add("/plans", {"name": "the largest forecast"})
     runs, handoffs = f"/plans/{plan}/runs", f"/plans/{plan}/handoffs"
     van, scooter = (add("/accounts", {"name": role, "role": role}) for role in ("van", "scooter"))
     van_run = add(runs, run_body(van, 0, 100))
@@ -200,18 +200,18 @@ def add_scooter_with_long_rides(plan, van_runs):
     return scooter
 
 
-def check_longest_search():
+def check_most_ways_to_wait():
     """A van comes every five minutes, so each run has many ways to start, and as many to end."""
-    plan = add("/plans", {"name": "the longest search"})
+    plan = add("/plans", {"name": "the most ways to wait"})
     van_runs = [add_late_van(plan, 44 + 5 * i) for i in range(HANDOFFS)]
     scooters = [add_scooter_with_long_rides(plan, van_runs) for _ in range(SCOOTERS)]
     for grace in GRACES:
         check_couriers(plan, scooters, grace, longest_delay=360)
 
 
-def check_longest_harm():
+def check_largest_page_of_harm():
     """Each scooter has 800 lines of harm, so the seventh ends the first page."""
-    plan = add("/plans", {"name": "the longest harm"})
+    plan = add("/plans", {"name": "the largest page of harm"})
     van_run = add_late_van(plan, 0)
     scooters = [add("/accounts", {"name": "scooter", "role": "scooter"}) for _ in range(8)]
     for scooter in scooters:
@@ -240,9 +240,9 @@ def check_listed_move(plan, giver, handoff, item):
     assert [sum(len(pickup["orders"]) for pickup in each["pickups"]) for each in both] == [BAGS - 1, BAGS]
 
 
-def check_longest_moves():
+def check_largest_list_of_moves():
     """Every scooter's bags are overdue, and each has room for just the one that a move would save."""
-    plan = add("/plans", {"name": "the longest list of moves"})
+    plan = add("/plans", {"name": "the largest list of moves"})
     handoffs, van_run = f"/plans/{plan}/handoffs", add_late_van(plan, 0)
 
     # The giver comes first, and each kind of candidate has one too many. All of them start at minute 1.
@@ -284,9 +284,9 @@ def add_scooter_with_moved_rides(plan, vans, long_run, first):
     return scooter, runs
 
 
-def check_longest_search_for_moves():
+def check_slowest_search_for_moves():
     """These are the slowest forecasts that we've found. Each scooter's first run is its one candidate."""
-    plan = add("/plans", {"name": "the longest search for moves"})
+    plan = add("/plans", {"name": "the slowest search for moves"})
     positions = [17 * i // HANDOFFS for i in range(HANDOFFS - 1)]
     vans = [(add_late_van(plan, min(79 + 12 * i - 14 * position, 360 - 7 * i % 12)), position)
             for i, position in enumerate(positions)]
@@ -305,16 +305,19 @@ def check_longest_search_for_moves():
     assert len(list(items(f"/plans/{plan}/harm"))) == SCOOTERS
 
 
-def check_the_rest():
+def check_full_scooters():
     check_plan("every order is late, for the largest replies", spare=-1)
     check_plan("few orders are late, for the most couriers on a page", spare=600)
-    check_longest_search()
-    check_longest_harm()
+    check_most_ways_to_wait()
     check_most_kept_reports()
-    check_longest_moves()
+
+
+def check_largest_replies():
+    check_largest_page_of_harm()
+    check_largest_list_of_moves()
     # An emoji takes the most memory, and a control character the most JSON.
     for filler in ["\x01", "\x01🥛", "🥛"]:
-        check_longest_reply(filler)
+        check_largest_forecast(filler)
 
 
 def wait_for(server):
@@ -332,8 +335,9 @@ with subprocess.Popen([os.environ["PROGRAM"]], env={**os.environ, "ADMIN_TOKEN":
     try:
         wait_for(server)
         if sys.argv[1:] == ["--slow"]:
-            check_longest_search_for_moves()
+            check_slowest_search_for_moves()
         else:
-            check_the_rest()
+            check_full_scooters()
+            check_largest_replies()
     finally:
         server.terminate()
